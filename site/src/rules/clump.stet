@@ -1,0 +1,66 @@
+// A clump and its history. It begins as one fiber, its seed, and each thing that joins it is a
+// clump with a history of its own, so a clump is a tree. A loose fiber is a seed that nothing has
+// joined.
+import ./fiber { Fiber }
+import ./snag { Snag, ties }
+
+// A clump as it was when it joined another, and the snag that joined them.
+pub data Arrival { clump: Clump, snag: Snag }
+
+pub type Clump {
+  pub readonly seed: Fiber,
+  pub readonly arrivals: List<Arrival>,
+  pub readonly fibers: List<Fiber>,
+  pub readonly weight: Size,
+  pub readonly bulk: Size,
+}
+  // The history adds up to the contents.
+  claim @fibers == gathered(@seed, @arrivals)
+  claim @weight == @fibers.sum(fiber => fiber.kind.weight)
+  claim @bulk == @fibers.sum(fiber => fiber.kind.bulk)
+  // Each arrival is tied by a hook to something that was there before it.
+  claim every k, arrival in @arrivals {
+    ties(arrival.snag, gathered(@seed, @arrivals[..k]), arrival.clump.fibers)
+  }
+
+// The seed, and then all that arrived, in order.
+spec fn gathered(seed: Fiber, arrivals: [Arrival]) -> [Fiber] {
+  [seed] + arrivals.flat_map(arrival => arrival.clump.fibers)
+}
+
+pub fn Clump.new(seed: Fiber) -> Clump {
+  claim result.fibers == [seed]
+
+  Clump { seed, arrivals: [], fibers: [seed], weight: seed.kind.weight, bulk: seed.kind.bulk }
+}
+
+pub fn Clump.size(self) -> Size { @fibers.size }
+
+pub fn Clump.is_loose(self) -> Bool { @arrivals.is_empty() }
+
+pub fn Clump.absorb(edit self, take guest: Clump, snag: Snag) {
+  proved require ties(snag, @fibers, guest.fibers)
+  claim @fibers == old @fibers + guest.fibers
+  claim @arrivals == old @arrivals + [Arrival { clump: guest, snag }]
+
+  @fibers.extend(guest.fibers)
+  @weight += guest.weight
+  @bulk += guest.bulk
+  @arrivals.push(Arrival { clump: guest, snag })
+}
+
+// Takes off the last thing that joined, just as it was when it arrived.
+pub fn Clump.pick(edit self) -> Clump? {
+  claim result == (old @arrivals).last()?.clump
+  claim if result is some(piece) {
+    old @fibers == @fibers + piece.fibers and @arrivals == (old @arrivals)[..@arrivals.size]
+  } else {
+    identical(self, old self)
+  }
+
+  last = try @arrivals.pop()
+  @fibers.truncate(@fibers.size - last.clump.size())
+  @weight -= last.clump.weight
+  @bulk -= last.clump.bulk
+  last.clump
+}
