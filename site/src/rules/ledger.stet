@@ -1,0 +1,110 @@
+// The record of where every fiber is. Other modules can only change a Ledger through these methods,
+// so its rules hold whatever the wind, the ferret or the viewer does.
+import ./clump { Clump }
+import ./fiber { Dye, Fiber, Kind }
+import ./snag { Snag, ties }
+
+pub const fibers_per_sock = 160
+
+// Each thing on the floor has a number, which is never used again.
+pub type Number = Size
+
+// Something on the floor, which is either a loose fiber or a clump of several.
+pub data Fluff { clump: Clump }
+
+pub data Sock { fibers: List<Fiber> = [] }
+
+// `kinds` has the kind of each fiber that has ever come under the sofa, by its id.
+pub type Ledger {
+  pub readonly kinds: List<Kind> = [],
+  pub readonly socks: [Sock; 6] = [Sock {}; 6],
+  pub readonly floor: Map<Number, Fluff> = Map(),
+  next_number: Number = 0,
+}
+  // Every fiber that has come is in exactly one place, and no other fiber is anywhere.
+  claim every fiber: Fiber {
+    @socks.sum(sock => copies(sock.fibers, fiber))
+        + @floor.values().sum(fluff => copies(fluff.clump.fibers, fiber))
+      == (if fiber.id < @kinds.size and @kinds[fiber.id] == fiber.kind { 1 } else { 0 })
+  }
+  claim every number, _ in @floor { number < @next_number }
+
+spec fn copies(fibers: [Fiber], fiber: Fiber) -> Int { fibers.count(other => other == fiber) }
+
+pub fn Ledger.new() -> Ledger { Ledger {} }
+
+pub fn Ledger.sock(self, dye: Dye) -> read Sock { @socks[Int(dye)] }
+
+// A new fiber comes in from the room, and lies loose on the floor.
+pub fn Ledger.admit(edit self, kind: Kind) -> Number {
+  claim @kinds == old @kinds + [kind]
+  claim @floor.get(result)?.clump.fibers == [Fiber { id: old @kinds.size, kind }]
+
+  @floor[@next_number] = Fluff { clump: Clump(Fiber { id: @kinds.size, kind }) }
+  @kinds.push(kind)
+  @next_number += 1
+  @next_number - 1
+}
+
+// A newly stolen sock brings its own fibers.
+pub fn Ledger.admit_sock(edit self, dye: Dye) {
+  for _ in 0..fibers_per_sock { @knit(dye) }
+}
+
+fn Ledger.knit(edit self, dye: Dye) {
+  claim @kinds == old @kinds + [dye.wool]
+
+  @socks[Int(dye)].fibers.push(Fiber { id: @kinds.size, kind: dye.wool })
+  @kinds.push(dye.wool)
+}
+
+// One fiber comes out of a sock and lies loose, unless the sock has none left.
+pub fn Ledger.shed(edit self, dye: Dye) -> Number? {
+  claim @kinds == old @kinds
+  claim (result is none) == (old self).sock(dye).fibers.is_empty()
+
+  fiber = try @socks[Int(dye)].fibers.pop()
+  @floor[@next_number] = Fluff { clump: Clump(fiber) }
+  @next_number += 1
+  @next_number - 1
+}
+
+// Makes the guest part of the host, if the snag holds them together.
+pub fn Ledger.join(edit self, host: Number, guest: Number, snag: Snag) -> Bool {
+  claim @kinds == old @kinds
+  claim result
+    == (host != guest
+      and (old @floor).get(host) is some(one)
+      and (old @floor).get(guest) is some(other)
+      and ties(snag, one.clump.fibers, other.clump.fibers))
+  claim if result { not @floor.has(guest) } else { identical(self, old self) }
+
+  if host == guest or not @floor.has(host) or not @floor.has(guest) { return false }
+  if not snag.holds(@floor[host].clump.fibers, @floor[guest].clump.fibers) { return false }
+  joining = @floor.swap_remove(guest) else panic("the guest was just found")
+  @floor[host].clump.absorb(joining.clump, snag)
+  true
+}
+
+// Picks the last thing that joined a clump off it, and leaves that on the floor.
+pub fn Ledger.pick(edit self, number: Number) -> Number? {
+  claim @kinds == old @kinds
+  spec latest = (old @floor).get(number)?.clump.arrivals.last()
+  claim if result is some(piece) {
+    latest is some(arrival) and @floor.get(piece)?.clump == arrival.clump
+  } else {
+    latest is none
+  }
+
+  if not @floor.has(number) { return none }
+  piece = try @floor[number].clump.pick()
+  @floor[@next_number] = Fluff { clump: piece }
+  @next_number += 1
+  @next_number - 1
+}
+
+pub fn Ledger.fibers_on_floor(self) -> Int {
+  var total = 0
+  for _, fluff in @floor { total += fluff.clump.size() }
+  total
+}

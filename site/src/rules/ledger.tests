@@ -1,0 +1,41 @@
+import ./snag { Spot }
+
+fn snag_between(ledger: Ledger, hook: Number, caught: Number, apart: i32 = 0) -> Snag {
+  Snag {
+    hook: ledger.floor[hook].clump.seed,
+    hook_at: Spot { x: 10, y: 10 },
+    caught: ledger.floor[caught].clump.seed,
+    caught_at: Spot { x: 10 + apart, y: 10 },
+    second: 0,
+  }
+}
+
+test "a hair snags the lint that it touches, and the lint can be picked off again" {
+  var ledger = Ledger()
+  (hair, lint) = (ledger.admit(:hair), ledger.admit(:lint))
+  expect not ledger.join(hair, lint, snag_between(ledger, hair, lint, apart: 7))
+  expect ledger.join(hair, lint, snag_between(ledger, hair, lint))
+  expect (ledger.floor.size, ledger.fibers_on_floor()) == (1, 2)
+
+  piece = ledger.pick(hair) else panic("the lint is there to pick")
+  expect ledger.floor[piece].clump.fibers == [Fiber { id: 1, kind: :lint }]
+  expect ledger.pick(hair) is none
+}
+
+test "things with no hook never join" (one: Kind, other: Kind) {
+  var ledger = Ledger()
+  (first, second) = (ledger.admit(one), ledger.admit(other))
+  expect ledger.join(first, second, snag_between(ledger, first, second))
+    == (one is not :fur | :lint | :crumb)
+}
+
+test "a sock sheds its own color until it has nothing left" {
+  var ledger = Ledger()
+  ledger.admit_sock(:blue)
+  expect ledger.shed(:red) is none
+  while ledger.shed(:blue) is some(number) {
+    expect ledger.floor[number].clump.seed.kind == :blue_wool
+  }
+
+  expect ledger.fibers_on_floor() == 160
+}
