@@ -1,5 +1,5 @@
-// The record of where every fiber is. Other modules can only change a Ledger through these methods,
-// so its rules hold whatever the wind, the ferret or the viewer does.
+// The record of where every fiber and all of the charge is. Other modules can only change a Ledger
+// through these methods, so its rules hold whatever the wind, the ferret or the viewer does.
 import ./clump { Clump }
 import ./fiber { Dye, Fiber, Kind }
 import ./snag { Snag, ties }
@@ -10,15 +10,21 @@ pub const fibers_per_sock = 160
 pub type Number = Size
 
 // Something on the floor, which is either a loose fiber or a clump of several.
-pub data Fluff { clump: Clump }
+pub data Fluff { clump: Clump, charge: Int = 0 }
 
-pub data Sock { fibers: List<Fiber> = [] }
+pub data Sock { fibers: List<Fiber> = [], charge: Int = 0 }
+
+// Whatever can hold a charge. The ground is the floorboards, into which charge slowly leaks.
+pub type Holder = hand | ferret | ground | sock(Dye) | fluff(Number)
 
 // `kinds` has the kind of each fiber that has ever come under the sofa, by its id.
 pub type Ledger {
   pub readonly kinds: List<Kind> = [],
   pub readonly socks: [Sock; 6] = [Sock {}; 6],
   pub readonly floor: Map<Number, Fluff> = Map(),
+  hand_charge: Int = 0,
+  ferret_charge: Int = 0,
+  ground_charge: Int = 0,
   next_number: Number = 0,
 }
   // Every fiber that has come is in exactly one place, and no other fiber is anywhere.
@@ -27,6 +33,13 @@ pub type Ledger {
         + @floor.values().sum(fluff => copies(fluff.clump.fibers, fiber))
       == (if fiber.id < @kinds.size and @kinds[fiber.id] == fiber.kind { 1 } else { 0 })
   }
+  // All of the charge adds up to nothing.
+  claim @hand_charge
+      + @ferret_charge
+      + @ground_charge
+      + @socks.sum(sock => sock.charge)
+      + @floor.values().sum(fluff => fluff.charge)
+    == 0
   claim every number, _ in @floor { number < @next_number }
 
 spec fn copies(fibers: [Fiber], fiber: Fiber) -> Int { fibers.count(other => other == fiber) }
@@ -34,6 +47,8 @@ spec fn copies(fibers: [Fiber], fiber: Fiber) -> Int { fibers.count(other => oth
 pub fn Ledger.new() -> Ledger { Ledger {} }
 
 pub fn Ledger.sock(self, dye: Dye) -> read Sock { @socks[Int(dye)] }
+
+// ## Fibers
 
 // A new fiber comes in from the room, and lies loose on the floor.
 pub fn Ledger.admit(edit self, kind: Kind) -> Number {
@@ -82,6 +97,7 @@ pub fn Ledger.join(edit self, host: Number, guest: Number, snag: Snag) -> Bool {
   if host == guest or not @floor.has(host) or not @floor.has(guest) { return false }
   if not snag.holds(@floor[host].clump.fibers, @floor[guest].clump.fibers) { return false }
   joining = @floor.swap_remove(guest) else panic("the guest was just found")
+  @floor[host].charge += joining.charge
   @floor[host].clump.absorb(joining.clump, snag)
   true
 }
@@ -107,4 +123,53 @@ pub fn Ledger.fibers_on_floor(self) -> Int {
   var total = 0
   for _, fluff in @floor { total += fluff.clump.size() }
   total
+}
+
+// ## Charge
+
+pub fn Ledger.charge(self, holder: Holder) -> Int {
+  match holder {
+    :hand => @hand_charge
+    :ferret => @ferret_charge
+    :ground => @ground_charge
+    :sock(dye) => @sock(dye).charge
+    :fluff(number) => @floor.get(number)?.charge else 0
+  }
+}
+
+fn Ledger.has(self, holder: Holder) -> Bool {
+  if holder is :fluff(number) { @floor.has(number) } else { true }
+}
+
+// Rubbing gives a sock a charge of its own polarity, and the rubber just as much of the opposite.
+pub fn Ledger.rub(edit self, dye: Dye, rubber: Holder, amount: Size) {
+  proved require rubber is :hand | :ferret
+  claim @kinds == old @kinds
+  claim @charge(:sock(dye)) == (old self).charge(:sock(dye)) + dye.polarity * amount
+  claim @charge(rubber) == (old self).charge(rubber) - dye.polarity * amount
+  claim every other: Holder {
+    other == rubber or other == :sock(dye) or @charge(other) == (old self).charge(other)
+  }
+
+  @conduct(rubber, :sock(dye), dye.polarity * amount)
+}
+
+// Moves some charge from one holder to another.
+pub fn Ledger.conduct(edit self, from: Holder, to: Holder, amount: Int) {
+  require @has(from) and @has(to)
+  claim @kinds == old @kinds
+  claim every holder: Holder {
+    @charge(holder) - (old self).charge(holder)
+      == (if holder == to { amount } else { 0 }) - (if holder == from { amount } else { 0 })
+  }
+
+  for (holder, change) in [(from, -amount), (to, amount)] {
+    match holder {
+      :hand => @hand_charge += change
+      :ferret => @ferret_charge += change
+      :ground => @ground_charge += change
+      :sock(dye) => @socks[Int(dye)].charge += change
+      :fluff(number) => @floor[number].charge += change
+    }
+  }
 }

@@ -39,3 +39,20 @@ test "a sock sheds its own color until it has nothing left" {
 
   expect ledger.fibers_on_floor() == 160
 }
+
+test "rubbing makes equal and opposite charges" {
+  var ledger = Ledger()
+  ledger.rub(:red, :hand, 30)
+  ledger.rub(:blue, :ferret, 4)
+  expect (ledger.charge(:sock(:red)), ledger.charge(:hand)) == (30, -30)
+  expect (ledger.charge(:sock(:blue)), ledger.charge(:ferret)) == (-4, 4)
+}
+
+test "clumps pool their charges when they join" {
+  var ledger = Ledger()
+  (hair, lint) = (ledger.admit(:hair), ledger.admit(:lint))
+  ledger.conduct(:ground, :fluff(hair), 5)
+  ledger.conduct(:hand, :fluff(lint), -2)
+  expect ledger.join(hair, lint, snag_between(ledger, hair, lint))
+  expect (ledger.charge(:fluff(hair)), ledger.charge(:ground), ledger.charge(:hand)) == (3, -5, 2)
+}
