@@ -1,0 +1,49 @@
+import shading { Vec2, vec2 }
+import test_tabs { BrowserTab, TestColor, css, open_blank_tab, open_tab, wait }
+
+with test_tabs
+
+const width = 720
+const height = 450
+
+// The software GPU is slow, so the tab draws only when a test asks to look.
+fn open_world() -> BrowserTab {
+  tab = open_blank_tab()
+  tab.add_gpu()
+  tab.resize(width, height)
+  tab.set_gpu_drawing(false)
+  tab.visit("/")
+  tab
+}
+
+fn look(tab: BrowserTab) {
+  tab.set_gpu_drawing(true)
+  wait(40ms)
+  tab.set_gpu_drawing(false)
+}
+
+// The window shows 1440 by 900 millimeters, of which the top 180 are the sofa.
+fn color_at(tab: BrowserTab, place: Vec2) -> TestColor {
+  tab.color_at(css("canvas"), F64(place.x) / 2.0, F64(place.y + 180) / 2.0)
+}
+
+fn brightness(color: TestColor) -> Int { (color.r + color.g + color.b) / 3 }
+
+test "the sun shines through a gap in the sofa's fringe, onto a wooden floor" {
+  tab = open_world()
+  look(tab)
+  (gap, tassel, leg) = (vec2(704, -25), vec2(500, -25), vec2(158, -25))
+  expect brightness(color_at(tab, gap)) > 170
+  expect brightness(color_at(tab, tassel)) < 130
+  expect brightness(color_at(tab, leg)) < 80
+
+  rail = color_at(tab, vec2(720, -140))
+  expect rail.g > rail.r
+
+  (sunlit, shaded) = (color_at(tab, vec2(740, 40)), color_at(tab, vec2(20, 690)))
+  expect sunlit.r > sunlit.b + 40 and brightness(sunlit) > brightness(shaded) + 60
+}
+
+test "without a GPU, the page says what it needs" {
+  expect open_tab("/").is_visible("This page needs WebGPU.")
+}
