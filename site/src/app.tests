@@ -29,6 +29,10 @@ fn color_at(tab: BrowserTab, place: Vec2) -> TestColor {
 
 fn brightness(color: TestColor) -> Int { (color.r + color.g + color.b) / 3 }
 
+fn point_at(tab: BrowserTab, place: Vec2) {
+  tab.point_at(css("canvas"), F64(place.x) / 2.0, F64(place.y + 180) / 2.0)
+}
+
 test "the sun shines through a gap in the sofa's fringe, onto a wooden floor" {
   tab = open_world()
   look(tab)
@@ -42,6 +46,15 @@ test "the sun shines through a gap in the sofa's fringe, onto a wooden floor" {
 
   (sunlit, shaded) = (color_at(tab, vec2(740, 40)), color_at(tab, vec2(20, 690)))
   expect sunlit.r > sunlit.b + 40 and brightness(sunlit) > brightness(shaded) + 60
+}
+
+test "the picture comes back after the GPU has been taken away" {
+  tab = open_world()
+  wait(100ms)
+  tab.lose_gpu(missing_for: 1s)
+  wait(3s)
+  look(tab)
+  expect brightness(color_at(tab, vec2(704, -25))) > 170
 }
 
 test "without a GPU, the page says what it needs" {

@@ -2,10 +2,18 @@
 import browser
 import gpu
 import graphics
-import ./look/scene
-import ./world { World, step_seconds }
+import ./look/scene { Scene }
+import ./world { Touch, World, step_seconds }
 
 pub var has_gpu: Bool? = none
+
+// A scene is only good for the GPU that it was made on.
+var is_scene_stale = false
+
+// These wait for the next frame, so that even the quickest tap isn't missed.
+var touches = List<Touch>()
+
+pub fn touch(what: Touch) { @touches.push(what) }
 
 // A browser may take its GPU away, as after a long sleep, and then have none for a while.
 task find_gpu {
@@ -13,7 +21,7 @@ task find_gpu {
     @has_gpu = await gpu.start()
     if @has_gpu == true {
       await gpu.lost()
-      @has_gpu = none
+      (@has_gpu, @is_scene_stale) = (none, true)
     }
 
     await sleep(2s)
@@ -22,7 +30,7 @@ task find_gpu {
 
 pub fn run(canvas: HTMLCanvasElement) {
   var last_frame = await Window.next_frame(), unspent = step_seconds / 4
-  var world = World(aspect_of(canvas))
+  var world = World(aspect_of(canvas)), scene: Scene? = none
   loop {
     now = await Window.next_frame()
 
@@ -30,14 +38,17 @@ pub fn run(canvas: HTMLCanvasElement) {
     unspent = min(unspent + F32((now - last_frame) / 1000.0), 4.25 * step_seconds)
     last_frame = now
     world.resize(aspect_of(canvas))
+    for what in replace(edit @touches, []) { world.touch(what) }
     while unspent >= step_seconds {
       world.step()
       unspent -= step_seconds
     }
 
-    if @has_gpu == true {
-      graphics.resize_to_display(canvas)
-      scene.draw(world, canvas)
+    if replace(edit @is_scene_stale, false) { scene = none }
+    if @has_gpu == true and scene is none { scene = Scene(world) }
+    if edit scene is some(shown) {
+      graphics.resize_to_display(canvas, most_pixels: 3_000_000)
+      shown.draw(world, canvas)
     }
   }
 }

@@ -1,16 +1,48 @@
 // Everything under the sofa. It's all on the CPU, so it outlasts a GPU that's taken away.
+import shading { Vec2 }
+import ./motion/air { Air }
+import ./motion/hand { Hand }
 import ./room { Room }
 
 pub const step_seconds: F32 = 1.0 / 60.0
 
-pub type World { pub readonly room: Room, aspect: F32, steps: Size = 0 }
+// What the pointer did. Each point runs from (0, 0) to (1, 1) across the window.
+pub type Touch = move(Vec2) | press(Vec2) | release | leave
+
+pub type World {
+  pub readonly room: Room,
+  pub readonly air: Air,
+  pub readonly hand: Hand = Hand(),
+  aspect: F32,
+  steps: Size = 0,
+}
 
 // `aspect` is the window's width over its height.
-pub fn World.new(aspect: F32) -> World { World { room: Room(aspect, 0), aspect } }
+pub fn World.new(aspect: F32) -> World {
+  room = Room(aspect, 0)
+  World { room, air: Air(room.size), aspect }
+}
 
-pub fn World.resize(edit self, aspect: F32) { @aspect = aspect }
+pub fn World.resize(edit self, aspect: F32) {
+  if aspect == @aspect { return }
+  @aspect = aspect
+  @room = Room(aspect, @room.time)
+  @air = Air(@room.size)
+}
+
+pub fn World.touch(edit self, touch: Touch) {
+  match touch {
+    :move(uv) => @hand.move_to(@room.from_window(uv))
+    :press(uv) => @hand.press(@room.from_window(uv))
+    :release => @hand.release()
+    :leave => @hand.leave()
+  }
+}
 
 pub fn World.step(edit self) {
   @steps += 1
   @room = Room(@aspect, F32(@steps) * step_seconds)
+  @hand.step(step_seconds)
+  @hand.fan(edit @air)
+  @air.step(@room.time, step_seconds)
 }

@@ -2,18 +2,27 @@
 import browser
 import gpu
 import graphics { Frame, RenderPass, Sampler, Texture }
-import shading { Quad, Rgb, Vec2, black, exp, smoothstep, transparent, vec2 }
+import shading { tanh, Quad, Rgb, Vec2, black, exp, smoothstep, transparent, vec2 }
+import ../motion/air { Air }
 import ../room { Room, sofa_height }
 import ../world { World }
 import ./floorboards
+import ./motes
 import ./sofa
 
 // The smaller copies of a picture are its blurs.
 const with_blurs = Sampler { repeats: false, most_mipmaps: 6 }
 
-pub fn draw(world: World, canvas: HTMLCanvasElement) {
+// What the picture keeps on the GPU from one frame to the next.
+pub type Scene { motes: gpu.Buffer<motes.Mote>, drawn_at: F32 }
+
+pub fn Scene.new(world: World) -> Scene { Scene { motes: motes.new(), drawn_at: world.room.time } }
+
+pub fn Scene.draw(edit self, world: World, canvas: HTMLCanvasElement) {
   var frame = Frame.new(canvas)
   room = world.room
+  motes.drift(edit @motes, world.air, room, room.time - @drawn_at)
+  @drawn_at = room.time
   picture = frame.render_to_texture(
     frame.width,
     frame.height,
@@ -22,7 +31,8 @@ pub fn draw(world: World, canvas: HTMLCanvasElement) {
     (edit pass) => {
       pass.camera = room.camera()
       draw_floor(edit pass, room)
-      draw_sofa(edit pass, room)
+      draw_sofa(edit pass, room, world.air)
+      motes.draw(edit pass, @motes, room)
     },
   )
 
@@ -36,13 +46,16 @@ fn draw_floor(edit pass: RenderPass, room: Room) {
   })
 }
 
-fn draw_sofa(edit pass: RenderPass, room: Room) {
+fn draw_sofa(edit pass: RenderPass, room: Room, air: Air) {
   band = Quad.rectangle(vec2(room.size.x / 2, -60), vec2(room.size.x, sofa_height + 60), 0)
   pass.draw_quads(
     gpu.Buffer.of([band]),
     :premultiplied,
     quad => quad,
-    (pixel, _) => sofa.color_at(room, pixel.position_2d(), 0),
+    (pixel, _) => {
+      at = pixel.position_2d()
+      sofa.color_at(room, at, tanh(air.velocity_at(vec2(at.x, 20)).x / 300) * 30)
+    },
   )
 }
 

@@ -1,0 +1,47 @@
+// The viewer's pointer, which follows the cursor smoothly so that it has a steady velocity.
+import shading { Vec2 }
+import ./air { Air }
+
+const fastest_draft: F32 = 1100.0
+
+// `cursor` is where the browser last saw the pointer, and is none once that has left.
+pub type Hand {
+  pub readonly at: Vec2 = Vec2.zero(),
+  pub readonly velocity: Vec2 = Vec2.zero(),
+  pub readonly is_pressed: Bool = false,
+  cursor: Vec2? = none,
+}
+
+pub fn Hand.new() -> Hand { Hand {} }
+
+pub fn Hand.is_here(self) -> Bool { @cursor is not none }
+
+pub fn Hand.move_to(edit self, at: Vec2) {
+  if @cursor is none { @at = at }
+  @cursor = at
+}
+
+// A finger that lands somewhere new hasn't swept through the air on its way there.
+pub fn Hand.press(edit self, at: Vec2) { (@at, @cursor, @is_pressed) = (at, at, true) }
+
+pub fn Hand.release(edit self) { @is_pressed = false }
+
+pub fn Hand.leave(edit self) { (@cursor, @is_pressed) = (none, false) }
+
+pub fn Hand.step(edit self, seconds: F32) {
+  @velocity = ((@cursor else @at) - @at) * 16
+  @at += @velocity * seconds
+}
+
+// A moving hand makes a draft, and a pressed one makes a broader and stronger draft.
+pub fn Hand.fan(self, edit air: Air) {
+  speed = @velocity.length()
+  if speed < 10 { return }
+  draft = @velocity * min(1.2, fastest_draft / speed)
+  grip = min(speed / 300, 1.0)
+  if @is_pressed {
+    air.stir(@at, draft, 105, grip * 0.4)
+  } else {
+    air.stir(@at, draft, 75, grip * 0.22)
+  }
+}
