@@ -1,6 +1,9 @@
 import shading { Vec2, vec2 }
 import test_tabs { BrowserTab, TestColor, css, open_blank_tab, open_tab, wait }
 
+import ./rules/fiber { Kind }
+import ./world { World }
+
 with test_tabs
 
 const width = 720
@@ -34,6 +37,7 @@ fn point_at(tab: BrowserTab, place: Vec2) {
 }
 
 test "the sun shines through a gap in the sofa's fringe, onto a wooden floor" {
+  set_time_limit(120s)
   tab = open_world()
   look(tab)
   (gap, tassel, leg) = (vec2(704, -25), vec2(500, -25), vec2(158, -25))
@@ -48,7 +52,53 @@ test "the sun shines through a gap in the sofa's fringe, onto a wooden floor" {
   expect sunlit.r > sunlit.b + 40 and brightness(sunlit) > brightness(shaded) + 60
 }
 
+// The brightest of the pixels that are next to a place, for things as thin as a hair.
+fn brightest_near(tab: BrowserTab, place: Vec2) -> Int {
+  [vec2(0, 0), vec2(2, 0), vec2(-2, 0), vec2(0, 2), vec2(0, -2)]
+      .map(by => brightness(color_at(tab, place + by)))
+      .max()
+    else 0
+}
+
+// Every visit begins alike, so a new World says where things should be in the first picture.
+test "loose hair, fur, lint and crumbs are drawn where they lie" {
+  set_time_limit(120s)
+  tab = open_world()
+  look(tab)
+  litter = World(1.6).litter
+  for kind in [Kind.hair, :fur, :lint, :crumb] {
+    var places = List<Vec2>()
+    for number, body in litter.bodies {
+      clump = litter.ledger.floor[number].clump
+      if clump.is_loose() and clump.seed.kind == kind and body.at.y > 450 {
+        places.push(body.at + body.curls[0].turned(body.turn).point(0.5).xy())
+      }
+    }
+
+    on = places[..6].sum(place => brightest_near(tab, place))
+    beside = places[..6].sum(place => brightest_near(tab, place + vec2(0, -24)))
+    expect on > beside + 6 * 8
+  }
+}
+
+test "a dust bunny is a pale ball, whose shadow falls away from the sun" {
+  set_time_limit(120s)
+  tab = open_world()
+  look(tab)
+  world = World(1.6)
+  number = world.litter.bunnies().max_by(bunny => world.litter.clump(bunny).size())
+    else panic("there are bunnies")
+  body = world.litter.bodies[number]
+  downlight = world.room.downlight(body.at) * body.radius
+
+  // Sunlit oak can be nearly as bright as fluff, but has far less blue in it.
+  expect color_at(tab, body.at).b > color_at(tab, body.at - downlight * 2).b + 35
+  expect brightness(color_at(tab, body.at + downlight * 1.6))
+    < brightness(color_at(tab, body.at + downlight * 5)) - 8
+}
+
 test "the picture comes back after the GPU has been taken away" {
+  set_time_limit(120s)
   tab = open_world()
   wait(100ms)
   tab.lose_gpu(missing_for: 1s)

@@ -1,7 +1,11 @@
 // Everything under the sofa. It's all on the CPU, so it outlasts a GPU that's taken away.
+import random { Rng }
 import shading { Vec2 }
 import ./motion/air { Air }
+import ./motion/gathering
 import ./motion/hand { Hand }
+import ./motion/litter { Litter }
+import ./motion/snagging
 import ./room { Room }
 
 pub const step_seconds: F32 = 1.0 / 60.0
@@ -12,19 +16,25 @@ pub type Touch = move(Vec2) | press(Vec2) | release | leave
 pub type World {
   pub readonly room: Room,
   pub readonly air: Air,
+  pub readonly litter: Litter,
   pub readonly hand: Hand = Hand(),
+  rng: Rng,
   aspect: F32,
   steps: Size = 0,
 }
 
 // `aspect` is the window's width over its height.
-pub fn World.new(aspect: F32) -> World {
+pub fn World.new(aspect: F32, seed: Int = 1) -> World {
   room = Room(aspect, 0)
-  World { room, air: Air(room.size), aspect }
+  var litter = Litter {}, rng = random.new(seed)
+  gathering.strew(edit litter, room, edit rng)
+  World { room, air: Air(room.size), litter, rng, aspect }
 }
 
 pub fn World.resize(edit self, aspect: F32) {
   if aspect == @aspect { return }
+  stretch = Room(aspect, 0).size / @room.size
+  for _, edit body in @litter.bodies { body.at *= stretch }
   @aspect = aspect
   @room = Room(aspect, @room.time)
   @air = Air(@room.size)
@@ -45,4 +55,13 @@ pub fn World.step(edit self) {
   @hand.step(step_seconds)
   @hand.fan(edit @air)
   @air.step(@room.time, step_seconds)
+  gathering.drift_in(edit @litter, @room, edit @rng, step_seconds)
+  @litter.step(@room, @air, step_seconds)
+
+  // These two visit every fiber, so they take turns.
+  if @steps % 2 == 0 {
+    snagging.tangle(edit @litter, @room, @steps / 2)
+  } else {
+    @litter.wind_up(0.08)
+  }
 }

@@ -30,7 +30,7 @@ fn wood(at: Vec2) -> Rgb {
   hill = noise(vec2(across * 1.3 + tone * 40, at.y * 0.0022 + tone * 90))
   rings = sin(hill * 46 + across * 20) * 0.5 + 0.5
   pores = noise(vec2(at.x * 0.7, at.y * 0.02))
-  color = rgb(0.05, 0.025, 0.015).mix(rgb(0.082, 0.045, 0.025), tone)
+  color = rgb(0.045, 0.025, 0.017).mix(rgb(0.074, 0.043, 0.027), tone)
 
   from_side = (0.5 - (across - 0.5).abs()) * board_width
   from_end = (0.5 - (fract(along) - 0.5).abs()) * board_length

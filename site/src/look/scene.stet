@@ -1,28 +1,40 @@
 // Draws the world, from the floor up.
 import browser
 import gpu
-import graphics { Frame, RenderPass, Sampler, Texture }
-import shading { tanh, Quad, Rgb, Vec2, black, exp, smoothstep, transparent, vec2 }
+import graphics { Mesh, Frame, RenderPass, Sampler, Texture }
+import shading { log2, tanh, Quad, Rgb, Vec2, black, exp, smoothstep, transparent, vec2 }
 import ../motion/air { Air }
 import ../room { Room, sofa_height }
 import ../world { World }
 import ./floorboards
 import ./motes
+import ./fluff
+import ./puffs
 import ./sofa
+import ./strands
 
 // The smaller copies of a picture are its blurs.
 const with_blurs = Sampler { repeats: false, most_mipmaps: 6 }
 
 // What the picture keeps on the GPU from one frame to the next.
-pub type Scene { motes: gpu.Buffer<motes.Mote>, drawn_at: F32 }
+pub type Scene { motes: gpu.Buffer<motes.Mote>, ribbons: Mesh<strands.Corner>, drawn_at: F32 }
 
-pub fn Scene.new(world: World) -> Scene { Scene { motes: motes.new(), drawn_at: world.room.time } }
+pub fn Scene.new(world: World) -> Scene {
+  Scene { motes: motes.new(), ribbons: strands.ribbons(), drawn_at: world.room.time }
+}
 
 pub fn Scene.draw(edit self, world: World, canvas: HTMLCanvasElement) {
   var frame = Frame.new(canvas)
   room = world.room
   motes.drift(edit @motes, world.air, room, room.time - @drawn_at)
   @drawn_at = room.time
+  pixel_size = room.size.x / F32(frame.width)
+  layers = fluff.layers(world.litter, room)
+  shadows = frame.render_to_texture(480, 480, transparent, format: :r8, (edit pass) => {
+    pass.camera = room.camera()
+    puffs.draw_shadows(edit pass, layers.shadows)
+  })
+
   picture = frame.render_to_texture(
     frame.width,
     frame.height,
@@ -30,19 +42,26 @@ pub fn Scene.draw(edit self, world: World, canvas: HTMLCanvasElement) {
     sampler: with_blurs,
     (edit pass) => {
       pass.camera = room.camera()
-      draw_floor(edit pass, room)
+      draw_floor(edit pass, room, shadows)
+      strands.draw(edit pass, @ribbons, layers.loose, pixel_size)
+      puffs.draw(edit pass, layers.puffs)
+      strands.draw(edit pass, @ribbons, layers.wound, pixel_size)
       draw_sofa(edit pass, room, world.air)
       motes.draw(edit pass, @motes, room)
     },
   )
 
-  frame.render_to_screen(black, (edit pass) => pass.fill(pixel => develop(picture, pixel.uv)))
+  frame.render_to_screen(
+    black,
+    (edit pass) => pass.fill(pixel => develop(picture, pixel.uv, pixel_size)),
+  )
 }
 
-fn draw_floor(edit pass: RenderPass, room: Room) {
+fn draw_floor(edit pass: RenderPass, room: Room, shadows: Texture) {
   pass.fill(pixel => {
     at = pixel.position_2d()
-    floorboards.color_at(room, at, 0).mix(sofa.beyond(room, at), smoothstep(4, -34, at.y))
+    floorboards.color_at(room, at, shadows.sample(pixel.uv).r)
+      .mix(sofa.beyond(room, at), smoothstep(4, -34, at.y))
   })
 }
 
@@ -60,10 +79,11 @@ fn draw_sofa(edit pass: RenderPass, room: Room, air: Air) {
 }
 
 // Adds a glow around the highlights, darkens the corners, and lets bright colors fade to white.
-fn develop(picture: Texture, uv: Vec2) -> Rgb {
-  glow = (picture.sample(uv, 3.5) + picture.sample(uv, 5.5)).rgb()
+fn develop(picture: Texture, uv: Vec2, pixel_size: F32) -> Rgb {
+  glow =
+    (picture.sample(uv, log2(10 / pixel_size)) + picture.sample(uv, log2(32 / pixel_size))).rgb()
   vignette = 1.15 - (uv - vec2(0.5, 0.4)).length_squared() * 0.9
   ((picture.sample(uv).rgb() + glow * glow * 0.06 + glow * 0.04) * vignette).map(
-    amount => 1 - exp(amount * -1.35)
+    amount => (1 - exp(amount * -1.6)).pow(1.22)
   )
 }

@@ -87,7 +87,7 @@ fn Air.even_out(edit self) {
 
 // The room's own slow currents: eddies that fit the floor, and swell and fade out of step.
 fn breeze(uv: Vec2, time: F32) -> Vec2 {
-  eddies(uv, 2, 1) * (sin(time * 0.11 + 1) * 46) + eddies(uv, 3, 2) * (sin(time * 0.19) * 34)
+  eddies(uv, 2, 1) * (sin(time * 0.11 + 1) * 66) + eddies(uv, 3, 2) * (sin(time * 0.19) * 48)
 }
 
 fn eddies(uv: Vec2, across: F32, down: F32) -> Vec2 {

@@ -1,0 +1,93 @@
+// Turns the fluff on the floor into things to draw.
+import shading { Rgb, Vec2, Vec3, black, smoothstep }
+import ../motion/body { Body }
+import ../motion/litter { Litter }
+import ../room { Room }
+import ../rules/clump { Clump }
+import ./puffs { Puff, Shadow }
+import ./strands { Strand }
+
+// The lists are drawn in this order, so that clumps roll over what lies flat.
+pub data Layers {
+  shadows: List<Shadow> = [],
+  loose: List<Strand> = [],
+  puffs: List<Puff> = [],
+  wound: List<Strand> = [],
+}
+
+pub fn layers(litter: Litter, room: Room) -> Layers {
+  var found = Layers {}
+  for number, body in litter.bodies {
+    clump = litter.ledger.floor[number].clump
+    if clump.is_loose() {
+      found.add_loose(clump, body, room)
+    } else {
+      found.add_clump(clump, body, room)
+    }
+  }
+
+  found
+}
+
+fn Layers.add_loose(edit self, clump: Clump, body: Body, room: Room) {
+  (at, light, downlight) = (body.at, room.light(body.at), room.downlight(body.at))
+  kind = clump.seed.kind
+  @loose.push(
+    Strand(
+      clump.seed,
+      body.curls[0].turned(body.turn),
+      at,
+      light,
+      if kind == :lint { 0.36 } else { 0.8 },
+      if kind == :lint { 3.5 } else { 0 },
+    )
+  )
+  if kind == :lint {
+    @puffs.push(Puff {
+      at,
+      radius: 9,
+      color: strands.color_of(kind) * light,
+      opacity: 0.07,
+      downlight,
+    })
+  } else if kind == :crumb {
+    @shadows.push(Shadow { at, radius: 4, length: 18, darkness: 0.9, downlight })
+  }
+}
+
+fn Layers.add_clump(edit self, clump: Clump, body: Body, room: Room) {
+  (at, radius, downlight) = (body.at, body.radius, room.downlight(body.at))
+
+  // A ball is wider than a sunbeam, so it's lit by the light at several places.
+  aside = downlight.perpendicular() * (radius * 0.6)
+  light = (room.light(at) + room.light(at + aside) + room.light(at - aside)) / 3
+  opacity = thickness(clump)
+  @shadows.push(Shadow { at, radius, length: radius * 3.4, darkness: opacity.sqrt(), downlight })
+  @puffs.push(Puff { at, radius, color: felt_color(clump) * light, opacity, downlight })
+  for k, fiber in clump.fibers {
+    curl = body.curls[k].turned(body.turn)
+    (lit, showing) = exposure(curl.middle / radius, downlight)
+    @wound.push(
+      Strand(fiber, curl, at, light * lit, 0.85 - (1 - showing) * opacity * 0.85, fray_of(radius))
+    )
+  }
+}
+
+pub fn fray_of(radius: F32) -> F32 { min(3 + radius * 0.3, 17.0) }
+
+// How much a clump hides what's behind it, from 0.0 to 1.0.
+pub fn thickness(clump: Clump) -> F32 { F32(clump.size()) / F32(clump.size() + 9) }
+
+// The color that a clump's fibers blend into.
+pub fn felt_color(clump: Clump) -> Rgb {
+  var sum = black
+  for fiber in clump.fibers { sum += strands.color_of(fiber.kind) }
+  sum / F32(clump.size())
+}
+
+// How brightly a fiber is lit, and how much of it shows, at a place in a ball whose radius is 1.0.
+pub fn exposure(place: Vec3, downlight: Vec2) -> (F32, F32) {
+  facing = place.z * 0.3 - place.xy().dot(downlight) * 0.62
+  at_the_edge = smoothstep(0.6, 0.95, place.xy().length())
+  (0.3 + place.length() * 0.55 + facing, max(smoothstep(-0.35, 0.3, place.z), at_the_edge))
+}

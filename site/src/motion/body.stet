@@ -1,0 +1,120 @@
+// Where a piece of fluff is, and how it moves. The ledger says what it's made of.
+import shading { Vec3, Vec2, vec2, vec3 }
+import ../room { Room, leg_radius }
+import ../rules/clump { Clump }
+import ./curl { Curl, leaning, quirk }
+import ./turn { Turn }
+
+// Friction slows things by this many millimeters a second in each second.
+const sliding_friction: F32 = 240.0
+const rolling_friction: F32 = 60.0
+
+// A clump of this many fibers is a dust bunny.
+pub const bunny_size = 20
+
+// `curls` has the shape of each of the clump's fibers, in the same order, and `sides` has the side
+// of the ball that each is wound onto.
+pub data Body {
+  at: Vec2,
+  velocity: Vec2 = Vec2.zero(),
+  turn: Turn,
+  radius: F32,
+  curls: List<Curl>,
+  sides: List<Vec3>,
+}
+
+pub fn Body.loose(clump: Clump, at: Vec2) -> Body {
+  Body {
+    at,
+    turn: Turn.flat(quirk(clump.seed, 2) * 7),
+    radius: radius_of(clump),
+    curls: [Curl.flat(clump.seed)],
+    sides: [leaning(clump.seed)],
+  }
+}
+
+pub fn Body.is_bunny(self) -> Bool { @curls.size >= bunny_size }
+
+// A place on the floor that the clump's fiber number `k` passes over.
+pub fn Body.point(self, k: Int, t: F32) -> Vec2 { @at + @turn.apply(@curls[k].point(t)).xy() }
+
+// Takes on a guest's fibers just where they are, and its momentum. `clump` is the two together, and
+// `share` is the guest's part of its weight.
+pub fn Body.absorb(edit self, guest: Body, clump: Clump, share: F32) {
+  center = @at.mix(guest.at, share)
+  shift = @turn.undo(Vec3.of(center - @at, 0))
+  for edit own in @curls { own.middle -= shift }
+
+  // A small guest stays a patch on one side, and a large one spreads right around.
+  side = @turn.undo(Vec3.of((guest.at - @at).normalize_or_zero(), 0))
+  for arriving in guest.curls {
+    spread = leaning(clump.fibers[@curls.size]) * (0.7 + share * 3)
+    @curls.push(arriving.turned(guest.turn).reframed(Vec3.of(center - guest.at, 0), @turn))
+    @sides.push((side + spread).normalize_or_zero())
+  }
+
+  (@at, @velocity) = (center, @velocity.mix(guest.velocity, share))
+}
+
+// Eases each fiber toward its place in the ball, by `amount` of the way.
+pub fn Body.wind_up(edit self, clump: Clump, amount: F32) {
+  @radius += (radius_of(clump) - @radius) * amount
+  if clump.is_loose() { return }
+  for k, edit own in @curls {
+    own = own.mix(
+      own.wound(clump.fibers[k], @sides[k], @radius, F32(k) / F32(clump.size())),
+      amount,
+    )
+  }
+}
+
+pub fn radius_of(clump: Clump) -> F32 { F32(clump.bulk).pow(0.43) * 3.1 }
+
+// Bulk for each milligram. Lint has 8, and a crumb has almost none.
+pub fn airiness(clump: Clump) -> F32 { F32(clump.bulk) / F32(clump.weight) }
+
+// The airier a clump is, the sooner it takes on the wind's velocity.
+pub fn Body.blow(edit self, clump: Clump, wind: Vec2, seconds: F32) {
+  catching = 0.4 + airiness(clump) * 0.75
+  @velocity += (wind - @velocity) * (catching * seconds)
+}
+
+pub fn Body.travel(edit self, clump: Clump, seconds: F32) {
+  friction = (if clump.is_loose() { sliding_friction } else { rolling_friction }) * seconds
+  speed = @velocity.length()
+  if speed <= friction {
+    @velocity = Vec2.zero()
+    return
+  }
+
+  @velocity *= 1 - friction / speed
+  moved = @velocity * seconds
+  @at += moved
+
+  // A loose fiber twirls flat on the floor, and a clump rolls.
+  twirl = (quirk(clump.seed, 3) - 0.5) * speed * seconds
+  @turn = @turn.spun(
+    if clump.is_loose() {
+      vec3(0, 0, twirl * 0.06)
+    } else {
+      vec3(-moved.y, moved.x, twirl * 0.6) / (@radius + 6)
+    }
+  )
+}
+
+// Air that's squeezed along the walls and the fringe eases fluff away, so that none gets stuck.
+pub fn Body.keep_in(edit self, room: Room, seconds: F32) {
+  margin = vec2(@radius, @radius).min(room.size * 0.3)
+  @push_toward(@at.max(margin + 20).min(room.size - margin - 20), 14 * seconds)
+  @at = @at.max(margin * 0.5).min(room.size - margin * 0.5)
+
+  leg = room.leg_near(@at.x)
+  clearance = leg_radius + @radius * 0.7
+  if (@at - leg).length_squared() < clearance * clearance {
+    @push_toward(leg + (@at - leg).normalize_or_zero() * clearance, 90 * seconds)
+  }
+}
+
+pub fn Body.push_toward(edit self, place: Vec2, firmness: F32) {
+  @velocity += (place - @at) * firmness
+}

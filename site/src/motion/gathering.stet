@@ -1,0 +1,76 @@
+// Where fluff comes from: some is there at the start, and more keeps drifting in from the room.
+import math { tau }
+import random { Rng }
+import shading { Vec2, direction, vec2 }
+import ../room { Room }
+import ../rules/fiber { Kind }
+import ./litter { Litter }
+import ./snagging
+
+// Nothing more drifts in while the floor has this many fibers.
+pub const crowded = 1700
+
+const household_dust: [Kind; _] = [
+  :lint, :lint, :lint, :lint, :lint, :lint, :lint, :hair, :hair, :hair, :fur, :fur, :crumb,
+]
+
+fn any_dust(edit rng: Rng) -> Kind { household_dust[rng.below(household_dust.size)] }
+
+// A point from (0, 0) to (1, 1).
+pub fn any_point(edit rng: Rng) -> Vec2 {
+  (x, y) = rng.float32_pair()
+  vec2(x, y)
+}
+
+// Where the first bunnies are, as a fraction of the floor, and how many fibers each has.
+const first_bunnies: [(Vec2, Int); _] = [
+  (vec2(0.42, 0.4), 85),
+  (vec2(0.63, 0.24), 40),
+  (vec2(0.2, 0.25), 30),
+  (vec2(0.6, 0.7), 52),
+  (vec2(0.84, 0.36), 24),
+  (vec2(0.36, 0.82), 26),
+]
+
+// The first bunnies are rolled by the same rules as any others, so their histories are real.
+fn roll_first_bunnies(edit litter: Litter, room: Room, edit rng: Rng) {
+  for (place, size) in first_bunnies {
+    for _ in 0..size {
+      (angle, distance) = rng.float32_pair()
+      at = place * room.size + direction(angle * tau) * (distance * 110)
+      litter.drop(any_dust(edit rng), at)
+    }
+  }
+
+  homes = first_bunnies.map(((place, _)) => place * room.size)
+  for round in 0..90 {
+    for _, edit body in litter.bodies {
+      home = homes.min_by(place => (place - body.at).length()) else body.at
+      body.velocity = (any_point(edit rng) - 0.5) * 500
+      body.at = body.at.mix(home, 0.04) + body.velocity * 0.01
+    }
+
+    snagging.tangle(edit litter, room, round)
+    litter.wind_up(0.15)
+  }
+
+  for _, edit body in litter.bodies { body.velocity = Vec2.zero() }
+}
+
+pub fn strew(edit litter: Litter, room: Room, edit rng: Rng) {
+  roll_first_bunnies(edit litter, room, edit rng)
+  for _ in 0..420 {
+    litter.drop(any_dust(edit rng), any_point(edit rng) * (room.size - 40) + 20)
+  }
+}
+
+// Light things blow in under the fringe, and crumbs fall from between the cushions.
+pub fn drift_in(edit litter: Litter, room: Room, edit rng: Rng, seconds: F32) {
+  if not rng.chance(F64(seconds) * 5.0) or litter.ledger.fibers_on_floor() >= crowded { return }
+  (kind, place, toss) = (any_dust(edit rng), any_point(edit rng), any_point(edit rng))
+  if kind == :crumb {
+    litter.drop(kind, place * room.size, (toss - 0.5) * 200)
+  } else {
+    litter.drop(kind, vec2(place.x * room.size.x, 0), vec2(toss.x * 300 - 150, 300 + toss.y * 1400))
+  }
+}

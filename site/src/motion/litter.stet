@@ -1,0 +1,67 @@
+// All the fluff on the floor. Each change goes through the ledger first, and the bodies follow it.
+import shading { Vec2 }
+import ../room { Room }
+import ../rules/clump { Clump }
+import ../rules/fiber { Kind }
+import ../rules/ledger { Ledger, Number }
+import ../rules/snag { Snag }
+import ./air { Air }
+import ./body { Body }
+
+// There's a body for each number on the ledger's floor.
+pub data Litter { ledger: Ledger = Ledger(), bodies: Map<Number, Body> = Map() }
+
+pub fn Litter.drop(edit self, kind: Kind, at: Vec2, velocity: Vec2 = Vec2.zero()) {
+  number = @ledger.admit(kind)
+  @bodies[number] = Body { ..Body.loose(@ledger.floor[number].clump, at), velocity }
+}
+
+// The smaller of the two becomes part of the larger, if the snag holds.
+pub fn Litter.join(edit self, one: Number, other: Number, snag: Snag) {
+  is_larger = @clump(one).size() >= @clump(other).size()
+  (host, guest) = if is_larger { (one, other) } else { (other, one) }
+  guest_weight = @clump(guest).weight
+  if not @ledger.join(host, guest, snag) { return }
+  joining = @bodies.swap_remove(guest) else panic("all fluff has a body")
+  clump = @ledger.floor[host].clump
+  @bodies[host].absorb(joining, clump, F32(guest_weight) / F32(clump.weight))
+}
+
+pub fn Litter.clump(self, number: Number) -> read Clump { @ledger.floor[number].clump }
+
+pub fn Litter.bunnies(self) -> List<Number> {
+  var found = List<Number>()
+  for number, body in @bodies {
+    if body.is_bunny() { found.push(number) }
+  }
+
+  found
+}
+
+pub fn Litter.wind_up(edit self, amount: F32) {
+  for number, edit body in @bodies { body.wind_up(@ledger.floor[number].clump, amount) }
+}
+
+// Bunnies that meet gently nudge each other apart.
+fn Litter.jostle(edit self, seconds: F32) {
+  bunnies = @bunnies()
+  for one in bunnies {
+    for other in bunnies {
+      away = @bodies[one].at - @bodies[other].at
+      overlap = @bodies[one].radius + @bodies[other].radius - away.length()
+      if overlap > 0 {
+        @bodies[one].velocity += away.normalize_or_zero() * (overlap * 14 * seconds)
+      }
+    }
+  }
+}
+
+pub fn Litter.step(edit self, room: Room, air: Air, seconds: F32) {
+  @jostle(seconds)
+  for number, edit body in @bodies {
+    clump = @ledger.floor[number].clump
+    body.blow(clump, air.velocity_at(body.at), seconds)
+    body.travel(clump, seconds)
+    body.keep_in(room, seconds)
+  }
+}
