@@ -97,6 +97,41 @@ test "a dust bunny is a pale ball, whose shadow falls away from the sun" {
     < brightness(color_at(tab, body.at + downlight * 5)) - 8
 }
 
+// How many of a grid of pixels around a place are clearly more red than anything else.
+fn red_pixels(tab: BrowserTab, around: Vec2, spacing: F32) -> Int {
+  List
+    .filled_by(289, k => color_at(tab, around + vec2(F32(k % 17 - 8), F32(k / 17 - 8)) * spacing))
+    .count(color => color.r > color.g * 2 + 10)
+}
+
+fn rub(tab: BrowserTab, place: Vec2, strokes: Int) {
+  point_at(tab, place)
+  tab.pointer_down()
+  for k in 0..strokes {
+    point_at(tab, place + vec2(if k % 2 == 0 { -70 } else { 70 }, 0))
+    wait(130ms)
+  }
+
+  tab.pointer_up()
+}
+
+test "each sock is drawn in its own color, and rubbing one scatters that color" {
+  set_time_limit(120s)
+  tab = open_world()
+  look(tab)
+  [red, blue, gold, green] = World(1.6).socks
+      .map(sock => color_at(tab, sock.place_of(vec2(-105, -14))))
+    else panic("there are four socks")
+  expect red.r > red.g * 2 and blue.b > blue.r * 2
+  expect gold.r > gold.g > gold.b * 2 and green.g > green.r * 2
+
+  beside_sock = vec2(330, 490)
+  expect red_pixels(tab, beside_sock, 5) == 0
+  rub(tab, vec2(360, 365), 36)
+  look(tab)
+  expect red_pixels(tab, beside_sock, 5) > 1
+}
+
 test "the picture comes back after the GPU has been taken away" {
   set_time_limit(120s)
   tab = open_world()

@@ -6,7 +6,9 @@ import ./motion/gathering
 import ./motion/hand { Hand }
 import ./motion/litter { Litter }
 import ./motion/snagging
+import ./motion/socks { Sock }
 import ./room { Room }
+import ./rules/fiber { Dye }
 
 pub const step_seconds: F32 = 1.0 / 60.0
 
@@ -17,7 +19,9 @@ pub type World {
   pub readonly room: Room,
   pub readonly air: Air,
   pub readonly litter: Litter,
+  pub readonly socks: List<Sock>,
   pub readonly hand: Hand = Hand(),
+  held: Dye? = none,
   rng: Rng,
   aspect: F32,
   steps: Size = 0,
@@ -27,14 +31,16 @@ pub type World {
 pub fn World.new(aspect: F32, seed: Int = 1) -> World {
   room = Room(aspect, 0)
   var litter = Litter {}, rng = random.new(seed)
+  socks = gathering.stash_socks(edit litter, room)
   gathering.strew(edit litter, room, edit rng)
-  World { room, air: Air(room.size), litter, rng, aspect }
+  World { room, air: Air(room.size), litter, socks, rng, aspect }
 }
 
 pub fn World.resize(edit self, aspect: F32) {
   if aspect == @aspect { return }
   stretch = Room(aspect, 0).size / @room.size
   for _, edit body in @litter.bodies { body.at *= stretch }
+  for edit sock in @socks { sock.at *= stretch }
   @aspect = aspect
   @room = Room(aspect, @room.time)
   @air = Air(@room.size)
@@ -43,7 +49,10 @@ pub fn World.resize(edit self, aspect: F32) {
 pub fn World.touch(edit self, touch: Touch) {
   match touch {
     :move(uv) => @hand.move_to(@room.from_window(uv))
-    :press(uv) => @hand.press(@room.from_window(uv))
+    :press(uv) => {
+      @hand.press(@room.from_window(uv))
+      @held = @socks.last_where(sock => sock.covers(@hand.at))?.dye
+    }
     :release => @hand.release()
     :leave => @hand.leave()
   }
@@ -53,7 +62,8 @@ pub fn World.step(edit self) {
   @steps += 1
   @room = Room(@aspect, F32(@steps) * step_seconds)
   @hand.step(step_seconds)
-  @hand.fan(edit @air)
+  @use_hand()
+  for edit sock in @socks { sock.step(@room.size, step_seconds) }
   @air.step(@room.time, step_seconds)
   gathering.drift_in(edit @litter, @room, edit @rng, step_seconds)
   @litter.step(@room, @air, step_seconds)
@@ -64,4 +74,18 @@ pub fn World.step(edit self) {
   } else {
     @litter.wind_up(0.08)
   }
+}
+
+// The hand rubs the sock that it was pressed on, and otherwise it fans the air.
+fn World.use_hand(edit self) {
+  if not @hand.is_pressed { @held = none }
+  k = @socks.find_where(sock => sock.dye == @held) else return @hand.fan(edit @air)
+  @socks[k].drag(@hand.at, 85)
+  @socks[k].rub(
+    edit @litter,
+    :hand,
+    @hand.at,
+    min(@hand.velocity.length(), 1200.0) * step_seconds,
+    edit @rng,
+  )
 }

@@ -39,7 +39,7 @@ fn Layers.add_loose(edit self, clump: Clump, body: Body, room: Room) {
       at,
       light,
       if kind == :lint { 0.36 } else { 0.8 },
-      if kind == :lint { 3.5 } else { 0 },
+      if kind is :hair | :fur { 0 } else { 3.5 },
     )
   )
   if kind == :lint {

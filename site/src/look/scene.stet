@@ -7,6 +7,7 @@ import ../motion/air { Air }
 import ../room { Room, sofa_height }
 import ../world { World }
 import ./floorboards
+import ./knitting
 import ./motes
 import ./fluff
 import ./puffs
@@ -32,7 +33,7 @@ pub fn Scene.draw(edit self, world: World, canvas: HTMLCanvasElement) {
   layers = fluff.layers(world.litter, room)
   shadows = frame.render_to_texture(480, 480, transparent, format: :r8, (edit pass) => {
     pass.camera = room.camera()
-    puffs.draw_shadows(edit pass, layers.shadows)
+    puffs.draw_shadows(edit pass, layers.shadows + knitting.shadows(world.socks, room))
   })
 
   picture = frame.render_to_texture(
@@ -43,6 +44,7 @@ pub fn Scene.draw(edit self, world: World, canvas: HTMLCanvasElement) {
     (edit pass) => {
       pass.camera = room.camera()
       draw_floor(edit pass, room, shadows)
+      knitting.draw(edit pass, world.socks, world.litter.ledger, room)
       strands.draw(edit pass, @ribbons, layers.loose, pixel_size)
       puffs.draw(edit pass, layers.puffs)
       strands.draw(edit pass, @ribbons, layers.wound, pixel_size)

@@ -17,7 +17,7 @@ table style_of(kind: Kind) -> Style {
   :fur   => Style { width: 0.42, coil: 0.8, turns: 1.5, wisps: 0.25 }
   :lint  => Style { width: 0.36, coil: 3, turns: 4, wisps: 0.55 }
   :crumb => Style { width: 2.3, coil: 0.5, turns: 1, wisps: 1 }
-  else   => Style { width: 0.72, coil: 1.7, turns: 8, wisps: 0.25, hook: 2 }
+  else   => Style { width: 0.62, coil: 2, turns: 8, wisps: 0.2, hook: 2 }
 }
 
 pub table color_of(kind: Kind) -> Rgb {
@@ -26,7 +26,7 @@ pub table color_of(kind: Kind) -> Rgb {
   :lint        => rgb(0.5, 0.52, 0.58)
   :crumb       => rgb(0.7, 0.36, 0.09)
   :red_wool    => rgb(0.8, 0.04, 0.035)
-  :gold_wool   => rgb(0.95, 0.58, 0.03)
+  :gold_wool   => rgb(1, 0.46, 0.025)
   :green_wool  => rgb(0.07, 0.58, 0.2)
   :blue_wool   => rgb(0.04, 0.33, 0.95)
   :violet_wool => rgb(0.36, 0.11, 0.9)

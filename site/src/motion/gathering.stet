@@ -6,6 +6,7 @@ import ../room { Room }
 import ../rules/fiber { Kind }
 import ./litter { Litter }
 import ./snagging
+import ./socks { Sock }
 
 // Nothing more drifts in while the floor has this many fibers.
 pub const crowded = 1700
@@ -22,6 +23,19 @@ pub fn any_point(edit rng: Rng) -> Vec2 {
   vec2(x, y)
 }
 
+// What the ferret has stolen so far. Each place is a fraction of the floor.
+const first_socks: [Sock; _] = [
+  Sock { dye: :red, at: vec2(0.25, 0.52), angle: 0.35 },
+  Sock { dye: :blue, at: vec2(0.75, 0.5), angle: 2.5 },
+  Sock { dye: :gold, at: vec2(0.14, 0.83), angle: -0.5 },
+  Sock { dye: :green, at: vec2(0.87, 0.82), angle: -2.9 },
+]
+
+pub fn stash_socks(edit litter: Litter, room: Room) -> List<Sock> {
+  for sock in first_socks { litter.ledger.admit_sock(sock.dye) }
+  first_socks.map(sock => Sock { ..sock, at: sock.at * room.size })
+}
+
 // Where the first bunnies are, as a fraction of the floor, and how many fibers each has.
 const first_bunnies: [(Vec2, Int); _] = [
   (vec2(0.42, 0.4), 85),
@@ -34,11 +48,15 @@ const first_bunnies: [(Vec2, Int); _] = [
 
 // The first bunnies are rolled by the same rules as any others, so their histories are real.
 fn roll_first_bunnies(edit litter: Litter, room: Room, edit rng: Rng) {
-  for (place, size) in first_bunnies {
-    for _ in 0..size {
+  for k, (place, size) in first_bunnies {
+    for count in 0..size {
       (angle, distance) = rng.float32_pair()
       at = place * room.size + direction(angle * tau) * (distance * 110)
-      litter.drop(any_dust(edit rng), at)
+      if k > 0 and count % 4 == 0 {
+        _ = litter.shed(first_socks[k % first_socks.size].dye, at)
+      } else {
+        litter.drop(any_dust(edit rng), at)
+      }
     }
   }
 

@@ -2,7 +2,7 @@
 import shading { Vec2 }
 import ../room { Room }
 import ../rules/clump { Clump }
-import ../rules/fiber { Kind }
+import ../rules/fiber { Dye, Kind }
 import ../rules/ledger { Ledger, Number }
 import ../rules/snag { Snag }
 import ./air { Air }
@@ -12,8 +12,17 @@ import ./body { Body }
 pub data Litter { ledger: Ledger = Ledger(), bodies: Map<Number, Body> = Map() }
 
 pub fn Litter.drop(edit self, kind: Kind, at: Vec2, velocity: Vec2 = Vec2.zero()) {
-  number = @ledger.admit(kind)
-  @bodies[number] = Body { ..Body.loose(@ledger.floor[number].clump, at), velocity }
+  @lay(@ledger.admit(kind), at, velocity)
+}
+
+pub fn Litter.shed(edit self, dye: Dye, at: Vec2, velocity: Vec2 = Vec2.zero()) -> Number? {
+  number = try @ledger.shed(dye)
+  @lay(number, at, velocity)
+  number
+}
+
+fn Litter.lay(edit self, number: Number, at: Vec2, velocity: Vec2) {
+  @bodies[number] = Body { ..Body.loose(@clump(number), at), velocity }
 }
 
 // The smaller of the two becomes part of the larger, if the snag holds.

@@ -1,0 +1,76 @@
+// Where the socks lie, and what rubbing does to them. The ledger has their fibers and their charge.
+import random { Rng }
+import shading { Vec2, direction, vec2 }
+import ../rules/fiber { Dye }
+import ../rules/ledger { Holder }
+import ./gathering { any_point }
+import ./litter { Litter }
+
+// A sock gives up one fiber and takes some charge for each stretch of rubbing, in millimeters.
+const rub_length: F32 = 55.0
+const charge_per_rub = 12
+const charge_per_fiber = 3
+
+// The floor has to have room for what a sock sheds.
+pub const most_fibers = 2600
+
+// In its own frame, a sock is a line from its cuff to its heel and on to its toe, of this radius.
+pub const cuff = vec2(-112, -14)
+pub const heel = vec2(34, -14)
+pub const toe = vec2(88, 58)
+pub const thickness: F32 = 36.0
+
+// `ruffle` fades from 1.0 after it has been rubbed, and `rubbed` is the rubbing that's yet to
+// count.
+pub data Sock { dye: Dye, at: Vec2, angle: F32, ruffle: F32 = 0, rubbed: F32 = 0 }
+
+pub fn Sock.place_of(self, own: Vec2) -> Vec2 { @at + own.rotate(direction(@angle)) }
+
+pub fn Sock.covers(self, at: Vec2) -> Bool {
+  to_leg = distance_to_line(at, @place_of(cuff), @place_of(heel))
+  min(to_leg, distance_to_line(at, @place_of(heel), @place_of(toe))) < thickness + 8
+}
+
+pub fn distance_to_line(at: Vec2, from: Vec2, to: Vec2) -> F32 {
+  along = ((at - from).dot(to - from) / max((to - from).length_squared(), 0.001)).clamp(0, 1)
+  (at - from.mix(to, along)).length()
+}
+
+// A sock stays put under small strokes, and trails after a grip that goes further than `slack`.
+pub fn Sock.drag(edit self, grip: Vec2, slack: F32) {
+  offset = grip - @at
+  if offset.length() <= slack { return }
+  pull = offset * (1 - slack / offset.length()) * 0.3
+  @at += pull
+  @angle += direction(@angle).cross(pull) * -0.004
+}
+
+pub fn Sock.step(edit self, floor_size: Vec2, seconds: F32) {
+  @ruffle = max(@ruffle - seconds * 2, 0.0)
+  @at = @at.mix(@at.max(vec2(90, 90)).min(floor_size - 80), seconds * 4)
+}
+
+// Rubs a sock over this distance, at a place. Each fiber that comes off takes a little of the
+// sock's charge with it, and so is pushed away from the sock and drawn to the rubber.
+pub fn Sock.rub(
+  edit self,
+  edit litter: Litter,
+  rubber: Holder,
+  at: Vec2,
+  distance: F32,
+  edit rng: Rng,
+) {
+  proved require rubber is :hand | :ferret
+
+  @ruffle = min(@ruffle + distance / 60, 1.0)
+  @rubbed += distance
+  while @rubbed >= rub_length {
+    @rubbed -= rub_length
+    if litter.ledger.sock(@dye).fibers.is_empty() { continue }
+    litter.ledger.rub(@dye, rubber, charge_per_rub)
+    if litter.ledger.fibers_on_floor() >= most_fibers { continue }
+    toss = any_point(edit rng) - 0.5
+    number = litter.shed(@dye, at.mix(@at, 0.4) + toss * 70, toss * 1100) else continue
+    litter.ledger.conduct(:sock(@dye), :fluff(number), @dye.polarity * charge_per_fiber)
+  }
+}
