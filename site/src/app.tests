@@ -97,11 +97,14 @@ test "a dust bunny is a pale ball, whose shadow falls away from the sun" {
     < brightness(color_at(tab, body.at + downlight * 5)) - 8
 }
 
-// How many of a grid of pixels around a place are clearly more red than anything else.
+fn colors_around(tab: BrowserTab, place: Vec2, spacing: F32) -> List<TestColor> {
+  List.filled_by(289, k => color_at(tab, place + vec2(F32(k % 17 - 8), F32(k / 17 - 8)) * spacing))
+}
+
+// How many of a grid of pixels around a place are red or pink, which oak never is.
 fn red_pixels(tab: BrowserTab, around: Vec2, spacing: F32) -> Int {
-  List
-    .filled_by(289, k => color_at(tab, around + vec2(F32(k % 17 - 8), F32(k / 17 - 8)) * spacing))
-    .count(color => color.r > color.g * 2 + 10)
+  colors_around(tab, around, spacing)
+    .count(color => color.r > color.g * 3 / 2 and color.b > color.g * 5 / 6)
 }
 
 fn rub(tab: BrowserTab, place: Vec2, strokes: Int) {
@@ -115,7 +118,7 @@ fn rub(tab: BrowserTab, place: Vec2, strokes: Int) {
   tab.pointer_up()
 }
 
-test "each sock is drawn in its own color, and rubbing one scatters that color" {
+test "each sock is drawn in its own color, and rubbing one sheds that color and charges the hand" {
   set_time_limit(120s)
   tab = open_world()
   look(tab)
@@ -128,8 +131,20 @@ test "each sock is drawn in its own color, and rubbing one scatters that color" 
   beside_sock = vec2(330, 490)
   expect red_pixels(tab, beside_sock, 5) == 0
   rub(tab, vec2(360, 365), 36)
+
+  // The hand is now negative, so it draws the red wool off the sock, and blue signs surround it.
+  point_at(tab, beside_sock)
+  wait(1500ms)
   look(tab)
   expect red_pixels(tab, beside_sock, 5) > 1
+  far_corner = vec2(1330, 150)
+  is_blue_sign =
+    colors_around(tab, far_corner, 5).any(color => color.b > 200 and color.b > color.r + 30)
+  expect not is_blue_sign
+  point_at(tab, far_corner)
+  wait(400ms)
+  look(tab)
+  expect colors_around(tab, far_corner, 5).any(color => color.b > 200 and color.b > color.r + 30)
 }
 
 test "the picture comes back after the GPU has been taken away" {

@@ -7,8 +7,10 @@ import ./motion/hand { Hand }
 import ./motion/litter { Litter }
 import ./motion/snagging
 import ./motion/socks { Sock }
+import ./motion/static { Source, Spark }
 import ./room { Room }
 import ./rules/fiber { Dye }
+import ./rules/ledger { Holder }
 
 pub const step_seconds: F32 = 1.0 / 60.0
 
@@ -21,6 +23,7 @@ pub type World {
   pub readonly litter: Litter,
   pub readonly socks: List<Sock>,
   pub readonly hand: Hand = Hand(),
+  pub readonly sparks: List<Spark> = [],
   held: Dye? = none,
   rng: Rng,
   aspect: F32,
@@ -66,6 +69,7 @@ pub fn World.step(edit self) {
   for edit sock in @socks { sock.step(@room.size, step_seconds) }
   @air.step(@room.time, step_seconds)
   gathering.drift_in(edit @litter, @room, edit @rng, step_seconds)
+  @feel_static()
   @litter.step(@room, @air, step_seconds)
 
   // These two visit every fiber, so they take turns.
@@ -88,4 +92,29 @@ fn World.use_hand(edit self) {
     min(@hand.velocity.length(), 1200.0) * step_seconds,
     edit @rng,
   )
+}
+
+// Everything whose charge is large enough to be felt.
+pub fn World.sources(self) -> List<Source> {
+  var found = @socks.map(sock => @source(:sock(sock.dye), sock.at, 85))
+  if @hand.is_here() { found.push(@source(:hand, @hand.at, 35)) }
+  for number in @litter.bunnies() {
+    body = @litter.bodies[number]
+    found.push(@source(:fluff(number), body.at, body.radius))
+  }
+
+  found.filter(source => source.is_felt())
+}
+
+fn World.source(self, holder: Holder, at: Vec2, radius: F32) -> Source {
+  Source { holder, at, radius, charge: @litter.ledger.charge(holder) }
+}
+
+fn World.feel_static(edit self) {
+  sources = @sources()
+  static.pull(edit @litter, sources, step_seconds)
+  for edit spark in @sparks { spark.life -= step_seconds * 4 }
+  @sparks.retain(spark => spark.life > 0)
+  if static.discharge(edit @litter.ledger, sources) is some(spark) { @sparks.push(spark) }
+  if @steps % 60 == 0 { static.leak(edit @litter.ledger, edit @rng) }
 }

@@ -4,6 +4,7 @@ import ../motion/body { Body }
 import ../motion/litter { Litter }
 import ../room { Room }
 import ../rules/clump { Clump }
+import ../rules/fiber { Kind }
 import ./puffs { Puff, Shadow }
 import ./strands { Strand }
 
@@ -68,9 +69,21 @@ fn Layers.add_clump(edit self, clump: Clump, body: Body, room: Room) {
     curl = body.curls[k].turned(body.turn)
     (lit, showing) = exposure(curl.middle / radius, downlight)
     @wound.push(
-      Strand(fiber, curl, at, light * lit, 0.85 - (1 - showing) * opacity * 0.85, fray_of(radius))
+      Strand(
+        fiber,
+        curl,
+        at,
+        light * lit,
+        boldness(fiber.kind, clump) * (1 - (1 - showing) * opacity),
+        fray_of(radius),
+      )
     )
   }
+}
+
+// In a large bunny the gray dust is drawn faintly, or it would bury the wool's colors.
+pub fn boldness(kind: Kind, clump: Clump) -> F32 {
+  if kind is :lint | :fur | :hair { 0.38 + 110 / F32(clump.size() + 210) } else { 0.9 }
 }
 
 pub fn fray_of(radius: F32) -> F32 { min(3 + radius * 0.3, 17.0) }
@@ -87,7 +100,10 @@ pub fn felt_color(clump: Clump) -> Rgb {
 
 // How brightly a fiber is lit, and how much of it shows, at a place in a ball whose radius is 1.0.
 pub fn exposure(place: Vec3, downlight: Vec2) -> (F32, F32) {
-  facing = place.z * 0.3 - place.xy().dot(downlight) * 0.62
+  facing = place.z * 0.14 - place.xy().dot(downlight) * 0.5
   at_the_edge = smoothstep(0.6, 0.95, place.xy().length())
-  (0.3 + place.length() * 0.55 + facing, max(smoothstep(-0.35, 0.3, place.z), at_the_edge))
+  (
+    max(0.3 + place.length_squared() * 0.6 + facing, 0.15),
+    max(smoothstep(-0.35, 0.3, place.z), at_the_edge),
+  )
 }

@@ -14,8 +14,8 @@ pub fn draw(edit pass: RenderPass, puffs: [Puff]) {
     (pixel, puff) => {
       offset = (pixel.uv - 0.5) * 2.6
       raggedness = noise(offset * 2.5 + puff.at * 0.02) * 0.26
-      body = smoothstep(1.3, 0.6, offset.length() + raggedness)
-      (puff.color * max(0.46 - offset.dot(puff.downlight) * 0.42, 0.05)).with_alpha(
+      body = smoothstep(1.25, 0.5, offset.length() + raggedness)
+      (puff.color * max(0.36 - offset.dot(puff.downlight) * 0.32, 0.04)).with_alpha(
         body * puff.opacity
       )
     },

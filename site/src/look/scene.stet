@@ -6,6 +6,7 @@ import shading { log2, tanh, Quad, Rgb, Vec2, black, exp, smoothstep, transparen
 import ../motion/air { Air }
 import ../room { Room, sofa_height }
 import ../world { World }
+import ./charges
 import ./floorboards
 import ./knitting
 import ./motes
@@ -50,6 +51,8 @@ pub fn Scene.draw(edit self, world: World, canvas: HTMLCanvasElement) {
       strands.draw(edit pass, @ribbons, layers.wound, pixel_size)
       draw_sofa(edit pass, room, world.air)
       motes.draw(edit pass, @motes, room)
+      charges.draw(edit pass, world.sources(), room.time)
+      charges.draw_sparks(edit pass, world.sparks)
     },
   )
 

@@ -56,13 +56,15 @@ pub fn Body.absorb(edit self, guest: Body, clump: Clump, share: F32) {
   (@at, @velocity) = (center, @velocity.mix(guest.velocity, share))
 }
 
-// Eases each fiber toward its place in the ball, by `amount` of the way.
-pub fn Body.wind_up(edit self, clump: Clump, amount: F32) {
+// Eases each fiber toward its place in the ball, by `amount` of the way. Charged fibers repel each
+// other, and so stand on end.
+pub fn Body.wind_up(edit self, clump: Clump, charge: Int, amount: F32) {
   @radius += (radius_of(clump) - @radius) * amount
   if clump.is_loose() { return }
+  bristle = min(F32(charge).abs() / F32(clump.size() + 20) * 1.5, 1.0)
   for k, edit own in @curls {
     own = own.mix(
-      own.wound(clump.fibers[k], @sides[k], @radius, F32(k) / F32(clump.size())),
+      own.wound(clump.fibers[k], @sides[k], @radius, F32(k) / F32(clump.size()), bristle),
       amount,
     )
   }

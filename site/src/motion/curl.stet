@@ -42,14 +42,21 @@ pub fn leaning(fiber: Fiber) -> Vec3 {
 
 // How this fiber would lie if it were wound onto a ball, on the side `outward`. `order` runs from
 // 0.0 for the first fiber in the ball to 1.0 for the last, and later ones tend to lie further out.
-pub fn Curl.wound(self, fiber: Fiber, outward: Vec3, radius: F32, order: F32) -> Curl {
+pub fn Curl.wound(
+  self,
+  fiber: Fiber,
+  outward: Vec3,
+  radius: F32,
+  order: F32,
+  bristle: F32,
+) -> Curl {
   lumps = sin(outward.x * 3.4 + radius * 0.05) * sin(outward.y * 2.7 + outward.z * 3.1 + 1)
   layer = radius * sqrt(mix(quirk(fiber, 3), order, 0.35)) * (1.06 + lumps * 0.2)
   around = (@along - outward * @along.dot(outward)).normalize_or_zero()
   length = min(half_length(fiber) * (1 + radius / 90), layer * 0.8 + 9)
 
-  // A few fibers stick out, which makes the ball fuzzy.
-  sticking = quirk(fiber, 1).powi(3)
+  // A few fibers stick out, which makes the ball fuzzy. The more it bristles, the more of them do.
+  sticking = mix(quirk(fiber, 1).powi(3), 1.3, bristle * quirk(fiber, 2))
   Curl {
     middle: outward * layer,
     along: around.mix(outward, sticking * 0.6).normalize_or_zero() * length,

@@ -82,11 +82,16 @@ pub fn strew(edit litter: Litter, room: Room, edit rng: Rng) {
   }
 }
 
-// Light things blow in under the fringe, and crumbs fall from between the cushions.
+// Crumbs and some of the dust sift down from the cushions, and the rest blows in under the fringe.
+// A floor that has been swept bare fills faster.
 pub fn drift_in(edit litter: Litter, room: Room, edit rng: Rng, seconds: F32) {
-  if not rng.chance(F64(seconds) * 5.0) or litter.ledger.fibers_on_floor() >= crowded { return }
+  per_second = if litter.bodies.size < 300 { 9.0 } else { 3.0 }
+  if not rng.chance(F64(seconds) * per_second) or litter.ledger.fibers_on_floor() >= crowded {
+    return
+  }
+
   (kind, place, toss) = (any_dust(edit rng), any_point(edit rng), any_point(edit rng))
-  if kind == :crumb {
+  if kind == :crumb or rng.chance(0.6) {
     litter.drop(kind, place * room.size, (toss - 0.5) * 200)
   } else {
     litter.drop(kind, vec2(place.x * room.size.x, 0), vec2(toss.x * 300 - 150, 300 + toss.y * 1400))

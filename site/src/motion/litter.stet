@@ -48,7 +48,10 @@ pub fn Litter.bunnies(self) -> List<Number> {
 }
 
 pub fn Litter.wind_up(edit self, amount: F32) {
-  for number, edit body in @bodies { body.wind_up(@ledger.floor[number].clump, amount) }
+  for number, edit body in @bodies {
+    fluff = @ledger.floor[number]
+    body.wind_up(fluff.clump, fluff.charge, amount)
+  }
 }
 
 // Bunnies that meet gently nudge each other apart.
