@@ -2,6 +2,7 @@
 // through these methods, so its rules hold whatever the wind, the ferret or the viewer does.
 import ./clump { Clump }
 import ./fiber { Dye, Fiber, Kind }
+import ./judging { Ribbon, award }
 import ./snag { Snag, ties }
 
 pub const fibers_per_sock = 160
@@ -14,6 +15,9 @@ pub data Fluff { clump: Clump, charge: Int = 0 }
 
 pub data Sock { fibers: List<Fiber> = [], charge: Int = 0 }
 
+// A clump that has been rolled out from under the sofa, and judged.
+pub data Specimen { clump: Clump, ribbon: Ribbon }
+
 // Whatever can hold a charge. The ground is the floorboards, into which charge slowly leaks.
 pub type Holder = hand | ferret | ground | sock(Dye) | fluff(Number)
 
@@ -22,6 +26,7 @@ pub type Ledger {
   pub readonly kinds: List<Kind> = [],
   pub readonly socks: [Sock; 6] = [Sock {}; 6],
   pub readonly floor: Map<Number, Fluff> = Map(),
+  pub readonly shelf: List<Specimen> = [],
   hand_charge: Int = 0,
   ferret_charge: Int = 0,
   ground_charge: Int = 0,
@@ -31,6 +36,7 @@ pub type Ledger {
   claim every fiber: Fiber {
     @socks.sum(sock => copies(sock.fibers, fiber))
         + @floor.values().sum(fluff => copies(fluff.clump.fibers, fiber))
+        + @shelf.sum(specimen => copies(specimen.clump.fibers, fiber))
       == (if fiber.id < @kinds.size and @kinds[fiber.id] == fiber.kind { 1 } else { 0 })
   }
   // All of the charge adds up to nothing.
@@ -40,6 +46,7 @@ pub type Ledger {
       + @socks.sum(sock => sock.charge)
       + @floor.values().sum(fluff => fluff.charge)
     == 0
+  claim every specimen in @shelf { award(specimen.clump) == specimen.ribbon }
   claim every number, _ in @floor { number < @next_number }
 
 spec fn copies(fibers: [Fiber], fiber: Fiber) -> Int { fibers.count(other => other == fiber) }
@@ -117,6 +124,25 @@ pub fn Ledger.pick(edit self, number: Number) -> Number? {
   @floor[@next_number] = Fluff { clump: piece }
   @next_number += 1
   @next_number - 1
+}
+
+// Moves a clump to the shelf, whole, if it has earned a ribbon.
+pub fn Ledger.shelve(edit self, number: Number) -> Bool {
+  claim @kinds == old @kinds
+  claim result == ((old @floor).get(number) is some(fluff) and award(fluff.clump) is not none)
+  claim if result {
+    @shelf.map(specimen => specimen.clump)
+      == (old @shelf).map(specimen => specimen.clump) + [(old @floor)[number].clump]
+  } else {
+    identical(self, old self)
+  }
+
+  if not @floor.has(number) { return false }
+  ribbon = award(@floor[number].clump) else return false
+  leaving = @floor.swap_remove(number) else panic("it was just found")
+  @ground_charge += leaving.charge
+  @shelf.push(Specimen { clump: leaving.clump, ribbon })
+  true
 }
 
 pub fn Ledger.fibers_on_floor(self) -> Int {

@@ -1,14 +1,4 @@
-import ./snag { Spot }
-
-fn snag_between(ledger: Ledger, hook: Number, caught: Number, apart: i32 = 0) -> Snag {
-  Snag {
-    hook: ledger.floor[hook].clump.seed,
-    hook_at: Spot { x: 10, y: 10 },
-    caught: ledger.floor[caught].clump.seed,
-    caught_at: Spot { x: 10 + apart, y: 10 },
-    second: 0,
-  }
-}
+import ./helpers { roll, snag_between }
 
 test "a hair snags the lint that it touches, and the lint can be picked off again" {
   var ledger = Ledger()
@@ -55,4 +45,14 @@ test "clumps pool their charges when they join" {
   ledger.conduct(:hand, :fluff(lint), -2)
   expect ledger.join(hair, lint, snag_between(ledger, hair, lint))
   expect (ledger.charge(:fluff(hair)), ledger.charge(:ground), ledger.charge(:hand)) == (3, -5, 2)
+}
+
+test "only a prize specimen goes on the shelf, and its charge stays behind" {
+  var ledger = Ledger()
+  drab = roll(edit ledger, [(:lint, 400)])
+  prize = roll(edit ledger, [(:lint, 260), (:red_wool, 30), (:blue_wool, 30)])
+  ledger.conduct(:hand, :fluff(prize), 9)
+  expect not ledger.shelve(drab) and ledger.shelve(prize)
+  expect ledger.shelf.map(specimen => (specimen.clump.size(), specimen.ribbon)) == [(321, :third)]
+  expect (ledger.fibers_on_floor(), ledger.charge(:ground)) == (401, 9)
 }
