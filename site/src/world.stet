@@ -70,7 +70,7 @@ pub fn World.step(edit self) {
   @air.step(@room.time, step_seconds)
   gathering.drift_in(edit @litter, @room, edit @rng, step_seconds)
   @feel_static()
-  @litter.step(@room, @air, step_seconds)
+  @litter.step(@room, @air, step_seconds, is_gap_open: @hand.is_steering())
 
   // These two visit every fiber, so they take turns.
   if @steps % 2 == 0 {

@@ -1,10 +1,12 @@
 // Turns the fluff on the floor into things to draw.
 import shading { Rgb, Vec2, Vec3, black, smoothstep }
 import ../motion/body { Body }
+import ../motion/ears
 import ../motion/litter { Litter }
 import ../room { Room }
 import ../rules/clump { Clump }
 import ../rules/fiber { Kind }
+import ./faces { Face }
 import ./puffs { Puff, Shadow }
 import ./strands { Strand }
 
@@ -14,6 +16,7 @@ pub data Layers {
   loose: List<Strand> = [],
   puffs: List<Puff> = [],
   wound: List<Strand> = [],
+  faces: List<Face> = [],
 }
 
 pub fn layers(litter: Litter, room: Room) -> Layers {
@@ -61,10 +64,24 @@ fn Layers.add_clump(edit self, clump: Clump, body: Body, room: Room) {
 
   // A ball is wider than a sunbeam, so it's lit by the light at several places.
   aside = downlight.perpendicular() * (radius * 0.6)
-  light = (room.light(at) + room.light(at + aside) + room.light(at - aside)) / 3
-  opacity = thickness(clump)
-  @shadows.push(Shadow { at, radius, length: radius * 3.4, darkness: opacity.sqrt(), downlight })
-  @puffs.push(Puff { at, radius, color: felt_color(clump) * light, opacity, downlight })
+  light =
+    (room.light(at) + room.light(at + aside) + room.light(at - aside)) * 0.28 + room.shade * 0.9
+  @shadows.push(Shadow {
+    at,
+    radius,
+    length: radius * 3.4,
+    darkness: thickness(clump).sqrt(),
+    downlight,
+  })
+
+  @add_ball(clump, body, light, downlight)
+}
+
+pub fn Layers.add_ball(edit self, clump: Clump, body: Body, light: Rgb, downlight: Vec2) {
+  (at, radius, opacity) = (body.at, body.radius, thickness(clump))
+  core = Puff { at, radius, color: felt_color(clump) * light, opacity, downlight }
+  if body.perk > 0.02 { @add_features(core, body.perk) }
+  @puffs.push(core)
   for k, fiber in clump.fibers {
     curl = body.curls[k].turned(body.turn)
     (lit, showing) = exposure(curl.middle / radius, downlight)
@@ -78,6 +95,23 @@ fn Layers.add_clump(edit self, clump: Clump, body: Body, room: Room) {
         fray_of(radius),
       )
     )
+  }
+}
+
+// A bunny's ears are hazy inside, like the rest of it.
+fn Layers.add_features(edit self, core: Puff, perk: F32) {
+  @faces.push(Face { at: core.at, radius: core.radius, opacity: perk })
+  for side in [F32(-1), 1] {
+    for k in 0..7 {
+      along = F32(k) / 6.5
+      at = core.at + ears.line(side, along * perk) * core.radius
+      @puffs.push(Puff {
+        ..core,
+        at,
+        radius: ears.half_width(along) * core.radius * 1.15,
+        opacity: perk * 0.7,
+      })
+    }
   }
 }
 
@@ -103,7 +137,7 @@ pub fn exposure(place: Vec3, downlight: Vec2) -> (F32, F32) {
   facing = place.z * 0.14 - place.xy().dot(downlight) * 0.5
   at_the_edge = smoothstep(0.6, 0.95, place.xy().length())
   (
-    max(0.3 + place.length_squared() * 0.6 + facing, 0.15),
+    max(0.3 + min(place.length_squared(), 1.0) * 0.6 + min(facing, 0.5), 0.15),
     max(smoothstep(-0.35, 0.3, place.z), at_the_edge),
   )
 }

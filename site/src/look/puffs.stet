@@ -15,7 +15,7 @@ pub fn draw(edit pass: RenderPass, puffs: [Puff]) {
       offset = (pixel.uv - 0.5) * 2.6
       raggedness = noise(offset * 2.5 + puff.at * 0.02) * 0.26
       body = smoothstep(1.25, 0.5, offset.length() + raggedness)
-      (puff.color * max(0.36 - offset.dot(puff.downlight) * 0.32, 0.04)).with_alpha(
+      (puff.color * max(0.28 - offset.dot(puff.downlight) * 0.3, 0.04)).with_alpha(
         body * puff.opacity
       )
     },

@@ -7,6 +7,7 @@ import ../motion/air { Air }
 import ../room { Room, sofa_height }
 import ../world { World }
 import ./charges
+import ./faces
 import ./floorboards
 import ./knitting
 import ./motes
@@ -47,9 +48,10 @@ pub fn Scene.draw(edit self, world: World, canvas: HTMLCanvasElement) {
       draw_floor(edit pass, room, shadows)
       knitting.draw(edit pass, world.socks, world.litter.ledger, room)
       strands.draw(edit pass, @ribbons, layers.loose, pixel_size)
+      draw_sofa(edit pass, room, world.air)
       puffs.draw(edit pass, layers.puffs)
       strands.draw(edit pass, @ribbons, layers.wound, pixel_size)
-      draw_sofa(edit pass, room, world.air)
+      faces.draw(edit pass, layers.faces, room.time)
       motes.draw(edit pass, @motes, room)
       charges.draw(edit pass, world.sources(), room.time)
       charges.draw_sparks(edit pass, world.sparks)

@@ -121,7 +121,8 @@ fn Strand.vertex(self, corner: Corner, camera: Camera2d, pixel: F32) -> Vertex {
   at = @point(corner.t, corner.wisp)
   ahead = @point(corner.t + 0.04, corner.wisp) - @point(corner.t - 0.04, corner.wisp)
   is_wisp = corner.wisp > 0
-  width = @style.width * sqrt(1.02 - corner.t.powi(4)) * (if is_wisp { 0.65 } else { 1.0 })
+  width = @style.width * (1 + @fray * 0.025) * sqrt(1.02 - corner.t.powi(4))
+    * (if is_wisp { 0.65 } else { 1.0 })
 
   // A fiber glints where it crosses the light, which comes from the top of the picture.
   glint = 0.75 + ahead.normalize_or_zero().x.powi(6) * 0.7

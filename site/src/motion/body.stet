@@ -1,8 +1,10 @@
 // Where a piece of fluff is, and how it moves. The ledger says what it's made of.
 import shading { Vec3, Vec2, vec2, vec3 }
-import ../room { Room, leg_radius }
+import ../room { Room, gap_radius, leg_radius }
 import ../rules/clump { Clump }
+import ../rules/judging { Ribbon }
 import ./curl { Curl, leaning, quirk }
+import ./ears
 import ./turn { Turn }
 
 // Friction slows things by this many millimeters a second in each second.
@@ -13,7 +15,8 @@ const rolling_friction: F32 = 60.0
 pub const bunny_size = 20
 
 // `curls` has the shape of each of the clump's fibers, in the same order, and `sides` has the side
-// of the ball that each is wound onto.
+// of the ball that each is wound onto. `ribbon` is what it would win if it were rolled out now, and
+// `perk` is how far its ears are up, from 0.0 to 1.0.
 pub data Body {
   at: Vec2,
   velocity: Vec2 = Vec2.zero(),
@@ -21,6 +24,8 @@ pub data Body {
   radius: F32,
   curls: List<Curl>,
   sides: List<Vec3>,
+  ribbon: Ribbon? = none,
+  perk: F32 = 0,
 }
 
 pub fn Body.loose(clump: Clump, at: Vec2) -> Body {
@@ -53,6 +58,7 @@ pub fn Body.absorb(edit self, guest: Body, clump: Clump, share: F32) {
     @sides.push((side + spread).normalize_or_zero())
   }
 
+  @ribbon = judging.award(clump)
   (@at, @velocity) = (center, @velocity.mix(guest.velocity, share))
 }
 
@@ -62,11 +68,21 @@ pub fn Body.wind_up(edit self, clump: Clump, charge: Int, amount: F32) {
   @radius += (radius_of(clump) - @radius) * amount
   if clump.is_loose() { return }
   bristle = min(F32(charge).abs() / F32(clump.size() + 20) * 1.5, 1.0)
+  is_perked = @ribbon is not none and @velocity.length() < 130
+  @perk += ((if is_perked { 1.0 } else { 0.0 }) - @perk) * amount
   for k, edit own in @curls {
-    own = own.mix(
-      own.wound(clump.fibers[k], @sides[k], @radius, F32(k) / F32(clump.size()), bristle),
-      amount,
-    )
+    fiber = clump.fibers[k]
+    if is_perked and ears.side_of(fiber) is some(side) {
+      own = own.mix(
+        ears.curl_in(side, fiber, @radius).reframed(Vec3.zero(), @turn),
+        min(amount * 3, 1.0),
+      )
+    } else {
+      own = own.mix(
+        own.wound(fiber, @sides[k], @radius, F32(k) / F32(clump.size()), bristle),
+        amount,
+      )
+    }
   }
 }
 
@@ -104,11 +120,16 @@ pub fn Body.travel(edit self, clump: Clump, seconds: F32) {
   )
 }
 
+// Only a prize specimen can roll out, and only through the gap in the fringe.
+pub fn Body.can_leave(self, room: Room) -> Bool {
+  @ribbon is not none and (@at.x - room.gap().x).abs() < gap_radius
+}
+
 // Air that's squeezed along the walls and the fringe eases fluff away, so that none gets stuck.
 pub fn Body.keep_in(edit self, room: Room, seconds: F32) {
   margin = vec2(@radius, @radius).min(room.size * 0.3)
   @push_toward(@at.max(margin + 20).min(room.size - margin - 20), 14 * seconds)
-  @at = @at.max(margin * 0.5).min(room.size - margin * 0.5)
+  @at = @at.max(vec2(margin.x * 0.5, 0)).min(room.size - margin * 0.5)
 
   leg = room.leg_near(@at.x)
   clearance = leg_radius + @radius * 0.7

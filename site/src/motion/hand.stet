@@ -10,11 +10,14 @@ pub type Hand {
   pub readonly velocity: Vec2 = Vec2.zero(),
   pub readonly is_pressed: Bool = false,
   cursor: Vec2? = none,
+  seconds_still: F32 = 999,
 }
 
 pub fn Hand.new() -> Hand { Hand {} }
 
 pub fn Hand.is_here(self) -> Bool { @cursor is not none }
+
+pub fn Hand.is_steering(self) -> Bool { @seconds_still < 4 }
 
 pub fn Hand.move_to(edit self, at: Vec2) {
   if @cursor is none { @at = at }
@@ -31,6 +34,7 @@ pub fn Hand.leave(edit self) { (@cursor, @is_pressed) = (none, false) }
 pub fn Hand.step(edit self, seconds: F32) {
   @velocity = ((@cursor else @at) - @at) * 16
   @at += @velocity * seconds
+  @seconds_still = if @velocity.length() > 10 { 0 } else { @seconds_still + seconds }
 }
 
 // A moving hand makes a draft, and a pressed one makes a broader and stronger draft.

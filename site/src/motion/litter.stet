@@ -8,8 +8,12 @@ import ../rules/snag { Snag }
 import ./air { Air }
 import ./body { Body }
 
-// There's a body for each number on the ledger's floor.
-pub data Litter { ledger: Ledger = Ledger(), bodies: Map<Number, Body> = Map() }
+// There's a body for each number on the ledger's floor, and one in `shelved` for each specimen.
+pub data Litter {
+  ledger: Ledger = Ledger(),
+  bodies: Map<Number, Body> = Map(),
+  shelved: List<Body> = [],
+}
 
 pub fn Litter.drop(edit self, kind: Kind, at: Vec2, velocity: Vec2 = Vec2.zero()) {
   @lay(@ledger.admit(kind), at, velocity)
@@ -47,6 +51,8 @@ pub fn Litter.bunnies(self) -> List<Number> {
   found
 }
 
+pub fn Litter.largest(self) -> Number? { @bunnies().max_by(number => @clump(number).size()) }
+
 pub fn Litter.wind_up(edit self, amount: F32) {
   for number, edit body in @bodies {
     fluff = @ledger.floor[number]
@@ -68,12 +74,25 @@ fn Litter.jostle(edit self, seconds: F32) {
   }
 }
 
-pub fn Litter.step(edit self, room: Room, air: Air, seconds: F32) {
+// Puts on the shelf a prize specimen that has crossed the line of the fringe, if one has.
+fn Litter.roll_out(edit self, room: Room) {
+  number = @bunnies()
+      .first_where(bunny => @bodies[bunny].can_leave(room) and @bodies[bunny].at.y < 0)
+    else return
+  if not @ledger.shelve(number) { return }
+  @shelved.push(@bodies.swap_remove(number) else panic("all fluff has a body"))
+}
+
+// The gap is only open while the viewer is steering, so that a stray breeze wins no prizes.
+pub fn Litter.step(edit self, room: Room, air: Air, seconds: F32, is_gap_open: Bool = false) {
   @jostle(seconds)
   for number, edit body in @bodies {
     clump = @ledger.floor[number].clump
     body.blow(clump, air.velocity_at(body.at), seconds)
     body.travel(clump, seconds)
-    body.keep_in(room, seconds)
+    is_leaving = is_gap_open and body.can_leave(room) and body.at.y < body.radius + 20
+    if not is_leaving { body.keep_in(room, seconds) }
   }
+
+  if is_gap_open { @roll_out(room) }
 }
