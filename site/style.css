@@ -24,4 +24,49 @@ main > header {
 
 h1 { margin: 0; font-size: 1.35rem; font-style: italic; font-weight: 500; white-space: nowrap; }
 
+main > header nav { display: flex; gap: 0.15rem; min-width: 0; overflow-x: auto; pointer-events: auto; }
+
+.score { display: flex; align-items: center; gap: 0.6rem; margin-left: auto; font-size: 0.85rem; white-space: nowrap; }
+.score progress { width: 7rem; height: 0.4rem; }
+.goal { display: flex; align-items: center; gap: 0.25rem; font-weight: 600; }
+.dyes { display: flex; gap: 3px; }
+
+.ribbon-first { color: #ffd36b; }
+.ribbon-second { color: #d5dde8; }
+.ribbon-third { color: #eba06a; }
+
+.swatch { display: inline-block; flex: none; width: 0.7rem; height: 0.7rem; border: 1.5px solid var(--dye); border-radius: 50%; background: var(--dye); }
+.swatch.lacking { background: none; opacity: 0.55; }
+.kind-hair { --dye: #c9a47c; }
+.kind-fur { --dye: #e6d9bd; }
+.kind-lint { --dye: #a9adb8; }
+.kind-crumb { --dye: #b9803f; }
+.kind-red_wool { --dye: #e63b36; }
+.kind-gold_wool { --dye: #ffb52e; }
+.kind-green_wool { --dye: #4cc67c; }
+.kind-blue_wool { --dye: #3a9bf8; }
+.kind-violet_wool { --dye: #a15df2; }
+.kind-pink_wool { --dye: #fd86bb; }
+
+.tag, .hint {
+  position: fixed;
+  translate: -50%;
+  color: var(--cream);
+  font-family: var(--font-heading);
+  font-style: italic;
+  text-shadow: 0 1px 3px #000, 0 0 10px #000;
+  pointer-events: none;
+}
+
+.tag { font-size: 0.9rem; white-space: nowrap; opacity: 0.85; }
+.hint { left: 50%; bottom: 0.8rem; width: 92%; margin: 0; font-size: 1.1rem; text-align: center; }
+
+@media (max-width: 860px) {
+  main > header { flex-wrap: wrap; gap: 0 0.6rem; padding: 0 0.6rem; }
+  h1 { font-size: 1rem; }
+  .score { gap: 0.45rem; font-size: 0.72rem; }
+  .score progress { display: none; }
+  .hint { font-size: 0.95rem; }
+}
+
 .no-gpu { position: fixed; inset: 45% auto auto 50%; translate: -50%; }

@@ -1,6 +1,7 @@
 // The page: the world's canvas, and the words that lie over it.
 import browser
 import shading { Vec2, vec2 }
+import ./banner { Banner, Hint, NameTag }
 import ./play
 
 fn place_of(event: PointerEvent) -> Vec2 {
@@ -19,7 +20,12 @@ view Page() {
       on.pointercancel={play.touch(:leave)}
       on.pointerleave={play.touch(:leave)}
     ></canvas>
-    <header><h1>"Under the Sofa"</h1></header>
-    if play.has_gpu == false { <p class="alert no-gpu">"This page needs WebGPU."</p> }
+    if play.has_gpu == false {
+      <p class="alert no-gpu">"This page needs WebGPU."</p>
+    } else {
+      <NameTag/>
+      <Banner/>
+      <Hint/>
+    }
   </main>
 }

@@ -147,6 +147,24 @@ test "each sock is drawn in its own color, and rubbing one sheds that color and 
   expect colors_around(tab, far_corner, 5).any(color => color.b > 200 and color.b > color.r + 30)
 }
 
+test "the score and the name tag follow the largest bunny" {
+  set_time_limit(120s)
+  tab = open_world()
+  wait(40ms)
+  litter = World(1.6).litter
+  largest = litter.largest() else panic("there are bunnies")
+  expect tab.texts(css(".score"))
+    == ["Third prize {litter.clump(largest).size()} of 300 fibers 0 of 2 colors"]
+  expect tab.count(css(".score .lacking")) == 6
+  expect tab.has_text(css(".hint"), "Move to make a draft")
+
+  tag = tab.bounding_box(css(".tag"))
+  expect (F32(tag.x * 2.0 + tag.width) - litter.bodies[largest].at.x).abs() < 4
+
+  rub(tab, vec2(360, 365), 24)
+  expect tab.texts(css(".hint")) == ["Your hand is charged, so fluff will follow it."]
+}
+
 test "the picture comes back after the GPU has been taken away" {
   set_time_limit(120s)
   tab = open_world()

@@ -2,10 +2,15 @@
 import browser
 import gpu
 import graphics
+import shading { Vec2 }
 import ./look/scene { Scene }
+import ./report as reports { Report }
 import ./world { Touch, World, step_seconds }
 
 pub var has_gpu: Bool? = none
+
+pub var report = Report {}
+pub var tag_place: Vec2? = none
 
 // A scene is only good for the GPU that it was made on.
 var is_scene_stale = false
@@ -44,6 +49,8 @@ pub fn run(canvas: HTMLCanvasElement) {
       unspent -= step_seconds
     }
 
+    @report = Report.of(world)
+    @tag_place = reports.tag_place(world)
     if replace(edit @is_scene_stale, false) { scene = none }
     if @has_gpu == true and scene is none { scene = Scene(world) }
     if edit scene is some(shown) {

@@ -42,6 +42,8 @@ pub fn Room.camera(self) -> Camera2d {
 // The place for a point in the window, which runs from (0, 0) to (1, 1).
 pub fn Room.from_window(self, uv: Vec2) -> Vec2 { @camera().top_left + uv * @camera().size }
 
+pub fn Room.to_window(self, at: Vec2) -> Vec2 { (at - @camera().top_left) / @camera().size }
+
 pub fn Room.gap(self) -> Vec2 { vec2(@size.x / 2, 0) }
 
 // Where the nearer of the sofa's two front legs stands.

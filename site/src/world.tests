@@ -6,15 +6,11 @@ fn World.run(edit self, seconds: F32) {
   for _ in 0..(seconds * 60).to_int_clamped() { @step() }
 }
 
-fn World.uv_of(self, place: Vec2) -> Vec2 {
-  (place - @room.camera().top_left) / @room.camera().size
-}
-
 // Moves the pointer steadily to a place.
 fn World.glide(edit self, to: Vec2, seconds: F32) {
   (from, steps) = (@hand.at, (seconds * 60).to_int_clamped(1, 9999))
   for k in 1..=steps {
-    @touch(:move(@uv_of(from.mix(to, F32(k) / F32(steps)))))
+    @touch(:move(@room.to_window(from.mix(to, F32(k) / F32(steps)))))
     @step()
   }
 }
@@ -22,7 +18,7 @@ fn World.glide(edit self, to: Vec2, seconds: F32) {
 fn World.scrub(edit self, dye: Dye, strokes: Int) {
   at = @socks.first_where(sock => sock.dye == dye)?.at else panic("that sock is here")
   @glide(at, 2.5)
-  @touch(:press(@uv_of(at)))
+  @touch(:press(@room.to_window(at)))
   for k in 0..strokes {
     @glide(at + vec2(if k % 2 == 0 { -65 } else { 65 }, 0), 0.13)
   }
@@ -38,7 +34,7 @@ fn World.leader(self) -> Body {
 fn World.herd(edit self, toward: Vec2) {
   from = @leader().at
   heading = (toward - from).normalize_or_zero()
-  @touch(:press(@uv_of(from - heading * 60)))
+  @touch(:press(@room.to_window(from - heading * 60)))
   @glide(from + heading * 200, 0.6)
   @touch(:release)
 }
@@ -46,7 +42,7 @@ fn World.herd(edit self, toward: Vec2) {
 // Rubs two socks, and then herds the largest bunny into the others.
 fn grow_a_prize() -> World {
   var world = World(1.6)
-  world.touch(:move(world.uv_of(vec2(360, 370))))
+  world.touch(:move(world.room.to_window(vec2(360, 370))))
   world.scrub(:red, 36)
   world.scrub(:gold, 36)
   for _ in 0..20 {
@@ -85,10 +81,10 @@ test "the gap lets nothing out but a prize, and only while the viewer is steerin
   expect world.litter.ledger.shelf.is_empty()
 
   var young = World(1.6)
-  young.touch(:move(young.uv_of(vec2(700, 600))))
+  young.touch(:move(young.room.to_window(vec2(700, 600))))
   for _ in 0..4 {
     young.glide(vec2(720, -90), 1)
-    young.touch(:press(young.uv_of(vec2(700, 600))))
+    young.touch(:press(young.room.to_window(vec2(700, 600))))
   }
 
   expect young.litter.ledger.shelf.is_empty()

@@ -1,0 +1,49 @@
+// The words that lie over the world: the title, the score, the prizes won and a hint.
+import icons { Icon }
+import ./play
+import ./report { Leader }
+import ./rules/fiber { Dye }
+
+pub view Banner() {
+  <header>
+    <h1>"Under the Sofa"</h1>
+    <nav aria-label="Prizes">
+      for k, prize in play.report.prizes key k {
+        <span class="rosette ribbon-{prize.ribbon.name}"><Icon name={icons.award}/></span>
+      }
+    </nav>
+    if play.report.leader is some(leader) { <Score leader={leader}/> }
+  </header>
+}
+
+view Score(leader: Leader) {
+  live goal = leader.goal()
+
+  <div class="score">
+    <span class="goal ribbon-{@goal.name}"><Icon name={icons.award}/>{@goal.label}</span>
+    <progress aria-label="Fibers" max={@goal.fibers} value={leader.fibers}></progress>
+    <span class="number">"{leader.fibers} of {@goal.fibers} fibers"</span>
+    <span class="dyes">
+      for dye in Dye.all {
+        <i class="swatch kind-{dye.wool.name}" class.lacking={not leader.colors.has(dye)}></i>
+      }
+    </span>
+    <span class="number">"{leader.colors.size} of {@goal.colors} colors"</span>
+  </div>
+}
+
+pub view NameTag() {
+  if play.tag_place is some(place) and play.report.leader is some(leader) {
+    <span
+      class="tag"
+      style.left="{F64(place.x * 100).round_to(2)}%"
+      style.top="{F64(place.y * 100).round_to(2)}%"
+    >
+      {leader.name}
+    </span>
+  }
+}
+
+pub view Hint() {
+  <p class="hint" role="status">{play.report.hint()}</p>
+}

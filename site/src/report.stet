@@ -1,0 +1,81 @@
+// What the page says about the world, in words and numbers.
+import shading { Vec2, vec2 }
+import ./rules/clump { Clump }
+import ./rules/fiber { Dye }
+import ./rules/judging { Ribbon }
+import ./world { World }
+
+const titles: [Str; _] = ["Sir", "Lady", "Old", "Baron", "Auntie", "Captain", "Wee"]
+
+const surnames: [Str; _] = [
+  "Fluffington", "Tumble", "Lintworth", "Whiffle", "Dander", "Mothwick", "Fuzzby", "Drift",
+  "Crumbsby", "Snaggle", "Woolsey",
+]
+
+// A clump is named for its seed, so it keeps its name as it grows.
+pub fn name_of(clump: Clump) -> Text {
+  "{titles[clump.seed.id % titles.size]} {surnames[clump.seed.id % surnames.size]}"
+}
+
+// How the largest bunny is doing. `colors` are the dyes that it has enough of to count.
+pub data Leader { name: Text, fibers: Size, colors: List<Dye>, ribbon: Ribbon? }
+
+// The ribbon to aim for next, or the best one if it has them all.
+pub fn Leader.goal(self) -> Ribbon {
+  match @ribbon {
+    none => :third
+    some(:third) => :second
+    else => :first
+  }
+}
+
+pub data Prize { name: Text, ribbon: Ribbon }
+
+pub data Report { leader: Leader? = none, prizes: List<Prize> = [], is_charged: Bool = false }
+
+pub fn Report.of(world: World) -> Report {
+  ledger = world.litter.ledger
+  Report {
+    leader: world.litter.largest().map(number => leader_of(world.litter.clump(number))),
+    prizes: ledger.shelf.map(specimen => Prize {
+      name: name_of(specimen.clump),
+      ribbon: specimen.ribbon,
+    }),
+    is_charged: ledger.charge(:hand).abs() > 100,
+  }
+}
+
+fn leader_of(clump: Clump) -> Leader {
+  Leader {
+    name: name_of(clump),
+    fibers: clump.size(),
+    colors: Dye.all.filter(dye => judging.count(clump, dye.wool) >= judging.fibers_for_a_color),
+    ribbon: judging.award(clump),
+  }
+}
+
+// What the viewer could usefully do next.
+pub fn Report.hint(self) -> Text {
+  leader = @leader else return "Move the pointer to make drafts, and roll the fluff together."
+  if leader.ribbon is some(ribbon) {
+    more = if ribbon == :first { "" } else { ", or keep growing it" }
+    return "{ribbon.label} is yours: roll {leader.name} out through the gap in the fringe{more}."
+  }
+
+  if @is_charged { return "Your hand is charged, so fluff will follow it." }
+  if leader.fibers < 150 {
+    return "Move to make a draft, and hold down for a stronger one. Click a bunny to pick it apart."
+  }
+
+  if leader.colors.size < leader.goal().colors {
+    return "The judges like color. Press on a sock, and rub it."
+  }
+
+  "Tumble the bunnies into each other to make a larger one."
+}
+
+// Where the largest bunny's name tag goes, from (0, 0) to (1, 1) across the window.
+pub fn tag_place(world: World) -> Vec2? {
+  body = world.litter.bodies[try world.litter.largest()]
+  world.room.to_window(body.at + vec2(0, body.radius * 1.15))
+}
