@@ -16,7 +16,8 @@ pub const bunny_size = 20
 
 // `curls` has the shape of each of the clump's fibers, in the same order, and `sides` has the side
 // of the ball that each is wound onto. `ribbon` is what it would win if it were rolled out now, and
-// `perk` is how far its ears are up, from 0.0 to 1.0.
+// `perk` is how far its ears are up, from 0.0 to 1.0. Something that has just been picked apart
+// snags nothing for `shy_seconds`, which gives the pieces time to scatter.
 pub data Body {
   at: Vec2,
   velocity: Vec2 = Vec2.zero(),
@@ -26,6 +27,7 @@ pub data Body {
   sides: List<Vec3>,
   ribbon: Ribbon? = none,
   perk: F32 = 0,
+  shy_seconds: F32 = 0,
 }
 
 pub fn Body.loose(clump: Clump, at: Vec2) -> Body {
@@ -60,6 +62,27 @@ pub fn Body.absorb(edit self, guest: Body, clump: Clump, share: F32) {
 
   @ribbon = judging.award(clump)
   (@at, @velocity) = (center, @velocity.mix(guest.velocity, share))
+}
+
+// Gives up the fibers of the last piece that joined, which fly off the way that they were facing.
+pub fn Body.give_up(edit self, piece: Clump) -> Body {
+  kept = @curls.size - piece.size()
+  var middle = Vec3.zero()
+  for own in @curls[kept..] { middle += own.middle / F32(piece.size()) }
+
+  outward = @turn.apply(middle).xy()
+  var leaving = Body.loose(piece, @at + outward)
+  if not piece.is_loose() {
+    leaving.curls = @curls[kept..].map(own => Curl { ..own, middle: own.middle - middle })
+    (leaving.sides, leaving.turn) = (piece.fibers.map(leaning), @turn)
+    leaving.ribbon = judging.award(piece)
+  }
+
+  leaving.velocity = outward.normalize_or_zero() * ((120 + quirk(piece.seed, 2) * 230) * (1 + airiness(piece) * 0.8))
+  (leaving.shy_seconds, @shy_seconds) = (2.5, 2.5)
+  @curls.truncate(kept)
+  @sides.truncate(kept)
+  leaving
 }
 
 // Eases each fiber toward its place in the ball, by `amount` of the way. Charged fibers repel each
@@ -98,6 +121,7 @@ pub fn Body.blow(edit self, clump: Clump, wind: Vec2, seconds: F32) {
 }
 
 pub fn Body.travel(edit self, clump: Clump, seconds: F32) {
+  @shy_seconds = max(@shy_seconds - seconds, 0.0)
   friction = (if clump.is_loose() { sliding_friction } else { rolling_friction }) * seconds
   speed = @velocity.length()
   if speed <= friction {

@@ -3,6 +3,7 @@ import shading { Vec2 }
 import ../room { Room }
 import ../rules/clump { Clump }
 import ../rules/fiber { Dye, Kind }
+import ../rules/judging
 import ../rules/ledger { Ledger, Number }
 import ../rules/snag { Snag }
 import ./air { Air }
@@ -38,6 +39,20 @@ pub fn Litter.join(edit self, one: Number, other: Number, snag: Snag) {
   joining = @bodies.swap_remove(guest) else panic("all fluff has a body")
   clump = @ledger.floor[host].clump
   @bodies[host].absorb(joining, clump, F32(guest_weight) / F32(clump.weight))
+}
+
+// Picks the last few things that joined a clump off it, and returns their numbers.
+pub fn Litter.pick_apart(edit self, number: Number, count: Int) -> List<Number> {
+  var pieces = List<Number>()
+  while pieces.size < count and @ledger.pick(number) is some(piece) {
+    leaving = @bodies[number].give_up(@ledger.floor[piece].clump)
+    @bodies[piece] = leaving
+    pieces.push(piece)
+  }
+
+  @bodies[number].ribbon = judging.award(@ledger.floor[number].clump)
+  if @clump(number).is_loose() { @lay(number, @bodies[number].at, Vec2.zero()) }
+  pieces
 }
 
 pub fn Litter.clump(self, number: Number) -> read Clump { @ledger.floor[number].clump }

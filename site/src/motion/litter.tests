@@ -45,3 +45,15 @@ test "an airy clump catches more wind than a dense one" {
   for _ in 0..60 { litter.step(space, air, 1.0 / 60.0) }
   expect litter.bodies[airy].at.x - 300 > (litter.bodies[dense].at.x - 300) * 3 > 0
 }
+
+test "the pieces that are picked off a clump scatter, and the rest stays as it was" {
+  var litter = Litter {}
+  number = roll(edit litter, :lint, vec2(600, 300))
+  pieces = litter.pick_apart(number, 4)
+  expect pieces.map(piece => litter.clump(piece).seed.id) == [10, 9, 8, 7]
+  expect (litter.clump(number).size(), litter.bodies[number].curls.size) == (7, 7)
+
+  for _ in 0..60 { litter.step(space, Air(space.size), 1.0 / 60.0) }
+  expect pieces.all(piece => (litter.bodies[piece].at - litter.bodies[number].at).length() > 60)
+  expect litter.pick_apart(number, 99).size == 6 and litter.bodies.size == 11
+}

@@ -37,6 +37,7 @@ pub fn tangle(edit litter: Litter, room: Room, round: Size) {
 fn probes(litter: Litter, round: Size) -> List<Probe> {
   var found = List<Probe>()
   for number, body in litter.bodies {
+    if body.shy_seconds > 0 { continue }
     for k, fiber in litter.ledger.floor[number].clump.fibers {
       t = fract(F32((round + fiber.id * 5) % 89) * 0.618) * 2 - 1
       found.push(Probe { number, fiber, at: body.point(k, t) })
