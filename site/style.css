@@ -61,6 +61,47 @@ main > header nav { display: flex; gap: 0.15rem; min-width: 0; overflow-x: auto;
 .tag { font-size: 0.9rem; white-space: nowrap; opacity: 0.85; }
 .hint { left: 50%; bottom: 0.8rem; width: 92%; margin: 0; font-size: 1.1rem; text-align: center; }
 
+main > header button { pointer-events: auto; }
+
+/* The canvas draws the exhibit behind the stage. Exhibit.stand has the same shares of the window. */
+dialog.exhibit {
+  display: grid;
+  grid-template: 100% / 70% 30%;
+  width: 100%;
+  max-width: none;
+  height: 100%;
+  max-height: none;
+  margin: 0;
+  padding: 0;
+  gap: 0;
+  border: 0;
+  border-radius: 0;
+  background: none;
+  box-shadow: none;
+}
+
+dialog.exhibit::backdrop { background: none; backdrop-filter: none; }
+dialog.exhibit > * { margin: 0; }
+
+.exhibit aside {
+  display: flex;
+  flex-direction: column;
+  gap: 0.8rem;
+  padding: 1.3rem;
+  overflow-y: auto;
+  color: var(--cream);
+  background: #17110ee8;
+  box-shadow: 0 0 0 1px #e0a84e40;
+}
+
+.exhibit h2 { margin: 0; font-family: var(--font-heading); font-size: 1.7rem; font-style: italic; font-weight: 500; }
+
+@media (orientation: portrait) {
+  dialog.exhibit { grid-template: 55% 45% / 100%; }
+  .exhibit aside { gap: 0.5rem; padding: 0.8rem; }
+  .exhibit h2 { font-size: 1.25rem; }
+}
+
 @media (max-width: 860px) {
   main > header { flex-wrap: wrap; gap: 0 0.6rem; padding: 0 0.6rem; }
   h1 { font-size: 1rem; }

@@ -2,7 +2,11 @@
 import browser
 import shading { Vec2, vec2 }
 import ./banner { Banner, Hint, NameTag }
+import ./panel { Panel }
 import ./play
+import ./world { Touch }
+
+fn touch(what: Touch) { play.ask(:touch(what)) }
 
 fn place_of(event: PointerEvent) -> Vec2 {
   vec2(F32(event.x / max(event.width, 1.0)), F32(event.y / max(event.height, 1.0)))
@@ -14,14 +18,16 @@ view Page() {
       role="img"
       aria-label="The floor under a sofa, where fluff gathers among a ferret's stolen socks."
       on.mount={await play.run(element)}
-      on.pointermove={play.touch(:move(place_of(event)))}
-      on.pointerdown={play.touch(:press(place_of(event)))}
-      on.pointerup={play.touch(:release)}
-      on.pointercancel={play.touch(:leave)}
-      on.pointerleave={play.touch(:leave)}
+      on.pointermove={touch(:move(place_of(event)))}
+      on.pointerdown={touch(:press(place_of(event)))}
+      on.pointerup={touch(:release)}
+      on.pointercancel={touch(:leave)}
+      on.pointerleave={touch(:leave)}
     ></canvas>
     if play.has_gpu == false {
       <p class="alert no-gpu">"This page needs WebGPU."</p>
+    } else if play.subject is some(subject) {
+      <Panel key={subject.serial} subject={subject}/>
     } else {
       <NameTag/>
       <Banner/>

@@ -1,43 +1,17 @@
 import shading { Vec2, vec2 }
-import test_tabs { BrowserTab, TestColor, css, open_blank_tab, open_tab, wait }
-
+import test_tabs { css, open_tab, wait }
+import ./helpers {
+  brightest_near, brightness, color_at, colors_around, look, open_world, point_at, red_pixels, rub,
+}
+import ./history/exhibit { Exhibit }
+import ./report
 import ./rules/fiber { Kind }
 import ./world { World }
 
 with test_tabs
 
-const width = 720
-const height = 450
-
-// The software GPU is slow, so the tab draws only when a test asks to look.
-fn open_world() -> BrowserTab {
-  tab = open_blank_tab()
-  tab.add_gpu()
-  tab.resize(width, height)
-  tab.set_gpu_drawing(false)
-  tab.visit("/")
-  tab
-}
-
-fn look(tab: BrowserTab) {
-  tab.set_gpu_drawing(true)
-  wait(40ms)
-  tab.set_gpu_drawing(false)
-}
-
-// The window shows 1440 by 900 millimeters, of which the top 180 are the sofa.
-fn color_at(tab: BrowserTab, place: Vec2) -> TestColor {
-  tab.color_at(css("canvas"), F64(place.x) / 2.0, F64(place.y + 180) / 2.0)
-}
-
-fn brightness(color: TestColor) -> Int { (color.r + color.g + color.b) / 3 }
-
-fn point_at(tab: BrowserTab, place: Vec2) {
-  tab.point_at(css("canvas"), F64(place.x) / 2.0, F64(place.y + 180) / 2.0)
-}
-
 test "the sun shines through a gap in the sofa's fringe, onto a wooden floor" {
-  set_time_limit(120s)
+  set_time_limit(300s)
   tab = open_world()
   look(tab)
   (gap, tassel, leg) = (vec2(704, -25), vec2(500, -25), vec2(158, -25))
@@ -52,17 +26,9 @@ test "the sun shines through a gap in the sofa's fringe, onto a wooden floor" {
   expect sunlit.r > sunlit.b + 40 and brightness(sunlit) > brightness(shaded) + 60
 }
 
-// The brightest of the pixels that are next to a place, for things as thin as a hair.
-fn brightest_near(tab: BrowserTab, place: Vec2) -> Int {
-  [vec2(0, 0), vec2(2, 0), vec2(-2, 0), vec2(0, 2), vec2(0, -2)]
-      .map(by => brightness(color_at(tab, place + by)))
-      .max()
-    else 0
-}
-
 // Every visit begins alike, so a new World says where things should be in the first picture.
 test "loose hair, fur, lint and crumbs are drawn where they lie" {
-  set_time_limit(120s)
+  set_time_limit(300s)
   tab = open_world()
   look(tab)
   litter = World(1.6).litter
@@ -82,7 +48,7 @@ test "loose hair, fur, lint and crumbs are drawn where they lie" {
 }
 
 test "a dust bunny is a pale ball, whose shadow falls away from the sun" {
-  set_time_limit(120s)
+  set_time_limit(300s)
   tab = open_world()
   look(tab)
   world = World(1.6)
@@ -97,29 +63,8 @@ test "a dust bunny is a pale ball, whose shadow falls away from the sun" {
     < brightness(color_at(tab, body.at + downlight * 5)) - 8
 }
 
-fn colors_around(tab: BrowserTab, place: Vec2, spacing: F32) -> List<TestColor> {
-  List.filled_by(289, k => color_at(tab, place + vec2(F32(k % 17 - 8), F32(k / 17 - 8)) * spacing))
-}
-
-// How many of a grid of pixels around a place are red or pink, which oak never is.
-fn red_pixels(tab: BrowserTab, around: Vec2, spacing: F32) -> Int {
-  colors_around(tab, around, spacing)
-    .count(color => color.r > color.g * 3 / 2 and color.b > color.g * 5 / 6)
-}
-
-fn rub(tab: BrowserTab, place: Vec2, strokes: Int) {
-  point_at(tab, place)
-  tab.pointer_down()
-  for k in 0..strokes {
-    point_at(tab, place + vec2(if k % 2 == 0 { -70 } else { 70 }, 0))
-    wait(130ms)
-  }
-
-  tab.pointer_up()
-}
-
 test "each sock is drawn in its own color, and rubbing one sheds that color and charges the hand" {
-  set_time_limit(120s)
+  set_time_limit(300s)
   tab = open_world()
   look(tab)
   [red, blue, gold, green] = World(1.6).socks
@@ -148,9 +93,9 @@ test "each sock is drawn in its own color, and rubbing one sheds that color and 
 }
 
 test "the score and the name tag follow the largest bunny" {
-  set_time_limit(120s)
+  set_time_limit(300s)
   tab = open_world()
-  wait(40ms)
+  wait(120ms)
   litter = World(1.6).litter
   largest = litter.largest() else panic("there are bunnies")
   expect tab.texts(css(".score"))
@@ -165,8 +110,43 @@ test "the score and the name tag follow the largest bunny" {
   expect tab.texts(css(".hint")) == ["Your hand is charged, so fluff will follow it."]
 }
 
+test "a click on a bunny unravels it into a tree, which can be left in pieces" {
+  set_time_limit(300s)
+  world = World(1.6)
+  number = world.litter.largest() else panic("there are bunnies")
+  expected = Exhibit(world.litter.clump(number), world.litter.bodies[number], none)
+  (stand, pieces) = (expected.stand(world.room), expected.clump.arrivals.size)
+
+  tab = open_world()
+  point_at(tab, expected.body.at)
+  tab.pointer_down()
+  tab.pointer_up()
+  wait(6s)
+  look(tab)
+  expect tab.is_visible("Picked off: {pieces} of {pieces} pieces")
+  (curtain, cushion) = (color_at(tab, vec2(30, 680)), color_at(tab, stand.ball + vec2(-95, 45)))
+  expect curtain.g > curtain.r and brightness(curtain) < 40 and cushion.r > cushion.g * 2
+
+  trunk = stand.place_of(vec2(0, 0.09), 6)
+  leaves = expected.tree.leaves[..12].map(leaf => stand.place_of(leaf.at, 6))
+  expect brightness(color_at(tab, trunk)) > 100
+  expect leaves.count(leaf => brightest_near(tab, leaf) > 85) >= 10
+
+  // With the slider at nothing, the tree winds back into the ball.
+  tab.type("Pieces picked off", "0")
+  wait(5s)
+  look(tab)
+  expect leaves.all(leaf => brightest_near(tab, leaf) < 70)
+  expect brightness(color_at(tab, stand.ball)) > 100 and tab.is_disabled("Leave it in pieces")
+
+  tab.type("Pieces picked off", "{pieces}")
+  tab.click("Leave it in pieces")
+  wait(200ms)
+  expect tab.texts(css(".tag")) != [report.name_of(expected.clump)] and tab.count(css(".tag")) == 1
+}
+
 test "the picture comes back after the GPU has been taken away" {
-  set_time_limit(120s)
+  set_time_limit(300s)
   tab = open_world()
   wait(100ms)
   tab.lose_gpu(missing_for: 1s)

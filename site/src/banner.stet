@@ -9,7 +9,13 @@ pub view Banner() {
     <h1>"Under the Sofa"</h1>
     <nav aria-label="Prizes">
       for k, prize in play.report.prizes key k {
-        <span class="rosette ribbon-{prize.ribbon.name}"><Icon name={icons.award}/></span>
+        <button
+          class="ghost icon small ribbon-{prize.ribbon.name}"
+          aria-label="{prize.ribbon.label}: {prize.name}"
+          on.click={play.ask(:show_prize(k))}
+        >
+          <Icon name={icons.award}/>
+        </button>
       }
     </nav>
     if play.report.leader is some(leader) { <Score leader={leader}/> }
@@ -30,6 +36,13 @@ view Score(leader: Leader) {
     </span>
     <span class="number">"{leader.colors.size} of {@goal.colors} colors"</span>
   </div>
+  <button
+    class="ghost icon small"
+    aria-label="Pick {leader.name} apart"
+    on.click={play.ask(:lift_largest)}
+  >
+    <Icon name={icons.search}/>
+  </button>
 }
 
 pub view NameTag() {

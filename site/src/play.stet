@@ -1,24 +1,25 @@
-// Runs the world: it steps it 60 times a second, and draws it on each frame.
+// Runs the visit: it steps it 60 times a second, and on each frame it draws it and tells the page.
 import browser
 import gpu
 import graphics
 import shading { Vec2 }
 import ./look/scene { Scene }
-import ./report as reports { Report }
-import ./world { Touch, World, step_seconds }
+import ./report as reports { Report, Subject }
+import ./visit { Request, Visit }
+import ./world { step_seconds }
 
 pub var has_gpu: Bool? = none
-
 pub var report = Report {}
 pub var tag_place: Vec2? = none
+pub var subject: Subject? = none
 
 // A scene is only good for the GPU that it was made on.
 var is_scene_stale = false
 
 // These wait for the next frame, so that even the quickest tap isn't missed.
-var touches = List<Touch>()
+var requests = List<Request>()
 
-pub fn touch(what: Touch) { @touches.push(what) }
+pub fn ask(request: Request) { @requests.push(request) }
 
 // A browser may take its GPU away, as after a long sleep, and then have none for a while.
 task find_gpu {
@@ -35,28 +36,40 @@ task find_gpu {
 
 pub fn run(canvas: HTMLCanvasElement) {
   var last_frame = await Window.next_frame(), unspent = step_seconds / 4
-  var world = World(aspect_of(canvas)), scene: Scene? = none
+  var visit = Visit(aspect_of(canvas)), scene: Scene? = none
   loop {
     now = await Window.next_frame()
 
     // Steps are all the same length. A hidden tab gets no frames, so the gap is limited.
     unspent = min(unspent + F32((now - last_frame) / 1000.0), 4.25 * step_seconds)
     last_frame = now
-    world.resize(aspect_of(canvas))
-    for what in replace(edit @touches, []) { world.touch(what) }
+    visit.world.resize(aspect_of(canvas))
+    for request in replace(edit @requests, []) { visit.handle(request) }
     while unspent >= step_seconds {
-      world.step()
+      visit.step()
       unspent -= step_seconds
     }
 
-    @report = Report.of(world)
-    @tag_place = reports.tag_place(world)
+    publish(visit)
     if replace(edit @is_scene_stale, false) { scene = none }
-    if @has_gpu == true and scene is none { scene = Scene(world) }
+    if @has_gpu == true and scene is none { scene = Scene(visit.world.room.time) }
     if edit scene is some(shown) {
       graphics.resize_to_display(canvas, most_pixels: 3_000_000)
-      shown.draw(world, canvas)
+      shown.draw(visit, canvas)
     }
+  }
+}
+
+fn publish(visit: Visit) {
+  @report = Report.of(visit.world)
+  @tag_place = reports.tag_place(visit.world)
+
+  // A subject is large, so it's only copied when there's a new one.
+  if visit.exhibit is some(shown) {
+    if @subject?.serial == visit.exhibits_opened { return }
+    @subject = Subject { serial: visit.exhibits_opened, clump: shown.clump, ribbon: shown.ribbon }
+  } else {
+    @subject = none
   }
 }
 

@@ -29,6 +29,9 @@ pub fn Leader.goal(self) -> Ribbon {
   }
 }
 
+// The clump that's on show, and the ribbon that it has won.
+pub data Subject { serial: Size, clump: Clump, ribbon: Ribbon? }
+
 pub data Prize { name: Text, ribbon: Ribbon }
 
 pub data Report { leader: Leader? = none, prizes: List<Prize> = [], is_charged: Bool = false }

@@ -10,7 +10,7 @@ import ./motion/socks { Sock }
 import ./motion/static { Source, Spark }
 import ./room { Room }
 import ./rules/fiber { Dye }
-import ./rules/ledger { Holder }
+import ./rules/ledger { Holder, Number }
 
 pub const step_seconds: F32 = 1.0 / 60.0
 
@@ -59,6 +59,10 @@ pub fn World.touch(edit self, touch: Touch) {
     :release => @hand.release()
     :leave => @hand.leave()
   }
+}
+
+pub fn World.pick_apart(edit self, number: Number, count: Int) {
+  _ = @litter.pick_apart(number, count)
 }
 
 pub fn World.step(edit self) {

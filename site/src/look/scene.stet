@@ -1,67 +1,113 @@
-// Draws the world, from the floor up.
+// Draws the world from the floor up, and then any exhibit in front of it.
 import browser
 import gpu
-import graphics { Mesh, Frame, RenderPass, Sampler, Texture }
-import shading { log2, tanh, Quad, Rgb, Vec2, black, exp, smoothstep, transparent, vec2 }
+import graphics { Frame, Mesh, RenderPass, Sampler, Texture }
+import shading { Quad, Rgb, Vec2, black, exp, log2, smoothstep, tanh, transparent, vec2 }
+import ../history/exhibit { Exhibit }
 import ../motion/air { Air }
 import ../room { Room, sofa_height }
+import ../visit { Visit }
 import ../world { World }
+import ./boughs
 import ./charges
+import ./display
 import ./faces
 import ./floorboards
+import ./fluff { Layers }
 import ./knitting
-import ./motes
-import ./fluff
+import ./motes { Mote }
 import ./puffs
+import ./showcase
 import ./sofa
-import ./strands
+import ./strands { Corner }
 
 // The smaller copies of a picture are its blurs.
 const with_blurs = Sampler { repeats: false, most_mipmaps: 6 }
 
-// What the picture keeps on the GPU from one frame to the next.
-pub type Scene { motes: gpu.Buffer<motes.Mote>, ribbons: Mesh<strands.Corner>, drawn_at: F32 }
-
-pub fn Scene.new(world: World) -> Scene {
-  Scene { motes: motes.new(), ribbons: strands.ribbons(), drawn_at: world.room.time }
+// What the picture keeps from one frame to the next. `pixel_size` is in millimeters.
+pub type Scene {
+  motes: gpu.Buffer<Mote>,
+  wispy_ribbon: Mesh<Corner>,
+  plain_ribbon: Mesh<Corner>,
+  drawn_at: F32,
+  pixel_size: F32 = 1,
 }
 
-pub fn Scene.draw(edit self, world: World, canvas: HTMLCanvasElement) {
+pub fn Scene.new(time: F32) -> Scene {
+  Scene {
+    motes: motes.new(),
+    wispy_ribbon: strands.ribbons(5),
+    plain_ribbon: strands.ribbons(1),
+    drawn_at: time,
+  }
+}
+
+pub fn Scene.draw(edit self, visit: Visit, canvas: HTMLCanvasElement) {
   var frame = Frame.new(canvas)
-  room = world.room
+  (world, room) = (visit.world, visit.world.room)
   motes.drift(edit @motes, world.air, room, room.time - @drawn_at)
-  @drawn_at = room.time
-  pixel_size = room.size.x / F32(frame.width)
-  layers = fluff.layers(world.litter, room)
+  (@drawn_at, @pixel_size) = (room.time, room.size.x / F32(frame.width))
+
+  is_curtained = visit.exhibit is some(shown) and shown.lifted() == 1
+  layers = if is_curtained { Layers {} } else { fluff.layers(world.litter, room) }
   shadows = frame.render_to_texture(480, 480, transparent, format: :r8, (edit pass) => {
     pass.camera = room.camera()
     puffs.draw_shadows(edit pass, layers.shadows + knitting.shadows(world.socks, room))
   })
 
+  (width, height) = (frame.width, frame.height)
   picture = frame.render_to_texture(
-    frame.width,
-    frame.height,
+    width,
+    height,
     transparent,
     sampler: with_blurs,
     (edit pass) => {
       pass.camera = room.camera()
-      draw_floor(edit pass, room, shadows)
-      knitting.draw(edit pass, world.socks, world.litter.ledger, room)
-      strands.draw(edit pass, @ribbons, layers.loose, pixel_size)
-      draw_sofa(edit pass, room, world.air)
-      puffs.draw(edit pass, layers.puffs)
-      strands.draw(edit pass, @ribbons, layers.wound, pixel_size)
-      faces.draw(edit pass, layers.faces, room.time)
-      motes.draw(edit pass, @motes, room)
-      charges.draw(edit pass, world.sources(), room.time)
-      charges.draw_sparks(edit pass, world.sparks)
+      if not is_curtained { @draw_world(edit pass, world, layers, shadows) }
+      if visit.exhibit is some(shown) { @draw_exhibit(edit pass, shown, room) }
     },
   )
 
+  pixel_size = @pixel_size
   frame.render_to_screen(
     black,
     (edit pass) => pass.fill(pixel => develop(picture, pixel.uv, pixel_size)),
   )
+}
+
+fn Scene.draw_world(self, edit pass: RenderPass, world: World, layers: Layers, shadows: Texture) {
+  room = world.room
+  draw_floor(edit pass, room, shadows)
+  knitting.draw(edit pass, world.socks, world.litter.ledger, room)
+  strands.draw(edit pass, @wispy_ribbon, layers.loose, @pixel_size)
+  draw_sofa(edit pass, room, world.air)
+  @draw_clumps(edit pass, layers, room.time)
+  motes.draw(edit pass, @motes, room)
+  charges.draw(edit pass, world.sources(), room.time)
+  charges.draw_sparks(edit pass, world.sparks)
+}
+
+fn Scene.draw_clumps(self, edit pass: RenderPass, layers: Layers, time: F32) {
+  puffs.draw(edit pass, layers.puffs)
+  strands.draw(edit pass, @wispy_ribbon, layers.wound, @pixel_size)
+  faces.draw(edit pass, layers.faces, time)
+}
+
+fn Scene.draw_exhibit(self, edit pass: RenderPass, shown: Exhibit, room: Room) {
+  (stand, radius) = (shown.stand(room), shown.body.radius)
+  layers = display.layers(shown, stand)
+  showcase.draw_curtain(edit pass, stand, radius, shown.lifted())
+  boughs.draw(edit pass, @plain_ribbon, display.boughs_of(shown), stand, shown.seconds, @pixel_size)
+  @draw_clumps(edit pass, layers, shown.seconds)
+  strands.draw(edit pass, @wispy_ribbon, layers.loose, @pixel_size)
+  if shown.ribbon is some(ribbon) {
+    showcase.draw_rosette(
+      edit pass,
+      ribbon,
+      stand.ball + vec2(radius * 1.2 + 55, radius * 0.6),
+      1 + 44 * shown.lifted(),
+    )
+  }
 }
 
 fn draw_floor(edit pass: RenderPass, room: Room, shadows: Texture) {

@@ -68,9 +68,8 @@ pub fn Strand.new(
 pub data Corner { t: F32, side: F32, wisp: F32 }
 
 const segments = 20
-const wisps = 5
 
-pub fn ribbons() -> Mesh<Corner> {
+pub fn ribbons(wisps: Int) -> Mesh<Corner> {
   var corners = List<Corner>(), indices = List<u32>()
   for wisp in reverse 0..wisps {
     for joint in 0..=segments {

@@ -5,11 +5,13 @@ import ./air { Air }
 const fastest_draft: F32 = 1100.0
 
 // `cursor` is where the browser last saw the pointer, and is none once that has left.
+// `pressed_at` is forgotten once a press has become a drag.
 pub type Hand {
   pub readonly at: Vec2 = Vec2.zero(),
   pub readonly velocity: Vec2 = Vec2.zero(),
   pub readonly is_pressed: Bool = false,
   cursor: Vec2? = none,
+  pressed_at: Vec2? = none,
   seconds_still: F32 = 999,
 }
 
@@ -17,15 +19,20 @@ pub fn Hand.new() -> Hand { Hand {} }
 
 pub fn Hand.is_here(self) -> Bool { @cursor is not none }
 
+pub fn Hand.is_tapping(self) -> Bool { @is_pressed and @pressed_at is not none }
+
 pub fn Hand.is_steering(self) -> Bool { @seconds_still < 4 }
 
 pub fn Hand.move_to(edit self, at: Vec2) {
   if @cursor is none { @at = at }
+  if @pressed_at is some(start) and (at - start).length() > 14 { @pressed_at = none }
   @cursor = at
 }
 
 // A finger that lands somewhere new hasn't swept through the air on its way there.
-pub fn Hand.press(edit self, at: Vec2) { (@at, @cursor, @is_pressed) = (at, at, true) }
+pub fn Hand.press(edit self, at: Vec2) {
+  (@at, @cursor, @pressed_at, @is_pressed) = (at, at, at, true)
+}
 
 pub fn Hand.release(edit self) { @is_pressed = false }
 

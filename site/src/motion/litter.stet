@@ -66,6 +66,17 @@ pub fn Litter.bunnies(self) -> List<Number> {
   found
 }
 
+// The nearest clump that's under a place, or nearly so.
+pub fn Litter.clump_at(self, at: Vec2) -> Number? {
+  var nearest: Number? = none, least: F32 = 16
+  for number, body in @bodies {
+    outside = (body.at - at).length() - body.radius
+    if body.curls.size > 1 and outside < least { (nearest, least) = (number, outside) }
+  }
+
+  nearest
+}
+
 pub fn Litter.largest(self) -> Number? { @bunnies().max_by(number => @clump(number).size()) }
 
 pub fn Litter.wind_up(edit self, amount: F32) {

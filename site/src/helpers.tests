@@ -1,0 +1,61 @@
+// Steps and questions for the page's tests. Places are in the world's millimeters.
+import shading { Vec2, vec2 }
+import test_tabs { BrowserTab, TestColor, css, open_blank_tab, wait }
+
+// The software GPU is slow, so the tab draws only when a test asks to look.
+pub fn open_world() -> BrowserTab {
+  tab = open_blank_tab()
+  tab.add_gpu()
+  tab.resize(720, 450)
+  tab.set_frame_rate(20)
+  tab.set_gpu_drawing(false)
+  tab.visit("/")
+  wait(60ms)
+  tab
+}
+
+pub fn look(tab: BrowserTab) {
+  tab.set_gpu_drawing(true)
+  wait(60ms)
+  tab.set_gpu_drawing(false)
+}
+
+// The window shows 1440 by 900 millimeters, of which the top 180 are the sofa.
+pub fn color_at(tab: BrowserTab, place: Vec2) -> TestColor {
+  tab.color_at(css("canvas"), F64(place.x) / 2.0, F64(place.y + 180) / 2.0)
+}
+
+pub fn brightness(color: TestColor) -> Int { (color.r + color.g + color.b) / 3 }
+
+pub fn point_at(tab: BrowserTab, place: Vec2) {
+  tab.point_at(css("canvas"), F64(place.x) / 2.0, F64(place.y + 180) / 2.0)
+}
+
+// The brightest of the pixels that are next to a place, for things as thin as a hair.
+pub fn brightest_near(tab: BrowserTab, place: Vec2) -> Int {
+  [vec2(0, 0), vec2(2, 0), vec2(-2, 0), vec2(0, 2), vec2(0, -2)]
+      .map(by => brightness(color_at(tab, place + by)))
+      .max()
+    else 0
+}
+
+pub fn colors_around(tab: BrowserTab, place: Vec2, spacing: F32) -> List<TestColor> {
+  List.filled_by(289, k => color_at(tab, place + vec2(F32(k % 17 - 8), F32(k / 17 - 8)) * spacing))
+}
+
+// How many of a grid of pixels around a place are red or pink, which oak never is.
+pub fn red_pixels(tab: BrowserTab, around: Vec2, spacing: F32) -> Int {
+  colors_around(tab, around, spacing)
+    .count(color => color.r > color.g * 3 / 2 and color.b > color.g * 5 / 6)
+}
+
+pub fn rub(tab: BrowserTab, place: Vec2, strokes: Int) {
+  point_at(tab, place)
+  tab.pointer_down()
+  for k in 0..strokes {
+    point_at(tab, place + vec2(if k % 2 == 0 { -70 } else { 70 }, 0))
+    wait(130ms)
+  }
+
+  tab.pointer_up()
+}

@@ -1,0 +1,93 @@
+// A clump that has been lifted out to be looked at, and unravels into the tree of its history.
+import shading { Vec2, cos, sin, smoothstep, vec2 }
+import ../motion/body { Body }
+import ../room { Room }
+import ../rules/clump { Clump }
+import ../rules/judging { Ribbon }
+import ./tree { Span, Tree }
+
+const lifting_seconds: F32 = 0.9
+const unravelling_seconds: F32 = 3.0
+const flying_seconds: F32 = 1.2
+
+// `ribbon` is the one that it has won, so a clump from the floor has none. `flown` says how far
+// each arrival has gone toward its branch, from 0.0 to 1.0. The viewer has asked for the last
+// `picked` of them to come off, and so far `loosened` have.
+pub type Exhibit {
+  pub readonly clump: Clump,
+  pub readonly ribbon: Ribbon?,
+  pub readonly body: Body,
+  pub readonly tree: Tree,
+  pub readonly flown: List<F32>,
+  pub readonly seconds: F32 = 0,
+  pub picked: Size,
+  pub chosen: Span? = none,
+  loosened: F32 = 0,
+}
+
+pub fn Exhibit.new(clump: Clump, body: Body, ribbon: Ribbon?) -> Exhibit {
+  require not clump.is_loose()
+
+  Exhibit {
+    clump,
+    ribbon,
+    body: Body { ..body, velocity: Vec2.zero() },
+    tree: Tree.of(clump),
+    flown: List.filled(clump.arrivals.size, F32(0)),
+    picked: clump.arrivals.size,
+  }
+}
+
+// How far it has come from the floor to its stand, from 0.0 to 1.0.
+pub fn Exhibit.lifted(self) -> F32 { smoothstep(0, lifting_seconds, @seconds) }
+
+pub fn Exhibit.step(edit self, seconds: F32) {
+  @seconds += seconds
+  @body.wind_up(@clump, 0, seconds * 2)
+  if @seconds < lifting_seconds { return }
+
+  most = F32(@flown.size) * seconds / unravelling_seconds
+  @loosened += (F32(@picked) - @loosened).clamp(-most, most)
+  count = @flown.size
+  for k, edit progress in @flown {
+    is_off = F32(count - k) <= @loosened + 0.5
+    progress = (progress + (if is_off { seconds } else { -seconds }) / flying_seconds).clamp(0, 1)
+  }
+}
+
+// Where the exhibit stands in the picture. The panel beside it takes the rest: style.css has the
+// same shares of the window. `size` is the tree's reach to either side, and its height.
+pub data Stand { ball: Vec2, root: Vec2, size: Vec2 }
+
+pub fn Exhibit.stand(self, room: Room) -> Stand {
+  view = room.camera()
+  area = view.size * (if view.size.x > view.size.y { vec2(0.7, 1) } else { vec2(1, 0.55) })
+  ball = view.top_left + vec2(area.x / 2, area.y - @body.radius - 75)
+  root = ball - vec2(0, @body.radius * 0.5)
+
+  // A small clump has a small tree.
+  fullness = min(0.62 + F32(@clump.size()) / 260, 1.0)
+  height = (root.y - view.top_left.y - 55) * fullness
+  Stand { ball, root, size: vec2(min(area.x / 2 - 45, height * 0.85), height) }
+}
+
+// The place in the picture for a place in the tree. The crown is a fan on top of a bare trunk.
+pub fn Stand.place_of(self, in_tree: Vec2, time: F32) -> Vec2 {
+  (angle, reach) = (in_tree.x * 1.75 + sin(time * 0.7 + in_tree.x * 3) * 0.012, in_tree.y)
+  rise = cos(angle) * reach * 0.62 + (1 - (1 - reach).powi(2)) * 0.38
+  @root + vec2(sin(angle) * reach, -rise) * @size
+}
+
+// The fiber whose leaf is at a place in the picture, if there is one.
+pub fn Exhibit.leaf_at(self, at: Vec2, room: Room) -> Span? {
+  stand = @stand(room)
+  var nearest: Span? = none, least: F32 = 40
+  for k, leaf in @tree.leaves {
+    distance = (stand.place_of(leaf.at, @seconds) - at).length()
+    if distance < least and @flown[leaf.piece] == 1 {
+      (nearest, least) = (Span { start: k, size: 1 }, distance)
+    }
+  }
+
+  nearest
+}
