@@ -96,6 +96,13 @@ dialog.exhibit > * { margin: 0; }
 
 .exhibit h2 { margin: 0; font-family: var(--font-heading); font-size: 1.7rem; font-style: italic; font-weight: 500; }
 
+.exhibit h3 { margin: 0.3rem 0 -0.4rem; font-size: 1.05rem; font-style: italic; font-weight: 500; }
+.exhibit .stage { cursor: crosshair; }
+.measures { margin: 0; }
+.contents { display: flex; flex-wrap: wrap; gap: 0.1rem 0.9rem; margin: 0; padding: 0; list-style: none; font-size: 0.85rem; }
+.contents .swatch, .history .swatch { margin-right: 0.35rem; }
+.history { flex: 1 1 0; min-height: 7rem; font-size: 0.85rem; }
+
 @media (orientation: portrait) {
   dialog.exhibit { grid-template: 55% 45% / 100%; }
   .exhibit aside { gap: 0.5rem; padding: 0.8rem; }

@@ -1,16 +1,12 @@
 // The page: the world's canvas, and the words that lie over it.
 import browser
-import shading { Vec2, vec2 }
+
 import ./banner { Banner, Hint, NameTag }
 import ./panel { Panel }
-import ./play
+import ./play { place_of }
 import ./world { Touch }
 
 fn touch(what: Touch) { play.ask(:touch(what)) }
-
-fn place_of(event: PointerEvent) -> Vec2 {
-  vec2(F32(event.x / max(event.width, 1.0)), F32(event.y / max(event.height, 1.0)))
-}
 
 view Page() {
   <main class="dark">

@@ -4,7 +4,8 @@ import ./helpers {
   brightest_near, brightness, color_at, colors_around, look, open_world, point_at, red_pixels, rub,
 }
 import ./history/exhibit { Exhibit }
-import ./report
+import ./history/names
+import ./history/outline
 import ./rules/fiber { Kind }
 import ./world { World }
 
@@ -132,6 +133,18 @@ test "a click on a bunny unravels it into a tree, which can be left in pieces" {
   expect brightness(color_at(tab, trunk)) > 100
   expect leaves.count(leaf => brightest_near(tab, leaf) > 85) >= 10
 
+  // The panel's figures are the clump's own, and a click on a leaf finds that fiber's row.
+  clump = expected.clump
+  expect tab.has_text(css(".measures"), "{clump.size()} fibers, {clump.weight} mg")
+  expect tab.texts(css(".contents li"))
+    == outline.tally(clump.fibers).map(((kind, count)) => "{kind.label} × {count}")
+  tab.point_at(css(".stage"), F64(leaves[0].x) / 2.0, F64(leaves[0].y + 180) / 2.0)
+  tab.pointer_down()
+  tab.pointer_up()
+  wait(120ms)
+  expect tab.texts(css("[role=treeitem][aria-selected=true]"))
+    == ["{clump.seed.kind.label} began it"]
+
   // With the slider at nothing, the tree winds back into the ball.
   tab.type("Pieces picked off", "0")
   wait(5s)
@@ -142,7 +155,7 @@ test "a click on a bunny unravels it into a tree, which can be left in pieces" {
   tab.type("Pieces picked off", "{pieces}")
   tab.click("Leave it in pieces")
   wait(200ms)
-  expect tab.texts(css(".tag")) != [report.name_of(expected.clump)] and tab.count(css(".tag")) == 1
+  expect tab.texts(css(".tag")) != [names.name_of(expected.clump)] and tab.count(css(".tag")) == 1
 }
 
 test "the picture comes back after the GPU has been taken away" {

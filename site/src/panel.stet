@@ -1,16 +1,27 @@
 // What the page shows beside an exhibit.
+import icons { Icon }
+import extra/tree_view
 import widgets/dialog
+import ./history/names { name_of }
+import ./history/outline
+import ./motion/body { airiness }
 import ./play
-import ./report { Subject, name_of }
+import ./report { Subject }
+import ./rules/clump { Clump }
+import ./rules/fiber { Kind }
 
 pub view Panel(subject: Subject) {
   <dialog.Dialog class="exhibit" aria-label={name_of(subject.clump)} on.close={play.ask(:put_back)}>
-    <div class="stage"></div>
+    <div class="stage" on.pointerdown={play.ask(:choose_at(play.place_of(event)))}></div>
     <aside>
       <hgroup>
         <h2>{name_of(subject.clump)}</h2>
-        if subject.ribbon is some(ribbon) { <p class="ribbon-{ribbon.name}">{ribbon.label}</p> }
+        if subject.ribbon is some(ribbon) {
+          <p class="goal ribbon-{ribbon.name}"><Icon name={icons.award}/>{ribbon.label}</p>
+        }
       </hgroup>
+      <Contents clump={subject.clump}/>
+      <History clump={subject.clump}/>
       if subject.ribbon is none {
         <Picking pieces={subject.clump.arrivals.size}/>
       } else {
@@ -20,6 +31,43 @@ pub view Panel(subject: Subject) {
       }
     </aside>
   </dialog.Dialog>
+}
+
+fn texture_of(clump: Clump) -> Str {
+  if airiness(clump) >= 3.3 { "airy" } else if airiness(clump) >= 2.2 { "fluffy" } else { "dense" }
+}
+
+view Swatch(kind: Kind) { <i class="swatch kind-{kind.name}"></i> }
+
+view Contents(clump: Clump) {
+  <p class="measures">"{clump.size()} fibers, {clump.weight} mg, {texture_of(clump)}"</p>
+  <ul class="contents" aria-label="Contents">
+    for (kind, count) in outline.tally(clump.fibers) key kind.name {
+      <li><Swatch kind={kind}/>"{kind.label} × {count}"</li>
+    }
+  </ul>
+}
+
+// Choosing a row lights up its branch in the picture, and choosing a leaf there finds its row.
+view History(clump: Clump) {
+  live rows = outline.rows(clump)
+
+  <h3>"Everything that joined it"</h3>
+  <tree_view.Tree
+    class="history"
+    items={@rows}
+    label="History"
+    selects_branches={true}
+    selected={play.chosen.map(span => outline.id_of(span))}
+    on.select={if outline.span_of(value) is some(span) { play.ask(:choose(span)) }}
+  >
+    view text(row) {
+      if outline.span_of(row.id) is some(span) {
+        <Swatch kind={outline.tally(clump.fibers[span.start..span.start + span.size])[0].0}/>
+      }
+      <tree_view.Label row={row}/>
+    }
+  </tree_view.Tree>
 }
 
 view Picking(pieces: Size) {

@@ -2,7 +2,8 @@
 import browser
 import gpu
 import graphics
-import shading { Vec2 }
+import shading { Vec2, vec2 }
+import ./history/tree { Span }
 import ./look/scene { Scene }
 import ./report as reports { Report, Subject }
 import ./visit { Request, Visit }
@@ -12,6 +13,7 @@ pub var has_gpu: Bool? = none
 pub var report = Report {}
 pub var tag_place: Vec2? = none
 pub var subject: Subject? = none
+pub var chosen: Span? = none
 
 // A scene is only good for the GPU that it was made on.
 var is_scene_stale = false
@@ -64,6 +66,8 @@ fn publish(visit: Visit) {
   @report = Report.of(visit.world)
   @tag_place = reports.tag_place(visit.world)
 
+  @chosen = visit.exhibit?.chosen
+
   // A subject is large, so it's only copied when there's a new one.
   if visit.exhibit is some(shown) {
     if @subject?.serial == visit.exhibits_opened { return }
@@ -75,4 +79,10 @@ fn publish(visit: Visit) {
 
 fn aspect_of(canvas: HTMLCanvasElement) -> F32 {
   F32(max(canvas.client_width, 1)) / F32(max(canvas.client_height, 1))
+}
+
+// Where an event happened, from (0, 0) to (1, 1) across the window, which the canvas fills.
+pub fn place_of(event: PointerEvent) -> Vec2 {
+  (width, height) = (F64(max(window.inner_width, 1)), F64(max(window.inner_height, 1)))
+  vec2(F32(event.client_x / width), F32(event.client_y / height))
 }

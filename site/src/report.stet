@@ -1,21 +1,10 @@
 // What the page says about the world, in words and numbers.
 import shading { Vec2, vec2 }
+import ./history/names { name_of }
 import ./rules/clump { Clump }
 import ./rules/fiber { Dye }
 import ./rules/judging { Ribbon }
 import ./world { World }
-
-const titles: [Str; _] = ["Sir", "Lady", "Old", "Baron", "Auntie", "Captain", "Wee"]
-
-const surnames: [Str; _] = [
-  "Fluffington", "Tumble", "Lintworth", "Whiffle", "Dander", "Mothwick", "Fuzzby", "Drift",
-  "Crumbsby", "Snaggle", "Woolsey",
-]
-
-// A clump is named for its seed, so it keeps its name as it grows.
-pub fn name_of(clump: Clump) -> Text {
-  "{titles[clump.seed.id % titles.size]} {surnames[clump.seed.id % surnames.size]}"
-}
 
 // How the largest bunny is doing. `colors` are the dyes that it has enough of to count.
 pub data Leader { name: Text, fibers: Size, colors: List<Dye>, ribbon: Ribbon? }

@@ -32,7 +32,9 @@ pub fn Tree.of(clump: Clump) -> Tree {
 fn Tree.grow(edit self, clump: Clump, start: Size, first_slot: Size, from: Vec2, piece: Size?) {
   var at = from, size = clump.size(), on_left = 0, on_right = 0
   for k, arrival in reverse clump.arrivals {
-    fork = vec2(@across(first_slot + on_left, size), @height(size))
+    // The stem bends toward the middle of what's left, but only sharply after a large branch.
+    bend = if k + 1 == clump.arrivals.size { 1.0 } else { min((@height(size) - at.y) * 9, 1.0) }
+    fork = vec2(mix(at.x, @across(first_slot + on_left, size), bend), @height(size))
     @limbs.push(Limb { from: at, to: fork, span: Span { start, size }, piece: piece else k })
 
     // The guest goes on the lighter side, which keeps the stem in the middle.

@@ -58,5 +58,6 @@ fn Bough.shade(self, fragment: Fragment, pixel: F32) -> Rgba {
   plies = sin(fragment.uv.y * 0.42 + across * 4.5) * smoothstep(1, 3, @half_width)
   roundness = (0.35 + sqrt(1 - across * across) * 0.6 - across * 0.15) * (0.85 + plies * 0.2)
   coverage = smoothstep(pixel * 0.7, pixel * -0.7, fragment.uv.x.abs() - @half_width)
-  (@color.rgb() * roundness).with_alpha(@color.a * coverage * smoothstep(0, 0.1, @grown))
+  emerging = smoothstep(0, 30, fragment.uv.y) * smoothstep(0, 0.1, @grown)
+  (@color.rgb() * roundness).with_alpha(@color.a * coverage * emerging)
 }

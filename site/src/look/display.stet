@@ -66,7 +66,7 @@ fn add_leaf(edit found: Layers, exhibit: Exhibit, stand: Stand, k: Size, flown: 
 // When something is chosen, it and the way to it stand out, and the rest of the tree is dimmed.
 fn emphasis(exhibit: Exhibit, span: Span) -> F32 {
   chosen = exhibit.chosen else return 1
-  if chosen.holds(span) or span.holds(chosen) { 2 } else { 0.25 }
+  if chosen.holds(span) or span.holds(chosen) { 1.9 } else { 0.3 }
 }
 
 // Each limb is yarn that's spun from all the fibers above it, and is as thick as they make it.
@@ -81,7 +81,7 @@ pub fn boughs_of(exhibit: Exhibit) -> List<Bough> {
     (start, size) = (limb.span.start, limb.span.size)
     color = (running_totals[start + size] - running_totals[start]) / F32(size)
     standing_out = emphasis(exhibit, limb.span)
-    opacity = if size == 1 { min(0.3 * standing_out * standing_out, 1.0) } else { 1.0 }
+    opacity: F32 = if size == 1 and standing_out <= 1 { 0.35 } else { 1 }
     Bough {
       from: limb.from,
       to: limb.to,
