@@ -1,4 +1,4 @@
-import shading { Vec2, vec2 }
+import shading { Vec2, direction, vec2 }
 import test_tabs { css, open_tab, wait }
 import ./helpers {
   brightest_near, brightness, color_at, colors_around, look, open_world, point_at, red_pixels, rub,
@@ -156,6 +156,22 @@ test "a click on a bunny unravels it into a tree, which can be left in pieces" {
   tab.click("Leave it in pieces")
   wait(200ms)
   expect tab.texts(css(".tag")) != [names.name_of(expected.clump)] and tab.count(css(".tag")) == 1
+}
+
+test "the ferret comes in, with a pale body, a dark tail and a pink nose" {
+  set_time_limit(300s)
+  var world = World(1.6)
+  for _ in 0..570 { world.step() }
+  ferret = world.rounds.ferret
+
+  tab = open_world()
+  look(tab)
+  (floor_at_body, floor_at_tail) = (color_at(tab, ferret.spine[2]), color_at(tab, ferret.spine[11]))
+  wait(9350ms)
+  look(tab)
+  expect brightness(color_at(tab, ferret.spine[2])) > brightness(floor_at_body) + 25
+  expect brightness(color_at(tab, ferret.spine[11])) < brightness(floor_at_tail) - 25
+  expect red_pixels(tab, ferret.head() + direction(ferret.heading) * 52, 4) > 0
 }
 
 test "the picture comes back after the GPU has been taken away" {

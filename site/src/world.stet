@@ -1,7 +1,8 @@
 // Everything under the sofa. It's all on the CPU, so it outlasts a GPU that's taken away.
 import random { Rng }
-import shading { Vec2 }
+import shading { Vec2, direction }
 import ./motion/air { Air }
+import ./motion/errands { Rounds }
 import ./motion/gathering
 import ./motion/hand { Hand }
 import ./motion/litter { Litter }
@@ -22,6 +23,7 @@ pub type World {
   pub readonly air: Air,
   pub readonly litter: Litter,
   pub readonly socks: List<Sock>,
+  pub readonly rounds: Rounds,
   pub readonly hand: Hand = Hand(),
   pub readonly sparks: List<Spark> = [],
   held: Dye? = none,
@@ -36,7 +38,7 @@ pub fn World.new(aspect: F32, seed: Int = 1) -> World {
   var litter = Litter {}, rng = random.new(seed)
   socks = gathering.stash_socks(edit litter, room)
   gathering.strew(edit litter, room, edit rng)
-  World { room, air: Air(room.size), litter, socks, rng, aspect }
+  World { room, air: Air(room.size), litter, socks, rounds: Rounds(room), rng, aspect }
 }
 
 pub fn World.resize(edit self, aspect: F32) {
@@ -55,6 +57,7 @@ pub fn World.touch(edit self, touch: Touch) {
     :press(uv) => {
       @hand.press(@room.from_window(uv))
       @held = @socks.last_where(sock => sock.covers(@hand.at))?.dye
+      if @rounds.ferret.covers(@hand.at) { @rounds.shoo() }
     }
     :release => @hand.release()
     :leave => @hand.leave()
@@ -70,6 +73,7 @@ pub fn World.step(edit self) {
   @room = Room(@aspect, F32(@steps) * step_seconds)
   @hand.step(step_seconds)
   @use_hand()
+  @move_ferret()
   for edit sock in @socks { sock.step(@room.size, step_seconds) }
   @air.step(@room.time, step_seconds)
   gathering.drift_in(edit @litter, @room, edit @rng, step_seconds)
@@ -96,6 +100,15 @@ fn World.use_hand(edit self) {
     min(@hand.velocity.length(), 1200.0) * step_seconds,
     edit @rng,
   )
+}
+
+// A running ferret pushes a draft ahead of it.
+fn World.move_ferret(edit self) {
+  @rounds.step(@room, edit @rng, step_seconds)
+  ferret = @rounds.ferret
+  if not @rounds.is_away() and ferret.speed > 50 {
+    @air.stir(ferret.head(), direction(ferret.heading) * ferret.speed, 70, 0.12)
+  }
 }
 
 // Everything whose charge is large enough to be felt.

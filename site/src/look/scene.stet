@@ -5,6 +5,7 @@ import graphics { Frame, Mesh, RenderPass, Sampler, Texture }
 import shading { Quad, Rgb, Vec2, black, exp, log2, smoothstep, tanh, transparent, vec2 }
 import ../history/exhibit { Exhibit }
 import ../motion/air { Air }
+import ../motion/ferret { Ferret }
 import ../room { Room, sofa_height }
 import ../visit { Visit }
 import ../world { World }
@@ -16,6 +17,7 @@ import ./floorboards
 import ./fluff { Layers }
 import ./knitting
 import ./motes { Mote }
+import ./pelt
 import ./puffs
 import ./showcase
 import ./sofa
@@ -52,7 +54,12 @@ pub fn Scene.draw(edit self, visit: Visit, canvas: HTMLCanvasElement) {
   layers = if is_curtained { Layers {} } else { fluff.layers(world.litter, room) }
   shadows = frame.render_to_texture(480, 480, transparent, format: :r8, (edit pass) => {
     pass.camera = room.camera()
-    puffs.draw_shadows(edit pass, layers.shadows + knitting.shadows(world.socks, room))
+    puffs.draw_shadows(
+      edit pass,
+      layers.shadows
+        + knitting.shadows(world.socks, room)
+        + pelt.shadows(world.rounds.ferret, room),
+    )
   })
 
   (width, height) = (frame.width, frame.height)
@@ -80,11 +87,18 @@ fn Scene.draw_world(self, edit pass: RenderPass, world: World, layers: Layers, s
   draw_floor(edit pass, room, shadows)
   knitting.draw(edit pass, world.socks, world.litter.ledger, room)
   strands.draw(edit pass, @wispy_ribbon, layers.loose, @pixel_size)
+  if not world.rounds.is_away() { @draw_ferret(edit pass, world.rounds.ferret, room) }
   draw_sofa(edit pass, room, world.air)
   @draw_clumps(edit pass, layers, room.time)
   motes.draw(edit pass, @motes, room)
   charges.draw(edit pass, world.sources(), room.time)
   charges.draw_sparks(edit pass, world.sparks)
+}
+
+fn Scene.draw_ferret(self, edit pass: RenderPass, ferret: Ferret, room: Room) {
+  pelt.draw_body(edit pass, ferret, room)
+  strands.draw(edit pass, @wispy_ribbon, pelt.fur(ferret, room), @pixel_size)
+  pelt.draw_head(edit pass, ferret, room)
 }
 
 fn Scene.draw_clumps(self, edit pass: RenderPass, layers: Layers, time: F32) {
