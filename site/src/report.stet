@@ -23,7 +23,13 @@ pub data Subject { serial: Size, clump: Clump, ribbon: Ribbon? }
 
 pub data Prize { name: Text, ribbon: Ribbon }
 
-pub data Report { leader: Leader? = none, prizes: List<Prize> = [], is_charged: Bool = false }
+// `prey` is the name of the bunny that the ferret is after.
+pub data Report {
+  leader: Leader? = none,
+  prizes: List<Prize> = [],
+  is_charged: Bool = false,
+  prey: Text? = none,
+}
 
 pub fn Report.of(world: World) -> Report {
   ledger = world.litter.ledger
@@ -34,7 +40,12 @@ pub fn Report.of(world: World) -> Report {
       ribbon: specimen.ribbon,
     }),
     is_charged: ledger.charge(:hand).abs() > 100,
+    prey: prey_of(world),
   }
+}
+
+fn prey_of(world: World) -> Text? {
+  name_of((try world.litter.ledger.floor.get(try world.rounds.prey())).clump)
 }
 
 fn leader_of(clump: Clump) -> Leader {
@@ -48,6 +59,10 @@ fn leader_of(clump: Clump) -> Leader {
 
 // What the viewer could usefully do next.
 pub fn Report.hint(self) -> Text {
+  if @prey is some(name) {
+    return "The ferret has its eye on {name}. Poke it to shoo it away."
+  }
+
   leader = @leader else return "Move the pointer to make drafts, and roll the fluff together."
   if leader.ribbon is some(ribbon) {
     more = if ribbon == :first { "" } else { ", or keep growing it" }
@@ -69,5 +84,5 @@ pub fn Report.hint(self) -> Text {
 // Where the largest bunny's name tag goes, from (0, 0) to (1, 1) across the window.
 pub fn tag_place(world: World) -> Vec2? {
   body = world.litter.bodies[try world.litter.largest()]
-  world.room.to_window(body.at + vec2(0, body.radius * 1.15))
+  world.room.to_window((body.at + vec2(0, body.radius * 1.15)).min(world.room.size - 80))
 }

@@ -74,7 +74,10 @@ pub fn World.step(edit self) {
   @hand.step(step_seconds)
   @use_hand()
   @move_ferret()
-  for edit sock in @socks { sock.step(@room.size, step_seconds) }
+  for edit sock in @socks {
+    if sock.dye != @rounds.carried { sock.step(@room.size, step_seconds) }
+  }
+
   @air.step(@room.time, step_seconds)
   gathering.drift_in(edit @litter, @room, edit @rng, step_seconds)
   @feel_static()
@@ -104,7 +107,11 @@ fn World.use_hand(edit self) {
 
 // A running ferret pushes a draft ahead of it.
 fn World.move_ferret(edit self) {
-  @rounds.step(@room, edit @rng, step_seconds)
+  if @rounds.errands.is_empty() {
+    @rounds = Rounds.begin(edit @litter, edit @socks, @room, @hand.is_playing(), edit @rng)
+  }
+
+  @rounds.step(edit @litter, edit @socks, @room, edit @rng, step_seconds)
   ferret = @rounds.ferret
   if not @rounds.is_away() and ferret.speed > 50 {
     @air.stir(ferret.head(), direction(ferret.heading) * ferret.speed, 70, 0.12)
@@ -115,6 +122,7 @@ fn World.move_ferret(edit self) {
 pub fn World.sources(self) -> List<Source> {
   var found = @socks.map(sock => @source(:sock(sock.dye), sock.at, 85))
   if @hand.is_here() { found.push(@source(:hand, @hand.at, 35)) }
+  if not @rounds.is_away() { found.push(@source(:ferret, @rounds.ferret.spine[4], 70)) }
   for number in @litter.bunnies() {
     body = @litter.bodies[number]
     found.push(@source(:fluff(number), body.at, body.radius))

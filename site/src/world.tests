@@ -90,3 +90,62 @@ test "the gap lets nothing out but a prize, and only while the viewer is steerin
   expect young.litter.ledger.shelf.is_empty()
     and young.litter.bodies.all((_, body) => body.at.y >= 0)
 }
+
+// Runs until something is true, and fails if that takes longer than this.
+fn World.run_until(edit self, seconds: Int, is_over: fn(World) -> Bool) {
+  for _ in 0..seconds * 60 {
+    if is_over(self) { return }
+    @step()
+  }
+
+  expect is_over(self)
+}
+
+test "the ferret steals a sock of every color, and worries them until they shed" {
+  set_time_limit(300s)
+  var world = World(1.6)
+  wool_in_socks = world.litter.ledger.socks.sum(sock => sock.fibers.size)
+  world.run_until(60, now => now.socks.size == 6 and now.rounds.is_away())
+  expect Set.of(world.socks.map(sock => sock.dye)).size == 6
+  expect world.socks.all(sock => sock.at.y > 80)
+  expect world.litter.ledger.socks.sum(sock => sock.fibers.size) < wool_in_socks + 2 * 160 - 40
+  expect world.litter.ledger.charge(:ferret) != 0
+}
+
+test "a sock that's rubbed bare is taken away, and comes back darned" {
+  set_time_limit(300s)
+  var world = World(1.6)
+  while world.litter.ledger.sock(:green).fibers.size > 10 {
+    _ = world.litter.shed(:green, vec2(900, 600))
+  }
+
+  world.run_until(40, now => now.socks.all(sock => sock.dye != :green))
+  world.run_until(20, now => now.socks.any(sock => sock.dye == :green))
+  expect world.litter.ledger.sock(:green).fibers.size == 160
+}
+
+// A prize specimen lies on a floor that's crowded enough for the ferret to go hunting.
+fn crowded_world() -> World {
+  var world = grow_a_prize()
+  while world.litter.ledger.fibers_on_floor() < 1400 { world.litter.drop(:crumb, vec2(30, 30)) }
+  world
+}
+
+test "the ferret spares the viewer's prize, but bursts one that has been left for a minute" {
+  set_time_limit(300s)
+  var world = crowded_world()
+  for _ in 0..59 {
+    world.run(1)
+    expect world.rounds.prey() != world.litter.largest()
+  }
+
+  world.run_until(90, now => now.rounds.errands.first() is some(:pounce(_)))
+  var shooed = copy world
+  prey = world.rounds.prey() else panic("it's hunting")
+  world.run_until(20, now => now.rounds.prey() is none)
+  expect world.litter.clump(prey).is_loose()
+
+  shooed.touch(:press(shooed.room.to_window(shooed.rounds.ferret.spine[4])))
+  shooed.run_until(6, now => now.rounds.is_away())
+  expect shooed.litter.clump(prey).size() >= 280
+}

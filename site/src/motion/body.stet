@@ -78,8 +78,9 @@ pub fn Body.give_up(edit self, piece: Clump) -> Body {
     leaving.ribbon = judging.award(piece)
   }
 
-  leaving.velocity =
-    outward.normalize_or_zero() * ((120 + quirk(piece.seed, 2) * 230) * (1 + airiness(piece) * 0.8))
+  leaving.velocity = @velocity + outward.normalize_or_zero() * (
+    (120 + quirk(piece.seed, 2) * 230) * (1 + airiness(piece) * 0.8)
+  )
   (leaving.shy_seconds, @shy_seconds) = (2.5, 2.5)
   @curls.truncate(kept)
   @sides.truncate(kept)

@@ -1,22 +1,25 @@
-// What the ferret does. On each visit it draws up a list of errands, runs them, and leaves again.
+// The ferret's rounds. On each visit it draws up a list of errands, runs them, and leaves again.
 import random { Rng }
-import shading { Vec2, vec2 }
+import shading { cos, direction, vec2 }
 import ../room { Room }
+import ../rules/fiber { Dye }
+import ../rules/ledger { Number }
 import ./ferret { Ferret, den }
-import ./gathering { any_point }
+import ./litter { Litter }
+import ./plans { Errand, doorway, plan }
+import ./socks { Sock, cuff }
 
 const trotting: F32 = 330.0
 const bolting: F32 = 720.0
 
-// Places are fractions of the floor, so that they're still on it if the window changes.
-pub type Errand = wait(F32) | go(Vec2) | go_home | nap
-
-const doorway = vec2(0.5, 0.1)
+// It crouches this long before a pounce, which gives the viewer time to shoo it.
+const crouching_seconds: F32 = 3.5
 
 // `busy` is how many seconds it has spent on the first errand, apart from getting there.
 pub type Rounds {
   pub readonly ferret: Ferret,
   pub readonly errands: List<Errand>,
+  pub readonly carried: Dye? = none,
   pace: F32 = trotting,
   busy: F32 = 0,
 }
@@ -25,24 +28,67 @@ pub fn Rounds.new(room: Room) -> Rounds {
   Rounds { ferret: Ferret(den(room.gap())), errands: [:wait(7)] }
 }
 
-pub fn Rounds.is_away(self) -> Bool { @errands.first() is some(:wait(_)) }
+pub fn Rounds.is_away(self) -> Bool { @errands.is_empty() or @errands[0] is :wait(_) }
 
-// A poke sends it home, whatever it was doing.
-pub fn Rounds.shoo(edit self) {
-  (@errands, @pace, @busy) = ([:go(doorway), :go_home, :wait(12)], bolting, 0)
+// The bunny that it's going to pounce on during this visit.
+pub fn Rounds.prey(self) -> Number? {
+  for errand in @errands {
+    if errand is :pounce(number) { return number }
+  }
+
+  none
 }
 
-pub fn Rounds.step(edit self, room: Room, edit rng: Rng, seconds: F32) {
-  if @errands.is_empty() {
-    self = Rounds { ferret: Ferret(room.gap() - vec2(0, 240)), errands: plan(edit rng) }
+// A poke makes it drop everything and run home.
+pub fn Rounds.shoo(edit self) {
+  self = Rounds { ferret: @ferret, errands: [:go(doorway), :go_home, :wait(12)], pace: bolting }
+}
+
+// Starts a visit, with a newly stolen sock if the stash lacks one.
+pub fn Rounds.begin(
+  edit litter: Litter,
+  edit socks: List<Sock>,
+  room: Room,
+  is_watched: Bool,
+  edit rng: Rng,
+) -> Rounds {
+  ferret = Ferret(room.gap() - vec2(0, 300))
+  carried = Dye.all.first_where(dye => socks.all(sock => sock.dye != dye))
+  errands = plan(litter, socks, carried, room, is_watched, edit rng)
+  if carried is some(dye) {
+    litter.ledger.admit_sock(dye)
+    socks.push(Sock { dye, at: ferret.head(), angle: -1 })
   }
+
+  Rounds { ferret, errands, carried }
+}
+
+pub fn Rounds.step(
+  edit self,
+  edit litter: Litter,
+  edit socks: List<Sock>,
+  room: Room,
+  edit rng: Rng,
+  seconds: F32,
+) {
+  require not @errands.is_empty()
 
   @ferret.drowsiness = max(@ferret.drowsiness - seconds, 0.0)
   is_done = match @errands[0] {
     :wait(duration) => @spend(seconds) > duration
     :go(place) => @ferret.run_to(place * room.size, @pace, seconds)
-    :go_home => @ferret.run_to(den(room.gap()), @pace, seconds)
+    :go_home => @go_home(edit socks, room, seconds)
     :nap => @nap(seconds)
+    :grab(dye) => @grab(dye, socks, seconds)
+    :worry => @worry(edit litter, edit socks, edit rng, seconds)
+    :let_go => @let_go()
+    :pounce(number) => @pounce(edit litter, number, seconds)
+  }
+
+  for edit sock in socks {
+    if sock.dye == @carried {
+      sock.trail_from(@ferret.mouth(), direction(@ferret.heading - 1.9))
+    }
   }
 
   if is_done {
@@ -51,9 +97,12 @@ pub fn Rounds.step(edit self, room: Room, edit rng: Rng, seconds: F32) {
   }
 }
 
-fn Rounds.spend(edit self, seconds: F32) -> F32 {
-  @busy += seconds
-  @busy
+// Each of these does one step of an errand, and returns true when the errand is finished.
+
+fn Rounds.go_home(edit self, edit socks: List<Sock>, room: Room, seconds: F32) -> Bool {
+  if not @ferret.run_to(den(room.gap()), @pace, seconds) { return false }
+  socks.retain(sock => sock.dye != @carried)
+  @let_go()
 }
 
 // It turns around on the spot until it's curled up, and then sleeps.
@@ -68,10 +117,53 @@ fn Rounds.nap(edit self, seconds: F32) -> Bool {
   @busy > 18
 }
 
-fn plan(edit rng: Rng) -> List<Errand> {
-  var errands: List<Errand> = [:go(doorway), :go(somewhere(edit rng))]
-  if rng.chance(0.4) { errands.extend([:go(somewhere(edit rng)), :nap]) }
-  errands + [:go(doorway), :go_home, :wait(F32(rng.between(8, 20)))]
+fn Rounds.grab(edit self, dye: Dye, socks: [Sock], seconds: F32) -> Bool {
+  sock = socks.first_where(other => other.dye == dye) else panic("only the ferret takes socks away")
+  if not @ferret.run_to(sock.place_of(cuff), @pace, seconds) { return false }
+  @carried = dye
+  true
 }
 
-fn somewhere(edit rng: Rng) -> Vec2 { any_point(edit rng) * vec2(0.7, 0.45) + vec2(0.15, 0.33) }
+// It shakes the sock in its mouth, which rubs the sock against its fur.
+fn Rounds.worry(
+  edit self,
+  edit litter: Litter,
+  edit socks: List<Sock>,
+  edit rng: Rng,
+  seconds: F32,
+) -> Bool {
+  @ferret.move(0, cos(@spend(seconds) * 15) * 9, seconds)
+  for edit sock in socks {
+    if sock.dye == @carried {
+      sock.rub(edit litter, :ferret, sock.at, 560 * seconds, edit rng)
+    }
+  }
+
+  @busy > 3.3
+}
+
+fn Rounds.let_go(edit self) -> Bool {
+  @carried = none
+  true
+}
+
+// The bunny may have joined another or been rolled out, and then the hunt is over.
+fn Rounds.pounce(edit self, edit litter: Litter, number: Number, seconds: F32) -> Bool {
+  prey = litter.bodies.get(number) else return true
+  distance = (prey.at - @ferret.head()).length() - prey.radius
+  if @busy < crouching_seconds {
+    is_crouching = distance < 230
+    if is_crouching { @busy += seconds }
+    _ = @ferret.run_to(prey.at, if is_crouching { 25 } else { @pace }, seconds)
+    return false
+  }
+
+  if not @ferret.run_to(prey.at, bolting, seconds) and distance > 0 { return false }
+  litter.burst(number)
+  true
+}
+
+fn Rounds.spend(edit self, seconds: F32) -> F32 {
+  @busy += seconds
+  @busy
+}

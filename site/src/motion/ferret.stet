@@ -29,6 +29,8 @@ pub fn Ferret.new(at: Vec2) -> Ferret {
 
 pub fn Ferret.head(self) -> Vec2 { @spine[0] }
 
+pub fn Ferret.mouth(self) -> Vec2 { @head() + direction(@heading) * 44 }
+
 pub fn Ferret.covers(self, at: Vec2) -> Bool {
   for k in 1..joint_count {
     if distance_to_line(at, @spine[k - 1], @spine[k]) < radii[k] + 12 { return true }

@@ -21,6 +21,8 @@ pub fn Hand.is_here(self) -> Bool { @cursor is not none }
 
 pub fn Hand.is_tapping(self) -> Bool { @is_pressed and @pressed_at is not none }
 
+pub fn Hand.is_playing(self) -> Bool { @seconds_still < 60 }
+
 pub fn Hand.is_steering(self) -> Bool { @seconds_still < 4 }
 
 pub fn Hand.move_to(edit self, at: Vec2) {

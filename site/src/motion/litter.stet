@@ -55,6 +55,13 @@ pub fn Litter.pick_apart(edit self, number: Number, count: Int) -> List<Number> 
   pieces
 }
 
+// Undoes a bunny's whole history, apart from the smallest tufts.
+pub fn Litter.burst(edit self, number: Number) {
+  for piece in @pick_apart(number, @clump(number).arrivals.size) {
+    if @clump(piece).size() > 8 { @burst(piece) }
+  }
+}
+
 pub fn Litter.clump(self, number: Number) -> read Clump { @ledger.floor[number].clump }
 
 pub fn Litter.bunnies(self) -> List<Number> {

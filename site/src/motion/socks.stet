@@ -3,7 +3,7 @@ import random { Rng }
 import shading { Vec2, direction, vec2 }
 import ../rules/fiber { Dye }
 import ../rules/ledger { Holder }
-import ./gathering { any_point }
+import ./gathering { any_point, crowded }
 import ./litter { Litter }
 
 // A sock gives up one fiber and takes some charge for each stretch of rubbing, in millimeters.
@@ -11,8 +11,10 @@ const rub_length: F32 = 55.0
 const charge_per_rub = 12
 const charge_per_fiber = 3
 
-// The floor has to have room for what a sock sheds.
+// The floor has to have room for what a sock sheds, and the ferret leaves some of that for the
+// viewer.
 pub const most_fibers = 2600
+const most_fibers_for_ferret = crowded + 150
 
 // In its own frame, a sock is a line from its cuff to its heel and on to its toe, of this radius.
 pub const cuff = vec2(-112, -14)
@@ -45,6 +47,14 @@ pub fn Sock.drag(edit self, grip: Vec2, slack: F32) {
   @angle += direction(@angle).cross(pull) * -0.004
 }
 
+// Pulls a sock along by its cuff, so that the rest of it swings around behind and toward `aside`.
+pub fn Sock.trail_from(edit self, grip: Vec2, aside: Vec2) {
+  held = @place_of(cuff).mix(grip, 0.35)
+  trailing = @place_of(vec2(60, cuff.y)) - held + aside * 14
+  @angle = trailing.y.atan2(trailing.x)
+  @at = held - cuff.rotate(direction(@angle))
+}
+
 pub fn Sock.step(edit self, floor_size: Vec2, seconds: F32) {
   @ruffle = max(@ruffle - seconds * 2, 0.0)
   @at = @at.mix(@at.max(vec2(90, 90)).min(floor_size - 80), seconds * 4)
@@ -68,7 +78,8 @@ pub fn Sock.rub(
     @rubbed -= rub_length
     if litter.ledger.sock(@dye).fibers.is_empty() { continue }
     litter.ledger.rub(@dye, rubber, charge_per_rub)
-    if litter.ledger.fibers_on_floor() >= most_fibers { continue }
+    room_for = if rubber == :hand { most_fibers } else { most_fibers_for_ferret }
+    if litter.ledger.fibers_on_floor() >= room_for { continue }
     toss = any_point(edit rng) - 0.5
     number = litter.shed(@dye, at.mix(@at, 0.4) + toss * 70, toss * 1100) else continue
     litter.ledger.conduct(:sock(@dye), :fluff(number), @dye.polarity * charge_per_fiber)

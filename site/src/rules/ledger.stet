@@ -68,9 +68,9 @@ pub fn Ledger.admit(edit self, kind: Kind) -> Number {
   @next_number - 1
 }
 
-// A newly stolen sock brings its own fibers.
+// A sock comes in from the room whole, since any holes in it have been darned with new fibers.
 pub fn Ledger.admit_sock(edit self, dye: Dye) {
-  for _ in 0..fibers_per_sock { @knit(dye) }
+  for _ in @sock(dye).fibers.size..fibers_per_sock { @knit(dye) }
 }
 
 fn Ledger.knit(edit self, dye: Dye) {
