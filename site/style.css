@@ -10,6 +10,9 @@
 html, body { margin: 0; height: 100%; overflow: hidden; background: #120d0b; }
 canvas { position: fixed; inset: 0; width: 100%; height: 100%; touch-action: none; }
 
+canvas.over-sock { cursor: grab; }
+canvas.over-clump { cursor: zoom-in; }
+
 main > header {
   position: fixed;
   inset: 0 0 auto;
@@ -61,6 +64,21 @@ main > header nav { display: flex; gap: 0.15rem; min-width: 0; overflow-x: auto;
 .tag { font-size: 0.9rem; white-space: nowrap; opacity: 0.85; }
 .hint { left: 50%; bottom: 0.8rem; width: 92%; margin: 0; font-size: 1.1rem; text-align: center; }
 
+.way-out {
+  position: fixed;
+  top: calc(4.2vw + 4.8vh);
+  left: 50%;
+  translate: -50%;
+  padding: 0.1rem 0.8rem;
+  border-radius: 1rem;
+  color: var(--cream);
+  background: #17110ed0;
+  font-family: var(--font-heading);
+  font-style: italic;
+  white-space: nowrap;
+  pointer-events: none;
+}
+
 main > header button { pointer-events: auto; }
 
 /* The canvas draws the exhibit behind the stage. Exhibit.stand has the same shares of the window. */
@@ -110,11 +128,12 @@ dialog.exhibit > * { margin: 0; }
 }
 
 @media (max-width: 860px) {
-  main > header { flex-wrap: wrap; gap: 0 0.6rem; padding: 0 0.6rem; }
+  main > header { gap: 0.5rem; min-height: 0; padding: 0 0.6rem; }
+  main > header nav { flex: 1; }
   h1 { font-size: 1rem; }
-  .score { gap: 0.45rem; font-size: 0.72rem; }
+  .score { position: fixed; inset: auto 0 0; justify-content: center; gap: 0.45rem; padding: 0.3rem; font-size: 0.72rem; background: #17110ec0; }
   .score progress { display: none; }
-  .hint { font-size: 0.95rem; }
+  .hint { bottom: 2rem; font-size: 0.9rem; }
 }
 
 .no-gpu { position: fixed; inset: 45% auto auto 50%; translate: -50%; }

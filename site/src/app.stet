@@ -11,6 +11,7 @@ fn touch(what: Touch) { play.ask(:touch(what)) }
 view Page() {
   <main class="dark">
     <canvas
+      class="over-{play.report.under_hand.name}"
       role="img"
       aria-label="The floor under a sofa, where fluff gathers among a ferret's stolen socks."
       on.mount={await play.run(element)}

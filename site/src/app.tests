@@ -6,6 +6,7 @@ import ./helpers {
 import ./history/exhibit { Exhibit }
 import ./history/names
 import ./history/outline
+import ./room { Room }
 import ./rules/fiber { Kind }
 import ./world { World }
 
@@ -107,6 +108,10 @@ test "the score and the name tag follow the largest bunny" {
   tag = tab.bounding_box(css(".tag"))
   expect (F32(tag.x * 2.0 + tag.width) - litter.bodies[largest].at.x).abs() < 4
 
+  point_at(tab, vec2(1110, 335))
+  wait(200ms)
+  expect tab.count(css("canvas.over-sock")) == 1
+
   rub(tab, vec2(360, 365), 24)
   expect tab.texts(css(".hint")) == ["Your hand is charged, so fluff will follow it."]
 }
@@ -174,6 +179,15 @@ test "the ferret comes in, with a pale body, a dark tail and a pink nose" {
   expect red_pixels(tab, ferret.head() + direction(ferret.heading) * 52, 4) > 0
 }
 
+test "a slipper passes in front of the gap, and darkens it" {
+  set_time_limit(300s)
+  tab = open_world()
+  wait(26800ms)
+  look(tab)
+  color = color_at(tab, vec2(Room(1.6, 26.9).right.x, -50))
+  expect brightness(color) < 130 and color.r > color.g + 25
+}
+
 test "the picture comes back after the GPU has been taken away" {
   set_time_limit(300s)
   tab = open_world()
@@ -182,6 +196,21 @@ test "the picture comes back after the GPU has been taken away" {
   wait(3s)
   look(tab)
   expect brightness(color_at(tab, vec2(704, -25))) > 170
+}
+
+test "on a phone, the words fit the screen and keep off the fringe" {
+  set_time_limit(300s)
+  tab = open_world()
+  tab.resize(390, 800)
+  wait(200ms)
+  (banner, score, hint) = (
+    tab.bounding_box(css("header")),
+    tab.bounding_box(css(".score")),
+    tab.bounding_box(css(".hint")),
+  )
+  expect banner.height < 36.0
+    and not score.overlaps(hint)
+    and not tab.overflows_horizontally(css(".score"))
 }
 
 test "without a GPU, the page says what it needs" {

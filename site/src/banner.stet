@@ -58,5 +58,6 @@ pub view NameTag() {
 }
 
 pub view Hint() {
+  if play.report.leader?.ribbon is not none { <span class="way-out">"Roll it out here"</span> }
   <p class="hint" role="status">{play.report.hint()}</p>
 }

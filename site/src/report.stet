@@ -4,7 +4,7 @@ import ./history/names { name_of }
 import ./rules/clump { Clump }
 import ./rules/fiber { Dye }
 import ./rules/judging { Ribbon }
-import ./world { World }
+import ./world { Target, World }
 
 // How the largest bunny is doing. `colors` are the dyes that it has enough of to count.
 pub data Leader { name: Text, fibers: Size, colors: List<Dye>, ribbon: Ribbon? }
@@ -29,6 +29,7 @@ pub data Report {
   prizes: List<Prize> = [],
   is_charged: Bool = false,
   prey: Text? = none,
+  under_hand: Target = :floor,
 }
 
 pub fn Report.of(world: World) -> Report {
@@ -41,6 +42,7 @@ pub fn Report.of(world: World) -> Report {
     }),
     is_charged: ledger.charge(:hand).abs() > 100,
     prey: prey_of(world),
+    under_hand: world.under_hand(),
   }
 }
 

@@ -2,6 +2,7 @@
 // are in millimeters: x runs to the right, and y from the sofa's fringe toward the viewer.
 import math { tau }
 import shading { Camera2d, Rgb, Vec2, cos, exp, mix, noise, rgb, sin, smoothstep, sqrt, vec2 }
+import ./passer_by { Slipper, slipper }
 
 // The window shows about this many square millimeters, whatever its shape.
 const window_area: F32 = 1440.0 * 900.0
@@ -16,8 +17,16 @@ pub const leg_radius: F32 = 34.0
 pub const tassel_spacing: F32 = 44.0
 pub const day_seconds: F32 = 300.0
 
-// The conditions at one moment. `night` runs from 0.0 to 1.0, and at night the sun is the moon.
-pub data Room { size: Vec2, time: F32, night: F32, sun: Vec2, sunlight: Rgb, shade: Rgb }
+// The conditions at one moment. At night, the sun is the moon.
+pub data Room {
+  size: Vec2,
+  time: F32,
+  left: Slipper,
+  right: Slipper,
+  sun: Vec2,
+  sunlight: Rgb,
+  shade: Rgb,
+}
 
 // `aspect` is the window's width over its height.
 pub fn Room.new(aspect: F32, time: F32) -> Room {
@@ -28,7 +37,8 @@ pub fn Room.new(aspect: F32, time: F32) -> Room {
   Room {
     size,
     time,
-    night,
+    left: slipper(0, width, time),
+    right: slipper(1, width, time),
     sun: vec2(width * (0.5 + sin(hour) * 0.25), -520),
     sunlight: rgb(3.2, 1.15, 0.6).mix(rgb(3.3, 2.3, 1.25), day).mix(rgb(0.55, 0.95, 1.9), night),
     shade: rgb(0.3, 0.24, 0.38).mix(rgb(0.3, 0.31, 0.4), day).mix(rgb(0.16, 0.19, 0.34), night),
@@ -63,9 +73,12 @@ pub fn Room.beam(self, at: Vec2) -> F32 {
   slats = smoothstep(-blur, blur, cos((x - @gap().x) / tassel_spacing * tau) * -16 - 3)
   past_leg = smoothstep(leg_radius - blur, leg_radius + blur, (x - @leg_near(x).x).abs())
 
+  past_feet = 1 - max(@left.shadow_at(x, blur), @right.shadow_at(x, blur)) * 0.9
+
   // There's a tree outside the window, whose leaves dapple the light.
   leaves = 0.3 + noise(vec2(x * 0.011 + sin(@time * 0.31) * 0.4, @time * 0.12)) * 0.9
-  max(in_gap * (0.6 + leaves * 0.4), slats * leaves * 0.62) * past_leg * exp(depth / @size.y * -2.3)
+  max(in_gap * (0.6 + leaves * 0.4), slats * leaves * 0.62) * past_leg * past_feet
+    * exp(depth / @size.y * -2.3)
 }
 
 pub fn Room.light(self, at: Vec2) -> Rgb { @shade + @sunlight * (@beam(at) * 0.8 + @bounce(at)) }

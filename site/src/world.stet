@@ -1,6 +1,6 @@
 // Everything under the sofa. It's all on the CPU, so it outlasts a GPU that's taken away.
 import random { Rng }
-import shading { Vec2, direction }
+import shading { Vec2, direction, vec2 }
 import ./motion/air { Air }
 import ./motion/errands { Rounds }
 import ./motion/gathering
@@ -78,6 +78,7 @@ pub fn World.step(edit self) {
     if sock.dye != @rounds.carried { sock.step(@room.size, step_seconds) }
   }
 
+  @feel_footsteps()
   @air.step(@room.time, step_seconds)
   gathering.drift_in(edit @litter, @room, edit @rng, step_seconds)
   @feel_static()
@@ -116,6 +117,24 @@ fn World.move_ferret(edit self) {
   if not @rounds.is_away() and ferret.speed > 50 {
     @air.stir(ferret.head(), direction(ferret.heading) * ferret.speed, 70, 0.12)
   }
+}
+
+// A swinging foot pushes a gust in under the fringe.
+fn World.feel_footsteps(edit self) {
+  for foot in [@room.left, @room.right] {
+    if foot.lift > 1 {
+      @air.stir(vec2(foot.x, 70), vec2(foot.facing * 260, 620), 130, 0.1)
+    }
+  }
+}
+
+// What a press would take hold of.
+pub type Target = floor | sock | clump
+
+pub fn World.under_hand(self) -> Target {
+  if not @hand.is_here() { return :floor }
+  if @socks.any(sock => sock.covers(@hand.at)) { return :sock }
+  if @litter.clump_at(@hand.at) is none { :floor } else { :clump }
 }
 
 // Everything whose charge is large enough to be felt.

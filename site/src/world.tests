@@ -149,3 +149,11 @@ test "the ferret spares the viewer's prize, but bursts one that has been left fo
   shooed.run_until(6, now => now.rounds.is_away())
   expect shooed.litter.clump(prey).size() >= 280
 }
+
+test "someone walks past, and their steps blow a gust under the sofa" {
+  var world = World(1.6)
+  world.steps = 24 * 60
+  world.rounds = Rounds(world.room)
+  world.run_until(4, now => now.air.velocity_at(vec2(500, 130)).y > 200)
+  expect 0 < world.room.left.x < 1440 or 0 < world.room.right.x < 1440
+}

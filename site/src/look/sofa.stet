@@ -1,8 +1,9 @@
 // The top of the picture: the sofa's rail, legs and fringe, and the bright room beyond them.
 import math { tau }
 import shading {
-  Rgb, Rgba, Vec2, cos, floor, fract, noise, rgb, sin, smoothstep, transparent, vec2,
+  Rgb, Rgba, Vec2, cos, direction, floor, fract, noise, rgb, sin, smoothstep, transparent, vec2,
 }
+import ../passer_by { Slipper }
 import ../room { Room, gap_radius, leg_radius, tassel_spacing }
 
 // The fringe hangs from the rail, whose lower edge is here.
@@ -15,7 +16,21 @@ pub fn beyond(room: Room, at: Vec2) -> Rgb {
   rug = rgb(0.42, 0.15, 0.11).mix(rgb(0.5, 0.4, 0.3), pattern)
   surface = rgb(0.34, 0.24, 0.17).mix(rug, smoothstep(-44, -60, at.y))
   glare = 1 / (1 + ((at.x - room.gap().x) / 330).powi(2))
-  surface * room.sunlight * (0.3 + glare * 0.75) + room.sunlight * (glare * 0.06)
+  empty = surface * room.sunlight * (0.3 + glare * 0.75) + room.sunlight * (glare * 0.06)
+  (far, near) = (slipper(room, room.left, at + vec2(0, 10)), slipper(room, room.right, at))
+  empty.mix(far.rgb(), far.a).mix(near.rgb(), near.a)
+}
+
+// A tartan slipper, seen from the side, with an ankle in it.
+fn slipper(room: Room, worn: Slipper, at: Vec2) -> Rgba {
+  own = vec2((at.x - worn.x) * worn.facing, -14 - at.y - worn.lift)
+    .rotate(direction(worn.lift * 0.005))
+  upper = smoothstep(1.06, 0.94, (own / vec2(125, 62 - own.x * 0.14) - vec2(0, 0.15)).length())
+  ankle = smoothstep(40, 32, (own.x + 62).abs())
+  tartan = rgb(0.16, 0.02, 0.02) * (1 + sin(own.x * 0.16) * 0.35 + sin(own.y * 0.16) * 0.35)
+  shoe = rgb(0.2, 0.15, 0.1).mix(tartan, smoothstep(8, 14, own.y))
+  color = rgb(0.06, 0.07, 0.1).mix(shoe, upper) * (room.shade + room.sunlight * 0.18)
+  color.with_alpha(max(upper, ankle) * smoothstep(-3, 3, own.y))
 }
 
 // The sofa itself, premultiplied. `sway` is how far the draft has blown the fringe's tips.
