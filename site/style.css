@@ -121,6 +121,13 @@ dialog.exhibit > * { margin: 0; }
 .contents .swatch, .history .swatch { margin-right: 0.35rem; }
 .history { flex: 1 1 0; min-height: 7rem; font-size: 0.85rem; }
 
+@media (max-height: 520px) {
+  .exhibit aside { gap: 0.4rem; padding: 0.7rem; font-size: 0.85rem; }
+  .exhibit h2 { font-size: 1.15rem; }
+  .exhibit h3 { margin: 0; font-size: 0.9rem; }
+  .contents { gap: 0 0.5rem; font-size: 0.72rem; }
+}
+
 @media (orientation: portrait) {
   dialog.exhibit { grid-template: 55% 45% / 100%; }
   .exhibit aside { gap: 0.5rem; padding: 0.8rem; }

@@ -1,7 +1,8 @@
 import shading { Vec2, direction, vec2 }
-import test_tabs { css, open_tab, wait }
+import test_tabs { css, open_tab, role, wait }
 import ./helpers {
-  brightest_near, brightness, color_at, colors_around, look, open_world, point_at, red_pixels, rub,
+  brightest_near, brightness, color_at, colors_around, herd, look, open_world, point_at, red_pixels,
+  rub,
 }
 import ./history/exhibit { Exhibit }
 import ./history/names
@@ -94,6 +95,44 @@ test "each sock is drawn in its own color, and rubbing one sheds that color and 
   expect colors_around(tab, far_corner, 5).any(color => color.b > 200 and color.b > color.r + 30)
 }
 
+test "a sock that's rubbed for long enough throws sparks" {
+  set_time_limit(300s)
+  tab = open_world()
+  rub(tab, vec2(1080, 360), 24)
+  point_at(tab, vec2(1110, 335))
+  tab.pointer_down()
+
+  // Nothing else that's under the sofa is white hot.
+  var white_pixels = 0
+  for k in 0..5 {
+    point_at(tab, vec2(if k % 2 == 0 { 1010 } else { 1150 }, 360))
+    wait(60ms)
+    look(tab)
+    white_pixels += colors_around(tab, vec2(1080, 360), 5)
+      .count(color => min(color.r, color.b) > 235)
+  }
+
+  expect white_pixels > 5
+}
+
+test "a draft shows as streaks of dust" {
+  set_time_limit(300s)
+  tab = open_world()
+  (from, to) = (vec2(1340, 520), vec2(1340, 140))
+  look(tab)
+  still = colors_around(tab, vec2(1340, 260), 5).count(color => color.b > 75)
+
+  point_at(tab, from)
+  tab.pointer_down()
+  for k in 1..=8 {
+    point_at(tab, from.mix(to, F32(k) / 8))
+    wait(50ms)
+  }
+
+  look(tab)
+  expect colors_around(tab, vec2(1340, 260), 5).count(color => color.b > 75) > still + 10
+}
+
 test "the score and the name tag follow the largest bunny" {
   set_time_limit(300s)
   tab = open_world()
@@ -161,6 +200,46 @@ test "a click on a bunny unravels it into a tree, which can be left in pieces" {
   tab.click("Leave it in pieces")
   wait(200ms)
   expect tab.texts(css(".tag")) != [names.name_of(expected.clump)] and tab.count(css(".tag")) == 1
+}
+
+test "a prize specimen is grown, rolled out, and shown with its rosette and its tree" {
+  set_time_limit(600s)
+  tab = open_world()
+  rub(tab, vec2(360, 365), 26)
+  rub(tab, vec2(200, 595), 26)
+  corners = [vec2(280, 480), vec2(280, 480), vec2(1100, 400), vec2(720, 550)]
+  for k in 0..40 {
+    if tab.is_visible("Roll it out here") { break }
+    herd(tab, corners[k / 2 % 4])
+  }
+
+  expect tab.has_text(css(".hint"), "Third prize is yours")
+  [name] = tab.texts(css(".tag")) else panic("there's one tag")
+  for _ in 0..20 {
+    if tab.count(role(:dialog)) == 0 { herd(tab, vec2(720, -60)) }
+  }
+
+  wait(6s)
+  look(tab)
+  expect tab.texts(css(".exhibit hgroup")) == ["{name} Third prize"]
+  expect tab.count(role(:treeitem)) > 5
+
+  // The specimen has a dark eye and a pale ear, with the rosette beside it and the crown above.
+  expect colors_around(tab, vec2(476, 552), 3).count(color => brightness(color) < 70) > 8
+  expect colors_around(tab, vec2(455, 415), 2).count(color => brightness(color) > 90) > 200
+  expect colors_around(tab, vec2(680, 608), 4)
+      .count(color => color.r > 170 and color.r > color.b * 2)
+    > 60
+  crown = List.filled_by(120, k => color_at(tab, vec2(150 + F32(k) * 6, -30)))
+  expect crown.count(color => brightness(color) > 90) > 15
+
+  // It has left the floor for the shelf, from which it can be shown again.
+  tab.click("Back under the sofa")
+  wait(200ms)
+  expect tab.texts(css(".tag")) != [name]
+  tab.click("Third prize: {name}")
+  wait(200ms)
+  expect tab.texts(css(".exhibit h2")) == [name]
 }
 
 test "the ferret comes in, with a pale body, a dark tail and a pink nose" {

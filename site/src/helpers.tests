@@ -1,6 +1,6 @@
 // Steps and questions for the page's tests. Places are in the world's millimeters.
 import shading { Vec2, vec2 }
-import test_tabs { BrowserTab, TestColor, css, open_blank_tab, wait }
+import test_tabs { BrowserTab, TestColor, css, open_blank_tab, role, wait }
 
 // The software GPU is slow, so the tab draws only when a test asks to look.
 pub fn open_world() -> BrowserTab {
@@ -55,6 +55,22 @@ pub fn rub(tab: BrowserTab, place: Vec2, strokes: Int) {
   for k in 0..strokes {
     point_at(tab, place + vec2(if k % 2 == 0 { -70 } else { 70 }, 0))
     wait(130ms)
+  }
+
+  tab.pointer_up()
+}
+
+// Presses just behind the largest bunny, which it finds by its name tag, and sweeps through it.
+pub fn herd(tab: BrowserTab, toward: Vec2) {
+  tag = tab.bounding_box(css(".tag"))
+  from = vec2(F32(tag.x * 2.0 + tag.width), F32(tag.y * 2.0) - 180 - 90)
+  heading = (toward - from).normalize_or_zero()
+  point_at(tab, (from - heading * 60).max(vec2(10, 0)).min(vec2(1430, 650)))
+  tab.pointer_down()
+  for k in 1..=6 {
+    if tab.count(role(:dialog)) > 0 { break }
+    point_at(tab, from + heading * (F32(k) * 45 - 60))
+    wait(100ms)
   }
 
   tab.pointer_up()

@@ -157,7 +157,7 @@ fn World.source(self, holder: Holder, at: Vec2, radius: F32) -> Source {
 fn World.feel_static(edit self) {
   sources = @sources()
   static.pull(edit @litter, sources, step_seconds)
-  for edit spark in @sparks { spark.life -= step_seconds * 4 }
+  for edit spark in @sparks { spark.life -= step_seconds * 3 }
   @sparks.retain(spark => spark.life > 0)
   if static.discharge(edit @litter.ledger, sources) is some(spark) { @sparks.push(spark) }
   if @steps % 60 == 0 { static.leak(edit @litter.ledger, edit @rng) }

@@ -67,8 +67,8 @@ pub fn draw_sparks(edit pass: RenderPass, sparks: [Spark]) {
       jag = noise(vec2(along * 5, flicker)) * 46 + noise(vec2(along * 19, flicker)) * 18 - 32
       bolt = span * along + span.perpendicular().normalize_or_zero() * (jag * sin(along * 3.14))
       distance = (offset - bolt).length()
-      halo = smoothstep(40, 0, distance).powi(3) * 0.2
-      (rgb(2.2, 2.4, 5) * spark.life).with_alpha(saturate(exp(distance * -0.8) + halo))
+      halo = smoothstep(40, 0, distance).powi(3) * 0.07
+      (rgb(4, 4.4, 9) * spark.life).with_alpha(saturate(exp(distance * -0.5) + halo))
     },
   )
 }

@@ -65,6 +65,7 @@ pub fn Air.step(edit self, time: F32, seconds: F32) {
 // Air can't pile up, so whatever flows into a cell is pushed out again. That's what makes eddies.
 fn Air.even_out(edit self) {
   for _ in 0..3 {
+    @close_walls()
     for row in 1..@rows - 1 {
       for k in row * @columns + 1..(row + 1) * @columns - 1 {
         (above, below) = (k - @columns, k + @columns)
@@ -82,6 +83,22 @@ fn Air.even_out(edit self) {
       down = @pressures[k - @columns] - @pressures[k + @columns]
       @velocities[k] += vec2(across, down) / 2
     }
+  }
+}
+
+// Air comes and goes under the fringe, but not through the wall or the sides, so a gust turns back
+// along them in place of piling the fluff against them.
+fn Air.close_walls(edit self) {
+  for row in 0..@rows {
+    for (wall, inside) in [(0, 1), (@columns - 1, @columns - 2)] {
+      @velocities[row * @columns + wall].x = 0
+      @pressures[row * @columns + wall] = @pressures[row * @columns + inside]
+    }
+  }
+
+  for k in (@rows - 1) * @columns..@rows * @columns {
+    @velocities[k].y = 0
+    @pressures[k] = @pressures[k - @columns]
   }
 }
 

@@ -17,3 +17,11 @@ test "a draft travels on ahead, curls back at its sides, and dies down" {
   expect change_at(vec2(1300, 100), 10).length() < 10
   expect change_at(vec2(520, 360), 400).length() < 10
 }
+
+test "a draft that's aimed at the wall turns aside along it" {
+  var air = Air(vec2(1440, 720))
+  air.stir(vec2(720, 600), vec2(0, 900), 80, 1)
+  run(edit air, 25)
+  expect air.velocity_at(vec2(720, 755)).y < 60
+  expect air.velocity_at(vec2(810, 730)).x - air.velocity_at(vec2(630, 730)).x > 150
+}

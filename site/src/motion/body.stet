@@ -154,7 +154,7 @@ pub fn Body.can_leave(self, room: Room) -> Bool {
 // Air that's squeezed along the walls and the fringe eases fluff away, so that none gets stuck.
 pub fn Body.keep_in(edit self, room: Room, seconds: F32) {
   margin = vec2(@radius, @radius).min(room.size * 0.3)
-  @push_toward(@at.max(margin + 20).min(room.size - margin - 20), 14 * seconds)
+  @push_toward(@at.max(margin + 20).min(room.size - margin - vec2(20, 50)), 14 * seconds)
   @at = @at.max(vec2(margin.x * 0.5, 0)).min(room.size - margin * 0.5)
 
   leg = room.leg_near(@at.x)

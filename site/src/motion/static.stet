@@ -67,7 +67,10 @@ pub fn discharge(edit ledger: Ledger, sources: [Source]) -> Spark? {
       if plus.charge < sparking_charge or minus.charge > -sparking_charge { continue }
       if (plus.at - minus.at).length() > sparking_distance { continue }
       ledger.conduct(plus.holder, minus.holder, spark_size)
-      return Spark { from: plus.at, to: minus.at }
+
+      // It runs right across both, which are often on top of each other.
+      across = (minus.at - plus.at).normalize_or_zero() * 0.8
+      return Spark { from: plus.at - across * plus.radius, to: minus.at + across * minus.radius }
     }
   }
 
