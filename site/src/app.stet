@@ -16,7 +16,7 @@ view Page() {
       aria-label="The floor under a sofa, where fluff gathers among a ferret's stolen socks."
       on.mount={await play.run(element)}
       on.pointermove={touch(:move(place_of(event)))}
-      on.pointerdown={touch(:press(place_of(event)))}
+      on.pointerdown={if event.button == 0 { touch(:press(place_of(event))) }}
       on.pointerup={touch(:release)}
       on.pointercancel={touch(:leave)}
       on.pointerleave={touch(:leave)}

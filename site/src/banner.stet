@@ -39,7 +39,7 @@ view Score(leader: Leader) {
   <button
     class="ghost icon small"
     aria-label="Pick {leader.name} apart"
-    on.click={play.ask(:lift_largest)}
+    on.click={play.ask(:lift_leader)}
   >
     <Icon name={icons.search}/>
   </button>

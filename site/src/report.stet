@@ -6,7 +6,7 @@ import ./rules/fiber { Dye }
 import ./rules/judging { Ribbon }
 import ./world { Target, World }
 
-// How the largest bunny is doing. `colors` are the dyes that it has enough of to count.
+// How the leading bunny is doing. `colors` are the dyes that it has enough of to count.
 pub data Leader { name: Text, fibers: Size, colors: List<Dye>, ribbon: Ribbon? }
 
 // The ribbon to aim for next, or the best one if it has them all.
@@ -35,7 +35,7 @@ pub data Report {
 pub fn Report.of(world: World) -> Report {
   ledger = world.litter.ledger
   Report {
-    leader: world.litter.largest().map(number => leader_of(world.litter.clump(number))),
+    leader: world.litter.leader().map(number => leader_of(world.litter.clump(number))),
     prizes: ledger.shelf.map(specimen => Prize {
       name: name_of(specimen.clump),
       ribbon: specimen.ribbon,
@@ -83,8 +83,8 @@ pub fn Report.hint(self) -> Text {
   "Tumble the bunnies into each other to make a larger one."
 }
 
-// Where the largest bunny's name tag goes, from (0, 0) to (1, 1) across the window.
+// Where the leading bunny's name tag goes, from (0, 0) to (1, 1) across the window.
 pub fn tag_place(world: World) -> Vec2? {
-  body = world.litter.bodies[try world.litter.largest()]
+  body = world.litter.bodies[try world.litter.leader()]
   world.room.to_window((body.at + vec2(0, body.radius * 1.15)).min(world.room.size - 80))
 }

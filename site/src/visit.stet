@@ -8,7 +8,7 @@ import ./world { Touch, World, step_seconds }
 
 pub type Request =
   | touch(Touch)
-  | lift_largest
+  | lift_leader
   | show_prize(Size)
   | set_picked(Size)
   | choose(Span)
@@ -30,7 +30,7 @@ pub fn Visit.new(aspect: F32) -> Visit { Visit { world: World(aspect) } }
 pub fn Visit.handle(edit self, request: Request) {
   match request {
     :touch(touch) => if @exhibit is none { @touch(touch) }
-    :lift_largest => if @world.litter.largest() is some(number) { @lift(number) }
+    :lift_leader => if @world.litter.leader() is some(number) { @lift(number) }
     :show_prize(k) => @show_prize(k)
     :set_picked(count) => if edit @exhibit is some(shown) { shown.picked = count }
     :choose(span) => if edit @exhibit is some(shown) { shown.chosen = span }

@@ -1,10 +1,12 @@
 import shading { vec2 }
+import ./motion/socks { most_fibers }
+import ./rules/clump { Clump }
 
-fn Visit.largest(self) -> Number { @world.litter.largest() else panic("there's a bunny") }
+fn Visit.leader(self) -> Number { @world.litter.leader() else panic("there's a bunny") }
 
 // Presses on the largest bunny, moves this far, and lets go.
-fn Visit.press_on_largest(edit self, moved: F32) {
-  at = @world.litter.bodies[@largest()].at
+fn Visit.press_on_leader(edit self, moved: F32) {
+  at = @world.litter.bodies[@leader()].at
   @handle(:touch(:press(@world.room.to_window(at))))
   @handle(:touch(:move(@world.room.to_window(at + vec2(moved, 0)))))
   @handle(:touch(:release))
@@ -12,12 +14,12 @@ fn Visit.press_on_largest(edit self, moved: F32) {
 
 test "a tap lifts a bunny out and a drag doesn't, and the world waits until it's put back whole" {
   var visit = Visit(1.6)
-  visit.press_on_largest(30)
+  visit.press_on_leader(30)
   expect visit.exhibit is none
 
   ledger = copy visit.world.litter.ledger
-  visit.press_on_largest(2)
-  expect visit.exhibit?.clump == ledger.floor[visit.largest()].clump
+  visit.press_on_leader(2)
+  expect visit.exhibit?.clump == ledger.floor[visit.leader()].clump
   for _ in 0..400 { visit.step() }
   expect visit.exhibit is some(shown) and shown.flown.all(progress => progress == 1)
 
@@ -27,9 +29,9 @@ test "a tap lifts a bunny out and a drag doesn't, and the world waits until it's
 
 test "the pieces that were shown coming off are the ones left on the floor" {
   var visit = Visit(1.6)
-  number = visit.largest()
+  number = visit.leader()
   (before, things) = (copy visit.world.litter.clump(number), visit.world.litter.bodies.size)
-  visit.handle(:lift_largest)
+  visit.handle(:lift_leader)
   visit.handle(:set_picked(3))
   for _ in 0..400 { visit.step() }
   kept = before.arrivals.size - 3
@@ -38,4 +40,66 @@ test "the pieces that were shown coming off are the ones left on the floor" {
   visit.handle(:leave_in_pieces)
   expect visit.world.litter.clump(number).arrivals == before.arrivals[..kept]
   expect visit.world.litter.bodies.size == things + 3
+}
+
+// Places are in 255ths of the window, and may be some way outside it.
+type Move =
+  | sweep(x: u8, y: u8)
+  | press(x: u8, y: u8)
+  | release
+  | leave
+  | scrub(sock: u8)
+  | resize(shape: u8)
+  | pick_apart(pieces: u8)
+
+fn Visit.make(edit self, move: Move) {
+  match move {
+    :sweep(x, y) => @handle(:touch(:move(vec2(F32(x), F32(y)) / 170 - 0.25)))
+    :press(x, y) => @handle(:touch(:press(vec2(F32(x), F32(y)) / 255)))
+    :release => @handle(:touch(:release))
+    :leave => @handle(:touch(:leave))
+    :scrub(k) => {
+      at = @world.room.to_window(@world.socks[Int(k) % @world.socks.size].at)
+      @handle(:touch(:press(at)))
+      @handle(:touch(:move(at + 0.3)))
+    }
+    :resize(shape) => @world.resize(0.2 + F32(shape) / 60)
+    :pick_apart(pieces) => {
+      @handle(:lift_leader)
+      @handle(:set_picked(pieces))
+      @handle(:leave_in_pieces)
+    }
+  }
+}
+
+// The fibers in a history, found by walking down it to each seed.
+fn leaves_of(clump: Clump) -> List<Int> {
+  [Int(clump.seed.id)] + clump.arrivals.flat_map(arrival => leaves_of(arrival.clump))
+}
+
+const first_sight = Visit(1.6)
+
+test "whatever the viewer does, each fiber has one shape, and it's on the floor" (
+  moves: [Move; 8],
+) {
+  set_time_limit(300s)
+  var visit = first_sight
+  for move in moves {
+    visit.make(move)
+    for _ in 0..12 { visit.step() }
+  }
+
+  (litter, size) = (visit.world.litter, visit.world.room.size)
+  expect litter.bodies.size == litter.ledger.floor.size
+    and litter.ledger.fibers_on_floor() <= most_fibers
+  var seen = litter.ledger.socks.flat_map(sock => sock.fibers.map(fiber => Int(fiber.id)))
+  for number, body in litter.bodies {
+    clump = litter.clump(number)
+    seen.extend(leaves_of(clump))
+    expect body.curls.size == clump.size() and body.sides.size == clump.size()
+    expect visit.exhibit is not none or (0 <= body.at.x <= size.x and 0 <= body.at.y <= size.y)
+    expect body.curls.all(curl => curl.point(1).length() < 400)
+  }
+
+  expect seen.sorted() == List.filled_by(litter.ledger.kinds.size, id => id)
 }

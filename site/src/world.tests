@@ -27,7 +27,7 @@ fn World.scrub(edit self, dye: Dye, strokes: Int) {
 }
 
 fn World.leader(self) -> Body {
-  @litter.bodies[@litter.largest() else panic("there's a bunny")]
+  @litter.bodies[@litter.leader() else panic("there's a bunny")]
 }
 
 // Presses just behind the largest bunny, and sweeps through it toward a place.
@@ -47,7 +47,7 @@ fn grow_a_prize() -> World {
   world.scrub(:gold, 36)
   for _ in 0..20 {
     if world.leader().ribbon is not none { break }
-    others = world.litter.bunnies().filter(number => number != world.litter.largest())
+    others = world.litter.bunnies().filter(number => number != world.litter.leader())
     next = others.max_by(number => world.litter.clump(number).size()) else break
     world.herd(world.litter.bodies[next].at)
   }
@@ -136,7 +136,7 @@ test "the ferret spares the viewer's prize, but bursts one that has been left fo
   var world = crowded_world()
   for _ in 0..59 {
     world.run(1)
-    expect world.rounds.prey() != world.litter.largest()
+    expect world.rounds.prey() != world.litter.leader()
   }
 
   world.run_until(90, now => now.rounds.errands.first() is some(:pounce(_)))

@@ -47,12 +47,22 @@ pub fn Litter.pick_apart(edit self, number: Number, count: Int) -> List<Number> 
   while pieces.size < count and @ledger.pick(number) is some(piece) {
     leaving = @bodies[number].give_up(@ledger.floor[piece].clump)
     @bodies[piece] = leaving
+    @share_charge(number, piece)
     pieces.push(piece)
   }
 
   @bodies[number].ribbon = judging.award(@ledger.floor[number].clump)
   if @clump(number).is_loose() { @lay(number, @bodies[number].at, Vec2.zero()) }
   pieces
+}
+
+fn Litter.share_charge(edit self, rest: Number, piece: Number) {
+  (kept, taken) = (@clump(rest).size(), @clump(piece).size())
+  @ledger.conduct(
+    :fluff(rest),
+    :fluff(piece),
+    @ledger.charge(:fluff(rest)) * taken / (kept + taken),
+  )
 }
 
 // Undoes a bunny's whole history, apart from the smallest tufts.
@@ -84,7 +94,10 @@ pub fn Litter.clump_at(self, at: Vec2) -> Number? {
   nearest
 }
 
-pub fn Litter.largest(self) -> Number? { @bunnies().max_by(number => @clump(number).size()) }
+// The bunny with the best ribbon, or else the largest.
+pub fn Litter.leader(self) -> Number? {
+  @bunnies().max_by(number => (@bodies[number].ribbon?.fibers else 0, @clump(number).size()))
+}
 
 pub fn Litter.wind_up(edit self, amount: F32) {
   for number, edit body in @bodies {

@@ -49,7 +49,9 @@ test "an airy clump catches more wind than a dense one" {
 test "the pieces that are picked off a clump scatter, and the rest stays as it was" {
   var litter = Litter {}
   number = roll(edit litter, :lint, vec2(600, 300))
+  litter.ledger.conduct(:ground, :fluff(number), 33)
   pieces = litter.pick_apart(number, 4)
+  expect pieces.all(piece => litter.ledger.charge(:fluff(piece)) == 3)
   expect pieces.map(piece => litter.clump(piece).seed.id) == [10, 9, 8, 7]
   expect (litter.clump(number).size(), litter.bodies[number].curls.size) == (7, 7)
 

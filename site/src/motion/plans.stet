@@ -50,10 +50,10 @@ pub fn plan(
 }
 
 // Once the floor is crowded, the ferret bursts a large bunny, so there's always loose fluff to
-// roll. While the viewer is playing, it spares the largest.
+// roll. While the viewer is playing, it spares the leader.
 fn prey(litter: Litter, is_watched: Bool) -> Number? {
   if litter.ledger.fibers_on_floor() < crowded * 3 / 4 { return none }
-  spared = if is_watched { litter.largest() } else { none }
+  spared = if is_watched { litter.leader() } else { none }
   litter.bunnies()
     .filter(number => number != spared and litter.clump(number).size() >= 280)
     .max_by(number => litter.clump(number).size())

@@ -1,6 +1,6 @@
 // The record of where every fiber and all of the charge is. Other modules can only change a Ledger
 // through these methods, so its rules hold whatever the wind, the ferret or the viewer does.
-import ./clump { Clump }
+import ./clump { Arrival, Clump }
 import ./fiber { Dye, Fiber, Kind }
 import ./judging { Ribbon, award }
 import ./snag { Snag, ties }
@@ -70,6 +70,8 @@ pub fn Ledger.admit(edit self, kind: Kind) -> Number {
 
 // A sock comes in from the room whole, since any holes in it have been darned with new fibers.
 pub fn Ledger.admit_sock(edit self, dye: Dye) {
+  claim @kinds.size >= old @kinds.size and @kinds[..old @kinds.size] == old @kinds
+
   for _ in @sock(dye).fibers.size..fibers_per_sock { @knit(dye) }
 }
 
@@ -99,7 +101,13 @@ pub fn Ledger.join(edit self, host: Number, guest: Number, snag: Snag) -> Bool {
       and (old @floor).get(host) is some(one)
       and (old @floor).get(guest) is some(other)
       and ties(snag, one.clump.fibers, other.clump.fibers))
-  claim if result { not @floor.has(guest) } else { identical(self, old self) }
+  claim if result {
+    not @floor.has(guest)
+      and @floor[host].clump.arrivals
+        == (old @floor)[host].clump.arrivals + [Arrival { clump: (old @floor)[guest].clump, snag }]
+  } else {
+    identical(self, old self)
+  }
 
   if host == guest or not @floor.has(host) or not @floor.has(guest) { return false }
   if not snag.holds(@floor[host].clump.fibers, @floor[guest].clump.fibers) { return false }
