@@ -47,6 +47,9 @@ pub fn run(canvas: HTMLCanvasElement) {
     last_frame = now
     visit.world.resize(aspect_of(canvas))
     for request in replace(edit @requests, []) { visit.handle(request) }
+
+    // A fast screen has frames between the steps, in which there's nothing new to draw.
+    if unspent < step_seconds { continue }
     while unspent >= step_seconds {
       visit.step()
       unspent -= step_seconds
