@@ -60,7 +60,7 @@ pub fn rub(tab: BrowserTab, place: Vec2, strokes: Int) {
   tab.pointer_up()
 }
 
-// Presses just behind the largest bunny, which it finds by its name tag, and sweeps through it.
+// Presses just behind the leading bunny, which it finds by its name tag, and sweeps through it.
 pub fn herd(tab: BrowserTab, toward: Vec2) {
   tag = tab.bounding_box(css(".tag"))
   from = vec2(F32(tag.x * 2.0 + tag.width), F32(tag.y * 2.0) - 180 - 90)
@@ -69,7 +69,7 @@ pub fn herd(tab: BrowserTab, toward: Vec2) {
   tab.pointer_down()
   for k in 1..=6 {
     if tab.count(role(:dialog)) > 0 { break }
-    point_at(tab, from + heading * (F32(k) * 45 - 60))
+    point_at(tab, (from + heading * (F32(k) * 45 - 60)).max(vec2(4, -170)).min(vec2(1436, 716)))
     wait(100ms)
   }
 

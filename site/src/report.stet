@@ -27,6 +27,7 @@ pub data Prize { name: Text, ribbon: Ribbon }
 pub data Report {
   leader: Leader? = none,
   prizes: List<Prize> = [],
+  is_playing: Bool = false,
   is_charged: Bool = false,
   prey: Text? = none,
   under_hand: Target = :floor,
@@ -40,6 +41,7 @@ pub fn Report.of(world: World) -> Report {
       name: name_of(specimen.clump),
       ribbon: specimen.ribbon,
     }),
+    is_playing: world.hand.is_playing(),
     is_charged: ledger.charge(:hand).abs() > 100,
     prey: prey_of(world),
     under_hand: world.under_hand(),
@@ -72,7 +74,7 @@ pub fn Report.hint(self) -> Text {
   }
 
   if @is_charged { return "Your hand is charged, so fluff will follow it." }
-  if leader.fibers < 150 {
+  if leader.fibers < 150 or not @is_playing {
     return "Move to make a draft, and hold down for a stronger one. Click a bunny to pick it apart."
   }
 

@@ -119,11 +119,11 @@ fn World.move_ferret(edit self) {
   }
 }
 
-// A swinging foot pushes a gust in under the fringe.
+// One foot pushes a gust in under the fringe, and the other draws the air out behind it.
 fn World.feel_footsteps(edit self) {
-  for foot in [@room.left, @room.right] {
+  for (foot, inward) in [(@room.left, F32(620)), (@room.right, F32(-480))] {
     if foot.lift > 1 {
-      @air.stir(vec2(foot.x, 70), vec2(foot.facing * 260, 620), 130, 0.1)
+      @air.stir(vec2(foot.x, 70), vec2(foot.facing * 260, inward), 130, 0.1)
     }
   }
 }

@@ -150,10 +150,11 @@ test "the ferret spares the viewer's prize, but bursts one that has been left fo
   expect shooed.litter.clump(prey).size() >= 280
 }
 
-test "someone walks past, and their steps blow a gust under the sofa" {
+test "someone walks past, and their steps blow a gust under the sofa and draw it out again" {
   var world = World(1.6)
   world.steps = 24 * 60
   world.rounds = Rounds(world.room)
-  world.run_until(4, now => now.air.velocity_at(vec2(500, 130)).y > 200)
+  world.run_until(3, now => now.air.velocity_at(vec2(330, 110)).y > 200)
+  world.run_until(2, now => now.air.velocity_at(vec2(720, 70)).y < -120)
   expect 0 < world.room.left.x < 1440 or 0 < world.room.right.x < 1440
 }

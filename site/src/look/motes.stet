@@ -2,18 +2,19 @@
 // viewer sees the wind. They're too fine to be fibers, and live on the GPU alone.
 import gpu
 import graphics { RenderPass }
-import shading { Quad, Vec2, direction, fract, random, rgb, saturate, sin, smoothstep, vec2 }
+import shading { Quad, Vec2, direction, random, rgb, saturate, sin, smoothstep, vec2 }
 import ../motion/air { Air }
 import ../room { Room }
 
-// `uv` runs from (0, 0) to (1, 1) across the floor, and `size` from 0.0 to 1.0.
-pub data Mote { uv: Vec2, velocity: Vec2, size: F32 }
+const lifetime: F32 = 7.0
+
+// `home` and `uv` run from (0, 0) to (1, 1) across the floor, and `size` and `age` from 0.0 to 1.0.
+pub data Mote { home: Vec2, uv: Vec2, velocity: Vec2 = Vec2.zero(), size: F32, age: F32 }
 
 pub fn new() -> gpu.Buffer<Mote> {
-  gpu.Buffer.of(List.filled_by(5000, k => Mote {
-    uv: vec2(random(k * 3), random(k * 3 + 1)),
-    velocity: Vec2.zero(),
-    size: random(k * 3 + 2),
+  gpu.Buffer.of(List.filled_by(5000, k => {
+    home = vec2(random(k * 4), random(k * 4 + 1))
+    Mote { home, uv: home, size: random(k * 4 + 2), age: random(k * 4 + 3) }
   }))
 }
 
@@ -22,8 +23,11 @@ pub fn drift(edit motes: gpu.Buffer<Mote>, air: Air, room: Room, seconds: F32) {
     wander = direction(mote.size * 900 + room.time * 0.2) * 7
     mote.velocity = air.velocity_at(mote.uv * room.size) * (0.6 + mote.size * 0.5) + wander
 
-    // A mote that leaves by one edge comes back at the opposite one.
-    mote.uv = (mote.uv + mote.velocity * seconds / room.size).map(fract)
+    mote.uv += mote.velocity * seconds / room.size
+
+    // Each one settles after a while and rises again where it began, so no draft clears the air.
+    mote.age += seconds / lifetime
+    if mote.age >= 1 { (mote.uv, mote.age) = (mote.home, 0) }
   })
 }
 
@@ -40,7 +44,9 @@ pub fn draw(edit pass: RenderPass, motes: gpu.Buffer<Mote>, room: Room) {
       rush = smoothstep(70, 500, mote.velocity.length())
       sunlit = room.sunlight * (room.beam(pixel.position_2d()) * (0.04 + glint * mote.size * 0.6))
       shape = smoothstep(0.5, 0.1, (pixel.uv - 0.5).length())
-      (sunlit + rgb(0.2, 0.2, 0.22) * (rush * mote.size)).with_alpha(shape)
+      (sunlit + rgb(0.2, 0.2, 0.22) * (rush * mote.size)).with_alpha(
+        shape * smoothstep(0.5, 0.4, (mote.age - 0.5).abs())
+      )
     },
   )
 }

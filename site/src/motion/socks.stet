@@ -57,7 +57,7 @@ pub fn Sock.trail_from(edit self, grip: Vec2, aside: Vec2) {
 
 pub fn Sock.step(edit self, floor_size: Vec2, seconds: F32) {
   @ruffle = max(@ruffle - seconds * 2, 0.0)
-  @at = @at.mix(@at.max(vec2(90, 90)).min(floor_size - 80), seconds * 4)
+  @at = @at.mix(@at.max(vec2(125, 125)).min(floor_size - 115), seconds * 4)
 }
 
 // Rubs a sock over this distance, at a place. Each fiber that comes off takes a little of the
