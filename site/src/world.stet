@@ -56,7 +56,7 @@ pub fn World.touch(edit self, touch: Touch) {
     :move(uv) => @hand.move_to(@room.from_window(uv))
     :press(uv) => {
       @hand.press(@room.from_window(uv))
-      @held = @socks.last_where(sock => sock.covers(@hand.at))?.dye
+      @held = @sock_at(@hand.at)
       if @rounds.ferret.covers(@hand.at) { @rounds.shoo() }
     }
     :release => @hand.release()
@@ -128,12 +128,18 @@ fn World.feel_footsteps(edit self) {
   }
 }
 
+// A sock can be reached through a small bunny, but a large one hides it.
+fn World.sock_at(self, at: Vec2) -> Dye? {
+  if @litter.clump_at(at) is some(number) and @litter.bodies[number].radius > 80 { return none }
+  @socks.last_where(sock => sock.covers(at))?.dye
+}
+
 // What a press would take hold of.
 pub type Target = floor | sock | clump
 
 pub fn World.under_hand(self) -> Target {
   if not @hand.is_here() { return :floor }
-  if @socks.any(sock => sock.covers(@hand.at)) { return :sock }
+  if @sock_at(@hand.at) is not none { return :sock }
   if @litter.clump_at(@hand.at) is none { :floor } else { :clump }
 }
 

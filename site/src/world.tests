@@ -158,3 +158,10 @@ test "someone walks past, and their steps blow a gust under the sofa and draw it
   world.run_until(2, now => now.air.velocity_at(vec2(720, 70)).y < -120)
   expect 0 < world.room.left.x < 1440 or 0 < world.room.right.x < 1440
 }
+
+test "a press on a large bunny doesn't take hold of the sock that's under it" {
+  var world = grow_a_prize()
+  world.socks[0].at = world.leader().at
+  world.touch(:press(world.room.to_window(world.leader().at)))
+  expect world.held is none and world.under_hand() == :clump
+}

@@ -49,7 +49,7 @@ fn label_of(clump: Clump) -> Text {
 fn detail_of(arrival: Arrival) -> Text {
   snag = arrival.snag
   how = if arrival.clump.fibers.has(snag.hook) {
-    "hooked onto {snag.caught.kind.label}"
+    "caught on {snag.caught.kind.label}"
   } else {
     "snagged by {snag.hook.kind.label}"
   }

@@ -25,7 +25,7 @@ test "the rows say what joined, how and when, and each names its own fibers" {
   expect lines(rows(bunny)) == [
     "0+1 hair: began it",
     "1+1 lint: snagged by hair",
-    "2+2 tuft of 2: hooked onto lint at 2:05",
+    "2+2 tuft of 2: caught on lint at 2:05",
     "  2+1 red wool: began it",
     "  3+1 ferret fur: snagged by red wool at 0:07",
   ]
