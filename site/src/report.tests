@@ -1,0 +1,24 @@
+fn hint_for(fibers: Size, colors: List<Dye>, ribbon: Ribbon? = none, prey: Text? = none) -> Text {
+  Report {
+    leader: Leader { name: "Old Drift", fibers, colors, ribbon },
+    is_playing: true,
+    prey,
+  }.hint()
+}
+
+test "the hint says what the leader lacks, and a warning comes before anything else" {
+  expect Report {}.hint().starts_with("Move the pointer")
+  expect hint_for(90, []).starts_with("Move to make a draft")
+  expect hint_for(200, [:red]).starts_with("The judges like color")
+  expect hint_for(200, [:red, :blue]).starts_with("Tumble the bunnies")
+  expect hint_for(900, Dye.all, ribbon: :first)
+    == "First prize is yours: roll Old Drift out through the gap in the fringe."
+  expect hint_for(900, Dye.all, ribbon: :first, prey: "Wee Dander")
+    == "The ferret has its eye on Wee Dander. Poke it to shoo it away."
+}
+
+test "the goal is the next ribbon up" {
+  ribbons: [Ribbon?] = [none, :third, :second, :first]
+  goals = ribbons.map(ribbon => Leader { name: "", fibers: 0, colors: [], ribbon }.goal())
+  expect goals == [:third, :second, :first, :first]
+}
