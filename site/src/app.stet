@@ -1,6 +1,5 @@
 // The page: the world's canvas, and the words that lie over it.
 import browser
-
 import ./banner { Banner, Hint, NameTag }
 import ./panel { Panel }
 import ./play { place_of }

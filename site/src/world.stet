@@ -97,13 +97,8 @@ fn World.use_hand(edit self) {
   if not @hand.is_pressed { @held = none }
   k = @socks.find_where(sock => sock.dye == @held) else return @hand.fan(edit @air)
   @socks[k].drag(@hand.at, 85)
-  @socks[k].rub(
-    edit @litter,
-    :hand,
-    @hand.at,
-    min(@hand.velocity.length(), 1200.0) * step_seconds,
-    edit @rng,
-  )
+  distance = min(@hand.velocity.length(), 1200.0) * step_seconds
+  @socks[k].rub(edit @litter, :hand, @hand.at, distance, edit @rng)
 }
 
 // A running ferret pushes a draft ahead of it.

@@ -35,25 +35,13 @@ pub fn layers(litter: Litter, room: Room) -> Layers {
 
 fn Layers.add_loose(edit self, clump: Clump, body: Body, room: Room) {
   (at, light, downlight) = (body.at, room.light(body.at), room.downlight(body.at))
-  kind = clump.seed.kind
-  @loose.push(
-    Strand(
-      clump.seed,
-      body.curls[0].turned(body.turn),
-      at,
-      light,
-      if kind == :lint { 0.36 } else { 0.8 },
-      if kind is :hair | :fur { 0 } else { 3.5 },
-    )
-  )
+  (kind, curl) = (clump.seed.kind, body.curls[0].turned(body.turn))
+  opacity: F32 = if kind == :lint { 0.36 } else { 0.8 }
+  fray: F32 = if kind is :hair | :fur { 0 } else { 3.5 }
+  @loose.push(Strand(clump.seed, curl, at, light, opacity, fray))
   if kind == :lint {
-    @puffs.push(Puff {
-      at,
-      radius: 9,
-      color: strands.color_of(kind) * light,
-      opacity: 0.07,
-      downlight,
-    })
+    color = strands.color_of(kind) * light
+    @puffs.push(Puff { at, radius: 9, color, opacity: 0.07, downlight })
   } else if kind == :crumb {
     @shadows.push(Shadow { at, radius: 4, length: 18, darkness: 0.9, downlight })
   }
@@ -66,13 +54,8 @@ fn Layers.add_clump(edit self, clump: Clump, body: Body, room: Room) {
   aside = downlight.perpendicular() * (radius * 0.6)
   light =
     (room.light(at) + room.light(at + aside) + room.light(at - aside)) * 0.28 + room.shade * 0.9
-  @shadows.push(Shadow {
-    at,
-    radius,
-    length: radius * 3.4,
-    darkness: thickness(clump).sqrt(),
-    downlight,
-  })
+  darkness = thickness(clump).sqrt()
+  @shadows.push(Shadow { at, radius, length: radius * 3.4, darkness, downlight })
 
   @add_ball(clump, body, light, downlight)
 }
@@ -85,16 +68,8 @@ pub fn Layers.add_ball(edit self, clump: Clump, body: Body, light: Rgb, downligh
   for k, fiber in clump.fibers {
     curl = body.curls[k].turned(body.turn)
     (lit, showing) = exposure(curl.middle / radius, downlight)
-    @wound.push(
-      Strand(
-        fiber,
-        curl,
-        at,
-        light * lit,
-        boldness(fiber.kind, clump) * (1 - (1 - showing) * opacity),
-        fray_of(radius),
-      )
-    )
+    strength = boldness(fiber.kind, clump) * (1 - (1 - showing) * opacity)
+    @wound.push(Strand(fiber, curl, at, light * lit, strength, fray_of(radius)))
   }
 }
 
@@ -116,24 +91,24 @@ fn Layers.add_features(edit self, core: Puff, perk: F32) {
 }
 
 // In a large bunny the gray dust is drawn faintly, or it would bury the wool's colors.
-pub fn boldness(kind: Kind, clump: Clump) -> F32 {
+fn boldness(kind: Kind, clump: Clump) -> F32 {
   if kind is :lint | :fur | :hair { 0.38 + 110 / F32(clump.size() + 210) } else { 0.9 }
 }
 
-pub fn fray_of(radius: F32) -> F32 { min(3 + radius * 0.3, 17.0) }
+fn fray_of(radius: F32) -> F32 { min(3 + radius * 0.3, 17.0) }
 
 // How much a clump hides what's behind it, from 0.0 to 1.0.
-pub fn thickness(clump: Clump) -> F32 { F32(clump.size()) / F32(clump.size() + 9) }
+fn thickness(clump: Clump) -> F32 { F32(clump.size()) / F32(clump.size() + 9) }
 
 // The color that a clump's fibers blend into.
-pub fn felt_color(clump: Clump) -> Rgb {
+fn felt_color(clump: Clump) -> Rgb {
   var sum = black
   for fiber in clump.fibers { sum += strands.color_of(fiber.kind) }
   sum / F32(clump.size())
 }
 
 // How brightly a fiber is lit, and how much of it shows, at a place in a ball whose radius is 1.0.
-pub fn exposure(place: Vec3, downlight: Vec2) -> (F32, F32) {
+fn exposure(place: Vec3, downlight: Vec2) -> (F32, F32) {
   facing = place.z * 0.14 - place.xy().dot(downlight) * 0.5
   at_the_edge = smoothstep(0.6, 0.95, place.xy().length())
   (

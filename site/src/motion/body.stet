@@ -1,5 +1,5 @@
 // Where a piece of fluff is, and how it moves. The ledger says what it's made of.
-import shading { Vec3, Vec2, vec2, vec3 }
+import shading { Vec2, Vec3, vec2, vec3 }
 import ../room { Room, gap_radius, leg_radius }
 import ../rules/clump { Clump }
 import ../rules/judging { Ribbon }
@@ -78,9 +78,9 @@ pub fn Body.give_up(edit self, piece: Clump) -> Body {
     leaving.ribbon = judging.award(piece)
   }
 
-  leaving.velocity = @velocity + outward.normalize_or_zero() * (
-    (120 + quirk(piece.seed, 2) * 230) * (1 + airiness(piece) * 0.8)
-  )
+  // Airy things stop sooner, so they're thrown harder.
+  speed = (120 + quirk(piece.seed, 2) * 230) * (1 + airiness(piece) * 0.8)
+  leaving.velocity = @velocity + outward.normalize_or_zero() * speed
   (leaving.shy_seconds, @shy_seconds) = (2.5, 2.5)
   @curls.truncate(kept)
   @sides.truncate(kept)
@@ -98,20 +98,16 @@ pub fn Body.wind_up(edit self, clump: Clump, charge: Int, amount: F32) {
   for k, edit own in @curls {
     fiber = clump.fibers[k]
     if is_perked and ears.side_of(fiber) is some(side) {
-      own = own.mix(
-        ears.curl_in(side, fiber, @radius).reframed(Vec3.zero(), @turn),
-        min(amount * 3, 1.0),
-      )
+      in_ear = ears.curl_in(side, fiber, @radius).reframed(Vec3.zero(), @turn)
+      own = own.mix(in_ear, min(amount * 3, 1.0))
     } else {
-      own = own.mix(
-        own.wound(fiber, @sides[k], @radius, F32(k) / F32(clump.size()), bristle),
-        amount,
-      )
+      order = F32(k) / F32(clump.size())
+      own = own.mix(own.wound(fiber, @sides[k], @radius, order, bristle), amount)
     }
   }
 }
 
-pub fn radius_of(clump: Clump) -> F32 { F32(clump.bulk).pow(0.43) * 3.1 }
+fn radius_of(clump: Clump) -> F32 { F32(clump.bulk).pow(0.43) * 3.1 }
 
 // Bulk for each milligram. Lint has 8, and a crumb has almost none.
 pub fn airiness(clump: Clump) -> F32 { F32(clump.bulk) / F32(clump.weight) }
@@ -164,6 +160,4 @@ pub fn Body.keep_in(edit self, room: Room, seconds: F32) {
   }
 }
 
-pub fn Body.push_toward(edit self, place: Vec2, firmness: F32) {
-  @velocity += (place - @at) * firmness
-}
+fn Body.push_toward(edit self, place: Vec2, firmness: F32) { @velocity += (place - @at) * firmness }

@@ -1,6 +1,6 @@
 // The shape of one fiber, which is a short curve in the frame of its clump.
 import math { tau }
-import shading { sin, direction, mix, sqrt, Vec3, random, vec3 }
+import shading { Vec3, direction, mix, random, sin, sqrt, vec3 }
 import ../rules/fiber { Fiber, Kind }
 import ./turn { Turn }
 
