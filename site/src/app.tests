@@ -2,7 +2,7 @@ import shading { Vec2, direction, vec2 }
 import test_tabs { css, open_tab, role, wait }
 import ./helpers {
   brightest_near, brightness, color_at, colors_around, herd, look, open_world, point_at, red_pixels,
-  rub,
+  roughness, rub,
 }
 import ./history/exhibit { Exhibit }
 import ./history/names
@@ -50,7 +50,7 @@ test "loose hair, fur, lint and crumbs are drawn where they lie" {
   }
 }
 
-test "a dust bunny is a pale ball, whose shadow falls away from the sun" {
+test "a dust bunny is a pale ball of fibers, whose shadow falls away from the sun" {
   set_time_limit(300s)
   tab = open_world()
   look(tab)
@@ -59,6 +59,8 @@ test "a dust bunny is a pale ball, whose shadow falls away from the sun" {
     else panic("there are bunnies")
   body = world.litter.bodies[number]
   downlight = world.room.downlight(body.at) * body.radius
+
+  expect roughness(tab, body.at) > 3
 
   // Sunlit oak can be nearly as bright as fluff, but has far less blue in it.
   expect color_at(tab, body.at).b > color_at(tab, body.at - downlight * 2).b + 35
@@ -242,7 +244,7 @@ test "a prize specimen is grown, rolled out, and shown with its rosette and its 
   expect tab.texts(css(".exhibit h2")) == [name]
 }
 
-test "the ferret comes in, with a pale body, a dark tail and a pink nose" {
+test "the ferret comes in, with pale fur, a dark tail and a masked face" {
   set_time_limit(300s)
   var world = World(1.6)
   for _ in 0..570 { world.step() }
@@ -255,7 +257,10 @@ test "the ferret comes in, with a pale body, a dark tail and a pink nose" {
   look(tab)
   expect brightness(color_at(tab, ferret.spine[2])) > brightness(floor_at_body) + 25
   expect brightness(color_at(tab, ferret.spine[11])) < brightness(floor_at_tail) - 25
-  expect red_pixels(tab, ferret.head() + direction(ferret.heading) * 52, 4) > 0
+  expect roughness(tab, ferret.spine[5]) > 4
+
+  face = colors_around(tab, ferret.head() + direction(ferret.heading) * 26, 2).map(brightness)
+  expect face.count(level => level < 70) > 30 and face.count(level => level > 140) > 30
 }
 
 test "a slipper passes in front of the gap, and darkens it" {

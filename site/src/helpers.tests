@@ -75,3 +75,9 @@ pub fn herd(tab: BrowserTab, toward: Vec2) {
 
   tab.pointer_up()
 }
+
+// How much the pixels around a place differ from their neighbors. Fibers make a surface rough.
+pub fn roughness(tab: BrowserTab, place: Vec2) -> Int {
+  levels = colors_around(tab, place, 2).map(brightness)
+  List.filled_by(levels.size - 1, k => (levels[k + 1] - levels[k]).abs()).sum() / levels.size
+}
