@@ -259,8 +259,11 @@ test "the ferret comes in, with pale fur, a dark tail and a masked face" {
   expect brightness(color_at(tab, ferret.spine[11])) < brightness(floor_at_tail) - 25
   expect roughness(tab, ferret.spine[5]) > 4
 
-  face = colors_around(tab, ferret.head() + direction(ferret.heading) * 26, 2).map(brightness)
-  expect face.count(level => level < 70) > 30 and face.count(level => level > 140) > 30
+  // The muzzle is well ahead of the neck, whose fur is pale too.
+  facing = direction(ferret.heading)
+  (mask, muzzle) = (ferret.head() + facing * 26, ferret.head() + facing * 46)
+  expect colors_around(tab, mask, 2).count(color => brightness(color) < 70) > 30
+  expect colors_around(tab, muzzle, 1.5).count(color => color.g > 135) > 30
 }
 
 test "a slipper passes in front of the gap, and darkens it" {
