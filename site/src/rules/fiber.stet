@@ -14,6 +14,11 @@ pub table Kind | label: Str    | weight: Size | bulk: Size | is_hooked: Bool {
   pink_wool    | "pink wool"   | 2            | 7          | true
 }
 
+// Hair and wool have hooks, and nothing else does.
+claim every kind: Kind {
+  kind.is_hooked == (kind == :hair or Dye.all.any(dye => dye.wool == kind))
+}
+
 // There's one sock of each dye. `polarity` is the sign of the charge that it takes when it's
 // rubbed.
 pub table Dye | wool: Kind   | polarity: Int {
@@ -23,6 +28,11 @@ pub table Dye | wool: Kind   | polarity: Int {
   blue        | :blue_wool   | -1
   violet      | :violet_wool | -1
   pink        | :pink_wool   | 1
+}
+
+// Each sock sheds wool of its own color, and none is left uncharged by rubbing.
+claim every dye: Dye {
+  dye.wool.name == "{dye.name}_wool" and dye.polarity.abs() == 1
 }
 
 // Fibers are numbered in the order that they came under the sofa.

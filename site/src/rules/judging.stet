@@ -1,6 +1,6 @@
 // What makes a prize specimen: it has to be large, and to have wool from several socks.
 import ./clump { Clump }
-import ./fiber { Dye, Kind }
+import ./fiber { Dye, Fiber, Kind }
 
 pub table Ribbon | label: Str     | fibers: Size | colors: Size {
   third          | "Third prize"  | 300          | 2
@@ -18,6 +18,8 @@ pub fn colors(clump: Clump) -> Int {
 }
 
 pub fn deserves(clump: Clump, ribbon: Ribbon) -> Bool {
+  claim result == meets_the_standard(clump.fibers, ribbon)
+
   clump.size() >= ribbon.fibers and colors(clump) >= ribbon.colors
 }
 
@@ -30,4 +32,16 @@ pub fn award(clump: Clump) -> Ribbon? {
   if deserves(clump, :first) { return :first }
   if deserves(clump, :second) { return :second }
   if deserves(clump, :third) { :third } else { none }
+}
+
+// The standard that README.md promises. It shares no number and no table with the code above, so
+// that a slip in either is caught.
+spec fn meets_the_standard(fibers: [Fiber], ribbon: Ribbon) -> Bool {
+  wools = [Kind.red_wool, :gold_wool, :green_wool, :blue_wool, :violet_wool, :pink_wool]
+  showing = wools.count(wool => fibers.count(fiber => fiber.kind == wool) >= 25)
+  match ribbon {
+    :third => fibers.size >= 300 and showing >= 2
+    :second => fibers.size >= 550 and showing >= 4
+    :first => fibers.size >= 850 and showing == 6
+  }
 }

@@ -14,5 +14,9 @@ test "a ribbon takes both enough fibers and enough colors" {
   expect award_for(900, 6, 24) is none
   expect award_for(449, 4, 25) == :second
   expect award_for(900, 5, 25) == :second
+  expect award_for(448, 4, 25) == :third
+  expect award_for(900, 3, 25) == :third
+  expect award_for(900, 1, 25) is none
   expect award_for(699, 6, 25) == :first
+  expect award_for(698, 6, 25) == :second
 }

@@ -20,12 +20,12 @@ pub fn Snag.holds(self, these: [Fiber], those: [Fiber]) -> Bool {
   (these.has(@hook) and those.has(@caught)) or (those.has(@hook) and these.has(@caught))
 }
 
-// The rule as the claims state it.
+// The rule as the claims state it. It spells out the 6 mm, so that a slip in `reach` is caught.
 pub spec fn ties(snag: Snag, these: [Fiber], those: [Fiber]) -> Bool {
   across = Int(snag.hook_at.x) - snag.caught_at.x
   down = Int(snag.hook_at.y) - snag.caught_at.y
   snag.hook.kind.is_hooked
-    and across * across + down * down <= reach * reach
+    and across * across + down * down <= 6 * 6
     and ((these.has(snag.hook) and those.has(snag.caught))
       or (those.has(snag.hook) and these.has(snag.caught)))
 }
