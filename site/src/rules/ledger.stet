@@ -46,10 +46,35 @@ pub type Ledger {
       + @socks.sum(sock => sock.charge)
       + @floor.values().sum(fluff => fluff.charge)
     == 0
+  // A sock holds only its own wool, and no more than a new one does.
+  claim every dye: Dye {
+    fibers = @socks[Int(dye)].fibers
+    fibers.size <= fibers_per_sock and fibers.all(fiber => fiber.kind == dye.wool)
+  }
   claim every specimen in @shelf { award(specimen.clump) == specimen.ribbon }
   claim every number, _ in @floor { number < @next_number }
 
 spec fn copies(fibers: [Fiber], fiber: Fiber) -> Int { fibers.count(other => other == fiber) }
+
+// Whatever was or wasn't on the floor is still just so, with its history and its charge, apart from
+// the things with these numbers.
+spec fn Ledger.has_floor_of(self, before: Ledger, but: [Number]) -> Bool {
+  every number: Number {
+    but.has(number) or @floor.get(number) == before.floor.get(number)
+  }
+}
+
+spec fn Ledger.has_socks_of(self, before: Ledger, but: Dye) -> Bool {
+  every dye: Dye { dye == but or @sock(dye) == before.sock(dye) }
+}
+
+// No fiber has come, moved or been joined to another, though charge may have moved.
+pub spec fn Ledger.has_fibers_of(self, before: Ledger) -> Bool {
+  @kinds == before.kinds
+    and @shelf == before.shelf
+    and (every dye: Dye { @sock(dye).fibers == before.sock(dye).fibers })
+    and (every number: Number { @floor.get(number)?.clump == before.floor.get(number)?.clump })
+}
 
 pub fn Ledger.new() -> Ledger { Ledger {} }
 
@@ -60,7 +85,15 @@ pub fn Ledger.sock(self, dye: Dye) -> read Sock { @socks[Int(dye)] }
 // A new fiber comes in from the room, and lies loose on the floor.
 pub fn Ledger.admit(edit self, kind: Kind) -> Number {
   claim @kinds == old @kinds + [kind]
-  claim @floor.get(result)?.clump.fibers == [Fiber { id: old @kinds.size, kind }]
+  claim not (old @floor).has(result)
+  claim @floor.get(result) == Fluff { clump: Clump(Fiber { id: old @kinds.size, kind }) }
+  claim @has_floor_of(old self, but: [result])
+  claim identical(self, Ledger {
+    ..old self,
+    kinds: @kinds,
+    floor: @floor,
+    next_number: @next_number,
+  })
 
   @floor[@next_number] = Fluff { clump: Clump(Fiber { id: @kinds.size, kind }) }
   @kinds.push(kind)
@@ -71,11 +104,17 @@ pub fn Ledger.admit(edit self, kind: Kind) -> Number {
 // A sock comes in from the room whole, since any holes in it have been darned with new fibers.
 pub fn Ledger.admit_sock(edit self, dye: Dye) {
   claim @kinds.size >= old @kinds.size and @kinds[..old @kinds.size] == old @kinds
+  spec worn = (old self).sock(dye)
+  claim @sock(dye).fibers.size == fibers_per_sock and @sock(dye).charge == worn.charge
+  claim @sock(dye).fibers[..worn.fibers.size] == worn.fibers
+  claim @has_socks_of(old self, but: dye)
+  claim identical(self, Ledger { ..old self, kinds: @kinds, socks: @socks })
 
   for _ in @sock(dye).fibers.size..fibers_per_sock { @knit(dye) }
 }
 
 fn Ledger.knit(edit self, dye: Dye) {
+  proved require @sock(dye).fibers.size < fibers_per_sock
   claim @kinds == old @kinds + [dye.wool]
 
   @socks[Int(dye)].fibers.push(Fiber { id: @kinds.size, kind: dye.wool })
@@ -84,8 +123,25 @@ fn Ledger.knit(edit self, dye: Dye) {
 
 // One fiber comes out of a sock and lies loose, unless the sock has none left.
 pub fn Ledger.shed(edit self, dye: Dye) -> Number? {
-  claim @kinds == old @kinds
-  claim (result is none) == (old self).sock(dye).fibers.is_empty()
+  spec before = (old self).sock(dye)
+  claim (result is none) == before.fibers.is_empty()
+  claim if result is some(number) {
+    not (old @floor).has(number)
+      and @floor.get(number) is some(fluff)
+      and fluff == Fluff { clump: Clump(fluff.clump.seed) }
+      and before == Sock { ..@sock(dye), fibers: @sock(dye).fibers + [fluff.clump.seed] }
+      and @has_floor_of(old self, but: [number])
+  } else {
+    identical(self, old self)
+  }
+
+  claim @has_socks_of(old self, but: dye)
+  claim identical(self, Ledger {
+    ..old self,
+    socks: @socks,
+    floor: @floor,
+    next_number: @next_number,
+  })
 
   fiber = try @socks[Int(dye)].fibers.pop()
   @floor[@next_number] = Fluff { clump: Clump(fiber) }
@@ -95,19 +151,23 @@ pub fn Ledger.shed(edit self, dye: Dye) -> Number? {
 
 // Makes the guest part of the host, if the snag holds them together.
 pub fn Ledger.join(edit self, host: Number, guest: Number, snag: Snag) -> Bool {
-  claim @kinds == old @kinds
   claim result
     == (host != guest
       and (old @floor).get(host) is some(one)
       and (old @floor).get(guest) is some(other)
       and ties(snag, one.clump.fibers, other.clump.fibers))
   claim if result {
+    (one, other, both) = ((old @floor)[host], (old @floor)[guest], @floor[host])
     not @floor.has(guest)
-      and @floor[host].clump.arrivals
-        == (old @floor)[host].clump.arrivals + [Arrival { clump: (old @floor)[guest].clump, snag }]
+      and both.clump.seed == one.clump.seed
+      and both.clump.arrivals == one.clump.arrivals + [Arrival { clump: other.clump, snag }]
+      and both.charge == one.charge + other.charge
   } else {
     identical(self, old self)
   }
+
+  claim @has_floor_of(old self, but: [host, guest])
+  claim identical(self, Ledger { ..old self, floor: @floor })
 
   if host == guest or not @floor.has(host) or not @floor.has(guest) { return false }
   if not snag.holds(@floor[host].clump.fibers, @floor[guest].clump.fibers) { return false }
@@ -117,15 +177,23 @@ pub fn Ledger.join(edit self, host: Number, guest: Number, snag: Snag) -> Bool {
   true
 }
 
-// Picks the last thing that joined a clump off it, and leaves that on the floor.
+// Picks the last thing that joined a clump off it, and leaves that on the floor with no charge.
 pub fn Ledger.pick(edit self, number: Number) -> Number? {
-  claim @kinds == old @kinds
   spec latest = (old @floor).get(number)?.clump.arrivals.last()
   claim if result is some(piece) {
-    latest is some(arrival) and @floor.get(piece)?.clump == arrival.clump
+    (whole, rest) = ((old @floor)[number], @floor[number])
+    latest is some(arrival)
+      and not (old @floor).has(piece)
+      and @floor.get(piece) == Fluff { clump: arrival.clump }
+      and rest.clump.seed == whole.clump.seed
+      and rest.clump.arrivals + [arrival] == whole.clump.arrivals
+      and rest.charge == whole.charge
+      and @has_floor_of(old self, but: [number, piece])
   } else {
-    latest is none
+    latest is none and identical(self, old self)
   }
+
+  claim identical(self, Ledger { ..old self, floor: @floor, next_number: @next_number })
 
   if not @floor.has(number) { return none }
   piece = try @floor[number].clump.pick()
@@ -134,16 +202,26 @@ pub fn Ledger.pick(edit self, number: Number) -> Number? {
   @next_number - 1
 }
 
-// Moves a clump to the shelf, whole, if it has earned a ribbon.
+// Moves a clump to the shelf, whole, if it has earned a ribbon. Its charge goes to the ground.
 pub fn Ledger.shelve(edit self, number: Number) -> Bool {
-  claim @kinds == old @kinds
   claim result == ((old @floor).get(number) is some(fluff) and award(fluff.clump) is not none)
   claim if result {
-    @shelf.map(specimen => specimen.clump)
-      == (old @shelf).map(specimen => specimen.clump) + [(old @floor)[number].clump]
+    prize = (old @floor)[number]
+    award(prize.clump) is some(ribbon)
+      and @shelf == old @shelf + [Specimen { clump: prize.clump, ribbon }]
+      and not @floor.has(number)
+      and @ground_charge == old @ground_charge + prize.charge
   } else {
     identical(self, old self)
   }
+
+  claim @has_floor_of(old self, but: [number])
+  claim identical(self, Ledger {
+    ..old self,
+    floor: @floor,
+    shelf: @shelf,
+    ground_charge: @ground_charge,
+  })
 
   if not @floor.has(number) { return false }
   ribbon = award(@floor[number].clump) else return false
@@ -154,6 +232,8 @@ pub fn Ledger.shelve(edit self, number: Number) -> Bool {
 }
 
 pub fn Ledger.fibers_on_floor(self) -> Int {
+  claim result == @floor.values().sum(fluff => fluff.clump.fibers.size)
+
   var total = 0
   for _, fluff in @floor { total += fluff.clump.size() }
   total
@@ -178,7 +258,7 @@ fn Ledger.has(self, holder: Holder) -> Bool {
 // Rubbing gives a sock a charge of its own polarity, and the rubber just as much of the opposite.
 pub fn Ledger.rub(edit self, dye: Dye, rubber: Holder, amount: Size) {
   proved require rubber is :hand | :ferret
-  claim @kinds == old @kinds
+  claim @has_fibers_of(old self)
   claim @charge(:sock(dye)) == (old self).charge(:sock(dye)) + dye.polarity * amount
   claim @charge(rubber) == (old self).charge(rubber) - dye.polarity * amount
   claim every other: Holder {
@@ -191,7 +271,7 @@ pub fn Ledger.rub(edit self, dye: Dye, rubber: Holder, amount: Size) {
 // Moves some charge from one holder to another.
 pub fn Ledger.conduct(edit self, from: Holder, to: Holder, amount: Int) {
   require @has(from) and @has(to)
-  claim @kinds == old @kinds
+  claim @has_fibers_of(old self)
   claim every holder: Holder {
     @charge(holder) - (old self).charge(holder)
       == (if holder == to { amount } else { 0 }) - (if holder == from { amount } else { 0 })
