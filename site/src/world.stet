@@ -35,7 +35,7 @@ pub type World {
 // `aspect` is the window's width over its height.
 pub fn World.new(aspect: F32, seed: Int = 1) -> World {
   room = Room(aspect, 0)
-  var litter = Litter {}, rng = random.new(seed)
+  var litter = Litter(), rng = random.new(seed)
   socks = gathering.stash_socks(edit litter, room)
   gathering.strew(edit litter, room, edit rng)
   World { room, air: Air(room.size), litter, socks, rounds: Rounds(room), rng, aspect }
@@ -44,7 +44,7 @@ pub fn World.new(aspect: F32, seed: Int = 1) -> World {
 pub fn World.resize(edit self, aspect: F32) {
   if aspect == @aspect { return }
   stretch = Room(aspect, 0).size / @room.size
-  for _, edit body in @litter.bodies { body.at *= stretch }
+  @litter.set_places(body => body.at * stretch)
   for edit sock in @socks { sock.at *= stretch }
   @aspect = aspect
   @room = Room(aspect, @room.time)
@@ -160,6 +160,6 @@ fn World.feel_static(edit self) {
   static.pull(edit @litter, sources, step_seconds)
   for edit spark in @sparks { spark.life -= step_seconds * 3 }
   @sparks.retain(spark => spark.life > 0)
-  if static.discharge(edit @litter.ledger, sources) is some(spark) { @sparks.push(spark) }
-  if @steps % 60 == 0 { static.leak(edit @litter.ledger, edit @rng) }
+  if static.discharge(edit @litter, sources) is some(spark) { @sparks.push(spark) }
+  if @steps % 60 == 0 { static.leak(edit @litter, edit @rng) }
 }

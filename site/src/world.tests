@@ -73,9 +73,12 @@ test "the gap lets nothing out but a prize, and only while the viewer is steerin
   var world = grow_a_prize()
   world.touch(:leave)
   world.run(5)
-  for _, edit body in world.litter.bodies {
-    if body.ribbon is not none { (body.at, body.velocity) = (vec2(720, 30), vec2(0, -900)) }
-  }
+  world.litter.set_places(body => if body.ribbon is none { body.at } else { vec2(720, 30) })
+  world.litter.set_velocities((body, _) => if body.ribbon is none {
+    body.velocity
+  } else {
+    vec2(0, -900)
+  })
 
   world.run(1)
   expect world.litter.ledger.shelf.is_empty()

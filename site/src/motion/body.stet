@@ -30,6 +30,15 @@ pub data Body {
   shy_seconds: F32 = 0,
 }
 
+pub spec fn Body.has_shapes_for(self, clump: Clump) -> Bool {
+  @curls.size == clump.fibers.size and @sides.size == clump.fibers.size
+}
+
+// It has a shape for each of the clump's fibers, and wears the ribbon that the judges would award.
+pub spec fn Body.fits(self, clump: Clump) -> Bool {
+  @has_shapes_for(clump) and @ribbon == judging.award(clump)
+}
+
 pub fn Body.loose(clump: Clump, at: Vec2) -> Body {
   Body {
     at,
@@ -48,6 +57,10 @@ pub fn Body.point(self, k: Int, t: F32) -> Vec2 { @at + @turn.apply(@curls[k].po
 // Takes on a guest's fibers just where they are, and its momentum. `clump` is the two together, and
 // `share` is the guest's part of its weight.
 pub fn Body.absorb(edit self, guest: Body, clump: Clump, share: F32) {
+  claim @curls.size == old @curls.size + guest.curls.size
+  claim @sides.size == old @sides.size + guest.curls.size
+  claim @ribbon == judging.award(clump)
+
   center = @at.mix(guest.at, share)
   shift = @turn.undo(Vec3.of(center - @at, 0))
   for edit own in @curls { own.middle -= shift }
@@ -66,6 +79,10 @@ pub fn Body.absorb(edit self, guest: Body, clump: Clump, share: F32) {
 
 // Gives up the fibers of the last piece that joined, which fly off the way that they were facing.
 pub fn Body.give_up(edit self, piece: Clump) -> Body {
+  proved require @sides.size == @curls.size
+  claim result.fits(piece)
+  claim @curls.size == old @curls.size - piece.size() and @sides.size == @curls.size
+
   kept = @curls.size - piece.size()
   var middle = Vec3.zero()
   for own in @curls[kept..] { middle += own.middle / F32(piece.size()) }

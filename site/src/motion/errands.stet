@@ -56,7 +56,7 @@ pub fn Rounds.begin(
   carried = Dye.all.first_where(dye => socks.all(sock => sock.dye != dye))
   errands = plan(litter, socks, carried, room, is_watched, edit rng)
   if carried is some(dye) {
-    litter.ledger.admit_sock(dye)
+    litter.admit_sock(dye)
     socks.push(Sock { dye, at: ferret.head(), angle: -1 })
   }
 

@@ -32,7 +32,7 @@ const first_socks: [Sock; _] = [
 ]
 
 pub fn stash_socks(edit litter: Litter, room: Room) -> List<Sock> {
-  for sock in first_socks { litter.ledger.admit_sock(sock.dye) }
+  for sock in first_socks { litter.admit_sock(sock.dye) }
   first_socks.map(sock => Sock { ..sock, at: sock.at * room.size })
 }
 
@@ -62,17 +62,17 @@ fn roll_first_bunnies(edit litter: Litter, room: Room, edit rng: Rng) {
 
   homes = first_bunnies.map(((place, _)) => place * room.size)
   for round in 0..90 {
-    for _, edit body in litter.bodies {
+    litter.set_velocities((_, _) => (any_point(edit rng) - 0.5) * 500)
+    litter.set_places(body => {
       home = homes.min_by(place => (place - body.at).length()) else body.at
-      body.velocity = (any_point(edit rng) - 0.5) * 500
-      body.at = body.at.mix(home, 0.04) + body.velocity * 0.01
-    }
+      body.at.mix(home, 0.04) + body.velocity * 0.01
+    })
 
     snagging.tangle(edit litter, room, round)
     litter.wind_up(0.15)
   }
 
-  for _, edit body in litter.bodies { body.velocity = Vec2.zero() }
+  litter.set_velocities((_, _) => Vec2.zero())
 }
 
 pub fn strew(edit litter: Litter, room: Room, edit rng: Rng) {

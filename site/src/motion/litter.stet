@@ -4,30 +4,37 @@ import ../room { Room }
 import ../rules/clump { Clump }
 import ../rules/fiber { Dye, Kind }
 import ../rules/judging
-import ../rules/ledger { Ledger, Number }
+import ../rules/ledger { Fluff, Holder, Ledger, Number }
 import ../rules/snag { Snag }
 import ./air { Air }
 import ./body { Body }
 
-// There's a body for each number on the ledger's floor, and one in `shelved` for each specimen.
-pub data Litter {
-  ledger: Ledger = Ledger(),
-  bodies: Map<Number, Body> = Map(),
-  shelved: List<Body> = [],
+pub type Litter {
+  pub readonly ledger: Ledger = Ledger(),
+  pub readonly bodies: Map<Number, Body> = Map(),
+  pub readonly shelved: List<Body> = [],
 }
+  // Each thing on the floor or the shelf has a body that fits it, and nothing else has one.
+  claim every number: Number { @bodies.has(number) == @ledger.floor.has(number) }
+  claim every number, body in @bodies { body.fits(@ledger.floor[number].clump) }
+  claim @shelved.size == @ledger.shelf.size
+  claim every k, body in @shelved { body.fits(@ledger.shelf[k].clump) }
+
+pub fn Litter.new() -> Litter { Litter {} }
+
+// ## Fibers
 
 pub fn Litter.drop(edit self, kind: Kind, at: Vec2, velocity: Vec2 = Vec2.zero()) {
-  @lay(@ledger.admit(kind), at, velocity)
+  number = @ledger.admit(kind)
+  @bodies[number] = Body { ..Body.loose(@ledger.floor[number].clump, at), velocity }
 }
+
+pub fn Litter.admit_sock(edit self, dye: Dye) { @ledger.admit_sock(dye) }
 
 pub fn Litter.shed(edit self, dye: Dye, at: Vec2, velocity: Vec2 = Vec2.zero()) -> Number? {
   number = try @ledger.shed(dye)
-  @lay(number, at, velocity)
+  @bodies[number] = Body { ..Body.loose(@ledger.floor[number].clump, at), velocity }
   number
-}
-
-fn Litter.lay(edit self, number: Number, at: Vec2, velocity: Vec2) {
-  @bodies[number] = Body { ..Body.loose(@clump(number), at), velocity }
 }
 
 // The smaller of the two becomes part of the larger, if the snag holds.
@@ -45,24 +52,27 @@ pub fn Litter.join(edit self, one: Number, other: Number, snag: Snag) {
 pub fn Litter.pick_apart(edit self, number: Number, count: Int) -> List<Number> {
   var pieces = List<Number>()
   while pieces.size < count and @ledger.pick(number) is some(piece) {
+    invariant every other: Number { @bodies.has(other) == @ledger.floor.has(other) }
+    invariant every other, body in @bodies {
+      clump = @ledger.floor[other].clump
+      body.has_shapes_for(clump) and (other == number or body.fits(clump))
+    }
+
     leaving = @bodies[number].give_up(@ledger.floor[piece].clump)
     @bodies[piece] = leaving
-    @share_charge(number, piece)
+    share_charge(edit @ledger, number, piece)
     pieces.push(piece)
   }
 
-  @bodies[number].ribbon = judging.award(@ledger.floor[number].clump)
-  if @clump(number).is_loose() { @lay(number, @bodies[number].at, Vec2.zero()) }
+  rest = @ledger.floor[number].clump
+  @bodies[number].ribbon = judging.award(rest)
+  if rest.is_loose() { @bodies[number] = Body.loose(rest, @bodies[number].at) }
   pieces
 }
 
-fn Litter.share_charge(edit self, rest: Number, piece: Number) {
-  (kept, taken) = (@clump(rest).size(), @clump(piece).size())
-  @ledger.conduct(
-    :fluff(rest),
-    :fluff(piece),
-    @ledger.charge(:fluff(rest)) * taken / (kept + taken),
-  )
+fn share_charge(edit ledger: Ledger, rest: Number, piece: Number) {
+  (kept, taken) = (ledger.floor[rest].clump.size(), ledger.floor[piece].clump.size())
+  ledger.conduct(:fluff(rest), :fluff(piece), ledger.charge(:fluff(rest)) * taken / (kept + taken))
 }
 
 // Undoes a bunny's whole history, apart from the smallest tufts.
@@ -71,6 +81,20 @@ pub fn Litter.burst(edit self, number: Number) {
     if @clump(piece).size() > 8 { @burst(piece) }
   }
 }
+
+// ## Charge
+
+pub fn Litter.rub(edit self, dye: Dye, rubber: Holder, amount: Size) {
+  proved require rubber is :hand | :ferret
+
+  @ledger.rub(dye, rubber, amount)
+}
+
+pub fn Litter.conduct(edit self, from: Holder, to: Holder, amount: Int) {
+  @ledger.conduct(from, to, amount)
+}
+
+// ## Finding things
 
 pub fn Litter.clump(self, number: Number) -> read Clump { @ledger.floor[number].clump }
 
@@ -97,6 +121,16 @@ pub fn Litter.clump_at(self, at: Vec2) -> Number? {
 // The bunny with the best ribbon, or else the largest.
 pub fn Litter.leader(self) -> Number? {
   @bunnies().max_by(number => (@bodies[number].ribbon?.fibers else 0, @clump(number).size()))
+}
+
+// ## Motion
+
+pub fn Litter.set_places(edit self, place_of: fn(Body) -> Vec2) {
+  for _, edit body in @bodies { body.at = place_of(body) }
+}
+
+pub fn Litter.set_velocities(edit self, velocity_of: fn(Body, Fluff) -> Vec2) {
+  for number, edit body in @bodies { body.velocity = velocity_of(body, @ledger.floor[number]) }
 }
 
 pub fn Litter.wind_up(edit self, amount: F32) {

@@ -1,11 +1,11 @@
 import shading { vec2 }
-import ../rules/snag { Spot }
+import ./helpers { drop, roll, second_prize, third_prize, tie }
 
 const space = Room(1.6, 0)
 
 // How far a fiber goes in a second of steady wind.
 fn blown(kind: Kind, wind: F32) -> F32 {
-  var litter = Litter {}, air = Air(space.size)
+  var litter = Litter(), air = Air(space.size)
   litter.drop(kind, vec2(300, 300))
   air.stir(vec2(300, 300), vec2(wind, 0), 1e6, 1)
   for _ in 0..60 { litter.step(space, air, 1.0 / 60.0) }
@@ -22,34 +22,21 @@ test "no draft blows fluff out of the picture" {
   for wind in [F32(-2000), 2000] { expect 0 < 300 + blown(:lint, wind) < space.size.x }
 }
 
-// Rolls a hair and ten of something else into a clump, and returns its number.
-fn roll(edit litter: Litter, kind: Kind, at: Vec2) -> Number {
-  litter.drop(:hair, at)
-  host = litter.bodies.keys().max() else 0
-  for number in host + 1..=host + 10 {
-    litter.drop(kind, at + vec2(3, 0))
-    (hook, caught) = (litter.clump(host).seed, litter.clump(number).seed)
-    spot = Spot { x: 0, y: 0 }
-    litter.join(host, number, Snag { hook, hook_at: spot, caught, caught_at: spot, second: 0 })
-  }
-
-  litter.wind_up(1)
-  host
-}
-
 test "an airy clump catches more wind than a dense one" {
-  var litter = Litter {}, air = Air(space.size)
-  (airy, dense) =
-    (roll(edit litter, :lint, vec2(300, 200)), roll(edit litter, :crumb, vec2(300, 500)))
+  var litter = Litter(), air = Air(space.size)
+  (airy, dense) = (
+    roll(edit litter, [(:lint, 10)], vec2(300, 200)),
+    roll(edit litter, [(:crumb, 10)], vec2(300, 500)),
+  )
   air.stir(vec2(300, 300), vec2(400, 0), 1e6, 1)
   for _ in 0..60 { litter.step(space, air, 1.0 / 60.0) }
   expect litter.bodies[airy].at.x - 300 > (litter.bodies[dense].at.x - 300) * 3 > 0
 }
 
 test "the pieces that are picked off a clump scatter, and the rest stays as it was" {
-  var litter = Litter {}
-  number = roll(edit litter, :lint, vec2(600, 300))
-  litter.ledger.conduct(:ground, :fluff(number), 33)
+  var litter = Litter()
+  number = roll(edit litter, [(:lint, 10)], vec2(600, 300))
+  litter.conduct(:ground, :fluff(number), 33)
   pieces = litter.pick_apart(number, 4)
   expect pieces.all(piece => litter.ledger.charge(:fluff(piece)) == 3)
   expect pieces.map(piece => litter.clump(piece).seed.id) == [10, 9, 8, 7]
@@ -58,4 +45,47 @@ test "the pieces that are picked off a clump scatter, and the rest stays as it w
   for _ in 0..60 { litter.step(space, Air(space.size), 1.0 / 60.0) }
   expect pieces.all(piece => (litter.bodies[piece].at - litter.bodies[number].at).length() > 60)
   expect litter.pick_apart(number, 99).size == 6 and litter.bodies.size == 11
+}
+
+test "a bunny wears a ribbon and pricks up its ears only while it has earned them" {
+  var litter = Litter()
+  number = roll(edit litter, third_prize, vec2(600, 300))
+  expect (litter.bodies[number].ribbon, litter.bodies[number].perk) == (:third, 1)
+
+  [lint] = litter.pick_apart(number, 1) else panic("one piece came off")
+  litter.wind_up(1)
+  expect (litter.bodies[number].ribbon, litter.bodies[number].perk) == (none, 0)
+
+  tie(edit litter, number, lint)
+  expect litter.bodies[number].ribbon == :third
+}
+
+test "a prize that's picked off a larger one has its own ribbon again" {
+  var litter = Litter()
+  host = roll(edit litter, second_prize, vec2(600, 300))
+  guest = roll(edit litter, third_prize, vec2(700, 300))
+  tie(edit litter, guest, host)
+  [piece] = litter.pick_apart(host, 1) else panic("one piece came off")
+  expect (litter.bodies[host].ribbon, litter.bodies[piece].ribbon) == (:second, :third)
+}
+
+// Whether a clump that's thrown at the fringe, this far from the middle of the gap, gets out.
+fn gets_out(recipe: [(Kind, Int)], aside: F32, picked: Int = 0, is_gap_open: Bool = true) -> Bool {
+  var litter = Litter()
+  number = roll(edit litter, recipe, vec2(720 + aside, 150))
+  _ = litter.pick_apart(number, picked)
+  for _ in 0..30 {
+    litter.set_velocities((_, _) => vec2(0, -900))
+    litter.step(space, Air(space.size), 1.0 / 60.0, is_gap_open: is_gap_open)
+    expect litter.bodies.all((_, body) => body.at.y >= 0)
+  }
+
+  not litter.bodies.has(number)
+}
+
+test "the gap opens for a prize, but the fringe doesn't, and nor does it for what was once a prize" {
+  expect gets_out(third_prize, -150) and gets_out(third_prize, 150)
+  expect not gets_out(third_prize, -190) and not gets_out(third_prize, 190)
+  expect not gets_out(third_prize, 0, is_gap_open: false)
+  expect not gets_out(third_prize, 0, picked: 1)
 }

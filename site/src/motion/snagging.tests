@@ -4,7 +4,7 @@ import ../world { World }
 
 // Two fibers lie this far apart, and the second is moving. Returns how many things there are then.
 fn after_meeting(one: Kind, other: Kind, apart: F32, speed: F32) -> Int {
-  var litter = Litter {}
+  var litter = Litter()
   litter.drop(one, vec2(303, 303))
   litter.drop(other, vec2(303 + apart, 303), velocity: vec2(speed, 0))
   for round in 0..89 { tangle(edit litter, Room(1.6, 0), round) }

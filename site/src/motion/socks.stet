@@ -77,11 +77,11 @@ pub fn Sock.rub(
   while @rubbed >= rub_length {
     @rubbed -= rub_length
     if litter.ledger.sock(@dye).fibers.is_empty() { continue }
-    litter.ledger.rub(@dye, rubber, charge_per_rub)
+    litter.rub(@dye, rubber, charge_per_rub)
     room_for = if rubber == :hand { most_fibers } else { most_fibers_for_ferret }
     if litter.ledger.fibers_on_floor() >= room_for { continue }
     toss = any_point(edit rng) - 0.5
     number = litter.shed(@dye, at.mix(@at, 0.4) + toss * 70, toss * 1100) else continue
-    litter.ledger.conduct(:sock(@dye), :fluff(number), @dye.polarity * charge_per_fiber)
+    litter.conduct(:sock(@dye), :fluff(number), @dye.polarity * charge_per_fiber)
   }
 }

@@ -1,8 +1,8 @@
 test "a sock sheds a fiber for each stretch of rubbing, and the hand takes the opposite charge" {
-  var litter = Litter {}
+  var litter = Litter()
   var rng = random.new(1)
   var sock = Sock { dye: :blue, at: vec2(300, 300), angle: 0 }
-  litter.ledger.admit_sock(:blue)
+  litter.admit_sock(:blue)
   for _ in 0..56 { sock.rub(edit litter, :hand, sock.at, 10, edit rng) }
   expect litter.ledger.sock(:blue).fibers.size == 150 and litter.bodies.size == 10
   expect litter.ledger.floor.all(

@@ -2,7 +2,7 @@
 import random { Rng }
 import shading { Vec2, sqrt }
 import ../rules/fiber { Dye }
-import ../rules/ledger { Holder, Ledger }
+import ../rules/ledger { Holder }
 import ./body { airiness }
 import ./litter { Litter }
 
@@ -32,41 +32,43 @@ pub data Spark { from: Vec2, to: Vec2, life: F32 = 1 }
 // attract, and like ones repel.
 pub fn pull(edit litter: Litter, sources: [Source], seconds: F32) {
   if sources.is_empty() { return }
-  for number, edit body in litter.bodies {
-    fluff = litter.ledger.floor[number]
+  litter.set_velocities((body, fluff) => {
     induced = airiness(fluff.clump) * 7000 / (1 + body.radius / 25)
     own = F32(fluff.charge) / F32(fluff.clump.weight) * 45_000
+    var velocity = body.velocity
     for source in sources {
       toward = source.at - body.at
       softened = toward.length_squared() + (source.radius + 25).powi(2)
       strength = F32(source.charge).abs() * induced - F32(source.charge) * own
       screening = 1 + (softened / (screening_distance * screening_distance)).powi(2)
-      body.velocity += toward * (strength / (softened * sqrt(softened) * screening) * seconds)
+      velocity += toward * (strength / (softened * sqrt(softened) * screening) * seconds)
     }
-  }
+
+    velocity
+  })
 }
 
 // Lets one second's worth of charge leak into the floorboards.
-pub fn leak(edit ledger: Ledger, edit rng: Rng) {
+pub fn leak(edit litter: Litter, edit rng: Rng) {
   socks = Dye.all.map(dye => Holder.sock(dye))
-  fluff = ledger.floor.keys().map(number => Holder.fluff(number))
+  fluff = litter.ledger.floor.keys().map(number => Holder.fluff(number))
   for holder in [Holder.hand, :ferret] + socks + fluff {
-    charge = ledger.charge(holder)
+    charge = litter.ledger.charge(holder)
     if charge == 0 { continue }
 
     // Rounding at random lets even the last unit go in the end.
     amount = (charge.abs() + rng.below(leak_seconds)) / leak_seconds
-    ledger.conduct(holder, :ground, if charge > 0 { amount } else { -amount })
+    litter.conduct(holder, :ground, if charge > 0 { amount } else { -amount })
   }
 }
 
 // Lets one spark jump, if there's a pair for it to jump between.
-pub fn discharge(edit ledger: Ledger, sources: [Source]) -> Spark? {
+pub fn discharge(edit litter: Litter, sources: [Source]) -> Spark? {
   for plus in sources {
     for minus in sources {
       if plus.charge < sparking_charge or minus.charge > -sparking_charge { continue }
       if (plus.at - minus.at).length() > sparking_distance { continue }
-      ledger.conduct(plus.holder, minus.holder, spark_size)
+      litter.conduct(plus.holder, minus.holder, spark_size)
 
       // It runs right across both, which are often on top of each other.
       across = (minus.at - plus.at).normalize_or_zero() * 0.8

@@ -1,0 +1,39 @@
+import shading { Vec2, vec2 }
+import ../rules/fiber { Kind }
+import ../rules/ledger { Number }
+import ../rules/snag { Snag, Spot }
+import ./litter { Litter }
+
+// With the hair that a clump is rolled around, these just earn their ribbons.
+pub const third_prize: [(Kind, Int); _] = [(:red_wool, 25), (:blue_wool, 25), (:lint, 249)]
+
+pub const second_prize: [(Kind, Int); _] = [
+  (:red_wool, 25), (:blue_wool, 25), (:gold_wool, 25), (:green_wool, 25), (:lint, 449),
+]
+
+// Joins two things by their seeds, the first of which has a hook.
+pub fn tie(edit litter: Litter, one: Number, other: Number) {
+  (hook, caught) = (litter.clump(one).seed, litter.clump(other).seed)
+  spot = Spot { x: 0, y: 0 }
+  litter.join(one, other, Snag { hook, hook_at: spot, caught, caught_at: spot, second: 0 })
+}
+
+// Drops a fiber, and returns its number.
+pub fn drop(edit litter: Litter, kind: Kind, at: Vec2) -> Number {
+  litter.drop(kind, at)
+  litter.bodies.keys().max() else panic("it was just dropped")
+}
+
+// Makes a clump of one hair, and so many fibers of each other kind.
+pub fn roll(edit litter: Litter, recipe: [(Kind, Int)], at: Vec2) -> Number {
+  host = drop(edit litter, :hair, at)
+  for (kind, amount) in recipe {
+    for _ in 0..amount {
+      guest = drop(edit litter, kind, at + vec2(3, 0))
+      tie(edit litter, host, guest)
+    }
+  }
+
+  litter.wind_up(1)
+  host
+}
