@@ -1,5 +1,5 @@
 import shading { vec2 }
-import ./motion/socks { most_fibers }
+import ./motion/litter { most_fibers }
 import ./rules/clump { Clump }
 
 fn Visit.leader(self) -> Number { @world.litter.leader() else panic("there's a bunny") }

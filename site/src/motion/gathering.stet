@@ -48,8 +48,15 @@ const first_bunnies: [(Vec2, Int); _] = [
 
 // The first bunnies are rolled by the same rules as any others, so their histories are real.
 fn roll_first_bunnies(edit litter: Litter, room: Room, edit rng: Rng) {
+  proved require litter.ledger.load() == 0
+  claim litter.ledger.load() <= 600
+
   for k, (place, size) in first_bunnies {
+    invariant litter.ledger.load() <= k * 100
+
     for count in 0..size {
+      invariant litter.ledger.load() <= k * 100 + count
+
       (angle, distance) = rng.float32_pair()
       at = place * room.size + direction(angle * tau) * (distance * 110)
       if k > 0 and count % 4 == 0 {
@@ -62,6 +69,8 @@ fn roll_first_bunnies(edit litter: Litter, room: Room, edit rng: Rng) {
 
   homes = first_bunnies.map(((place, _)) => place * room.size)
   for round in 0..90 {
+    invariant litter.ledger.load() <= 600
+
     litter.set_velocities((_, _) => (any_point(edit rng) - 0.5) * 500)
     litter.set_places(body => {
       home = homes.min_by(place => (place - body.at).length()) else body.at
@@ -76,8 +85,12 @@ fn roll_first_bunnies(edit litter: Litter, room: Room, edit rng: Rng) {
 }
 
 pub fn strew(edit litter: Litter, room: Room, edit rng: Rng) {
+  proved require litter.ledger.load() == 0
+
   roll_first_bunnies(edit litter, room, edit rng)
-  for _ in 0..420 {
+  for count in 0..420 {
+    invariant litter.ledger.load() <= 600 + count
+
     litter.drop(any_dust(edit rng), any_point(edit rng) * (room.size - 40) + 20)
   }
 }
@@ -85,6 +98,8 @@ pub fn strew(edit litter: Litter, room: Room, edit rng: Rng) {
 // Crumbs and some of the dust sift down from the cushions, and the rest blows in under the fringe.
 // A floor that has been swept bare fills faster.
 pub fn drift_in(edit litter: Litter, room: Room, edit rng: Rng, seconds: F32) {
+  claim litter.ledger.load() <= max((old litter).ledger.load(), 1700)
+
   per_second = if litter.bodies.size < 300 { 9.0 } else { 3.0 }
   if not rng.chance(F64(seconds) * per_second) or litter.ledger.fibers_on_floor() >= crowded {
     return

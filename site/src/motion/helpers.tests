@@ -37,3 +37,10 @@ pub fn roll(edit litter: Litter, recipe: [(Kind, Int)], at: Vec2) -> Number {
   litter.wind_up(1)
   host
 }
+
+// A floor with this many crumbs on it.
+pub fn littered(crumbs: Int) -> Litter {
+  var litter = Litter()
+  for _ in 0..crumbs { litter.drop(:crumb, vec2(30, 30)) }
+  litter
+}

@@ -9,6 +9,9 @@ import ../rules/snag { Snag }
 import ./air { Air }
 import ./body { Body }
 
+// The floor never holds more fibers than this, since every one has to be moved and drawn.
+pub const most_fibers = 2600
+
 pub type Litter {
   pub readonly ledger: Ledger = Ledger(),
   pub readonly bodies: Map<Number, Body> = Map(),
@@ -19,12 +22,16 @@ pub type Litter {
   claim every number, body in @bodies { body.fits(@ledger.floor[number].clump) }
   claim @shelved.size == @ledger.shelf.size
   claim every k, body in @shelved { body.fits(@ledger.shelf[k].clump) }
+  claim @ledger.load() <= 2600
 
 pub fn Litter.new() -> Litter { Litter {} }
 
 // ## Fibers
 
 pub fn Litter.drop(edit self, kind: Kind, at: Vec2, velocity: Vec2 = Vec2.zero()) {
+  proved require @ledger.load() < most_fibers
+  claim @ledger.load() == (old @ledger).load() + 1
+
   number = @ledger.admit(kind)
   @bodies[number] = Body { ..Body.loose(@ledger.floor[number].clump, at), velocity }
 }
@@ -32,6 +39,9 @@ pub fn Litter.drop(edit self, kind: Kind, at: Vec2, velocity: Vec2 = Vec2.zero()
 pub fn Litter.admit_sock(edit self, dye: Dye) { @ledger.admit_sock(dye) }
 
 pub fn Litter.shed(edit self, dye: Dye, at: Vec2, velocity: Vec2 = Vec2.zero()) -> Number? {
+  proved require @ledger.load() < most_fibers
+  claim @ledger.load() == (old @ledger).load() + (if result is none { 0 } else { 1 })
+
   number = try @ledger.shed(dye)
   @bodies[number] = Body { ..Body.loose(@ledger.floor[number].clump, at), velocity }
   number
@@ -39,6 +49,8 @@ pub fn Litter.shed(edit self, dye: Dye, at: Vec2, velocity: Vec2 = Vec2.zero()) 
 
 // The smaller of the two becomes part of the larger, if the snag holds.
 pub fn Litter.join(edit self, one: Number, other: Number, snag: Snag) {
+  claim @ledger.load() == (old @ledger).load()
+
   is_larger = @clump(one).size() >= @clump(other).size()
   (host, guest) = if is_larger { (one, other) } else { (other, one) }
   guest_weight = @clump(guest).weight
@@ -52,6 +64,7 @@ pub fn Litter.join(edit self, one: Number, other: Number, snag: Snag) {
 pub fn Litter.pick_apart(edit self, number: Number, count: Int) -> List<Number> {
   var pieces = List<Number>()
   while pieces.size < count and @ledger.pick(number) is some(piece) {
+    invariant @ledger.load() == (old @ledger).load()
     invariant every other: Number { @bodies.has(other) == @ledger.floor.has(other) }
     invariant every other, body in @bodies {
       clump = @ledger.floor[other].clump

@@ -19,6 +19,8 @@ data Probe { number: Number, fiber: Fiber, at: Vec2 }
 // Tries one point of each fiber. The points change with `round`, so that in a few rounds the whole
 // length of each has been tried.
 pub fn tangle(edit litter: Litter, room: Room, round: Size) {
+  claim litter.ledger.load() == (old litter).ledger.load()
+
   second = room.time.to_int_clamped(0, 1_000_000_000)
   for (hook, caught) in meetings(probes(litter, round), room.size) {
     if not is_dragged_across(litter, hook.number, caught.number) { continue }

@@ -4,7 +4,7 @@ import shading { Vec2, direction, vec2 }
 import ../rules/fiber { Dye }
 import ../rules/ledger { Holder }
 import ./gathering { any_point, crowded }
-import ./litter { Litter }
+import ./litter { Litter, most_fibers }
 
 // A sock gives up one fiber and takes some charge for each stretch of rubbing, in millimeters.
 const rub_length: F32 = 55.0
@@ -13,7 +13,6 @@ const charge_per_fiber = 3
 
 // The floor has to have room for what a sock sheds, and the ferret leaves some of that for the
 // viewer.
-pub const most_fibers = 2600
 const most_fibers_for_ferret = crowded + 150
 
 // In its own frame, a sock is a line from its cuff to its heel and on to its toe, of this radius.
@@ -71,6 +70,8 @@ pub fn Sock.rub(
   edit rng: Rng,
 ) {
   proved require rubber is :hand | :ferret
+  spec limit = if rubber == :hand { 2600 } else { 1850 }
+  claim litter.ledger.load() <= max((old litter).ledger.load(), limit)
 
   @ruffle = min(@ruffle + distance / 60, 1.0)
   @rubbed += distance

@@ -72,6 +72,7 @@ spec fn Ledger.has_socks_of(self, before: Ledger, but: Dye) -> Bool {
 pub spec fn Ledger.has_fibers_of(self, before: Ledger) -> Bool {
   @kinds == before.kinds
     and @shelf == before.shelf
+    and @load() == before.load()
     and (every dye: Dye { @sock(dye).fibers == before.sock(dye).fibers })
     and (every number: Number { @floor.get(number)?.clump == before.floor.get(number)?.clump })
 }
@@ -87,7 +88,7 @@ pub fn Ledger.admit(edit self, kind: Kind) -> Number {
   claim @kinds == old @kinds + [kind]
   claim not (old @floor).has(result)
   claim @floor.get(result) == Fluff { clump: Clump(Fiber { id: old @kinds.size, kind }) }
-  claim @has_floor_of(old self, but: [result])
+  claim @has_floor_of(old self, but: [result]) and @load() == (old self).load() + 1
   claim identical(self, Ledger {
     ..old self,
     kinds: @kinds,
@@ -131,6 +132,7 @@ pub fn Ledger.shed(edit self, dye: Dye) -> Number? {
       and fluff == Fluff { clump: Clump(fluff.clump.seed) }
       and before == Sock { ..@sock(dye), fibers: @sock(dye).fibers + [fluff.clump.seed] }
       and @has_floor_of(old self, but: [number])
+      and @load() == (old self).load() + 1
   } else {
     identical(self, old self)
   }
@@ -166,7 +168,7 @@ pub fn Ledger.join(edit self, host: Number, guest: Number, snag: Snag) -> Bool {
     identical(self, old self)
   }
 
-  claim @has_floor_of(old self, but: [host, guest])
+  claim @has_floor_of(old self, but: [host, guest]) and @load() == (old self).load()
   claim identical(self, Ledger { ..old self, floor: @floor })
 
   if host == guest or not @floor.has(host) or not @floor.has(guest) { return false }
@@ -189,6 +191,7 @@ pub fn Ledger.pick(edit self, number: Number) -> Number? {
       and rest.clump.arrivals + [arrival] == whole.clump.arrivals
       and rest.charge == whole.charge
       and @has_floor_of(old self, but: [number, piece])
+      and @load() == (old self).load()
   } else {
     latest is none and identical(self, old self)
   }
@@ -210,6 +213,7 @@ pub fn Ledger.shelve(edit self, number: Number) -> Bool {
     award(prize.clump) is some(ribbon)
       and @shelf == old @shelf + [Specimen { clump: prize.clump, ribbon }]
       and not @floor.has(number)
+      and @load() == (old self).load() - prize.clump.size()
       and @ground_charge == old @ground_charge + prize.charge
   } else {
     identical(self, old self)
@@ -231,8 +235,11 @@ pub fn Ledger.shelve(edit self, number: Number) -> Bool {
   true
 }
 
+// How many fibers are on the floor, as the claims state it.
+pub spec fn Ledger.load(self) -> Int { @floor.values().sum(fluff => fluff.clump.fibers.size) }
+
 pub fn Ledger.fibers_on_floor(self) -> Int {
-  claim result == @floor.values().sum(fluff => fluff.clump.fibers.size)
+  claim result == @load()
 
   var total = 0
   for _, fluff in @floor { total += fluff.clump.size() }
