@@ -45,7 +45,7 @@ pub fn run(canvas: HTMLCanvasElement) {
     // Steps are all the same length. A hidden tab gets no frames, so the gap is limited.
     unspent = min(unspent + F32((now - last_frame) / 1000.0), 4.25 * step_seconds)
     last_frame = now
-    visit.world.resize(aspect_of(canvas))
+    visit.resize(aspect_of(canvas))
     for request in replace(edit @requests, []) { visit.handle(request) }
 
     // A fast screen has frames between the steps, in which there's nothing new to draw.

@@ -3,7 +3,7 @@
 import shading { Vec2 }
 import ./history/exhibit { Exhibit }
 import ./history/tree { Span }
-import ./rules/ledger { Number }
+import ./rules/ledger { Ledger, Number, Specimen }
 import ./world { Touch, World, step_seconds }
 
 pub type Request =
@@ -19,15 +19,38 @@ pub type Request =
 // `lifted` is the exhibit's number on the floor, unless it came from the shelf. `exhibits_opened`
 // lets the page tell one exhibit from the next.
 pub type Visit {
-  pub world: World,
+  pub readonly world: World,
   pub readonly exhibit: Exhibit? = none,
   pub readonly exhibits_opened: Size = 0,
   lifted: Number? = none,
 }
+  // What's on show is a clump just as it lies on the floor, or else a specimen from the shelf.
+  claim if @exhibit is some(shown) { is_from(shown, @world.litter.ledger, @lifted) }
+
+spec fn is_from(shown: Exhibit, ledger: Ledger, lifted: Number?) -> Bool {
+  if lifted is some(number) {
+    ledger.floor.get(number)?.clump == shown.clump and shown.ribbon is none
+  } else {
+    any specimen in ledger.shelf { is_of(shown, specimen) }
+  }
+}
+
+spec fn is_of(shown: Exhibit, specimen: Specimen) -> Bool {
+  shown.clump == specimen.clump and shown.ribbon == specimen.ribbon
+}
 
 pub fn Visit.new(aspect: F32) -> Visit { Visit { world: World(aspect) } }
 
+pub fn Visit.resize(edit self, aspect: F32) { @world.resize(aspect) }
+
 pub fn Visit.handle(edit self, request: Request) {
+  claim if request is :show_prize(k) {
+    @exhibit is some(shown) and is_of(shown, @world.litter.ledger.shelf[k])
+  }
+
+  // Looking at a bunny does it no harm.
+  claim request is :leave_in_pieces or identical(@world.litter, old @world.litter)
+
   match request {
     :touch(touch) => if @exhibit is none { @touch(touch) }
     :lift_leader => if @world.litter.leader() is some(number) { @lift(number) }
@@ -49,6 +72,13 @@ pub fn Visit.handle(edit self, request: Request) {
 }
 
 pub fn Visit.step(edit self) {
+  claim if old @exhibit is not none { identical(@world, old @world) }
+
+  // A prize that has just been won goes on show.
+  claim if @world.litter.ledger.shelf.get(old @world.litter.ledger.shelf.size) is some(won) {
+    @exhibit is some(shown) and is_of(shown, won)
+  }
+
   if edit @exhibit is some(shown) { return shown.step(step_seconds) }
 
   prizes = @world.litter.ledger.shelf.size
@@ -73,6 +103,8 @@ fn Visit.show_prize(edit self, k: Size) {
 }
 
 fn Visit.open(edit self, take shown: Exhibit, lifted: Number?) {
+  proved require is_from(shown, @world.litter.ledger, lifted)
+
   @world.touch(:leave)
   (@exhibit, @lifted) = (shown, lifted)
   @exhibits_opened += 1

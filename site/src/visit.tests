@@ -1,6 +1,11 @@
 import shading { vec2 }
+import ./history/names { name_of }
+import ./motion/helpers { second_prize, third_prize }
 import ./motion/litter { most_fibers }
+import ./report { Report }
 import ./rules/clump { Clump }
+import ./rules/judging { Ribbon }
+import ./world { plant }
 
 fn Visit.leader(self) -> Number { @world.litter.leader() else panic("there's a bunny") }
 
@@ -42,6 +47,71 @@ test "the pieces that were shown coming off are the ones left on the floor" {
   expect visit.world.litter.bodies.size == things + 3
 }
 
+// Sweeps the pointer up through the gap until something goes on show.
+fn Visit.sweep_out(edit self) {
+  for k in 0..600 {
+    if @exhibit is not none { return }
+    at = vec2(720, 260 - F32(k % 40) * 10)
+    @handle(
+      :touch(
+        if k % 40 == 0 {
+          :press(@world.room.to_window(at))
+        } else {
+          :move(@world.room.to_window(at))
+        }
+      )
+    )
+    @step()
+  }
+}
+
+// The seed's id, the ribbon and the size of what's on show.
+fn Visit.on_show(self) -> (Size, Ribbon?, Size) {
+  shown = @exhibit else panic("something is on show")
+  expect shown.body.curls.size == shown.clump.size()
+  (shown.clump.seed.id, shown.ribbon, shown.clump.size())
+}
+
+test "each of two prizes is shown when it's won, and again when it's asked for" {
+  var visit = Visit(1.6), shows = List<(Size, Ribbon?, Size)>()
+  for (recipe, ribbon) in [(third_prize[..], Ribbon.third), (second_prize[..], Ribbon.second)] {
+    number = plant(edit visit.world, recipe, vec2(720, 120))
+    seed = visit.world.litter.clump(number).seed.id
+    visit.sweep_out()
+    expect (visit.on_show().0, visit.on_show().1) == (seed, ribbon)
+    shows.push(visit.on_show())
+
+    // A specimen is never left in pieces.
+    visit.handle(:leave_in_pieces)
+  }
+
+  expect Report.of(visit.world).prizes.map(prize => prize.ribbon) == [:third, :second]
+  for k in [1, 0, 1] {
+    visit.handle(:show_prize(k))
+    expect visit.on_show() == shows[k]
+    expect Report.of(visit.world).prizes[k].name
+      == name_of(visit.world.litter.ledger.shelf[k].clump)
+    visit.handle(:put_back)
+  }
+
+  expect visit.exhibits_opened == 5
+}
+
+test "two prizes that reach the gap together are shown one after the other" {
+  var visit = Visit(1.6), ribbons = List<Ribbon?>()
+  visit.handle(:touch(:press(vec2(0.1, 0.9))))
+  visit.handle(:touch(:move(vec2(0.2, 0.9))))
+  _ = plant(edit visit.world, third_prize, vec2(600, -20))
+  _ = plant(edit visit.world, second_prize, vec2(840, -20))
+  for _ in 0..2 {
+    visit.step()
+    ribbons.push(visit.exhibit?.ribbon)
+    visit.handle(:put_back)
+  }
+
+  expect ribbons.sorted_by(ribbon => ribbon?.fibers else 0) == [:third, :second]
+}
+
 // Places are in 255ths of the window, and may be some way outside it.
 type Move =
   | sweep(x: u8, y: u8)
@@ -63,7 +133,7 @@ fn Visit.make(edit self, move: Move) {
       @handle(:touch(:press(at)))
       @handle(:touch(:move(at + 0.3)))
     }
-    :resize(shape) => @world.resize(0.2 + F32(shape) / 60)
+    :resize(shape) => @resize(0.2 + F32(shape) / 60)
     :pick_apart(pieces) => {
       @handle(:lift_leader)
       @handle(:set_picked(pieces))

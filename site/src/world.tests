@@ -1,9 +1,16 @@
 import shading { vec2 }
 import ./motion/body { Body }
+import ./motion/helpers { roll }
+import ./rules/fiber { Kind }
 import ./rules/judging
 
 fn World.run(edit self, seconds: F32) {
   for _ in 0..(seconds * 60).to_int_clamped() { @step() }
+}
+
+// Lays a ready-made clump on the floor, for other modules' tests too.
+pub fn plant(edit world: World, recipe: [(Kind, Int)], at: Vec2) -> Number {
+  roll(edit world.litter, recipe, at)
 }
 
 // Moves the pointer steadily to a place.
