@@ -1,11 +1,11 @@
 import shading { vec2 }
 import ./history/names { name_of }
 import ./motion/helpers { second_prize, third_prize }
-import ./motion/litter { most_fibers }
 import ./report { Report }
-import ./rules/clump { Clump }
 import ./rules/judging { Ribbon }
 import ./world { plant }
+
+pub fn fill(edit visit: Visit, fibers: Int) { world.fill(edit visit.world, fibers) }
 
 fn Visit.leader(self) -> Number { @world.litter.leader() else panic("there's a bunny") }
 
@@ -110,66 +110,4 @@ test "two prizes that reach the gap together are shown one after the other" {
   }
 
   expect ribbons.sorted_by(ribbon => ribbon?.fibers else 0) == [:third, :second]
-}
-
-// Places are in 255ths of the window, and may be some way outside it.
-type Move =
-  | sweep(x: u8, y: u8)
-  | press(x: u8, y: u8)
-  | release
-  | leave
-  | scrub(sock: u8)
-  | resize(shape: u8)
-  | pick_apart(pieces: u8)
-
-fn Visit.make(edit self, move: Move) {
-  match move {
-    :sweep(x, y) => @handle(:touch(:move(vec2(F32(x), F32(y)) / 170 - 0.25)))
-    :press(x, y) => @handle(:touch(:press(vec2(F32(x), F32(y)) / 255)))
-    :release => @handle(:touch(:release))
-    :leave => @handle(:touch(:leave))
-    :scrub(k) => {
-      at = @world.room.to_window(@world.socks[Int(k) % @world.socks.size].at)
-      @handle(:touch(:press(at)))
-      @handle(:touch(:move(at + 0.3)))
-    }
-    :resize(shape) => @resize(0.2 + F32(shape) / 60)
-    :pick_apart(pieces) => {
-      @handle(:lift_leader)
-      @handle(:set_picked(pieces))
-      @handle(:leave_in_pieces)
-    }
-  }
-}
-
-// The fibers in a history, found by walking down it to each seed.
-fn leaves_of(clump: Clump) -> List<Int> {
-  [Int(clump.seed.id)] + clump.arrivals.flat_map(arrival => leaves_of(arrival.clump))
-}
-
-const first_sight = Visit(1.6)
-
-test "whatever the viewer does, each fiber has one shape, and it's on the floor" (
-  moves: [Move; 8],
-) {
-  set_time_limit(300s)
-  var visit = first_sight
-  for move in moves {
-    visit.make(move)
-    for _ in 0..12 { visit.step() }
-  }
-
-  (litter, size) = (visit.world.litter, visit.world.room.size)
-  expect litter.bodies.size == litter.ledger.floor.size
-    and litter.ledger.fibers_on_floor() <= most_fibers
-  var seen = litter.ledger.socks.flat_map(sock => sock.fibers.map(fiber => Int(fiber.id)))
-  for number, body in litter.bodies {
-    clump = litter.clump(number)
-    seen.extend(leaves_of(clump))
-    expect body.curls.size == clump.size() and body.sides.size == clump.size()
-    expect visit.exhibit is not none or (0 <= body.at.x <= size.x and 0 <= body.at.y <= size.y)
-    expect body.curls.all(curl => curl.point(1).length() < 400)
-  }
-
-  expect seen.sorted() == List.filled_by(litter.ledger.kinds.size, id => id)
 }

@@ -13,6 +13,13 @@ pub fn plant(edit world: World, recipe: [(Kind, Int)], at: Vec2) -> Number {
   roll(edit world.litter, recipe, at)
 }
 
+// Scatters lint until the floor has this many fibers, which would take many minutes of rubbing.
+pub fn fill(edit world: World, fibers: Int) {
+  for _ in world.litter.ledger.fibers_on_floor()..fibers {
+    world.litter.drop(:lint, gathering.any_point(edit world.rng) * world.room.size)
+  }
+}
+
 // Moves the pointer steadily to a place.
 fn World.glide(edit self, to: Vec2, seconds: F32) {
   (from, steps) = (@hand.at, (seconds * 60).to_int_clamped(1, 9999))
