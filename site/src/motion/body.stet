@@ -130,9 +130,34 @@ fn radius_of(clump: Clump) -> F32 { F32(clump.bulk).pow(0.43) * 3.1 }
 pub fn airiness(clump: Clump) -> F32 { F32(clump.bulk) / F32(clump.weight) }
 
 // The airier a clump is, the sooner it takes on the wind's velocity.
+fn wind_caught(clump: Clump) -> F32 { 0.4 + airiness(clump) * 0.75 }
+
+// Whatever their sizes, a clump with a hundredth more bulk for its weight catches more wind.
+pub proof fn airy_catches_more_wind(airy: Clump, dense: Clump) {
+  require airy.size() <= 2600 and dense.size() <= 2600
+  require F64(airy.bulk) / F64(airy.weight) >= F64(dense.bulk) / F64(dense.weight) * 1.01
+  claim wind_caught(airy) > wind_caught(dense)
+
+  is_in_range(airy)
+  is_in_range(dense)
+  ratios_keep_their_order(airy.bulk, airy.weight, dense.bulk, dense.weight)
+}
+
+proof fn is_in_range(clump: Clump) {
+  claim 1 <= clump.size() <= clump.weight <= clump.size() * 12
+  claim clump.size() * 2 <= clump.bulk <= clump.size() * 9
+}
+
+proof fn ratios_keep_their_order(a: Size, b: Size, c: Size, d: Size) {
+  require 1 <= a <= 40_000 and 1 <= b <= 40_000 and 1 <= c <= 40_000 and 1 <= d <= 40_000
+  require a <= b * 9 and c <= d * 9 and d <= c * 6
+  require F64(a) / F64(b) >= F64(c) / F64(d) * 1.01
+  claim 0.1 <= F32(c) / F32(d) and F32(a) / F32(b) <= 10
+  claim F32(a) / F32(b) >= F32(c) / F32(d) + 0.001
+}
+
 pub fn Body.blow(edit self, clump: Clump, wind: Vec2, seconds: F32) {
-  catching = 0.4 + airiness(clump) * 0.75
-  @velocity += (wind - @velocity) * (catching * seconds)
+  @velocity += (wind - @velocity) * (wind_caught(clump) * seconds)
 }
 
 pub fn Body.travel(edit self, clump: Clump, seconds: F32) {

@@ -1,4 +1,4 @@
-import shading { vec2 }
+import shading { direction, vec2 }
 import ./helpers { drop, roll, second_prize, third_prize, tie }
 
 const space = Room(1.6, 0)
@@ -31,6 +31,43 @@ test "an airy clump catches more wind than a dense one" {
   air.stir(vec2(300, 300), vec2(400, 0), 1e6, 1)
   for _ in 0..60 { litter.step(space, air, 1.0 / 60.0) }
   expect litter.bodies[airy].at.x - 300 > (litter.bodies[dense].at.x - 300) * 3 > 0
+}
+
+// Where a clump has got to after a third of a second, and its bulk for each milligram.
+fn carried(recipe: [(Kind, Int)], wind: Vec2) -> (Vec2, F64) {
+  var litter = Litter(), air = Air(space.size)
+  start = vec2(720, 360)
+  number = roll(edit litter, recipe, start)
+  litter.set_places(_ => start)
+  air.stir(start, wind, 1e6, 1)
+  for _ in 0..20 { litter.step(space, air, 1.0 / 60.0) }
+  clump = litter.clump(number)
+  (litter.bodies[number].at - start, F64(clump.bulk) / F64(clump.weight))
+}
+
+type Amount = Int where 1 <= it <= 150
+
+test "of any two clumps, large or small, the airier goes further in any draft" (
+  one: [(Kind, Amount); 3],
+  other: [(Kind, Amount); 3],
+  heading: u8,
+  strength: u8,
+) {
+  downwind = direction(F32(heading) / 40)
+  wind = downwind * (150 + F32(strength) * 2)
+  [(dense_moved, dense), (airy_moved, airy)] = [one, other]
+      .map(recipe => carried(recipe.map(((kind, amount)) => (kind, Int(amount))), wind))
+      .sorted_by(outcome => outcome.1)
+    else panic("there are two")
+
+  expect dense_moved.dot(downwind) > 0
+  expect airy < dense * 1.01 or airy_moved.dot(downwind) > dense_moved.dot(downwind)
+}
+
+test "lint makes the airiest clump, and then fur, wool, hair and crumbs" {
+  distances =
+    [Kind.lint, :fur, :red_wool, :hair, :crumb].map(kind => carried([(kind, 30)], vec2(400, 0)).0.x)
+  for k in 1..distances.size { expect distances[k - 1] > distances[k] + 3 }
 }
 
 test "the pieces that are picked off a clump scatter, and the rest stays as it was" {
