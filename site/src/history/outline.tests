@@ -1,4 +1,5 @@
 import ../rules/snag { Snag, Spot }
+import ./helpers { Joins, grown, largest }
 
 // `hook` and `caught` are the fibers that meet, at this second.
 fn joined(take host: Clump, guest: Clump, hook: Fiber, caught: Fiber, second: Size) -> Clump {
@@ -33,3 +34,31 @@ test "the rows say what joined, how and when, and each names its own fibers" {
 }
 
 test "a row's id gives back its fibers" (span: Span) { expect span_of(id_of(span)) == span }
+
+// `all` is the whole exhibit's fibers, which the rows' ids point into.
+fn expect_true_rows(items: [Item], clump: Clump, all: [Fiber]) {
+  parts = [Clump(clump.seed)] + clump.arrivals.map(arrival => arrival.clump)
+  expect items.size == parts.size
+  for k, part in parts {
+    span = span_of(items[k].id) else panic("an id is a span")
+    expect all[span.start..span.start + span.size] == part.fibers
+    if part.is_loose() {
+      expect items[k].label == part.seed.kind.label and items[k].children.is_empty()
+    } else {
+      expect items[k].label.words().list().last() == "{part.size()}"
+      expect_true_rows(items[k].children, part, all)
+    }
+  }
+}
+
+fn expect_a_true_outline(clump: Clump) {
+  expect_true_rows(rows(clump), clump, clump.fibers)
+  listed = tally(clump.fibers).flat_map(((kind, count)) => List.filled(count, Int(kind)))
+  expect listed.sorted() == clump.fibers.map(fiber => Int(fiber.kind)).sorted()
+}
+
+test "the rows and the contents match any history, at every depth" (joins: Joins) {
+  expect_a_true_outline(grown(joins))
+}
+
+test "they match for a bunny of all that the floor can hold" { expect_a_true_outline(largest()) }
