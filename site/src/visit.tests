@@ -47,6 +47,15 @@ test "the pieces that were shown coming off are the ones left on the floor" {
   expect visit.world.litter.bodies.size == things + 3
 }
 
+test "looking at a bunny from the keyboard counts as playing, but doesn't open the gap" {
+  var visit = Visit(1.6)
+  expect not visit.world.hand.is_playing()
+  visit.handle(:lift_leader)
+  visit.handle(:put_back)
+  visit.step()
+  expect visit.world.hand.is_playing() and not visit.world.hand.is_steering()
+}
+
 // Sweeps the pointer up through the gap until something goes on show.
 fn Visit.sweep_out(edit self) {
   for k in 0..600 {

@@ -1,6 +1,6 @@
 import shading { vec2 }
 import ./motion/body { Body }
-import ./motion/helpers { roll }
+import ./motion/helpers { roll, third_prize }
 import ./rules/fiber { Kind }
 import ./rules/judging
 
@@ -165,6 +165,25 @@ test "the ferret spares the viewer's prize, but bursts one that has been left fo
   shooed.touch(:press(shooed.room.to_window(shooed.rounds.ferret.spine[4])))
   shooed.run_until(6, now => now.rounds.is_away())
   expect shooed.litter.clump(prey).size() >= 280
+}
+
+// Whether the ferret goes for a large leader, in the 50 seconds after the viewer does this.
+fn hunts_the_leader_after(touches: [Touch]) -> Bool {
+  var world = World(1.6)
+  _ = plant(edit world, third_prize, vec2(720, 400))
+  fill(edit world, 1400)
+  for touch in touches { world.touch(touch) }
+  for _ in 0..50 * 60 {
+    world.step()
+    if world.rounds.prey() is some(prey) and prey == world.litter.leader() { return true }
+  }
+
+  false
+}
+
+test "a tap counts as playing, though a finger that only taps never moves" {
+  expect hunts_the_leader_after([])
+  expect not hunts_the_leader_after([:press(vec2(0.5, 0.95)), :release])
 }
 
 test "someone walks past, and their steps blow a gust under the sofa and draw it out again" {

@@ -5,7 +5,8 @@ import ./air { Air }
 const fastest_draft: F32 = 1100.0
 
 // `cursor` is where the browser last saw the pointer, and is none once that has left.
-// `pressed_at` is forgotten once a press has become a drag.
+// `pressed_at` is forgotten once a press has become a drag. Only moving ends `seconds_still`, but a
+// tap ends `seconds_idle` too.
 pub type Hand {
   pub readonly at: Vec2 = Vec2.zero(),
   pub readonly velocity: Vec2 = Vec2.zero(),
@@ -13,6 +14,7 @@ pub type Hand {
   cursor: Vec2? = none,
   pressed_at: Vec2? = none,
   seconds_still: F32 = 999,
+  seconds_idle: F32 = 999,
 }
 
 pub fn Hand.new() -> Hand { Hand {} }
@@ -21,7 +23,7 @@ pub fn Hand.is_here(self) -> Bool { @cursor is not none }
 
 pub fn Hand.is_tapping(self) -> Bool { @is_pressed and @pressed_at is not none }
 
-pub fn Hand.is_playing(self) -> Bool { @seconds_still < 60 }
+pub fn Hand.is_playing(self) -> Bool { @seconds_idle < 60 }
 
 pub fn Hand.is_steering(self) -> Bool { @seconds_still < 4 }
 
@@ -34,16 +36,19 @@ pub fn Hand.move_to(edit self, at: Vec2) {
 // A finger that lands somewhere new hasn't swept through the air on its way there.
 pub fn Hand.press(edit self, at: Vec2) {
   (@at, @cursor, @pressed_at, @is_pressed) = (at, at, at, true)
+  @seconds_idle = 0
 }
 
 pub fn Hand.release(edit self) { @is_pressed = false }
 
-pub fn Hand.leave(edit self) { (@cursor, @is_pressed) = (none, false) }
+// The hand also leaves when an exhibit is opened from the keyboard, which is play too.
+pub fn Hand.leave(edit self) { (@cursor, @is_pressed, @seconds_idle) = (none, false, 0) }
 
 pub fn Hand.step(edit self, seconds: F32) {
   @velocity = ((@cursor else @at) - @at) * 16
   @at += @velocity * seconds
   @seconds_still = if @velocity.length() > 10 { 0 } else { @seconds_still + seconds }
+  @seconds_idle = min(@seconds_idle + seconds, @seconds_still)
 }
 
 // A moving hand makes a draft, and a pressed one makes a broader and stronger draft.

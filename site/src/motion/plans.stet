@@ -52,11 +52,12 @@ pub fn plan(
 // Once the floor is crowded, the ferret bursts a large bunny, so there's always loose fluff to
 // roll. While the viewer is playing, it spares the leader.
 fn prey(litter: Litter, is_watched: Bool) -> Number? {
+  claim if is_watched and result is some(number) { number != litter.leader() }
+
   if litter.ledger.fibers_on_floor() < crowded * 3 / 4 { return none }
   spared = if is_watched { litter.leader() } else { none }
-  litter.bunnies()
-    .filter(number => number != spared and litter.clump(number).size() >= 280)
-    .max_by(number => litter.clump(number).size())
+  large = litter.bunnies().filter(number => litter.clump(number).size() >= 280)
+  large.filter(number => number != spared).max_by(number => litter.clump(number).size())
 }
 
 fn somewhere(edit rng: Rng) -> Vec2 { any_point(edit rng) * vec2(0.7, 0.45) + vec2(0.15, 0.28) }
