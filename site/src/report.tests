@@ -1,3 +1,5 @@
+import ./world { plant }
+
 fn hint_for(fibers: Size, colors: List<Dye>, ribbon: Ribbon? = none, prey: Text? = none) -> Text {
   Report {
     leader: Leader { name: "Old Drift", fibers, colors, ribbon },
@@ -21,4 +23,15 @@ test "the goal is the next ribbon up" {
   ribbons: [Ribbon?] = [none, :third, :second, :first]
   goals = ribbons.map(ribbon => Leader { name: "", fibers: 0, colors: [], ribbon }.goal())
   expect goals == [:third, :second, :first, :first]
+}
+
+test "the score has the leader's fibers and ribbon, and the colors that the judges would count" {
+  var world = World(1.6)
+  _ = plant(
+    edit world,
+    [(:pink_wool, 25), (:blue_wool, 24), (:red_wool, 40), (:lint, 220)],
+    vec2(720, 400),
+  )
+  leader = Report.of(world).leader else panic("there's a bunny")
+  expect (leader.fibers, leader.colors, leader.ribbon) == (310, [:red, :pink], :third)
 }

@@ -126,3 +126,17 @@ test "the gap opens for a prize, but the fringe doesn't, and nor does it for wha
   expect not gets_out(third_prize, 0, is_gap_open: false)
   expect not gets_out(third_prize, 0, picked: 1)
 }
+
+test "the leader is the bunny with the best ribbon, or else the largest" {
+  var litter = Litter()
+  _ = roll(edit litter, [(:lint, 18)], vec2(200, 300))
+  expect litter.leader() is none
+
+  large = roll(edit litter, [(:lint, 700)], vec2(400, 300))
+  _ = roll(edit litter, [(:lint, 40)], vec2(600, 300))
+  expect litter.leader() == large
+
+  second = roll(edit litter, second_prize, vec2(800, 300))
+  _ = roll(edit litter, third_prize + [(Kind.lint, 350)], vec2(1000, 300))
+  expect litter.leader() == second
+}
