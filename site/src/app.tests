@@ -1,8 +1,8 @@
 import shading { Vec2, direction, vec2 }
 import test_tabs { css, open_tab, role, wait }
 import ./helpers {
-  brightest_near, brightness, color_at, colors_around, herd, look, open_world, point_at, red_pixels,
-  roughness, rub,
+  brightest_near, brightness, color_at, colors_around, grow_a_prize, look, open_world, point_at,
+  red_pixels, roll_out, roughness, rub,
 }
 import ./history/exhibit { Exhibit }
 import ./history/names
@@ -204,23 +204,34 @@ test "a click on a bunny unravels it into a tree, which can be left in pieces" {
   expect tab.texts(css(".tag")) != [names.name_of(expected.clump)] and tab.count(css(".tag")) == 1
 }
 
-test "a prize specimen is grown, rolled out, and shown with its rosette and its tree" {
-  set_time_limit(600s)
+test "the leader can be opened from its button, traced by a row, and put back whole" {
+  set_time_limit(300s)
   tab = open_world()
-  rub(tab, vec2(360, 365), 26)
-  rub(tab, vec2(200, 595), 26)
-  corners = [vec2(280, 480), vec2(280, 480), vec2(1100, 400), vec2(720, 550)]
-  for k in 0..40 {
-    if tab.is_visible("Roll it out here") { break }
-    herd(tab, corners[k / 2 % 4])
-  }
-
-  expect tab.has_text(css(".hint"), "Third prize is yours")
+  wait(120ms)
   [name] = tab.texts(css(".tag")) else panic("there's one tag")
-  for _ in 0..20 {
-    if tab.count(role(:dialog)) == 0 { herd(tab, vec2(720, -60)) }
-  }
+  tab.click("Pick {name} apart")
+  wait(200ms)
+  expect tab.texts(css(".exhibit h2")) == [name]
+  measures = tab.texts(css(".measures"))
 
+  row = css("[role=treeitem][aria-level='1'][aria-posinset='2']")
+  tab.click(row)
+  wait(200ms)
+  expect tab.attribute(row, "aria-selected") == "true"
+
+  tab.click("Put it back whole")
+  wait(60ms)
+  expect tab.count(role(:dialog)) == 0
+  tab.click("Pick {name} apart")
+  wait(200ms)
+  expect tab.texts(css(".measures")) == measures
+}
+
+test "two prize specimens are grown and rolled out, and each is shown with its rosette and tree" {
+  set_time_limit(900s)
+  tab = open_world()
+  name = grow_a_prize(tab, [vec2(360, 365), vec2(200, 595)])
+  roll_out(tab)
   wait(6s)
   look(tab)
   expect tab.texts(css(".exhibit hgroup")) == ["{name} Third prize"]
@@ -242,6 +253,20 @@ test "a prize specimen is grown, rolled out, and shown with its rosette and its 
   tab.click("Third prize: {name}")
   wait(200ms)
   expect tab.texts(css(".exhibit h2")) == [name]
+  tab.click("Back under the sofa")
+  wait(200ms)
+
+  // The next prize gets a button of its own.
+  second_name = grow_a_prize(tab, [vec2(1080, 360), vec2(1250, 590)])
+  roll_out(tab)
+  expect second_name != name and tab.texts(css(".exhibit h2")) == [second_name]
+  for shown in [name, second_name] {
+    tab.click("Back under the sofa")
+    wait(200ms)
+    tab.click("Third prize: {shown}")
+    wait(200ms)
+    expect tab.texts(css(".exhibit h2")) == [shown]
+  }
 }
 
 test "the ferret comes in, with pale fur, a dark tail and a masked face" {

@@ -81,3 +81,23 @@ pub fn roughness(tab: BrowserTab, place: Vec2) -> Int {
   levels = colors_around(tab, place, 2).map(brightness)
   List.filled_by(levels.size - 1, k => (levels[k + 1] - levels[k]).abs()).sum() / levels.size
 }
+
+// Rubs the socks at these places, herds the leader until it has a ribbon, and returns its name.
+pub fn grow_a_prize(tab: BrowserTab, socks: [Vec2]) -> Text {
+  for place in socks { rub(tab, place, 26) }
+  corners = [vec2(280, 480), vec2(280, 480), vec2(1100, 400), vec2(720, 550)]
+  for k in 0..60 {
+    if tab.is_visible("Roll it out here") { break }
+    herd(tab, corners[k / 2 % 4])
+  }
+
+  expect tab.has_text(css(".hint"), "Third prize is yours")
+  [name] = tab.texts(css(".tag")) else panic("there's one tag")
+  name
+}
+
+pub fn roll_out(tab: BrowserTab) {
+  for _ in 0..20 {
+    if tab.count(role(:dialog)) == 0 { herd(tab, vec2(720, -60)) }
+  }
+}
