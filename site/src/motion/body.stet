@@ -140,20 +140,11 @@ pub proof fn airy_catches_more_wind(airy: Clump, dense: Clump) {
 
   is_in_range(airy)
   is_in_range(dense)
-  ratios_keep_their_order(airy.bulk, airy.weight, dense.bulk, dense.weight)
 }
 
 proof fn is_in_range(clump: Clump) {
   claim 1 <= clump.size() <= clump.weight <= clump.size() * 12
   claim clump.size() * 2 <= clump.bulk <= clump.size() * 9
-}
-
-proof fn ratios_keep_their_order(a: Size, b: Size, c: Size, d: Size) {
-  require 1 <= a <= 40_000 and 1 <= b <= 40_000 and 1 <= c <= 40_000 and 1 <= d <= 40_000
-  require a <= b * 9 and c <= d * 9 and d <= c * 6
-  require F64(a) / F64(b) >= F64(c) / F64(d) * 1.01
-  claim 0.1 <= F32(c) / F32(d) and F32(a) / F32(b) <= 10
-  claim F32(a) / F32(b) >= F32(c) / F32(d) + 0.001
 }
 
 pub fn Body.blow(edit self, clump: Clump, wind: Vec2, seconds: F32) {

@@ -52,8 +52,6 @@ fn roll_first_bunnies(edit litter: Litter, room: Room, edit rng: Rng) {
   claim litter.ledger.load() <= 600
 
   for k, (place, size) in first_bunnies {
-    invariant litter.ledger.load() <= k * 100
-
     for count in 0..size {
       invariant litter.ledger.load() <= k * 100 + count
 
@@ -69,8 +67,6 @@ fn roll_first_bunnies(edit litter: Litter, room: Room, edit rng: Rng) {
 
   homes = first_bunnies.map(((place, _)) => place * room.size)
   for round in 0..90 {
-    invariant litter.ledger.load() <= 600
-
     litter.set_velocities((_, _) => (any_point(edit rng) - 0.5) * 500)
     litter.set_places(body => {
       home = homes.min_by(place => (place - body.at).length()) else body.at

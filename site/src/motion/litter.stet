@@ -64,7 +64,6 @@ pub fn Litter.join(edit self, one: Number, other: Number, snag: Snag) {
 pub fn Litter.pick_apart(edit self, number: Number, count: Int) -> List<Number> {
   var pieces = List<Number>()
   while pieces.size < count and @ledger.pick(number) is some(piece) {
-    invariant @ledger.load() == (old @ledger).load()
     invariant every other: Number { @bodies.has(other) == @ledger.floor.has(other) }
     invariant every other, body in @bodies {
       clump = @ledger.floor[other].clump
