@@ -1,6 +1,7 @@
 import shading { vec2 }
 import ./motion/body { Body }
-import ./motion/helpers { roll, third_prize }
+import ./motion/helpers { roll, second_prize, third_prize }
+import ./report { Report }
 import ./rules/fiber { Kind }
 import ./rules/judging
 
@@ -184,6 +185,50 @@ fn hunts_the_leader_after(touches: [Touch]) -> Bool {
 test "a tap counts as playing, though a finger that only taps never moves" {
   expect hunts_the_leader_after([])
   expect not hunts_the_leader_after([:press(vec2(0.5, 0.95)), :release])
+}
+
+// The ferret has set out to burst a third prize on a crowded floor, whose number is returned.
+fn start_a_hunt(edit world: World) -> Number {
+  prey = plant(edit world, third_prize, vec2(400, 400))
+  fill(edit world, 1400)
+  world.run_until(10, now => Report.of(now).prey is not none)
+  expect world.rounds.errands.has(:pounce(prey))
+  prey
+}
+
+// Keeps the pointer moving over the sofa's rail, well away from the fluff.
+fn World.fidget_until_the_ferret_leaves(edit self) {
+  for k in 0..80 {
+    if @rounds.is_away() { return }
+    @glide(vec2(40 + F32(k % 2) * 30, -170), 0.5)
+  }
+
+  expect @rounds.is_away()
+}
+
+test "the ferret spares the leader if the viewer comes back while it's on its way" {
+  var world = World(1.6)
+  prey = start_a_hunt(edit world)
+  world.fidget_until_the_ferret_leaves()
+  expect world.litter.clump(prey).size() >= 300
+}
+
+test "the ferret spares its prey if that takes the lead" {
+  var world = World(1.6)
+  rival = plant(edit world, second_prize, vec2(1100, 300))
+  world.touch(:leave)
+  prey = start_a_hunt(edit world)
+  world.pick_apart(rival, 500)
+  expect world.litter.leader() == prey
+
+  world.fidget_until_the_ferret_leaves()
+  expect world.litter.clump(prey).size() >= 300
+}
+
+test "the hint stops warning about a bunny that has been left in pieces" {
+  var world = World(1.6)
+  world.pick_apart(start_a_hunt(edit world), 200)
+  expect Report.of(world).prey is none
 }
 
 test "someone walks past, and their steps blow a gust under the sofa and draw it out again" {
