@@ -107,9 +107,18 @@ type Game {
 fn Game.step(edit self) {
   (was_away, prey, socks) =
     (@visit.world.rounds.is_away(), @visit.world.rounds.prey(), @visit.world.socks.size)
+  leader =
+    @visit.world.litter.leader().map(number => (number, @visit.world.litter.clump(number).size()))
   @visit.step()
   @steps += 1
   world = @visit.world
+
+  // While the viewer plays, the leader may join another or be rolled out, but it never shrinks.
+  if world.hand.is_playing() and leader is some((number, size)) {
+    expect world.litter.ledger.floor.get(number) is none
+      or world.litter.clump(number).size() >= size
+  }
+
   if @steps % 20 == 0 { expect_all_is_well(@visit) }
 
   // The ferret never gets stuck on an errand.

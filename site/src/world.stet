@@ -103,6 +103,13 @@ fn World.use_hand(edit self) {
 
 // A running ferret pushes a draft ahead of it.
 fn World.move_ferret(edit self) {
+  // It only ever harms a large bunny, and never the leader while the viewer is playing.
+  claim every number, fluff in (old @litter).ledger.floor {
+    is_spared =
+      fluff.clump.size() < 280 or (@hand.is_playing() and (old @litter).leader() == number)
+    if is_spared { @litter.ledger.floor.get(number)?.clump == fluff.clump }
+  }
+
   if @rounds.errands.is_empty() {
     @rounds = Rounds.begin(edit @litter, edit @socks, @room, @hand.is_playing(), edit @rng)
   }

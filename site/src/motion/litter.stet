@@ -41,6 +41,7 @@ pub fn Litter.admit_sock(edit self, dye: Dye) { @ledger.admit_sock(dye) }
 pub fn Litter.shed(edit self, dye: Dye, at: Vec2, velocity: Vec2 = Vec2.zero()) -> Number? {
   proved require @ledger.load() < most_fibers
   claim @ledger.load() == (old @ledger).load() + (if result is none { 0 } else { 1 })
+  claim @ledger.keeps_clumps_of(old @ledger, but: none)
 
   number = try @ledger.shed(dye)
   @bodies[number] = Body { ..Body.loose(@ledger.floor[number].clump, at), velocity }
@@ -62,6 +63,9 @@ pub fn Litter.join(edit self, one: Number, other: Number, snag: Snag) {
 
 // Picks the last few things that joined a clump off it, and returns their numbers.
 pub fn Litter.pick_apart(edit self, number: Number, count: Int) -> List<Number> {
+  claim @ledger.keeps_clumps_of(old @ledger, but: number)
+  claim result.all(piece => not (old @ledger).floor.has(piece))
+
   var pieces = List<Number>()
   while pieces.size < count and @ledger.pick(number) is some(piece) {
     invariant every other: Number { @bodies.has(other) == @ledger.floor.has(other) }
@@ -89,6 +93,8 @@ fn share_charge(edit ledger: Ledger, rest: Number, piece: Number) {
 
 // Undoes a bunny's whole history, apart from the smallest tufts.
 pub fn Litter.burst(edit self, number: Number) {
+  claim @ledger.keeps_clumps_of(old @ledger, but: number)
+
   for piece in @pick_apart(number, @clump(number).arrivals.size) {
     if @clump(piece).size() > 8 { @burst(piece) }
   }
@@ -98,11 +104,14 @@ pub fn Litter.burst(edit self, number: Number) {
 
 pub fn Litter.rub(edit self, dye: Dye, rubber: Holder, amount: Size) {
   proved require rubber is :hand | :ferret
+  claim @ledger.keeps_clumps_of(old @ledger, but: none)
 
   @ledger.rub(dye, rubber, amount)
 }
 
 pub fn Litter.conduct(edit self, from: Holder, to: Holder, amount: Int) {
+  claim @ledger.keeps_clumps_of(old @ledger, but: none)
+
   @ledger.conduct(from, to, amount)
 }
 

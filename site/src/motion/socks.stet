@@ -72,10 +72,13 @@ pub fn Sock.rub(
   proved require rubber is :hand | :ferret
   spec limit = if rubber == :hand { 2600 } else { 1850 }
   claim litter.ledger.load() <= max((old litter).ledger.load(), limit)
+  claim litter.ledger.keeps_clumps_of((old litter).ledger, but: none)
 
   @ruffle = min(@ruffle + distance / 60, 1.0)
   @rubbed += distance
   while @rubbed >= rub_length {
+    invariant litter.ledger.keeps_clumps_of((old litter).ledger, but: none)
+
     @rubbed -= rub_length
     if litter.ledger.sock(@dye).fibers.is_empty() { continue }
     litter.rub(@dye, rubber, charge_per_rub)

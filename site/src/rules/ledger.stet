@@ -77,6 +77,13 @@ pub spec fn Ledger.has_fibers_of(self, before: Ledger) -> Bool {
     and (every number: Number { @floor.get(number)?.clump == before.floor.get(number)?.clump })
 }
 
+// Each clump that was on the floor is still there with the same history, apart from this one.
+pub spec fn Ledger.keeps_clumps_of(self, before: Ledger, but: Number?) -> Bool {
+  every number, fluff in before.floor {
+    @floor.has(number) and (but == number or @floor[number].clump == fluff.clump)
+  }
+}
+
 pub fn Ledger.new() -> Ledger { Ledger {} }
 
 pub fn Ledger.sock(self, dye: Dye) -> read Sock { @socks[Int(dye)] }
