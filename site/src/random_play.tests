@@ -106,7 +106,7 @@ type Game {
 
 fn Game.step(edit self) {
   (was_away, prey, socks) =
-    (@visit.world.rounds.is_away(), @visit.world.rounds.prey(), @visit.world.socks.size)
+    (@visit.world.rounds.is_away(), @visit.world.prey(), @visit.world.socks.size)
   leader =
     @visit.world.litter.leader().map(number => (number, @visit.world.litter.clump(number).size()))
   @visit.step()
@@ -128,7 +128,7 @@ fn Game.step(edit self) {
   if was_away and not world.rounds.is_away() { @ferret_visits += 1 }
   if world.socks.size < socks { @darnings += 1 }
   if prey is some(number)
-      and world.rounds.prey() is none
+      and world.prey() is none
       and world.litter.bodies.get(number)?.curls.size == 1 {
     @bursts += 1
   }

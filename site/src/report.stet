@@ -43,13 +43,9 @@ pub fn Report.of(world: World) -> Report {
     }),
     is_playing: world.hand.is_playing(),
     is_charged: ledger.charge(:hand).abs() > 100,
-    prey: prey_of(world),
+    prey: world.prey().map(number => name_of(world.litter.clump(number))),
     under_hand: world.under_hand(),
   }
-}
-
-fn prey_of(world: World) -> Text? {
-  name_of((try world.litter.ledger.floor.get(try world.rounds.prey())).clump)
 }
 
 fn leader_of(clump: Clump) -> Leader {

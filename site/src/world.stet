@@ -110,16 +110,24 @@ fn World.move_ferret(edit self) {
     if is_spared { @litter.ledger.floor.get(number)?.clump == fluff.clump }
   }
 
+  spared = @spared()
   if @rounds.errands.is_empty() {
-    @rounds = Rounds.begin(edit @litter, edit @socks, @room, @hand.is_playing(), edit @rng)
+    @rounds = Rounds.begin(edit @litter, edit @socks, @room, spared, edit @rng)
   }
 
-  @rounds.step(edit @litter, edit @socks, @room, edit @rng, step_seconds)
+  @rounds.step(edit @litter, edit @socks, @room, spared, edit @rng, step_seconds)
   ferret = @rounds.ferret
   if not @rounds.is_away() and ferret.speed > 50 {
     @air.stir(ferret.head(), direction(ferret.heading) * ferret.speed, 70, 0.12)
   }
 }
+
+fn World.spared(self) -> Number? {
+  if @hand.is_playing() { @litter.leader() } else { none }
+}
+
+// The bunny that the ferret is after.
+pub fn World.prey(self) -> Number? { @rounds.prey(@litter, @spared()) }
 
 // One foot pushes a gust in under the fringe, and the other draws the air out behind it.
 fn World.feel_footsteps(edit self) {

@@ -1,4 +1,5 @@
 import shading { vec2 }
+import ./history/names { name_of }
 import ./motion/body { Body }
 import ./motion/helpers { roll, second_prize, third_prize }
 import ./report { Report }
@@ -154,18 +155,13 @@ test "the ferret spares the viewer's prize, but bursts one that has been left fo
   var world = crowded_world()
   for _ in 0..59 {
     world.run(1)
-    expect world.rounds.prey() != world.litter.leader()
+    expect world.prey() != world.litter.leader()
   }
 
   world.run_until(90, now => now.rounds.errands.first() is some(:pounce(_)))
-  var shooed = copy world
-  prey = world.rounds.prey() else panic("it's hunting")
-  world.run_until(20, now => now.rounds.prey() is none)
+  prey = world.prey() else panic("it's hunting")
+  world.run_until(20, now => now.prey() is none)
   expect world.litter.clump(prey).is_loose()
-
-  shooed.touch(:press(shooed.room.to_window(shooed.rounds.ferret.spine[4])))
-  shooed.run_until(6, now => now.rounds.is_away())
-  expect shooed.litter.clump(prey).size() >= 280
 }
 
 // Whether the ferret goes for a large leader, in the 50 seconds after the viewer does this.
@@ -176,7 +172,7 @@ fn hunts_the_leader_after(touches: [Touch]) -> Bool {
   for touch in touches { world.touch(touch) }
   for _ in 0..50 * 60 {
     world.step()
-    if world.rounds.prey() is some(prey) and prey == world.litter.leader() { return true }
+    if world.prey() is some(prey) and prey == world.litter.leader() { return true }
   }
 
   false
@@ -191,8 +187,8 @@ test "a tap counts as playing, though a finger that only taps never moves" {
 fn start_a_hunt(edit world: World) -> Number {
   prey = plant(edit world, third_prize, vec2(400, 400))
   fill(edit world, 1400)
-  world.run_until(10, now => Report.of(now).prey is not none)
-  expect world.rounds.errands.has(:pounce(prey))
+  world.run_until(10, now => now.prey() is not none)
+  expect world.prey() == prey
   prey
 }
 
@@ -225,9 +221,27 @@ test "the ferret spares its prey if that takes the lead" {
   expect world.litter.clump(prey).size() >= 300
 }
 
+test "the ferret bursts a large bunny that isn't the leader, unless it's poked" {
+  var world = World(1.6)
+  _ = plant(edit world, second_prize, vec2(1100, 300))
+  world.touch(:leave)
+  prey = start_a_hunt(edit world)
+  world.run_until(30, now => now.rounds.errands.first() is some(:pounce(_)))
+
+  var shooed = copy world
+  world.run_until(20, now => now.prey() is none)
+  expect world.litter.clump(prey).is_loose()
+
+  shooed.touch(:press(shooed.room.to_window(shooed.rounds.ferret.spine[4])))
+  shooed.run_until(6, now => now.rounds.is_away())
+  expect shooed.litter.clump(prey).size() >= 300
+}
+
 test "the hint stops warning about a bunny that has been left in pieces" {
   var world = World(1.6)
-  world.pick_apart(start_a_hunt(edit world), 200)
+  prey = start_a_hunt(edit world)
+  expect Report.of(world).prey == name_of(world.litter.clump(prey))
+  world.pick_apart(prey, 200)
   expect Report.of(world).prey is none
 }
 

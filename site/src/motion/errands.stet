@@ -6,7 +6,7 @@ import ../rules/fiber { Dye }
 import ../rules/ledger { Number }
 import ./ferret { Ferret, den }
 import ./litter { Litter }
-import ./plans { Errand, doorway, plan }
+import ./plans { Errand, doorway, is_fair_game, plan }
 import ./socks { Sock, cuff }
 
 const trotting: F32 = 330.0
@@ -31,9 +31,9 @@ pub fn Rounds.new(room: Room) -> Rounds {
 pub fn Rounds.is_away(self) -> Bool { @errands.is_empty() or @errands[0] is :wait(_) }
 
 // The bunny that it's going to pounce on during this visit.
-pub fn Rounds.prey(self) -> Number? {
+pub fn Rounds.prey(self, litter: Litter, spared: Number?) -> Number? {
   for errand in @errands {
-    if errand is :pounce(number) { return number }
+    if errand is :pounce(number) and is_fair_game(litter, number, spared) { return number }
   }
 
   none
@@ -49,12 +49,12 @@ pub fn Rounds.begin(
   edit litter: Litter,
   edit socks: List<Sock>,
   room: Room,
-  is_watched: Bool,
+  spared: Number?,
   edit rng: Rng,
 ) -> Rounds {
   ferret = Ferret(room.gap() - vec2(0, 300))
   carried = Dye.all.first_where(dye => socks.all(sock => sock.dye != dye))
-  errands = plan(litter, socks, carried, room, is_watched, edit rng)
+  errands = plan(litter, socks, carried, room, spared, edit rng)
   if carried is some(dye) {
     litter.admit_sock(dye)
     socks.push(Sock { dye, at: ferret.head(), angle: -1 })
@@ -68,6 +68,7 @@ pub fn Rounds.step(
   edit litter: Litter,
   edit socks: List<Sock>,
   room: Room,
+  spared: Number?,
   edit rng: Rng,
   seconds: F32,
 ) {
@@ -82,7 +83,7 @@ pub fn Rounds.step(
     :grab(dye) => @grab(dye, socks, seconds)
     :worry => @worry(edit litter, edit socks, edit rng, seconds)
     :let_go => @let_go()
-    :pounce(number) => @pounce(edit litter, number, seconds)
+    :pounce(number) => @pounce(edit litter, number, spared, seconds)
   }
 
   for edit sock in socks {
@@ -147,9 +148,9 @@ fn Rounds.let_go(edit self) -> Bool {
   true
 }
 
-// The bunny may have joined another or been rolled out, and then the hunt is over.
-fn Rounds.pounce(edit self, edit litter: Litter, number: Number, seconds: F32) -> Bool {
-  prey = litter.bodies.get(number) else return true
+fn Rounds.pounce(edit self, edit litter: Litter, number: Number, spared: Number?, seconds: F32) -> Bool {
+  if not is_fair_game(litter, number, spared) { return true }
+  prey = litter.bodies[number]
   distance = (prey.at - @ferret.head()).length() - prey.radius
   if @busy < crouching_seconds {
     is_crouching = distance < 230

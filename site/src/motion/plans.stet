@@ -18,13 +18,13 @@ pub const doorway = vec2(0.5, 0.1)
 // darned.
 const threadbare = 45
 
-// `carried` is the sock that it comes in with.
+// `carried` is the sock that it comes in with, and `spared` is a bunny that it has to leave alone.
 pub fn plan(
   litter: Litter,
   socks: [Sock],
   carried: Dye?,
   room: Room,
-  is_watched: Bool,
+  spared: Number?,
   edit rng: Rng,
 ) -> List<Errand> {
   var errands: List<Errand> = [:go(doorway)]
@@ -37,7 +37,7 @@ pub fn plan(
     errands.extend([:grab(toy.dye), :worry, :go(clear_spot(socks, room, edit rng)), :let_go])
   }
 
-  if prey(litter, is_watched) is some(number) { errands.push(:pounce(number)) }
+  if prey(litter, spared) is some(number) { errands.push(:pounce(number)) }
 
   // It doesn't dawdle while there are socks still to be stolen.
   worn = socks.first_where(sock => ledger.sock(sock.dye).fibers.size < threadbare)
@@ -50,14 +50,17 @@ pub fn plan(
 }
 
 // Once the floor is crowded, the ferret bursts a large bunny, so there's always loose fluff to
-// roll. While the viewer is playing, it spares the leader.
-fn prey(litter: Litter, is_watched: Bool) -> Number? {
-  claim if is_watched and result is some(number) { number != litter.leader() }
-
+// roll.
+fn prey(litter: Litter, spared: Number?) -> Number? {
   if litter.ledger.fibers_on_floor() < crowded * 3 / 4 { return none }
-  spared = if is_watched { litter.leader() } else { none }
-  large = litter.bunnies().filter(number => litter.clump(number).size() >= 280)
-  large.filter(number => number != spared).max_by(number => litter.clump(number).size())
+  game = litter.bunnies().filter(number => is_fair_game(litter, number, spared))
+  game.max_by(number => litter.clump(number).size())
+}
+
+// This has to hold right up to the pounce. Meanwhile the prey may join another bunny, be rolled out
+// or picked apart, or become the one that's spared.
+pub fn is_fair_game(litter: Litter, number: Number, spared: Number?) -> Bool {
+  number != spared and litter.ledger.floor.get(number) is some(prey) and prey.clump.size() >= 280
 }
 
 fn somewhere(edit rng: Rng) -> Vec2 { any_point(edit rng) * vec2(0.7, 0.45) + vec2(0.15, 0.28) }
