@@ -2,6 +2,7 @@ import shading { vec2 }
 import ./history/names { name_of }
 import ./motion/body { Body }
 import ./motion/helpers { roll, second_prize, third_prize }
+import ./motion/plans { doorway }
 import ./report { Report }
 import ./rules/fiber { Kind }
 import ./rules/judging
@@ -141,6 +142,30 @@ test "a sock that's rubbed bare is taken away, and comes back darned" {
   world.run_until(40, now => now.socks.all(sock => sock.dye != :green))
   world.run_until(20, now => now.socks.any(sock => sock.dye == :green))
   expect world.litter.ledger.sock(:green).fibers.size == 160
+}
+
+test "once the ferret has carried a sock off, the hand that held it no longer rubs it" {
+  var world = World(1.6)
+  for _ in 44..world.litter.ledger.sock(:green).fibers.size {
+    _ = world.litter.shed(:green, vec2(900, 600))
+  }
+
+  world.run_until(
+    40,
+    now => now.rounds.errands == [:grab(:green), :go(doorway), :go_home, :wait(4)],
+  )
+  at = world.socks.first_where(sock => sock.dye == :green)?.at else panic("it's still here")
+  world.touch(:press(world.room.to_window(at)))
+  expect world.held == :green
+
+  world.run_until(10, now => now.rounds.errands.first() == :go_home)
+  wool = world.litter.ledger.sock(:green).fibers.size
+  for k in 0..6 {
+    world.glide(at + vec2(if k % 2 == 0 { -65 } else { 65 }, 0), 0.13)
+  }
+
+  expect (world.litter.ledger.sock(:green).fibers.size, world.litter.ledger.charge(:hand))
+    == (wool, 0)
 }
 
 // A prize specimen lies on a floor that's crowded enough for the ferret to go hunting.
