@@ -18,6 +18,7 @@ pub const step_seconds: F32 = 1.0 / 60.0
 // What the pointer did. Each point runs from (0, 0) to (1, 1) across the window.
 pub type Touch = move(Vec2) | press(Vec2) | release | leave
 
+// `held` is the sock that the hand rubs when it moves.
 pub type World {
   pub readonly room: Room,
   pub readonly air: Air,
@@ -31,6 +32,8 @@ pub type World {
   aspect: F32,
   steps: Size = 0,
 }
+  // A sock is never in the hand and in the ferret's mouth at once.
+  claim @held is none or @held != @rounds.carried
 
 // `aspect` is the window's width over its height.
 pub fn World.new(aspect: F32, seed: Int = 1) -> World {

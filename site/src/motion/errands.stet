@@ -148,7 +148,13 @@ fn Rounds.let_go(edit self) -> Bool {
   true
 }
 
-fn Rounds.pounce(edit self, edit litter: Litter, number: Number, spared: Number?, seconds: F32) -> Bool {
+fn Rounds.pounce(
+  edit self,
+  edit litter: Litter,
+  number: Number,
+  spared: Number?,
+  seconds: F32,
+) -> Bool {
   if not is_fair_game(litter, number, spared) { return true }
   prey = litter.bodies[number]
   distance = (prey.at - @ferret.head()).length() - prey.radius
