@@ -59,8 +59,8 @@ pub fn World.touch(edit self, touch: Touch) {
     :move(uv) => @hand.move_to(@room.from_window(uv))
     :press(uv) => {
       @hand.press(@room.from_window(uv))
-      @held = @sock_at(@hand.at)
       if @rounds.ferret.covers(@hand.at) { @rounds.shoo() }
+      @held = @sock_at(@hand.at)
     }
     :release => @hand.release()
     :leave => @hand.leave()
@@ -104,7 +104,7 @@ fn World.use_hand(edit self) {
   @socks[k].rub(edit @litter, :hand, @hand.at, distance, edit @rng)
 }
 
-// A running ferret pushes a draft ahead of it.
+// The ferret can snatch a sock out of the hand, and when it runs it pushes a draft ahead of it.
 fn World.move_ferret(edit self) {
   // It only ever harms a large bunny, and never the leader while the viewer is playing.
   claim every number, fluff in (old @litter).ledger.floor {
@@ -119,6 +119,7 @@ fn World.move_ferret(edit self) {
   }
 
   @rounds.step(edit @litter, edit @socks, @room, spared, edit @rng, step_seconds)
+  if @held == @rounds.carried { @held = none }
   ferret = @rounds.ferret
   if not @rounds.is_away() and ferret.speed > 50 {
     @air.stir(ferret.head(), direction(ferret.heading) * ferret.speed, 70, 0.12)
@@ -144,7 +145,7 @@ fn World.feel_footsteps(edit self) {
 // A sock can be reached through a small bunny, but a large one hides it.
 fn World.sock_at(self, at: Vec2) -> Dye? {
   if @litter.clump_at(at) is some(number) and @litter.bodies[number].radius > 80 { return none }
-  @socks.last_where(sock => sock.covers(at))?.dye
+  @socks.last_where(sock => sock.dye != @rounds.carried and sock.covers(at))?.dye
 }
 
 // What a press would take hold of.
