@@ -262,6 +262,19 @@ test "the ferret bursts a large bunny that isn't the leader, unless it's poked" 
   expect shooed.litter.clump(prey).size() >= 300
 }
 
+test "a ferret that's poked on its way out doesn't come back in" {
+  var world = World(1.6)
+  world.run_until(
+    60,
+    now => now.rounds.errands.first() == :go_home and now.rounds.ferret.head().y < -250,
+  )
+  world.touch(:press(world.room.to_window(world.rounds.ferret.spine[12])))
+  for _ in 0..6 * 60 {
+    world.step()
+    expect world.rounds.ferret.head().y < 0
+  }
+}
+
 test "the hint stops warning about a bunny that has been left in pieces" {
   var world = World(1.6)
   prey = start_a_hunt(edit world)
