@@ -39,9 +39,12 @@ pub fn Rounds.prey(self, litter: Litter, spared: Number?) -> Number? {
   none
 }
 
-// A poke makes it drop everything and run home.
+// A poke makes it drop everything and run home, by way of the doorway unless it's already past it.
 pub fn Rounds.shoo(edit self) {
-  self = Rounds { ferret: @ferret, errands: [:go(doorway), :go_home, :wait(12)], pace: bolting }
+  if @is_away() { return }
+  var errands: List<Errand> = if @errands[0] == :go_home { [] } else { [:go(doorway)] }
+  errands.extend([:go_home, :wait(12)])
+  self = Rounds { ferret: @ferret, errands, pace: bolting }
 }
 
 // Starts a visit, with a newly stolen sock if the stash lacks one.
