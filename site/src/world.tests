@@ -298,3 +298,12 @@ test "a press on a large bunny doesn't take hold of the sock that's under it" {
   world.touch(:press(world.room.to_window(world.leader().at)))
   expect world.held is none and world.under_hand() == :clump
 }
+
+test "a napping ferret stays in the picture when a phone is turned upright" {
+  set_time_limit(300s)
+  var world = World(2.2)
+  world.run_until(400, now => now.rounds.ferret.drowsiness == 1)
+  world.resize(1 / 2.2)
+  world.run(1)
+  expect 0 < world.rounds.ferret.head().x < world.room.size.x
+}
