@@ -307,3 +307,29 @@ test "a napping ferret stays in the picture when a phone is turned upright" {
   world.run(1)
   expect 0 < world.rounds.ferret.head().x < world.room.size.x
 }
+
+// Where each thing is, as a fraction of the floor, and where the hand is in the window. The room
+// beyond the fringe is always as deep.
+fn World.layout(self) -> List<Vec2> {
+  head = @rounds.ferret.head()
+  ferret = head / vec2(@room.size.x, if head.y > 0 { @room.size.y } else { 700 })
+  things = @socks.map(sock => sock.at) + @litter.bodies.map((_, body) => body.at)
+  [@room.to_window(@hand.at), ferret] + things.map(at => at / @room.size)
+}
+
+test "whenever the window changes shape, and however it does, everything keeps its place" {
+  var world = World(1.6), rng = random.new(1)
+  for _ in 0..100 {
+    world.touch(:move(gathering.any_point(edit rng)))
+    world.run(0.3)
+    (before, cursor) = (world.layout(), gathering.any_point(edit rng))
+    world.touch(:move(cursor))
+    world.resize(0.2 + F32(rng.float()) * 4)
+    for k, place in world.layout() { expect (place - before[k]).length() < 0.001 }
+
+    // The hand goes on to where the pointer still is.
+    var hand = copy world.hand
+    for _ in 0..60 { hand.step(step_seconds) }
+    expect (world.room.to_window(hand.at) - cursor).length() < 0.001
+  }
+}
