@@ -46,12 +46,13 @@ pub fn World.new(aspect: F32, seed: Int = 1) -> World {
 
 pub fn World.resize(edit self, aspect: F32) {
   if aspect == @aspect { return }
-  stretch = Room(aspect, 0).size / @room.size
+  room = Room(aspect, @room.time)
+  stretch = room.size / @room.size
   @litter.set_places(body => body.at * stretch)
   for edit sock in @socks { sock.at *= stretch }
-  @aspect = aspect
-  @room = Room(aspect, @room.time)
-  @air = Air(@room.size)
+  @rounds.stretch_floor(stretch)
+  @hand.set_places(at => room.from_window(@room.to_window(at)))
+  (@aspect, @air, @room) = (aspect, Air(room.size), room)
 }
 
 pub fn World.touch(edit self, touch: Touch) {

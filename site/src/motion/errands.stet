@@ -1,6 +1,6 @@
 // The ferret's rounds. On each visit it draws up a list of errands, runs them, and leaves again.
 import random { Rng }
-import shading { cos, direction, vec2 }
+import shading { Vec2, cos, direction, vec2 }
 import ../room { Room }
 import ../rules/fiber { Dye }
 import ../rules/ledger { Number }
@@ -45,6 +45,12 @@ pub fn Rounds.shoo(edit self) {
   var errands: List<Errand> = if @errands[0] == :go_home { [] } else { [:go(doorway)] }
   errands.extend([:go_home, :wait(12)])
   self = Rounds { ferret: @ferret, errands, pace: bolting }
+}
+
+// The ferret's head keeps its place on the floor. The room beyond the fringe is always as deep.
+pub fn Rounds.stretch_floor(edit self, stretch: Vec2) {
+  shift = vec2(@ferret.head().x, max(@ferret.head().y, 0.0)) * (stretch - 1)
+  for edit joint in @ferret.spine { joint += shift }
 }
 
 // Starts a visit, with a newly stolen sock if the stash lacks one.

@@ -44,6 +44,10 @@ pub fn Hand.release(edit self) { @is_pressed = false }
 // The hand also leaves when an exhibit is opened from the keyboard, which is play too.
 pub fn Hand.leave(edit self) { (@cursor, @is_pressed, @seconds_idle) = (none, false, 0) }
 
+pub fn Hand.set_places(edit self, place_of: fn(Vec2) -> Vec2) {
+  (@at, @cursor, @pressed_at) = (place_of(@at), @cursor.map(place_of), @pressed_at.map(place_of))
+}
+
 pub fn Hand.step(edit self, seconds: F32) {
   @velocity = ((@cursor else @at) - @at) * 16
   @at += @velocity * seconds
