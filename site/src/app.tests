@@ -213,6 +213,9 @@ test "the leader can be opened from its button, traced by a row, and put back wh
   wait(200ms)
   expect tab.texts(css(".exhibit h2")) == [name]
   measures = tab.texts(css(".measures"))
+  expect tab.is_disabled("Leave it in pieces")
+  wait(1s)
+  expect not tab.is_disabled("Leave it in pieces")
 
   row = css("[role=treeitem][aria-level='1'][aria-posinset='2']")
   tab.click(row)

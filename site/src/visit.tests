@@ -47,6 +47,16 @@ test "the pieces that were shown coming off are the ones left on the floor" {
   expect visit.world.litter.bodies.size == things + 3
 }
 
+// The panel appears at once, so the second click lands on whichever button now covers the bunny.
+test "a double click on a bunny doesn't leave it in pieces" {
+  var visit = Visit(1.6)
+  ledger = copy visit.world.litter.ledger
+  visit.press_on_leader(0)
+  for _ in 0..15 { visit.step() }
+  visit.handle(:leave_in_pieces)
+  expect visit.exhibit is not none and visit.world.litter.ledger.floor.size == ledger.floor.size
+}
+
 test "looking at a bunny from the keyboard counts as playing, but doesn't open the gap" {
   var visit = Visit(1.6)
   expect not visit.world.hand.is_playing()
