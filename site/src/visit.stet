@@ -48,8 +48,11 @@ pub fn Visit.handle(edit self, request: Request) {
     @exhibit is some(shown) and is_of(shown, @world.litter.ledger.shelf[k])
   }
 
-  // Looking at a bunny does it no harm.
-  claim request is :leave_in_pieces or identical(@world.litter, old @world.litter)
+  // Looking at a bunny does it no harm. It's only changed by a request that comes once the viewer
+  // has had time to see it on show, and nothing else on the floor is changed with it.
+  spec is_seen = old @exhibit is some(shown) and shown.seconds > 0.75
+  claim (request is :leave_in_pieces and is_seen) or identical(@world.litter, old @world.litter)
+  claim @world.litter.ledger.keeps_clumps_of(old @world.litter.ledger, but: old @lifted)
 
   match request {
     :touch(touch) => if @exhibit is none { @touch(touch) }
