@@ -85,7 +85,7 @@ view Picking(pieces: Size) {
   </label>
   <div class="row">
     <button class="primary" autofocus on.click={play.ask(:put_back)}>"Put it back whole"</button>
-    <button disabled={@picked == 0} on.click={play.ask(:leave_in_pieces)}>
+    <button disabled={@picked == 0 or not play.is_on_stand} on.click={play.ask(:leave_in_pieces)}>
       "Leave it in pieces"
     </button>
   </div>

@@ -14,6 +14,7 @@ pub var report = Report {}
 pub var tag_place: Vec2? = none
 pub var subject: Subject? = none
 pub var chosen: Span? = none
+pub var is_on_stand = false
 
 // A scene is only good for the GPU that it was made on.
 var is_scene_stale = false
@@ -70,6 +71,7 @@ fn publish(visit: Visit) {
   @tag_place = reports.tag_place(visit.world)
 
   @chosen = visit.exhibit?.chosen
+  @is_on_stand = visit.exhibit is some(lifting) and lifting.is_on_stand()
 
   // A subject is large, so it's only copied when there's a new one.
   if visit.exhibit is some(shown) {

@@ -29,6 +29,7 @@ fn Visit.make(edit self, move: Move) {
     :pick_apart(pieces) => {
       @handle(:lift_leader)
       @handle(:set_picked(pieces))
+      while @exhibit is some(shown) and not shown.is_on_stand() { @step() }
       @handle(:leave_in_pieces)
     }
   }

@@ -64,11 +64,9 @@ pub fn Visit.handle(edit self, request: Request) {
       shown.chosen = shown.leaf_at(@world.room.from_window(uv), @world.room)
     }
     :put_back => (@exhibit, @lifted) = (none, none)
-    :leave_in_pieces => {
-      if @exhibit is some(shown) and @lifted is some(number) {
-        @world.pick_apart(number, shown.picked)
-      }
-
+    // Any sooner, and it may be the second half of the double click that lifted the bunny.
+    :leave_in_pieces => if @exhibit is some(shown) and shown.is_on_stand() {
+      if @lifted is some(number) { @world.pick_apart(number, shown.picked) }
       (@exhibit, @lifted) = (none, none)
     }
   }

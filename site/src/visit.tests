@@ -101,6 +101,7 @@ test "each of two prizes is shown when it's won, and again when it's asked for" 
     shows.push(visit.on_show())
 
     // A specimen is never left in pieces.
+    for _ in 0..60 { visit.step() }
     visit.handle(:leave_in_pieces)
   }
 

@@ -41,10 +41,12 @@ pub fn Exhibit.new(clump: Clump, body: Body, ribbon: Ribbon?) -> Exhibit {
 // How far it has come from the floor to its stand, from 0.0 to 1.0.
 pub fn Exhibit.lifted(self) -> F32 { smoothstep(0, lifting_seconds, @seconds) }
 
+pub fn Exhibit.is_on_stand(self) -> Bool { @seconds >= lifting_seconds }
+
 pub fn Exhibit.step(edit self, seconds: F32) {
   @seconds += seconds
   @body.wind_up(@clump, 0, seconds * 2)
-  if @seconds < lifting_seconds { return }
+  if not @is_on_stand() { return }
 
   most = F32(@flown.size) * seconds / unravelling_seconds
   @loosened += (F32(@picked) - @loosened).clamp(-most, most)
