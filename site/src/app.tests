@@ -303,6 +303,23 @@ test "a slipper passes in front of the gap, and darkens it" {
   expect brightness(color) < 130 and color.r > color.g + 25
 }
 
+test "a finger goes on rubbing a sock though another rests on the screen, or brushes it" {
+  set_time_limit(300s)
+  (tab, canvas) = (open_world(), css("canvas"))
+  tab.finger_down(canvas, 10.0, 150.0, finger: 2)
+  tab.finger_down(canvas, 180.0, 272.0)
+  for k in 0..12 {
+    tab.finger_move(canvas, if k % 2 == 0 { 145.0 } else { 215.0 }, 272.0)
+    wait(130ms)
+    if k == 0 {
+      tab.finger_down(canvas, 700.0, 150.0, finger: 3)
+      tab.finger_up(finger: 3)
+    }
+  }
+
+  expect tab.texts(css(".hint")) == ["Your hand is charged, so fluff will follow it."]
+}
+
 test "the picture comes back after the GPU has been taken away" {
   set_time_limit(300s)
   tab = open_world()
