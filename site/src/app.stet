@@ -5,7 +5,7 @@ import ./panel { Panel }
 import ./play { place_of }
 import ./world { Touch }
 
-fn touch(what: Touch) { play.ask(:touch(what)) }
+fn touch(event: PointerEvent, what: Touch) { play.ask(:touch(event.id, what)) }
 
 view Page() {
   <main class="dark">
@@ -14,11 +14,11 @@ view Page() {
       role="img"
       aria-label="The floor under a sofa, where fluff gathers among a ferret's stolen socks."
       on.mount={await play.run(element)}
-      on.pointermove={touch(:move(place_of(event)))}
-      on.pointerdown={if event.button == 0 { touch(:press(place_of(event))) }}
-      on.pointerup={touch(:release)}
-      on.pointercancel={touch(:leave)}
-      on.pointerleave={touch(:leave)}
+      on.pointermove={touch(event, :move(place_of(event)))}
+      on.pointerdown={if event.button == 0 { touch(event, :press(place_of(event))) }}
+      on.pointerup={touch(event, :release)}
+      on.pointercancel={touch(event, :leave)}
+      on.pointerleave={touch(event, :leave)}
     ></canvas>
     if play.has_gpu == false {
       <p class="alert no-gpu">"This page needs WebGPU."</p>

@@ -16,14 +16,14 @@ type Move =
 
 fn Visit.make(edit self, move: Move) {
   match move {
-    :sweep(x, y) => @handle(:touch(:move(vec2(F32(x), F32(y)) / 170 - 0.25)))
-    :press(x, y) => @handle(:touch(:press(vec2(F32(x), F32(y)) / 255)))
-    :release => @handle(:touch(:release))
-    :leave => @handle(:touch(:leave))
+    :sweep(x, y) => @handle(:touch(1, :move(vec2(F32(x), F32(y)) / 170 - 0.25)))
+    :press(x, y) => @handle(:touch(1, :press(vec2(F32(x), F32(y)) / 255)))
+    :release => @handle(:touch(1, :release))
+    :leave => @handle(:touch(1, :leave))
     :scrub(k) => {
       at = @world.room.to_window(@world.socks[Int(k) % @world.socks.size].at)
-      @handle(:touch(:press(at)))
-      @handle(:touch(:move(at + 0.3)))
+      @handle(:touch(1, :press(at)))
+      @handle(:touch(1, :move(at + 0.3)))
     }
     :resize(shape) => @resize(0.2 + F32(shape) / 60)
     :pick_apart(pieces) => {
@@ -140,16 +140,16 @@ fn Game.step(edit self) {
 
 // Presses at one place, and strokes to each of the others in so many steps.
 fn Game.stroke(edit self, places: [Vec2], steps: Int) {
-  @visit.handle(:touch(:press(@visit.world.room.to_window(places[0]))))
+  @visit.handle(:touch(1, :press(@visit.world.room.to_window(places[0]))))
   for k in 1..places.size {
     for step in 1..=steps {
       at = places[k - 1].mix(places[k], F32(step) / F32(steps))
-      @visit.handle(:touch(:move(@visit.world.room.to_window(at))))
+      @visit.handle(:touch(1, :move(@visit.world.room.to_window(at))))
       @step()
     }
   }
 
-  @visit.handle(:touch(:release))
+  @visit.handle(:touch(1, :release))
 }
 
 fn Game.rub_a_sock(edit self) {

@@ -6,8 +6,9 @@ import ./history/tree { Span }
 import ./rules/ledger { Ledger, Number, Specimen }
 import ./world { Touch, World, step_seconds }
 
+// Each finger on the screen is a pointer of its own, and so is a mouse.
 pub type Request =
-  | touch(Touch)
+  | touch(pointer: Int, what: Touch)
   | lift_leader
   | show_prize(Size)
   | set_picked(Size)
@@ -55,7 +56,7 @@ pub fn Visit.handle(edit self, request: Request) {
   claim @world.litter.ledger.keeps_clumps_of(old @world.litter.ledger, but: old @lifted)
 
   match request {
-    :touch(touch) => if @exhibit is none { @touch(touch) }
+    :touch(_, touch) => if @exhibit is none { @touch(touch) }
     :lift_leader => if @world.litter.leader() is some(number) { @lift(number) }
     :show_prize(k) => @show_prize(k)
     :set_picked(count) => if edit @exhibit is some(shown) { shown.picked = count }

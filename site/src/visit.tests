@@ -12,9 +12,9 @@ fn Visit.leader(self) -> Number { @world.litter.leader() else panic("there's a b
 // Presses on the largest bunny, moves this far, and lets go.
 fn Visit.press_on_leader(edit self, moved: F32) {
   at = @world.litter.bodies[@leader()].at
-  @handle(:touch(:press(@world.room.to_window(at))))
-  @handle(:touch(:move(@world.room.to_window(at + vec2(moved, 0)))))
-  @handle(:touch(:release))
+  @handle(:touch(1, :press(@world.room.to_window(at))))
+  @handle(:touch(1, :move(@world.room.to_window(at + vec2(moved, 0)))))
+  @handle(:touch(1, :release))
 }
 
 test "a tap lifts a bunny out and a drag doesn't, and the world waits until it's put back whole" {
@@ -57,6 +57,48 @@ test "a double click on a bunny doesn't leave it in pieces" {
   expect visit.exhibit is not none and visit.world.litter.ledger.floor.size == ledger.floor.size
 }
 
+// What another finger does. Places are in 255ths of the window.
+type Stray = press(x: u8, y: u8) | move(x: u8, y: u8) | release | leave
+
+fn Stray.touch(self) -> Touch {
+  match self {
+    :press(x, y) => :press(vec2(F32(x), F32(y)) / 255)
+    :move(x, y) => :move(vec2(F32(x), F32(y)) / 255)
+    :release => :release
+    :leave => :leave
+  }
+}
+
+const first_sight = Visit(1.6)
+
+// One finger strokes the red sock or the floor beside it, and another does these things meanwhile.
+fn stroked(is_on_sock: Bool, has_resting_finger: Bool, strays: [Stray]) -> Visit {
+  var visit = first_sight
+  start = visit.world.room.to_window(vec2(360, if is_on_sock { 365 } else { 250 }))
+  if has_resting_finger { visit.handle(:touch(2, :press(vec2(0.01, 0.5)))) }
+  visit.handle(:touch(1, :press(start)))
+  for k in 0..6 {
+    visit.handle(:touch(1, :move(start + vec2(F32(k + 1) * 0.03, 0))))
+    if strays.get(k) is some(stray) { visit.handle(:touch(2, stray.touch())) }
+    visit.step()
+  }
+
+  visit
+}
+
+test "a stroke has the same effect whatever another finger does" (
+  is_on_sock: Bool,
+  has_resting_finger: Bool,
+  strays: [Stray; 6],
+) {
+  set_time_limit(300s)
+  (alone, crowded) =
+    (stroked(is_on_sock, false, []), stroked(is_on_sock, has_resting_finger, strays))
+  expect crowded.exhibit is none and crowded.world.hand == alone.world.hand
+  expect crowded.world.litter.ledger == alone.world.litter.ledger
+  expect (crowded.world.litter.ledger.charge(:hand) != 0) == is_on_sock
+}
+
 test "looking at a bunny from the keyboard counts as playing, but doesn't open the gap" {
   var visit = Visit(1.6)
   expect not visit.world.hand.is_playing()
@@ -70,16 +112,8 @@ test "looking at a bunny from the keyboard counts as playing, but doesn't open t
 fn Visit.sweep_out(edit self) {
   for k in 0..600 {
     if @exhibit is not none { return }
-    at = vec2(720, 260 - F32(k % 40) * 10)
-    @handle(
-      :touch(
-        if k % 40 == 0 {
-          :press(@world.room.to_window(at))
-        } else {
-          :move(@world.room.to_window(at))
-        }
-      )
-    )
+    at = @world.room.to_window(vec2(720, 260 - F32(k % 40) * 10))
+    @handle(:touch(1, if k % 40 == 0 { :press(at) } else { :move(at) }))
     @step()
   }
 }
@@ -119,8 +153,8 @@ test "each of two prizes is shown when it's won, and again when it's asked for" 
 
 test "two prizes that reach the gap together are shown one after the other" {
   var visit = Visit(1.6), ribbons = List<Ribbon?>()
-  visit.handle(:touch(:press(vec2(0.1, 0.9))))
-  visit.handle(:touch(:move(vec2(0.2, 0.9))))
+  visit.handle(:touch(1, :press(vec2(0.1, 0.9))))
+  visit.handle(:touch(1, :move(vec2(0.2, 0.9))))
   _ = plant(edit visit.world, third_prize, vec2(600, -20))
   _ = plant(edit visit.world, second_prize, vec2(840, -20))
   for _ in 0..2 {
