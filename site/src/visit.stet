@@ -18,12 +18,13 @@ pub type Request =
   | leave_in_pieces
 
 // `lifted` is the exhibit's number on the floor, unless it came from the shelf. `exhibits_opened`
-// lets the page tell one exhibit from the next.
+// lets the page tell one exhibit from the next. `pointer` is the one that the hand follows.
 pub type Visit {
   pub readonly world: World,
   pub readonly exhibit: Exhibit? = none,
   pub readonly exhibits_opened: Size = 0,
   lifted: Number? = none,
+  pointer: Int = 0,
 }
   // What's on show is a clump just as it lies on the floor, or else a specimen from the shelf.
   claim if @exhibit is some(shown) { is_from(shown, @world.litter.ledger, @lifted) }
@@ -56,7 +57,9 @@ pub fn Visit.handle(edit self, request: Request) {
   claim @world.litter.ledger.keeps_clumps_of(old @world.litter.ledger, but: old @lifted)
 
   match request {
-    :touch(_, touch) => if @exhibit is none { @touch(touch) }
+    :touch(pointer, touch) => if @exhibit is none and @heeds(pointer, touch) {
+      @touch(pointer, touch)
+    }
     :lift_leader => if @world.litter.leader() is some(number) { @lift(number) }
     :show_prize(k) => @show_prize(k)
     :set_picked(count) => if edit @exhibit is some(shown) { shown.picked = count }
@@ -88,8 +91,16 @@ pub fn Visit.step(edit self) {
   if @world.litter.ledger.shelf.size > prizes { @show_prize(prizes) }
 }
 
+// A pointer that's pressed keeps the hand to itself, except that a finger that's only resting on
+// the screen gives way to one that lands.
+fn Visit.heeds(self, pointer: Int, touch: Touch) -> Bool {
+  hand = @world.hand
+  pointer == @pointer or not hand.is_pressed or (touch is :press(_) and hand.is_tapping())
+}
+
 // A tap on a clump lifts it out.
-fn Visit.touch(edit self, touch: Touch) {
+fn Visit.touch(edit self, pointer: Int, touch: Touch) {
+  @pointer = pointer
   is_tap = touch is :release and @world.hand.is_tapping()
   @world.touch(touch)
   if is_tap and @world.litter.clump_at(@world.hand.at) is some(number) { @lift(number) }
