@@ -230,6 +230,21 @@ test "the leader can be opened from its button, traced by a row, and put back wh
   expect tab.texts(css(".measures")) == measures
 }
 
+test "however an exhibit is closed, the keyboard goes on from the button that opened it" {
+  set_time_limit(300s)
+  tab = open_world()
+  wait(120ms)
+  leader_button = css("header > button")
+  tab.focus(leader_button)
+  for way_out in ["Escape", "Put it back whole", "Leave it in pieces"] {
+    tab.press("enter")
+    wait(1200ms)
+    if way_out == "Escape" { tab.press("escape") } else { tab.press_in(way_out, "enter") }
+    wait(200ms)
+    expect tab.count(role(:dialog)) == 0 and tab.is_focused(leader_button)
+  }
+}
+
 test "two prize specimens are grown and rolled out, and each is shown with its rosette and tree" {
   set_time_limit(900s)
   tab = open_world()
