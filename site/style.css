@@ -16,6 +16,7 @@ canvas.over-clump { cursor: zoom-in; }
 main > header {
   position: fixed;
   inset: 0 0 auto;
+  z-index: 1;
   display: flex;
   align-items: center;
   gap: 1rem;
@@ -24,6 +25,8 @@ main > header {
   color: var(--cream);
   pointer-events: none;
 }
+
+main > header.unseen { opacity: 0; }
 
 h1 { margin: 0; font-size: 1.35rem; font-style: italic; font-weight: 500; white-space: nowrap; }
 

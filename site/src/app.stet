@@ -22,12 +22,15 @@ view Page() {
     ></canvas>
     if play.has_gpu == false {
       <p class="alert no-gpu">"This page needs WebGPU."</p>
-    } else if play.subject is some(subject) {
-      <Panel key={subject.serial} subject={subject}/>
     } else {
-      <NameTag/>
+      // The banner stays, unseen, behind an exhibit, whose dialog gives the focus back to it.
       <Banner/>
-      <Hint/>
+      if play.subject is some(subject) {
+        <Panel key={subject.serial} subject={subject}/>
+      } else {
+        <NameTag/>
+        <Hint/>
+      }
     }
   </main>
 }

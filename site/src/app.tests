@@ -273,6 +273,7 @@ test "two prize specimens are grown and rolled out, and each is shown with its r
   expect tab.texts(css(".exhibit h2")) == [name]
   tab.click("Back under the sofa")
   wait(200ms)
+  expect tab.is_focused("Third prize: {name}")
 
   // The next prize gets a button of its own.
   second_name = grow_a_prize(tab, [vec2(1080, 360), vec2(1250, 590)])

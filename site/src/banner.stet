@@ -5,7 +5,7 @@ import ./report { Leader }
 import ./rules/fiber { Dye }
 
 pub view Banner() {
-  <header>
+  <header class.unseen={play.subject is not none}>
     <h1>"Under the Sofa"</h1>
     <nav aria-label="Prizes">
       for k, prize in play.report.prizes key k {
