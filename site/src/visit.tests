@@ -57,6 +57,33 @@ test "a double click on a bunny doesn't leave it in pieces" {
   expect visit.exhibit is not none and visit.world.litter.ledger.floor.size == ledger.floor.size
 }
 
+test "a poke on the ferret's back, 16 seconds in, shoos it and opens nothing" {
+  var visit = Visit(1.6)
+  for _ in 0..16 * 60 { visit.step() }
+  visit.handle(:touch(1, :press(vec2(1125.0 / 1440, 586.0 / 900))))
+  visit.handle(:touch(1, :release))
+  expect visit.world.rounds.errands.last() == :wait(12)
+  expect visit.exhibits_opened == 0
+}
+
+test "a tuft on the ferret's back isn't opened by a slow poke, but is once the ferret has gone" {
+  var visit = Visit(1.6)
+  for _ in 0..16 * 60 { visit.step() }
+  back = visit.world.rounds.ferret.spine[8]
+  tuft = plant(edit visit.world, [(:crumb, 12)], back)
+  visit.handle(:touch(1, :press(visit.world.room.to_window(back))))
+  for _ in 0..30 { visit.step() }
+  expect not visit.world.rounds.ferret.covers(back) and visit.world.litter.clump_at(back) == tuft
+  visit.handle(:touch(1, :release))
+  expect visit.exhibits_opened == 0
+
+  for _ in 0..5 * 60 { visit.step() }
+  expect visit.world.rounds.is_away()
+  visit.handle(:touch(1, :press(visit.world.room.to_window(visit.world.litter.bodies[tuft].at))))
+  visit.handle(:touch(1, :release))
+  expect visit.lifted == tuft
+}
+
 // What another finger does. Places are in 255ths of the window.
 type Stray = press(x: u8, y: u8) | move(x: u8, y: u8) | release | leave
 
