@@ -1,5 +1,8 @@
+import random { Rng }
 import shading { vec2 }
 import ./history/names { name_of }
+import ./motion/ferret { joint_count }
+import ./motion/gathering { any_point }
 import ./motion/helpers { second_prize, third_prize }
 import ./report { Report }
 import ./rules/judging { Ribbon }
@@ -82,6 +85,40 @@ test "a tuft on the ferret's back isn't opened by a slow poke, but is once the f
   visit.handle(:touch(1, :press(visit.world.room.to_window(visit.world.litter.bodies[tuft].at))))
   visit.handle(:touch(1, :release))
   expect visit.lifted == tuft
+}
+
+// Pokes some part of the ferret, perhaps with a thumb resting on a bunny, holds for up to a second,
+// and lets go. There's always a clump at that place, at the press and at the release.
+fn Visit.poke_somehow(edit self, edit rng: Rng) {
+  at = @world.rounds.ferret.spine[rng.below(joint_count)] + (any_point(edit rng) - 0.5) * 20
+  _ = plant(edit @world, [(:crumb, 1 + rng.below(40))], at)
+  if rng.chance(0.3) {
+    @handle(:touch(2, :press(@world.room.to_window(@world.litter.bodies[@leader()].at))))
+  }
+
+  @handle(:touch(1, :move(@world.room.to_window(at))))
+  @handle(:touch(1, :press(@world.room.to_window(at))))
+  expect @world.rounds.errands.last() == :wait(12)
+  for _ in 0..(if rng.chance(0.5) { 0 } else { rng.below(60) }) {
+    @handle(:touch(1, :move(@world.room.to_window(at + any_point(edit rng) * 8))))
+    @step()
+  }
+
+  _ = plant(edit @world, [(:crumb, 1)], at)
+  for pointer in [1, 2] { @handle(:touch(pointer, :release)) }
+}
+
+test "whenever and however the ferret is poked, and whatever lies there, nothing opens" {
+  set_time_limit(300s)
+  var visit = Visit(1.6), rng = random.new(1), pokes = 0
+  while pokes < 250 {
+    for _ in 0..8 { visit.step() }
+    if visit.world.rounds.is_away() { continue }
+    var poked = copy visit
+    poked.poke_somehow(edit rng)
+    expect poked.exhibits_opened == 0
+    pokes += 1
+  }
 }
 
 // What another finger does. Places are in 255ths of the window.

@@ -39,8 +39,8 @@ fn leg(ferret: Ferret, joint: Int, side: F32, phase: F32) -> Part {
   Part { from: ferret.spine[joint], to: paw, from_radius: 19, to_radius: 9, color: sable * 0.6 }
 }
 
-pub fn draw_body(edit pass: RenderPass, ferret: Ferret, room: Room) {
-  var parts: List<Part> = [
+fn parts(ferret: Ferret) -> List<Part> {
+  var found: List<Part> = [
     leg(ferret, 3, -1, 0),
     leg(ferret, 3, 1, 0),
     leg(ferret, 8, -1, 3),
@@ -48,7 +48,7 @@ pub fn draw_body(edit pass: RenderPass, ferret: Ferret, room: Room) {
   ]
   for k in reverse 1..joint_count {
     (from, to) = (ferret.spine[k], ferret.spine[k - 1])
-    parts.push(Part {
+    found.push(Part {
       from,
       to,
       from_radius: radii[k],
@@ -57,8 +57,12 @@ pub fn draw_body(edit pass: RenderPass, ferret: Ferret, room: Room) {
     })
   }
 
+  found
+}
+
+pub fn draw_body(edit pass: RenderPass, ferret: Ferret, room: Room) {
   pass.draw_quads(
-    gpu.Buffer.of(parts),
+    gpu.Buffer.of(parts(ferret)),
     :alpha,
     part => Quad.stroke(part.from, part.to, max(part.from_radius, part.to_radius) + 2),
     (pixel, part) => {
