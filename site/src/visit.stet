@@ -43,7 +43,11 @@ spec fn is_of(shown: Exhibit, specimen: Specimen) -> Bool {
 
 pub fn Visit.new(aspect: F32) -> Visit { Visit { world: World(aspect) } }
 
-pub fn Visit.resize(edit self, aspect: F32) { @world.resize(aspect) }
+pub fn Visit.resize(edit self, aspect: F32) {
+  claim @world.is_poking == old @world.is_poking
+
+  @world.resize(aspect)
+}
 
 pub fn Visit.handle(edit self, request: Request) {
   claim if request is :show_prize(k) {
@@ -56,10 +60,19 @@ pub fn Visit.handle(edit self, request: Request) {
   claim (request is :leave_in_pieces and is_seen) or identical(@world.litter, old @world.litter)
   claim @world.litter.ledger.keeps_clumps_of(old @world.litter.ledger, but: old @lifted)
 
+  // A press that lands on the ferret is a poke until the hand's next press, and meanwhile no touch
+  // opens anything.
+  claim if request is :touch(pointer, :press(uv)) and (old self).heeds(pointer, :press(uv)) {
+    before = old @world
+    @world.is_poking == before.is_ferret_at(before.room.from_window(uv))
+  } else {
+    @world.is_poking == old @world.is_poking
+  }
+
+  claim if request is :touch(_, _) and @world.is_poking { identical(@exhibit, old @exhibit) }
+
   match request {
-    :touch(pointer, touch) => if @exhibit is none and @heeds(pointer, touch) {
-      @touch(pointer, touch)
-    }
+    :touch(pointer, touch) => if @heeds(pointer, touch) { @touch(pointer, touch) }
     :lift_leader => if @world.litter.leader() is some(number) { @lift(number) }
     :show_prize(k) => @show_prize(k)
     :set_picked(count) => if edit @exhibit is some(shown) { shown.picked = count }
@@ -78,6 +91,7 @@ pub fn Visit.handle(edit self, request: Request) {
 
 pub fn Visit.step(edit self) {
   claim if old @exhibit is not none { identical(@world, old @world) }
+  claim @world.is_poking == old @world.is_poking
 
   // A prize that has just been won goes on show.
   claim if @world.litter.ledger.shelf.get(old @world.litter.ledger.shelf.size) is some(won) {
@@ -94,14 +108,15 @@ pub fn Visit.step(edit self) {
 // A pointer that's pressed keeps the hand to itself, except that a finger that's only resting on
 // the screen gives way to one that lands.
 fn Visit.heeds(self, pointer: Int, touch: Touch) -> Bool {
+  if @exhibit is not none { return false }
   hand = @world.hand
   pointer == @pointer or not hand.is_pressed or (touch is :press(_) and hand.is_tapping())
 }
 
-// A tap on a clump lifts it out.
+// A tap on a clump lifts it out, unless it began as a poke at the ferret.
 fn Visit.touch(edit self, pointer: Int, touch: Touch) {
   @pointer = pointer
-  is_tap = touch is :release and @world.hand.is_tapping()
+  is_tap = touch is :release and @world.hand.is_tapping() and not @world.is_poking
   @world.touch(touch)
   if is_tap and @world.litter.clump_at(@world.hand.at) is some(number) { @lift(number) }
 }

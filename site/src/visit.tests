@@ -74,6 +74,8 @@ test "a tuft on the ferret's back isn't opened by a slow poke, but is once the f
   for _ in 0..16 * 60 { visit.step() }
   back = visit.world.rounds.ferret.spine[8]
   tuft = plant(edit visit.world, [(:crumb, 12)], back)
+  visit.handle(:touch(1, :move(visit.world.room.to_window(back))))
+  expect visit.world.under_hand() != :clump
   visit.handle(:touch(1, :press(visit.world.room.to_window(back))))
   for _ in 0..30 { visit.step() }
   expect not visit.world.rounds.ferret.covers(back) and visit.world.litter.clump_at(back) == tuft

@@ -18,7 +18,8 @@ pub const step_seconds: F32 = 1.0 / 60.0
 // What the pointer did. Each point runs from (0, 0) to (1, 1) across the window.
 pub type Touch = move(Vec2) | press(Vec2) | release | leave
 
-// `held` is the sock that the hand rubs when it moves.
+// `held` is the sock that the hand rubs when it moves. `is_poking` is whether the latest press
+// landed on the ferret.
 pub type World {
   pub readonly room: Room,
   pub readonly air: Air,
@@ -27,6 +28,7 @@ pub type World {
   pub readonly rounds: Rounds,
   pub readonly hand: Hand = Hand(),
   pub readonly sparks: List<Spark> = [],
+  pub readonly is_poking: Bool = false,
   held: Dye? = none,
   rng: Rng,
   aspect: F32,
@@ -60,7 +62,8 @@ pub fn World.touch(edit self, touch: Touch) {
     :move(uv) => @hand.move_to(@room.from_window(uv))
     :press(uv) => {
       @hand.press(@room.from_window(uv))
-      if @rounds.ferret.covers(@hand.at) { @rounds.shoo() }
+      @is_poking = @is_ferret_at(@hand.at)
+      if @is_poking { @rounds.shoo() }
       @held = @sock_at(@hand.at)
     }
     :release => @hand.release()
@@ -143,6 +146,10 @@ fn World.feel_footsteps(edit self) {
   }
 }
 
+pub fn World.is_ferret_at(self, at: Vec2) -> Bool {
+  not @rounds.is_away() and @rounds.ferret.covers(at)
+}
+
 // A sock can be reached through a small bunny, but a large one hides it.
 fn World.sock_at(self, at: Vec2) -> Dye? {
   if @litter.clump_at(at) is some(number) and @litter.bodies[number].radius > 80 { return none }
@@ -155,7 +162,7 @@ pub type Target = floor | sock | clump
 pub fn World.under_hand(self) -> Target {
   if not @hand.is_here() { return :floor }
   if @sock_at(@hand.at) is not none { return :sock }
-  if @litter.clump_at(@hand.at) is none { :floor } else { :clump }
+  if @is_ferret_at(@hand.at) or @litter.clump_at(@hand.at) is none { :floor } else { :clump }
 }
 
 // Everything whose charge is large enough to be felt.

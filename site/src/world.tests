@@ -168,6 +168,16 @@ test "once the ferret has carried a sock off, the hand that held it no longer ru
     == (wool, 0)
 }
 
+test "a poke at the ferret's mouth takes back the sock that's there" {
+  var world = World(1.6)
+  world.run_until(30, now => now.rounds.errands.first() == :worry)
+  world.run(1)
+  (dye, mouth) = (world.rounds.carried, world.rounds.ferret.mouth())
+  world.touch(:press(world.room.to_window(mouth)))
+  expect dye is not none and world.held == dye and world.rounds.carried is none
+  expect world.rounds.errands.last() == :wait(12)
+}
+
 // A prize specimen lies on a floor that's crowded enough for the ferret to go hunting.
 fn crowded_world() -> World {
   var world = grow_a_prize()

@@ -32,20 +32,9 @@ pub fn shadows(ferret: Ferret, room: Room) -> List<Shadow> {
 // A tapering piece of the body or of a leg, with round ends.
 pub data Part { from: Vec2, to: Vec2, from_radius: F32, to_radius: F32, color: Rgb }
 
-fn leg(ferret: Ferret, joint: Int, side: F32, phase: F32) -> Part {
-  forward = (ferret.spine[joint - 1] - ferret.spine[joint]).normalize_or_zero()
-  reach = vec2(12 + sin(ferret.stride + phase + side * 0.4) * 30, side * (radii[joint] + 15))
-  paw = ferret.spine[joint] + reach.rotate(forward) * (1 - ferret.drowsiness * 0.4)
-  Part { from: ferret.spine[joint], to: paw, from_radius: 19, to_radius: 9, color: sable * 0.6 }
-}
-
 fn parts(ferret: Ferret) -> List<Part> {
-  var found: List<Part> = [
-    leg(ferret, 3, -1, 0),
-    leg(ferret, 3, 1, 0),
-    leg(ferret, 8, -1, 3),
-    leg(ferret, 8, 1, 3),
-  ]
+  var found = ferret.legs()
+    .map(((from, to)) => Part { from, to, from_radius: 19, to_radius: 9, color: sable * 0.6 })
   for k in reverse 1..joint_count {
     (from, to) = (ferret.spine[k], ferret.spine[k - 1])
     found.push(Part {

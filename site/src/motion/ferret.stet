@@ -31,7 +31,21 @@ pub fn Ferret.head(self) -> Vec2 { @spine[0] }
 
 pub fn Ferret.mouth(self) -> Vec2 { @head() + direction(@heading) * 44 }
 
+// Where each leg leaves the spine, and where its paw is.
+pub fn Ferret.legs(self) -> [(Vec2, Vec2); 4] {
+  [@leg(3, -1, 0), @leg(3, 1, 0), @leg(8, -1, 3), @leg(8, 1, 3)]
+}
+
+fn Ferret.leg(self, joint: Int, side: F32, phase: F32) -> (Vec2, Vec2) {
+  forward = (@spine[joint - 1] - @spine[joint]).normalize_or_zero()
+  reach = vec2(12 + sin(@stride + phase + side * 0.4) * 30, side * (radii[joint] + 15))
+  (@spine[joint], @spine[joint] + reach.rotate(forward) * (1 - @drowsiness * 0.4))
+}
+
+// Its ears, its nose and its legs count too.
 pub fn Ferret.covers(self, at: Vec2) -> Bool {
+  if (at - @head()).length() < 50 or (at - @mouth()).length() < 20 { return true }
+  if @legs().any(((hip, paw)) => distance_to_line(at, hip, paw) < 16) { return true }
   for k in 1..joint_count {
     if distance_to_line(at, @spine[k - 1], @spine[k]) < radii[k] + 12 { return true }
   }
