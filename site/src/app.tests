@@ -1,8 +1,8 @@
 import shading { Vec2, direction, vec2 }
 import test_tabs { css, open_tab, role, wait }
 import ./helpers {
-  brightest_near, brightness, color_at, colors_around, grow_a_prize, look, open_world, point_at,
-  red_pixels, roll_out, roughness, rub,
+  brightest_near, brightness, color_at, colors_around, grow_a_prize, is_within, look, open_world,
+  point_at, red_pixels, roll_out, roughness, rub,
 }
 import ./history/exhibit { Exhibit }
 import ./history/names
@@ -359,6 +359,14 @@ test "on a phone, the words fit the screen and keep off the fringe" {
   expect banner.height < 36.0
     and not score.overlaps(hint)
     and not tab.overflows_horizontally(css(".score"))
+}
+
+test "all of the score shows in a window that's 320 pixels wide" {
+  set_time_limit(300s)
+  tab = open_world()
+  tab.resize(320, 640)
+  wait(200ms)
+  expect tab.bounding_boxes(css(".score > *")).all(part => is_within(part, 320, 640))
 }
 
 test "without a GPU, the page says what it needs" {

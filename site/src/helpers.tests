@@ -1,6 +1,6 @@
 // Steps and questions for the page's tests. Places are in the world's millimeters.
 import shading { Vec2, vec2 }
-import test_tabs { BrowserTab, TestColor, css, open_blank_tab, role, wait }
+import test_tabs { BoundingBox, BrowserTab, TestColor, css, open_blank_tab, role, wait }
 
 // The software GPU is slow, so the tab draws only when a test asks to look.
 pub fn open_world() -> BrowserTab {
@@ -23,6 +23,10 @@ pub fn look(tab: BrowserTab) {
 // The window shows 1440 by 900 millimeters, of which the top 180 are the sofa.
 pub fn color_at(tab: BrowserTab, place: Vec2) -> TestColor {
   tab.color_at(css("canvas"), F64(place.x) / 2.0, F64(place.y + 180) / 2.0)
+}
+
+pub fn is_within(box: BoundingBox, width: Int, height: Int) -> Bool {
+  box.x >= 0 and box.y >= 0 and box.x + box.width <= F64(width) and box.y + box.height <= F64(height)
 }
 
 pub fn brightness(color: TestColor) -> Int { (color.r + color.g + color.b) / 3 }
