@@ -369,6 +369,19 @@ test "all of the score shows in a window that's 320 pixels wide" {
   expect tab.bounding_boxes(css(".score > *")).all(part => is_within(part, 320, 640))
 }
 
+// The longest score is about 35 pixels wider than the first, so a window that's narrower by more
+// than that stands in for it.
+test "in a window of any width, all of the score shows, and the hint keeps off it" {
+  set_time_limit(300s)
+  tab = open_world()
+  for width in reverse 260..=980 by 20 {
+    tab.resize(width, 640)
+    wait(60ms)
+    expect tab.bounding_boxes(css(".score span")).all(part => is_within(part, width, 640))
+    expect not tab.bounding_box(css(".score")).overlaps(tab.bounding_box(css(".hint")))
+  }
+}
+
 test "without a GPU, the page says what it needs" {
   expect open_tab("/").is_visible("This page needs WebGPU.")
 }
