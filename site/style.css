@@ -35,7 +35,8 @@ main > header nav { display: flex; gap: 0.15rem; min-width: 0; overflow-x: auto;
 .score { display: flex; align-items: center; gap: 0.6rem; margin-left: auto; font-size: 0.85rem; white-space: nowrap; }
 .score progress { width: 7rem; height: 0.4rem; }
 .goal { display: flex; align-items: center; gap: 0.25rem; font-weight: 600; }
-.dyes { display: flex; gap: 3px; }
+.dyes { display: flex; align-items: center; gap: 3px; }
+.dyes .number { margin-left: 0.35rem; }
 
 .ribbon-first { color: #ffd36b; }
 .ribbon-second { color: #d5dde8; }
@@ -141,9 +142,14 @@ dialog.exhibit > * { margin: 0; }
   main > header { gap: 0.5rem; min-height: 0; padding: 0 0.6rem; }
   main > header nav { flex: 1; }
   h1 { font-size: 1rem; }
-  .score { position: fixed; inset: auto 0 0; justify-content: center; gap: 0.45rem; padding: 0.3rem; font-size: 0.72rem; background: #17110ec0; }
+  .score { position: fixed; inset: auto 0 0; flex-wrap: wrap; justify-content: center; gap: 0 0.45rem; padding: 0.3rem; font-size: 0.72rem; background: #17110ec0; }
   .score progress { display: none; }
   .hint { bottom: 2rem; font-size: 0.9rem; }
+}
+
+/* The score may need a second line. */
+@media (max-width: 420px) {
+  .hint { bottom: 3rem; }
 }
 
 .no-gpu { position: fixed; inset: 45% auto auto 50%; translate: -50%; }

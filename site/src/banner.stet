@@ -33,8 +33,8 @@ view Score(leader: Leader) {
       for dye in Dye.all {
         <i class="swatch kind-{dye.wool.name}" class.lacking={not leader.colors.has(dye)}></i>
       }
+      <span class="number">"{leader.colors.size} of {@goal.colors} colors"</span>
     </span>
-    <span class="number">"{leader.colors.size} of {@goal.colors} colors"</span>
   </div>
   <button
     class="ghost icon small"
