@@ -70,6 +70,10 @@ view History(clump: Clump) {
   </tree_view.Tree>
 }
 
+fn slider_label(picked: Size, pieces: Size) -> Text {
+  "Picked off: {picked} of {pieces.with_noun("piece", "pieces")}"
+}
+
 view Picking(pieces: Size) {
   var picked: Size = pieces
 
@@ -80,7 +84,7 @@ view Picking(pieces: Size) {
   }
 
   <label>
-    <span>"Picked off: {@picked} of {pieces.with_noun("piece", "pieces")}"</span>
+    <span>{slider_label(@picked, pieces)}</span>
     <input type="range" aria-label="Pieces picked off" min="0" max={pieces} value={edit @picked}/>
   </label>
   <div class="row">
