@@ -28,7 +28,7 @@ view Score(leader: Leader) {
   <div class="score">
     <span class="goal ribbon-{@goal.name}"><Icon name={icons.award}/>{@goal.label}</span>
     <progress aria-label="Fibers" max={@goal.fibers} value={leader.fibers}></progress>
-    <span class="number">"{leader.fibers} of {@goal.fibers} fibers"</span>
+    <span class="number">"{leader.fibers.with_commas()} of {@goal.fibers} fibers"</span>
     <span class="dyes">
       for dye in Dye.all {
         <i class="swatch kind-{dye.wool.name}" class.lacking={not leader.colors.has(dye)}></i>

@@ -40,10 +40,12 @@ fn texture_of(clump: Clump) -> Str {
 view Swatch(kind: Kind) { <i class="swatch kind-{kind.name}"></i> }
 
 view Contents(clump: Clump) {
-  <p class="measures">"{clump.size()} fibers, {clump.weight} mg, {texture_of(clump)}"</p>
+  <p class="measures">
+    "{clump.size().with_commas()} fibers, {clump.weight.with_commas()} mg, {texture_of(clump)}"
+  </p>
   <ul class="contents" aria-label="Contents">
     for (kind, count) in outline.tally(clump.fibers) key kind.name {
-      <li><Swatch kind={kind}/>"{kind.label} × {count}"</li>
+      <li><Swatch kind={kind}/>"{kind.label} × {count.with_commas()}"</li>
     }
   </ul>
 }
@@ -71,7 +73,7 @@ view History(clump: Clump) {
 }
 
 fn slider_label(picked: Size, pieces: Size) -> Text {
-  "Picked off: {picked} of {pieces.with_noun("piece", "pieces")}"
+  "Picked off: {picked.with_commas()} of {pieces.with_noun("piece", "pieces")}"
 }
 
 view Picking(pieces: Size) {

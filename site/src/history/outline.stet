@@ -42,7 +42,7 @@ fn label_of(clump: Clump) -> Text {
   if clump.size() < bunny_size {
     "tuft of {clump.size()}"
   } else {
-    "{name_of(clump)}, {clump.size()}"
+    "{name_of(clump)}, {clump.size().with_commas()}"
   }
 }
 

@@ -45,7 +45,7 @@ fn expect_true_rows(items: [Item], clump: Clump, all: [Fiber]) {
     if part.is_loose() {
       expect items[k].label == part.seed.kind.label and items[k].children.is_empty()
     } else {
-      expect items[k].label.words().list().last() == "{part.size()}"
+      expect items[k].label.words().list().last() == part.size().with_commas()[..]
       expect_true_rows(items[k].children, part, all)
     }
   }
