@@ -68,6 +68,36 @@ main > header nav { display: flex; gap: 0.15rem; min-width: 0; overflow-x: auto;
 .tag { font-size: 0.9rem; white-space: nowrap; opacity: 0.85; }
 .hint { left: 50%; bottom: 0.8rem; width: 92%; margin: 0; font-size: 1.1rem; text-align: center; }
 
+/* The arrow's tip is on the prey. The label above it slides sideways to stay in the window. */
+.prey {
+  --warning: #ffd60a;
+  position: fixed;
+  left: var(--x);
+  translate: -50% -100%;
+  border: solid transparent;
+  border-width: 0.6rem 0.45rem 0;
+  border-top-color: var(--warning);
+  filter: drop-shadow(0 0 2px #000);
+  pointer-events: none;
+}
+
+.prey span {
+  position: absolute;
+  bottom: 0.55rem;
+  left: 0;
+  translate: clamp(4px - var(--x), -50%, 100vw - 4px - var(--x) - 100%);
+  display: flex;
+  align-items: center;
+  gap: 0.3rem;
+  padding: 0.1rem 0.5rem;
+  border-radius: 0.3rem;
+  color: #17110e;
+  background: var(--warning);
+  font-size: 0.85rem;
+  font-weight: 700;
+  white-space: nowrap;
+}
+
 .way-out {
   position: fixed;
   top: calc(4.2vw + 4.8vh);

@@ -1,6 +1,6 @@
 // The page: the world's canvas, and the words that lie over it.
 import browser
-import ./banner { Banner, Hint, NameTag }
+import ./banner { Banner, Hint, NameTag, PreyMark }
 import ./panel { Panel }
 import ./play { place_of }
 import ./world { Touch }
@@ -30,6 +30,7 @@ view Page() {
       } else {
         <NameTag/>
         <Hint/>
+        <PreyMark/>
       }
     }
   </main>

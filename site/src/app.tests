@@ -310,6 +310,39 @@ test "the ferret comes in, with pale fur, a dark tail and a masked face" {
   expect colors_around(tab, muzzle, 1.5).count(color => color.g > 135) > 30
 }
 
+test "the ferret's prey wears its name and a mark for as long as the hint warns of it" {
+  set_time_limit(900s)
+  tab = open_world()
+  name = grow_a_prize(tab, [vec2(360, 365), vec2(200, 595)])
+
+  // The pointer rests where it stays in the window at every size, since leaving counts as play.
+  point_at(tab, vec2(20, 300))
+  for _ in 0..200 {
+    if tab.has_text(css(".hint"), "The ferret") { break }
+    expect tab.count(css(".prey")) == 0
+    wait(1s)
+  }
+
+  // It's the leader, which has been left for a minute.
+  expect tab.texts(css(".hint"))
+    == ["The ferret has its eye on {name}. Poke the ferret to shoo it away."]
+  expect tab.texts(css(".prey")) == [name] and tab.count(css(".prey svg")) == 1
+  expect tab.count(css(".tag")) == 0
+
+  // All of the mark shows, even in a window that's hardly wider than it is.
+  for width in [170, 320, 720] {
+    tab.resize(width, 450)
+    wait(60ms)
+    expect is_within(tab.bounding_box(css(".prey span")), width, 450)
+  }
+
+  // The ferret spares the leader once the viewer is back.
+  point_at(tab, vec2(30, 600))
+  wait(200ms)
+  expect tab.count(css(".prey")) == 0 and tab.texts(css(".tag")) == [name]
+  expect not tab.has_text(css(".hint"), "The ferret")
+}
+
 test "a slipper passes in front of the gap, and darkens it" {
   set_time_limit(300s)
   tab = open_world()

@@ -57,6 +57,18 @@ pub view NameTag() {
   }
 }
 
+pub view PreyMark() {
+  if play.mark_place is some(place) and play.report.prey is some(name) {
+    <div
+      class="prey"
+      style.--x="{F64(place.x * 100).round_to(2)}vw"
+      style.top="{F64(place.y * 100).round_to(2)}%"
+    >
+      <span><Icon name={icons.triangle_alert}/>{name}</span>
+    </div>
+  }
+}
+
 pub view Hint() {
   if play.report.leader?.ribbon is not none { <span class="way-out">"Roll it out here"</span> }
   <p class="hint" role="status">{play.report.hint()}</p>

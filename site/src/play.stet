@@ -12,6 +12,7 @@ import ./world { step_seconds }
 pub var has_gpu: Bool? = none
 pub var report = Report {}
 pub var tag_place: Vec2? = none
+pub var mark_place: Vec2? = none
 pub var subject: Subject? = none
 pub var chosen: Span? = none
 pub var is_on_stand = false
@@ -69,6 +70,7 @@ pub fn run(canvas: HTMLCanvasElement) {
 fn publish(visit: Visit) {
   @report = Report.of(visit.world)
   @tag_place = reports.tag_place(visit.world)
+  @mark_place = reports.mark_place(visit.world)
 
   @chosen = visit.exhibit?.chosen
   @is_on_stand = visit.exhibit is some(lifting) and lifting.is_on_stand()

@@ -1,6 +1,7 @@
 // Whatever the viewer does, briefly or for a whole day, the world keeps its rules.
 import random { Rng }
 import shading { Vec2, vec2 }
+import ./report { Report, mark_place }
 import ./rules/clump { Clump }
 import ./visit { Visit, fill }
 
@@ -71,6 +72,8 @@ fn expect_all_is_well(visit: Visit) {
   }
 
   expect seen.sorted() == List.filled_by(litter.ledger.kinds.size, id => id)
+
+  expect (mark_place(visit.world) is none) == (Report.of(visit.world).prey is none)
 
   socks = visit.world.socks
   expect socks.size >= 3 and Set.of(socks.map(sock => sock.dye)).size == socks.size

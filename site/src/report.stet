@@ -60,7 +60,7 @@ fn leader_of(clump: Clump) -> Leader {
 // What the viewer could usefully do next.
 pub fn Report.hint(self) -> Text {
   if @prey is some(name) {
-    return "The ferret has its eye on {name}. Poke it to shoo it away."
+    return "The ferret has its eye on {name}. Poke the ferret to shoo it away."
   }
 
   leader = @leader else return "Move the pointer to make drafts, and roll the fluff together."
@@ -81,8 +81,17 @@ pub fn Report.hint(self) -> Text {
   "Tumble the bunnies into each other to make a larger one."
 }
 
-// Where the leading bunny's name tag goes, from (0, 0) to (1, 1) across the window.
+// Where the leading bunny's name tag goes, from (0, 0) to (1, 1) across the window. If the ferret
+// is after it, then its name is on the warning mark instead.
 pub fn tag_place(world: World) -> Vec2? {
-  body = world.litter.bodies[try world.litter.leader()]
+  leader = try world.litter.leader()
+  if leader == world.prey() { return none }
+  body = world.litter.bodies[leader]
   world.room.to_window((body.at + vec2(0, body.radius * 1.15)).min(world.room.size - 80))
+}
+
+// The place that the warning mark points to, which is the top of the ferret's prey.
+pub fn mark_place(world: World) -> Vec2? {
+  body = world.litter.bodies[try world.prey()]
+  world.room.to_window(body.at - vec2(0, body.radius * 0.8))
 }

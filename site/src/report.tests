@@ -16,7 +16,7 @@ test "the hint says what the leader lacks, and a warning comes before anything e
   expect hint_for(900, Dye.all, ribbon: :first)
     == "First prize is yours: roll Old Drift out through the gap in the fringe."
   expect hint_for(900, Dye.all, ribbon: :first, prey: "Wee Dander")
-    == "The ferret has its eye on Wee Dander. Poke it to shoo it away."
+    == "The ferret has its eye on Wee Dander. Poke the ferret to shoo it away."
 }
 
 test "the goal is the next ribbon up" {

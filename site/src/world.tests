@@ -3,7 +3,7 @@ import ./history/names { name_of }
 import ./motion/body { Body }
 import ./motion/helpers { roll, second_prize, third_prize }
 import ./motion/plans { doorway }
-import ./report { Report }
+import ./report { Report, mark_place, tag_place }
 import ./rules/fiber { Kind }
 import ./rules/judging
 
@@ -291,6 +291,47 @@ test "the hint stops warning about a bunny that has been left in pieces" {
   expect Report.of(world).prey == name_of(world.litter.clump(prey))
   world.pick_apart(prey, 200)
   expect Report.of(world).prey is none
+}
+
+// Whether a place in the window is at a bunny, or no further above or below it than its edge.
+fn World.is_by(self, place: Vec2?, number: Number) -> Bool {
+  body = @litter.bodies[number]
+  offset = @room.from_window(place else return false) - body.at
+  offset.x.abs() < 1 and offset.y.abs() < body.radius * 1.2
+}
+
+test "the mark follows the prey and not its namesake, the leader keeps its tag, and a poke ends it" {
+  var world = World(1.6)
+  leader = plant(edit world, second_prize, vec2(1100, 300))
+
+  // Names come around every 77 fibers, so the next seed has the leader's.
+  while world.litter.ledger.kinds.size % 77 != world.litter.clump(leader).seed.id % 77 {
+    world.litter.drop(:crumb, vec2(30, 30))
+  }
+
+  world.touch(:leave)
+  prey = start_a_hunt(edit world)
+  start = world.litter.bodies[prey].at
+  for _ in 0..10 {
+    world.run(0.3)
+    report = Report.of(world)
+    expect report.prey == name_of(world.litter.clump(prey)) and report.prey == report.leader?.name
+    expect world.is_by(mark_place(world), prey) and world.is_by(tag_place(world), leader)
+  }
+
+  // The ferret's draft has blown it some way.
+  expect (world.litter.bodies[prey].at - start).length() > 30
+  world.touch(:press(world.room.to_window(world.rounds.ferret.spine[4])))
+  expect mark_place(world) is none and Report.of(world).prey is none
+  expect world.is_by(tag_place(world), leader)
+}
+
+test "a leader that's the prey wears the mark in place of its tag, until the viewer comes back" {
+  var world = World(1.6)
+  prey = start_a_hunt(edit world)
+  expect world.is_by(mark_place(world), prey) and tag_place(world) is none
+  world.touch(:leave)
+  expect mark_place(world) is none and world.is_by(tag_place(world), prey)
 }
 
 test "someone walks past, and their steps blow a gust under the sofa and draw it out again" {
