@@ -26,7 +26,10 @@ pub fn color_at(tab: BrowserTab, place: Vec2) -> TestColor {
 }
 
 pub fn is_within(box: BoundingBox, width: Int, height: Int) -> Bool {
-  box.x >= 0 and box.y >= 0 and box.x + box.width <= F64(width) and box.y + box.height <= F64(height)
+  box.x >= 0
+    and box.y >= 0
+    and box.x + box.width <= F64(width)
+    and box.y + box.height <= F64(height)
 }
 
 pub fn brightness(color: TestColor) -> Int { (color.r + color.g + color.b) / 3 }

@@ -1,6 +1,7 @@
 // Whatever the viewer does, briefly or for a whole day, the world keeps its rules.
 import random { Rng }
 import shading { Vec2, vec2 }
+import ./history/record
 import ./report { Report, mark_place }
 import ./rules/clump { Clump }
 import ./visit { Visit, fill }
@@ -231,4 +232,8 @@ test "the rules hold for a whole day of play, with the ferret, bursts, prizes an
   expect games.any(game => game.darnings > 0)
   expect games.any(game => game.most_fibers == 2600)
   expect games.any(game => game.visit.world.litter.ledger.shelf.size >= 2)
+
+  for specimen in games.flat_map(game => game.visit.world.litter.ledger.shelf) {
+    expect record.read_back(record.write(specimen)) == specimen
+  }
 }

@@ -1,5 +1,7 @@
 import ../rules/clump { Clump }
 import ../rules/fiber { Fiber, Kind }
+import ../rules/judging
+import ../rules/ledger { Specimen }
 import ../rules/snag { Snag, Spot }
 
 // Each step adds a loose fiber to a heap, and then joins the top two clumps up to so many times.
@@ -36,4 +38,36 @@ fn join_to_top(edit heap: List<Clump>, k: Int) {
 // It has 2,600 fibers, in tufts of several sizes.
 pub fn largest() -> Clump {
   grown(List.filled_by(2599, k => (Kind.all[k % 10], Times(if k % 7 < 2 { 0 } else { 1 + k % 2 }))))
+}
+
+// A hair that has caught just enough for a third prize, one fiber a second. Its id gives its name.
+pub fn prize(seed_id: Size) -> Specimen {
+  var clump = Clump(Fiber { id: seed_id, kind: :hair })
+  for k in 1..300 {
+    kind: Kind = if k <= 25 { :red_wool } else if k <= 50 { :blue_wool } else { :lint }
+    caught = Fiber { id: seed_id + k, kind }
+    (hook_at, caught_at) = (Spot { x: i32(k), y: -2 }, Spot { x: i32(k + 3), y: 1 })
+    snag = Snag { hook: clump.seed, hook_at, caught, caught_at, second: k }
+    if snag.holds(clump.fibers, [caught]) { clump.absorb(Clump(caught), snag) }
+  }
+
+  specimen_of(clump)
+}
+
+pub fn specimen_of(clump: Clump) -> Specimen {
+  ribbon = judging.award(clump) else panic("it deserves a ribbon")
+  Specimen.of(clump, ribbon) else panic("that's its ribbon")
+}
+
+// Equals join equals, eleven times over, which is as deep as a floor's fibers can go.
+pub fn deepest() -> Clump {
+  var heap = List<Clump>()
+  for id in 0..2048 {
+    heap.push(Clump(Fiber { id, kind: Kind.all[4 + id % 6] }))
+    while heap.size > 1 and heap[heap.size - 2].size() == heap[heap.size - 1].size() {
+      join_to_top(edit heap, heap.size - 2)
+    }
+  }
+
+  heap[0]
 }

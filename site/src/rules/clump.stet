@@ -28,6 +28,18 @@ spec fn gathered(seed: Fiber, arrivals: [Arrival]) -> [Fiber] {
   [seed] + arrivals.flat_map(arrival => arrival.clump.fibers)
 }
 
+// `part` is the clump as it was partway through its history.
+pub proof fn had_room_for_the_next(whole: Clump, part: Clump) {
+  require part.seed == whole.seed and part.arrivals.size < whole.arrivals.size
+  require part.arrivals == whole.arrivals[..part.arrivals.size]
+
+  spec next = whole.arrivals[part.arrivals.size]
+  claim ties(next.snag, part.fibers, next.clump.fibers)
+  claim part.size() + next.clump.size() <= whole.size()
+
+  prove whole.arrivals == part.arrivals + [next] + whole.arrivals[part.arrivals.size + 1..]
+}
+
 pub fn Clump.new(seed: Fiber) -> Clump {
   claim result.fibers == [seed]
 

@@ -16,7 +16,13 @@ pub data Fluff { clump: Clump, charge: Int = 0 }
 pub data Sock { fibers: List<Fiber> = [], charge: Int = 0 }
 
 // A clump that has been rolled out from under the sofa, and judged.
-pub data Specimen { clump: Clump, ribbon: Ribbon }
+pub type Specimen { pub readonly clump: Clump, pub readonly ribbon: Ribbon }
+  claim award(@clump) == @ribbon
+
+// Gives none unless this is the best ribbon that the clump deserves.
+pub fn Specimen.of(take clump: Clump, ribbon: Ribbon) -> Specimen? {
+  if award(clump) == ribbon { Specimen { clump, ribbon } } else { none }
+}
 
 // Whatever can hold a charge. The ground is the floorboards, into which charge slowly leaks.
 pub type Holder = hand | ferret | ground | sock(Dye) | fluff(Number)
@@ -51,7 +57,6 @@ pub type Ledger {
     fibers = @socks[Int(dye)].fibers
     fibers.size <= fibers_per_sock and fibers.all(fiber => fiber.kind == dye.wool)
   }
-  claim every specimen in @shelf { award(specimen.clump) == specimen.ribbon }
   claim every number, _ in @floor { number < @next_number }
 
 spec fn copies(fibers: [Fiber], fiber: Fiber) -> Int { fibers.count(other => other == fiber) }
