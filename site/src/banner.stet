@@ -8,11 +8,11 @@ pub view Banner() {
   <header class.unseen={play.subject is not none}>
     <h1>"Under the Sofa"</h1>
     <nav aria-label="Prizes">
-      for k, prize in play.report.prizes key k {
+      for k, prize in play.prizes key k {
         <button
           class="ghost icon small ribbon-{prize.ribbon.name}"
           aria-label="{prize.ribbon.label}: {prize.name}"
-          on.click={play.ask(:show_prize(k))}
+          on.click={play.ask(:show_prize(prize.place))}
         >
           <Icon name={icons.award}/>
         </button>

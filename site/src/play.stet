@@ -5,12 +5,13 @@ import graphics
 import shading { Vec2, vec2 }
 import ./history/tree { Span }
 import ./look/scene { Scene }
-import ./report as reports { Report, Subject }
+import ./report as reports { Prize, Report, Subject }
 import ./visit { Request, Visit }
 import ./world { step_seconds }
 
 pub var has_gpu: Bool? = none
 pub var report = Report {}
+pub var prizes = List<Prize>()
 pub var tag_place: Vec2? = none
 pub var mark_place: Vec2? = none
 pub var subject: Subject? = none
@@ -71,6 +72,11 @@ fn publish(visit: Visit) {
   @report = Report.of(visit.world)
   @tag_place = reports.tag_place(visit.world)
   @mark_place = reports.mark_place(visit.world)
+
+  // The shelf only ever grows.
+  if @prizes.size < visit.earlier.size + visit.world.litter.ledger.shelf.size {
+    @prizes = reports.prizes(visit)
+  }
 
   @chosen = visit.exhibit?.chosen
   @is_on_stand = visit.exhibit is some(lifting) and lifting.is_on_stand()

@@ -4,6 +4,7 @@ import ./history/names { name_of }
 import ./rules/clump { Clump }
 import ./rules/fiber { Dye }
 import ./rules/judging { Ribbon }
+import ./visit { Place, Visit }
 import ./world { Target, World }
 
 // How the leading bunny is doing. `colors` are the dyes that it has enough of to count.
@@ -21,12 +22,18 @@ pub fn Leader.goal(self) -> Ribbon {
 // The clump that's on show, and the ribbon that it has won.
 pub data Subject { serial: Size, clump: Clump, ribbon: Ribbon? }
 
-pub data Prize { name: Text, ribbon: Ribbon }
+pub data Prize { place: Place, name: Text, ribbon: Ribbon }
+
+pub fn prizes(visit: Visit) -> List<Prize> {
+  visit.places().map(place => {
+    specimen = visit.prize(place)
+    Prize { place, name: name_of(specimen.clump), ribbon: specimen.ribbon }
+  })
+}
 
 // `prey` is the name of the bunny that the ferret is after.
 pub data Report {
   leader: Leader? = none,
-  prizes: List<Prize> = [],
   is_playing: Bool = false,
   is_charged: Bool = false,
   prey: Text? = none,
@@ -37,10 +44,6 @@ pub fn Report.of(world: World) -> Report {
   ledger = world.litter.ledger
   Report {
     leader: world.litter.leader().map(number => leader_of(world.litter.clump(number))),
-    prizes: ledger.shelf.map(specimen => Prize {
-      name: name_of(specimen.clump),
-      ribbon: specimen.ribbon,
-    }),
     is_playing: world.hand.is_playing(),
     is_charged: ledger.charge(:hand).abs() > 100,
     prey: world.prey().map(number => name_of(world.litter.clump(number))),

@@ -3,6 +3,8 @@
 import shading { Vec2 }
 import ./history/exhibit { Exhibit }
 import ./history/tree { Span }
+import ./motion/body { Body }
+import ./rules/judging { award }
 import ./rules/ledger { Ledger, Number, Specimen }
 import ./world { Touch, World, step_seconds }
 
@@ -10,30 +12,45 @@ import ./world { Touch, World, step_seconds }
 pub type Request =
   | touch(pointer: Int, what: Touch)
   | lift_leader
-  | show_prize(Size)
+  | bring_back(Specimen)
+  | show_prize(Place)
   | set_picked(Size)
   | choose(Span)
   | choose_at(Vec2)
   | put_back
   | leave_in_pieces
 
-// `lifted` is the exhibit's number on the floor, unless it came from the shelf. `exhibits_opened`
-// lets the page tell one exhibit from the next. `pointer` is the one that the hand follows.
+// A place on the shelf, which has the prizes from earlier visits and then those won in this one.
+pub type Place = earlier(Size) | won(Size)
+
+// Where an exhibit came from.
+pub type Origin = floor(Number) | shelf(Place)
+
+// The `earlier` prizes are no part of the world, and their fibers aren't in its ledger.
+// `exhibits_opened` lets the page tell one exhibit from the next. `pointer` is the one that the
+// hand follows.
 pub type Visit {
   pub readonly world: World,
+  pub readonly earlier: List<Specimen> = [],
   pub readonly exhibit: Exhibit? = none,
+  pub readonly origin: Origin? = none,
   pub readonly exhibits_opened: Size = 0,
-  lifted: Number? = none,
   pointer: Int = 0,
 }
   // What's on show is a clump just as it lies on the floor, or else a specimen from the shelf.
-  claim if @exhibit is some(shown) { is_from(shown, @world.litter.ledger, @lifted) }
+  claim if @exhibit is some(shown) {
+    @origin is some(origin) and is_from(shown, origin, @world.litter.ledger, @earlier)
+  }
+  // Wherever it came from, a specimen on show has the ribbon that it deserves.
+  claim if @exhibit is some(shown) and @origin is some(:shelf(_)) {
+    shown.ribbon is not none and shown.ribbon == award(shown.clump)
+  }
 
-spec fn is_from(shown: Exhibit, ledger: Ledger, lifted: Number?) -> Bool {
-  if lifted is some(number) {
-    ledger.floor.get(number)?.clump == shown.clump and shown.ribbon is none
-  } else {
-    any specimen in ledger.shelf { is_of(shown, specimen) }
+spec fn is_from(shown: Exhibit, origin: Origin, ledger: Ledger, earlier: [Specimen]) -> Bool {
+  match origin {
+    :floor(number) => ledger.floor.get(number)?.clump == shown.clump and shown.ribbon is none
+    :shelf(:earlier(k)) => k < earlier.size and is_of(shown, earlier[k])
+    :shelf(:won(k)) => k < ledger.shelf.size and is_of(shown, ledger.shelf[k])
   }
 }
 
@@ -49,16 +66,31 @@ pub fn Visit.resize(edit self, aspect: F32) {
   @world.resize(aspect)
 }
 
-pub fn Visit.handle(edit self, request: Request) {
-  claim if request is :show_prize(k) {
-    @exhibit is some(shown) and is_of(shown, @world.litter.ledger.shelf[k])
+// The places on the shelf that have a prize, oldest first.
+pub fn Visit.places(self) -> List<Place> {
+  List.filled_by(@earlier.size, k => Place.earlier(k))
+    + List.filled_by(@world.litter.ledger.shelf.size, k => Place.won(k))
+}
+
+pub fn Visit.prize(self, place: Place) -> read Specimen {
+  match place {
+    :earlier(k) => @earlier[k]
+    :won(k) => @world.litter.ledger.shelf[k]
   }
+}
+
+pub fn Visit.handle(edit self, request: Request) {
+  claim if request is :show_prize(place) { @exhibit is not none and @origin == :shelf(place) }
+
+  // No prize is lost or changed, and one that's brought back follows those before it.
+  claim @earlier == old @earlier + (if request is :bring_back(prize) { [prize] } else { [] })
+  claim @world.litter.ledger.shelf == old @world.litter.ledger.shelf
 
   // Looking at a bunny does it no harm. It's only changed by a request that comes once the viewer
   // has had time to see it on show, and nothing else on the floor is changed with it.
   spec is_seen = old @exhibit is some(shown) and shown.seconds > 0.75
   claim (request is :leave_in_pieces and is_seen) or identical(@world.litter, old @world.litter)
-  claim @world.litter.ledger.keeps_clumps_of(old @world.litter.ledger, but: old @lifted)
+  claim @world.litter.ledger.keeps_clumps_of(old @world.litter.ledger, but: (old self).lifted())
 
   // A press that lands on the ferret is a poke until the hand's next press, and meanwhile no touch
   // opens anything.
@@ -74,17 +106,18 @@ pub fn Visit.handle(edit self, request: Request) {
   match request {
     :touch(pointer, touch) => if @heeds(pointer, touch) { @touch(pointer, touch) }
     :lift_leader => if @world.litter.leader() is some(number) { @lift(number) }
-    :show_prize(k) => @show_prize(k)
+    :bring_back(prize) => @earlier.push(prize)
+    :show_prize(place) => @show_prize(place)
     :set_picked(count) => if edit @exhibit is some(shown) { shown.picked = count }
     :choose(span) => if edit @exhibit is some(shown) { shown.chosen = span }
     :choose_at(uv) => if edit @exhibit is some(shown) {
       shown.chosen = shown.leaf_at(@world.room.from_window(uv), @world.room)
     }
-    :put_back => (@exhibit, @lifted) = (none, none)
+    :put_back => (@exhibit, @origin) = (none, none)
     // Any sooner, and it may be the second half of the double click that lifted the bunny.
     :leave_in_pieces => if @exhibit is some(shown) and shown.is_on_stand() {
-      if @lifted is some(number) { @world.pick_apart(number, shown.picked) }
-      (@exhibit, @lifted) = (none, none)
+      if @lifted() is some(number) { @world.pick_apart(number, shown.picked) }
+      (@exhibit, @origin) = (none, none)
     }
   }
 }
@@ -92,6 +125,10 @@ pub fn Visit.handle(edit self, request: Request) {
 pub fn Visit.step(edit self) {
   claim if old @exhibit is not none { identical(@world, old @world) }
   claim @world.is_poking == old @world.is_poking
+
+  // Winning a prize loses or changes no other.
+  claim @earlier == old @earlier
+  claim (old @world.litter.ledger.shelf).is_prefix_of(@world.litter.ledger.shelf)
 
   // A prize that has just been won goes on show.
   claim if @world.litter.ledger.shelf.get(old @world.litter.ledger.shelf.size) is some(won) {
@@ -102,7 +139,7 @@ pub fn Visit.step(edit self) {
 
   prizes = @world.litter.ledger.shelf.size
   @world.step()
-  if @world.litter.ledger.shelf.size > prizes { @show_prize(prizes) }
+  if @world.litter.ledger.shelf.size > prizes { @show_prize(:won(prizes)) }
 }
 
 // A pointer that's pressed keeps the hand to itself, except that a finger that's only resting on
@@ -121,19 +158,29 @@ fn Visit.touch(edit self, pointer: Int, touch: Touch) {
   if is_tap and @world.litter.clump_at(@world.hand.at) is some(number) { @lift(number) }
 }
 
+// The exhibit's number on the floor, unless it came from the shelf.
+fn Visit.lifted(self) -> Number? {
+  if @origin is some(:floor(number)) { number } else { none }
+}
+
 fn Visit.lift(edit self, number: Number) {
-  @open(Exhibit(@world.litter.clump(number), @world.litter.bodies[number], none), number)
+  @open(Exhibit(@world.litter.clump(number), @world.litter.bodies[number], none), :floor(number))
 }
 
-fn Visit.show_prize(edit self, k: Size) {
-  specimen = @world.litter.ledger.shelf[k]
-  @open(Exhibit(specimen.clump, @world.litter.shelved[k], specimen.ribbon), none)
+fn Visit.show_prize(edit self, place: Place) {
+  specimen = @prize(place)
+  body = match place {
+    :earlier(_) => Body.wound(specimen.clump, @world.room.gap())
+    :won(k) => @world.litter.shelved[k]
+  }
+
+  @open(Exhibit(specimen.clump, body, specimen.ribbon), :shelf(place))
 }
 
-fn Visit.open(edit self, take shown: Exhibit, lifted: Number?) {
-  proved require is_from(shown, @world.litter.ledger, lifted)
+fn Visit.open(edit self, take shown: Exhibit, origin: Origin) {
+  proved require is_from(shown, origin, @world.litter.ledger, @earlier)
 
   @world.touch(:leave)
-  (@exhibit, @lifted) = (shown, lifted)
+  (@exhibit, @origin) = (shown, origin)
   @exhibits_opened += 1
 }

@@ -1,10 +1,11 @@
 import random { Rng }
 import shading { vec2 }
+import ./history/helpers as histories
 import ./history/names { name_of }
 import ./motion/ferret { joint_count }
 import ./motion/gathering { any_point }
 import ./motion/helpers { second_prize, third_prize }
-import ./report { Report }
+import ./report { prizes }
 import ./rules/judging { Ribbon }
 import ./world { plant }
 
@@ -86,7 +87,7 @@ test "a tuft on the ferret's back isn't opened by a slow poke, but is once the f
   expect visit.world.rounds.is_away()
   visit.handle(:touch(1, :press(visit.world.room.to_window(visit.world.litter.bodies[tuft].at))))
   visit.handle(:touch(1, :release))
-  expect visit.lifted == tuft
+  expect visit.lifted() == tuft
 }
 
 // Pokes some part of the ferret, perhaps with a thumb resting on a bunny, holds for up to a second,
@@ -205,12 +206,11 @@ test "each of two prizes is shown when it's won, and again when it's asked for" 
     visit.handle(:leave_in_pieces)
   }
 
-  expect Report.of(visit.world).prizes.map(prize => prize.ribbon) == [:third, :second]
+  expect prizes(visit).map(prize => prize.ribbon) == [:third, :second]
   for k in [1, 0, 1] {
-    visit.handle(:show_prize(k))
+    visit.handle(:show_prize(:won(k)))
     expect visit.on_show() == shows[k]
-    expect Report.of(visit.world).prizes[k].name
-      == name_of(visit.world.litter.ledger.shelf[k].clump)
+    expect prizes(visit)[k].name == name_of(visit.world.litter.ledger.shelf[k].clump)
     visit.handle(:put_back)
   }
 
@@ -230,4 +230,46 @@ test "two prizes that reach the gap together are shown one after the other" {
   }
 
   expect ribbons.sorted_by(ribbon => ribbon?.fibers else 0) == [:third, :second]
+}
+
+test "earlier prizes come first on the shelf, even two that are alike, and leave the world alone" {
+  var visit = Visit(1.6)
+  earlier = [histories.prize(3), histories.prize(0), histories.prize(3)]
+  for specimen in earlier { visit.handle(:bring_back(specimen)) }
+  expect visit.exhibit is none and visit.world.litter.ledger == first_sight.world.litter.ledger
+
+  _ = plant(edit visit.world, second_prize, vec2(720, 120))
+  visit.sweep_out()
+  expect visit.origin == :shelf(:won(0))
+  shelf = earlier[..] + visit.world.litter.ledger.shelf
+  expect prizes(visit).map(prize => prize.name) == shelf.map(specimen => name_of(specimen.clump))
+  for k, prize in prizes(visit) {
+    visit.handle(:show_prize(prize.place))
+    expect visit.exhibit?.clump == shelf[k].clump and visit.exhibit?.ribbon == shelf[k].ribbon
+
+    // This only closes it.
+    for _ in 0..60 { visit.step() }
+    floor = copy visit.world.litter.ledger.floor
+    visit.handle(:leave_in_pieces)
+    expect visit.exhibit is none and visit.world.litter.ledger.floor == floor
+  }
+}
+
+test "an earlier prize is already a round ball with its ears up when it comes out" {
+  for clump in [histories.prize(0).clump, histories.largest(), histories.deepest()] {
+    var visit = first_sight
+    visit.handle(:bring_back(histories.specimen_of(clump)))
+    visit.handle(:show_prize(:earlier(0)))
+    body = visit.exhibit?.body else panic("it's on show")
+    expect body.perk == 1 and body.sides.size == clump.size()
+
+    // It has its share of fibers on every side, and few of them are far from its surface.
+    places = List.filled_by(clump.size(), k => (body.point(k, 0) - body.at) / body.radius)
+    for toward in [vec2(1, 0), vec2(-1, 0), vec2(0, 1), vec2(0, -1)] {
+      expect places.count(place => place.dot(toward) > 0.4) > clump.size() / 10
+    }
+
+    expect places.count(place => place.length() < 1.3) > clump.size() * 8 / 10
+    expect places.count(place => place.y < -1.3) > clump.size() / 20
+  }
 }

@@ -2,6 +2,7 @@
 import shading { Vec2, Vec3, vec2, vec3 }
 import ../room { Room, gap_radius, leg_radius }
 import ../rules/clump { Clump }
+import ../rules/fiber { Fiber }
 import ../rules/judging { Ribbon }
 import ./curl { Curl, leaning, quirk }
 import ./ears
@@ -49,6 +50,26 @@ pub fn Body.loose(clump: Clump, at: Vec2) -> Body {
   }
 }
 
+// A ball that's wound afresh from a clump's history, and has had time to settle.
+pub fn Body.wound(clump: Clump, at: Vec2) -> Body {
+  var body = Body.loose(clump, at)
+  body.curls = clump.fibers.map(fiber => Curl.flat(fiber).turned(Turn.flat(quirk(fiber, 2) * 7)))
+  for arrival in clump.arrivals {
+    share = F32(arrival.clump.size()) / F32(body.sides.size + arrival.clump.size())
+    side = leaning(arrival.clump.seed)
+    body.sides.extend(arrival.clump.fibers.map(fiber => side_for(fiber, side, share)))
+  }
+
+  body.ribbon = judging.award(clump)
+  body.wind_up(clump, 0, 1)
+  body
+}
+
+// A small guest stays a patch on the side where it landed, and a large one spreads right around.
+fn side_for(fiber: Fiber, landing: Vec3, share: F32) -> Vec3 {
+  (landing + leaning(fiber) * (0.7 + share * 3)).normalize_or_zero()
+}
+
 pub fn Body.is_bunny(self) -> Bool { @curls.size >= bunny_size }
 
 // A place on the floor that the clump's fiber number `k` passes over.
@@ -65,12 +86,10 @@ pub fn Body.absorb(edit self, guest: Body, clump: Clump, share: F32) {
   shift = @turn.undo(Vec3.of(center - @at, 0))
   for edit own in @curls { own.middle -= shift }
 
-  // A small guest stays a patch on one side, and a large one spreads right around.
   side = @turn.undo(Vec3.of((guest.at - @at).normalize_or_zero(), 0))
   for arriving in guest.curls {
-    spread = leaning(clump.fibers[@curls.size]) * (0.7 + share * 3)
+    @sides.push(side_for(clump.fibers[@curls.size], side, share))
     @curls.push(arriving.turned(guest.turn).reframed(Vec3.of(center - guest.at, 0), @turn))
-    @sides.push((side + spread).normalize_or_zero())
   }
 
   @ribbon = judging.award(clump)
