@@ -1,9 +1,14 @@
 // The page: the world's canvas, and the words that lie over it.
 import browser
 import ./banner { Banner, Hint, NameTag, PreyMark }
+import ./cabinet
 import ./panel { Panel }
 import ./play { place_of }
 import ./world { Touch }
+
+// Nothing else writes to the browser's storage, and no saved prize is ever removed.
+claim never uses Storage.set except [cabinet.save]
+claim before Storage.set_file(_, file) { file is not none }
 
 fn touch(event: PointerEvent, what: Touch) { play.ask(:touch(event.id, what)) }
 

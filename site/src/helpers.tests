@@ -108,3 +108,10 @@ pub fn roll_out(tab: BrowserTab) {
     if tab.count(role(:dialog)) == 0 { herd(tab, vec2(720, -60)) }
   }
 }
+
+// Wins the first prize of a visit, which is left on show.
+pub fn win_a_prize(tab: BrowserTab) {
+  _ = grow_a_prize(tab, [vec2(360, 365), vec2(200, 595)])
+  roll_out(tab)
+  expect tab.is_visible("Back under the sofa")
+}

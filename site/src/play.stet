@@ -3,6 +3,7 @@ import browser
 import gpu
 import graphics
 import shading { Vec2, vec2 }
+import ./cabinet
 import ./history/tree { Span }
 import ./look/scene { Scene }
 import ./report as reports { Prize, Report, Subject }
@@ -25,6 +26,9 @@ var is_scene_stale = false
 var requests = List<Request>()
 
 pub fn ask(request: Request) { @requests.push(request) }
+
+// The world doesn't wait for these.
+task fill_shelf { await cabinet.load(prize => ask(:bring_back(prize))) }
 
 // A browser may take its GPU away, as after a long sleep, and then have none for a while.
 task find_gpu {
@@ -54,7 +58,7 @@ pub fn run(canvas: HTMLCanvasElement) {
     // A fast screen has frames between the steps, in which there's nothing new to draw.
     if unspent < step_seconds { continue }
     while unspent >= step_seconds {
-      visit.step()
+      step(edit visit)
       unspent -= step_seconds
     }
 
@@ -66,6 +70,13 @@ pub fn run(canvas: HTMLCanvasElement) {
       shown.draw(visit, canvas)
     }
   }
+}
+
+// A prize is saved in the very step that wins it.
+fn step(edit visit: Visit) {
+  won = visit.world.litter.ledger.shelf.size
+  visit.step()
+  for prize in visit.world.litter.ledger.shelf[won..] { cabinet.save(prize) }
 }
 
 fn publish(visit: Visit) {
