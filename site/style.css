@@ -113,6 +113,9 @@ main > header nav { display: flex; gap: 0.15rem; min-width: 0; overflow-x: auto;
   pointer-events: none;
 }
 
+/* Below the title, since a phone has the score along the bottom. */
+.toasts { --toasts-inset: max(6vh + 0.5rem, 2.5rem) auto auto 0.6rem; }
+
 main > header button { pointer-events: auto; }
 
 /* The canvas draws the exhibit behind the stage. Exhibit.stand has the same shares of the window. */
@@ -150,7 +153,7 @@ dialog.exhibit > * { margin: 0; }
 
 .exhibit h3 { margin: 0.3rem 0 -0.4rem; font-size: 1.05rem; font-style: italic; font-weight: 500; }
 .exhibit .stage { cursor: crosshair; }
-.measures { margin: 0; }
+.measures, .exhibit .alert { margin: 0; }
 .contents { display: flex; flex-wrap: wrap; gap: 0.1rem 0.9rem; margin: 0; padding: 0; list-style: none; font-size: 0.85rem; }
 .contents .swatch, .history .swatch { margin-right: 0.35rem; }
 .history { flex: 1 1 0; min-height: 7rem; font-size: 0.85rem; }

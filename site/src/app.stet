@@ -1,5 +1,6 @@
 // The page: the world's canvas, and the words that lie over it.
 import browser
+import widgets/toasts
 import ./banner { Banner, Hint, NameTag, PreyMark }
 import ./cabinet
 import ./panel { Panel }
@@ -38,5 +39,6 @@ view Page() {
         <PreyMark/>
       }
     }
+    <toasts.ToastList/>
   </main>
 }

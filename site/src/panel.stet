@@ -2,6 +2,7 @@
 import icons { Icon }
 import extra/tree_view
 import widgets/dialog
+import ./cabinet
 import ./history/names { name_of }
 import ./history/outline
 import ./motion/body { airiness }
@@ -20,6 +21,9 @@ pub view Panel(subject: Subject) {
           <p class="goal ribbon-{ribbon.name}"><Icon name={icons.award}/>{ribbon.label}</p>
         }
       </hgroup>
+      if cabinet.has_refused(subject.origin) {
+        <p class="alert warning" role="alert">"This prize couldn't be saved, so it will be gone after a reload."</p>
+      }
       <Contents clump={subject.clump}/>
       <History clump={subject.clump}/>
       if subject.ribbon is none {

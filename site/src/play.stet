@@ -76,7 +76,8 @@ pub fn run(canvas: HTMLCanvasElement) {
 fn step(edit visit: Visit) {
   won = visit.world.litter.ledger.shelf.size
   visit.step()
-  for prize in visit.world.litter.ledger.shelf[won..] { cabinet.save(prize) }
+  shelf = visit.world.litter.ledger.shelf
+  for k in won..shelf.size { cabinet.save(shelf[k], :won(k)) }
 }
 
 fn publish(visit: Visit) {
@@ -93,9 +94,9 @@ fn publish(visit: Visit) {
   @is_on_stand = visit.exhibit is some(lifting) and lifting.is_on_stand()
 
   // A subject is large, so it's only copied when there's a new one.
-  if visit.exhibit is some(shown) {
+  if visit.exhibit is some(shown) and visit.origin is some(origin) {
     if @subject?.serial == visit.exhibits_opened { return }
-    @subject = Subject { serial: visit.exhibits_opened, clump: shown.clump, ribbon: shown.ribbon }
+    @subject = Subject { serial: visit.exhibits_opened, origin, clump: shown.clump, ribbon: shown.ribbon }
   } else {
     @subject = none
   }

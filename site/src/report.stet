@@ -4,7 +4,7 @@ import ./history/names { name_of }
 import ./rules/clump { Clump }
 import ./rules/fiber { Dye }
 import ./rules/judging { Ribbon }
-import ./visit { Place, Visit }
+import ./visit { Origin, Place, Visit }
 import ./world { Target, World }
 
 // How the leading bunny is doing. `colors` are the dyes that it has enough of to count.
@@ -19,8 +19,8 @@ pub fn Leader.goal(self) -> Ribbon {
   }
 }
 
-// The clump that's on show, and the ribbon that it has won.
-pub data Subject { serial: Size, clump: Clump, ribbon: Ribbon? }
+// The clump that's on show, where it came from, and the ribbon that it has won.
+pub data Subject { serial: Size, origin: Origin, clump: Clump, ribbon: Ribbon? }
 
 pub data Prize { place: Place, name: Text, ribbon: Ribbon }
 
