@@ -1,6 +1,6 @@
 import shading { vec2 }
 import test_tabs { BrowserTab, becomes_true, css, role, wait }
-import ./helpers { brightness, color_at, look, open_world, win_a_prize }
+import ./helpers { brightness, color_at, is_within, look, open_world, win_a_prize }
 import ./history/helpers as histories
 import ./history/names { name_of }
 
@@ -151,4 +151,42 @@ test "whatever else is stored, the world runs, and a sound prize with the larges
   wait(1500ms)
   look(tab)
   expect brightness(color_at(tab, vec2(504, 560))) > 80
+}
+
+test "with 30 prizes, the title and the score show, and a finger can open the first and the last" {
+  set_time_limit(300s)
+  tab = open_world()
+  stock(tab, List.filled_by(30, saved))
+  reload(tab, 30)
+  for (width, height) in [(1440, 900), (880, 400), (640, 320), (320, 640)] {
+    tab.resize(width, height)
+    wait(60ms)
+    shelf = tab.bounding_box(css("nav"))
+    for box in tab.bounding_boxes(css("h1, .score span, header > button")) {
+      expect is_within(box, width, height) and not box.overlaps(shelf)
+    }
+
+    expect not tab.overflows_horizontally(css("h1"))
+    expect tab.bounding_boxes(css("nav button")).all(box => min(box.width, box.height) >= 24)
+  }
+
+  // Only a swipe along the shelf brings the later ones into sight.
+  shelf = tab.bounding_box(css("nav"))
+  for k in [0, 29] {
+    button = css("nav button:nth-of-type({k + 1})")
+    var swipes = 0
+    while tab.bounding_box(button).x + 24 > shelf.x + shelf.width {
+      swipes += 1
+      expect swipes <= 20
+      tab.finger_down(css("nav"), shelf.width - 5, 12.0)
+      tab.finger_move(css("nav"), 5.0, 12.0)
+      tab.finger_up()
+      wait(60ms)
+    }
+
+    expect tab.bounding_box(button).x >= shelf.x
+    tab.tap(button)
+    wait(200ms)
+    expect read_and_close(tab).starts_with(name_of(histories.prize(k).clump))
+  }
 }
