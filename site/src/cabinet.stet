@@ -19,7 +19,7 @@ var unsaved = List<Origin>()
 pub fn has_refused(origin: Origin) -> Bool { @unsaved.has(origin) }
 
 // Passes on each prize that has been saved, oldest first. A damaged one is left as it is.
-pub fn load(bring_back: fn(Specimen)) {
+pub fn load(bring_back: fn(take Specimen)) {
   files = await Storage.files(folder) else return warn("This browser won't open its saved prizes.")
   for (key, _) in files { @latest = max(@latest, time_in(key) else 0) }
 

@@ -25,10 +25,10 @@ var is_scene_stale = false
 // These wait for the next frame, so that even the quickest tap isn't missed.
 var requests = List<Request>()
 
-pub fn ask(request: Request) { @requests.push(request) }
+pub fn ask(take request: Request) { @requests.push(request) }
 
 // The world doesn't wait for these.
-task fill_shelf { await cabinet.load(prize => ask(:bring_back(prize))) }
+task fill_shelf { await cabinet.load((take prize) => ask(:bring_back(prize))) }
 
 // A browser may take its GPU away, as after a long sleep, and then have none for a while.
 task find_gpu {
@@ -53,7 +53,7 @@ pub fn run(canvas: HTMLCanvasElement) {
     unspent = min(unspent + F32((now - last_frame) / 1000.0), 4.25 * step_seconds)
     last_frame = now
     visit.resize(aspect_of(canvas))
-    for request in replace(edit @requests, []) { visit.handle(request) }
+    for request in take replace(edit @requests, []) { visit.handle(request) }
 
     // A fast screen has frames between the steps, in which there's nothing new to draw.
     if unspent < step_seconds { continue }
@@ -96,7 +96,12 @@ fn publish(visit: Visit) {
   // A subject is large, so it's only copied when there's a new one.
   if visit.exhibit is some(shown) and visit.origin is some(origin) {
     if @subject?.serial == visit.exhibits_opened { return }
-    @subject = Subject { serial: visit.exhibits_opened, origin, clump: shown.clump, ribbon: shown.ribbon }
+    @subject = Subject {
+      serial: visit.exhibits_opened,
+      origin,
+      clump: shown.clump,
+      ribbon: shown.ribbon,
+    }
   } else {
     @subject = none
   }

@@ -79,7 +79,7 @@ pub fn Visit.prize(self, place: Place) -> read Specimen {
   }
 }
 
-pub fn Visit.handle(edit self, request: Request) {
+pub fn Visit.handle(edit self, take request: Request) {
   claim if request is :show_prize(place) { @exhibit is not none and @origin == :shelf(place) }
 
   // No prize is lost or changed, and one that's brought back follows those before it.
