@@ -153,7 +153,8 @@ dialog.exhibit > * { margin: 0; }
 
 .exhibit h3 { margin: 0.3rem 0 -0.4rem; font-size: 1.05rem; font-style: italic; font-weight: 500; }
 .exhibit .stage { cursor: crosshair; }
-.measures, .exhibit .alert { margin: 0; }
+.measures { margin: 0; }
+.exhibit .alert { flex: none; margin: 0; padding: 0.2rem 0.6rem; }
 .contents { display: flex; flex-wrap: wrap; gap: 0.1rem 0.9rem; margin: 0; padding: 0; list-style: none; font-size: 0.85rem; }
 .contents .swatch, .history .swatch { margin-right: 0.35rem; }
 .history { flex: 1 1 0; min-height: 7rem; font-size: 0.85rem; }

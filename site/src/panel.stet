@@ -22,7 +22,7 @@ pub view Panel(subject: Subject) {
         }
       </hgroup>
       if cabinet.has_refused(subject.origin) {
-        <p class="alert warning" role="alert">"This prize couldn't be saved, so it will be gone after a reload."</p>
+        <p class="alert warning" role="alert">"This prize couldn't be saved."</p>
       }
       <Contents clump={subject.clump}/>
       <History clump={subject.clump}/>
