@@ -62,6 +62,7 @@ pub fn Visit.new(aspect: F32) -> Visit { Visit { world: World(aspect) } }
 
 pub fn Visit.resize(edit self, aspect: F32) {
   claim @world.is_poking == old @world.is_poking
+  claim @earlier == old @earlier and @world.litter.ledger == old @world.litter.ledger
 
   @world.resize(aspect)
 }
