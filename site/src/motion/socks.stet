@@ -78,6 +78,7 @@ pub fn Sock.rub(
   @rubbed += distance
   while @rubbed >= rub_length {
     invariant litter.ledger.keeps_clumps_of((old litter).ledger, but: none)
+    invariant litter.ledger.load() <= max((old litter).ledger.load(), limit)
 
     @rubbed -= rub_length
     if litter.ledger.sock(@dye).fibers.is_empty() { continue }
