@@ -336,11 +336,14 @@ test "the ferret's prey wears its name and a mark for as long as the hint warns 
     expect is_within(tab.bounding_box(css(".prey span")), width, 450)
   }
 
-  // The ferret spares the leader once the viewer is back.
+  // The ferret spares the leader once the viewer is back, and its tag is below where the mark was.
+  mark = tab.bounding_box(css(".prey"))
   point_at(tab, vec2(30, 600))
   wait(200ms)
   expect tab.count(css(".prey")) == 0 and tab.texts(css(".tag")) == [name]
   expect not tab.has_text(css(".hint"), "The ferret")
+  tag = tab.bounding_box(css(".tag"))
+  expect (tag.x + tag.width / 2 - mark.x - mark.width / 2).abs() < 10 and 50 < tag.y - mark.y < 150
 }
 
 test "a slipper passes in front of the gap, and darkens it" {
