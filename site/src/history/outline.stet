@@ -1,7 +1,6 @@
 // A clump's history in words, as the nested rows of a tree view.
 import extra/tree_view { Item }
-import ../motion/body { bunny_size }
-import ../rules/clump { Arrival, Clump }
+import ../rules/clump { Arrival, Clump, bunny_size }
 import ../rules/fiber { Fiber, Kind }
 import ./names { name_of }
 import ./tree { Span }

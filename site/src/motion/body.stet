@@ -1,7 +1,7 @@
 // Where a piece of fluff is, and how it moves. The ledger says what it's made of.
 import shading { Vec2, Vec3, vec2, vec3 }
 import ../room { Room, gap_radius, leg_radius }
-import ../rules/clump { Clump }
+import ../rules/clump { Clump, bunny_size }
 import ../rules/fiber { Fiber }
 import ../rules/judging { Ribbon }
 import ./curl { Curl, leaning, quirk }
@@ -11,9 +11,6 @@ import ./turn { Turn }
 // Friction slows things by this many millimeters a second in each second.
 const sliding_friction: F32 = 240.0
 const rolling_friction: F32 = 60.0
-
-// A clump of this many fibers is a dust bunny.
-pub const bunny_size = 20
 
 // `curls` has the shape of each of the clump's fibers, in the same order, and `sides` has the side
 // of the ball that each is wound onto. `ribbon` is what it would win if it were rolled out now, and

@@ -4,6 +4,9 @@
 import ./fiber { Fiber }
 import ./snag { Snag, ties }
 
+// A clump of this many fibers is a dust bunny.
+pub const bunny_size = 20
+
 // A clump as it was when it joined another, and the snag that joined them.
 pub data Arrival { clump: Clump, snag: Snag }
 
@@ -49,6 +52,8 @@ pub fn Clump.new(seed: Fiber) -> Clump {
 pub fn Clump.size(self) -> Size { @fibers.size }
 
 pub fn Clump.is_loose(self) -> Bool { @arrivals.is_empty() }
+
+pub fn Clump.is_bunny(self) -> Bool { @size() >= bunny_size }
 
 pub fn Clump.absorb(edit self, take guest: Clump, snag: Snag) {
   proved require ties(snag, @fibers, guest.fibers)

@@ -1,4 +1,5 @@
-import ./fiber { Kind }
+import ./clump { Clump }
+import ./fiber { Fiber, Kind }
 import ./ledger { Ledger, Number }
 import ./snag { Snag, Spot }
 
@@ -21,6 +22,36 @@ pub fn roll(edit ledger: Ledger, recipe: [(Kind, Int)]) -> Number {
       guest = ledger.admit(kind)
       expect ledger.join(host, guest, snag_between(ledger, host, guest))
     }
+  }
+
+  host
+}
+
+// The host's seed snags the guest's.
+pub fn tied(take host: Clump, guest: Clump) -> Clump {
+  spot = Spot { x: 0, y: 0 }
+  snag = Snag { hook: host.seed, hook_at: spot, caught: guest.seed, caught_at: spot, second: 0 }
+  if not snag.holds(host.fibers, guest.fibers) { panic("the host's seed has a hook") }
+  host.absorb(guest, snag)
+  host
+}
+
+// A clump of just these fibers, which joined the first one singly.
+pub fn made_of(recipe: [(Kind, Int)], first_id: Size = 0) -> Clump {
+  kinds = recipe.flat_map(((kind, amount)) => List.filled(amount, kind))
+  var clump = Clump(Fiber { id: first_id, kind: kinds[0] })
+  for k in 1..kinds.size {
+    clump = tied(clump, Clump(Fiber { id: first_id + k, kind: kinds[k] }))
+  }
+
+  clump
+}
+
+// Clumps of hair of these sizes join the host, one after another.
+pub fn joined_by(take host: Clump, sizes: [Int]) -> Clump {
+  for size in sizes {
+    guest = made_of([(:hair, size)], first_id: host.seed.id + host.size())
+    host = tied(host, guest)
   }
 
   host
