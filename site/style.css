@@ -38,9 +38,14 @@ main > header nav { display: flex; gap: 0.15rem; min-width: 0; overflow-x: auto;
 .dyes { display: flex; align-items: center; gap: 3px; }
 .dyes .number { margin-left: 0.35rem; }
 
-.ribbon-first { color: #ffd36b; }
-.ribbon-second { color: #d5dde8; }
-.ribbon-third { color: #eba06a; }
+.award-first { color: #ffd36b; }
+.award-second { color: #d5dde8; }
+.award-third { color: #eba06a; }
+.award-featherweight { color: #8fd3ff; }
+.award-crumb_catcher { color: #8fdc8a; }
+.award-purebred { color: #ff9bbd; }
+.award-dynasty { color: #c9a4ff; }
+.awards { display: flex; flex-wrap: wrap; gap: 0 0.8rem; }
 
 .swatch { display: inline-block; flex: none; width: 0.7rem; height: 0.7rem; border: 1.5px solid var(--dye); border-radius: 50%; background: var(--dye); }
 .swatch.lacking { background: none; opacity: 0.55; }

@@ -8,6 +8,7 @@ import ./history/exhibit { Exhibit }
 import ./history/names
 import ./history/outline
 import ./room { Room }
+import ./rules/awards { Awards }
 import ./rules/fiber { Kind }
 import ./world { World }
 
@@ -161,7 +162,7 @@ test "a click on a bunny unravels it into a tree, which can be left in pieces" {
   set_time_limit(300s)
   world = World(1.6)
   number = world.litter.leader() else panic("there are bunnies")
-  expected = Exhibit(world.litter.clump(number), world.litter.bodies[number], none)
+  expected = Exhibit(world.litter.clump(number), world.litter.bodies[number], Awards {})
   (stand, pieces) = (expected.stand(world.room), expected.clump.arrivals.size)
 
   tab = open_world()

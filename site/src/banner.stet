@@ -1,5 +1,6 @@
 // The words that lie over the world: the title, the score, the prizes won and a hint.
 import icons { Icon }
+import ./emblem { AwardName, Emblem }
 import ./play
 import ./report { Leader }
 import ./rules/fiber { Dye }
@@ -10,11 +11,11 @@ pub view Banner() {
     <nav aria-label="Prizes">
       for k, prize in play.prizes key k {
         <button
-          class="ghost icon small ribbon-{prize.ribbon.name}"
-          aria-label="{prize.ribbon.label}: {prize.name}"
+          class="ghost icon small"
+          aria-label="{prize.awards.in_words()}: {prize.name}"
           on.click={play.ask(:show_prize(prize.place))}
         >
-          <Icon name={icons.award}/>
+          <Emblem award={prize.awards.list()[0]}/>
         </button>
       }
     </nav>
@@ -26,7 +27,7 @@ view Score(leader: Leader) {
   live goal = leader.goal()
 
   <div class="score">
-    <span class="goal ribbon-{@goal.name}"><Icon name={icons.award}/>{@goal.label}</span>
+    <AwardName award={:ribbon(@goal)}/>
     <progress aria-label="Fibers" max={@goal.fibers} value={leader.fibers}></progress>
     <span class="number">"{leader.fibers.with_commas()} of {@goal.fibers} fibers"</span>
     <span class="dyes">

@@ -86,7 +86,9 @@ test "two saved prizes that are alike in every way are both on the shelf" {
   reload(tab, 2)
   [first, second] = read_shelf(tab) else panic("there are two")
   expect first == second and tab.count(css(".toast")) == 0
-  expect first.starts_with("{name_of(histories.prize(5).clump)} Third prize 300 fibers, 352 mg")
+  expect first.starts_with(
+    "{name_of(histories.prize(5).clump)} Third prize Featherweight 300 fibers, 352 mg"
+  )
   expect first.contains("red wool snagged by hair at 0:01")
 }
 

@@ -1,8 +1,8 @@
 // What the page shows beside an exhibit.
-import icons { Icon }
 import extra/tree_view
 import widgets/dialog
 import ./cabinet
+import ./emblem { AwardName }
 import ./history/names { name_of }
 import ./history/outline
 import ./motion/body { airiness }
@@ -17,8 +17,10 @@ pub view Panel(subject: Subject) {
     <aside>
       <hgroup>
         <h2>{name_of(subject.clump)}</h2>
-        if subject.ribbon is some(ribbon) {
-          <p class="goal ribbon-{ribbon.name}"><Icon name={icons.award}/>{ribbon.label}</p>
+        if not subject.awards.is_empty() {
+          <p class="awards">
+            for award in subject.awards.list() key award.label() { <AwardName award={award}/> }
+          </p>
         }
       </hgroup>
       if cabinet.has_refused(subject.origin) {
@@ -26,7 +28,7 @@ pub view Panel(subject: Subject) {
       }
       <Contents clump={subject.clump}/>
       <History clump={subject.clump}/>
-      if subject.ribbon is none {
+      if subject.awards.is_empty() {
         <Picking pieces={subject.clump.arrivals.size}/>
       } else {
         <button class="primary" autofocus on.click={play.ask(:put_back)}>

@@ -100,7 +100,7 @@ fn publish(visit: Visit) {
       serial: visit.exhibits_opened,
       origin,
       clump: shown.clump,
-      ribbon: shown.ribbon,
+      awards: shown.awards,
     }
   } else {
     @subject = none

@@ -168,7 +168,7 @@ fn Game.herd(edit self) {
   litter = @visit.world.litter
   leader = litter.bodies[litter.leader() else return @rub_a_sock()]
   other = litter.bodies[@rng.choice(litter.bunnies()) else panic("there's the leader")]
-  goal = if leader.ribbon is none { other.at } else { @visit.world.room.gap() - vec2(0, 60) }
+  goal = if leader.awards.ribbon is none { other.at } else { @visit.world.room.gap() - vec2(0, 60) }
   heading = (goal - leader.at).normalize_or_zero()
   @stroke([leader.at - heading * 60, leader.at + heading * 200], 36)
 }

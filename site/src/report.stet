@@ -1,6 +1,7 @@
 // What the page says about the world, in words and numbers.
 import shading { Vec2, vec2 }
 import ./history/names { name_of }
+import ./rules/awards { Awards }
 import ./rules/clump { Clump }
 import ./rules/fiber { Dye }
 import ./rules/judging { Ribbon }
@@ -19,15 +20,15 @@ pub fn Leader.goal(self) -> Ribbon {
   }
 }
 
-// The clump that's on show, where it came from, and the ribbon that it has won.
-pub data Subject { serial: Size, origin: Origin, clump: Clump, ribbon: Ribbon? }
+// The clump that's on show, where it came from, and the awards that it has won.
+pub data Subject { serial: Size, origin: Origin, clump: Clump, awards: Awards }
 
-pub data Prize { place: Place, name: Text, ribbon: Ribbon }
+pub data Prize { place: Place, name: Text, awards: Awards }
 
 pub fn prizes(visit: Visit) -> List<Prize> {
   visit.places().map(place => {
     specimen = visit.prize(place)
-    Prize { place, name: name_of(specimen.clump), ribbon: specimen.ribbon }
+    Prize { place, name: name_of(specimen.clump), awards: specimen.awards }
   })
 }
 
@@ -56,7 +57,7 @@ fn leader_of(clump: Clump) -> Leader {
     name: name_of(clump),
     fibers: clump.size(),
     colors: Dye.all.filter(dye => judging.count(clump, dye.wool) >= judging.fibers_for_a_color),
-    ribbon: judging.award(clump),
+    ribbon: judging.best_ribbon(clump),
   }
 }
 

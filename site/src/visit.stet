@@ -4,7 +4,7 @@ import shading { Vec2 }
 import ./history/exhibit { Exhibit }
 import ./history/tree { Span }
 import ./motion/body { Body }
-import ./rules/judging { award }
+import ./rules/awards { Awards }
 import ./rules/ledger { Ledger, Number, Specimen }
 import ./world { Touch, World, step_seconds }
 
@@ -41,21 +41,21 @@ pub type Visit {
   claim if @exhibit is some(shown) {
     @origin is some(origin) and is_from(shown, origin, @world.litter.ledger, @earlier)
   }
-  // Wherever it came from, a specimen on show has the ribbon that it deserves.
+  // Wherever it came from, a specimen on show has an award, and just those that it deserves.
   claim if @exhibit is some(shown) and @origin is some(:shelf(_)) {
-    shown.ribbon is not none and shown.ribbon == award(shown.clump)
+    not shown.awards.is_empty() and shown.awards == Awards.of(shown.clump)
   }
 
 spec fn is_from(shown: Exhibit, origin: Origin, ledger: Ledger, earlier: [Specimen]) -> Bool {
   match origin {
-    :floor(number) => ledger.floor.get(number)?.clump == shown.clump and shown.ribbon is none
+    :floor(number) => ledger.floor.get(number)?.clump == shown.clump and shown.awards.is_empty()
     :shelf(:earlier(k)) => k < earlier.size and is_of(shown, earlier[k])
     :shelf(:won(k)) => k < ledger.shelf.size and is_of(shown, ledger.shelf[k])
   }
 }
 
 spec fn is_of(shown: Exhibit, specimen: Specimen) -> Bool {
-  shown.clump == specimen.clump and shown.ribbon == specimen.ribbon
+  shown.clump == specimen.clump and shown.awards == specimen.awards
 }
 
 pub fn Visit.new(aspect: F32) -> Visit { Visit { world: World(aspect) } }
@@ -165,7 +165,10 @@ fn Visit.lifted(self) -> Number? {
 }
 
 fn Visit.lift(edit self, number: Number) {
-  @open(Exhibit(@world.litter.clump(number), @world.litter.bodies[number], none), :floor(number))
+  @open(
+    Exhibit(@world.litter.clump(number), @world.litter.bodies[number], Awards {}),
+    :floor(number),
+  )
 }
 
 fn Visit.show_prize(edit self, place: Place) {
@@ -175,7 +178,7 @@ fn Visit.show_prize(edit self, place: Place) {
     :won(k) => @world.litter.shelved[k]
   }
 
-  @open(Exhibit(specimen.clump, body, specimen.ribbon), :shelf(place))
+  @open(Exhibit(specimen.clump, body, specimen.awards), :shelf(place))
 }
 
 fn Visit.open(edit self, take shown: Exhibit, origin: Origin) {

@@ -189,7 +189,7 @@ fn Visit.sweep_out(edit self) {
 fn Visit.on_show(self) -> (Size, Ribbon?, Size) {
   shown = @exhibit else panic("something is on show")
   expect shown.body.curls.size == shown.clump.size()
-  (shown.clump.seed.id, shown.ribbon, shown.clump.size())
+  (shown.clump.seed.id, shown.awards.ribbon, shown.clump.size())
 }
 
 test "each of two prizes is shown when it's won, and again when it's asked for" {
@@ -206,7 +206,7 @@ test "each of two prizes is shown when it's won, and again when it's asked for" 
     visit.handle(:leave_in_pieces)
   }
 
-  expect prizes(visit).map(prize => prize.ribbon) == [:third, :second]
+  expect prizes(visit).map(prize => prize.awards.ribbon) == [:third, :second]
   for k in [1, 0, 1] {
     visit.handle(:show_prize(:won(k)))
     expect visit.on_show() == shows[k]
@@ -225,7 +225,7 @@ test "two prizes that reach the gap together are shown one after the other" {
   _ = plant(edit visit.world, second_prize, vec2(840, -20))
   for _ in 0..2 {
     visit.step()
-    ribbons.push(visit.exhibit?.ribbon)
+    ribbons.push(visit.exhibit?.awards.ribbon)
     visit.handle(:put_back)
   }
 
@@ -245,7 +245,7 @@ test "earlier prizes come first on the shelf, even two that are alike, and leave
   expect prizes(visit).map(prize => prize.name) == shelf.map(specimen => name_of(specimen.clump))
   for k, prize in prizes(visit) {
     visit.handle(:show_prize(prize.place))
-    expect visit.exhibit?.clump == shelf[k].clump and visit.exhibit?.ribbon == shelf[k].ribbon
+    expect visit.exhibit?.clump == shelf[k].clump and visit.exhibit?.awards == shelf[k].awards
 
     // This only closes it.
     for _ in 0..60 { visit.step() }

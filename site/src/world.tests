@@ -63,7 +63,7 @@ fn grow_a_prize() -> World {
   world.scrub(:red, 36)
   world.scrub(:gold, 36)
   for _ in 0..20 {
-    if world.leader().ribbon is not none { break }
+    if world.leader().awards.ribbon is not none { break }
     others = world.litter.bunnies().filter(number => number != world.litter.leader())
     next = others.max_by(number => world.litter.clump(number).size()) else break
     world.herd(world.litter.bodies[next].at)
@@ -74,7 +74,7 @@ fn grow_a_prize() -> World {
 
 test "a viewer can grow a prize specimen, and roll it out through the gap" {
   var world = grow_a_prize()
-  expect world.litter.bodies.any((_, body) => body.ribbon is not none)
+  expect world.litter.bodies.any((_, body) => body.awards.ribbon is not none)
   expect world.litter.ledger.shelf.is_empty()
 
   for _ in 0..12 {
@@ -90,8 +90,8 @@ test "the gap lets nothing out but a prize, and only while the viewer is steerin
   var world = grow_a_prize()
   world.touch(:leave)
   world.run(5)
-  world.litter.set_places(body => if body.ribbon is none { body.at } else { vec2(720, 30) })
-  world.litter.set_velocities((body, _) => if body.ribbon is none {
+  world.litter.set_places(body => if body.awards.ribbon is none { body.at } else { vec2(720, 30) })
+  world.litter.set_velocities((body, _) => if body.awards.ribbon is none {
     body.velocity
   } else {
     vec2(0, -900)

@@ -2,20 +2,20 @@
 import shading { Vec2, cos, sin, smoothstep, vec2 }
 import ../motion/body { Body }
 import ../room { Room }
+import ../rules/awards { Awards }
 import ../rules/clump { Clump }
-import ../rules/judging { Ribbon }
 import ./tree { Span, Tree }
 
 const lifting_seconds: F32 = 0.9
 const unravelling_seconds: F32 = 3.0
 const flying_seconds: F32 = 1.2
 
-// `ribbon` is the one that it has won, so a clump from the floor has none. `flown` says how far
+// `awards` are those that it has won, so a clump from the floor has none. `flown` says how far
 // each arrival has gone toward its branch, from 0.0 to 1.0. The viewer has asked for the last
 // `picked` of them to come off, and so far `loosened` have.
 pub type Exhibit {
   pub readonly clump: Clump,
-  pub readonly ribbon: Ribbon?,
+  pub readonly awards: Awards,
   pub readonly body: Body,
   pub readonly tree: Tree,
   pub readonly flown: List<F32>,
@@ -25,12 +25,12 @@ pub type Exhibit {
   loosened: F32 = 0,
 }
 
-pub fn Exhibit.new(clump: Clump, body: Body, ribbon: Ribbon?) -> Exhibit {
+pub fn Exhibit.new(clump: Clump, body: Body, awards: Awards) -> Exhibit {
   require not clump.is_loose()
 
   Exhibit {
     clump,
-    ribbon,
+    awards,
     body: Body { ..body, velocity: Vec2.zero() },
     tree: Tree.of(clump),
     flown: List.filled(clump.arrivals.size, F32(0)),

@@ -1,6 +1,5 @@
 import ../rules/clump { Clump }
 import ../rules/fiber { Fiber, Kind }
-import ../rules/judging
 import ../rules/ledger { Specimen }
 import ../rules/snag { Snag, Spot }
 
@@ -55,8 +54,7 @@ pub fn prize(seed_id: Size) -> Specimen {
 }
 
 pub fn specimen_of(clump: Clump) -> Specimen {
-  ribbon = judging.award(clump) else panic("it deserves a ribbon")
-  Specimen.of(clump, ribbon) else panic("that's its ribbon")
+  Specimen.of(clump) else panic("it deserves an award")
 }
 
 // Equals join equals, eleven times over, which is as deep as a floor's fibers can go.

@@ -8,24 +8,26 @@ import ../rules/judging { Ribbon }
 import ../rules/ledger { Specimen }
 import ../rules/snag { Snag, ties }
 
-// A name, contents and a weight all follow from the history, so they aren't written down.
-pub data Record { ribbon: Ribbon, history: History }
+// A name, contents, a weight and rosettes all follow from the history, so they aren't written down.
+pub data Record { ribbon: Ribbon?, history: History }
 pub data History { seed: Fiber, joins: List<Join> }
 pub data Join { guest: History, snag: Snag }
 
 Record is Json { is_saved = true }
 
 pub fn Record.of(specimen: Specimen) -> Record {
-  Record { ribbon: specimen.ribbon, history: History.of(specimen.clump) }
+  Record { ribbon: specimen.awards.ribbon, history: History.of(specimen.clump) }
 }
 
-// Gives none if the record breaks a rule of histories, snags or ribbons.
+// Gives none if the record breaks a rule of histories, snags or awards.
 pub fn Record.specimen(self) -> Specimen? {
-  clump = try @history.replay()
-  if could_have_grown(clump) { Specimen.of(clump, @ribbon) } else { none }
+  claim if result is some(prize) { prize.awards.ribbon == @ribbon }
+
+  prize = try Specimen.of(try @history.replay())
+  if could_have_grown(prize.clump) and prize.awards.ribbon == @ribbon { prize } else { none }
 }
 
-// A prize comes back with the same history, contents and ribbon.
+// A prize comes back with the same history, contents and awards.
 pub proof fn comes_back_as_it_was_won(prize: Specimen) {
   require prize.clump.size() <= 2600 and could_have_grown(prize.clump)
   claim Record.of(prize).specimen() == prize

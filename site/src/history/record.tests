@@ -1,4 +1,5 @@
 import ../rules/fiber { Kind }
+import ../rules/helpers as clumps
 import ../rules/snag { Spot }
 import ./helpers { Joins, deepest, grown, largest, prize, specimen_of }
 
@@ -88,4 +89,29 @@ test "a history that's nested any number of times gives no specimen, and no pani
     text = "\{\"ribbon\":\"third\",\"history\":{history}}"
     expect read_back(text) is none and (depth > 10 or json.try_decode<Record>(text) is not none)
   }
+}
+
+test "a prize with only a rosette comes back, but not with a ribbon, nor once it deserves nothing" {
+  airy = clumps.made_of([(:hair, 40), (:lint, 32), (:fur, 28)])
+  expect read_back(write(specimen_of(airy))) == specimen_of(airy)
+  expect Record { ribbon: :third, history: History.of(airy) }.specimen() is none
+  expect Record { ribbon: none, history: with_a_hair(History.of(airy), false) }.specimen() is none
+}
+
+// A record as it was written before there were rosettes, of 25 red wool, 25 blue wool and 250 lint.
+fn old_record(ribbon: Str) -> Text {
+  seed = `{"id":0,"kind":"red_wool"}`
+  joins = List.filled_by(299, k => {
+    kind = if k < 24 { "red_wool" } else if k < 49 { "blue_wool" } else { "lint" }
+    (fiber, spot) = ("\{\"id\":{k + 1},\"kind\":\"{kind}\"}", `{"x":0,"y":0}`)
+    snag = "\"hook\":{seed},\"hook_at\":{spot},\"caught\":{fiber},\"caught_at\":{spot}"
+    "\{\"guest\":\{\"seed\":{fiber},\"joins\":[]},\"snag\":\{{snag},\"second\":1}}"
+  })
+
+  "\{\"ribbon\":{ribbon},\"history\":\{\"seed\":{seed},\"joins\":[{joins.join(",")}]}}"
+}
+
+test "an old prize gains its rosette, which doesn't make up for a wrong or a missing ribbon" {
+  expect read_back(old_record(`"third"`))?.awards.in_words() == "Third prize and Featherweight"
+  for wrong in [`"second"`, `"fourth"`, "null"] { expect read_back(old_record(wrong)) is none }
 }

@@ -1,4 +1,4 @@
-// The eyes and the nose of a bunny that has earned a ribbon.
+// The eyes and the nose of a bunny that has earned an award.
 import gpu
 import graphics { RenderPass }
 import shading { Quad, Rgba, Vec2, fract, rgb, sin, smoothstep, vec2 }

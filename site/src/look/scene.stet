@@ -114,7 +114,7 @@ fn Scene.draw_exhibit(self, edit pass: RenderPass, shown: Exhibit, room: Room) {
   boughs.draw(edit pass, @plain_ribbon, display.boughs_of(shown), stand, shown.seconds, @pixel_size)
   @draw_clumps(edit pass, layers, shown.seconds)
   strands.draw(edit pass, @wispy_ribbon, layers.loose, @pixel_size)
-  if shown.ribbon is some(ribbon) {
+  if shown.awards.ribbon is some(ribbon) {
     showcase.draw_rosette(
       edit pass,
       ribbon,

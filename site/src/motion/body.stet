@@ -1,9 +1,9 @@
 // Where a piece of fluff is, and how it moves. The ledger says what it's made of.
 import shading { Vec2, Vec3, vec2, vec3 }
 import ../room { Room, gap_radius, leg_radius }
+import ../rules/awards { Awards }
 import ../rules/clump { Clump, bunny_size }
 import ../rules/fiber { Fiber }
-import ../rules/judging { Ribbon }
 import ./curl { Curl, leaning, quirk }
 import ./ears
 import ./turn { Turn }
@@ -13,8 +13,8 @@ const sliding_friction: F32 = 240.0
 const rolling_friction: F32 = 60.0
 
 // `curls` has the shape of each of the clump's fibers, in the same order, and `sides` has the side
-// of the ball that each is wound onto. `ribbon` is what it would win if it were rolled out now, and
-// `perk` is how far its ears are up, from 0.0 to 1.0. Something that has just been picked apart
+// of the ball that each is wound onto. `awards` are what it would win if it were rolled out now,
+// and `perk` is how far its ears are up, from 0.0 to 1.0. Something that has just been picked apart
 // snags nothing for `shy_seconds`, which gives the pieces time to scatter.
 pub data Body {
   at: Vec2,
@@ -23,7 +23,7 @@ pub data Body {
   radius: F32,
   curls: List<Curl>,
   sides: List<Vec3>,
-  ribbon: Ribbon? = none,
+  awards: Awards = Awards {},
   perk: F32 = 0,
   shy_seconds: F32 = 0,
 }
@@ -32,9 +32,9 @@ pub spec fn Body.has_shapes_for(self, clump: Clump) -> Bool {
   @curls.size == clump.fibers.size and @sides.size == clump.fibers.size
 }
 
-// It has a shape for each of the clump's fibers, and wears the ribbon that the judges would award.
+// It has a shape for each of the clump's fibers, and the awards that the judges would give it.
 pub spec fn Body.fits(self, clump: Clump) -> Bool {
-  @has_shapes_for(clump) and @ribbon == judging.award(clump)
+  @has_shapes_for(clump) and @awards == Awards.of(clump)
 }
 
 pub fn Body.loose(clump: Clump, at: Vec2) -> Body {
@@ -57,7 +57,7 @@ pub fn Body.wound(clump: Clump, at: Vec2) -> Body {
     body.sides.extend(arrival.clump.fibers.map(fiber => side_for(fiber, side, share)))
   }
 
-  body.ribbon = judging.award(clump)
+  body.awards = Awards.of(clump)
   body.wind_up(clump, 0, 1)
   body
 }
@@ -77,7 +77,7 @@ pub fn Body.point(self, k: Int, t: F32) -> Vec2 { @at + @turn.apply(@curls[k].po
 pub fn Body.absorb(edit self, guest: Body, clump: Clump, share: F32) {
   claim @curls.size == old @curls.size + guest.curls.size
   claim @sides.size == old @sides.size + guest.curls.size
-  claim @ribbon == judging.award(clump)
+  claim @awards == Awards.of(clump)
 
   center = @at.mix(guest.at, share)
   shift = @turn.undo(Vec3.of(center - @at, 0))
@@ -89,7 +89,7 @@ pub fn Body.absorb(edit self, guest: Body, clump: Clump, share: F32) {
     @curls.push(arriving.turned(guest.turn).reframed(Vec3.of(center - guest.at, 0), @turn))
   }
 
-  @ribbon = judging.award(clump)
+  @awards = Awards.of(clump)
   (@at, @velocity) = (center, @velocity.mix(guest.velocity, share))
 }
 
@@ -108,7 +108,7 @@ pub fn Body.give_up(edit self, piece: Clump) -> Body {
   if not piece.is_loose() {
     leaving.curls = @curls[kept..].map(own => Curl { ..own, middle: own.middle - middle })
     (leaving.sides, leaving.turn) = (piece.fibers.map(leaning), @turn)
-    leaving.ribbon = judging.award(piece)
+    leaving.awards = Awards.of(piece)
   }
 
   // Airy things stop sooner, so they're thrown harder.
@@ -126,7 +126,7 @@ pub fn Body.wind_up(edit self, clump: Clump, charge: Int, amount: F32) {
   @radius += (radius_of(clump) - @radius) * amount
   if clump.is_loose() { return }
   bristle = min(F32(charge).abs() / F32(clump.size() + 20) * 1.5, 1.0)
-  is_perked = @ribbon is not none and @velocity.length() < 130
+  is_perked = not @awards.is_empty() and @velocity.length() < 130
   @perk += ((if is_perked { 1.0 } else { 0.0 }) - @perk) * amount
   for k, edit own in @curls {
     fiber = clump.fibers[k]
@@ -193,7 +193,7 @@ pub fn Body.travel(edit self, clump: Clump, seconds: F32) {
 
 // Only a prize specimen can roll out, and only through the gap in the fringe.
 pub fn Body.can_leave(self, room: Room) -> Bool {
-  @ribbon is not none and (@at.x - room.gap().x).abs() < gap_radius
+  not @awards.is_empty() and (@at.x - room.gap().x).abs() < gap_radius
 }
 
 // Air that's squeezed along the walls and the fringe eases fluff away, so that none gets stuck.

@@ -1,4 +1,4 @@
-// A bunny that has earned a ribbon pricks up two ears, of its own fibers, whenever it sits still.
+// A bunny that has earned an award pricks up two ears, of its own fibers, whenever it sits still.
 import shading { Vec2, Vec3, direction, sin, vec2 }
 import ../rules/fiber { Fiber }
 import ./curl { Curl, quirk }

@@ -11,6 +11,9 @@ pub const second_prize: [(Kind, Int); _] = [
   (:red_wool, 25), (:blue_wool, 25), (:gold_wool, 25), (:green_wool, 25), (:lint, 449),
 ]
 
+// This just earns a rosette, and no ribbon.
+pub const featherweight: [(Kind, Int); _] = [(:hair, 39), (:lint, 32), (:fur, 28)]
+
 // Joins two things by their seeds, the first of which has a hook.
 pub fn tie(edit litter: Litter, one: Number, other: Number) {
   (hook, caught) = (litter.clump(one).seed, litter.clump(other).seed)

@@ -1,9 +1,9 @@
 // All the fluff on the floor. Each change goes through the ledger first, and the bodies follow it.
 import shading { Vec2 }
 import ../room { Room }
+import ../rules/awards { Awards }
 import ../rules/clump { Clump }
 import ../rules/fiber { Dye, Kind }
-import ../rules/judging
 import ../rules/ledger { Fluff, Holder, Ledger, Number }
 import ../rules/snag { Snag }
 import ./air { Air }
@@ -81,7 +81,7 @@ pub fn Litter.pick_apart(edit self, number: Number, count: Int) -> List<Number> 
   }
 
   rest = @ledger.floor[number].clump
-  @bodies[number].ribbon = judging.award(rest)
+  @bodies[number].awards = Awards.of(rest)
   if rest.is_loose() { @bodies[number] = Body.loose(rest, @bodies[number].at) }
   pieces
 }
@@ -141,7 +141,7 @@ pub fn Litter.clump_at(self, at: Vec2) -> Number? {
 
 // The bunny with the best ribbon, or else the largest.
 pub fn Litter.leader(self) -> Number? {
-  @bunnies().max_by(number => (@bodies[number].ribbon?.fibers else 0, @clump(number).size()))
+  @bunnies().max_by(number => (@bodies[number].awards.ribbon?.fibers else 0, @clump(number).size()))
 }
 
 // ## Motion

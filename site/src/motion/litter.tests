@@ -1,5 +1,5 @@
 import shading { direction, vec2 }
-import ./helpers { drop, roll, second_prize, third_prize, tie }
+import ./helpers { drop, featherweight, roll, second_prize, third_prize, tie }
 
 const space = Room(1.6, 0)
 
@@ -84,17 +84,20 @@ test "the pieces that are picked off a clump scatter, and the rest stays as it w
   expect litter.pick_apart(number, 99).size == 6 and litter.bodies.size == 11
 }
 
+// This is too dense for Featherweight, so its ribbon is all that it has.
+const only_third: [(Kind, Int); _] = [(:red_wool, 25), (:blue_wool, 25), (:hair, 249)]
+
 test "a bunny wears a ribbon and pricks up its ears only while it has earned them" {
   var litter = Litter()
-  number = roll(edit litter, third_prize, vec2(600, 300))
-  expect (litter.bodies[number].ribbon, litter.bodies[number].perk) == (:third, 1)
+  number = roll(edit litter, only_third, vec2(600, 300))
+  expect (litter.bodies[number].awards.ribbon, litter.bodies[number].perk) == (:third, 1)
 
   [lint] = litter.pick_apart(number, 1) else panic("one piece came off")
   litter.wind_up(1)
-  expect (litter.bodies[number].ribbon, litter.bodies[number].perk) == (none, 0)
+  expect (litter.bodies[number].awards.ribbon, litter.bodies[number].perk) == (none, 0)
 
   tie(edit litter, number, lint)
-  expect litter.bodies[number].ribbon == :third
+  expect litter.bodies[number].awards.ribbon == :third
 }
 
 test "a prize that's picked off a larger one has its own ribbon again" {
@@ -103,7 +106,8 @@ test "a prize that's picked off a larger one has its own ribbon again" {
   guest = roll(edit litter, third_prize, vec2(700, 300))
   tie(edit litter, guest, host)
   [piece] = litter.pick_apart(host, 1) else panic("one piece came off")
-  expect (litter.bodies[host].ribbon, litter.bodies[piece].ribbon) == (:second, :third)
+  expect (litter.bodies[host].awards.ribbon, litter.bodies[piece].awards.ribbon)
+    == (:second, :third)
 }
 
 // Whether a clump that's thrown at the fringe, this far from the middle of the gap, gets out.
@@ -124,7 +128,25 @@ test "the gap opens for a prize, but the fringe doesn't, and nor does it for wha
   expect gets_out(third_prize, -150) and gets_out(third_prize, 150)
   expect not gets_out(third_prize, -190) and not gets_out(third_prize, 190)
   expect not gets_out(third_prize, 0, is_gap_open: false)
-  expect not gets_out(third_prize, 0, picked: 1)
+  expect gets_out(only_third, 0) and not gets_out(only_third, 0, picked: 1)
+}
+
+test "a rosette alone opens the gap, until one more hair loses it, and again once that's picked off" {
+  outgrown = featherweight[..] + [(Kind.hair, 1)]
+  expect gets_out(featherweight, 0) and not gets_out(outgrown, 0)
+  expect gets_out(outgrown, 0, picked: 1) and gets_out(third_prize, 0, picked: 1)
+}
+
+test "a rosette alone raises a bunny's ears, for as long as it's held" {
+  var litter = Litter()
+  number = roll(edit litter, featherweight, vec2(600, 300))
+  expect litter.bodies[number].awards == Awards { rosettes: [:featherweight] }
+  expect litter.bodies[number].perk == 1
+
+  hair = drop(edit litter, :hair, vec2(600, 300))
+  tie(edit litter, number, hair)
+  litter.wind_up(1)
+  expect litter.bodies[number].awards.is_empty() and litter.bodies[number].perk == 0
 }
 
 test "the leader is the bunny with the best ribbon, or else the largest" {

@@ -1,4 +1,4 @@
-// What makes a prize specimen: it has to be large, and to have wool from several socks.
+// What earns a ribbon: a clump has to be large, and to have wool from several socks.
 import ./clump { Clump }
 import ./fiber { Dye, Fiber, Kind }
 
@@ -24,7 +24,7 @@ pub fn deserves(clump: Clump, ribbon: Ribbon) -> Bool {
 }
 
 // The best ribbon that a clump deserves.
-pub fn award(clump: Clump) -> Ribbon? {
+pub fn best_ribbon(clump: Clump) -> Ribbon? {
   claim every ribbon: Ribbon {
     deserves(clump, ribbon) == (result is some(best) and Int(ribbon) <= Int(best))
   }

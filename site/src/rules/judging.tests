@@ -5,7 +5,7 @@ fn award_for(lint: Int, colors_in_it: Int, of_each: Int) -> Ribbon? {
   var ledger = Ledger()
   wool = Dye.all[..colors_in_it].map(dye => (dye.wool, of_each))
   number = roll(edit ledger, wool + [(Kind.lint, lint)])
-  award(ledger.floor[number].clump)
+  best_ribbon(ledger.floor[number].clump)
 }
 
 test "a ribbon takes both enough fibers and enough colors" {

@@ -1,8 +1,8 @@
 // The record of where every fiber and all of the charge is. Other modules can only change a Ledger
 // through these methods, so its rules hold whatever the wind, the ferret or the viewer does.
+import ./awards { Awards }
 import ./clump { Arrival, Clump }
 import ./fiber { Dye, Fiber, Kind }
-import ./judging { Ribbon, award }
 import ./snag { Snag, ties }
 
 pub const fibers_per_sock = 160
@@ -16,12 +16,13 @@ pub data Fluff { clump: Clump, charge: Int = 0 }
 pub data Sock { fibers: List<Fiber> = [], charge: Int = 0 }
 
 // A clump that has been rolled out from under the sofa, and judged.
-pub type Specimen { pub readonly clump: Clump, pub readonly ribbon: Ribbon }
-  claim award(@clump) == @ribbon
+pub type Specimen { pub readonly clump: Clump, pub readonly awards: Awards }
+  claim @awards == Awards.of(@clump) and not @awards.is_empty()
 
-// Gives none unless this is the best ribbon that the clump deserves.
-pub fn Specimen.of(take clump: Clump, ribbon: Ribbon) -> Specimen? {
-  if award(clump) == ribbon { Specimen { clump, ribbon } } else { none }
+// Gives none if the clump deserves no award.
+pub fn Specimen.of(take clump: Clump) -> Specimen? {
+  awards = Awards.of(clump)
+  if awards.is_empty() { none } else { Specimen { clump, awards } }
 }
 
 // Whatever can hold a charge. The ground is the floorboards, into which charge slowly leaks.
@@ -217,13 +218,15 @@ pub fn Ledger.pick(edit self, number: Number) -> Number? {
   @next_number - 1
 }
 
-// Moves a clump to the shelf, whole, if it has earned a ribbon. Its charge goes to the ground.
+// Moves a clump to the shelf, whole, if it has earned an award. Its charge goes to the ground.
 pub fn Ledger.shelve(edit self, number: Number) -> Bool {
-  claim result == ((old @floor).get(number) is some(fluff) and award(fluff.clump) is not none)
+  claim result
+    == ((old @floor).get(number) is some(fluff) and not Awards.of(fluff.clump).is_empty())
   claim if result {
     prize = (old @floor)[number]
-    award(prize.clump) is some(ribbon)
-      and @shelf == old @shelf + [Specimen { clump: prize.clump, ribbon }]
+    Specimen.of(prize.clump) is some(specimen)
+      and specimen.clump == prize.clump
+      and @shelf == old @shelf + [specimen]
       and not @floor.has(number)
       and @load() == (old self).load() - prize.clump.size()
       and @ground_charge == old @ground_charge + prize.charge
@@ -240,10 +243,11 @@ pub fn Ledger.shelve(edit self, number: Number) -> Bool {
   })
 
   if not @floor.has(number) { return false }
-  ribbon = award(@floor[number].clump) else return false
+  awards = Awards.of(@floor[number].clump)
+  if awards.is_empty() { return false }
   leaving = @floor.swap_remove(number) else panic("it was just found")
   @ground_charge += leaving.charge
-  @shelf.push(Specimen { clump: leaving.clump, ribbon })
+  @shelf.push(Specimen { clump: leaving.clump, awards })
   true
 }
 

@@ -49,10 +49,17 @@ test "clumps pool their charges when they join" {
 
 test "only a prize specimen goes on the shelf, and its charge stays behind" {
   var ledger = Ledger()
-  drab = roll(edit ledger, [(:lint, 400)])
+  drab = roll(edit ledger, [(:hair, 400)])
   prize = roll(edit ledger, [(:lint, 260), (:red_wool, 30), (:blue_wool, 30)])
   ledger.conduct(:hand, :fluff(prize), 9)
   expect not ledger.shelve(drab) and ledger.shelve(prize)
-  expect ledger.shelf.map(specimen => (specimen.clump.size(), specimen.ribbon)) == [(321, :third)]
+  expect ledger.shelf.map(specimen => (specimen.clump.size(), specimen.awards.ribbon))
+    == [(321, :third)]
   expect (ledger.fibers_on_floor(), ledger.charge(:ground)) == (401, 9)
+}
+
+test "a rosette is enough for the shelf" {
+  var ledger = Ledger()
+  airy = roll(edit ledger, [(:lint, 400)])
+  expect ledger.shelve(airy) and ledger.shelf[0].awards == Awards { rosettes: [:featherweight] }
 }
