@@ -1,8 +1,13 @@
-import shading { vec2 }
-import test_tabs { BrowserTab, becomes_true, css, role, wait }
+import shading { Vec2, vec2 }
+import test_tabs { BrowserTab, TestColor, becomes_true, css, role, wait }
 import ./helpers { brightness, color_at, is_within, look, open_world, win_a_prize }
+import ./history/exhibit { Exhibit }
 import ./history/helpers as histories
 import ./history/names { name_of }
+import ./motion/body { Body }
+import ./room { Room }
+import ./rules/awards { Award, Awards }
+import ./rules/helpers as clumps
 
 with test_tabs
 
@@ -190,5 +195,63 @@ test "with 30 prizes, the title and the score show, and a finger can open the fi
     tab.tap(button)
     wait(200ms)
     expect read_and_close(tab).starts_with(name_of(histories.prize(k).clump))
+  }
+}
+
+fn is_the_color_of(award: Award, color: TestColor) -> Bool {
+  (r, g, b) = (color.r, color.g, color.b)
+  match award {
+    :ribbon(_) => r > g + 30 and g > b + 30
+    :rosette(:featherweight) => b > g + 30 and g > r + 30
+    :rosette(:crumb_catcher) => g > max(r, b) + 60
+    :rosette(:purebred) => r > b + 30 and b > g + 20
+    :rosette(:dynasty) => b > r + 30 and r > g + 30
+  }
+}
+
+fn color_on_a_phone(tab: BrowserTab, place: Vec2) -> TestColor {
+  uv = Room(0.5, 0).to_window(place)
+  expect 0 < uv.x < 1 and 0 < uv.y < 0.55
+  tab.color_at(css("canvas"), F64(uv.x) * 320, F64(uv.y) * 640)
+}
+
+test "on a phone, a prize names all its awards, and has them on its stand, clear of its face" {
+  set_time_limit(300s)
+  prizes = [
+    ("Featherweight", clumps.made_of([(:hair, 40), (:lint, 32), (:fur, 28)])),
+    ("Dynasty", clumps.joined_by(clumps.made_of([(:hair, 20)]), List.filled(12, 20))),
+    (
+      "Third prize, Crumb Catcher and Purebred",
+      clumps.made_of([(:red_wool, 240), (:blue_wool, 30), (:crumb, 30)]),
+    ),
+    (
+      "Third prize, Featherweight and Purebred",
+      clumps.made_of([(:red_wool, 1560), (:blue_wool, 25), (:lint, 1015)]),
+    ),
+  ]
+
+  tab = open_world()
+  stock(tab, prizes.map(((_, clump)) => record.write(histories.specimen_of(clump))))
+  tab.resize(320, 640)
+  reload(tab, prizes.size)
+  for (words, clump) in prizes {
+    tab.click("{words}: Sir Fluffington")
+    wait(1s)
+    look(tab)
+    expect tab.texts(css("hgroup .goal")).join(", ") == words.replace(" and ", ", ")
+
+    shown = Exhibit(clump, Body.wound(clump, Vec2.zero()), Awards.of(clump))
+    stand = shown.stand(Room(0.5, 0))
+    for k, award in shown.awards.list() {
+      for frill in [vec2(-28, -11), vec2(28, -11)] {
+        expect is_the_color_of(award, color_on_a_phone(tab, shown.place_of_award(stand, k) + frill))
+      }
+    }
+
+    for eye in [vec2(-0.29, 0.05), vec2(0.31, 0.05)] {
+      expect brightness(color_on_a_phone(tab, stand.ball + eye * shown.body.radius)) < 70
+    }
+
+    _ = read_and_close(tab)
   }
 }

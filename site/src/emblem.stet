@@ -1,4 +1,4 @@
-// How the page marks each award.
+// How the page marks each award. look/badges.stet draws the same emblems in the world.
 import icons { Drawing, Icon }
 import ./rules/awards { Award }
 

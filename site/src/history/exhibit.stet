@@ -73,6 +73,12 @@ pub fn Exhibit.stand(self, room: Room) -> Stand {
   Stand { ball, root, size: vec2(min(area.x / 2 - 45, height * 0.85), height) }
 }
 
+// Awards stand clear of the ball, to its right and its left in turn, from the cushion up.
+pub fn Exhibit.place_of_award(self, stand: Stand, k: Size) -> Vec2 {
+  side: F32 = if k % 2 == 0 { 1 } else { -1 }
+  stand.ball + vec2(side * (@body.radius * 1.2 + 55), @body.radius * 0.6 - F32(k / 2) * 140)
+}
+
 // The place in the picture for a place in the tree. The crown is a fan on top of a bare trunk.
 pub fn Stand.place_of(self, in_tree: Vec2, time: F32) -> Vec2 {
   (angle, reach) = (in_tree.x * 1.75 + sin(time * 0.7 + in_tree.x * 3) * 0.012, in_tree.y)

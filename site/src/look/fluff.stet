@@ -1,11 +1,12 @@
 // Turns the fluff on the floor into things to draw.
-import shading { Rgb, Vec2, Vec3, black, smoothstep }
+import shading { Rgb, Vec2, Vec3, black, direction, smoothstep }
 import ../motion/body { Body }
 import ../motion/ears
 import ../motion/litter { Litter }
 import ../room { Room }
 import ../rules/clump { Clump }
 import ../rules/fiber { Kind }
+import ./badges { Badge }
 import ./faces { Face }
 import ./puffs { Puff, Shadow }
 import ./strands { Strand }
@@ -17,6 +18,7 @@ pub data Layers {
   puffs: List<Puff> = [],
   wound: List<Strand> = [],
   faces: List<Face> = [],
+  badges: List<Badge> = [],
 }
 
 pub fn layers(litter: Litter, room: Room) -> Layers {
@@ -58,6 +60,17 @@ fn Layers.add_clump(edit self, clump: Clump, body: Body, room: Room) {
   @shadows.push(Shadow { at, radius, length: radius * 3.4, darkness, downlight })
 
   @add_ball(clump, body, light, downlight)
+  @add_badges(body)
+}
+
+// Rosettes are pinned to a bunny's right and left in turn, clear of its face, its ears and its tag.
+fn Layers.add_badges(edit self, body: Body) {
+  for k, rosette in body.awards.rosettes {
+    radius = 17 + body.radius * 0.1
+    var offset = direction(0.35 - F32(k / 2) * 0.85) * (body.radius * 0.8 + radius)
+    if k % 2 == 1 { offset.x = -offset.x }
+    @badges.push(Badge { rosette, at: body.at + offset, radius })
+  }
 }
 
 pub fn Layers.add_ball(edit self, clump: Clump, body: Body, light: Rgb, downlight: Vec2) {

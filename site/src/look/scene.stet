@@ -9,6 +9,7 @@ import ../motion/ferret { Ferret }
 import ../room { Room, sofa_height }
 import ../visit { Visit }
 import ../world { World }
+import ./badges { Badge }
 import ./boughs
 import ./charges
 import ./display
@@ -105,6 +106,7 @@ fn Scene.draw_clumps(self, edit pass: RenderPass, layers: Layers, time: F32) {
   puffs.draw(edit pass, layers.puffs)
   strands.draw(edit pass, @wispy_ribbon, layers.wound, @pixel_size)
   faces.draw(edit pass, layers.faces, time)
+  badges.draw(edit pass, layers.badges)
 }
 
 fn Scene.draw_exhibit(self, edit pass: RenderPass, shown: Exhibit, room: Room) {
@@ -114,13 +116,12 @@ fn Scene.draw_exhibit(self, edit pass: RenderPass, shown: Exhibit, room: Room) {
   boughs.draw(edit pass, @plain_ribbon, display.boughs_of(shown), stand, shown.seconds, @pixel_size)
   @draw_clumps(edit pass, layers, shown.seconds)
   strands.draw(edit pass, @wispy_ribbon, layers.loose, @pixel_size)
-  if shown.awards.ribbon is some(ribbon) {
-    showcase.draw_rosette(
-      edit pass,
-      ribbon,
-      stand.ball + vec2(radius * 1.2 + 55, radius * 0.6),
-      1 + 44 * shown.lifted(),
-    )
+  for k, award in shown.awards.list() {
+    (at, size) = (shown.place_of_award(stand, k), 1 + 44 * shown.lifted())
+    match award {
+      :ribbon(ribbon) => showcase.draw_ribbon(edit pass, ribbon, at, size)
+      :rosette(rosette) => badges.draw(edit pass, [Badge { rosette, at, radius: size }])
+    }
   }
 }
 

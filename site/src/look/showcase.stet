@@ -1,4 +1,4 @@
-// What's around an exhibit: a velvet curtain, a cushion, and the rosette that it has won.
+// What's around an exhibit: a velvet curtain, a cushion, and the ribbon that it has won.
 import gpu
 import graphics { RenderPass }
 import shading {
@@ -39,21 +39,18 @@ table color_of(ribbon: Ribbon) -> Rgb {
   :third  => rgb(0.72, 0.25, 0.07)
 }
 
-pub fn draw_rosette(edit pass: RenderPass, ribbon: Ribbon, at: Vec2, radius: F32) {
+pub fn draw_ribbon(edit pass: RenderPass, ribbon: Ribbon, at: Vec2, radius: F32) {
   (color, place) = (color_of(ribbon), F32(3 - Int(ribbon)))
   pass.draw_quads(
     gpu.Buffer.of([Quad.square(at, radius * 2.3)]),
     :alpha,
     quad => quad,
-    (pixel, _) => rosette((pixel.position_2d() - at) / radius, color, place),
+    (pixel, _) => ribbon_at((pixel.position_2d() - at) / radius, color, place),
   )
 }
 
 // A pleated disc with two tails. Its button has the place that was won, in Roman numerals.
-fn rosette(at: Vec2, color: Rgb, place: F32) -> Rgba {
-  on_tail = vec2(at.x.abs(), at.y).rotate(direction(0.24)) - vec2(0.06, 0)
-  tail = smoothstep(0.26, 0.24, on_tail.x.abs())
-    * smoothstep(0.02, 0, on_tail.y - 1.8 - on_tail.x.abs()) * smoothstep(0, 0.1, at.y)
+fn ribbon_at(at: Vec2, color: Rgb, place: F32) -> Rgba {
   pleats = cos(at.y.atan2(at.x) * 20)
   disc = smoothstep(0.02, 0, at.length() - 0.95 - pleats * 0.04)
   frills = color * (0.62 + pleats * 0.2 + smoothstep(0.78, 0.74, at.length()) * 0.3 - at.y * 0.15)
@@ -64,5 +61,12 @@ fn rosette(at: Vec2, color: Rgb, place: F32) -> Rgba {
   numeral = max(stroke, serifs) * smoothstep(0.01, -0.01, at.x.abs() - place * 0.1)
   button = rgb(1.1, 1, 0.8).mix(color * 0.08, numeral)
   face = frills.mix(button, smoothstep(0.52, 0.5, at.length()))
-  (color * (0.2 + at.y * 0.22)).mix(face, disc).with_alpha(max(disc, tail))
+  (color * (0.2 + at.y * 0.22)).mix(face, disc).with_alpha(max(disc, tails(at)))
+}
+
+// How much an award's two tails cover a place, from 0.0 to 1.0.
+pub fn tails(at: Vec2) -> F32 {
+  on_tail = vec2(at.x.abs(), at.y).rotate(direction(0.24)) - vec2(0.06, 0)
+  smoothstep(0.26, 0.24, on_tail.x.abs()) * smoothstep(0.02, 0, on_tail.y - 1.8 - on_tail.x.abs())
+    * smoothstep(0, 0.1, at.y)
 }
