@@ -141,7 +141,7 @@ test "the score and the name tag follow the largest bunny" {
   tab = open_world()
   wait(120ms)
   litter = World(1.6).litter
-  largest = litter.leader() else panic("there are bunnies")
+  largest = litter.leader(:ribbons) else panic("there are bunnies")
   expect tab.texts(css(".score"))
     == ["Third prize {litter.clump(largest).size()} of 300 fibers 0 of 2 colors"]
   expect tab.count(css(".score .lacking")) == 6
@@ -161,7 +161,7 @@ test "the score and the name tag follow the largest bunny" {
 test "a click on a bunny unravels it into a tree, which can be left in pieces" {
   set_time_limit(300s)
   world = World(1.6)
-  number = world.litter.leader() else panic("there are bunnies")
+  number = world.leader() else panic("there are bunnies")
   expected = Exhibit(world.litter.clump(number), world.litter.bodies[number], Awards {})
   (stand, pieces) = (expected.stand(world.room), expected.clump.arrivals.size)
 

@@ -3,7 +3,9 @@ import random { Rng }
 import shading { Vec2, vec2 }
 import ./history/record
 import ./report { Report, mark_place }
+import ./rules/awards { Aim }
 import ./rules/clump { Clump }
+import ./rules/rosettes { Rosette }
 import ./visit { Visit, fill }
 
 // Places are in 255ths of the window, and may be some way outside it.
@@ -15,6 +17,7 @@ type Move =
   | scrub(sock: u8)
   | resize(shape: u8)
   | pick_apart(pieces: u8)
+  | aim(Aim)
 
 fn Visit.make(edit self, move: Move) {
   match move {
@@ -27,6 +30,7 @@ fn Visit.make(edit self, move: Move) {
       @handle(:touch(1, :press(at)))
       @handle(:touch(1, :move(at + 0.3)))
     }
+    :aim(aim) => @handle(:set_aim(aim))
     :resize(shape) => @resize(0.2 + F32(shape) / 60)
     :pick_apart(pieces) => {
       @handle(:lift_leader)
@@ -112,14 +116,16 @@ type Game {
 fn Game.step(edit self) {
   (was_away, prey, socks) =
     (@visit.world.rounds.is_away(), @visit.world.prey(), @visit.world.socks.size)
-  leader =
-    @visit.world.litter.leader().map(number => (number, @visit.world.litter.clump(number).size()))
+  leaders = [@visit.world.aim, :ribbons]
+    .filter_map(aim => @visit.world.litter.leader(aim))
+    .map(number => (number, @visit.world.litter.clump(number).size()))
   @visit.step()
   @steps += 1
   world = @visit.world
 
-  // While the viewer plays, the leader may join another or be rolled out, but it never shrinks.
-  if world.hand.is_playing() and leader is some((number, size)) {
+  // While the viewer plays, a leader may join another or be rolled out, but it never shrinks.
+  for (number, size) in leaders {
+    if not world.hand.is_playing() { break }
     expect world.litter.ledger.floor.get(number) is none
       or world.litter.clump(number).size() >= size
   }
@@ -166,7 +172,7 @@ fn Game.rub_a_sock(edit self) {
 // Sweeps the leader out if it has a ribbon, and otherwise toward another bunny.
 fn Game.herd(edit self) {
   litter = @visit.world.litter
-  leader = litter.bodies[litter.leader() else return @rub_a_sock()]
+  leader = litter.bodies[litter.leader(:ribbons) else return @rub_a_sock()]
   other = litter.bodies[@rng.choice(litter.bunnies()) else panic("there's the leader")]
   goal = if leader.awards.ribbon is none { other.at } else { @visit.world.room.gap() - vec2(0, 60) }
   heading = (goal - leader.at).normalize_or_zero()
@@ -210,7 +216,8 @@ fn Game.play(edit self, seconds: Int, rubbing: Int) {
   }
 }
 
-// The viewer plays, rubs the last fibers onto a nearly full floor, goes away, and comes back.
+// The viewer plays, rubs the last fibers onto a nearly full floor, goes away, and comes back to
+// aim for each rosette in turn.
 fn play_a_game(seed: Int) -> Game {
   var game = Game { visit: first_sight, rng: random.new(seed) }
   game.play(60, rubbing: 40)
@@ -218,7 +225,11 @@ fn play_a_game(seed: Int) -> Game {
   game.play(15, rubbing: 100)
   game.visit.make(:leave)
   for _ in 0..135 * 60 { game.step() }
-  game.play(120, rubbing: 25)
+  for rosette in Rosette.all {
+    game.visit.make(:aim(:rosette(rosette)))
+    game.play(30, rubbing: 25)
+  }
+
   game
 }
 

@@ -44,7 +44,7 @@ pub data Report {
 pub fn Report.of(world: World) -> Report {
   ledger = world.litter.ledger
   Report {
-    leader: world.litter.leader().map(number => leader_of(world.litter.clump(number))),
+    leader: world.leader().map(number => leader_of(world.litter.clump(number))),
     is_playing: world.hand.is_playing(),
     is_charged: ledger.charge(:hand).abs() > 100,
     prey: world.prey().map(number => name_of(world.litter.clump(number))),
@@ -88,7 +88,7 @@ pub fn Report.hint(self) -> Text {
 // Where the leading bunny's name tag goes, from (0, 0) to (1, 1) across the window. If the ferret
 // is after it, then its name is on the warning mark instead.
 pub fn tag_place(world: World) -> Vec2? {
-  leader = try world.litter.leader()
+  leader = try world.leader()
   if leader == world.prey() { return none }
   body = world.litter.bodies[leader]
   world.room.to_window((body.at + vec2(0, body.radius * 1.15)).min(world.room.size - 80))

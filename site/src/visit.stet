@@ -4,13 +4,14 @@ import shading { Vec2 }
 import ./history/exhibit { Exhibit }
 import ./history/tree { Span }
 import ./motion/body { Body }
-import ./rules/awards { Awards }
+import ./rules/awards { Aim, Awards }
 import ./rules/ledger { Ledger, Number, Specimen }
 import ./world { Touch, World, step_seconds }
 
 // Each finger on the screen is a pointer of its own, and so is a mouse.
 pub type Request =
   | touch(pointer: Int, what: Touch)
+  | set_aim(Aim)
   | lift_leader
   | bring_back(Specimen)
   | show_prize(Place)
@@ -106,7 +107,8 @@ pub fn Visit.handle(edit self, take request: Request) {
 
   match request {
     :touch(pointer, touch) => if @heeds(pointer, touch) { @touch(pointer, touch) }
-    :lift_leader => if @world.litter.leader() is some(number) { @lift(number) }
+    :set_aim(aim) => @world.set_aim(aim)
+    :lift_leader => if @world.leader() is some(number) { @lift(number) }
     :bring_back(prize) => @earlier.push(prize)
     :show_prize(place) => @show_prize(place)
     :set_picked(count) => if edit @exhibit is some(shown) { shown.picked = count }

@@ -7,11 +7,11 @@ import ./motion/gathering { any_point }
 import ./motion/helpers { second_prize, third_prize }
 import ./report { prizes }
 import ./rules/judging { Ribbon }
-import ./world { plant }
+import ./world { plant, stage_three_bunnies }
 
 pub fn fill(edit visit: Visit, fibers: Int) { world.fill(edit visit.world, fibers) }
 
-fn Visit.leader(self) -> Number { @world.litter.leader() else panic("there's a bunny") }
+fn Visit.leader(self) -> Number { @world.leader() else panic("there's a bunny") }
 
 // Presses on the largest bunny, moves this far, and lets go.
 fn Visit.press_on_leader(edit self, moved: F32) {
@@ -215,6 +215,18 @@ test "each of two prizes is shown when it's won, and again when it's asked for" 
   }
 
   expect visit.exhibits_opened == 5
+}
+
+test "the aim picks the leader that's lifted, and another bunny can still be rolled out" {
+  var visit = Visit(1.6)
+  (_, crumby, _) = stage_three_bunnies(edit visit.world)
+  visit.handle(:set_aim(:rosette(:crumb_catcher)))
+  visit.handle(:lift_leader)
+  expect visit.lifted() == crumby
+
+  visit.handle(:put_back)
+  visit.sweep_out()
+  expect visit.exhibit?.awards == Awards { ribbon: :second }
 }
 
 test "two prizes that reach the gap together are shown one after the other" {

@@ -10,6 +10,7 @@ import ./motion/snagging
 import ./motion/socks { Sock }
 import ./motion/static { Source, Spark }
 import ./room { Room }
+import ./rules/awards { Aim }
 import ./rules/fiber { Dye }
 import ./rules/ledger { Holder, Number }
 
@@ -29,6 +30,7 @@ pub type World {
   pub readonly hand: Hand = Hand(),
   pub readonly sparks: List<Spark> = [],
   pub readonly is_poking: Bool = false,
+  pub readonly aim: Aim = :ribbons,
   held: Dye? = none,
   rng: Rng,
   aspect: F32,
@@ -71,6 +73,10 @@ pub fn World.touch(edit self, touch: Touch) {
   }
 }
 
+pub fn World.set_aim(edit self, aim: Aim) { @aim = aim }
+
+pub fn World.leader(self) -> Number? { @litter.leader(@aim) }
+
 pub fn World.pick_apart(edit self, number: Number, count: Int) {
   _ = @litter.pick_apart(number, count)
 }
@@ -110,10 +116,10 @@ fn World.use_hand(edit self) {
 
 // The ferret can snatch a sock out of the hand, and when it runs it pushes a draft ahead of it.
 fn World.move_ferret(edit self) {
-  // It only ever harms a large bunny, and never the leader while the viewer is playing.
+  // It only ever harms a large bunny, and neither leader while the viewer is playing.
   claim every number, fluff in (old @litter).ledger.floor {
-    is_spared =
-      fluff.clump.size() < 280 or (@hand.is_playing() and (old @litter).leader() == number)
+    is_leader = (old @litter).leader(@aim) == number or (old @litter).leader(:ribbons) == number
+    is_spared = fluff.clump.size() < 280 or (@hand.is_playing() and is_leader)
     if is_spared { @litter.ledger.floor.get(number)?.clump == fluff.clump }
   }
 
@@ -130,8 +136,8 @@ fn World.move_ferret(edit self) {
   }
 }
 
-fn World.spared(self) -> Number? {
-  if @hand.is_playing() { @litter.leader() } else { none }
+fn World.spared(self) -> List<Number> {
+  if @hand.is_playing() { [@aim, :ribbons].filter_map(aim => @litter.leader(aim)) } else { [] }
 }
 
 // The bunny that the ferret is after.

@@ -43,13 +43,11 @@ fn World.scrub(edit self, dye: Dye, strokes: Int) {
   @touch(:release)
 }
 
-fn World.leader(self) -> Body {
-  @litter.bodies[@litter.leader() else panic("there's a bunny")]
-}
+fn World.leading_body(self) -> Body { @litter.bodies[@leader() else panic("there's a bunny")] }
 
 // Presses just behind the largest bunny, and sweeps through it toward a place.
 fn World.herd(edit self, toward: Vec2) {
-  from = @leader().at
+  from = @leading_body().at
   heading = (toward - from).normalize_or_zero()
   @touch(:press(@room.to_window(from - heading * 60)))
   @glide(from + heading * 200, 0.6)
@@ -63,8 +61,8 @@ fn grow_a_prize() -> World {
   world.scrub(:red, 36)
   world.scrub(:gold, 36)
   for _ in 0..20 {
-    if world.leader().awards.ribbon is not none { break }
-    others = world.litter.bunnies().filter(number => number != world.litter.leader())
+    if world.leading_body().awards.ribbon is not none { break }
+    others = world.litter.bunnies().filter(number => number != world.leader())
     next = others.max_by(number => world.litter.clump(number).size()) else break
     world.herd(world.litter.bodies[next].at)
   }
@@ -190,7 +188,7 @@ test "the ferret spares the viewer's prize, but bursts one that has been left fo
   var world = crowded_world()
   for _ in 0..59 {
     world.run(1)
-    expect world.prey() != world.litter.leader()
+    expect world.prey() != world.leader()
   }
 
   world.run_until(90, now => now.rounds.errands.first() is some(:pounce(_)))
@@ -207,7 +205,7 @@ fn hunts_the_leader_after(touches: [Touch]) -> Bool {
   for touch in touches { world.touch(touch) }
   for _ in 0..50 * 60 {
     world.step()
-    if world.prey() is some(prey) and prey == world.litter.leader() { return true }
+    if world.prey() is some(prey) and prey == world.leader() { return true }
   }
 
   false
@@ -250,10 +248,43 @@ test "the ferret spares its prey if that takes the lead" {
   world.touch(:leave)
   prey = start_a_hunt(edit world)
   world.pick_apart(rival, 500)
-  expect world.litter.leader() == prey
+  expect world.leader() == prey
 
   world.fidget_until_the_ferret_leaves()
   expect world.litter.clump(prey).size() >= 300
+}
+
+// A floor with just three bunnies, whose numbers are returned. They have 600 fibers with second
+// prize and 5% crumbs, 300 with 8%, and 50 with 20%.
+pub fn stage_three_bunnies(edit world: World) -> (Number, Number, Number) {
+  world.litter = Litter()
+  wool = Dye.all[..4].map(dye => (dye.wool, 25))
+  (
+    plant(edit world, wool + [(Kind.crumb, 30), (Kind.hair, 469)], vec2(720, 150)),
+    plant(edit world, [(:crumb, 24), (:hair, 275)], vec2(400, 400)),
+    plant(edit world, [(:crumb, 10), (:hair, 39)], vec2(1200, 300)),
+  )
+}
+
+test "the ferret spares both leaders, even one that it was after before the aim changed" {
+  var world = World(1.6)
+  (ribboned, crumby, _) = stage_three_bunnies(edit world)
+  fill(edit world, 1400)
+  world.touch(:leave)
+  world.run_until(30, now => now.rounds.errands.first() is some(:pounce(_)))
+  expect world.leader() == ribboned and world.prey() == crumby
+
+  world.set_aim(:rosette(:crumb_catcher))
+  expect world.leader() == crumby and world.prey() is none
+  for _ in 0..2 {
+    world.run_until(20, now => not now.rounds.is_away())
+    world.fidget_until_the_ferret_leaves()
+    expect world.litter.clump(ribboned).size() >= 600 and world.litter.clump(crumby).size() >= 300
+  }
+
+  // It spares neither once they've been left for a minute.
+  world.hand = Hand()
+  expect world.spared().is_empty()
 }
 
 test "the ferret bursts a large bunny that isn't the leader, unless it's poked" {
@@ -345,8 +376,8 @@ test "someone walks past, and their steps blow a gust under the sofa and draw it
 
 test "a press on a large bunny doesn't take hold of the sock that's under it" {
   var world = grow_a_prize()
-  world.socks[0].at = world.leader().at
-  world.touch(:press(world.room.to_window(world.leader().at)))
+  world.socks[0].at = world.leading_body().at
+  world.touch(:press(world.room.to_window(world.leading_body().at)))
   expect world.held is none and world.under_hand() == :clump
 }
 

@@ -31,7 +31,7 @@ pub fn Rounds.new(room: Room) -> Rounds {
 pub fn Rounds.is_away(self) -> Bool { @errands.is_empty() or @errands[0] is :wait(_) }
 
 // The bunny that it's going to pounce on during this visit.
-pub fn Rounds.prey(self, litter: Litter, spared: Number?) -> Number? {
+pub fn Rounds.prey(self, litter: Litter, spared: [Number]) -> Number? {
   for errand in @errands {
     if errand is :pounce(number) and is_fair_game(litter, number, spared) { return number }
   }
@@ -58,7 +58,7 @@ pub fn Rounds.begin(
   edit litter: Litter,
   edit socks: List<Sock>,
   room: Room,
-  spared: Number?,
+  spared: [Number],
   edit rng: Rng,
 ) -> Rounds {
   ferret = Ferret(room.gap() - vec2(0, 300))
@@ -77,7 +77,7 @@ pub fn Rounds.step(
   edit litter: Litter,
   edit socks: List<Sock>,
   room: Room,
-  spared: Number?,
+  spared: [Number],
   edit rng: Rng,
   seconds: F32,
 ) {
@@ -161,7 +161,7 @@ fn Rounds.pounce(
   edit self,
   edit litter: Litter,
   number: Number,
-  spared: Number?,
+  spared: [Number],
   seconds: F32,
 ) -> Bool {
   if not is_fair_game(litter, number, spared) { return true }

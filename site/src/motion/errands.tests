@@ -7,7 +7,7 @@ fn Outing.new(seed: Int, aspect: F32) -> Outing {
   var litter = Litter(), rng = random.new(seed)
   room = Room(aspect, 0)
   var socks = gathering.stash_socks(edit litter, room)
-  rounds = Rounds.begin(edit litter, edit socks, room, none, edit rng)
+  rounds = Rounds.begin(edit litter, edit socks, room, [], edit rng)
   Outing { rounds, litter, socks, room, rng }
 }
 
@@ -15,7 +15,7 @@ fn Outing.new(seed: Int, aspect: F32) -> Outing {
 fn Outing.run(edit self, most: Int = 90 * 60) -> Int {
   for steps in 0..most {
     if @rounds.is_away() { return steps }
-    @rounds.step(edit @litter, edit @socks, @room, none, edit @rng, 1.0 / 60.0)
+    @rounds.step(edit @litter, edit @socks, @room, [], edit @rng, 1.0 / 60.0)
   }
 
   most

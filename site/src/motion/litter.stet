@@ -1,10 +1,11 @@
 // All the fluff on the floor. Each change goes through the ledger first, and the bodies follow it.
 import shading { Vec2 }
 import ../room { Room }
-import ../rules/awards { Awards }
+import ../rules/awards { Aim, Awards }
 import ../rules/clump { Clump }
 import ../rules/fiber { Dye, Kind }
 import ../rules/ledger { Fluff, Holder, Ledger, Number }
+import ../rules/rosettes { Rosette }
 import ../rules/snag { Snag }
 import ./air { Air }
 import ./body { Body }
@@ -139,9 +140,23 @@ pub fn Litter.clump_at(self, at: Vec2) -> Number? {
   nearest
 }
 
+pub fn Litter.leader(self, aim: Aim) -> Number? {
+  if aim is :rosette(rosette) { @leader_for(rosette) } else { @leader_for_ribbons() }
+}
+
 // The bunny with the best ribbon, or else the largest.
-pub fn Litter.leader(self) -> Number? {
+fn Litter.leader_for_ribbons(self) -> Number? {
   @bunnies().max_by(number => (@bodies[number].awards.ribbon?.fibers else 0, @clump(number).size()))
+}
+
+fn Litter.leader_for(self, rosette: Rosette) -> Number? {
+  bunnies = @bunnies()
+  var best = try bunnies.first()
+  for number in bunnies[1..] {
+    if rosette.prefers(@clump(number), @clump(best)) { best = number }
+  }
+
+  best
 }
 
 // ## Motion

@@ -18,13 +18,13 @@ pub const doorway = vec2(0.5, 0.1)
 // darned.
 const threadbare = 45
 
-// `carried` is the sock that it comes in with, and `spared` is a bunny that it has to leave alone.
+// `carried` is the sock that it comes in with, and `spared` are bunnies that it has to leave alone.
 pub fn plan(
   litter: Litter,
   socks: [Sock],
   carried: Dye?,
   room: Room,
-  spared: Number?,
+  spared: [Number],
   edit rng: Rng,
 ) -> List<Errand> {
   var errands: List<Errand> = [:go(doorway)]
@@ -51,7 +51,7 @@ pub fn plan(
 
 // Once the floor is crowded, the ferret bursts a large bunny, so there's always loose fluff to
 // roll.
-fn prey(litter: Litter, spared: Number?) -> Number? {
+fn prey(litter: Litter, spared: [Number]) -> Number? {
   if litter.ledger.fibers_on_floor() < crowded * 3 / 4 { return none }
   game = litter.bunnies().filter(number => is_fair_game(litter, number, spared))
   game.max_by(number => litter.clump(number).size())
@@ -59,8 +59,10 @@ fn prey(litter: Litter, spared: Number?) -> Number? {
 
 // This has to hold right up to the pounce. Meanwhile the prey may join another bunny, be rolled out
 // or picked apart, or become the one that's spared.
-pub fn is_fair_game(litter: Litter, number: Number, spared: Number?) -> Bool {
-  number != spared and litter.ledger.floor.get(number) is some(prey) and prey.clump.size() >= 280
+pub fn is_fair_game(litter: Litter, number: Number, spared: [Number]) -> Bool {
+  not spared.has(number)
+    and litter.ledger.floor.get(number) is some(prey)
+    and prey.clump.size() >= 280
 }
 
 fn somewhere(edit rng: Rng) -> Vec2 { any_point(edit rng) * vec2(0.7, 0.45) + vec2(0.15, 0.28) }

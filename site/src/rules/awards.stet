@@ -15,6 +15,9 @@ pub fn Award.label(self) -> Str {
 pub const all_awards: List<Award> = Ribbon.all.map(ribbon => Award.ribbon(ribbon))
   + Rosette.all.map(rosette => Award.rosette(rosette))
 
+// What the viewer is trying for. It decides which bunny leads, and changes no award.
+pub type Aim = ribbons | rosette(Rosette)
+
 pub data Awards { ribbon: Ribbon? = none, rosettes: List<Rosette> = [] }
 
 pub fn Awards.of(clump: Clump) -> Awards {

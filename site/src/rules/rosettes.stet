@@ -45,6 +45,14 @@ pub fn Rosette.is_held_by(self, clump: Clump) -> Bool {
   clump.size() >= fibers_for_a_rosette and @measure(clump).is_at_least(@standard)
 }
 
+// Whether one bunny leads another for this rosette. Measures only count if both are large enough.
+pub fn Rosette.prefers(self, one: Clump, other: Clump) -> Bool {
+  is_larger = one.size() > other.size()
+  if min(one.size(), other.size()) < fibers_for_a_rosette { return is_larger }
+  (own, rival) = (@measure(one), @measure(other))
+  if is_larger { own.is_at_least(rival) } else { not rival.is_at_least(own) }
+}
+
 // The standard that README.md promises. It shares no number and no table of rosettes with the code
 // above, so that a slip in either is caught.
 spec fn meets_the_standard(clump: Clump, rosette: Rosette) -> Bool {
