@@ -2,8 +2,10 @@
 import icons { Icon }
 import ./emblem { AwardName, Emblem }
 import ./play
-import ./report { Leader }
+import ./report { Leader, Standing }
 import ./rules/fiber { Dye }
+import ./rules/rosettes { fibers_for_a_rosette }
+import ./wording { figure, name_of_measure }
 
 pub view Banner() {
   <header class.unseen={play.subject is not none}>
@@ -24,18 +26,12 @@ pub view Banner() {
 }
 
 view Score(leader: Leader) {
-  live goal = leader.goal()
-
   <div class="score">
-    <AwardName award={:ribbon(@goal)}/>
-    <progress aria-label="Fibers" max={@goal.fibers} value={leader.fibers}></progress>
-    <span class="number">"{leader.fibers.with_commas()} of {@goal.fibers} fibers"</span>
-    <span class="dyes">
-      for dye in Dye.all {
-        <i class="swatch kind-{dye.wool.name}" class.lacking={not leader.colors.has(dye)}></i>
-      }
-      <span class="number">"{leader.colors.size} of {@goal.colors} colors"</span>
-    </span>
+    if leader.standing is some(standing) {
+      <RosetteScore fibers={leader.fibers} standing={standing}/>
+    } else {
+      <RibbonScore leader={leader}/>
+    }
   </div>
   <button
     class="ghost icon small"
@@ -44,6 +40,36 @@ view Score(leader: Leader) {
   >
     <Icon name={icons.search}/>
   </button>
+}
+
+view RibbonScore(leader: Leader) {
+  live goal = leader.goal()
+
+  <AwardName award={:ribbon(@goal)}/>
+  <progress aria-label="Fibers" max={@goal.fibers} value={leader.fibers}></progress>
+  <span class="number">"{leader.fibers.with_commas()} of {@goal.fibers} fibers"</span>
+  <span class="dyes">
+    for dye in Dye.all {
+      <i class="swatch kind-{dye.wool.name}" class.lacking={not leader.colors.has(dye)}></i>
+    }
+    <span class="number">"{leader.colors.size} of {@goal.colors} colors"</span>
+  </span>
+}
+
+view RosetteScore(fibers: Size, standing: Standing) {
+  (rosette, measure) = (standing.rosette, standing.measure)
+  name = name_of_measure(rosette)
+
+  <AwardName award={:rosette(rosette)}/>
+  <span class="number">"{fibers.with_commas()} of {fibers_for_a_rosette} fibers"</span>
+  <progress
+    aria-label={name}
+    max={rosette.standard.hundredths()}
+    value={measure.hundredths()}
+  ></progress>
+  <span class="number">
+    "{name} {figure(rosette, measure)}, needs {figure(rosette, rosette.standard)}"
+  </span>
 }
 
 pub view NameTag() {
@@ -71,6 +97,8 @@ pub view PreyMark() {
 }
 
 pub view Hint() {
-  if play.report.leader?.ribbon is not none { <span class="way-out">"Roll it out here"</span> }
+  if play.report.leader is some(leader) and leader.is_ready() {
+    <span class="way-out">"Roll it out here"</span>
+  }
   <p class="hint" role="status">{play.report.hint()}</p>
 }

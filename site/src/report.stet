@@ -1,15 +1,29 @@
 // What the page says about the world, in words and numbers.
 import shading { Vec2, vec2 }
 import ./history/names { name_of }
-import ./rules/awards { Awards }
+import ./rules/awards { Aim, Award, Awards }
 import ./rules/clump { Clump }
 import ./rules/fiber { Dye }
 import ./rules/judging { Ribbon }
+import ./rules/rosettes { Measure, Rosette, fibers_for_a_rosette }
 import ./visit { Origin, Place, Visit }
+import ./wording { tip_for }
 import ./world { Target, World }
 
-// How the leading bunny is doing. `colors` are the dyes that it has enough of to count.
-pub data Leader { name: Text, fibers: Size, colors: List<Dye>, ribbon: Ribbon? }
+// How the leading bunny is doing. `colors` are the dyes that it has enough of to count. It has a
+// `standing` while the aim is a rosette.
+pub data Leader {
+  name: Text,
+  fibers: Size,
+  colors: List<Dye>,
+  ribbon: Ribbon?,
+  standing: Standing? = none,
+}
+
+pub data Standing { rosette: Rosette, measure: Measure, is_held: Bool }
+
+// Whether it has what the viewer is aiming for.
+pub fn Leader.is_ready(self) -> Bool { @standing?.is_held else (@ribbon is not none) }
 
 // The ribbon to aim for next, or the best one if it has them all.
 pub fn Leader.goal(self) -> Ribbon {
@@ -34,6 +48,7 @@ pub fn prizes(visit: Visit) -> List<Prize> {
 
 // `prey` is the name of the bunny that the ferret is after.
 pub data Report {
+  aim: Aim = :ribbons,
   leader: Leader? = none,
   is_playing: Bool = false,
   is_charged: Bool = false,
@@ -44,7 +59,8 @@ pub data Report {
 pub fn Report.of(world: World) -> Report {
   ledger = world.litter.ledger
   Report {
-    leader: world.leader().map(number => leader_of(world.litter.clump(number))),
+    aim: world.aim,
+    leader: world.leader().map(number => leader_of(world.litter.clump(number), world.aim)),
     is_playing: world.hand.is_playing(),
     is_charged: ledger.charge(:hand).abs() > 100,
     prey: world.prey().map(number => name_of(world.litter.clump(number))),
@@ -52,12 +68,17 @@ pub fn Report.of(world: World) -> Report {
   }
 }
 
-fn leader_of(clump: Clump) -> Leader {
+fn leader_of(clump: Clump, aim: Aim) -> Leader {
   Leader {
     name: name_of(clump),
     fibers: clump.size(),
     colors: Dye.all.filter(dye => judging.count(clump, dye.wool) >= judging.fibers_for_a_color),
     ribbon: judging.best_ribbon(clump),
+    standing: if aim is :rosette(rosette) {
+      Standing { rosette, measure: rosette.measure(clump), is_held: rosette.is_held_by(clump) }
+    } else {
+      none
+    },
   }
 }
 
@@ -68,9 +89,10 @@ pub fn Report.hint(self) -> Text {
   }
 
   leader = @leader else return "Move the pointer to make drafts, and roll the fluff together."
+  if leader.standing is some(standing) { return leader.advice_on(standing) }
   if leader.ribbon is some(ribbon) {
     more = if ribbon == :first { "" } else { ", or keep growing it" }
-    return "{ribbon.label} is yours: roll {leader.name} out through the gap in the fringe{more}."
+    return "{leader.call_to_roll_out(:ribbon(ribbon))}{more}."
   }
 
   if @is_charged { return "Your hand is charged, so fluff will follow it." }
@@ -83,6 +105,17 @@ pub fn Report.hint(self) -> Text {
   }
 
   "Tumble the bunnies into each other to make a larger one."
+}
+
+fn Leader.advice_on(self, standing: Standing) -> Text {
+  award = Award.rosette(standing.rosette)
+  if standing.is_held { return "{@call_to_roll_out(award)}." }
+  if @fibers >= fibers_for_a_rosette { return tip_for(award) }
+  "Grow {@name} to {fibers_for_a_rosette} fibers. {tip_for(award)}"
+}
+
+fn Leader.call_to_roll_out(self, award: Award) -> Text {
+  "{award.label()} is yours: roll {@name} out through the gap in the fringe"
 }
 
 // Where the leading bunny's name tag goes, from (0, 0) to (1, 1) across the window. If the ferret

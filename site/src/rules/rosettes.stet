@@ -11,6 +11,8 @@ pub fn Measure.is_at_least(self, other: Measure) -> Bool {
   @amount * other.per >= other.amount * @per
 }
 
+pub fn Measure.hundredths(self) -> Int { @amount * 100 / @per }
+
 pub table Rosette | label: Str      | standard: Measure {
   featherweight   | "Featherweight" | Measure { amount: 42, per: 10 }
   crumb_catcher   | "Crumb Catcher" | Measure { amount: 10, per: 100 }
