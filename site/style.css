@@ -32,6 +32,9 @@ h1 { margin: 0; font-size: 1.35rem; font-style: italic; font-weight: 500; white-
 
 main > header nav { display: flex; gap: 0.15rem; min-width: 0; overflow-x: auto; pointer-events: auto; }
 
+/* Otherwise a swipe that begins on an icon that's partly out of sight may not scroll the shelf. */
+main > header nav svg { pointer-events: none; }
+
 .score { display: flex; align-items: center; gap: 0.6rem; margin-left: auto; font-size: 0.85rem; white-space: nowrap; }
 .score progress { width: 7rem; height: 0.4rem; }
 .goal { display: flex; align-items: center; gap: 0.25rem; font-weight: 600; }

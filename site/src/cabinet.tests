@@ -198,6 +198,25 @@ test "with 30 prizes, the title and the score show, and a finger can open the fi
   }
 }
 
+test "a swipe from the shelf's edge scrolls it, however much of a prize shows there" {
+  set_time_limit(300s)
+  tab = open_world()
+  stock(tab, List.filled_by(12, saved))
+  tab.resize(320, 640)
+  reload(tab, 12)
+  (shelf, first) = (tab.bounding_box(css("nav")), css("nav button:first-of-type"))
+  for k in 0..20 {
+    tab.scroll_by(css("nav"), tab.bounding_box(first).x - shelf.x + F64(k) * 1.5, 0.0)
+    wait(60ms)
+    before = tab.bounding_box(first).x
+    tab.finger_down(css("nav"), shelf.width - 5, 12.0)
+    tab.finger_move(css("nav"), 5.0, 12.0)
+    tab.finger_up()
+    wait(60ms)
+    expect tab.bounding_box(first).x < before - 24
+  }
+}
+
 fn is_the_color_of(award: Award, color: TestColor) -> Bool {
   (r, g, b) = (color.r, color.g, color.b)
   match award {
