@@ -125,6 +125,35 @@ main > header nav svg { pointer-events: none; }
 .toasts { --toasts-inset: max(6vh + 0.5rem, 2.5rem) auto auto 0.6rem; }
 
 main > header button { pointer-events: auto; }
+main > header:not(:has(.score)) .open-card { margin-left: auto; }
+
+dialog.show-card {
+  display: flex;
+  flex-direction: column;
+  gap: 0;
+  width: min(40rem, 100% - 1rem);
+  max-width: none;
+  max-height: calc(100% - 1rem);
+  padding: 0;
+  overflow: hidden;
+  color: var(--cream);
+  background: #17110e;
+  box-shadow: 0 0 0 1px #e0a84e40;
+}
+
+.show-card header { display: flex; align-items: center; justify-content: space-between; margin: 0; padding: 0.8rem 1rem; border-bottom: 1px solid #e0a84e40; }
+.show-card :is(h2, h3) { margin: 0; font-style: italic; font-weight: 500; }
+.show-card h2 { font-size: 1.4rem; }
+.show-card h3 { margin-top: 1rem; font-size: 1.15rem; }
+.show-card p { margin: 0; }
+.show-card .entries { margin: 0; padding: 0.8rem 1rem 1rem; overflow-y: auto; outline-offset: -2px; }
+.show-card ul { margin: 0; padding: 0; list-style: none; }
+.show-card li { display: grid; grid-template-columns: 1fr auto; margin-top: 0.6rem; }
+.show-card li p { grid-column: 1 / -1; }
+.show-card .triumph { display: flex; align-items: center; justify-content: center; gap: 0.5rem; margin-bottom: 0.8rem; padding: 0.6rem; border-radius: 0.4rem; color: #17110e; background: linear-gradient(100deg, #ffd36b, #fff0c2, #ffd36b); font-weight: 700; }
+.aims { display: flex; flex-flow: row wrap; gap: 0.4rem; }
+.aims label { margin: 0; padding: 0.4rem 0.6rem; border: 1px solid #e0a84e40; border-radius: 1.2rem; }
+.aims label:has(:checked) { border-color: #e0a84e; background: #e0a84e20; }
 
 /* The canvas draws the exhibit behind the stage. Exhibit.stand has the same shares of the window. */
 dialog.exhibit {
@@ -178,6 +207,11 @@ dialog.exhibit > * { margin: 0; }
   dialog.exhibit { grid-template: 55% 45% / 100%; }
   .exhibit aside { gap: 0.5rem; padding: 0.8rem; }
   .exhibit h2 { font-size: 1.25rem; }
+}
+
+@media (max-width: 1100px) {
+  .open-card { padding-inline: 0.3rem; }
+  .open-card span { display: none; }
 }
 
 @media (max-width: 860px) {

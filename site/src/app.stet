@@ -3,6 +3,7 @@ import browser
 import widgets/toasts
 import ./banner { Banner, Hint, NameTag, PreyMark }
 import ./cabinet
+import ./card { Card }
 import ./panel { Panel }
 import ./play { place_of }
 import ./world { Touch }
@@ -38,6 +39,7 @@ view Page() {
         <Hint/>
         <PreyMark/>
       }
+      if play.is_card_open { <Card/> }
     }
     <toasts.ToastList/>
   </main>

@@ -235,7 +235,7 @@ test "however an exhibit is closed, the keyboard goes on from the button that op
   set_time_limit(300s)
   tab = open_world()
   wait(120ms)
-  leader_button = css("header > button")
+  leader_button = css("header > button[aria-label^=Pick]")
   tab.focus(leader_button)
   for way_out in ["Escape", "Put it back whole", "Leave it in pieces"] {
     tab.press("enter")

@@ -22,6 +22,10 @@ pub view Banner() {
       }
     </nav>
     if play.report.leader is some(leader) { <Score leader={leader}/> }
+    <button class="small open-card" aria-label="Show card" on.click={play.ask(:open_card)}>
+      <Icon name={icons.clipboard_list}/>
+      <span>"Show card"</span>
+    </button>
   </header>
 }
 

@@ -1,6 +1,6 @@
 import shading { Vec2, vec2 }
-import test_tabs { BrowserTab, TestColor, becomes_true, css, role, wait }
-import ./helpers { brightness, color_at, is_within, look, open_world, win_a_prize }
+import test_tabs { BrowserTab, TestColor, css, role, wait }
+import ./helpers { brightness, color_at, is_within, look, open_world, reload, stock, win_a_prize }
 import ./history/exhibit { Exhibit }
 import ./history/helpers as histories
 import ./history/names { name_of }
@@ -11,21 +11,7 @@ import ./rules/helpers as clumps
 
 with test_tabs
 
-// Stores these as if they had been won in the year 2286, and the clock had since been set back.
-fn stock(tab: BrowserTab, texts: [Text]) {
-  for k, text in texts {
-    tab.store_file("prizes/{(10_000_000_000_000 + k).zero_pad(17)}-old", text.bytes)
-  }
-}
-
 fn saved(seed_id: Size) -> Text { record.write(histories.prize(seed_id)) }
-
-fn reload(tab: BrowserTab, prizes: Int) {
-  tab.reload()
-  expect becomes_true(5s, () => tab.count(css("nav button")) == prizes)
-  wait(200ms)
-  expect tab.count(css("nav button")) == prizes and tab.count(role(:dialog)) == 0
-}
 
 // All that the exhibit says: its name, ribbon, figures, contents and the rows that are in sight.
 fn read_and_close(tab: BrowserTab) -> Text {

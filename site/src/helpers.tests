@@ -1,6 +1,8 @@
 // Steps and questions for the page's tests. Places are in the world's millimeters.
 import shading { Vec2, vec2 }
-import test_tabs { BoundingBox, BrowserTab, TestColor, css, open_blank_tab, role, wait }
+import test_tabs {
+  BoundingBox, BrowserTab, TestColor, becomes_true, css, open_blank_tab, role, wait,
+}
 
 // The software GPU is slow, so the tab draws only when a test asks to look.
 pub fn open_world() -> BrowserTab {
@@ -114,4 +116,18 @@ pub fn win_a_prize(tab: BrowserTab) {
   _ = grow_a_prize(tab, [vec2(360, 365), vec2(200, 595)])
   roll_out(tab)
   expect tab.is_visible("Back under the sofa")
+}
+
+// Stores these as if they had been won in the year 2286, and the clock had since been set back.
+pub fn stock(tab: BrowserTab, texts: [Text]) {
+  for k, text in texts {
+    tab.store_file("prizes/{(10_000_000_000_000 + k).zero_pad(17)}-old", text.bytes)
+  }
+}
+
+pub fn reload(tab: BrowserTab, prizes: Int) {
+  tab.reload()
+  expect becomes_true(5s, () => tab.count(css("nav button")) == prizes)
+  wait(200ms)
+  expect tab.count(css("nav button")) == prizes and tab.count(role(:dialog)) == 0
 }

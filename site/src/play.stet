@@ -18,6 +18,7 @@ pub var mark_place: Vec2? = none
 pub var subject: Subject? = none
 pub var chosen: Span? = none
 pub var is_on_stand = false
+pub var is_card_open = false
 
 // A scene is only good for the GPU that it was made on.
 var is_scene_stale = false
@@ -90,6 +91,7 @@ fn publish(visit: Visit) {
     @prizes = reports.prizes(visit)
   }
 
+  @is_card_open = visit.is_card_open
   @chosen = visit.exhibit?.chosen
   @is_on_stand = visit.exhibit is some(lifting) and lifting.is_on_stand()
 

@@ -1,5 +1,5 @@
 // One viewer's time under the sofa. They're either playing in the world, or looking at an exhibit
-// while the world waits.
+// or the show card while the world waits.
 import shading { Vec2 }
 import ./history/exhibit { Exhibit }
 import ./history/tree { Span }
@@ -11,7 +11,9 @@ import ./world { Touch, World, step_seconds }
 // Each finger on the screen is a pointer of its own, and so is a mouse.
 pub type Request =
   | touch(pointer: Int, what: Touch)
+  | open_card
   | set_aim(Aim)
+  | close_card
   | lift_leader
   | bring_back(Specimen)
   | show_prize(Place)
@@ -36,8 +38,10 @@ pub type Visit {
   pub readonly exhibit: Exhibit? = none,
   pub readonly origin: Origin? = none,
   pub readonly exhibits_opened: Size = 0,
+  pub readonly is_card_open: Bool = false,
   pointer: Int = 0,
 }
+  claim @exhibit is none or not @is_card_open
   // What's on show is a clump just as it lies on the floor, or else a specimen from the shelf.
   claim if @exhibit is some(shown) {
     @origin is some(origin) and is_from(shown, origin, @world.litter.ledger, @earlier)
@@ -107,7 +111,12 @@ pub fn Visit.handle(edit self, take request: Request) {
 
   match request {
     :touch(pointer, touch) => if @heeds(pointer, touch) { @touch(pointer, touch) }
+    :open_card => if @exhibit is none {
+      @world.touch(:leave)
+      @is_card_open = true
+    }
     :set_aim(aim) => @world.set_aim(aim)
+    :close_card => @is_card_open = false
     :lift_leader => if @world.leader() is some(number) { @lift(number) }
     :bring_back(prize) => @earlier.push(prize)
     :show_prize(place) => @show_prize(place)
@@ -126,7 +135,7 @@ pub fn Visit.handle(edit self, take request: Request) {
 }
 
 pub fn Visit.step(edit self) {
-  claim if old @exhibit is not none { identical(@world, old @world) }
+  claim if old @exhibit is not none or old @is_card_open { identical(@world, old @world) }
   claim @world.is_poking == old @world.is_poking
 
   // Winning a prize loses or changes no other.
@@ -139,6 +148,7 @@ pub fn Visit.step(edit self) {
   }
 
   if edit @exhibit is some(shown) { return shown.step(step_seconds) }
+  if @is_card_open { return }
 
   prizes = @world.litter.ledger.shelf.size
   @world.step()
@@ -148,7 +158,7 @@ pub fn Visit.step(edit self) {
 // A pointer that's pressed keeps the hand to itself, except that a finger that's only resting on
 // the screen gives way to one that lands.
 fn Visit.heeds(self, pointer: Int, touch: Touch) -> Bool {
-  if @exhibit is not none { return false }
+  if @exhibit is not none or @is_card_open { return false }
   hand = @world.hand
   pointer == @pointer or not hand.is_pressed or (touch is :press(_) and hand.is_tapping())
 }
@@ -187,6 +197,6 @@ fn Visit.open(edit self, take shown: Exhibit, origin: Origin) {
   proved require is_from(shown, origin, @world.litter.ledger, @earlier)
 
   @world.touch(:leave)
-  (@exhibit, @origin) = (shown, origin)
+  (@exhibit, @origin, @is_card_open) = (shown, origin, false)
   @exhibits_opened += 1
 }

@@ -175,6 +175,21 @@ test "looking at a bunny from the keyboard counts as playing, but doesn't open t
   expect visit.world.hand.is_playing() and not visit.world.hand.is_steering()
 }
 
+test "the world waits for the card, which counts as playing, and never shares the page with an exhibit" {
+  var visit = first_sight
+  visit.handle(:open_card)
+  visit.press_on_leader(0)
+  for _ in 0..61 * 60 { visit.step() }
+  expect visit.world.room.time == 0 and visit.exhibit is none
+
+  visit.handle(:close_card)
+  visit.step()
+  expect visit.world.room.time > 0 and visit.world.hand.is_playing()
+
+  for request in [Request.open_card, :lift_leader, :open_card] { visit.handle(request) }
+  expect visit.exhibit is not none and not visit.is_card_open
+}
+
 // Sweeps the pointer up through the gap until something goes on show.
 fn Visit.sweep_out(edit self) {
   for k in 0..600 {

@@ -1,5 +1,6 @@
-// How the page words the show's measures and its advice.
+// How the page words the show's measures, its standards and its advice.
 import ./rules/awards { Award }
+import ./rules/clump { bunny_size }
 import ./rules/rosettes { Measure, Rosette }
 
 pub table name_of_measure(rosette: Rosette) -> Str {
@@ -16,6 +17,21 @@ pub fn figure(rosette: Rosette, measure: Measure) -> Text {
     :featherweight => "{hundredths / 100}.{(hundredths % 100).zero_pad(2)}"
     :crumb_catcher | :purebred => "{hundredths}%"
     :dynasty => "{hundredths / 100}"
+  }
+}
+
+pub fn standard_of(award: Award) -> Text {
+  match award {
+    :ribbon(ribbon) => "At least {ribbon.fibers} fibers and {ribbon.colors} colors."
+    :rosette(rosette) => {
+      least = figure(rosette, rosette.standard)
+      match rosette {
+        :featherweight => "An airiness, or bulk over weight, of at least {least}."
+        :crumb_catcher => "At least {least} of its fibers are crumbs."
+        :purebred => "At least {least} of its fibers are wool of one color."
+        :dynasty => "At least {least} bunnies of {bunny_size} or more fibers joined it directly."
+      }
+    }
   }
 }
 

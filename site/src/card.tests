@@ -1,0 +1,114 @@
+import test_tabs { BrowserTab, css, role, wait }
+import ./helpers { is_within, open_world, reload, stock }
+import ./history/helpers as histories
+import ./history/record
+import ./rules/clump { Clump }
+import ./rules/fiber { Dye }
+import ./rules/helpers as clumps
+
+with test_tabs
+
+fn open_card(tab: BrowserTab) {
+  tab.tap("Show card")
+  wait(120ms)
+}
+
+fn aim_for(tab: BrowserTab, aim: Str) {
+  open_card(tab)
+  tab.tap(role(:radio, aim))
+  tab.tap("Done")
+  wait(120ms)
+}
+
+// What the card sums up and counts, on a visit that finds these prizes saved.
+fn read_card(tab: BrowserTab, shelf: [Clump]) -> Text {
+  stock(tab, shelf.map(clump => record.write(histories.specimen_of(clump))))
+  reload(tab, shelf.size)
+  open_card(tab)
+  tab.texts(css(".won, .show-card .badge")).join(", ").replace(" prizes", "").replace(" prize", "")
+}
+
+test "the card counts the prizes that hold each award, and celebrates all seven" {
+  set_time_limit(300s)
+  tab = open_world()
+  var shelf = List<Clump>()
+  expect read_card(tab, shelf) == "0 of 7 won, 0, 0, 0, 0, 0, 0, 0"
+  expect tab.texts(css("li .goal, .standard")).chunks(2).map(pair => pair.join(": ")) == [
+    "Third prize: At least 300 fibers and 2 colors.",
+    "Second prize: At least 550 fibers and 4 colors.",
+    "First prize: At least 850 fibers and 6 colors.",
+    "Featherweight: An airiness, or bulk over weight, of at least 4.20.",
+    "Crumb Catcher: At least 10% of its fibers are crumbs.",
+    "Purebred: At least 60% of its fibers are wool of one color.",
+    "Dynasty: At least 12 bunnies of 20 or more fibers joined it directly.",
+  ]
+  expect Set.of(tab.texts(css(".tip"))).size == 7
+
+  shelf.push(clumps.made_of([(:red_wool, 25), (:blue_wool, 25), (:lint, 250)]))
+  expect read_card(tab, shelf) == "2 of 7 won, 1, 0, 0, 1, 0, 0, 0"
+  shelf.push(clumps.made_of([(:hair, 40), (:lint, 32), (:fur, 28)]))
+  expect read_card(tab, shelf) == "2 of 7 won, 1, 0, 0, 2, 0, 0, 0"
+  shelf.push(clumps.made_of(Dye.all.map(dye => (dye.wool, 150))))
+  expect read_card(tab, shelf) == "3 of 7 won, 1, 0, 1, 2, 0, 0, 0"
+  shelf.push(clumps.made_of([(:red_wool, 60), (:crumb, 10), (:lint, 30)]))
+  shelf.push(clumps.joined_by(clumps.made_of([(:hair, 20)]), List.filled(12, 20)))
+  expect read_card(tab, shelf) == "6 of 7 won, 1, 0, 1, 2, 1, 1, 1"
+  expect tab.count(css(".triumph")) == 0
+  shelf.push(clumps.made_of(Dye.all[..4].map(dye => (dye.wool, 150))))
+  expect read_card(tab, shelf) == "7 of 7 won, 1, 1, 1, 2, 1, 1, 1"
+  expect tab.texts(css(".triumph")) == ["Best in show! You've won all seven."]
+}
+
+test "a keyboard opens the card and chooses an aim, which lasts the visit, while the world waits" {
+  set_time_limit(300s)
+  tab = open_world()
+  wait(120ms)
+  tab.press_in("Show card", "enter")
+  wait(120ms)
+  expect tab.is_checked(role(:radio, "Ribbons"))
+  (score, tag) = (tab.texts(css(".score")), tab.bounding_box(css(".tag")))
+  wait(12s)
+  expect tab.texts(css(".score")) == score and tab.bounding_box(css(".tag")) == tag
+
+  for key in ["tab", "tab", "down", "down", "escape"] { tab.press(key) }
+  wait(120ms)
+  expect tab.count(role(:dialog)) == 0 and tab.is_focused("Show card")
+  expect tab.texts(css(".score .goal")) == ["Crumb Catcher"]
+  open_card(tab)
+  expect tab.is_checked(role(:radio, "Crumb Catcher"))
+
+  reload(tab, 0)
+  expect tab.texts(css(".score .goal")) == ["Third prize"]
+}
+
+test "on a phone with 30 prizes, all of the card can be read, and each aim chosen and its score seen" {
+  set_time_limit(300s)
+  tab = open_world()
+  tab.resize(320, 640)
+  shelf = List.filled_by(30, k => histories.prize(k).clump)
+  expect read_card(tab, shelf) == "2 of 7 won, 30, 0, 0, 30, 0, 0, 0"
+  expect is_within(tab.bounding_box(role(:dialog)), 320, 640)
+  expect not tab.overflows_horizontally(css(".entries"))
+  for _ in 0..2 {
+    tab.finger_down(css(".entries"), 150.0, 480.0)
+    tab.finger_move(css(".entries"), 150.0, 10.0)
+    tab.finger_up()
+  }
+
+  expect is_within(tab.bounding_boxes(css(".tip"))[6], 320, 630)
+  tab.tap("Done")
+  wait(120ms)
+
+  for (aim, standard) in [
+    ("Featherweight", ", needs 4.20"),
+    ("Crumb Catcher", "%, needs 10%"),
+    ("Purebred", "%, needs 60%"),
+    ("Dynasty", ", needs 12"),
+    ("Ribbons", "of 2 colors"),
+  ] {
+    aim_for(tab, aim)
+    expect tab.texts(css(".score"))[0].ends_with(standard)
+    expect tab.bounding_boxes(css(".score span")).all(part => is_within(part, 320, 640))
+    expect not tab.bounding_box(css(".score")).overlaps(tab.bounding_box(css(".hint")))
+  }
+}
