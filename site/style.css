@@ -191,8 +191,12 @@ dialog.exhibit > * { margin: 0; }
 .exhibit h3 { margin: 0.3rem 0 -0.4rem; font-size: 1.05rem; font-style: italic; font-weight: 500; }
 .exhibit .stage { cursor: crosshair; }
 .measures { margin: 0; }
+
+/* It keeps room for two lines, so that the slider stays put while it's dragged. */
+.forecast { flex: none; min-height: 2lh; margin: 0; font-size: 0.85rem; }
+
 .exhibit .alert { flex: none; margin: 0; padding: 0.2rem 0.6rem; }
-.contents { display: flex; flex-wrap: wrap; gap: 0.1rem 0.9rem; margin: 0; padding: 0; list-style: none; font-size: 0.85rem; }
+.judged, .contents { display: flex; flex-wrap: wrap; gap: 0.1rem 0.9rem; margin: 0; padding: 0; list-style: none; font-size: 0.85rem; }
 .contents .swatch, .history .swatch { margin-right: 0.35rem; }
 .history { flex: 1 1 0; min-height: 7rem; font-size: 0.85rem; }
 
@@ -200,7 +204,7 @@ dialog.exhibit > * { margin: 0; }
   .exhibit aside { gap: 0.4rem; padding: 0.7rem; font-size: 0.85rem; }
   .exhibit h2 { font-size: 1.15rem; }
   .exhibit h3 { margin: 0; font-size: 0.9rem; }
-  .contents { gap: 0 0.5rem; font-size: 0.72rem; }
+  .judged, .contents { gap: 0 0.5rem; font-size: 0.72rem; }
 }
 
 @media (orientation: portrait) {

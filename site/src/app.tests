@@ -231,6 +231,29 @@ test "the leader can be opened from its button, traced by a row, and put back wh
   expect tab.texts(css(".measures")) == measures
 }
 
+test "an exhibit gives the four measures, and leaves the fibers that its slider said it would" {
+  set_time_limit(300s)
+  tab = open_world()
+  wait(120ms)
+  [name] = tab.texts(css(".tag")) else panic("there's one tag")
+  tab.click("Pick {name} apart")
+  wait(1200ms)
+
+  // That's a bulk of 600 in 186 mg, or nearly 3.23.
+  expect tab.texts(css(".contents li"))
+    == ["lint × 42", "hair × 18", "ferret fur × 18", "crumb × 6"]
+  expect tab.texts(css(".judged li"))
+    == ["Airiness 3.22", "Crumbs 7%", "Commonest wool 0%", "Bunnies joined 0"]
+  expect tab.texts(css(".forecast")) == ["1 fiber would be left, holding no award."]
+
+  tab.type("Pieces picked off", "9")
+  left = tab.texts(css(".forecast"))[0].cut(' ').0
+  tab.click("Leave it in pieces")
+  wait(120ms)
+  expect left != "84"
+    and tab.texts(css(".score")) == ["Third prize {left} of 300 fibers 0 of 2 colors"]
+}
+
 test "however an exhibit is closed, the keyboard goes on from the button that opened it" {
   set_time_limit(300s)
   tab = open_world()

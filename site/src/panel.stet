@@ -8,8 +8,11 @@ import ./history/outline
 import ./motion/body { airiness }
 import ./play
 import ./report { Subject }
+import ./rules/awards { Awards }
 import ./rules/clump { Clump }
 import ./rules/fiber { Kind }
+import ./rules/rosettes { Rosette }
+import ./wording { figure, name_of_measure }
 
 pub view Panel(subject: Subject) {
   <dialog.Dialog class="exhibit" aria-label={name_of(subject.clump)} on.close={play.ask(:put_back)}>
@@ -29,7 +32,7 @@ pub view Panel(subject: Subject) {
       <Contents clump={subject.clump}/>
       <History clump={subject.clump}/>
       if subject.awards.is_empty() {
-        <Picking pieces={subject.clump.arrivals.size}/>
+        <Picking clump={subject.clump}/>
       } else {
         <button class="primary" autofocus on.click={play.ask(:put_back)}>
           "Back under the sofa"
@@ -49,6 +52,11 @@ view Contents(clump: Clump) {
   <p class="measures">
     "{clump.size().with_commas()} fibers, {clump.weight.with_commas()} mg, {texture_of(clump)}"
   </p>
+  <ul class="judged" aria-label="Measures">
+    for rosette in Rosette.all {
+      <li>"{name_of_measure(rosette)} " <b>{figure(rosette, rosette.measure(clump))}</b></li>
+    }
+  </ul>
   <ul class="contents" aria-label="Contents">
     for (kind, count) in outline.tally(clump.fibers) key kind.name {
       <li><Swatch kind={kind}/>"{kind.label} × {count.with_commas()}"</li>
@@ -82,8 +90,12 @@ fn slider_label(picked: Size, pieces: Size) -> Text {
   "Picked off: {picked.with_commas()} of {pieces.with_noun("piece", "pieces")}"
 }
 
-view Picking(pieces: Size) {
-  var picked: Size = pieces
+fn forecast(rest: Clump) -> Text {
+  "{rest.size().with_noun("fiber", "fibers")} would be left, holding {Awards.of(rest).in_words()}."
+}
+
+view Picking(clump: Clump) {
+  var picked: Size = clump.arrivals.size
 
   task tell_exhibit {
     restart on @picked
@@ -91,10 +103,13 @@ view Picking(pieces: Size) {
     play.ask(:set_picked(@picked))
   }
 
+  pieces = clump.arrivals.size
+
   <label>
     <span>{slider_label(@picked, pieces)}</span>
     <input type="range" aria-label="Pieces picked off" min="0" max={pieces} value={edit @picked}/>
   </label>
+  <p class="forecast" role="status">{forecast(clump.without_last(@picked))}</p>
   <div class="row">
     <button class="primary" autofocus on.click={play.ask(:put_back)}>"Put it back whole"</button>
     <button disabled={@picked == 0 or not play.is_on_stand} on.click={play.ask(:leave_in_pieces)}>

@@ -98,6 +98,14 @@ pub fn Visit.handle(edit self, take request: Request) {
   claim (request is :leave_in_pieces and is_seen) or identical(@world.litter, old @world.litter)
   claim @world.litter.ledger.keeps_clumps_of(old @world.litter.ledger, but: (old self).lifted())
 
+  // What's left is what the slider spoke of.
+  claim if request is :leave_in_pieces
+      and old @exhibit is some(shown)
+      and shown.is_on_stand()
+      and (old self).lifted() is some(number) {
+    @world.litter.ledger.floor.get(number)?.clump == shown.clump.without_last(shown.picked)
+  }
+
   // A press that lands on the ferret is a poke until the hand's next press, and meanwhile no touch
   // opens anything.
   claim if request is :touch(pointer, :press(uv)) and (old self).heeds(pointer, :press(uv)) {

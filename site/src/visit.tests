@@ -4,8 +4,9 @@ import ./history/helpers as histories
 import ./history/names { name_of }
 import ./motion/ferret { joint_count }
 import ./motion/gathering { any_point }
-import ./motion/helpers { second_prize, third_prize }
+import ./motion/helpers { featherweight, second_prize, third_prize }
 import ./report { prizes }
+import ./rules/fiber { Kind }
 import ./rules/judging { Ribbon }
 import ./world { plant, stage_three_bunnies }
 
@@ -49,6 +50,22 @@ test "the pieces that were shown coming off are the ones left on the floor" {
   visit.handle(:leave_in_pieces)
   expect visit.world.litter.clump(number).arrivals == before.arrivals[..kept]
   expect visit.world.litter.bodies.size == things + 3
+}
+
+test "leaving a bunny in pieces wins back its rosette, and putting it back whole doesn't" {
+  for (request, fibers, awards) in [
+    (Request.leave_in_pieces, 100, "Featherweight"),
+    (Request.put_back, 101, "no award"),
+  ] {
+    var visit = first_sight
+    number = plant(edit visit.world, featherweight[..] + [(Kind.hair, 1)], vec2(720, 400))
+    visit.handle(:lift_leader)
+    visit.handle(:set_picked(1))
+    for _ in 0..60 { visit.step() }
+    visit.handle(request)
+    expect visit.world.litter.clump(number).size() == fibers
+    expect visit.world.litter.bodies[number].awards.in_words() == awards
+  }
 }
 
 // The panel appears at once, so the second click lands on whichever button now covers the bunny.

@@ -65,6 +65,7 @@ pub fn Litter.join(edit self, one: Number, other: Number, snag: Snag) {
 // Picks the last few things that joined a clump off it, and returns their numbers.
 pub fn Litter.pick_apart(edit self, number: Number, count: Int) -> List<Number> {
   claim @ledger.keeps_clumps_of(old @ledger, but: number)
+  claim @ledger.floor[number].clump == (old @ledger).floor[number].clump.without_last(count)
   claim result.all(piece => not (old @ledger).floor.has(piece))
 
   var pieces = List<Number>()

@@ -81,3 +81,10 @@ pub fn Clump.pick(edit self) -> Clump? {
   @bulk -= last.clump.bulk
   last.clump
 }
+
+// What would be left if the last few things that joined were picked off.
+pub fn Clump.without_last(self, count: Int) -> Clump {
+  var rest = copy self
+  for _ in 0..count { _ = rest.pick() }
+  rest
+}
