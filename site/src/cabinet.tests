@@ -260,3 +260,39 @@ test "on a phone, a prize names all its awards, and has them on its stand, clear
     _ = read_and_close(tab)
   }
 }
+
+test "a folded row is closed at first, gives up the row of a leaf, and can be chosen itself" {
+  set_time_limit(300s)
+  clump = clumps.joined_by(clumps.made_of([(:hair, 1), (:lint, 60)]), [5, 25, 1, 20, 1, 1])
+  shown = Exhibit(clump, Body.wound(clump, Vec2.zero()), Awards {})
+  tab = open_world()
+  stock(tab, [record.write(histories.specimen_of(clump))])
+  reload(tab, 1)
+  for (width, height) in [(1280, 800), (320, 640)] {
+    tab.resize(width, height)
+    tab.click(css("nav button"))
+    wait(6s)
+    fold = css("[role=treeitem][aria-level='1'][aria-posinset='2']")
+    expect tab.texts(fold) == ["61 bits of fluff, 65 fibers"]
+    expect tab.attribute(fold, "aria-setsize") == "6"
+      and tab.attribute(fold, "aria-expanded") == "false"
+
+    // This is the third fiber of the tuft.
+    room = Room(F32(width) / F32(height), 0)
+    leaf = room.to_window(shown.stand(room).place_of(shown.tree.leaves[63].at, 6))
+    tab.point_at(css(".stage"), F64(leaf.x) * F64(width), F64(leaf.y) * F64(height))
+    tab.pointer_down()
+    tab.pointer_up()
+    wait(200ms)
+    row = css("[role=treeitem][aria-selected=true]")
+    expect tab.attribute(row, "aria-level") == "3" and tab.attribute(row, "aria-posinset") == "3"
+    for around in [css(".history"), css(".exhibit aside")] {
+      expect tab.bounding_box(row).overlaps(tab.bounding_box(around))
+    }
+
+    for key in ["home", "down", "enter"] { tab.press_in(css("[role=tree]"), key) }
+    wait(200ms)
+    expect tab.texts(row) == ["61 bits of fluff, 65 fibers"]
+    _ = read_and_close(tab)
+  }
+}

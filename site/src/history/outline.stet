@@ -20,20 +20,37 @@ pub fn rows(clump: Clump, start: Size = 0) -> List<Item> {
     detail: "began it",
   }
 
-  var found: List<Item> = [seed], next = start + 1
+  // `run` has the rows since the last bunny, whose fibers begin at `run_start`.
+  var found: List<Item> = [seed], next = start + 1, run = List<Item>(), run_start = next
   for arrival in clump.arrivals {
     guest = arrival.clump
-    found.push(Item {
+    row = Item {
       id: id_of(Span { start: next, size: guest.size() }),
       label: label_of(guest),
       detail: detail_of(arrival),
       children: if guest.is_loose() { [] } else { rows(guest, next) },
-    })
+    }
+
+    if guest.is_bunny() {
+      found.append(folded(replace(edit run, []), Span { start: run_start, size: next - run_start }))
+      found.push(row)
+      run_start = next + guest.size()
+    } else {
+      run.push(row)
+    }
 
     next += guest.size()
   }
 
-  found
+  if not clump.arrivals.any(arrival => arrival.clump.is_bunny()) { return found + run }
+  found + folded(run, Span { start: run_start, size: next - run_start })
+}
+
+// Two or more small arrivals go under one row, so that the bunnies among them can be counted.
+fn folded(take run: List<Item>, span: Span) -> List<Item> {
+  if run.size < 2 { return run }
+  label = "{run.size.with_commas()} bits of fluff, {span.size.with_commas()} fibers"
+  [Item { id: id_of(span), label, children: run }]
 }
 
 fn label_of(clump: Clump) -> Text {

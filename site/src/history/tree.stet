@@ -8,8 +8,8 @@ import ../rules/clump { Clump }
 // together.
 pub data Span { start: Size, size: Size }
 
-pub fn Span.holds(self, other: Span) -> Bool {
-  @start <= other.start and other.start + other.size <= @start + @size
+pub fn Span.overlaps(self, other: Span) -> Bool {
+  @start < other.start + other.size and other.start < @start + @size
 }
 
 // A place in the tree has an x from -1.0 to 1.0 across its crown, and a y from 0.0 at the root to

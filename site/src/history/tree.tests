@@ -1,6 +1,10 @@
 import ../world { World }
 import ./helpers { Joins, grown, largest }
 
+fn Span.holds(self, other: Span) -> Bool {
+  @start <= other.start and other.start + other.size <= @start + @size
+}
+
 fn expect_a_true_tree(clump: Clump) {
   tree = Tree.of(clump)
   expect tree.limbs.size == clump.size() * 2 - 1

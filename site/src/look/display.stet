@@ -66,7 +66,7 @@ fn add_leaf(edit found: Layers, exhibit: Exhibit, stand: Stand, k: Size, flown: 
 // When something is chosen, it and the way to it stand out, and the rest of the tree is dimmed.
 fn emphasis(exhibit: Exhibit, span: Span) -> F32 {
   chosen = exhibit.chosen else return 1
-  if chosen.holds(span) or span.holds(chosen) { 1.9 } else { 0.3 }
+  if chosen.overlaps(span) { 1.9 } else { 0.3 }
 }
 
 // Each limb is yarn that's spun from all the fibers above it, and is as thick as they make it.
