@@ -244,6 +244,7 @@ test "on a phone, a prize names all its awards, and has them on its stand, clear
     wait(1s)
     look(tab)
     expect tab.texts(css("hgroup .goal")).join(", ") == words.replace(" and ", ", ")
+    expect tab.bounding_box(css("hgroup")).y >= tab.bounding_box(css(".exhibit aside")).y
 
     shown = Exhibit(clump, Body.wound(clump, Vec2.zero()), Awards.of(clump))
     stand = shown.stand(Room(0.5, 0))
@@ -277,7 +278,8 @@ test "a folded row is closed at first, gives up the row of a leaf, and can be ch
     expect tab.attribute(fold, "aria-setsize") == "6"
       and tab.attribute(fold, "aria-expanded") == "false"
 
-    // This is the third fiber of the tuft.
+    // This is the third fiber of the tuft. On a phone, the rows have been scrolled out of sight.
+    tab.scroll_by(css("hgroup"), 0.0, -500.0)
     room = Room(F32(width) / F32(height), 0)
     leaf = room.to_window(shown.stand(room).place_of(shown.tree.leaves[63].at, 6))
     tab.point_at(css(".stage"), F64(leaf.x) * F64(width), F64(leaf.y) * F64(height))
