@@ -30,6 +30,12 @@ main > header.unseen { opacity: 0; }
 
 h1 { margin: 0; font-size: 1.35rem; font-style: italic; font-weight: 500; white-space: nowrap; }
 
+/* The arrows lie in the shelf's padding, so that they cover no prize and move none. */
+.shelf { position: relative; display: flex; align-items: center; min-width: 0; margin: 0 -0.4rem; padding: 0 0.9rem; }
+.shelf .more { position: absolute; width: 0.8rem; height: 1.2rem; border-radius: 0.25rem; color: #17110e; background: #e0a84e; stroke-width: 4; }
+.shelf .earlier { left: 0.1rem; }
+.shelf .later { right: 0.1rem; }
+
 main > header nav { display: flex; gap: 0.15rem; min-width: 0; overflow-x: auto; pointer-events: auto; }
 
 /* Otherwise a swipe that begins on an icon that's partly out of sight may not scroll the shelf. */
@@ -223,7 +229,7 @@ dialog.exhibit > * { margin: 0; }
 
 @media (max-width: 860px) {
   main > header { gap: 0.5rem; min-height: 0; padding: 0 0.6rem; }
-  main > header nav { flex: 1; }
+  .shelf, .shelf nav { flex: 1; }
   h1 { font-size: 1rem; }
   .score { position: fixed; inset: auto 0 0; flex-wrap: wrap; justify-content: center; gap: 0 0.45rem; padding: 0.3rem; font-size: 0.72rem; background: #17110ec0; }
   .score progress { display: none; }

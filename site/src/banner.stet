@@ -1,4 +1,5 @@
 // The words that lie over the world: the title, the score, the prizes won and a hint.
+import browser
 import icons { Icon }
 import ./emblem { AwardName, Emblem }
 import ./play
@@ -10,7 +11,42 @@ import ./wording { figure, name_of_measure }
 pub view Banner() {
   <header class.unseen={play.subject is not none}>
     <h1>"Under the Sofa"</h1>
-    <nav aria-label="Prizes">
+    <Shelf/>
+    if play.report.leader is some(leader) { <Score leader={leader}/> }
+    <button class="small open-card" aria-label="Show card" on.click={play.ask(:open_card)}>
+      <Icon name={icons.clipboard_list}/>
+      <span>"Show card"</span>
+    </button>
+  </header>
+}
+
+// An arrow at either end says that there are more prizes that way.
+view Shelf() {
+  var shelf: HTMLElement? = none
+  var has_earlier = false
+  var has_later = false
+
+  fn look_at_ends() {
+    row = @shelf else return
+    @has_earlier = row.scroll_left > 1
+    @has_later = F64(row.scroll_width - row.client_width) - row.scroll_left > 1
+  }
+
+  fn watch(row: HTMLElement) {
+    @shelf = row
+    ResizeObserver(_ => look_at_ends()).observe(row)
+  }
+
+  task follow_prizes {
+    restart on play.prizes.size
+
+    await next_draw()
+    look_at_ends()
+  }
+
+  <div class="shelf">
+    if @has_earlier { <Icon class="more earlier" name={icons.chevron_left}/> }
+    <nav aria-label="Prizes" on.mount={watch(element)} on.scroll={look_at_ends()}>
       for k, prize in play.prizes key k {
         <button
           class="ghost icon small"
@@ -21,12 +57,8 @@ pub view Banner() {
         </button>
       }
     </nav>
-    if play.report.leader is some(leader) { <Score leader={leader}/> }
-    <button class="small open-card" aria-label="Show card" on.click={play.ask(:open_card)}>
-      <Icon name={icons.clipboard_list}/>
-      <span>"Show card"</span>
-    </button>
-  </header>
+    if @has_later { <Icon class="more later" name={icons.chevron_right}/> }
+  </div>
 }
 
 view Score(leader: Leader) {

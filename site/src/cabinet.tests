@@ -184,6 +184,31 @@ test "with 30 prizes, the title and the score show, and a finger can open the fi
   }
 }
 
+test "the shelf has an arrow at each end that hides prizes, and at no other" {
+  set_time_limit(300s)
+  tab = open_world()
+  tab.resize(320, 640)
+  stock(tab, List.filled_by(3, saved))
+  reload(tab, 3)
+  expect tab.count(css(".more")) == 0
+
+  stock(tab, List.filled_by(30, saved))
+  reload(tab, 30)
+  for (scrolled, arrows) in [(0.0, (0, 1)), (100.0, (1, 1)), (900.0, (1, 0))] {
+    tab.scroll_by(css("nav"), scrolled, 0.0)
+    wait(120ms)
+    expect (tab.count(css(".more.earlier")), tab.count(css(".more.later"))) == arrows
+    for arrow in tab.bounding_boxes(css(".more")) {
+      expect is_within(arrow, 320, 640)
+      expect not tab.bounding_boxes(css("h1, header > button")).any(box => box.overlaps(arrow))
+    }
+  }
+
+  tab.resize(1920, 640)
+  wait(120ms)
+  expect tab.count(css(".more")) == 0
+}
+
 test "a swipe from the shelf's edge scrolls it, however much of a prize shows there" {
   set_time_limit(300s)
   tab = open_world()
