@@ -194,8 +194,9 @@ dialog.exhibit > * { margin: 0; }
 
 .exhibit h2 { margin: 0; font-family: var(--font-heading); font-size: 1.7rem; font-style: italic; font-weight: 500; }
 
-/* A short panel opens scrolled to its button, so a prize's name and awards stay at its top. */
-.exhibit hgroup:has(.awards) { position: sticky; top: 0; z-index: 1; background: #17110e; box-shadow: 0 -1.1rem 0 1.3rem #17110e; }
+/* A prize's button has the focus. It stays in sight, so that a short panel opens at its top. */
+.exhibit aside > button { position: sticky; bottom: 0; flex: none; box-shadow: 0 1rem 0 1.3rem #17110e; }
+.history [role=treeitem] { scroll-margin-bottom: 3.5rem; }
 
 .exhibit h3 { margin: 0.3rem 0 -0.4rem; font-size: 1.05rem; font-style: italic; font-weight: 500; }
 .exhibit .stage { cursor: crosshair; }

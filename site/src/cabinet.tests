@@ -269,7 +269,10 @@ test "on a phone, a prize names all its awards, and has them on its stand, clear
     wait(1s)
     look(tab)
     expect tab.texts(css("hgroup .goal")).join(", ") == words.replace(" and ", ", ")
-    expect tab.bounding_box(css("hgroup")).y >= tab.bounding_box(css(".exhibit aside")).y
+    [panel, heading, measures, button] = tab.bounding_boxes(
+      css("aside, hgroup, .judged, aside > button")
+    ) else panic("it has one of each")
+    expect panel.y <= heading.y < measures.y and measures.y + measures.height <= button.y
 
     shown = Exhibit(clump, Body.wound(clump, Vec2.zero()), Awards.of(clump))
     stand = shown.stand(Room(0.5, 0))
@@ -303,8 +306,7 @@ test "a folded row is closed at first, gives up the row of a leaf, and can be ch
     expect tab.attribute(fold, "aria-setsize") == "6"
       and tab.attribute(fold, "aria-expanded") == "false"
 
-    // This is the third fiber of the tuft. On a phone, the rows have been scrolled out of sight.
-    tab.scroll_by(css("hgroup"), 0.0, -500.0)
+    // This is the third fiber of the tuft. On a phone, the panel has to scroll to its row too.
     room = Room(F32(width) / F32(height), 0)
     leaf = room.to_window(shown.stand(room).place_of(shown.tree.leaves[63].at, 6))
     tab.point_at(css(".stage"), F64(leaf.x) * F64(width), F64(leaf.y) * F64(height))
@@ -317,6 +319,7 @@ test "a folded row is closed at first, gives up the row of a leaf, and can be ch
       expect tab.bounding_box(row).overlaps(tab.bounding_box(around))
     }
 
+    expect not tab.bounding_box(row).overlaps(tab.bounding_box("Back under the sofa"))
     for key in ["home", "down", "enter"] { tab.press_in(css("[role=tree]"), key) }
     wait(200ms)
     expect tab.texts(row) == ["61 bits of fluff, 65 fibers"]
