@@ -102,8 +102,9 @@ pub fn Visit.handle(edit self, take request: Request) {
   claim if request is :leave_in_pieces
       and old @exhibit is some(shown)
       and shown.is_on_stand()
-      and (old self).lifted() is some(number) {
-    @world.litter.ledger.floor.get(number)?.clump == shown.clump.without_last(shown.picked)
+      and (old self).lifted() is some(number)
+      and shown.clump.without_last(shown.picked) returns foretold {
+    @world.litter.ledger.floor.get(number)?.clump == foretold
   }
 
   // A press that lands on the ferret is a poke until the hand's next press, and meanwhile no touch

@@ -5,7 +5,7 @@ import ../rules/awards { Aim, Awards }
 import ../rules/clump { Clump }
 import ../rules/fiber { Dye, Kind }
 import ../rules/ledger { Fluff, Holder, Ledger, Number }
-import ../rules/rosettes { Rosette }
+import ../rules/rosettes { Rosette, leads_in_turn }
 import ../rules/snag { Snag }
 import ./air { Air }
 import ./body { Body }
@@ -65,12 +65,24 @@ pub fn Litter.join(edit self, one: Number, other: Number, snag: Snag) {
 // Picks the last few things that joined a clump off it, and returns their numbers.
 pub fn Litter.pick_apart(edit self, number: Number, count: Int) -> List<Number> {
   claim @ledger.keeps_clumps_of(old @ledger, but: number)
-  claim @ledger.floor[number].clump == (old @ledger).floor[number].clump.without_last(count)
+  spec whole = (old @ledger).floor.get(number)?.clump
+  claim if (old @ledger).floor[number].clump.without_last(count) returns foretold {
+    @ledger.floor[number].clump == foretold
+  }
+
   claim result.all(piece => not (old @ledger).floor.has(piece))
 
   var pieces = List<Number>()
   while pieces.size < count and @ledger.pick(number) is some(piece) {
     invariant every other: Number { @bodies.has(other) == @ledger.floor.has(other) }
+    invariant @ledger.floor.has(number) == (whole is not none)
+    invariant if whole is some(clump) {
+      left = @ledger.floor[number].clump
+      pieces.size <= count.clamp(0, clump.arrivals.size)
+        and left.seed == clump.seed
+        and left.arrivals == clump.arrivals[..clump.arrivals.size - pieces.size]
+    }
+
     invariant every other, body in @bodies {
       clump = @ledger.floor[other].clump
       body.has_shapes_for(clump) and (other == number or body.fits(clump))
@@ -122,8 +134,16 @@ pub fn Litter.conduct(edit self, from: Holder, to: Holder, amount: Int) {
 pub fn Litter.clump(self, number: Number) -> read Clump { @ledger.floor[number].clump }
 
 pub fn Litter.bunnies(self) -> List<Number> {
+  claim every number in result { @ledger.floor.has(number) }
+  claim every number, fluff in @ledger.floor { result.has(number) == (fluff.clump.size() >= 20) }
+
   var found = List<Number>()
   for number, body in @bodies {
+    invariant every other: Number {
+      found.has(other)
+        == (@bodies.has(other) and not _rest.has(other) and @bodies[other].is_bunny())
+    }
+
     if body.is_bunny() { found.push(number) }
   }
 
@@ -151,10 +171,24 @@ fn Litter.leader_for_ribbons(self) -> Number? {
 }
 
 fn Litter.leader_for(self, rosette: Rosette) -> Number? {
+  claim every number in @bunnies() {
+    result is some(best)
+      and @ledger.floor.has(best)
+      and rosette.may_lead(@clump(best), @clump(number))
+  }
+
   bunnies = @bunnies()
   var best = try bunnies.first()
-  for number in bunnies[1..] {
-    if rosette.prefers(@clump(number), @clump(best)) { best = number }
+  for k, number in bunnies {
+    invariant @ledger.floor.has(best)
+    invariant every j in 0..k { rosette.may_lead(@clump(best), @clump(bunnies[j])) }
+
+    if not rosette.prefers(@clump(number), @clump(best)) { continue }
+    prove every j in 0..k { rosette.may_lead(@clump(number), @clump(bunnies[j])) } by {
+      leads_in_turn(rosette, @clump(number), @clump(best), @clump(bunnies[j]))
+    }
+
+    best = number
   }
 
   best

@@ -26,7 +26,8 @@ pub fn Awards.of(clump: Clump) -> Awards {
   }
 
   claim every rosette: Rosette { result.has(:rosette(rosette)) == rosette.is_held_by(clump) }
-  claim result.is_empty() == (every award: Award { not result.has(award) })
+  claim result.is_empty()
+    == (best_ribbon(clump) is none and Rosette.all.all(rosette => not rosette.is_held_by(clump)))
 
   // A loose fiber or a tuft is never a prize, whatever it's made of.
   claim clump.size() >= 100 or result == Awards {}

@@ -84,7 +84,15 @@ pub fn Clump.pick(edit self) -> Clump? {
 
 // What would be left if the last few things that joined were picked off.
 pub fn Clump.without_last(self, count: Int) -> Clump {
+  claim result.seed == @seed
+  claim result.arrivals == @arrivals[..@arrivals.size - count.clamp(0, @arrivals.size)]
+
   var rest = copy self
-  for _ in 0..count { _ = rest.pick() }
+  for picked in 0..count {
+    invariant rest.seed == @seed and rest.arrivals == @arrivals[..max(@arrivals.size - picked, 0)]
+
+    _ = rest.pick()
+  }
+
   rest
 }

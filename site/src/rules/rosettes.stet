@@ -23,6 +23,8 @@ pub table Rosette | label: Str      | standard: Measure {
 pub const fibers_for_a_rosette = 100
 
 pub fn Rosette.measure(self, clump: Clump) -> Measure {
+  claim result.per > 0
+
   match self {
     :featherweight => Measure { amount: clump.bulk, per: clump.weight }
     :crumb_catcher => Measure { amount: count(clump, :crumb), per: clump.size() }
@@ -49,10 +51,38 @@ pub fn Rosette.is_held_by(self, clump: Clump) -> Bool {
 
 // Whether one bunny leads another for this rosette. Measures only count if both are large enough.
 pub fn Rosette.prefers(self, one: Clump, other: Clump) -> Bool {
+  claim if result { @may_lead(one, other) } else { @may_lead(other, one) }
+
   is_larger = one.size() > other.size()
   if min(one.size(), other.size()) < fibers_for_a_rosette { return is_larger }
   (own, rival) = (@measure(one), @measure(other))
   if is_larger { own.is_at_least(rival) } else { not rival.is_at_least(own) }
+}
+
+// The rule for a leader, as README.md words it.
+pub spec fn Rosette.may_lead(self, leader: Clump, other: Clump) -> Bool {
+  (own, rival) = (@measure(leader), @measure(other))
+  margin = own.amount * rival.per - rival.amount * own.per
+  if other.size() < 100 { return leader.size() >= other.size() }
+  leader.size() >= 100 and (margin > 0 or (margin == 0 and leader.size() >= other.size()))
+}
+
+pub proof fn leads_in_turn(rosette: Rosette, first: Clump, second: Clump, third: Clump) {
+  require rosette.may_lead(first, second) and rosette.may_lead(second, third)
+  claim rosette.may_lead(first, third)
+
+  are_in_order(rosette.measure(first), rosette.measure(second), rosette.measure(third))
+}
+
+proof fn are_in_order(a: Measure, b: Measure, c: Measure) {
+  require a.per > 0 and b.per > 0 and c.per > 0
+
+  spec upper = a.amount * b.per - b.amount * a.per
+  spec lower = b.amount * c.per - c.amount * b.per
+  spec whole = a.amount * c.per - c.amount * a.per
+  claim if upper >= 0 and lower >= 0 { whole >= 0 and (whole > 0 or upper == lower == 0) }
+
+  prove whole * b.per == upper * c.per + lower * a.per
 }
 
 // The standard that README.md promises. It shares no number and no table of rosettes with the code
