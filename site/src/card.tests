@@ -1,5 +1,6 @@
+import shading { vec2 }
 import test_tabs { BrowserTab, css, role, wait }
-import ./helpers { is_within, open_world, reload, stock }
+import ./helpers { colors_around, is_within, look, open_world, reload, rub, stock }
 import ./history/helpers as histories
 import ./history/record
 import ./rules/clump { Clump }
@@ -111,4 +112,18 @@ test "on a phone with 30 prizes, all of the card can be read, and each aim chose
     expect tab.bounding_boxes(css(".score span")).all(part => is_within(part, 320, 640))
     expect not tab.bounding_box(css(".score")).overlaps(tab.bounding_box(css(".hint")))
   }
+}
+
+test "following the hint wins a rosette, which the bunny wears" {
+  set_time_limit(900s)
+  tab = open_world()
+  aim_for(tab, "Purebred")
+  expect tab.has_text(css(".hint"), "Rub just one sock")
+  rub(tab, vec2(1250, 590), 70)
+  look(tab)
+  expect tab.has_text(css(".hint"), "Purebred is yours")
+  [name] = tab.texts(css(".tag")) else panic("there's one tag")
+  tag = tab.bounding_box(css(".tag"))
+  beside = vec2(F32(tag.x * 2.0 + tag.width) + 70, F32(tag.y * 2.0) - 180 - 45)
+  expect colors_around(tab, beside, 4).count(color => color.r > 200 and color.b > color.g + 25) > 15
 }

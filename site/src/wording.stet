@@ -41,6 +41,6 @@ pub table tip_for(award: Award) -> Str {
   :ribbon(:first)          => "Wait for the ferret to bring two more socks, and rub all six."
   :rosette(:featherweight) => "Gather lint and ferret fur, and keep clear of crumbs and hair."
   :rosette(:crumb_catcher) => "Roll a bunny over the crumbs that drafts leave behind."
-  :rosette(:purebred)      => "Rub just one sock, and roll a bunny through its wool."
+  :rosette(:purebred)      => "Rub just one sock for a long while, well away from other fluff."
   :rosette(:dynasty)       => "Grow other bunnies to 20 fibers, and tumble them in one at a time."
 }
