@@ -1,6 +1,6 @@
 import shading { vec2 }
 import test_tabs { BrowserTab, css, role, wait }
-import ./helpers { colors_around, is_within, look, open_world, reload, rub, stock }
+import ./helpers { colors_around, is_within, look, open_world, reload, roll_out, rub, stock }
 import ./history/helpers as histories
 import ./history/record
 import ./rules/clump { Clump }
@@ -114,16 +114,31 @@ test "on a phone with 30 prizes, all of the card can be read, and each aim chose
   }
 }
 
-test "following the hint wins a rosette, which the bunny wears" {
+test "following the hint wins a rosette, which is worn, rolled out, counted and kept" {
   set_time_limit(900s)
   tab = open_world()
   aim_for(tab, "Purebred")
   expect tab.has_text(css(".hint"), "Rub just one sock")
-  rub(tab, vec2(1250, 590), 70)
+
+  // The sock is rubbed near the gap, since a long roll would gather too much dust.
+  rub(tab, vec2(1250, 590), 75, dragged_to: vec2(500, 125))
   look(tab)
   expect tab.has_text(css(".hint"), "Purebred is yours")
   [name] = tab.texts(css(".tag")) else panic("there's one tag")
   tag = tab.bounding_box(css(".tag"))
   beside = vec2(F32(tag.x * 2.0 + tag.width) + 70, F32(tag.y * 2.0) - 180 - 45)
   expect colors_around(tab, beside, 4).count(color => color.r > 200 and color.b > color.g + 25) > 15
+
+  roll_out(tab)
+  expect tab.texts(css(".exhibit hgroup")) == ["{name} Purebred"]
+  words = tab.texts(css(".exhibit aside"))
+  tab.click("Back under the sofa")
+  wait(120ms)
+  open_card(tab)
+  expect tab.texts(css(".won")) == ["1 of 7 won"]
+
+  reload(tab, 1)
+  tab.click("Purebred: {name}")
+  wait(200ms)
+  expect tab.texts(css(".exhibit aside")) == words
 }

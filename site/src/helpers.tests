@@ -58,11 +58,11 @@ pub fn red_pixels(tab: BrowserTab, around: Vec2, spacing: F32) -> Int {
     .count(color => color.r > color.g * 3 / 2 and color.b > color.g * 5 / 6)
 }
 
-pub fn rub(tab: BrowserTab, place: Vec2, strokes: Int) {
+pub fn rub(tab: BrowserTab, place: Vec2, strokes: Int, dragged_to: Vec2? = none) {
   point_at(tab, place)
   tab.pointer_down()
   for k in 0..strokes {
-    point_at(tab, place + vec2(if k % 2 == 0 { -70 } else { 70 }, 0))
+    point_at(tab, (dragged_to else place) + vec2(if k % 2 == 0 { -70 } else { 70 }, 0))
     wait(130ms)
   }
 
