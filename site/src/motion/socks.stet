@@ -77,6 +77,7 @@ pub fn Sock.rub(
   @ruffle = min(@ruffle + distance / 60, 1.0)
   @rubbed += distance
   while @rubbed >= rub_length {
+    // The prover can find this one itself, but only after a long search.
     invariant litter.ledger.keeps_clumps_of((old litter).ledger, but: none)
     invariant litter.ledger.load() <= max((old litter).ledger.load(), limit)
 

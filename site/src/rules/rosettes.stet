@@ -70,19 +70,6 @@ pub spec fn Rosette.may_lead(self, leader: Clump, other: Clump) -> Bool {
 pub proof fn leads_in_turn(rosette: Rosette, first: Clump, second: Clump, third: Clump) {
   require rosette.may_lead(first, second) and rosette.may_lead(second, third)
   claim rosette.may_lead(first, third)
-
-  are_in_order(rosette.measure(first), rosette.measure(second), rosette.measure(third))
-}
-
-proof fn are_in_order(a: Measure, b: Measure, c: Measure) {
-  require a.per > 0 and b.per > 0 and c.per > 0
-
-  spec upper = a.amount * b.per - b.amount * a.per
-  spec lower = b.amount * c.per - c.amount * b.per
-  spec whole = a.amount * c.per - c.amount * a.per
-  claim if upper >= 0 and lower >= 0 { whole >= 0 and (whole > 0 or upper == lower == 0) }
-
-  prove whole * b.per == upper * c.per + lower * a.per
 }
 
 // The standard that README.md promises. It shares no number and no table of rosettes with the code
