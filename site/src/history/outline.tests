@@ -1,14 +1,5 @@
 import ../rules/helpers as clumps
-import ../rules/snag { Snag, Spot }
 import ./helpers { Joins, grown, largest }
-
-// `hook` and `caught` are the fibers that meet, at this second.
-fn joined(take host: Clump, guest: Clump, hook: Fiber, caught: Fiber, second: Size) -> Clump {
-  spot = Spot { x: 0, y: 0 }
-  snag = Snag { hook, hook_at: spot, caught, caught_at: spot, second }
-  if snag.holds(host.fibers, guest.fibers) { host.absorb(guest, snag) }
-  host
-}
 
 fn lines(items: [Item]) -> List<Text> {
   items.flat_map(
@@ -22,8 +13,8 @@ test "the rows say what joined, how and when, and each names its own fibers" {
     kind,
   }) else panic("there are four")
 
-  tuft = joined(Clump(wool), Clump(fur), wool, fur, 7)
-  bunny = joined(joined(Clump(hair), Clump(lint), hair, lint, 0), tuft, wool, lint, 125)
+  tuft = clumps.snagged(Clump(wool), Clump(fur), wool, fur, 7)
+  bunny = clumps.snagged(clumps.tied(Clump(hair), Clump(lint)), tuft, wool, lint, 125)
   expect lines(rows(bunny)) == [
     "0+1 hair: began it",
     "1+1 lint: snagged by hair",

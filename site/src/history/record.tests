@@ -8,6 +8,14 @@ test "any history is made again just as it was" (joins: Joins) {
   expect History.of(clump).replay() == clump and could_have_grown(clump)
 }
 
+test "so is whatever a pluck leaves of it" (joins: Joins) {
+  clump = grown(joins)
+  for position in 0..clump.arrivals.size {
+    rest = clump.plucking(position).rest
+    expect History.of(rest).replay() == rest and could_have_grown(rest)
+  }
+}
+
 test "a prize is read back just as it was written, even the largest and the deepest" {
   for specimen in [prize(7), specimen_of(largest()), specimen_of(deepest())] {
     expect read_back(write(specimen)) == specimen

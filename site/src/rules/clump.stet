@@ -96,3 +96,27 @@ pub fn Clump.without_last(self, count: Int) -> Clump {
 
   rest
 }
+
+// The `pieces` are the one that was plucked, and then those that couldn't stay without it.
+pub data Plucking { rest: Clump, pieces: List<Clump> }
+
+// What would come of plucking out the arrival at this position. What's left has to be a history
+// that could have happened, so a later arrival only stays if it could still have joined.
+pub fn Clump.plucking(self, position: Size) -> Plucking {
+  require position < @arrivals.size
+
+  var rest = Clump(@seed), pieces = List<Clump>()
+  for k, arrival in @arrivals {
+    if k < position or (k > position and rest.could_take(arrival)) {
+      rest.absorb(arrival.clump, arrival.snag)
+    } else {
+      pieces.push(arrival.clump)
+    }
+  }
+
+  Plucking { rest, pieces }
+}
+
+fn Clump.could_take(self, arrival: Arrival) -> Bool {
+  arrival.clump.size() <= @size() and arrival.snag.holds(@fibers, arrival.clump.fibers)
+}

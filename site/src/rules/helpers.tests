@@ -28,10 +28,19 @@ pub fn roll(edit ledger: Ledger, recipe: [(Kind, Int)]) -> Number {
 }
 
 // The host's seed snags the guest's.
-pub fn tied(take host: Clump, guest: Clump) -> Clump {
+pub fn tied(take host: Clump, guest: Clump) -> Clump { snagged(host, guest, host.seed, guest.seed) }
+
+// `hook` and `caught` are the fibers that meet, at this second.
+pub fn snagged(
+  take host: Clump,
+  guest: Clump,
+  hook: Fiber,
+  caught: Fiber,
+  second: Size = 0,
+) -> Clump {
   spot = Spot { x: 0, y: 0 }
-  snag = Snag { hook: host.seed, hook_at: spot, caught: guest.seed, caught_at: spot, second: 0 }
-  if not snag.holds(host.fibers, guest.fibers) { panic("the host's seed has a hook") }
+  snag = Snag { hook, hook_at: spot, caught, caught_at: spot, second }
+  if not snag.holds(host.fibers, guest.fibers) { panic("a hook of one meets the other") }
   host.absorb(guest, snag)
   host
 }
