@@ -93,20 +93,20 @@ pub fn Body.absorb(edit self, guest: Body, clump: Clump, share: F32) {
   (@at, @velocity) = (center, @velocity.mix(guest.velocity, share))
 }
 
-// Gives up the fibers of the last piece that joined, which fly off the way that they were facing.
-pub fn Body.give_up(edit self, piece: Clump) -> Body {
+// Gives up a piece, whose fibers begin at `start`. They fly off the way that they were facing.
+pub fn Body.give_up(edit self, piece: Clump, start: Int) -> Body {
   proved require @sides.size == @curls.size
   claim result.fits(piece)
   claim @curls.size == old @curls.size - piece.size() and @sides.size == @curls.size
 
-  kept = @curls.size - piece.size()
+  end = start + piece.size()
   var middle = Vec3.zero()
-  for own in @curls[kept..] { middle += own.middle / F32(piece.size()) }
+  for own in @curls[start..end] { middle += own.middle / F32(piece.size()) }
 
   outward = @turn.apply(middle).xy()
   var leaving = Body.loose(piece, @at + outward)
   if not piece.is_loose() {
-    leaving.curls = @curls[kept..].map(own => Curl { ..own, middle: own.middle - middle })
+    leaving.curls = @curls[start..end].map(own => Curl { ..own, middle: own.middle - middle })
     (leaving.sides, leaving.turn) = (piece.fibers.map(leaning), @turn)
     leaving.awards = Awards.of(piece)
   }
@@ -115,9 +115,14 @@ pub fn Body.give_up(edit self, piece: Clump) -> Body {
   speed = (120 + quirk(piece.seed, 2) * 230) * (1 + airiness(piece) * 0.8)
   leaving.velocity = @velocity + outward.normalize_or_zero() * speed
   (leaving.shy_seconds, @shy_seconds) = (2.5, 2.5)
-  @curls.truncate(kept)
-  @sides.truncate(kept)
+  @curls.remove_range(start, end)
+  @sides.remove_range(start, end)
   leaving
+}
+
+// Once its pieces have gone, what's left is judged afresh, and a lone fiber lies flat.
+pub fn Body.settle_as(edit self, rest: Clump) {
+  if rest.is_loose() { self = Body.loose(rest, @at) } else { @awards = Awards.of(rest) }
 }
 
 // Eases each fiber toward its place in the ball, by `amount` of the way. Charged fibers repel each

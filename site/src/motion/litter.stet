@@ -88,21 +88,39 @@ pub fn Litter.pick_apart(edit self, number: Number, count: Int) -> List<Number> 
       body.has_shapes_for(clump) and (other == number or body.fits(clump))
     }
 
-    leaving = @bodies[number].give_up(@ledger.floor[piece].clump)
-    @bodies[piece] = leaving
-    share_charge(edit @ledger, number, piece)
+    throw_clear(edit @ledger, edit @bodies, number, piece, @ledger.floor[number].clump.size())
     pieces.push(piece)
   }
 
-  rest = @ledger.floor[number].clump
-  @bodies[number].awards = Awards.of(rest)
-  if rest.is_loose() { @bodies[number] = Body.loose(rest, @bodies[number].at) }
+  @bodies[number].settle_as(@ledger.floor[number].clump)
   pieces
 }
 
-fn share_charge(edit ledger: Ledger, rest: Number, piece: Number) {
-  (kept, taken) = (ledger.floor[rest].clump.size(), ledger.floor[piece].clump.size())
-  ledger.conduct(:fluff(rest), :fluff(piece), ledger.charge(:fluff(rest)) * taken / (kept + taken))
+// Plucks out the arrival at this position, and whatever can't stay without it.
+pub fn Litter.pluck(edit self, number: Number, position: Size) {
+  fibers = copy @clump(number).fibers
+
+  // The last goes first, so that the others' shapes are still where their fibers were.
+  for piece in reverse @ledger.pluck(number, position) {
+    start = fibers.find(@ledger.floor[piece].clump.seed) else panic("it came out of this clump")
+    throw_clear(edit @ledger, edit @bodies, number, piece, start)
+  }
+
+  @bodies[number].settle_as(@ledger.floor[number].clump)
+}
+
+// A piece that has come off takes its shapes, which begin at `start`, and its share of the charge.
+fn throw_clear(
+  edit ledger: Ledger,
+  edit bodies: Map<Number, Body>,
+  host: Number,
+  piece: Number,
+  start: Int,
+) {
+  share = ledger.charge(:fluff(host)) * ledger.floor[piece].clump.size() / bodies[host].curls.size
+  leaving = bodies[host].give_up(ledger.floor[piece].clump, start)
+  bodies[piece] = leaving
+  ledger.conduct(:fluff(host), :fluff(piece), share)
 }
 
 // Undoes a bunny's whole history, apart from the smallest tufts.

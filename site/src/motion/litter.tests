@@ -1,4 +1,5 @@
 import shading { direction, vec2 }
+import ../rules/snag { Spot }
 import ./helpers { drop, featherweight, roll, second_prize, third_prize, tie }
 
 const space = Room(1.6, 0)
@@ -82,6 +83,62 @@ test "the pieces that are picked off a clump scatter, and the rest stays as it w
   for _ in 0..60 { litter.step(space, Air(space.size), 1.0 / 60.0) }
   expect pieces.all(piece => (litter.bodies[piece].at - litter.bodies[number].at).length() > 60)
   expect litter.pick_apart(number, 99).size == 6 and litter.bodies.size == 11
+}
+
+// A hair snags 4 lint, a tuft of 3 wool and 2 fur. Then the tuft's wool snags a crumb, and the hair
+// another lint.
+fn roll_around_a_tuft(edit litter: Litter) -> Number {
+  at = vec2(600, 300)
+  number = roll(edit litter, [(:lint, 4)], at)
+  tuft = drop(edit litter, :red_wool, at)
+  for _ in 0..2 { tie(edit litter, tuft, drop(edit litter, :red_wool, at)) }
+  hook = litter.clump(tuft).seed
+  tie(edit litter, number, tuft)
+  for _ in 0..2 { tie(edit litter, number, drop(edit litter, :fur, at)) }
+
+  crumb = drop(edit litter, :crumb, at)
+  spot = Spot { x: 0, y: 0 }
+  caught = litter.clump(crumb).seed
+  litter.join(number, crumb, Snag { hook, hook_at: spot, caught, caught_at: spot, second: 0 })
+  tie(edit litter, number, drop(edit litter, :lint, at))
+  litter.wind_up(1)
+  number
+}
+
+test "what's plucked takes its own shapes and its share of the charge, and is thrown clear" {
+  var litter = Litter()
+  number = roll_around_a_tuft(edit litter)
+  litter.conduct(:ground, :fluff(number), 120)
+  before = copy litter.bodies[number]
+  litter.pluck(number, 4)
+  [tuft, crumb] = litter.ledger.floor.keys().filter(other => other != number).sorted()
+    else panic("two pieces came off")
+  expect [number, tuft, crumb].map(each => litter.ledger.charge(:fluff(each))) == [80, 30, 10]
+
+  kept = [0, 1, 2, 3, 4, 8, 9, 11]
+  expect litter.clump(number).fibers.map(fiber => Int(fiber.id)) == kept
+  expect litter.bodies[number].curls == kept.map(k => before.curls[k])
+  expect litter.bodies[number].sides == kept.map(k => before.sides[k])
+  expect litter.bodies[tuft].curls.map(curl => curl.along)
+    == before.curls[5..8].map(curl => curl.along)
+
+  for _ in 0..60 { litter.step(space, Air(space.size), 1.0 / 60.0) }
+  for piece in [tuft, crumb] {
+    body = litter.bodies[piece]
+    expect (body.at - before.at).length() > before.radius + body.radius and body.shy_seconds > 1
+  }
+}
+
+test "plucking the last piece is just like picking it" {
+  var plucked = Litter()
+  number = roll_around_a_tuft(edit plucked)
+  plucked.conduct(:ground, :fluff(number), 100)
+  var picked = copy plucked
+  while not plucked.clump(number).is_loose() {
+    plucked.pluck(number, plucked.clump(number).arrivals.size - 1)
+    _ = picked.pick_apart(number, 1)
+    expect plucked == picked
+  }
 }
 
 // This is too dense for Featherweight, so its ribbon is all that it has.

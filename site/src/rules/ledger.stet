@@ -1,7 +1,7 @@
 // The record of where every fiber and all of the charge is. Other modules can only change a Ledger
 // through these methods, so its rules hold whatever the wind, the ferret or the viewer does.
 import ./awards { Awards }
-import ./clump { Arrival, Clump }
+import ./clump { Arrival, Clump, Plucking }
 import ./fiber { Dye, Fiber, Kind }
 import ./snag { Snag, ties }
 
@@ -216,6 +216,20 @@ pub fn Ledger.pick(edit self, number: Number) -> Number? {
   @floor[@next_number] = Fluff { clump: piece }
   @next_number += 1
   @next_number - 1
+}
+
+// Plucks out the arrival at this position, and leaves what comes off on the floor with no charge.
+pub fn Ledger.pluck(edit self, number: Number, position: Size) -> List<Number> {
+  Plucking { rest, pieces } = take @floor[number].clump.plucking(position)
+  @floor[number].clump = rest
+  var numbers = List<Number>()
+  for piece in take pieces {
+    @floor[@next_number] = Fluff { clump: piece }
+    numbers.push(@next_number)
+    @next_number += 1
+  }
+
+  numbers
 }
 
 // Moves a clump to the shelf, whole, if it has earned an award. Its charge goes to the ground.
