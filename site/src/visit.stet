@@ -22,6 +22,7 @@ pub type Request =
   | choose_at(Vec2)
   | put_back
   | leave_in_pieces
+  | pluck(Span)
 
 // A place on the shelf, which has the prizes from earlier visits and then those won in this one.
 pub type Place = earlier(Size) | won(Size)
@@ -95,7 +96,8 @@ pub fn Visit.handle(edit self, take request: Request) {
   // Looking at a bunny does it no harm. It's only changed by a request that comes once the viewer
   // has had time to see it on show, and nothing else on the floor is changed with it.
   spec is_seen = old @exhibit is some(shown) and shown.seconds > 0.75
-  claim (request is :leave_in_pieces and is_seen) or identical(@world.litter, old @world.litter)
+  claim (request is :leave_in_pieces | :pluck(_) and is_seen)
+    or identical(@world.litter, old @world.litter)
   claim @world.litter.ledger.keeps_clumps_of(old @world.litter.ledger, but: (old self).lifted())
 
   // What's left is what the slider spoke of.
@@ -138,6 +140,15 @@ pub fn Visit.handle(edit self, take request: Request) {
     // Any sooner, and it may be the second half of the double click that lifted the bunny.
     :leave_in_pieces => if @exhibit is some(shown) and shown.is_on_stand() {
       if @lifted() is some(number) { @world.pick_apart(number, shown.picked) }
+      (@exhibit, @origin) = (none, none)
+    }
+    // The page names the piece that it spoke of, since it may be a frame behind a new choice.
+    :pluck(span) => if @exhibit is some(shown)
+        and shown.is_on_stand()
+        and shown.chosen == span
+        and span.position_in(shown.clump) is some(position)
+        and @lifted() is some(number) {
+      @world.pluck(number, position)
       (@exhibit, @origin) = (none, none)
     }
   }

@@ -2,13 +2,19 @@ import random { Rng }
 import shading { vec2 }
 import ./history/helpers as histories
 import ./history/names { name_of }
+import ./history/outline
+import ./history/record
 import ./motion/ferret { joint_count }
 import ./motion/gathering { any_point }
 import ./motion/helpers { featherweight, second_prize, third_prize }
 import ./report { prizes }
+import ./rules/clump { Clump }
 import ./rules/fiber { Kind }
+import ./rules/helpers as clumps
 import ./rules/judging { Ribbon }
-import ./world { plant, stage_three_bunnies }
+import ./rules/rosettes { Rosette }
+import ./wording { figure }
+import ./world { plant, stage_alone, stage_three_bunnies }
 
 pub fn fill(edit visit: Visit, fibers: Int) { world.fill(edit visit.world, fibers) }
 
@@ -316,4 +322,128 @@ test "an earlier prize is already a round ball with its ears up when it comes ou
     expect places.count(place => place.length() < 1.3) > clump.size() * 8 / 10
     expect places.count(place => place.y < -1.3) > clump.size() / 20
   }
+}
+
+// ## Plucking
+
+// A visit in which a clump like this one is all that's on the floor, and is on its stand.
+fn showing(model: Clump) -> (Visit, Number) {
+  var visit = first_sight
+  number = stage_alone(edit visit.world, model)
+  visit.lift(number)
+  for _ in 0..60 { visit.step() }
+  (visit, number)
+}
+
+fn Visit.choose_and_pluck(edit self, span: Span) {
+  @handle(:choose(span))
+  @handle(:pluck(span))
+}
+
+fn Visit.clumps(self) -> List<Clump> {
+  @world.litter.ledger.floor.values().map(fluff => fluff.clump)
+}
+
+fn shown_measure(rosette: Rosette, clump: Clump) -> Text { figure(rosette, rosette.measure(clump)) }
+
+const the_crumb = Span { start: 33, size: 1 }
+
+test "plucking out a crumb wins Featherweight, and the prize is read back as it was won" {
+  var (visit, number) = showing(clumps.with_a_crumb())
+  whole = copy visit.world.litter.clump(number)
+  expect (whole.size(), whole.weight, shown_measure(:featherweight, whole)) == (101, 192, "3.94")
+  expect visit.world.litter.bodies[number].awards.is_empty()
+
+  visit.choose_and_pluck(the_crumb)
+  [rest, crumb] = visit.clumps() else panic("one piece came off")
+  expect visit.exhibit is none and crumb.is_loose() and crumb.seed.kind == :crumb
+  expect (rest.size(), rest.weight, shown_measure(:featherweight, rest)) == (100, 180, "4.20")
+  expect name_of(rest) == name_of(whole) and rest.arrivals.size == 99
+
+  for _ in 0..120 { visit.step() }
+  expect visit.world.litter.bodies[number].perk > 0.9
+  visit.sweep_out()
+  [prize] = visit.world.litter.ledger.shelf else panic("it was rolled out")
+  expect prize.clump == rest and prize.awards == Awards { rosettes: [:featherweight] }
+  expect record.read_back(record.write(prize)) == prize
+}
+
+test "plucking out a linty bunny trades Featherweight for Purebred, and unfolds the rows" {
+  var (visit, number) = showing(clumps.with_a_linty_guest())
+  whole = copy visit.world.litter.clump(number)
+  measures = [Rosette.featherweight, :purebred]
+  expect (whole.size(), outline.rows(whole).size) == (160, 4)
+  expect measures.map(rosette => shown_measure(rosette, whole)) == ["4.96", "50%"]
+  expect visit.world.litter.bodies[number].awards.in_words() == "Featherweight"
+
+  visit.choose_and_pluck(Span { start: 70, size: 60 })
+  [rest, guest] = visit.clumps() else panic("one piece came off")
+  expect measures.map(rosette => shown_measure(rosette, rest)) == ["4.00", "80%"]
+  expect visit.world.litter.bodies[number].awards.in_words() == "Purebred"
+  expect outline.rows(rest).size == 100 and outline.rows(rest).all(row => row.children.is_empty())
+  expect guest == whole.arrivals[69].clump and guest.size() == 60
+}
+
+test "plucking out one of twelve bunnies loses Dynasty and shuts the gap, and the rest keep their times" {
+  var (visit, number) =
+    showing(clumps.joined_by(clumps.made_of([(:hair, 20)]), List.filled(12, 20)))
+  whole = copy visit.world.litter.clump(number)
+  expect visit.world.litter.bodies[number].awards.in_words() == "Dynasty"
+  expect visit.world.litter.bodies[number].can_leave(visit.world.room)
+
+  visit.choose_and_pluck(Span { start: 100, size: 20 })
+  (rest, body) = (visit.world.litter.clump(number), visit.world.litter.bodies[number])
+  expect (rest.size(), shown_measure(:dynasty, rest)) == (240, "11")
+  expect body.awards.is_empty() and not body.can_leave(visit.world.room)
+  expect rest.arrivals == whole.arrivals[..23] + whole.arrivals[24..]
+  expect rest.arrivals[22..24].map(arrival => arrival.snag.second) == [23, 25]
+}
+
+test "the slider makes no difference to a pluck, nor the chosen row to the other two buttons" {
+  for (request, fibers, crumbs) in [
+    (Request.pluck(the_crumb), 100, 0),
+    (Request.leave_in_pieces, 96, 1),
+    (Request.put_back, 101, 1),
+  ] {
+    var (visit, number) = showing(clumps.with_a_crumb())
+    before = copy visit.world.litter
+    visit.handle(:choose(the_crumb))
+    visit.handle(:set_picked(5))
+    for _ in 0..60 { visit.step() }
+    expect visit.world.litter == before
+
+    visit.handle(request)
+    rest = visit.world.litter.clump(number)
+    expect (rest.size(), rest.fibers.count(fiber => fiber.kind == :crumb)) == (fibers, crumbs)
+  }
+}
+
+test "plucking the lint out of a tuft of two leaves two loose fibers" {
+  var (visit, _) = showing(clumps.made_of([(:hair, 1), (:lint, 1)]))
+  visit.choose_and_pluck(Span { start: 1, size: 1 })
+  expect visit.clumps().map(clump => (clump.seed.kind, clump.size())) == [(:hair, 1), (:lint, 1)]
+}
+
+test "nothing is plucked but a whole piece that's chosen, from a floor bunny on its stand" {
+  var (visit, number) = showing(clumps.with_a_linty_guest())
+  before = copy visit.world.litter
+  guest = Span { start: 70, size: 60 }
+  for (start, size) in [(0, 1), (1, 69), (70, 1), (71, 1), (130, 30), (160, 1)] {
+    visit.choose_and_pluck(Span { start, size })
+  }
+
+  // Another piece has been chosen since the page spoke of this one.
+  visit.handle(:choose(Span { start: 1, size: 1 }))
+  visit.handle(:pluck(guest))
+  expect visit.exhibit is not none
+
+  visit.lift(number)
+  for _ in 0..15 { visit.step() }
+  visit.choose_and_pluck(guest)
+
+  visit.handle(:bring_back(histories.specimen_of(clumps.with_a_linty_guest())))
+  visit.handle(:show_prize(:earlier(0)))
+  for _ in 0..60 { visit.step() }
+  visit.choose_and_pluck(guest)
+  expect visit.exhibit is not none and visit.world.litter == before
 }

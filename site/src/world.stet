@@ -81,6 +81,8 @@ pub fn World.pick_apart(edit self, number: Number, count: Int) {
   _ = @litter.pick_apart(number, count)
 }
 
+pub fn World.pluck(edit self, number: Number, position: Size) { @litter.pluck(number, position) }
+
 pub fn World.step(edit self) {
   @steps += 1
   @room = Room(@aspect, F32(@steps) * step_seconds)

@@ -1,9 +1,10 @@
 import shading { vec2 }
 import ./history/names { name_of }
 import ./motion/body { Body }
-import ./motion/helpers { roll, second_prize, third_prize }
+import ./motion/helpers { roll, roll_like, second_prize, third_prize }
 import ./motion/plans { doorway }
 import ./report { Report, mark_place, tag_place }
+import ./rules/clump { Clump }
 import ./rules/fiber { Kind }
 import ./rules/judging
 
@@ -14,6 +15,14 @@ fn World.run(edit self, seconds: F32) {
 // Lays a ready-made clump on the floor, for other modules' tests too.
 pub fn plant(edit world: World, recipe: [(Kind, Int)], at: Vec2) -> Number {
   roll(edit world.litter, recipe, at)
+}
+
+// Clears the floor of all but a clump like this one, which lies near the gap.
+pub fn stage_alone(edit world: World, model: Clump) -> Number {
+  world.litter = Litter()
+  number = roll_like(edit world.litter, model, vec2(720, 120))
+  world.litter.wind_up(1)
+  number
 }
 
 // Scatters lint until the floor has this many fibers, which would take many minutes of rubbing.

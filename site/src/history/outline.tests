@@ -97,8 +97,22 @@ fn expect_true_rows(shown: [Item], clump: Clump, all: [Fiber]) {
   }
 }
 
+fn flattened(items: [Item]) -> List<Item> {
+  items.flat_map(item => [item] + flattened(item.children))
+}
+
+// The rows that can be plucked are those of the arrivals, in order, at whatever depth they're
+// shown.
+fn expect_true_positions(clump: Clump) {
+  shown = rows(clump)
+  direct = opened(shown)
+  expect flattened(shown).filter_map(row => fibers_of(row).position_in(clump).map(k => (k, row.id)))
+    == List.filled_by(clump.arrivals.size, k => (Size(k), direct[k + 1].id))
+}
+
 fn expect_a_true_outline(clump: Clump) {
   expect_true_rows(rows(clump), clump, clump.fibers)
+  expect_true_positions(clump)
   listed = tally(clump.fibers).flat_map(((kind, count)) => List.filled(count, Int(kind)))
   expect listed.sorted() == clump.fibers.map(fiber => Int(fiber.kind)).sorted()
 }

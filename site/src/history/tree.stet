@@ -12,6 +12,17 @@ pub fn Span.overlaps(self, other: Span) -> Bool {
   @start < other.start + other.size and other.start < @start + @size
 }
 
+// Which of the clump's arrivals this is, if it's all of one and nothing else.
+pub fn Span.position_in(self, clump: Clump) -> Size? {
+  var start = 1
+  for k, arrival in clump.arrivals {
+    if @start == start and @size == arrival.clump.size() { return k }
+    start += arrival.clump.size()
+  }
+
+  none
+}
+
 // A place in the tree has an x from -1.0 to 1.0 across its crown, and a y from 0.0 at the root to
 // 1.0 at the top. `piece` says which of the whole clump's arrivals this is a part of.
 pub data Limb { from: Vec2, to: Vec2, span: Span, piece: Size }

@@ -1,4 +1,5 @@
 import shading { Vec2, vec2 }
+import ../rules/clump { Clump }
 import ../rules/fiber { Kind }
 import ../rules/ledger { Number }
 import ../rules/snag { Snag, Spot }
@@ -15,10 +16,10 @@ pub const second_prize: [(Kind, Int); _] = [
 pub const featherweight: [(Kind, Int); _] = [(:hair, 39), (:lint, 32), (:fur, 28)]
 
 // Joins two things by their seeds, the first of which has a hook.
-pub fn tie(edit litter: Litter, one: Number, other: Number) {
+pub fn tie(edit litter: Litter, one: Number, other: Number, second: Size = 0) {
   (hook, caught) = (litter.clump(one).seed, litter.clump(other).seed)
   spot = Spot { x: 0, y: 0 }
-  litter.join(one, other, Snag { hook, hook_at: spot, caught, caught_at: spot, second: 0 })
+  litter.join(one, other, Snag { hook, hook_at: spot, caught, caught_at: spot, second })
 }
 
 // Drops a fiber, and returns its number.
@@ -38,6 +39,16 @@ pub fn roll(edit litter: Litter, recipe: [(Kind, Int)], at: Vec2) -> Number {
   }
 
   litter.wind_up(1)
+  host
+}
+
+// Makes a clump with the same kinds and tree as this one. Each host snags a guest every second.
+pub fn roll_like(edit litter: Litter, model: Clump, at: Vec2) -> Number {
+  host = drop(edit litter, model.seed.kind, at)
+  for k, arrival in model.arrivals {
+    tie(edit litter, host, roll_like(edit litter, arrival.clump, at + vec2(3, 0)), second: k + 1)
+  }
+
   host
 }
 

@@ -65,3 +65,24 @@ pub fn joined_by(take host: Clump, sizes: [Int]) -> Clump {
 
   host
 }
+
+// The host's seed snags these fibers, one by one.
+pub fn strung_with(take host: Clump, recipe: [(Kind, Int)]) -> Clump {
+  for kind in recipe.flat_map(((kind, amount)) => List.filled(amount, kind)) {
+    guest = Clump(Fiber { id: host.seed.id + host.size(), kind })
+    host = tied(host, guest)
+  }
+
+  host
+}
+
+// Only its crumb, which is fiber 33, keeps it from Featherweight.
+pub fn with_a_crumb() -> Clump {
+  made_of([(:hair, 1), (:lint, 32), (:crumb, 1), (:fur, 28), (:hair, 39)])
+}
+
+// Only the bunny of 60, which begins at fiber 70, keeps it from Purebred.
+pub fn with_a_linty_guest() -> Clump {
+  host = tied(made_of([(:red_wool, 70)]), made_of([(:hair, 1), (:lint, 59)], first_id: 70))
+  strung_with(host, [(:red_wool, 10), (:lint, 20)])
+}
