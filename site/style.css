@@ -205,6 +205,10 @@ dialog.exhibit > * { margin: 0; }
 /* It keeps room for two lines, so that the slider stays put while it's dragged. */
 .forecast { flex: none; min-height: 2lh; margin: 0; font-size: 0.85rem; }
 
+/* The line keeps its words apart from the slider's, and their room keeps the rows still. */
+.plucker { display: flex; flex: none; flex-wrap: wrap; align-items: center; gap: 0.25rem 0.5rem; padding-bottom: 0.5rem; border-bottom: 1px solid #e0a84e40; }
+.plucker p { flex: 1 1 10rem; align-content: center; min-height: 3lh; margin: 0; font-size: 0.85rem; }
+
 .exhibit .alert { flex: none; margin: 0; padding: 0.2rem 0.6rem; }
 .judged, .contents { display: flex; flex-wrap: wrap; gap: 0.1rem 0.9rem; margin: 0; padding: 0; list-style: none; font-size: 0.85rem; }
 .contents .swatch, .history .swatch { margin-right: 0.35rem; }
@@ -221,6 +225,16 @@ dialog.exhibit > * { margin: 0; }
   dialog.exhibit { grid-template: 55% 45% / 100%; }
   .exhibit aside { gap: 0.5rem; padding: 0.8rem; }
   .exhibit h2 { font-size: 1.25rem; }
+}
+
+/* On a small phone, the rows, both forecasts and all three buttons are in sight together. */
+@media (max-height: 520px), (orientation: portrait) and (max-height: 780px) {
+  .exhibit aside:has(.plucker) { gap: 0.25rem; }
+  .exhibit aside:has(.plucker) h3 { margin-bottom: 0; }
+  .exhibit label { gap: 0; }
+  .history:has(~ .plucker) { min-height: 6rem; }
+  .plucker { padding-bottom: 0.25rem; }
+  .plucker p, .forecast { font-size: 0.78rem; line-height: 1.25; }
 }
 
 @media (max-width: 1100px) {

@@ -244,10 +244,10 @@ test "an exhibit gives the four measures, and leaves the fibers that its slider 
     == ["lint × 42", "hair × 18", "ferret fur × 18", "crumb × 6"]
   expect tab.texts(css(".judged li"))
     == ["Airiness 3.22", "Crumbs 7%", "Commonest wool 0%", "Bunnies joined 0"]
-  expect tab.texts(css(".forecast")) == ["1 fiber would be left, holding no award."]
+  expect tab.texts(css(".forecast")) == ["The slider would leave 1 fiber, holding no award."]
 
   tab.type("Pieces picked off", "9")
-  left = tab.texts(css(".forecast"))[0].cut(' ').0
+  left = tab.texts(css(".forecast"))[0].words().list()[4]
   tab.click("Leave it in pieces")
   wait(120ms)
   expect left != "84"

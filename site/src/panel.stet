@@ -9,7 +9,7 @@ import ./motion/body { airiness }
 import ./play
 import ./report { Subject }
 import ./rules/awards { Awards }
-import ./rules/clump { Clump }
+import ./rules/clump { Clump, Plucking }
 import ./rules/fiber { Kind }
 import ./rules/rosettes { Rosette }
 import ./wording { figure, name_of_measure }
@@ -32,6 +32,7 @@ pub view Panel(subject: Subject) {
       <Contents clump={subject.clump}/>
       <History clump={subject.clump}/>
       if subject.awards.is_empty() {
+        <Plucker clump={subject.clump}/>
         <Picking clump={subject.clump}/>
       } else {
         <button class="primary" autofocus on.click={play.ask(:put_back)}>
@@ -86,13 +87,43 @@ view History(clump: Clump) {
   </tree_view.Tree>
 }
 
+// As in "100 fibers, holding Featherweight".
+fn remains(rest: Clump) -> Text {
+  "{rest.size().with_noun("fiber", "fibers")}, holding {Awards.of(rest).in_words()}"
+}
+
+fn pluck_forecast(plucking: Plucking) -> Text {
+  words = "Plucking would leave {remains(plucking.rest)}."
+  others = plucking.pieces.size - 1
+  if others == 0 { return words }
+  "{words} {others.with_noun("later piece", "later pieces")} would fall off too."
+}
+
+view Plucker(clump: Clump) {
+  live position = play.chosen?.position_in(clump)
+
+  <div class="plucker">
+    <p role="status">
+      if @position is some(position) {
+        {pluck_forecast(clump.plucking(position))}
+      } else {
+        <span class="muted">"To pluck a piece, choose one that joined it directly."</span>
+      }
+    </p>
+    <button
+      disabled={@position is none or not play.is_on_stand}
+      on.click={if play.chosen is some(span) { play.ask(:pluck(span)) }}
+    >
+      "Pluck it out"
+    </button>
+  </div>
+}
+
 fn slider_label(picked: Size, pieces: Size) -> Text {
   "Picked off: {picked.with_commas()} of {pieces.with_noun("piece", "pieces")}"
 }
 
-fn forecast(rest: Clump) -> Text {
-  "{rest.size().with_noun("fiber", "fibers")} would be left, holding {Awards.of(rest).in_words()}."
-}
+fn forecast(rest: Clump) -> Text { "The slider would leave {remains(rest)}." }
 
 view Picking(clump: Clump) {
   var picked: Size = clump.arrivals.size

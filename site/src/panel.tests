@@ -1,4 +1,10 @@
-import ./rules/helpers { joined_by, made_of }
+import test_tabs { BrowserTab, css, role, wait }
+import ./helpers { is_within, open_world, reload, stock }
+import ./history/exhibit { Exhibit }
+import ./history/helpers as histories
+import ./history/record
+import ./rules/helpers as clumps { joined_by, made_of, with_a_crumb, with_a_linty_guest }
+import ./world { World }
 
 test slider_label {
   2449, 2449 => "Picked off: 2,449 of 2,449 pieces"
@@ -9,12 +15,148 @@ test slider_label {
 test "the slider says how many fibers would be left, and what they'd hold" {
   bunny = joined_by(made_of([(:hair, 40), (:lint, 32), (:fur, 28)]), [1, 5])
   expect [0, 1, 2, 3, 101].map(picked => forecast(bunny.without_last(picked))) == [
-    "106 fibers would be left, holding no award.",
-    "101 fibers would be left, holding no award.",
-    "100 fibers would be left, holding Featherweight.",
-    "99 fibers would be left, holding no award.",
-    "1 fiber would be left, holding no award.",
+    "The slider would leave 106 fibers, holding no award.",
+    "The slider would leave 101 fibers, holding no award.",
+    "The slider would leave 100 fibers, holding Featherweight.",
+    "The slider would leave 99 fibers, holding no award.",
+    "The slider would leave 1 fiber, holding no award.",
   ]
   expect forecast(made_of([(:red_wool, 975), (:blue_wool, 25)]))
-    == "1,000 fibers would be left, holding Third prize and Purebred."
+    == "The slider would leave 1,000 fibers, holding Third prize and Purebred."
+}
+
+// ## Plucking
+
+// A row's label, and what's said of plucking it. The path has its position at each level.
+fn said_of(clump: Clump, path: [Int]) -> (Text, Text?) {
+  var item = outline.rows(clump)[path[0]]
+  for k in path[1..] { item = copy item.children[k] }
+  position = outline.span_of(item.id)?.position_in(clump)
+  (item.label, position.map(k => pluck_forecast(clump.plucking(k))))
+}
+
+test "a row that can be plucked says what would be left, and how many more pieces would go" {
+  expect said_of(with_a_crumb(), [33])
+    == ("crumb", "Plucking would leave 100 fibers, holding Featherweight.")
+
+  paths: List<List<Int>> = [[0], [1], [2], [2, 5], [3], [3, 29]]
+  expect paths.map(path => said_of(with_a_linty_guest(), path)) == [
+    ("red wool", none),
+    ("69 bits of fluff, 69 fibers", none),
+    ("Sir Dander, 60", "Plucking would leave 100 fibers, holding Purebred."),
+    ("lint", none),
+    ("30 bits of fluff, 30 fibers", none),
+    ("lint", "Plucking would leave 159 fibers, holding Featherweight."),
+  ]
+
+  expect said_of(joined_by(made_of([(:hair, 20)]), [20]), [1, 0]).1
+    == "Plucking would leave 19 fibers, holding no award. 1 later piece would fall off too."
+}
+
+const leader_button = css("header > button[aria-label^=Pick]")
+const plucking_words = css(".plucker p")
+
+fn row(number: Int, level: Int = 1) -> Text {
+  css("[role=treeitem][aria-level='{level}'][aria-posinset='{number}']")
+}
+
+fn expect_a_leader_of(tab: BrowserTab, fibers: Int) {
+  wait(120ms)
+  expect tab.count(role(:dialog)) == 0
+  expect tab.texts(css(".score")) == ["Third prize {fibers} of 300 fibers 0 of 2 colors"]
+}
+
+// The first leader has 84 fibers. Its fourth row is a lint, and its sixth is a tuft of 2.
+test "a piece is chosen by its row or its leaf, and plucking leaves what was said" with test_tabs {
+  set_time_limit(300s)
+  tab = open_world()
+  tab.resize(1440, 900)
+  wait(120ms)
+  tab.click(leader_button)
+  wait(200ms)
+  expect tab.is_disabled("Pluck it out")
+  tab.click(row(4))
+  wait(120ms)
+  expect tab.is_disabled("Pluck it out")
+
+  wait(6s)
+  for (target, is_a_piece) in [(row(1), false), (row(6), true), (row(2, level: 2), false)] {
+    tab.click(target)
+    wait(120ms)
+    expect tab.is_enabled("Pluck it out") == is_a_piece
+    expect tab.has_text(plucking_words, "Plucking would leave") == is_a_piece
+  }
+
+  world = World(1.6)
+  number = world.leader() else panic("there are bunnies")
+  shown = Exhibit(world.litter.clump(number), world.litter.bodies[number], Awards {})
+  leaf = world.room.to_window(shown.stand(world.room).place_of(shown.tree.leaves[3].at, 6.7))
+  tab.point_at(css(".stage"), F64(leaf.x) * 1440, F64(leaf.y) * 900)
+  tab.pointer_down()
+  tab.pointer_up()
+  wait(120ms)
+  expect tab.attribute(row(4), "aria-selected") == "true"
+
+  tab.type("Pieces picked off", "5")
+  expect tab.texts(plucking_words) == ["Plucking would leave 83 fibers, holding no award."]
+  expect tab.texts(css(".forecast")) == ["The slider would leave 79 fibers, holding no award."]
+  tab.click("Pluck it out")
+  expect_a_leader_of(tab, 83)
+}
+
+test "on a phone, a row, its forecast and all three buttons are in sight, and take a tap"
+    with test_tabs {
+  set_time_limit(300s)
+  tab = open_world()
+  tab.resize(320, 640)
+  wait(120ms)
+  for (button, fibers) in [
+    ("Put it back whole", 84),
+    ("Pluck it out", 83),
+    ("Leave it in pieces", 78),
+  ] {
+    tab.tap(leader_button)
+    wait(1200ms)
+    tab.type("Pieces picked off", "5")
+    tab.tap(row(4))
+    wait(120ms)
+    expect tab.has_text(plucking_words, "Plucking would leave")
+    top = tab.bounding_box(css(".exhibit aside")).y
+    for box in [tab.bounding_box(row(4))]
+        + tab.bounding_boxes(css(".exhibit :is([role=status], button)")) {
+      expect is_within(box, 320, 640) and box.y >= top
+    }
+
+    tab.tap(button)
+    expect_a_leader_of(tab, fibers)
+  }
+}
+
+test "a keyboard alone opens the leader, chooses a piece and plucks it out" with test_tabs {
+  set_time_limit(300s)
+  tab = open_world()
+  wait(120ms)
+  tab.focus(leader_button)
+  tab.press("enter")
+  wait(1200ms)
+  for key in ["shift+tab", "shift+tab", "home", "down", "down", "down", "enter"] { tab.press(key) }
+  wait(120ms)
+  tab.press("tab")
+  expect tab.is_focused("Pluck it out")
+  tab.press("enter")
+  expect_a_leader_of(tab, 83)
+  expect tab.is_focused(leader_button)
+}
+
+test "a prize's exhibit has nothing to pluck with" with test_tabs {
+  set_time_limit(300s)
+  tab = open_world()
+  stock(tab, [record.write(histories.prize(0))])
+  reload(tab, 1)
+  tab.click(css("nav button"))
+  wait(1200ms)
+  tab.click(row(2))
+  wait(120ms)
+  expect tab.texts(css(".exhibit button")) == ["Back under the sofa"]
+  expect tab.count(plucking_words) == 0
 }

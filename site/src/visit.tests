@@ -418,6 +418,17 @@ test "the slider makes no difference to a pluck, nor the chosen row to the other
   }
 }
 
+test "a fiber under a folded row is chosen by its leaf, and plucked" {
+  var (visit, number) = showing(clumps.with_a_linty_guest())
+  for _ in 0..300 { visit.step() }
+  shown = copy visit.exhibit else panic("it's on show")
+  leaf = shown.stand(visit.world.room).place_of(shown.tree.leaves[159].at, shown.seconds)
+  visit.handle(:choose_at(visit.world.room.to_window(leaf)))
+  visit.handle(:pluck(Span { start: 159, size: 1 }))
+  expect visit.world.litter.clump(number).fibers == shown.clump.fibers[..159]
+  expect visit.world.litter.bodies[number].awards.in_words() == "Featherweight"
+}
+
 test "plucking the lint out of a tuft of two leaves two loose fibers" {
   var (visit, _) = showing(clumps.made_of([(:hair, 1), (:lint, 1)]))
   visit.choose_and_pluck(Span { start: 1, size: 1 })
