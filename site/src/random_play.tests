@@ -2,6 +2,7 @@
 import random { Rng }
 import shading { Vec2, vec2 }
 import ./history/record
+import ./history/tree { Span }
 import ./report { Report, mark_place }
 import ./rules/awards { Aim }
 import ./rules/clump { Clump }
@@ -17,6 +18,7 @@ type Move =
   | scrub(sock: u8)
   | resize(shape: u8)
   | pick_apart(pieces: u8)
+  | pluck(piece: u8)
   | aim(Aim)
 
 fn Visit.make(edit self, move: Move) {
@@ -38,7 +40,25 @@ fn Visit.make(edit self, move: Move) {
       while @exhibit is some(shown) and not shown.is_on_stand() { @step() }
       @handle(:leave_in_pieces)
     }
+    :pluck(piece) => @pluck_leader(piece)
   }
+}
+
+// `piece` is how far through its history the plucked one joined, in 256ths.
+fn Visit.pluck_leader(edit self, piece: u8) {
+  number = @world.leader() else return
+  whole = copy @world.litter.clump(number)
+  position = whole.arrivals.size * Int(piece) / 256
+  span = Span {
+    start: 1 + whole.arrivals[..position].sum(arrival => arrival.clump.size()),
+    size: whole.arrivals[position].clump.size(),
+  }
+
+  @handle(:lift_leader)
+  @handle(:choose(span))
+  while @exhibit is some(shown) and not shown.is_on_stand() { @step() }
+  @handle(:pluck(span))
+  expect @world.litter.clump(number) == whole.plucking(position).rest
 }
 
 // The fibers in a history, found by walking down it to each seed.
@@ -189,6 +209,7 @@ fn Game.meddle(edit self) {
     :scrub(x),
     :resize(x),
     :pick_apart(x),
+    :pluck(x),
   ]
   @visit.make(moves[@rng.below(moves.size)])
   for _ in 0..12 { @step() }
