@@ -109,6 +109,23 @@ pub fn Visit.handle(edit self, take request: Request) {
     @world.litter.ledger.floor.get(number)?.clump == foretold
   }
 
+  // A pluck leaves what was said of the chosen piece, wherever the slider stands. Any other request
+  // to pluck changes nothing.
+  claim if request is :pluck(span) {
+    if old @exhibit is some(shown)
+        and shown.is_on_stand()
+        and shown.chosen == span
+        and span.position_in(shown.clump) is some(position)
+        and (old self).lifted() is some(number) {
+      @exhibit is none
+        and if shown.clump.plucking(position) returns foretold {
+          @world.litter.ledger.floor.get(number)?.clump == foretold.rest
+        }
+    } else {
+      identical(self, old self)
+    }
+  }
+
   // A press that lands on the ferret is a poke until the hand's next press, and meanwhile no touch
   // opens anything.
   claim if request is :touch(pointer, :press(uv)) and (old self).heeds(pointer, :press(uv)) {

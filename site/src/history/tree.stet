@@ -14,6 +14,12 @@ pub fn Span.overlaps(self, other: Span) -> Bool {
 
 // Which of the clump's arrivals this is, if it's all of one and nothing else.
 pub fn Span.position_in(self, clump: Clump) -> Size? {
+  claim if result is some(position) { position < clump.arrivals.size }
+  claim every k, arrival in clump.arrivals {
+    before = clump.arrivals[..k].sum(earlier => earlier.clump.size())
+    (result == k) == (@start == 1 + before and @size == arrival.clump.size())
+  }
+
   var start = 1
   for k, arrival in clump.arrivals {
     if @start == start and @size == arrival.clump.size() { return k }

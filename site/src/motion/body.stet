@@ -122,6 +122,8 @@ pub fn Body.give_up(edit self, piece: Clump, start: Int) -> Body {
 
 // Once its pieces have gone, what's left is judged afresh, and a lone fiber lies flat.
 pub fn Body.settle_as(edit self, rest: Clump) {
+  claim if (old self).has_shapes_for(rest) { @fits(rest) }
+
   if rest.is_loose() { self = Body.loose(rest, @at) } else { @awards = Awards.of(rest) }
 }
 

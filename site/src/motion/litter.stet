@@ -98,14 +98,43 @@ pub fn Litter.pick_apart(edit self, number: Number, count: Int) -> List<Number> 
 
 // Plucks out the arrival at this position, and whatever can't stay without it.
 pub fn Litter.pluck(edit self, number: Number, position: Size) {
+  require @ledger.floor.has(number) and position < @clump(number).arrivals.size
+  claim @ledger.keeps_clumps_of(old @ledger, but: number)
+  claim if (old @ledger).floor[number].clump.plucking(position) returns foretold {
+    @ledger.floor[number].clump == foretold.rest
+  }
+
   fibers = copy @clump(number).fibers
+  pieces = @ledger.pluck(number, position)
+  spec plucked = @ledger
+  spec sizes = pieces.map(piece => plucked.floor[piece].clump.size())
+  prove plucked.floor.has(number)
+  prove if (old @ledger).floor[number].clump.plucking(position) returns foretold {
+    sizes == foretold.pieces.map(piece => piece.fibers.size)
+  }
+
+  prove fibers.size == plucked.floor[number].clump.size() + sizes.sum()
 
   // The last goes first, so that the others' shapes are still where their fibers were.
-  for piece in reverse @ledger.pluck(number, position) {
+  for k, piece in reverse pieces {
+    invariant @ledger.has_fibers_of(plucked)
+    invariant every other: Number {
+      @bodies.has(other) == ((old @bodies).has(other) or pieces[k..].has(other))
+    }
+
+    invariant every other, body in @bodies {
+      other == number or body.fits(plucked.floor[other].clump)
+    }
+
+    invariant @bodies[number].sides.size == @bodies[number].curls.size
+    invariant @bodies[number].curls.size == plucked.floor[number].clump.size() + sizes[..k].sum()
+
     start = fibers.find(@ledger.floor[piece].clump.seed) else panic("it came out of this clump")
     throw_clear(edit @ledger, edit @bodies, number, piece, start)
   }
 
+  prove @bodies[number].has_shapes_for(@ledger.floor[number].clump)
+  prove every other, body in @bodies { other == number or body.fits(@ledger.floor[other].clump) }
   @bodies[number].settle_as(@ledger.floor[number].clump)
 }
 
@@ -117,6 +146,15 @@ fn throw_clear(
   piece: Number,
   start: Int,
 ) {
+  proved require host != piece and bodies[host].sides.size == bodies[host].curls.size
+  claim ledger.has_fibers_of(old ledger)
+  claim bodies.has(host) and bodies.has(piece) and bodies[piece].fits(ledger.floor[piece].clump)
+  claim bodies[host].curls.size == (old bodies)[host].curls.size - ledger.floor[piece].clump.size()
+  claim bodies[host].sides.size == bodies[host].curls.size
+  claim every other: Number {
+    other == host or other == piece or identical(bodies.get(other), (old bodies).get(other))
+  }
+
   share = ledger.charge(:fluff(host)) * ledger.floor[piece].clump.size() / bodies[host].curls.size
   leaving = bodies[host].give_up(ledger.floor[piece].clump, start)
   bodies[piece] = leaving

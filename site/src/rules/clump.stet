@@ -1,7 +1,7 @@
 // A clump and its history. It begins as one fiber, its seed, and each thing that joins it is a
 // clump with a history of its own, so a clump is a tree. A loose fiber is a seed that nothing has
 // joined.
-import ./fiber { Fiber }
+import ./fiber { Fiber, copies }
 import ./snag { Snag, ties }
 
 // A clump of this many fibers is a dust bunny.
@@ -104,9 +104,39 @@ pub data Plucking { rest: Clump, pieces: List<Clump> }
 // that could have happened, so a later arrival only stays if it could still have joined.
 pub fn Clump.plucking(self, position: Size) -> Plucking {
   require position < @arrivals.size
+  claim result.rest.seed == @seed and result.rest.arrivals == staying(@seed, @arrivals, position)
+  claim result.pieces.first() == @arrivals[position].clump
+  claim result.pieces.all(piece => @arrivals.any(arrival => arrival.clump == piece))
+
+  // No fiber is lost or copied.
+  claim every fiber: Fiber {
+    copies(@fibers, fiber)
+      == copies(result.rest.fibers, fiber) + result.pieces.sum(piece => copies(piece.fibers, fiber))
+  }
+
+  claim @size() == result.rest.size() + result.pieces.sum(piece => piece.fibers.size)
+
+  // A pluck never leaves a guest larger than its host, for which a saved prize would be refused.
+  claim if hosts_are_largest(@seed, @arrivals) { hosts_are_largest(@seed, result.rest.arrivals) }
 
   var rest = Clump(@seed), pieces = List<Clump>()
   for k, arrival in @arrivals {
+    invariant rest.seed == @seed and rest.arrivals == staying(@seed, @arrivals[..k], position)
+    invariant if k <= position {
+      rest.arrivals == @arrivals[..k] and pieces.is_empty()
+    } else {
+      pieces.first() == @arrivals[position].clump
+    }
+
+    invariant every fiber: Fiber {
+      copies(gathered(@seed, @arrivals[..k]), fiber)
+        == copies(rest.fibers, fiber) + pieces.sum(piece => copies(piece.fibers, fiber))
+    }
+
+    invariant gathered(@seed, @arrivals[..k]).size
+      == rest.size() + pieces.sum(piece => piece.fibers.size)
+    invariant if hosts_are_largest(@seed, @arrivals) { hosts_are_largest(@seed, rest.arrivals) }
+
     if k < position or (k > position and rest.could_take(arrival)) {
       rest.absorb(arrival.clump, arrival.snag)
     } else {
@@ -119,4 +149,20 @@ pub fn Clump.plucking(self, position: Size) -> Plucking {
 
 fn Clump.could_take(self, arrival: Arrival) -> Bool {
   arrival.clump.size() <= @size() and arrival.snag.holds(@fibers, arrival.clump.fibers)
+}
+
+// The arrivals that a pluck leaves, as README.md words it.
+spec fn staying(seed: Fiber, arrivals: [Arrival], plucked: Int) -> [Arrival] {
+  last = arrivals.last() else return []
+  position = arrivals.size - 1
+  earlier = staying(seed, arrivals[..position], plucked)
+  (host, guest) = (gathered(seed, earlier), last.clump.fibers)
+  can_stay = position != plucked and ties(last.snag, host, guest) and guest.size <= host.size
+  if position < plucked or can_stay { earlier + [last] } else { earlier }
+}
+
+spec fn hosts_are_largest(seed: Fiber, arrivals: [Arrival]) -> Bool {
+  every k, arrival in arrivals {
+    arrival.clump.fibers.size <= gathered(seed, arrivals[..k]).size
+  }
 }

@@ -37,3 +37,5 @@ claim every dye: Dye {
 
 // Fibers are numbered in the order that they came under the sofa.
 pub data Fiber { id: Size, kind: Kind }
+
+pub spec fn copies(fibers: [Fiber], fiber: Fiber) -> Int { fibers.count(other => other == fiber) }

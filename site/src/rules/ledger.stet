@@ -2,7 +2,7 @@
 // through these methods, so its rules hold whatever the wind, the ferret or the viewer does.
 import ./awards { Awards }
 import ./clump { Arrival, Clump, Plucking }
-import ./fiber { Dye, Fiber, Kind }
+import ./fiber { Dye, Fiber, Kind, copies }
 import ./snag { Snag, ties }
 
 pub const fibers_per_sock = 160
@@ -59,8 +59,6 @@ pub type Ledger {
     fibers.size <= fibers_per_sock and fibers.all(fiber => fiber.kind == dye.wool)
   }
   claim every number, _ in @floor { number < @next_number }
-
-spec fn copies(fibers: [Fiber], fiber: Fiber) -> Int { fibers.count(other => other == fiber) }
 
 // Whatever was or wasn't on the floor is still just so, with its history and its charge, apart from
 // the things with these numbers.
@@ -220,10 +218,39 @@ pub fn Ledger.pick(edit self, number: Number) -> Number? {
 
 // Plucks out the arrival at this position, and leaves what comes off on the floor with no charge.
 pub fn Ledger.pluck(edit self, number: Number, position: Size) -> List<Number> {
+  require @floor.has(number) and position < @floor[number].clump.arrivals.size
+  claim if (old @floor)[number].clump.plucking(position) returns foretold {
+    @floor.get(number) == Fluff { ..(old @floor)[number], clump: foretold.rest }
+      and result.size == foretold.pieces.size
+      and every k, piece in result { @floor.get(piece) == Fluff { clump: foretold.pieces[k] } }
+  }
+
+  claim every k, piece in result { not (old @floor).has(piece) and not result[..k].has(piece) }
+  claim @has_floor_of(old self, but: [number] + result) and @load() == (old self).load()
+  claim identical(self, Ledger { ..old self, floor: @floor, next_number: @next_number })
+
   Plucking { rest, pieces } = take @floor[number].clump.plucking(position)
   @floor[number].clump = rest
+  spec kept = @floor[number]
   var numbers = List<Number>()
-  for piece in take pieces {
+  for k, piece in pieces {
+    invariant numbers.size == k and @next_number == old @next_number + k
+    invariant every j, other in numbers {
+      other == old @next_number + j and @floor.get(other) == Fluff { clump: pieces[j] }
+    }
+
+    invariant @floor.get(number) == kept
+    invariant @has_floor_of(old self, but: [number] + numbers)
+    invariant every other, _ in @floor { other < @next_number }
+    invariant @floor.values().sum(fluff => fluff.charge)
+      == (old @floor).values().sum(fluff => fluff.charge)
+    invariant @load() + pieces[k..].sum(left => left.fibers.size) == (old self).load()
+    invariant every fiber: Fiber {
+      @floor.values().sum(fluff => copies(fluff.clump.fibers, fiber))
+          + pieces[k..].sum(left => copies(left.fibers, fiber))
+        == (old @floor).values().sum(fluff => copies(fluff.clump.fibers, fiber))
+    }
+
     @floor[@next_number] = Fluff { clump: piece }
     numbers.push(@next_number)
     @next_number += 1
