@@ -74,6 +74,7 @@ pub fn Litter.pick_apart(edit self, number: Number, count: Int) -> List<Number> 
 
   var pieces = List<Number>()
   while pieces.size < count and @ledger.pick(number) is some(piece) {
+    invariant @ledger.keeps_clumps_of(old @ledger, but: number)
     invariant every other: Number { @bodies.has(other) == @ledger.floor.has(other) }
     invariant @ledger.floor.has(number) == (whole is not none)
     invariant if whole is some(clump) {
@@ -108,7 +109,6 @@ pub fn Litter.pluck(edit self, number: Number, position: Size) {
   pieces = @ledger.pluck(number, position)
   spec plucked = @ledger
   spec sizes = pieces.map(piece => plucked.floor[piece].clump.size())
-  prove plucked.floor.has(number)
   prove if (old @ledger).floor[number].clump.plucking(position) returns foretold {
     sizes == foretold.pieces.map(piece => piece.fibers.size)
   }
