@@ -120,6 +120,12 @@ pub fn Body.give_up(edit self, piece: Clump, start: Int) -> Body {
   leaving
 }
 
+// The nearest place to this one that isn't inside the ball.
+pub fn Body.outside(self, place: Vec2) -> Vec2 {
+  away = place - @at
+  @at + away.normalize_or_zero() * max(away.length(), @radius)
+}
+
 // Once its pieces have gone, what's left is judged afresh, and a lone fiber lies flat.
 pub fn Body.settle_as(edit self, rest: Clump) {
   claim if (old self).has_shapes_for(rest) { @fits(rest) }

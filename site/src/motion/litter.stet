@@ -131,6 +131,9 @@ pub fn Litter.pluck(edit self, number: Number, position: Size) {
 
     start = fibers.find(@ledger.floor[piece].clump.seed) else panic("it came out of this clump")
     throw_clear(edit @ledger, edit @bodies, number, piece, start)
+
+    // An early piece lies so deep that it might stop short of the surface, and be snagged again.
+    @bodies[piece].at = @bodies[number].outside(@bodies[piece].at)
   }
 
   prove @bodies[number].has_shapes_for(@ledger.floor[number].clump)

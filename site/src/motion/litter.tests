@@ -129,14 +129,28 @@ test "what's plucked takes its own shapes and its share of the charge, and is th
   }
 }
 
-test "plucking the last piece is just like picking it" {
+test "even a crumb from deep in a large bunny comes to rest outside it" {
+  var whole = Litter()
+  number = roll(edit whole, [(:crumb, 30), (:red_wool, 370)], vec2(720, 360))
+  for position in 0..30 {
+    var litter = copy whole
+    litter.pluck(number, position)
+    for _ in 0..150 { litter.step(space, Air(space.size), 1.0 / 60.0) }
+    [bunny, crumb] = litter.bodies.values() else panic("one piece came off")
+    expect (crumb.at - bunny.at).length() > bunny.radius + crumb.radius
+  }
+}
+
+test "plucking the last piece is just like picking it, but for where the piece sets off from" {
   var plucked = Litter()
   number = roll_around_a_tuft(edit plucked)
   plucked.conduct(:ground, :fluff(number), 100)
   var picked = copy plucked
   while not plucked.clump(number).is_loose() {
     plucked.pluck(number, plucked.clump(number).arrivals.size - 1)
-    _ = picked.pick_apart(number, 1)
+    [piece] = picked.pick_apart(number, 1) else panic("one piece came off")
+    thrown = copy picked.bodies[piece]
+    picked.set_places(body => if body == thrown { plucked.bodies[piece].at } else { body.at })
     expect plucked == picked
   }
 }
