@@ -26,3 +26,24 @@ No fiber was lost or copied, no forecast was wrong, nothing panicked, and all 47
 ### For the owner to decide
 - **A bunny that joined can seldom be plucked out alone,** which is what the ticket was for. This is README.md's open question. In 24 leaders from played games, only 6 of the 86 bunnies that had joined directly would come out alone. For 32 of them, more fibers would fall off with the piece than were in it. Of all 4,234 pieces, 2,954 would come out alone. The exhibit says how many would fall off, but not which, and a pluck can't be undone.
 - **A plucked piece is sometimes snagged again with no help.** In 14 of 537 plucks, it was back in its bunny within six seconds, with the pointer untouched. That was commonest in a corner, at 6 of 135.
+
+## 2027-01-09, at f1c26c7
+
+This one looked where the first didn't, and didn't try its three bugs again.
+
+**Tried on the built page, in Chromium in real time:** winning a prize with storage blocked, and after the site's data was cleared; leaving the page and coming back; taps and pinches on an emulated phone; where an exhibit opens, in fifteen windows; the storage warning over the card and an exhibit; a square window and a 4:1 one; and winding a played leader of 1,708 fibers and leaving it in pieces. That kept 60 frames a second with the GPU's drawing left out. In a copy that starts with two prizes in the gap, each was shown in turn, whether closed by a click, Enter or Escape.
+
+**Tried below the page:** half an hour untouched in each of three shapes of window; the slider on 24 played leaders; and leaders left to the ferret and the slippers. Featherweight and Crumb Catcher were both won in play, with the help of plucking, and the leader on the page earned Dynasty.
+
+No fiber or prize was lost, and nothing panicked. I didn't try a real GPU, a real phone or another browser.
+
+### Bug
+1. **On a phone, zooming in an exhibit leaves the floor stuck zoomed in.**
+   - Input: on a touch screen of 390 by 664, open the leader, and spread two fingers on the lower left of its panel, as one would to read the rows. Mine zoomed to 1.84 times. Tap "Put it back whole", and then pinch to zoom out.
+   - Right answer: the whole floor is in sight again, or a pinch brings it back. The game can't be played without the gap.
+   - What it did: under a third of the page showed. The gap, the shelf and the header's buttons were out of sight, and the hint and the score were cut off. Pinching in four places, dragging and a double tap neither zoomed nor panned it, and a reload kept the zoom. The one way out that I found is to tap a bunny that's in sight and pinch inside its exhibit, which nothing suggests.
+
+### For the owner to decide
+- **On a phone, a floor bunny's exhibit opens with its name and its four measures out of sight.** The panel starts scrolled to its end, by 128 to 250 pixels, in all seven phone windows that I tried, from 320 by 640 to 412 by 915, and 844 by 390. Scrolling it up shows them. That keeps the buttons in sight, as the ticket's case 7 asks, but the measures are what a piece is plucked for.
+- **A leader can become a prize that nobody rolled out, with no pluck.** README.md says that sparing a leader doesn't cover the ferret's drafts. Of 22 played leaders with a ribbon, left in the middle or front of the floor for 90 seconds while the pointer only twitched in a far corner, one went out while the ferret was in. Of 27 more, one went out within eight seconds of a poke at the ferret. Both lay within 160 mm of the fringe. Such a bunny can't be grown any further. I saw this through a `Visit`, and not in three tries on the page.
+- **The slider's pieces are snagged again too,** like the plucked ones in the first review. With 10 pieces picked off each of 24 played leaders, 16 of the 240 were back within ten seconds, in 8 of the leaders, with the pointer untouched. So what the slider forecast may not last.
