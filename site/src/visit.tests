@@ -14,7 +14,7 @@ import ./rules/helpers as clumps
 import ./rules/judging { Ribbon }
 import ./rules/rosettes { Rosette }
 import ./wording { figure }
-import ./world { plant, stage_alone, stage_three_bunnies }
+import ./world { plant, stage_a_pair, stage_alone, stage_three_bunnies }
 
 pub fn fill(edit visit: Visit, fibers: Int) { world.fill(edit visit.world, fibers) }
 
@@ -457,4 +457,54 @@ test "nothing is plucked but a whole piece that's chosen, from a floor bunny on 
   for _ in 0..60 { visit.step() }
   visit.choose_and_pluck(guest)
   expect visit.exhibit is not none and visit.world.litter == before
+}
+
+// ## Only what's rolled out is a prize
+
+fn Visit.run(edit self, seconds: Int) {
+  for _ in 0..seconds * 60 { @step() }
+}
+
+fn Visit.point_at(edit self, at: Vec2) { @handle(:touch(1, :move(@world.room.to_window(at)))) }
+
+// Moves the pointer onto a bunny, clicks it, and waits until it's on its stand.
+fn Visit.click_on(edit self, number: Number) {
+  for short in [F32(12), 0] {
+    @point_at(@world.litter.bodies[number].at + vec2(short, 0))
+    for _ in 0..6 { @step() }
+  }
+
+  @handle(:touch(1, :press(@world.room.to_window(@world.litter.bodies[number].at))))
+  @handle(:touch(1, :release))
+  expect @lifted() == number
+  @run(1)
+}
+
+const the_guest = Span { start: 200, size: 100 }
+
+// A Featherweight has just come off a bunny that's this far from the middle of the gap.
+fn parted_near_the_gap(distance: F32, request: Request) -> Visit {
+  var visit = first_sight
+  visit.click_on(stage_a_pair(edit visit.world, vec2(720, distance), vec2(720, distance - 60)))
+  for step in [Request.choose(the_guest), :set_picked(1), request] { visit.handle(step) }
+  expect visit.clumps().filter(clump => clump.is_bunny()).map(clump => clump.size()) == [200, 100]
+  visit
+}
+
+test "a piece with an award that's taken off near the gap stays on the floor" {
+  var visit = parted_near_the_gap(
+    each(240, 160, 180, 200, 220, 260, 280, 300),
+    each(Request.pluck(the_guest), :leave_in_pieces),
+  )
+  visit.run(10)
+  expect visit.world.litter.ledger.shelf.size == 0
+  expect visit.clumps().sum(clump => clump.fibers.count(fiber => fiber.id < 300)) == 300
+}
+
+test "a piece that has just been plucked can be swept out at once" {
+  var visit = parted_near_the_gap(240, :pluck(the_guest))
+  visit.sweep_out()
+  [prize] = visit.world.litter.ledger.shelf else panic("it was rolled out")
+  expect prize.clump.size() == 100 and prize.awards == Awards { rosettes: [:featherweight] }
+  expect record.read_back(record.write(prize)) == prize
 }

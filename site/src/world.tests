@@ -1,7 +1,7 @@
 import shading { vec2 }
 import ./history/names { name_of }
 import ./motion/body { Body }
-import ./motion/helpers { roll, roll_like, second_prize, third_prize }
+import ./motion/helpers { featherweight, roll, roll_like, second_prize, third_prize, tie }
 import ./motion/plans { doorway }
 import ./report { Report, mark_place, tag_place }
 import ./rules/clump { Clump }
@@ -23,6 +23,14 @@ pub fn stage_alone(edit world: World, model: Clump) -> Number {
   number = roll_like(edit world.litter, model, vec2(720, 120))
   world.litter.wind_up(1)
   number
+}
+
+// Clears the floor of all but a bunny of 200 hairs, which a Featherweight of 100 has just joined.
+pub fn stage_a_pair(edit world: World, at: Vec2, guest_at: Vec2) -> Number {
+  world.litter = Litter()
+  host = plant(edit world, [(:hair, 199)], at)
+  tie(edit world.litter, host, plant(edit world, featherweight, guest_at))
+  host
 }
 
 // Scatters lint until the floor has this many fibers, which would take many minutes of rubbing.
