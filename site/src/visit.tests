@@ -1,5 +1,5 @@
 import random { Rng }
-import shading { vec2 }
+import shading { direction, vec2 }
 import ./history/helpers as histories
 import ./history/names { name_of }
 import ./history/outline
@@ -14,7 +14,7 @@ import ./rules/helpers as clumps
 import ./rules/judging { Ribbon }
 import ./rules/rosettes { Rosette }
 import ./wording { figure }
-import ./world { plant, stage_a_pair, stage_alone, stage_three_bunnies }
+import ./world { blow_at_the_gap, plant, stage_a_pair, stage_alone, stage_three_bunnies }
 
 pub fn fill(edit visit: Visit, fibers: Int) { world.fill(edit visit.world, fibers) }
 
@@ -507,4 +507,43 @@ test "a piece that has just been plucked can be swept out at once" {
   [prize] = visit.world.litter.ledger.shelf else panic("it was rolled out")
   expect prize.clump.size() == 100 and prize.awards == Awards { rosettes: [:featherweight] }
   expect record.read_back(record.write(prize)) == prize
+}
+
+// A place in front of the gap, at least this far from the fringe.
+fn before_the_gap(x: u8, y: u8, least: F32) -> Vec2 { vec2(560 + F32(x) * 1.25, least + F32(y)) }
+
+type Parting = pluck_the_guest | pluck(fiber: u8) | pick_off(pieces: u8)
+
+// The award may be a piece's, or that of what's left, or a neighbor's that they bump into.
+test "however a bunny is taken apart, and whatever is blowing, that wins no prize" (
+  place: (u8, u8),
+  guest_heading: u8,
+  is_purebred: Bool,
+  neighbor: u8?,
+  wind: u8,
+  parting: Parting,
+) {
+  set_time_limit(300s)
+  var visit = first_sight
+  at = before_the_gap(place.0, place.1, 160)
+  guest_at = at - direction(F32(guest_heading) / 40 + 1.5) * 60
+  host = stage_a_pair(edit visit.world, at, guest_at, wool: if is_purebred { 190 } else { 0 })
+  if neighbor is some(x) {
+    _ = plant(edit visit.world, featherweight, before_the_gap(x, 0, 40))
+  }
+
+  visit.click_on(host)
+  blow_at_the_gap(edit visit.world, F32(wind) * 4)
+  match parting {
+    :pluck_the_guest => visit.choose_and_pluck(the_guest)
+    :pluck(fiber) => visit.choose_and_pluck(Span { start: 1 + Size(fiber) % 199, size: 1 })
+    :pick_off(pieces) => {
+      visit.handle(:set_picked(1 + Size(pieces)))
+      visit.handle(:leave_in_pieces)
+    }
+  }
+
+  expect visit.exhibit is none
+  visit.run(2)
+  expect visit.world.litter.ledger.shelf.size == 0
 }

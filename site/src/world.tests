@@ -25,12 +25,18 @@ pub fn stage_alone(edit world: World, model: Clump) -> Number {
   number
 }
 
-// Clears the floor of all but a bunny of 200 hairs, which a Featherweight of 100 has just joined.
-pub fn stage_a_pair(edit world: World, at: Vec2, guest_at: Vec2) -> Number {
+// Clears the floor of all but a bunny of 200, which a Featherweight of 100 has just joined. What
+// isn't wool of the 200 is hair.
+pub fn stage_a_pair(edit world: World, at: Vec2, guest_at: Vec2, wool: Int = 0) -> Number {
   world.litter = Litter()
-  host = plant(edit world, [(:hair, 199)], at)
+  host = plant(edit world, [(:hair, 199 - wool), (:red_wool, wool)], at)
   tie(edit world.litter, host, plant(edit world, featherweight, guest_at))
   host
+}
+
+// Sets all the air in front of the gap blowing at it, as the ferret or a slipper might.
+pub fn blow_at_the_gap(edit world: World, speed: F32) {
+  world.air.stir(world.room.gap(), vec2(0, -speed), 400, 1)
 }
 
 // Scatters lint until the floor has this many fibers, which would take many minutes of rubbing.
