@@ -77,11 +77,17 @@ pub fn World.set_aim(edit self, aim: Aim) { @aim = aim }
 
 pub fn World.leader(self) -> Number? { @litter.leader(@aim) }
 
+// These two throw pieces about, which may bump anything toward the gap. That isn't the viewer's
+// steering, so they shut it.
 pub fn World.pick_apart(edit self, number: Number, count: Int) {
   _ = @litter.pick_apart(number, count)
+  @hand.stop_steering()
 }
 
-pub fn World.pluck(edit self, number: Number, position: Size) { @litter.pluck(number, position) }
+pub fn World.pluck(edit self, number: Number, position: Size) {
+  @litter.pluck(number, position)
+  @hand.stop_steering()
+}
 
 pub fn World.step(edit self) {
   @steps += 1

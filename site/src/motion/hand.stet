@@ -27,6 +27,8 @@ pub fn Hand.is_playing(self) -> Bool { @seconds_idle < 60 }
 
 pub fn Hand.is_steering(self) -> Bool { @seconds_still < 4 }
 
+pub fn Hand.stop_steering(edit self) { @seconds_still = 999 }
+
 pub fn Hand.move_to(edit self, at: Vec2) {
   if @cursor is none { @at = at }
   if @pressed_at is some(start) and (at - start).length() > 14 { @pressed_at = none }
