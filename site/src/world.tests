@@ -1,12 +1,16 @@
 import shading { vec2 }
 import ./history/names { name_of }
 import ./motion/body { Body }
-import ./motion/helpers { featherweight, roll, roll_like, second_prize, third_prize, tie }
+import ./motion/helpers {
+  featherweight, only_third, roll, roll_like, second_prize, third_prize, tie,
+}
 import ./motion/plans { doorway }
 import ./report { Report, mark_place, tag_place }
 import ./rules/clump { Clump }
 import ./rules/fiber { Kind }
 import ./rules/judging
+
+const first_sight = World(1.6)
 
 fn World.run(edit self, seconds: F32) {
   for _ in 0..(seconds * 60).to_int_clamped() { @step() }
@@ -130,6 +134,42 @@ test "the gap lets nothing out but a prize, and only while the viewer is steerin
 
   expect young.litter.ledger.shelf.is_empty()
     and young.litter.bodies.all((_, body) => body.at.y >= 0)
+}
+
+// A world with nothing on its floor but a third prize, a little short of the gap.
+fn with_a_prize_waiting() -> (World, Number) {
+  var world = first_sight
+  world.litter = Litter()
+  number = plant(edit world, only_third, vec2(720, 200))
+  (world, number)
+}
+
+test "a prize that's blown at the gap stays in, though the pointer twitches in a far corner" {
+  var (world, number) = with_a_prize_waiting()
+  var nearest: F32 = 200
+  for k in 0..4 * 60 {
+    if k % 60 == 0 {
+      world.touch(:move(world.room.to_window(vec2(10 + F32(k / 60 % 2) * 5, 710))))
+    }
+
+    if 90 <= k < 150 { blow_at_the_gap(edit world, 600) }
+    world.step()
+    expect world.litter.ledger.shelf.size == 0
+    nearest = min(nearest, world.litter.bodies[number].at.y)
+  }
+
+  expect nearest == 0
+}
+
+test "a prize that's swept from behind coasts out after the finger has lifted" {
+  var (world, number) = with_a_prize_waiting()
+  world.touch(:press(world.room.to_window(vec2(720, 400))))
+  world.glide(vec2(720, 180), 0.3)
+  for touch in [Touch.release, :leave] { world.touch(touch) }
+  expect world.litter.bodies[number].at.y > 100
+
+  world.run_until(2, now => not now.litter.bodies.has(number))
+  expect world.litter.ledger.shelf.map(prize => prize.awards.ribbon) == [:third]
 }
 
 // Runs until something is true, and fails if that takes longer than this.

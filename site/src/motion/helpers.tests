@@ -12,6 +12,9 @@ pub const second_prize: [(Kind, Int); _] = [
   (:red_wool, 25), (:blue_wool, 25), (:gold_wool, 25), (:green_wool, 25), (:lint, 449),
 ]
 
+// This is too dense for Featherweight, so its ribbon is all that it has.
+pub const only_third: [(Kind, Int); _] = [(:red_wool, 25), (:blue_wool, 25), (:hair, 249)]
+
 // This just earns a rosette, and no ribbon.
 pub const featherweight: [(Kind, Int); _] = [(:hair, 39), (:lint, 32), (:fur, 28)]
 

@@ -1,6 +1,6 @@
 import shading { direction, vec2 }
 import ../rules/snag { Spot }
-import ./helpers { drop, featherweight, roll, second_prize, third_prize, tie }
+import ./helpers { drop, featherweight, only_third, roll, second_prize, third_prize, tie }
 
 const space = Room(1.6, 0)
 
@@ -154,9 +154,6 @@ test "plucking the last piece is just like picking it, but for where the piece s
     expect plucked == picked
   }
 }
-
-// This is too dense for Featherweight, so its ribbon is all that it has.
-const only_third: [(Kind, Int); _] = [(:red_wool, 25), (:blue_wool, 25), (:hair, 249)]
 
 test "a bunny wears a ribbon and pricks up its ears only while it has earned them" {
   var litter = Litter()
