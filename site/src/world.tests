@@ -172,6 +172,47 @@ test "a prize that's swept from behind coasts out after the finger has lifted" {
   expect world.litter.ledger.shelf.map(prize => prize.awards.ribbon) == [:third]
 }
 
+// The pointer twitches, taps or rests at a place, and then so many 40ths of a second pass.
+type Gesture { kind: Stir, x: u8, y: u8, pause: u8 }
+type Stir = twitch | drag | tap | rest
+
+// This follows README.md. The hand takes a moment to catch up with the pointer, so a gesture that's
+// right at either limit could count or not.
+test "a prize that's blown at the gap goes out just if the pointer has lately moved near it" (
+  gestures: [Gesture; 2],
+) {
+  set_time_limit(300s)
+  var (world, number) = with_a_prize_waiting()
+  var since_near: F32 = 99, since_nearly: F32 = 99
+  for gesture in gestures {
+    at = vec2(720 + F32(gesture.x) * 2.8, F32(gesture.y) * 2.8)
+    world.touch(:leave)
+    world.touch(:move(world.room.to_window(at)))
+    if gesture.kind is :drag | :tap { world.touch(:press(world.room.to_window(at))) }
+    if gesture.kind is :twitch | :drag {
+      body = world.litter.bodies[number]
+      from_edge = (at - body.at).length() - body.radius
+      if from_edge < 194 { since_near = 0 }
+      if from_edge < 206 { since_nearly = 0 }
+      world.touch(:move(world.room.to_window(at + vec2(5, 0))))
+    }
+
+    world.step()
+    world.touch(:release)
+    pause = F32(gesture.pause) / 40
+    world.run(pause)
+    (since_near, since_nearly) = (since_near + pause, since_nearly + pause)
+  }
+
+  world.touch(:leave)
+  world.litter.set_places(body => if body.is_bunny() { vec2(720, 0) } else { body.at })
+  world.litter.set_velocities((_, _) => vec2(0, -900))
+  world.step()
+  is_out = not world.litter.bodies.has(number)
+  if since_near < 3.9 { expect is_out }
+  if since_nearly > 4.2 { expect not is_out }
+}
+
 // Runs until something is true, and fails if that takes longer than this.
 fn World.run_until(edit self, seconds: Int, is_over: fn(World) -> Bool) {
   for _ in 0..seconds * 60 {
