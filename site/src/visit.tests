@@ -195,7 +195,7 @@ test "looking at a bunny from the keyboard counts as playing, but doesn't open t
   visit.handle(:lift_leader)
   visit.handle(:put_back)
   visit.step()
-  expect visit.world.hand.is_playing() and not visit.world.hand.is_steering()
+  expect visit.world.hand.is_playing() and visit.world.steering.bunnies().is_empty()
 }
 
 test "the world waits for the card, which counts as playing, and never shares the page with an exhibit" {
@@ -269,8 +269,8 @@ test "the aim picks the leader that's lifted, and another bunny can still be rol
 
 test "two prizes that reach the gap together are shown one after the other" {
   var visit = Visit(1.6), ribbons = List<Ribbon?>()
-  visit.handle(:touch(1, :press(vec2(0.1, 0.9))))
-  visit.handle(:touch(1, :move(vec2(0.2, 0.9))))
+  visit.handle(:touch(1, :press(vec2(0.5, 0.3))))
+  visit.handle(:touch(1, :move(vec2(0.5, 0.2))))
   _ = plant(edit visit.world, third_prize, vec2(600, -20))
   _ = plant(edit visit.world, second_prize, vec2(840, -20))
   for _ in 0..2 {
@@ -545,5 +545,15 @@ test "however a bunny is taken apart, and whatever is blowing, that wins no priz
 
   expect visit.exhibit is none
   visit.run(2)
+  expect visit.world.litter.ledger.shelf.size == 0
+}
+
+test "a piece that's plucked near the gap stays in, though the pointer then sets off from the button" {
+  var visit = parted_near_the_gap(200, :pluck(the_guest))
+  for k in 0..120 {
+    visit.point_at(vec2(1340 - F32(k), 500))
+    visit.step()
+  }
+
   expect visit.world.litter.ledger.shelf.size == 0
 }

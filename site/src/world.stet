@@ -9,6 +9,7 @@ import ./motion/litter { Litter }
 import ./motion/snagging
 import ./motion/socks { Sock }
 import ./motion/static { Source, Spark }
+import ./motion/steering { Steering }
 import ./room { Room }
 import ./rules/awards { Aim }
 import ./rules/fiber { Dye }
@@ -28,6 +29,7 @@ pub type World {
   pub readonly socks: List<Sock>,
   pub readonly rounds: Rounds,
   pub readonly hand: Hand = Hand(),
+  pub readonly steering: Steering = Steering(),
   pub readonly sparks: List<Spark> = [],
   pub readonly is_poking: Bool = false,
   pub readonly aim: Aim = :ribbons,
@@ -77,16 +79,16 @@ pub fn World.set_aim(edit self, aim: Aim) { @aim = aim }
 
 pub fn World.leader(self) -> Number? { @litter.leader(@aim) }
 
-// These two throw pieces about, which may bump anything toward the gap. That isn't the viewer's
-// steering, so they shut it.
+// These two throw pieces about, which may bump anything toward the gap. So after either, no
+// bunny counts as steered.
 pub fn World.pick_apart(edit self, number: Number, count: Int) {
   _ = @litter.pick_apart(number, count)
-  @hand.stop_steering()
+  @steering = Steering()
 }
 
 pub fn World.pluck(edit self, number: Number, position: Size) {
   @litter.pluck(number, position)
-  @hand.stop_steering()
+  @steering = Steering()
 }
 
 pub fn World.step(edit self) {
@@ -103,7 +105,8 @@ pub fn World.step(edit self) {
   @air.step(@room.time, step_seconds)
   gathering.drift_in(edit @litter, @room, edit @rng, step_seconds)
   @feel_static()
-  @litter.step(@room, @air, step_seconds, is_gap_open: @hand.is_steering())
+  @steering.step(@hand, @litter.bodies)
+  @litter.step(@room, @air, step_seconds, steered: @steering.bunnies())
 
   // These two visit every fiber, so they take turns.
   if @steps % 2 == 0 {

@@ -5,15 +5,14 @@ import ./air { Air }
 const fastest_draft: F32 = 1100.0
 
 // `cursor` is where the browser last saw the pointer, and is none once that has left.
-// `pressed_at` is forgotten once a press has become a drag. Only moving ends `seconds_still`, but a
-// tap ends `seconds_idle` too.
+// `pressed_at` is forgotten once a press has become a drag. Moving ends `seconds_idle`, and so does
+// a tap.
 pub type Hand {
   pub readonly at: Vec2 = Vec2.zero(),
   pub readonly velocity: Vec2 = Vec2.zero(),
   pub readonly is_pressed: Bool = false,
   cursor: Vec2? = none,
   pressed_at: Vec2? = none,
-  seconds_still: F32 = 999,
   seconds_idle: F32 = 999,
 }
 
@@ -25,9 +24,7 @@ pub fn Hand.is_tapping(self) -> Bool { @is_pressed and @pressed_at is not none }
 
 pub fn Hand.is_playing(self) -> Bool { @seconds_idle < 60 }
 
-pub fn Hand.is_steering(self) -> Bool { @seconds_still < 4 }
-
-pub fn Hand.stop_steering(edit self) { @seconds_still = 999 }
+pub fn Hand.is_moving(self) -> Bool { @velocity.length() > 10 }
 
 pub fn Hand.move_to(edit self, at: Vec2) {
   if @cursor is none { @at = at }
@@ -53,8 +50,7 @@ pub fn Hand.set_places(edit self, place_of: fn(Vec2) -> Vec2) {
 pub fn Hand.step(edit self, seconds: F32) {
   @velocity = ((@cursor else @at) - @at) * 16
   @at += @velocity * seconds
-  @seconds_still = if @velocity.length() > 10 { 0 } else { @seconds_still + seconds }
-  @seconds_idle = min(@seconds_idle + seconds, @seconds_still)
+  @seconds_idle = if @is_moving() { 0 } else { @seconds_idle + seconds }
 }
 
 // A moving hand makes a draft, and a pressed one makes a broader and stronger draft.

@@ -284,25 +284,26 @@ fn Litter.jostle(edit self, seconds: F32) {
   }
 }
 
-// Puts on the shelf a prize specimen that has crossed the line of the fringe, if one has.
-fn Litter.roll_out(edit self, room: Room) {
-  number = @bunnies()
-      .first_where(bunny => @bodies[bunny].can_leave(room) and @bodies[bunny].at.y < 0)
-    else return
+// Puts on the shelf a prize specimen that has been steered across the line of the fringe, if one
+// has.
+fn Litter.roll_out(edit self, room: Room, steered: [Number]) {
+  number = steered.first_where(
+    bunny => @bodies.get(bunny) is some(body) and body.can_leave(room) and body.at.y < 0
+  ) else return
   if not @ledger.shelve(number) { return }
   @shelved.push(@bodies.swap_remove(number) else panic("all fluff has a body"))
 }
 
-// The gap is only open while the viewer is steering, so that a stray breeze wins no prizes.
-pub fn Litter.step(edit self, room: Room, air: Air, seconds: F32, is_gap_open: Bool = false) {
+// The gap is only open to the `steered` bunnies.
+pub fn Litter.step(edit self, room: Room, air: Air, seconds: F32, steered: [Number] = []) {
   @jostle(seconds)
   for number, edit body in @bodies {
     clump = @ledger.floor[number].clump
     body.blow(clump, air.velocity_at(body.at), seconds)
     body.travel(clump, seconds)
-    is_leaving = is_gap_open and body.can_leave(room) and body.at.y < body.radius + 20
+    is_leaving = body.can_leave(room) and body.at.y < body.radius + 20 and steered.has(number)
     if not is_leaving { body.keep_in(room, seconds) }
   }
 
-  if is_gap_open { @roll_out(room) }
+  @roll_out(room, steered)
 }

@@ -179,13 +179,14 @@ test "a prize that's picked off a larger one has its own ribbon again" {
 }
 
 // Whether a clump that's thrown at the fringe, this far from the middle of the gap, gets out.
-fn gets_out(recipe: [(Kind, Int)], aside: F32, picked: Int = 0, is_gap_open: Bool = true) -> Bool {
+fn gets_out(recipe: [(Kind, Int)], aside: F32, picked: Int = 0, is_steered: Bool = true) -> Bool {
   var litter = Litter()
   number = roll(edit litter, recipe, vec2(720 + aside, 150))
   _ = litter.pick_apart(number, picked)
+  steered = litter.bodies.keys().filter(other => is_steered or other != number)
   for _ in 0..30 {
     litter.set_velocities((_, _) => vec2(0, -900))
-    litter.step(space, Air(space.size), 1.0 / 60.0, is_gap_open: is_gap_open)
+    litter.step(space, Air(space.size), 1.0 / 60.0, steered: steered)
     expect litter.bodies.all((_, body) => body.at.y >= 0)
   }
 
@@ -195,7 +196,7 @@ fn gets_out(recipe: [(Kind, Int)], aside: F32, picked: Int = 0, is_gap_open: Boo
 test "the gap opens for a prize, but the fringe doesn't, and nor does it for what was once a prize" {
   expect gets_out(third_prize, -150) and gets_out(third_prize, 150)
   expect not gets_out(third_prize, -190) and not gets_out(third_prize, 190)
-  expect not gets_out(third_prize, 0, is_gap_open: false)
+  expect not gets_out(third_prize, 0, is_steered: false)
   expect gets_out(only_third, 0) and not gets_out(only_third, 0, picked: 1)
 }
 
