@@ -100,6 +100,11 @@ pub fn Visit.handle(edit self, take request: Request) {
     or identical(@world.litter, old @world.litter)
   claim @world.litter.ledger.keeps_clumps_of(old @world.litter.ledger, but: (old self).lifted())
 
+  // No request steers a bunny, and once one has been taken apart, none is steered.
+  claim @world.steering.is_idle()
+    or (identical(@world.steering, old @world.steering)
+      and identical(@world.litter, old @world.litter))
+
   // What's left is what the slider spoke of.
   claim if request is :leave_in_pieces
       and old @exhibit is some(shown)
@@ -178,6 +183,11 @@ pub fn Visit.step(edit self) {
   // Winning a prize loses or changes no other.
   claim @earlier == old @earlier
   claim (old @world.litter.ledger.shelf).is_prefix_of(@world.litter.ledger.shelf)
+
+  // While no bunny is steered, nothing becomes a prize until the hand moves, whatever is blowing.
+  claim if (old @world.steering).is_idle() and not @world.hand.is_moving() {
+    @world.steering.is_idle() and @world.litter.ledger.shelf == old @world.litter.ledger.shelf
+  }
 
   // A prize that has just been won goes on show.
   claim if @world.litter.ledger.shelf.get(old @world.litter.ledger.shelf.size) is some(won) {

@@ -296,6 +296,13 @@ fn Litter.roll_out(edit self, room: Room, steered: [Number]) {
 
 // The gap is only open to the `steered` bunnies.
 pub fn Litter.step(edit self, room: Room, air: Air, seconds: F32, steered: [Number] = []) {
+  claim @ledger.shelf == old @ledger.shelf or any number in steered {
+    (old @ledger).floor.get(number) is some(fluff)
+      and @ledger.shelf.size == old @ledger.shelf.size + 1
+      and @ledger.shelf.last()?.clump == fluff.clump
+      and not @ledger.floor.has(number)
+  }
+
   @jostle(seconds)
   for number, edit body in @bodies {
     clump = @ledger.floor[number].clump
