@@ -62,9 +62,10 @@ class Phone:
             assert time.monotonic() < deadline, complaint
             time.sleep(0.05)
 
-    def visit(self):
-        self.send("Page.navigate", url=os.environ["URL"])
-        self.expect(f"!!document.querySelector('{LEADER}')", "the page didn't start")
+    def load(self, method, **params):
+        self.ask("window.is_stale = true")
+        self.send(method, **params)
+        self.expect(f"!window.is_stale && !!document.querySelector('{LEADER}')", "the page didn't start")
         self.settle()
 
     def press(self, button, opens):
@@ -113,13 +114,36 @@ def sweep_the_leader(phone):
 
 
 def check(phone):
-    phone.visit()
+    phone.load("Page.navigate", url=os.environ["URL"])
     phone.press(LEADER, opens=True)
     phone.spread(150, 450)
     assert not phone.sees_it_all(), "the panel can't be zoomed"
     phone.press("dialog .primary", opens=False)
     get_the_floor_back(phone, "zooming in on the panel")
     sweep_the_leader(phone)
+
+    # Whatever did the zooming, by however much, and even if the page has been reloaded since.
+    for scale in [1.02, 1.5, 5]:
+        for reloads in [False, True]:
+            phone.send("Emulation.setPageScaleFactor", pageScaleFactor=scale)
+            if reloads:
+                phone.load("Page.reload")
+            phone.settle()
+            get_the_floor_back(phone, f"zooming by {scale}")
+
+    for button in [LEADER, ".open-card"]:
+        for x, y in [(140, 60), (250, 200), (140, 560), (250, 640)]:
+            phone.press(button, opens=True)
+            phone.spread(x, y)
+            zoomed = phone.view()
+            assert not phone.sees_it_all(), f"what {button} opens can't be zoomed at {x}, {y}"
+            phone.press("dialog .primary", opens=False)
+            phone.slide(((100, 300), (300, 400)))
+            assert phone.view() == zoomed or phone.sees_it_all(), "one finger moved the page"
+            get_the_floor_back(phone, f"zooming in at {x}, {y} of what {button} opens")
+
+    phone.spread(195, 330)
+    assert phone.sees_it_all(), "two fingers zoomed in on a floor that was all in sight"
 
 
 class Site(http.server.SimpleHTTPRequestHandler):
