@@ -10,6 +10,9 @@
 html, body { margin: 0; height: 100%; overflow: hidden; background: #120d0b; }
 canvas { position: fixed; inset: 0; width: 100%; height: 100%; touch-action: none; }
 
+/* Only while there's a zoom to undo, since otherwise a second finger would end a stroke. */
+canvas.zoomed-in { touch-action: pinch-zoom; }
+
 canvas.over-sock { cursor: grab; }
 canvas.over-clump { cursor: zoom-in; }
 

@@ -76,7 +76,9 @@ class Phone:
     def slide(self, *strokes):
         """Each stroke is one finger's, from one point on the screen to another."""
         for step in range(11):
-            fingers = [{"id": k, "x": x + (to_x - x) * step / 10, "y": y + (to_y - y) * step / 10}
+            # Chromium wants the page's pixels, which grow as it zooms.
+            scale, share = self.ask("visualViewport.scale"), step / 10
+            fingers = [{"id": k, "x": (x + (to_x - x) * share) / scale, "y": (y + (to_y - y) * share) / scale}
                        for k, ((x, y), (to_x, to_y)) in enumerate(strokes)]
             self.send("Input.dispatchTouchEvent", type="touchMove" if step else "touchStart", touchPoints=fingers)
             self.settle(2)
@@ -131,8 +133,9 @@ def check(phone):
             phone.settle()
             get_the_floor_back(phone, f"zooming by {scale}")
 
+    # These places keep off the slider, which takes any finger that lands on it.
     for button in [LEADER, ".open-card"]:
-        for x, y in [(140, 60), (250, 200), (140, 560), (250, 640)]:
+        for x, y in [(140, 60), (250, 200), (140, 490), (250, 640)]:
             phone.press(button, opens=True)
             phone.spread(x, y)
             zoomed = phone.view()

@@ -18,6 +18,7 @@ view Page() {
   <main class="dark">
     <canvas
       class="over-{play.report.under_hand.name}"
+      class.zoomed-in={play.is_zoomed_in}
       role="img"
       aria-label="The floor under a sofa, where fluff gathers among a ferret's stolen socks."
       on.mount={await play.run(element)}

@@ -19,6 +19,7 @@ pub var subject: Subject? = none
 pub var chosen: Span? = none
 pub var is_on_stand = false
 pub var is_card_open = false
+pub var is_zoomed_in = false
 
 // A scene is only good for the GPU that it was made on.
 var is_scene_stale = false
@@ -54,6 +55,7 @@ pub fn run(canvas: HTMLCanvasElement) {
     unspent = min(unspent + F32((now - last_frame) / 1000.0), 4.25 * step_seconds)
     last_frame = now
     visit.resize(aspect_of(canvas))
+    @is_zoomed_in = is_partly_out_of_sight(canvas)
     for request in take replace(edit @requests, []) { visit.handle(request) }
 
     // A fast screen has frames between the steps, in which there's nothing new to draw.
@@ -111,6 +113,11 @@ fn publish(visit: Visit) {
 
 fn aspect_of(canvas: HTMLCanvasElement) -> F32 {
   F32(max(canvas.client_width, 1)) / F32(max(canvas.client_height, 1))
+}
+
+// A client width is rounded to whole pixels, and the viewport's isn't.
+fn is_partly_out_of_sight(canvas: HTMLCanvasElement) -> Bool {
+  window.visual_viewport is some(sight) and sight.width < F64(canvas.client_width - 1)
 }
 
 // Where an event happened, from (0, 0) to (1, 1) across the window, which the canvas fills.
