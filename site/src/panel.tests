@@ -1,9 +1,12 @@
-import test_tabs { BrowserTab, css, role, wait }
+import test_tabs { BoundingBox, BrowserTab, css, role, wait }
 import ./helpers { is_within, open_world, reload, stock }
 import ./history/exhibit { Exhibit }
 import ./history/helpers as histories
 import ./history/record
-import ./rules/helpers as clumps { joined_by, made_of, with_a_crumb, with_a_linty_guest }
+import ./rules/fiber { Fiber }
+import ./rules/helpers as clumps {
+  joined_by, made_of, snagged, strung_with, with_a_crumb, with_a_linty_guest,
+}
 import ./world { World }
 
 test slider_label {
@@ -159,4 +162,80 @@ test "a prize's exhibit has nothing to pluck with" with test_tabs {
   wait(120ms)
   expect tab.texts(css(".exhibit button")) == ["Back under the sofa"]
   expect tab.count(plucking_words) == 0
+}
+
+// ## Reading and finding rows
+
+const chosen_row = css("[role=treeitem][aria-selected=true]")
+
+// Opens a prize that was saved with this history.
+fn exhibiting(clump: Clump, has_touch_screen: Bool = false) -> BrowserTab {
+  tab = open_world(has_touch_screen: has_touch_screen)
+  stock(tab, [record.write(histories.specimen_of(clump))])
+  reload(tab, 1)
+  tab.click(css("nav button"))
+  wait(200ms)
+  tab
+}
+
+// Layout is in fractions of a pixel, and scrolling isn't.
+fn is_inside(inner: BoundingBox, outer: BoundingBox) -> Bool {
+  inner.x >= outer.x - 1
+    and inner.y >= outer.y - 1
+    and inner.x + inner.width <= outer.x + outer.width + 1
+    and inner.y + inner.height <= outer.y + outer.height + 1
+}
+
+// None of it is scrolled out of the rows or the panel, or lies under a prize's button.
+fn is_in_sight(tab: BrowserTab, target: Str) -> Bool {
+  if tab.count(target) == 0 { return false }
+  box = tab.bounding_box(target)
+  is_inside(box, tab.bounding_box(css(".history")))
+    and is_inside(box, tab.bounding_box(css(".exhibit aside")))
+    and not box.overlaps(tab.bounding_box(css(".exhibit .primary")))
+}
+
+// No word of the rows that match is cut short, or spills out of its row.
+fn expect_whole(tab: BrowserTab, selector: Str) {
+  words = css("{selector} :is(.tree-label, .tree-detail)")
+  expect not tab.overflows_horizontally(words) and not tab.overflows_horizontally(css(".history"))
+  rows = tab.bounding_boxes(css(selector))
+  expect tab.bounding_boxes(words).all(box => rows.any(around => is_inside(box, around)))
+}
+
+fn expect_to_read_the_chosen_row(tab: BrowserTab) {
+  wait(120ms)
+  expect_whole(tab, "[aria-selected=true]")
+  expect is_in_sight(tab, chosen_row)
+}
+
+// A run of fluff, and then Sir Fuzzby, in whom a wool has snagged some fur.
+fn with_sir_fuzzby() -> Clump {
+  host =
+    strung_with(joined_by(made_of([(:hair, 1), (:lint, 1)]), List.filled(20, 2)), [(:lint, 70)])
+  (wool, fur) = (Fiber { id: 182, kind: :violet_wool }, Fiber { id: 183, kind: :fur })
+  guest = strung_with(snagged(Clump(wool), Clump(fur), wool, fur, second: 5), [(:lint, 66)])
+  snagged(host, guest, host.seed, wool, second: 7)
+}
+
+test "a fold, a bunny and a fiber inside it can each be read in a small window" with test_tabs {
+  set_time_limit(300s)
+  tab = exhibiting(with_sir_fuzzby())
+  tab.resize(1280, 720)
+  wait(120ms)
+  expect_whole(tab, "[role=treeitem]")
+
+  for (width, height) in [(320, 640), (640, 320), (1024, 768)] {
+    tab.resize(width, height)
+    tab.press_in(css(".history"), "home")
+    for (keys, words) in [
+      ("down enter left", "91 bits of fluff, 111 fibers"),
+      ("down enter", "Sir Fuzzby, 68 snagged by hair at 0:07"),
+      ("down down enter", "ferret fur snagged by violet wool at 0:05"),
+    ] {
+      for key in keys.words() { tab.press(key) }
+      expect_to_read_the_chosen_row(tab)
+      expect tab.texts(chosen_row) == [words]
+    }
+  }
 }
