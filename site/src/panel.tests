@@ -239,3 +239,42 @@ test "a fold, a bunny and a fiber inside it can each be read in a small window" 
     }
   }
 }
+
+// Equals have joined equals so many times over, late in a long visit, and all of it is the wool
+// with the longest name.
+fn wordy(depth: Int, first_id: Size = 0) -> Clump {
+  if depth == 0 { return Clump(Fiber { id: first_id, kind: :violet_wool }) }
+  host = wordy(depth - 1, first_id)
+  guest = wordy(depth - 1, first_id + host.size())
+  snagged(host, guest, guest.seed, host.seed, second: 6000 + depth)
+}
+
+const windows: [(Int, Int); _] = [
+  (260, 640), (320, 640), (568, 320), (640, 320), (600, 590), (844, 390), (768, 1024), (1024, 768),
+  (1440, 900),
+]
+
+test "in any window, every row shows all its words, down to the deepest that there can be"
+    with test_tabs {
+  set_time_limit(600s)
+  for has_touch_screen in [false, true] {
+    tab = exhibiting(wordy(11), has_touch_screen: has_touch_screen)
+    for (width, height) in windows {
+      tab.resize(width, height)
+
+      // The last row is always the deepest, and choosing it opens it.
+      tab.focus(css(".history"))
+      for level in 1..=11 {
+        for key in ["end", "enter"] { tab.press(key) }
+        expect_to_read_the_chosen_row(tab)
+        expect tab.attribute(chosen_row, "aria-level") == "{level}"
+        expect_whole(tab, "[role=treeitem]")
+      }
+
+      // This folds them all up again, from the inside out.
+      for _ in 0..20 { tab.press("left") }
+    }
+
+    tab.close()
+  }
+}
