@@ -199,7 +199,7 @@ dialog.exhibit > * { margin: 0; }
 
 /* A prize's button has the focus. It stays in sight, so that a short panel opens at its top. */
 .exhibit aside > button { position: sticky; bottom: 0; flex: none; box-shadow: 0 1rem 0 1.3rem #17110e; }
-.history [role=treeitem] { scroll-margin-bottom: 3.5rem; }
+.exhibit aside:has(> button) { scroll-padding-bottom: 4.5rem; }
 
 .exhibit h3 { margin: 0.3rem 0 -0.4rem; font-size: 1.05rem; font-style: italic; font-weight: 500; }
 .exhibit .stage { cursor: crosshair; }
@@ -216,6 +216,20 @@ dialog.exhibit > * { margin: 0; }
 .judged, .contents { display: flex; flex-wrap: wrap; gap: 0.1rem 0.9rem; margin: 0; padding: 0; list-style: none; font-size: 0.85rem; }
 .contents .swatch, .history .swatch { margin-right: 0.35rem; }
 .history { flex: 1 1 0; min-height: 7rem; font-size: 0.85rem; }
+
+/* A row grows to hold its words. Its detail floats, and so drops below a label that leaves no room. */
+.history .tree-row { height: auto; min-height: 1.75rem; }
+.history .tree-text { display: flow-root; padding-block: 0.15rem; line-height: 1.2; }
+.history :is(.tree-label, .tree-detail) { display: inline; max-width: none; overflow: visible; overflow-wrap: anywhere; white-space: normal; }
+.history .tree-detail { float: right; text-align: right; }
+
+/* There can be twelve levels, so a narrow panel indents each by less. */
+.history .tree-arrow { padding-left: calc(0.375rem + var(--depth) * clamp(2px, (100% - 9rem) / 12, 1rem)); }
+
+@media (pointer: coarse) {
+  .history .tree-row { min-height: 2.5rem; }
+  .history .tree-arrow svg { margin-left: 0.375rem; }
+}
 
 @media (max-height: 520px) {
   .exhibit aside { gap: 0.4rem; padding: 0.7rem; font-size: 0.85rem; }
@@ -238,6 +252,12 @@ dialog.exhibit > * { margin: 0; }
   .history:has(~ .plucker) { min-height: 6rem; }
   .plucker { padding-bottom: 0.25rem; }
   .plucker p, .forecast { font-size: 0.78rem; line-height: 1.25; }
+}
+
+/* A finger gets larger buttons, which would otherwise push the last one out of sight. */
+@media (pointer: coarse) and (max-width: 360px) {
+  .exhibit aside:has(.plucker) button { padding-inline: 0.6rem; font-size: 0.85rem; }
+  .history:has(~ .plucker) { min-height: 5rem; }
 }
 
 @media (max-width: 1100px) {

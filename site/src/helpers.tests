@@ -6,7 +6,7 @@ import test_tabs {
 
 // The software GPU is slow, so the tab draws only when a test asks to look.
 pub fn open_world(has_touch_screen: Bool = false) -> BrowserTab {
-  tab = open_blank_tab(browser: if has_touch_screen { "phone" } else { "tab" })
+  tab = open_blank_tab()
   if has_touch_screen { tab.add_touch_screen() }
   tab.add_gpu()
   tab.resize(720, 450)

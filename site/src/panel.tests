@@ -1,5 +1,6 @@
+import shading { vec2 }
 import test_tabs { BoundingBox, BrowserTab, css, role, wait }
-import ./helpers { is_within, open_world, reload, stock }
+import ./helpers { grow_a_prize, is_within, open_world, reload, stock }
 import ./history/exhibit { Exhibit }
 import ./history/helpers as histories
 import ./history/record
@@ -254,27 +255,60 @@ const windows: [(Int, Int); _] = [
   (1440, 900),
 ]
 
-test "in any window, every row shows all its words, down to the deepest that there can be"
-    with test_tabs {
-  set_time_limit(600s)
-  for has_touch_screen in [false, true] {
-    tab = exhibiting(wordy(11), has_touch_screen: has_touch_screen)
-    for (width, height) in windows {
-      tab.resize(width, height)
+fn read_down_to_the_deepest_row(tab: BrowserTab) {
+  for (width, height) in windows {
+    tab.resize(width, height)
 
-      // The last row is always the deepest, and choosing it opens it.
-      tab.focus(css(".history"))
-      for level in 1..=11 {
-        for key in ["end", "enter"] { tab.press(key) }
-        expect_to_read_the_chosen_row(tab)
-        expect tab.attribute(chosen_row, "aria-level") == "{level}"
-        expect_whole(tab, "[role=treeitem]")
-      }
-
-      // This folds them all up again, from the inside out.
-      for _ in 0..20 { tab.press("left") }
+    // The last row is always the deepest, and choosing it opens it.
+    tab.focus(css(".history"))
+    for level in 1..=11 {
+      for key in ["end", "enter"] { tab.press(key) }
+      expect_to_read_the_chosen_row(tab)
+      expect tab.attribute(chosen_row, "aria-level") == "{level}"
+      expect_whole(tab, "[role=treeitem]")
     }
 
-    tab.close()
+    for key in ["up", "up", "up", "enter"] { tab.press(key) }
+    expect_to_read_the_chosen_row(tab)
+
+    // It opens again with all its rows folded.
+    for button in ["Back under the sofa", css("nav button")] {
+      tab.press_in(button, "enter")
+      wait(120ms)
+    }
   }
+}
+
+test "in any window, every row shows all its words, down to the deepest" with test_tabs {
+  set_time_limit(600s)
+  read_down_to_the_deepest_row(exhibiting(wordy(11)))
+}
+
+test "on any touch screen, every row shows all its words, down to the deepest" with test_tabs {
+  set_time_limit(600s)
+  read_down_to_the_deepest_row(exhibiting(wordy(11), has_touch_screen: true))
+}
+
+test "on a phone, a row of two lines is in sight with both forecasts and all three buttons"
+    with test_tabs {
+  set_time_limit(300s)
+  tab = open_world(has_touch_screen: true)
+  _ = grow_a_prize(tab, [vec2(360, 365), vec2(200, 595)])
+  tab.resize(320, 640)
+  wait(120ms)
+  tab.tap(leader_button)
+  wait(1200ms)
+  tab.press_in(css(".history"), "home")
+  var bunnies = 0
+  for _ in 0..5 {
+    for key in ["down", "enter"] { tab.press(key) }
+    expect_to_read_the_chosen_row(tab)
+    panel = tab.bounding_box(css(".exhibit aside"))
+    expect tab.bounding_boxes(css(".exhibit :is([role=status], button)"))
+      .all(box => is_inside(box, panel))
+    if tab.is_enabled("Pluck it out") and tab.has_text(chosen_row, ", ") { bunnies += 1 }
+    if tab.attribute(chosen_row, "aria-expanded") == "true" { tab.press("left") }
+  }
+
+  expect bunnies > 0
 }
