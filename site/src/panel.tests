@@ -4,6 +4,8 @@ import ./helpers { grow_a_prize, is_within, open_world, reload, stock }
 import ./history/exhibit { Exhibit }
 import ./history/helpers as histories
 import ./history/record
+import ./motion/body { Body }
+import ./room { Room }
 import ./rules/fiber { Fiber }
 import ./rules/helpers as clumps {
   joined_by, made_of, snagged, strung_with, with_a_crumb, with_a_linty_guest,
@@ -70,6 +72,23 @@ fn expect_a_leader_of(tab: BrowserTab, fibers: Int) {
   expect tab.texts(css(".score")) == ["Third prize {fibers} of 300 fibers 0 of 2 colors"]
 }
 
+fn first_leader() -> Exhibit {
+  world = World(1.6)
+  number = world.leader() else panic("there are bunnies")
+  Exhibit(world.litter.clump(number), world.litter.bodies[number], Awards {})
+}
+
+// The tree sways a little, so `seconds` is about how long it has been on show.
+fn click_leaf(tab: BrowserTab, shown: Exhibit, fiber: Size, seconds: F32) {
+  window = tab.bounding_box(css("canvas"))
+  room = Room(F32(window.width / window.height), 0)
+  leaf = room.to_window(shown.stand(room).place_of(shown.tree.leaves[fiber].at, seconds))
+  tab.point_at(css(".stage"), F64(leaf.x) * window.width, F64(leaf.y) * window.height)
+  tab.pointer_down()
+  tab.pointer_up()
+  wait(120ms)
+}
+
 // The first leader has 84 fibers. Its fourth row is a lint, and its sixth is a tuft of 2.
 test "a piece is chosen by its row or its leaf, and plucking leaves what was said" with test_tabs {
   set_time_limit(300s)
@@ -91,14 +110,7 @@ test "a piece is chosen by its row or its leaf, and plucking leaves what was sai
     expect tab.has_text(plucking_words, "Plucking would leave") == is_a_piece
   }
 
-  world = World(1.6)
-  number = world.leader() else panic("there are bunnies")
-  shown = Exhibit(world.litter.clump(number), world.litter.bodies[number], Awards {})
-  leaf = world.room.to_window(shown.stand(world.room).place_of(shown.tree.leaves[3].at, 6.7))
-  tab.point_at(css(".stage"), F64(leaf.x) * 1440, F64(leaf.y) * 900)
-  tab.pointer_down()
-  tab.pointer_up()
-  wait(120ms)
+  click_leaf(tab, first_leader(), 3, seconds: 6.7)
   expect tab.attribute(row(4), "aria-selected") == "true"
 
   tab.type("Pieces picked off", "5")
@@ -311,4 +323,44 @@ test "on a phone, a row of two lines is in sight with both forecasts and all thr
   }
 
   expect bunnies > 0
+}
+
+test "a leaf that's clicked again finds its row, after the rows have been scrolled away"
+    with test_tabs {
+  set_time_limit(300s)
+  tab = open_world()
+  tab.resize(1440, 900)
+  wait(120ms)
+  tab.click(leader_button)
+  wait(6s)
+  click_leaf(tab, first_leader(), 3, seconds: 6)
+  expect tab.texts(chosen_row) == ["lint snagged by hair"] and is_in_sight(tab, row(4))
+
+  tab.scroll_by(css(".history"), 0, 9999)
+  wait(1s)
+  expect not is_in_sight(tab, row(4))
+
+  click_leaf(tab, first_leader(), 3, seconds: 7.1)
+  expect is_in_sight(tab, row(4)) and tab.attribute(row(4), "aria-selected") == "true"
+}
+
+fn as_a_prize(clump: Clump) -> Exhibit {
+  Exhibit(clump, Body.wound(clump, vec2(0, 0)), Awards.of(clump))
+}
+
+test "a leaf that's clicked again opens the fold that has been closed over its row" with test_tabs {
+  set_time_limit(300s)
+  tab = exhibiting(with_sir_fuzzby())
+  tab.resize(1440, 900)
+  wait(6s)
+  click_leaf(tab, as_a_prize(with_sir_fuzzby()), 1, seconds: 6.2)
+  expect tab.attribute(row(1, level: 2), "aria-selected") == "true"
+
+  tab.click(css("[aria-expanded=true] .tree-arrow"))
+  wait(1s)
+  expect tab.attribute(row(2), "aria-expanded") == "false" and tab.count(chosen_row) == 0
+
+  click_leaf(tab, as_a_prize(with_sir_fuzzby()), 1, seconds: 7.3)
+  expect is_in_sight(tab, row(1, level: 2))
+  expect tab.attribute(row(1, level: 2), "aria-selected") == "true"
 }
