@@ -364,3 +364,43 @@ test "a leaf that's clicked again opens the fold that has been closed over its r
   expect is_in_sight(tab, row(1, level: 2))
   expect tab.attribute(row(1, level: 2), "aria-selected") == "true"
 }
+
+type Upset = scroll_down | scroll_up | go_home | fold
+
+// Does something that may take the chosen row out of sight. The wheel goes on to the panel once the
+// rows have reached their end.
+fn upset(tab: BrowserTab, how: Upset) {
+  match how {
+    :scroll_down | :scroll_up => for _ in 0..2 {
+      tab.scroll_by(css(".history"), 0, if how == :scroll_down { 99_999 } else { -99_999 })
+    }
+    :go_home => tab.press_in(css(".history"), "home")
+    :fold => for _ in 0..2 { tab.press_in(css(".history"), "left") }
+  }
+}
+
+test "whatever has been done to the rows, they stay so until a click on a leaf, which finds its row"
+    with test_tabs {
+  set_time_limit(600s)
+  tab = exhibiting(with_sir_fuzzby())
+  shown = as_a_prize(with_sir_fuzzby())
+  wait(6s)
+  for (width, height) in [(1440, 900), (640, 320), (320, 640)] {
+    tab.resize(width, height)
+    wait(120ms)
+    for fiber in [0, 179, 30, 113, 111] {
+      click_leaf(tab, shown, fiber, seconds: 6)
+      expect is_in_sight(tab, chosen_row)
+      for how in Upset.all {
+        upset(tab, how)
+        wait(120ms)
+        rows = tab.bounding_boxes(role(:treeitem))
+        wait(200ms)
+        expect tab.bounding_boxes(role(:treeitem)) == rows
+
+        click_leaf(tab, shown, fiber, seconds: 6)
+        expect is_in_sight(tab, chosen_row)
+      }
+    }
+  }
+}
