@@ -1,5 +1,6 @@
 // What the page shows beside an exhibit.
 import extra/tree_view
+import extra/viewers/trees
 import widgets/dialog
 import ./cabinet
 import ./emblem { AwardName }
@@ -67,24 +68,33 @@ view Contents(clump: Clump) {
 
 // Choosing a row lights up its branch in the picture, and choosing a leaf there finds its row.
 view History(clump: Clump) {
-  live rows = outline.rows(clump)
+  live rows = trees.from_items(outline.rows(clump))
+  live chosen_id = play.chosen.map(span => outline.id_of(span))
+  live tree = tree_view.tree(
+    @rows,
+    selected: @chosen_id,
+    selects_branches: true,
+    on.select: if outline.span_of(value) is some(span) { play.ask(:choose(span)) },
+  )
+
+  // By itself, the tree view only goes to a row when the choice changes.
+  task find_row {
+    restart on play.tree_clicks
+
+    if @chosen_id is some(id) and trees.find(@rows, id) is some(position) { @tree.go_to(position) }
+  }
 
   <h3>"Everything that joined it"</h3>
-  <tree_view.Tree
-    class="history"
-    items={@rows}
-    label="History"
-    selects_branches={true}
-    selected={play.chosen.map(span => outline.id_of(span))}
-    on.select={if outline.span_of(value) is some(span) { play.ask(:choose(span)) }}
-  >
-    view text(row) {
-      if outline.span_of(row.id) is some(span) {
-        <Swatch kind={outline.tally(clump.fibers[span.start..span.start + span.size])[0].0}/>
-      }
-      <tree_view.Label row={row}/>
+  <tree_view.Rows class="history" tree={@tree} label="History">
+    view row(it) {
+      <tree_view.TreeRow tree={@tree} row={it}>
+        if outline.span_of(it.id) is some(span) {
+          <Swatch kind={outline.tally(clump.fibers[span.start..span.start + span.size])[0].0}/>
+        }
+        <tree_view.Label row={it}/>
+      </tree_view.TreeRow>
     }
-  </tree_view.Tree>
+  </tree_view.Rows>
 }
 
 // As in "100 fibers, holding Featherweight".

@@ -17,6 +17,7 @@ pub var tag_place: Vec2? = none
 pub var mark_place: Vec2? = none
 pub var subject: Subject? = none
 pub var chosen: Span? = none
+pub var tree_clicks: Size? = none
 pub var is_on_stand = false
 pub var is_card_open = false
 pub var is_zoomed_in = false
@@ -95,6 +96,7 @@ fn publish(visit: Visit) {
 
   @is_card_open = visit.is_card_open
   @chosen = visit.exhibit?.chosen
+  @tree_clicks = visit.exhibit?.clicks
   @is_on_stand = visit.exhibit is some(lifting) and lifting.is_on_stand()
 
   // A subject is large, so it's only copied when there's a new one.

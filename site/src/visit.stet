@@ -157,6 +157,7 @@ pub fn Visit.handle(edit self, take request: Request) {
     :choose(span) => if edit @exhibit is some(shown) { shown.chosen = span }
     :choose_at(uv) => if edit @exhibit is some(shown) {
       shown.chosen = shown.leaf_at(@world.room.from_window(uv), @world.room)
+      shown.clicks += 1
     }
     :put_back => (@exhibit, @origin) = (none, none)
     // Any sooner, and it may be the second half of the double click that lifted the bunny.

@@ -12,7 +12,8 @@ const flying_seconds: F32 = 1.2
 
 // `awards` are those that it has won, so a clump from the floor has none. `flown` says how far
 // each arrival has gone toward its branch, from 0.0 to 1.0. The viewer has asked for the last
-// `picked` of them to come off, and so far `loosened` have.
+// `picked` of them to come off, and so far `loosened` have. `clicks` counts those on the tree, so
+// that the page can tell when the same leaf has been chosen again.
 pub type Exhibit {
   pub readonly clump: Clump,
   pub readonly awards: Awards,
@@ -22,6 +23,7 @@ pub type Exhibit {
   pub readonly seconds: F32 = 0,
   pub picked: Size,
   pub chosen: Span? = none,
+  pub clicks: Size = 0,
   loosened: F32 = 0,
 }
 
