@@ -199,7 +199,10 @@ dialog.exhibit > * { margin: 0; }
 
 /* A prize's button has the focus. It stays in sight, so that a short panel opens at its top. */
 .exhibit aside > button { position: sticky; bottom: 0; flex: none; box-shadow: 0 1rem 0 1.3rem #17110e; }
+
+/* A row is scrolled clear of that button, which mustn't itself count as out of sight. */
 .exhibit aside:has(> button) { scroll-padding-bottom: 4.5rem; }
+.exhibit aside > button { scroll-margin-block: 4.5rem -4.5rem; }
 
 .exhibit h3 { margin: 0.3rem 0 -0.4rem; font-size: 1.05rem; font-style: italic; font-weight: 500; }
 .exhibit .stage { cursor: crosshair; }
