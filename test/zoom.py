@@ -115,8 +115,8 @@ def sweep_the_leader(phone):
     assert phone.sees_it_all(), "a stroke moved the page"
 
 
-def check(phone):
-    phone.load("Page.navigate", url=os.environ["URL"])
+def check(phone, address):
+    phone.load("Page.navigate", url=address)
     phone.press(LEADER, opens=True)
     phone.spread(150, 450)
     assert not phone.sees_it_all(), "the panel can't be zoomed"
@@ -156,12 +156,12 @@ class Site(http.server.SimpleHTTPRequestHandler):
 
 def main():
     site = functools.partial(Site, directory=os.environ["SITE"])
-    server = http.server.ThreadingHTTPServer(("127.0.0.1", int(os.environ["PORT"])), site)
+    server = http.server.ThreadingHTTPServer(("127.0.0.1", 0), site)
     threading.Thread(target=server.serve_forever, daemon=True).start()
     with tempfile.TemporaryDirectory(ignore_cleanup_errors=True) as profile:
         phone = Phone(profile)
         try:
-            check(phone)
+            check(phone, f"http://127.0.0.1:{server.server_port}")
         finally:
             phone.browser.terminate()
             phone.browser.wait()
