@@ -18,6 +18,13 @@ test slider_label {
   0, 1       => "Picked off: 0 of 1 piece"
 }
 
+test "a clump is airy from an airiness of 3.3, fluffy from 2.2, and otherwise dense" {
+  expect texture_of(made_of([(:hair, 15), (:lint, 3)])) == "airy"
+  expect texture_of(made_of([(:hair, 16), (:lint, 3)])) == "fluffy"
+  expect texture_of(made_of([(:hair, 11), (:crumb, 1)])) == "fluffy"
+  expect texture_of(made_of([(:hair, 10), (:crumb, 1)])) == "dense"
+}
+
 test "the slider says how many fibers would be left, and what they'd hold" {
   bunny = joined_by(made_of([(:hair, 40), (:lint, 32), (:fur, 28)]), [1, 5])
   expect [0, 1, 2, 3, 101].map(picked => forecast(bunny.without_last(picked))) == [

@@ -19,6 +19,13 @@ test "the hint says what the leader lacks, and a warning comes before anything e
     == "The ferret has its eye on Wee Dander. Poke the ferret to shoo it away."
 }
 
+test "the hint asks for color from 150 fibers, and offers to keep growing a third prize" {
+  expect hint_for(149, []).starts_with("Move to make a draft")
+  expect hint_for(150, []) == "The judges like color. Press on a sock, and rub it."
+  expect hint_for(300, [:red, :blue], ribbon: :third)
+    == "Third prize is yours: roll Old Drift out through the gap in the fringe, or keep growing it."
+}
+
 test "the goal is the next ribbon up" {
   ribbons: [Ribbon?] = [none, :third, :second, :first]
   goals = ribbons.map(ribbon => Leader { name: "", fibers: 0, colors: [], ribbon }.goal())

@@ -557,3 +557,32 @@ test "a piece that's plucked near the gap stays in, though the pointer then sets
 
   expect visit.world.litter.ledger.shelf.size == 0
 }
+
+// The pointer moves near a Purebred and leaves. Ten seconds pass between these two lists of
+// requests, and then a gale blows at the gap.
+fn is_won_after_ten_seconds(opening: [Request], closing: [Request]) -> Bool {
+  var visit = first_sight
+  number = stage_alone(edit visit.world, clumps.made_of([(:red_wool, 100)]))
+  for x in [F32(720), 725] { visit.point_at(vec2(x, 300)) }
+  visit.step()
+  visit.handle(:touch(1, :leave))
+
+  for request in opening { visit.handle(request) }
+  visit.run(10)
+  for request in closing { visit.handle(request) }
+
+  for _ in 0..2 * 60 {
+    blow_at_the_gap(edit visit.world, 900)
+    visit.step()
+  }
+
+  expect visit.world.litter.bodies.get(number) is none
+    or visit.world.litter.bodies[number].at.y < 20
+  not visit.world.litter.ledger.shelf.is_empty()
+}
+
+test "steering doesn't run out while the world waits for an exhibit or the card" {
+  expect is_won_after_ten_seconds([:lift_leader], [:put_back])
+  expect is_won_after_ten_seconds([:open_card], [:close_card])
+  expect not is_won_after_ten_seconds([], [])
+}

@@ -2,7 +2,7 @@ import shading { vec2 }
 import ./history/names { name_of }
 import ./motion/body { Body }
 import ./motion/helpers {
-  featherweight, only_third, roll, roll_like, second_prize, third_prize, tie,
+  featherweight, littered, only_third, roll, roll_like, second_prize, third_prize, tie,
 }
 import ./motion/plans { doorway }
 import ./report { Report, mark_place, tag_place }
@@ -172,6 +172,39 @@ test "a prize that's swept from behind coasts out after the finger has lifted" {
   expect world.litter.ledger.shelf.map(prize => prize.awards.ribbon) == [:third]
 }
 
+// The pointer moves 5 mm at a place and leaves. Then a small bunny joins a third prize, and a gale
+// blows them at the gap. Returns whether they become a prize.
+fn is_won_after_a_join(pointer_at: Vec2) -> Bool {
+  var world = first_sight
+  world.litter = Litter()
+  large = plant(edit world, only_third, vec2(720, 200))
+  small = plant(edit world, [(:hair, 29)], vec2(200, 600))
+  world.touch(:move(world.room.to_window(pointer_at)))
+  world.glide(pointer_at + vec2(5, 0), 0)
+  world.touch(:leave)
+  expect world.steering.bunnies().size == 1
+
+  tie(edit world.litter, large, small)
+  both = copy world.litter.clump(large).fibers
+  var nearest: F32 = 200
+  for _ in 0..2 * 60 {
+    blow_at_the_gap(edit world, 900)
+    world.step()
+    if world.litter.bodies.get(large) is some(body) and (body.at.x - 720).abs() < 168 {
+      nearest = min(nearest, body.at.y)
+    }
+  }
+
+  // They may have snagged some drifting dust on the way.
+  expect nearest < 20 and both.size == 330
+  world.litter.ledger.shelf.any(prize => prize.clump.fibers[..330] == both)
+}
+
+test "a bunny that joins another passes on none of its steering, and takes none away" {
+  expect not is_won_after_a_join(vec2(200, 700))
+  expect is_won_after_a_join(vec2(720, 400))
+}
+
 // The pointer twitches, taps or rests at a place, and then so many 40ths of a second pass.
 type Gesture { kind: Stir, x: u8, y: u8, pause: u8 }
 type Stir = twitch | drag | tap | rest
@@ -278,6 +311,23 @@ test "a poke at the ferret's mouth takes back the sock that's there" {
   world.touch(:press(world.room.to_window(mouth)))
   expect dye is not none and world.held == dye and world.rounds.carried is none
   expect world.rounds.errands.last() == :wait(12)
+}
+
+// Whether the ferret comes in hunting a bunny of this size, when the rest of the floor is crumbs.
+fn comes_in_hunting(size: Int, fibers_on_floor: Int) -> Bool {
+  var world = World(1.6)
+  world.run_until(10, now => now.rounds.errands.is_empty())
+  world.litter = littered(fibers_on_floor - size)
+  bunny = plant(edit world, [(:hair, size - 1)], vec2(720, 400))
+  world.step()
+  expect not world.rounds.is_away()
+  world.prey() == bunny
+}
+
+test "the ferret hunts a bunny of 280 on a floor of 1,275, and not if either has one fiber fewer" {
+  expect comes_in_hunting(280, 1275)
+  expect not comes_in_hunting(280, 1274)
+  expect not comes_in_hunting(279, 1275)
 }
 
 // A prize specimen lies on a floor that's crowded enough for the ferret to go hunting.

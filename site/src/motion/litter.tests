@@ -85,6 +85,22 @@ test "the pieces that are picked off a clump scatter, and the rest stays as it w
   expect litter.pick_apart(number, 99).size == 6 and litter.bodies.size == 11
 }
 
+test "a burst leaves a tuft of 8 whole, and undoes everything larger" {
+  var litter = Litter()
+  at = vec2(600, 300)
+  number = roll(edit litter, [(:hair, 279)], at)
+  for size in [8, 9] {
+    tie(edit litter, number, roll(edit litter, [(:hair, size - 1)], at))
+  }
+
+  tuft = copy litter.clump(number).arrivals[279].clump
+
+  litter.burst(number)
+  left = litter.ledger.floor.values().map(fluff => fluff.clump)
+  expect left.count(clump => clump.is_loose()) == 289
+  expect tuft.size() == 8 and left.filter(clump => not clump.is_loose()) == [tuft]
+}
+
 // A hair snags 4 lint, a tuft of 3 wool and 2 fur. Then the tuft's wool snags a crumb, and the hair
 // another lint.
 fn roll_around_a_tuft(edit litter: Litter) -> Number {
