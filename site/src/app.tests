@@ -8,7 +8,6 @@ import ./history/exhibit { Exhibit }
 import ./history/names
 import ./history/outline
 import ./room { Room }
-import ./rules/awards { Awards }
 import ./rules/fiber { Kind }
 import ./world { World }
 
@@ -162,7 +161,7 @@ test "a click on a bunny unravels it into a tree, which can be left in pieces" {
   set_time_limit(300s)
   world = World(1.6)
   number = world.leader() else panic("there are bunnies")
-  expected = Exhibit(world.litter.clump(number), world.litter.bodies[number], Awards {})
+  expected = Exhibit(:floor(number), world.litter.clump(number), world.litter.bodies[number])
   (stand, pieces) = (expected.stand(world.room), expected.clump.arrivals.size)
 
   tab = open_world()

@@ -3,9 +3,9 @@
 // which puts the files in order, and then a part that no other tab will choose.
 import page
 import widgets/toasts
+import ./history/exhibit { Origin, Place }
 import ./history/record
 import ./rules/ledger { Specimen }
-import ./visit { Origin, Place }
 
 const folder = "prizes/"
 

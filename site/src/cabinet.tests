@@ -274,9 +274,9 @@ test "on a phone, a prize names all its awards, and has them on its stand, clear
     ) else panic("it has one of each")
     expect panel.y <= heading.y < measures.y and measures.y + measures.height <= button.y
 
-    shown = Exhibit(clump, Body.wound(clump, Vec2.zero()), Awards.of(clump))
+    shown = Exhibit(:shelf(:earlier(0)), clump, Body.wound(clump, Vec2.zero()))
     stand = shown.stand(Room(0.5, 0))
-    for k, award in shown.awards.list() {
+    for k, award in shown.awards().list() {
       for frill in [vec2(-28, -11), vec2(28, -11)] {
         expect is_the_color_of(award, color_on_a_phone(tab, shown.place_of_award(stand, k) + frill))
       }
@@ -293,7 +293,7 @@ test "on a phone, a prize names all its awards, and has them on its stand, clear
 test "a folded row is closed at first, gives up the row of a leaf, and can be chosen itself" {
   set_time_limit(300s)
   clump = clumps.joined_by(clumps.made_of([(:hair, 1), (:lint, 60)]), [5, 25, 1, 20, 1, 1])
-  shown = Exhibit(clump, Body.wound(clump, Vec2.zero()), Awards {})
+  shown = Exhibit(:shelf(:earlier(0)), clump, Body.wound(clump, Vec2.zero()))
   tab = open_world()
   stock(tab, [record.write(histories.specimen_of(clump))])
   reload(tab, 1)

@@ -21,7 +21,7 @@ pub view Panel(subject: Subject) {
     <aside>
       <hgroup>
         <h2>{name_of(subject.clump)}</h2>
-        if not subject.awards.is_empty() {
+        if subject.origin.is_prize() {
           <p class="awards">
             for award in subject.awards.list() key award.label() { <AwardName award={award}/> }
           </p>
@@ -32,13 +32,13 @@ pub view Panel(subject: Subject) {
       }
       <Contents clump={subject.clump}/>
       <History clump={subject.clump}/>
-      if subject.awards.is_empty() {
-        <Plucker clump={subject.clump}/>
-        <Picking clump={subject.clump}/>
-      } else {
+      if subject.origin.is_prize() {
         <button class="primary" autofocus on.click={play.ask(:put_back)}>
           "Back under the sofa"
         </button>
+      } else {
+        <Plucker clump={subject.clump}/>
+        <Picking clump={subject.clump}/>
       }
     </aside>
   </dialog.Dialog>

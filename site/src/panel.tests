@@ -82,7 +82,7 @@ fn expect_a_leader_of(tab: BrowserTab, fibers: Int) {
 fn first_leader() -> Exhibit {
   world = World(1.6)
   number = world.leader() else panic("there are bunnies")
-  Exhibit(world.litter.clump(number), world.litter.bodies[number], Awards {})
+  Exhibit(:floor(number), world.litter.clump(number), world.litter.bodies[number])
 }
 
 // The tree sways a little, so `seconds` is about how long it has been on show.
@@ -317,6 +317,9 @@ test "on a phone, a row of two lines is in sight with both forecasts and all thr
   wait(120ms)
   tab.tap(leader_button)
   wait(1200ms)
+
+  // It has a ribbon, but isn't shown as a prize while it's on the floor.
+  expect tab.count(css(".exhibit .awards")) == 0
   tab.press_in(css(".history"), "home")
   var bunnies = 0
   for _ in 0..5 {
@@ -352,7 +355,7 @@ test "a leaf that's clicked again finds its row, after the rows have been scroll
 }
 
 fn as_a_prize(clump: Clump) -> Exhibit {
-  Exhibit(clump, Body.wound(clump, vec2(0, 0)), Awards.of(clump))
+  Exhibit(:shelf(:earlier(0)), clump, Body.wound(clump, vec2(0, 0)))
 }
 
 test "a leaf that's clicked again opens the fold that has been closed over its row" with test_tabs {

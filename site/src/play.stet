@@ -100,13 +100,13 @@ fn publish(visit: Visit) {
   @is_on_stand = visit.exhibit is some(lifting) and lifting.is_on_stand()
 
   // A subject is large, so it's only copied when there's a new one.
-  if visit.exhibit is some(shown) and visit.origin is some(origin) {
+  if visit.exhibit is some(shown) {
     if @subject?.serial == visit.exhibits_opened { return }
     @subject = Subject {
       serial: visit.exhibits_opened,
-      origin,
+      origin: shown.origin,
       clump: shown.clump,
-      awards: shown.awards,
+      awards: shown.awards(),
     }
   } else {
     @subject = none

@@ -1,12 +1,13 @@
 // What the page says about the world, in words and numbers.
 import shading { Vec2, vec2 }
+import ./history/exhibit { Origin, Place }
 import ./history/names { name_of }
 import ./rules/awards { Aim, Award, Awards }
 import ./rules/clump { Clump }
 import ./rules/fiber { Dye }
 import ./rules/judging { Ribbon }
 import ./rules/rosettes { Measure, Rosette, fibers_for_a_rosette }
-import ./visit { Origin, Place, Visit }
+import ./visit { Visit }
 import ./wording { tip_for }
 import ./world { Target, World }
 
@@ -34,7 +35,7 @@ pub fn Leader.goal(self) -> Ribbon {
   }
 }
 
-// The clump that's on show, where it came from, and the awards that it has won.
+// The clump that's on show, where it came from, and the awards that it holds.
 pub data Subject { serial: Size, origin: Origin, clump: Clump, awards: Awards }
 
 pub data Prize { place: Place, name: Text, awards: Awards }

@@ -1,7 +1,7 @@
 // One viewer's time under the sofa. They're either playing in the world, or looking at an exhibit
 // or the show card while the world waits.
 import shading { Vec2 }
-import ./history/exhibit { Exhibit }
+import ./history/exhibit { Exhibit, Place }
 import ./history/tree { Span }
 import ./motion/body { Body }
 import ./rules/awards { Aim, Awards }
@@ -24,12 +24,6 @@ pub type Request =
   | leave_in_pieces
   | pluck(Span)
 
-// A place on the shelf, which has the prizes from earlier visits and then those won in this one.
-pub type Place = earlier(Size) | won(Size)
-
-// Where an exhibit came from.
-pub type Origin = floor(Number) | shelf(Place)
-
 // The `earlier` prizes are no part of the world, and their fibers aren't in its ledger.
 // `exhibits_opened` lets the page tell one exhibit from the next. `pointer` is the one that the
 // hand follows.
@@ -37,31 +31,29 @@ pub type Visit {
   pub readonly world: World,
   pub readonly earlier: List<Specimen> = [],
   pub readonly exhibit: Exhibit? = none,
-  pub readonly origin: Origin? = none,
   pub readonly exhibits_opened: Size = 0,
   pub readonly is_card_open: Bool = false,
   pointer: Int = 0,
 }
   claim @exhibit is none or not @is_card_open
   // What's on show is a clump just as it lies on the floor, or else a specimen from the shelf.
+  claim if @exhibit is some(shown) { is_genuine(shown, @world.litter.ledger, @earlier) }
+  // It has just the awards that it deserves, and a prize has at least one.
   claim if @exhibit is some(shown) {
-    @origin is some(origin) and is_from(shown, origin, @world.litter.ledger, @earlier)
-  }
-  // Wherever it came from, a specimen on show has an award, and just those that it deserves.
-  claim if @exhibit is some(shown) and @origin is some(:shelf(_)) {
-    not shown.awards.is_empty() and shown.awards == Awards.of(shown.clump)
+    shown.awards() == Awards.of(shown.clump)
+      and not (shown.origin is :shelf(_) and shown.awards().is_empty())
   }
 
-spec fn is_from(shown: Exhibit, origin: Origin, ledger: Ledger, earlier: [Specimen]) -> Bool {
-  match origin {
-    :floor(number) => ledger.floor.get(number)?.clump == shown.clump and shown.awards.is_empty()
+spec fn is_genuine(shown: Exhibit, ledger: Ledger, earlier: [Specimen]) -> Bool {
+  match shown.origin {
+    :floor(number) => ledger.floor.get(number)?.clump == shown.clump
     :shelf(:earlier(k)) => k < earlier.size and is_of(shown, earlier[k])
     :shelf(:won(k)) => k < ledger.shelf.size and is_of(shown, ledger.shelf[k])
   }
 }
 
 spec fn is_of(shown: Exhibit, specimen: Specimen) -> Bool {
-  shown.clump == specimen.clump and shown.awards == specimen.awards
+  shown.clump == specimen.clump and shown.awards() == specimen.awards
 }
 
 pub fn Visit.new(aspect: F32) -> Visit { Visit { world: World(aspect) } }
@@ -87,7 +79,7 @@ pub fn Visit.prize(self, place: Place) -> read Specimen {
 }
 
 pub fn Visit.handle(edit self, take request: Request) {
-  claim if request is :show_prize(place) { @exhibit is not none and @origin == :shelf(place) }
+  claim if request is :show_prize(place) { @exhibit?.origin == :shelf(place) }
 
   // No prize is lost or changed, and one that's brought back follows those before it.
   claim @earlier == old @earlier + (if request is :bring_back(prize) { [prize] } else { [] })
@@ -159,11 +151,11 @@ pub fn Visit.handle(edit self, take request: Request) {
       shown.chosen = shown.leaf_at(@world.room.from_window(uv), @world.room)
       shown.clicks += 1
     }
-    :put_back => (@exhibit, @origin) = (none, none)
+    :put_back => @exhibit = none
     // Any sooner, and it may be the second half of the double click that lifted the bunny.
     :leave_in_pieces => if @exhibit is some(shown) and shown.is_on_stand() {
       if @lifted() is some(number) { @world.pick_apart(number, shown.picked) }
-      (@exhibit, @origin) = (none, none)
+      @exhibit = none
     }
     // The page names the piece that it spoke of, since it may be a frame behind a new choice.
     :pluck(span) => if @exhibit is some(shown)
@@ -172,7 +164,7 @@ pub fn Visit.handle(edit self, take request: Request) {
         and span.position_in(shown.clump) is some(position)
         and @lifted() is some(number) {
       @world.pluck(number, position)
-      (@exhibit, @origin) = (none, none)
+      @exhibit = none
     }
   }
 }
@@ -221,14 +213,11 @@ fn Visit.touch(edit self, pointer: Int, touch: Touch) {
 
 // The exhibit's number on the floor, unless it came from the shelf.
 fn Visit.lifted(self) -> Number? {
-  if @origin is some(:floor(number)) { number } else { none }
+  if @exhibit?.origin is some(:floor(number)) { number } else { none }
 }
 
 fn Visit.lift(edit self, number: Number) {
-  @open(
-    Exhibit(@world.litter.clump(number), @world.litter.bodies[number], Awards {}),
-    :floor(number),
-  )
+  @open(Exhibit(:floor(number), @world.litter.clump(number), @world.litter.bodies[number]))
 }
 
 fn Visit.show_prize(edit self, place: Place) {
@@ -238,13 +227,13 @@ fn Visit.show_prize(edit self, place: Place) {
     :won(k) => @world.litter.shelved[k]
   }
 
-  @open(Exhibit(specimen.clump, body, specimen.awards), :shelf(place))
+  @open(Exhibit(:shelf(place), specimen.clump, body))
 }
 
-fn Visit.open(edit self, take shown: Exhibit, origin: Origin) {
-  proved require is_from(shown, origin, @world.litter.ledger, @earlier)
+fn Visit.open(edit self, take shown: Exhibit) {
+  proved require is_genuine(shown, @world.litter.ledger, @earlier)
 
   @world.touch(:leave)
-  (@exhibit, @origin, @is_card_open) = (shown, origin, false)
+  (@exhibit, @is_card_open) = (shown, false)
   @exhibits_opened += 1
 }

@@ -227,7 +227,7 @@ fn Visit.sweep_out(edit self) {
 fn Visit.on_show(self) -> (Size, Ribbon?, Size) {
   shown = @exhibit else panic("something is on show")
   expect shown.body.curls.size == shown.clump.size()
-  (shown.clump.seed.id, shown.awards.ribbon, shown.clump.size())
+  (shown.clump.seed.id, shown.awards().ribbon, shown.clump.size())
 }
 
 test "each of two prizes is shown when it's won, and again when it's asked for" {
@@ -264,7 +264,7 @@ test "the aim picks the leader that's lifted, and another bunny can still be rol
 
   visit.handle(:put_back)
   visit.sweep_out()
-  expect visit.exhibit?.awards == Awards { ribbon: :second }
+  expect visit.exhibit?.awards() == Awards { ribbon: :second }
 }
 
 test "two prizes that reach the gap together are shown one after the other" {
@@ -275,7 +275,7 @@ test "two prizes that reach the gap together are shown one after the other" {
   _ = plant(edit visit.world, second_prize, vec2(840, -20))
   for _ in 0..2 {
     visit.step()
-    ribbons.push(visit.exhibit?.awards.ribbon)
+    ribbons.push(visit.exhibit?.awards().ribbon)
     visit.handle(:put_back)
   }
 
@@ -290,12 +290,12 @@ test "earlier prizes come first on the shelf, even two that are alike, and leave
 
   _ = plant(edit visit.world, second_prize, vec2(720, 120))
   visit.sweep_out()
-  expect visit.origin == :shelf(:won(0))
+  expect visit.exhibit?.origin == :shelf(:won(0))
   shelf = earlier[..] + visit.world.litter.ledger.shelf
   expect prizes(visit).map(prize => prize.name) == shelf.map(specimen => name_of(specimen.clump))
   for k, prize in prizes(visit) {
     visit.handle(:show_prize(prize.place))
-    expect visit.exhibit?.clump == shelf[k].clump and visit.exhibit?.awards == shelf[k].awards
+    expect visit.exhibit?.clump == shelf[k].clump and visit.exhibit?.awards() == shelf[k].awards
 
     // This only closes it.
     for _ in 0..60 { visit.step() }

@@ -4,19 +4,28 @@ import ../motion/body { Body }
 import ../room { Room }
 import ../rules/awards { Awards }
 import ../rules/clump { Clump }
+import ../rules/ledger { Number }
 import ./tree { Span, Tree }
 
 const lifting_seconds: F32 = 0.9
 const unravelling_seconds: F32 = 3.0
 const flying_seconds: F32 = 1.2
 
-// `awards` are those that it has won, so a clump from the floor has none. `flown` says how far
-// each arrival has gone toward its branch, from 0.0 to 1.0. The viewer has asked for the last
-// `picked` of them to come off, and so far `loosened` have. `clicks` counts those on the tree, so
-// that the page can tell when the same leaf has been chosen again.
+// A place on the shelf, which has the prizes from earlier visits and then those won in this one.
+pub type Place = earlier(Size) | won(Size)
+
+// Where an exhibit came from.
+pub type Origin = floor(Number) | shelf(Place)
+
+// A bunny on the floor may hold awards too, but it isn't a prize until it has been rolled out.
+pub fn Origin.is_prize(self) -> Bool { self is :shelf(_) }
+
+// `flown` says how far each arrival has gone toward its branch, from 0.0 to 1.0. The viewer has
+// asked for the last `picked` of them to come off, and so far `loosened` have. `clicks` counts
+// those on the tree, so that the page can tell when the same leaf has been chosen again.
 pub type Exhibit {
+  pub readonly origin: Origin,
   pub readonly clump: Clump,
-  pub readonly awards: Awards,
   pub readonly body: Body,
   pub readonly tree: Tree,
   pub readonly flown: List<F32>,
@@ -27,18 +36,20 @@ pub type Exhibit {
   loosened: F32 = 0,
 }
 
-pub fn Exhibit.new(clump: Clump, body: Body, awards: Awards) -> Exhibit {
+pub fn Exhibit.new(origin: Origin, clump: Clump, body: Body) -> Exhibit {
   require not clump.is_loose()
 
   Exhibit {
+    origin,
     clump,
-    awards,
     body: Body { ..body, velocity: Vec2.zero() },
     tree: Tree.of(clump),
     flown: List.filled(clump.arrivals.size, F32(0)),
     picked: clump.arrivals.size,
   }
 }
+
+pub fn Exhibit.awards(self) -> read Awards { @body.awards }
 
 // How far it has come from the floor to its stand, from 0.0 to 1.0.
 pub fn Exhibit.lifted(self) -> F32 { smoothstep(0, lifting_seconds, @seconds) }

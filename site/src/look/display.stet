@@ -20,7 +20,7 @@ pub fn layers(exhibit: Exhibit, stand: Stand) -> Layers {
   found.add_ball(exhibit.clump, body, lamplight, downlight)
 
   // A prize specimen stays whole. Any other leaves only a ghost of the fibers that are picked off.
-  ghost: F32 = if exhibit.awards.is_empty() { 0.3 } else { 1 }
+  ghost: F32 = if exhibit.origin.is_prize() { 1 } else { 0.3 }
   var gone: F32 = 0
   for k, leaf in exhibit.tree.leaves {
     flown = smoothstep(0, 1, exhibit.flown[leaf.piece])

@@ -3,7 +3,7 @@ import browser
 import gpu
 import graphics { Frame, Mesh, RenderPass, Sampler, Texture }
 import shading { Quad, Rgb, Vec2, black, exp, log2, smoothstep, tanh, transparent, vec2 }
-import ../history/exhibit { Exhibit }
+import ../history/exhibit { Exhibit, Stand }
 import ../motion/air { Air }
 import ../motion/ferret { Ferret }
 import ../room { Room, sofa_height }
@@ -116,7 +116,11 @@ fn Scene.draw_exhibit(self, edit pass: RenderPass, shown: Exhibit, room: Room) {
   boughs.draw(edit pass, @plain_ribbon, display.boughs_of(shown), stand, shown.seconds, @pixel_size)
   @draw_clumps(edit pass, layers, shown.seconds)
   strands.draw(edit pass, @wispy_ribbon, layers.loose, @pixel_size)
-  for k, award in shown.awards.list() {
+  if shown.origin.is_prize() { draw_awards(edit pass, shown, stand) }
+}
+
+fn draw_awards(edit pass: RenderPass, shown: Exhibit, stand: Stand) {
+  for k, award in shown.awards().list() {
     (at, size) = (shown.place_of_award(stand, k), 1 + 44 * shown.lifted())
     match award {
       :ribbon(ribbon) => showcase.draw_ribbon(edit pass, ribbon, at, size)
