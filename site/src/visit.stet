@@ -79,67 +79,18 @@ pub fn Visit.prize(self, place: Place) -> read Specimen {
 }
 
 pub fn Visit.handle(edit self, take request: Request) {
-  claim if request is :show_prize(place) { @exhibit?.origin == :shelf(place) }
-
-  // No prize is lost or changed, and one that's brought back follows those before it.
-  claim @earlier == old @earlier + (if request is :bring_back(prize) { [prize] } else { [] })
-  claim @world.litter.ledger.shelf == old @world.litter.ledger.shelf
-
-  // Looking at a bunny does it no harm. It's only changed by a request that comes once the viewer
-  // has had time to see it on show, and nothing else on the floor is changed with it.
-  spec is_seen = old @exhibit is some(shown) and shown.seconds > 0.75
-  claim (request is :leave_in_pieces | :pluck(_) and is_seen)
-    or identical(@world.litter, old @world.litter)
-  claim @world.litter.ledger.keeps_clumps_of(old @world.litter.ledger, but: (old self).lifted())
-
-  // No request steers a bunny, and once one has been taken apart, none is steered.
-  claim @world.steering.is_idle()
-    or (identical(@world.steering, old @world.steering)
-      and identical(@world.litter, old @world.litter))
-
-  // What's left is what the slider spoke of.
-  claim if request is :leave_in_pieces
-      and old @exhibit is some(shown)
-      and shown.is_on_stand()
-      and (old self).lifted() is some(number)
-      and shown.clump.without_last(shown.picked) returns foretold {
-    @world.litter.ledger.floor.get(number)?.clump == foretold
-  }
-
-  // A pluck leaves what was said of the chosen piece, wherever the slider stands. Any other request
-  // to pluck changes nothing.
-  claim if request is :pluck(span) {
-    if old @exhibit is some(shown)
-        and shown.is_on_stand()
-        and shown.chosen == span
-        and span.position_in(shown.clump) is some(position)
-        and (old self).lifted() is some(number) {
-      @exhibit is none
-        and if shown.clump.plucking(position) returns foretold {
-          @world.litter.ledger.floor.get(number)?.clump == foretold.rest
-        }
-    } else {
-      identical(self, old self)
-    }
-  }
-
-  // A press that lands on the ferret is a poke until the hand's next press, and meanwhile no touch
-  // opens anything.
-  claim if request is :touch(pointer, :press(uv)) and (old self).heeds(pointer, :press(uv)) {
-    before = old @world
-    @world.is_poking == before.is_ferret_at(before.room.from_window(uv))
-  } else {
-    @world.is_poking == old @world.is_poking
-  }
-
-  claim if request is :touch(_, _) and @world.is_poking { identical(@exhibit, old @exhibit) }
+  // "What requests promise", at the end of this file, spells these out.
+  claim @keeps_the_prizes(old self, request)
+  claim @shows_the_prize_asked_for(request)
+  claim @does_no_harm_by_looking(old self, request)
+  claim @steers_nothing(old self)
+  claim @leaves_what_the_slider_said(old self, request)
+  claim @plucks_what_was_said(old self, request)
+  claim @opens_nothing_by_a_poke(old self, request)
 
   match request {
     :touch(pointer, touch) => if @heeds(pointer, touch) { @touch(pointer, touch) }
-    :open_card => if @exhibit is none {
-      @world.touch(:leave)
-      @is_card_open = true
-    }
+    :open_card => @open_card()
     :set_aim(aim) => @world.set_aim(aim)
     :close_card => @is_card_open = false
     :lift_leader => if @world.leader() is some(number) { @lift(number) }
@@ -147,25 +98,10 @@ pub fn Visit.handle(edit self, take request: Request) {
     :show_prize(place) => @show_prize(place)
     :set_picked(count) => if edit @exhibit is some(shown) { shown.picked = count }
     :choose(span) => if edit @exhibit is some(shown) { shown.chosen = span }
-    :choose_at(uv) => if edit @exhibit is some(shown) {
-      shown.chosen = shown.leaf_at(@world.room.from_window(uv), @world.room)
-      shown.clicks += 1
-    }
+    :choose_at(uv) => if edit @exhibit is some(shown) { shown.click(uv, @world.room) }
     :put_back => @exhibit = none
-    // Any sooner, and it may be the second half of the double click that lifted the bunny.
-    :leave_in_pieces => if @exhibit is some(shown) and shown.is_on_stand() {
-      if @lifted() is some(number) { @world.pick_apart(number, shown.picked) }
-      @exhibit = none
-    }
-    // The page names the piece that it spoke of, since it may be a frame behind a new choice.
-    :pluck(span) => if @exhibit is some(shown)
-        and shown.is_on_stand()
-        and shown.chosen == span
-        and span.position_in(shown.clump) is some(position)
-        and @lifted() is some(number) {
-      @world.pluck(number, position)
-      @exhibit = none
-    }
+    :leave_in_pieces => @leave_in_pieces()
+    :pluck(span) => @pluck(span)
   }
 }
 
@@ -195,6 +131,8 @@ pub fn Visit.step(edit self) {
   if @world.litter.ledger.shelf.size > prizes { @show_prize(:won(prizes)) }
 }
 
+// ## Carrying out requests
+
 // A pointer that's pressed keeps the hand to itself, except that a finger that's only resting on
 // the screen gives way to one that lands.
 fn Visit.heeds(self, pointer: Int, touch: Touch) -> Bool {
@@ -209,6 +147,12 @@ fn Visit.touch(edit self, pointer: Int, touch: Touch) {
   is_tap = touch is :release and @world.hand.is_tapping() and not @world.is_poking
   @world.touch(touch)
   if is_tap and @world.litter.clump_at(@world.hand.at) is some(number) { @lift(number) }
+}
+
+fn Visit.open_card(edit self) {
+  if @exhibit is not none { return }
+  @world.touch(:leave)
+  @is_card_open = true
 }
 
 // The exhibit's number on the floor, unless it came from the shelf.
@@ -232,8 +176,99 @@ fn Visit.show_prize(edit self, place: Place) {
 
 fn Visit.open(edit self, take shown: Exhibit) {
   proved require is_genuine(shown, @world.litter.ledger, @earlier)
+  proved require shown.awards() == Awards.of(shown.clump)
 
   @world.touch(:leave)
   (@exhibit, @is_card_open) = (shown, false)
   @exhibits_opened += 1
+}
+
+fn Visit.leave_in_pieces(edit self) {
+  shown = @exhibit else return
+
+  // Any sooner, and it may be the second half of the double click that lifted the bunny.
+  if not shown.is_on_stand() { return }
+  if shown.origin is :floor(number) { @world.pick_apart(number, shown.picked) }
+  @exhibit = none
+}
+
+// The page names the piece that it spoke of, since it may be a frame behind a new choice.
+fn Visit.pluck(edit self, span: Span) {
+  shown = @exhibit else return
+  :floor(number) = shown.origin else return
+  if not shown.is_on_stand() or shown.chosen != span { return }
+  position = span.position_in(shown.clump) else return
+  @world.pluck(number, position)
+  @exhibit = none
+}
+
+// ## What requests promise
+
+// In each of these, `self` is the visit after the request.
+
+// No prize is lost or changed, and one that's brought back follows those before it.
+spec fn Visit.keeps_the_prizes(self, before: Visit, request: Request) -> Bool {
+  @earlier == before.earlier + (if request is :bring_back(prize) { [prize] } else { [] })
+    and @world.litter.ledger.shelf == before.world.litter.ledger.shelf
+}
+
+spec fn Visit.shows_the_prize_asked_for(self, request: Request) -> Bool {
+  if request is :show_prize(place) { @exhibit?.origin == :shelf(place) }
+}
+
+// A bunny is only changed by a request that comes once the viewer has had time to see it on show,
+// and nothing else on the floor is changed with it.
+spec fn Visit.does_no_harm_by_looking(self, before: Visit, request: Request) -> Bool {
+  is_seen = before.exhibit is some(shown) and shown.seconds > 0.75
+  may_change = request is :leave_in_pieces | :pluck(_) and is_seen
+  (may_change or identical(@world.litter, before.world.litter))
+    and @world.litter.ledger.keeps_clumps_of(before.world.litter.ledger, but: before.lifted())
+}
+
+// No request steers a bunny, and once one has been taken apart, none is steered.
+spec fn Visit.steers_nothing(self, before: Visit) -> Bool {
+  @world.steering.is_idle()
+    or (identical(@world.steering, before.world.steering)
+      and identical(@world.litter, before.world.litter))
+}
+
+spec fn Visit.leaves_what_the_slider_said(self, before: Visit, request: Request) -> Bool {
+  if request is :leave_in_pieces
+      and before.exhibit is some(shown)
+      and shown.is_on_stand()
+      and shown.origin is :floor(number)
+      and shown.clump.without_last(shown.picked) returns foretold {
+    @world.litter.ledger.floor.get(number)?.clump == foretold
+  }
+}
+
+// A pluck leaves what was said of the chosen piece, wherever the slider stands. Any other request
+// to pluck changes nothing.
+spec fn Visit.plucks_what_was_said(self, before: Visit, request: Request) -> Bool {
+  :pluck(span) = request else return true
+  if before.exhibit is some(shown)
+      and shown.is_on_stand()
+      and shown.chosen == span
+      and span.position_in(shown.clump) is some(position)
+      and shown.origin is :floor(number) {
+    @exhibit is none
+      and if shown.clump.plucking(position) returns foretold {
+        @world.litter.ledger.floor.get(number)?.clump == foretold.rest
+      }
+  } else {
+    identical(self, before)
+  }
+}
+
+// A press that lands on the ferret is a poke until the hand's next press, and meanwhile no touch
+// opens anything.
+spec fn Visit.opens_nothing_by_a_poke(self, before: Visit, request: Request) -> Bool {
+  is_poke = if request is :touch(pointer, :press(uv)) and before.heeds(pointer, :press(uv)) {
+    before.world.is_ferret_at(before.world.room.from_window(uv))
+  } else {
+    before.world.is_poking
+  }
+
+  @world.is_poking == is_poke
+    and if request is :touch(_, _) and is_poke { identical(@exhibit, before.exhibit) }
 }

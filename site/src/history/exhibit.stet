@@ -32,7 +32,7 @@ pub type Exhibit {
   pub readonly seconds: F32 = 0,
   pub picked: Size,
   pub chosen: Span? = none,
-  pub clicks: Size = 0,
+  pub readonly clicks: Size = 0,
   loosened: F32 = 0,
 }
 
@@ -99,8 +99,14 @@ pub fn Stand.place_of(self, in_tree: Vec2, time: F32) -> Vec2 {
   @root + vec2(sin(angle) * reach, -rise) * @size
 }
 
+// Chooses the leaf at a point in the window, or nothing if there's none there.
+pub fn Exhibit.click(edit self, uv: Vec2, room: Room) {
+  @chosen = @leaf_at(room.from_window(uv), room)
+  @clicks += 1
+}
+
 // The fiber whose leaf is at a place in the picture, if there is one.
-pub fn Exhibit.leaf_at(self, at: Vec2, room: Room) -> Span? {
+fn Exhibit.leaf_at(self, at: Vec2, room: Room) -> Span? {
   stand = @stand(room)
   var nearest: Span? = none, least: F32 = 40
   for k, leaf in @tree.leaves {
