@@ -139,8 +139,9 @@ test "the score and the name tag follow the largest bunny" {
   set_time_limit(300s)
   tab = open_world()
   wait(120ms)
-  litter = World(1.6).litter
-  largest = litter.leader(:ribbons) else panic("there are bunnies")
+  world = World(1.6)
+  litter = world.litter
+  largest = world.leader() else panic("there are bunnies")
   expect tab.texts(css(".score"))
     == ["Third prize {litter.clump(largest).size()} of 300 fibers 0 of 2 colors"]
   expect tab.count(css(".score .lacking")) == 6

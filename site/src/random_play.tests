@@ -3,6 +3,7 @@ import random { Rng }
 import shading { Vec2, vec2 }
 import ./history/record
 import ./history/tree { Span }
+import ./motion/leaders
 import ./report { Report, mark_place }
 import ./rules/awards { Aim }
 import ./rules/clump { Clump }
@@ -136,15 +137,15 @@ type Game {
 fn Game.step(edit self) {
   (was_away, prey, socks) =
     (@visit.world.rounds.is_away(), @visit.world.prey(), @visit.world.socks.size)
-  leaders = [@visit.world.aim, :ribbons]
-    .filter_map(aim => @visit.world.litter.leader(aim))
+  leading = [@visit.world.aim, :ribbons]
+    .filter_map(aim => leaders.leader(@visit.world.litter, aim))
     .map(number => (number, @visit.world.litter.clump(number).size()))
   @visit.step()
   @steps += 1
   world = @visit.world
 
   // While the viewer plays, a leader may join another or be rolled out, but it never shrinks.
-  for (number, size) in leaders {
+  for (number, size) in leading {
     if not world.hand.is_playing() { break }
     expect world.litter.ledger.floor.get(number) is none
       or world.litter.clump(number).size() >= size
@@ -192,7 +193,7 @@ fn Game.rub_a_sock(edit self) {
 // Sweeps the leader out if it has a ribbon, and otherwise toward another bunny.
 fn Game.herd(edit self) {
   litter = @visit.world.litter
-  leader = litter.bodies[litter.leader(:ribbons) else return @rub_a_sock()]
+  leader = litter.bodies[leaders.leader(litter, :ribbons) else return @rub_a_sock()]
   other = litter.bodies[@rng.choice(litter.bunnies()) else panic("there's the leader")]
   goal = if leader.awards.ribbon is none { other.at } else { @visit.world.room.gap() - vec2(0, 60) }
   heading = (goal - leader.at).normalize_or_zero()

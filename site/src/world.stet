@@ -5,6 +5,7 @@ import ./motion/air { Air }
 import ./motion/errands { Rounds }
 import ./motion/gathering
 import ./motion/hand { Hand }
+import ./motion/leaders
 import ./motion/litter { Litter }
 import ./motion/snagging
 import ./motion/socks { Sock }
@@ -77,7 +78,7 @@ pub fn World.touch(edit self, touch: Touch) {
 
 pub fn World.set_aim(edit self, aim: Aim) { @aim = aim }
 
-pub fn World.leader(self) -> Number? { @litter.leader(@aim) }
+pub fn World.leader(self) -> Number? { leaders.leader(@litter, @aim) }
 
 // These two throw pieces about, which may bump anything toward the gap. So after either, no
 // bunny counts as steered.
@@ -129,7 +130,8 @@ fn World.use_hand(edit self) {
 fn World.move_ferret(edit self) {
   // It only ever harms a large bunny, and neither leader while the viewer is playing.
   claim every number, fluff in (old @litter).ledger.floor {
-    is_leader = (old @litter).leader(@aim) == number or (old @litter).leader(:ribbons) == number
+    is_leader =
+      leaders.leader(old @litter, @aim) == number or leaders.leader(old @litter, :ribbons) == number
     is_spared = fluff.clump.size() < 280 or (@hand.is_playing() and is_leader)
     if is_spared { @litter.ledger.floor.get(number)?.clump == fluff.clump }
   }
@@ -148,7 +150,11 @@ fn World.move_ferret(edit self) {
 }
 
 fn World.spared(self) -> List<Number> {
-  if @hand.is_playing() { [@aim, :ribbons].filter_map(aim => @litter.leader(aim)) } else { [] }
+  if @hand.is_playing() {
+    [@aim, :ribbons].filter_map(aim => leaders.leader(@litter, aim))
+  } else {
+    []
+  }
 }
 
 // The bunny that the ferret is after.

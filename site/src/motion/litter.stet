@@ -1,11 +1,10 @@
 // All the fluff on the floor. Each change goes through the ledger first, and the bodies follow it.
 import shading { Vec2 }
 import ../room { Room }
-import ../rules/awards { Aim, Awards }
+import ../rules/awards { Awards }
 import ../rules/clump { Clump }
 import ../rules/fiber { Dye, Kind }
 import ../rules/ledger { Fluff, Holder, Ledger, Number }
-import ../rules/rosettes { Rosette, leads_in_turn }
 import ../rules/snag { Snag }
 import ./air { Air }
 import ./body { Body }
@@ -218,39 +217,6 @@ pub fn Litter.clump_at(self, at: Vec2) -> Number? {
   }
 
   nearest
-}
-
-pub fn Litter.leader(self, aim: Aim) -> Number? {
-  if aim is :rosette(rosette) { @leader_for(rosette) } else { @leader_for_ribbons() }
-}
-
-// The bunny with the best ribbon, or else the largest.
-fn Litter.leader_for_ribbons(self) -> Number? {
-  @bunnies().max_by(number => (@bodies[number].awards.ribbon?.fibers else 0, @clump(number).size()))
-}
-
-fn Litter.leader_for(self, rosette: Rosette) -> Number? {
-  claim every number in @bunnies() {
-    result is some(best)
-      and @ledger.floor.has(best)
-      and rosette.may_lead(@clump(best), @clump(number))
-  }
-
-  bunnies = @bunnies()
-  var best = try bunnies.first()
-  for k, number in bunnies {
-    invariant @ledger.floor.has(best)
-    invariant every j in 0..k { rosette.may_lead(@clump(best), @clump(bunnies[j])) }
-
-    if not rosette.prefers(@clump(number), @clump(best)) { continue }
-    prove every j in 0..k { rosette.may_lead(@clump(number), @clump(bunnies[j])) } by {
-      leads_in_turn(rosette, @clump(number), @clump(best), @clump(bunnies[j]))
-    }
-
-    best = number
-  }
-
-  best
 }
 
 // ## Motion
