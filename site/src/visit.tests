@@ -5,6 +5,7 @@ import ./history/names { name_of }
 import ./history/outline
 import ./history/record
 import ./motion/ferret { joint_count }
+import ./motion/gap
 import ./motion/gathering { any_point }
 import ./motion/helpers { featherweight, second_prize, third_prize }
 import ./report { prizes }
@@ -344,6 +345,12 @@ fn Visit.clumps(self) -> List<Clump> {
   @world.litter.ledger.floor.values().map(fluff => fluff.clump)
 }
 
+// Whether the gap would open for a bunny, if it were steered there.
+fn Visit.could_roll_out(self, number: Number) -> Bool {
+  body = Body { ..@world.litter.bodies[number], at: @world.room.gap() }
+  gap.is_open_to(number, body, @world.room, [number])
+}
+
 fn shown_measure(rosette: Rosette, clump: Clump) -> Text { figure(rosette, rosette.measure(clump)) }
 
 const the_crumb = Span { start: 33, size: 1 }
@@ -389,12 +396,12 @@ test "plucking out one of twelve bunnies loses Dynasty and shuts the gap, and th
     showing(clumps.joined_by(clumps.made_of([(:hair, 20)]), List.filled(12, 20)))
   whole = copy visit.world.litter.clump(number)
   expect visit.world.litter.bodies[number].awards.in_words() == "Dynasty"
-  expect visit.world.litter.bodies[number].can_leave(visit.world.room)
+  expect visit.could_roll_out(number)
 
   visit.choose_and_pluck(Span { start: 100, size: 20 })
   (rest, body) = (visit.world.litter.clump(number), visit.world.litter.bodies[number])
   expect (rest.size(), shown_measure(:dynasty, rest)) == (240, "11")
-  expect body.awards.is_empty() and not body.can_leave(visit.world.room)
+  expect body.awards.is_empty() and not visit.could_roll_out(number)
   expect rest.arrivals == whole.arrivals[..23] + whole.arrivals[24..]
   expect rest.arrivals[22..24].map(arrival => arrival.snag.second) == [23, 25]
 }

@@ -3,6 +3,7 @@ import random { Rng }
 import shading { Vec2, direction, vec2 }
 import ./motion/air { Air }
 import ./motion/errands { Rounds }
+import ./motion/gap
 import ./motion/gathering
 import ./motion/hand { Hand }
 import ./motion/leaders
@@ -106,8 +107,7 @@ pub fn World.step(edit self) {
   @air.step(@room.time, step_seconds)
   gathering.drift_in(edit @litter, @room, edit @rng, step_seconds)
   @feel_static()
-  @steering.step(@hand, @litter.bodies)
-  @litter.step(@room, @air, step_seconds, steered: @steering.bunnies())
+  @move_fluff()
 
   // These two visit every fiber, so they take turns.
   if @steps % 2 == 0 {
@@ -115,6 +115,18 @@ pub fn World.step(edit self) {
   } else {
     @litter.wind_up(0.08)
   }
+}
+
+fn World.move_fluff(edit self) {
+  @steering.step(@hand, @litter.bodies)
+  steered = @steering.bunnies()
+  @litter.step(
+    @room,
+    @air,
+    step_seconds,
+    (number, body) => gap.is_open_to(number, body, @room, steered),
+  )
+  gap.roll_out(edit @litter, @room, steered)
 }
 
 // The hand rubs the sock that it was pressed on, and otherwise it fans the air.

@@ -1,6 +1,6 @@
 // Where a piece of fluff is, and how it moves. The ledger says what it's made of.
 import shading { Vec2, Vec3, vec2, vec3 }
-import ../room { Room, gap_radius, leg_radius }
+import ../room { Room, leg_radius }
 import ../rules/awards { Awards }
 import ../rules/clump { Clump, bunny_size }
 import ../rules/fiber { Fiber }
@@ -202,11 +202,6 @@ pub fn Body.travel(edit self, clump: Clump, seconds: F32) {
       vec3(-moved.y, moved.x, twirl * 0.6) / (@radius + 6)
     }
   )
-}
-
-// Only a prize specimen can roll out, and only through the gap in the fringe.
-pub fn Body.can_leave(self, room: Room) -> Bool {
-  not @awards.is_empty() and (@at.x - room.gap().x).abs() < gap_radius
 }
 
 // Air that's squeezed along the walls and the fringe eases fluff away, so that none gets stuck.

@@ -12,6 +12,9 @@ import ./body { Body }
 // The floor never holds more fibers than this, since every one has to be moved and drawn.
 pub const most_fibers = 2600
 
+// A burst doesn't undo a tuft of up to this many fibers.
+const largest_tuft_left_whole = 8
+
 pub type Litter {
   pub readonly ledger: Ledger = Ledger(),
   pub readonly bodies: Map<Number, Body> = Map(),
@@ -163,13 +166,19 @@ fn throw_clear(
   ledger.conduct(:fluff(host), :fluff(piece), share)
 }
 
-// Undoes a bunny's whole history, apart from the smallest tufts.
+// Undoes a bunny's whole history, apart from that of the smallest tufts.
 pub fn Litter.burst(edit self, number: Number) {
   claim @ledger.keeps_clumps_of(old @ledger, but: number)
 
   for piece in @pick_apart(number, @clump(number).arrivals.size) {
-    if @clump(piece).size() > 8 { @burst(piece) }
+    if @clump(piece).size() > largest_tuft_left_whole { @burst(piece) }
   }
+}
+
+// Moves a clump and its body to the shelf, if it has an award.
+pub fn Litter.shelve(edit self, number: Number) {
+  if not @ledger.shelve(number) { return }
+  @shelved.push(@bodies.swap_remove(number) else panic("all fluff has a body"))
 }
 
 // ## Charge
@@ -250,33 +259,21 @@ fn Litter.jostle(edit self, seconds: F32) {
   }
 }
 
-// Puts on the shelf a prize specimen that has been steered across the line of the fringe, if one
-// has.
-fn Litter.roll_out(edit self, room: Room, steered: [Number]) {
-  number = steered.first_where(
-    bunny => @bodies.get(bunny) is some(body) and body.can_leave(room) and body.at.y < 0
-  ) else return
-  if not @ledger.shelve(number) { return }
-  @shelved.push(@bodies.swap_remove(number) else panic("all fluff has a body"))
-}
-
-// The gap is only open to the `steered` bunnies.
-pub fn Litter.step(edit self, room: Room, air: Air, seconds: F32, steered: [Number] = []) {
-  claim @ledger.shelf == old @ledger.shelf or any number in steered {
-    (old @ledger).floor.get(number) is some(fluff)
-      and @ledger.shelf.size == old @ledger.shelf.size + 1
-      and @ledger.shelf.last()?.clump == fluff.clump
-      and not @ledger.floor.has(number)
-  }
+// The walls and the fringe keep everything in, unless it `is_let_through`.
+pub fn Litter.step(
+  edit self,
+  room: Room,
+  air: Air,
+  seconds: F32,
+  is_let_through: fn(Number, Body) -> Bool,
+) {
+  claim identical(@ledger, old @ledger)
 
   @jostle(seconds)
   for number, edit body in @bodies {
     clump = @ledger.floor[number].clump
     body.blow(clump, air.velocity_at(body.at), seconds)
     body.travel(clump, seconds)
-    is_leaving = body.can_leave(room) and body.at.y < body.radius + 20 and steered.has(number)
-    if not is_leaving { body.keep_in(room, seconds) }
+    if not is_let_through(number, body) { body.keep_in(room, seconds) }
   }
-
-  @roll_out(room, steered)
 }

@@ -4,12 +4,17 @@ import ./helpers { drop, featherweight, only_third, roll, second_prize, third_pr
 
 const space = Room(1.6, 0)
 
+// Nothing is let through the gap.
+fn Litter.run(edit self, steps: Int, air: Air = Air(space.size)) {
+  for _ in 0..steps { @step(space, air, 1.0 / 60.0, (_, _) => false) }
+}
+
 // How far a fiber goes in a second of steady wind.
 fn blown(kind: Kind, wind: F32) -> F32 {
   var litter = Litter(), air = Air(space.size)
   litter.drop(kind, vec2(300, 300))
   air.stir(vec2(300, 300), vec2(wind, 0), 1e6, 1)
-  for _ in 0..60 { litter.step(space, air, 1.0 / 60.0) }
+  litter.run(60, air: air)
   litter.bodies[0].at.x - 300
 }
 
@@ -30,7 +35,7 @@ test "an airy clump catches more wind than a dense one" {
     roll(edit litter, [(:crumb, 10)], vec2(300, 500)),
   )
   air.stir(vec2(300, 300), vec2(400, 0), 1e6, 1)
-  for _ in 0..60 { litter.step(space, air, 1.0 / 60.0) }
+  litter.run(60, air: air)
   expect litter.bodies[airy].at.x - 300 > (litter.bodies[dense].at.x - 300) * 3 > 0
 }
 
@@ -41,7 +46,7 @@ fn carried(recipe: [(Kind, Int)], wind: Vec2) -> (Vec2, F64) {
   number = roll(edit litter, recipe, start)
   litter.set_places(_ => start)
   air.stir(start, wind, 1e6, 1)
-  for _ in 0..20 { litter.step(space, air, 1.0 / 60.0) }
+  litter.run(20, air: air)
   clump = litter.clump(number)
   (litter.bodies[number].at - start, F64(clump.bulk) / F64(clump.weight))
 }
@@ -80,7 +85,7 @@ test "the pieces that are picked off a clump scatter, and the rest stays as it w
   expect pieces.map(piece => litter.clump(piece).seed.id) == [10, 9, 8, 7]
   expect (litter.clump(number).size(), litter.bodies[number].curls.size) == (7, 7)
 
-  for _ in 0..60 { litter.step(space, Air(space.size), 1.0 / 60.0) }
+  litter.run(60)
   expect pieces.all(piece => (litter.bodies[piece].at - litter.bodies[number].at).length() > 60)
   expect litter.pick_apart(number, 99).size == 6 and litter.bodies.size == 11
 }
@@ -138,7 +143,7 @@ test "what's plucked takes its own shapes and its share of the charge, and is th
   expect litter.bodies[tuft].curls.map(curl => curl.along)
     == before.curls[5..8].map(curl => curl.along)
 
-  for _ in 0..60 { litter.step(space, Air(space.size), 1.0 / 60.0) }
+  litter.run(60)
   for piece in [tuft, crumb] {
     body = litter.bodies[piece]
     expect (body.at - before.at).length() > before.radius + body.radius and body.shy_seconds > 1
@@ -151,7 +156,7 @@ test "even a crumb from deep in a large bunny comes to rest outside it" {
   for position in 0..30 {
     var litter = copy whole
     litter.pluck(number, position)
-    for _ in 0..150 { litter.step(space, Air(space.size), 1.0 / 60.0) }
+    litter.run(150)
     [bunny, crumb] = litter.bodies.values() else panic("one piece came off")
     expect (crumb.at - bunny.at).length() > bunny.radius + crumb.radius
   }
@@ -192,34 +197,6 @@ test "a prize that's picked off a larger one has its own ribbon again" {
   [piece] = litter.pick_apart(host, 1) else panic("one piece came off")
   expect (litter.bodies[host].awards.ribbon, litter.bodies[piece].awards.ribbon)
     == (:second, :third)
-}
-
-// Whether a clump that's thrown at the fringe, this far from the middle of the gap, gets out.
-fn gets_out(recipe: [(Kind, Int)], aside: F32, picked: Int = 0, is_steered: Bool = true) -> Bool {
-  var litter = Litter()
-  number = roll(edit litter, recipe, vec2(720 + aside, 150))
-  _ = litter.pick_apart(number, picked)
-  steered = litter.bodies.keys().filter(other => is_steered or other != number)
-  for _ in 0..30 {
-    litter.set_velocities((_, _) => vec2(0, -900))
-    litter.step(space, Air(space.size), 1.0 / 60.0, steered: steered)
-    expect litter.bodies.all((_, body) => body.at.y >= 0)
-  }
-
-  not litter.bodies.has(number)
-}
-
-test "the gap opens for a prize, but the fringe doesn't, and nor does it for what was once a prize" {
-  expect gets_out(third_prize, -150) and gets_out(third_prize, 150)
-  expect not gets_out(third_prize, -190) and not gets_out(third_prize, 190)
-  expect not gets_out(third_prize, 0, is_steered: false)
-  expect gets_out(only_third, 0) and not gets_out(only_third, 0, picked: 1)
-}
-
-test "a rosette alone opens the gap, until one more hair loses it, and again once that's picked off" {
-  outgrown = featherweight[..] + [(Kind.hair, 1)]
-  expect gets_out(featherweight, 0) and not gets_out(outgrown, 0)
-  expect gets_out(outgrown, 0, picked: 1) and gets_out(third_prize, 0, picked: 1)
 }
 
 test "a rosette alone raises a bunny's ears, for as long as it's held" {
