@@ -73,7 +73,7 @@ fn leader_of(clump: Clump, aim: Aim) -> Leader {
   Leader {
     name: name_of(clump),
     fibers: clump.size(),
-    colors: Dye.all.filter(dye => judging.count(clump, dye.wool) >= judging.fibers_for_a_color),
+    colors: judging.colors(clump),
     ribbon: judging.best_ribbon(clump),
     standing: if aim is :rosette(rosette) {
       Standing { rosette, measure: rosette.measure(clump), is_held: rosette.is_held_by(clump) }

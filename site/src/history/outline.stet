@@ -1,6 +1,6 @@
 // A clump's history in words, as the nested rows of a tree view.
 import extra/tree_view { Item }
-import ../rules/clump { Arrival, Clump, bunny_size }
+import ../rules/clump { Arrival, Clump }
 import ../rules/fiber { Fiber, Kind }
 import ./names { name_of }
 import ./tree { Span }
@@ -55,11 +55,8 @@ fn folded(take run: List<Item>, span: Span) -> List<Item> {
 
 fn label_of(clump: Clump) -> Text {
   if clump.is_loose() { return clump.seed.kind.label }
-  if clump.size() < bunny_size {
-    "tuft of {clump.size()}"
-  } else {
-    "{name_of(clump)}, {clump.size().with_commas()}"
-  }
+  if not clump.is_bunny() { return "tuft of {clump.size()}" }
+  "{name_of(clump)}, {clump.size().with_commas()}"
 }
 
 fn detail_of(arrival: Arrival) -> Text {

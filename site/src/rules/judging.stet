@@ -13,14 +13,15 @@ pub const fibers_for_a_color = 25
 
 pub fn count(clump: Clump, kind: Kind) -> Int { clump.fibers.count(fiber => fiber.kind == kind) }
 
-pub fn colors(clump: Clump) -> Int {
-  Dye.all.count(dye => count(clump, dye.wool) >= fibers_for_a_color)
+// The dyes that it has enough of to count.
+pub fn colors(clump: Clump) -> List<Dye> {
+  Dye.all.filter(dye => count(clump, dye.wool) >= fibers_for_a_color)
 }
 
 pub fn deserves(clump: Clump, ribbon: Ribbon) -> Bool {
   claim result == meets_the_standard(clump.fibers, ribbon)
 
-  clump.size() >= ribbon.fibers and colors(clump) >= ribbon.colors
+  clump.size() >= ribbon.fibers and colors(clump).size >= ribbon.colors
 }
 
 // The best ribbon that a clump deserves.

@@ -284,11 +284,10 @@ pub fn Ledger.shelve(edit self, number: Number) -> Bool {
   })
 
   if not @floor.has(number) { return false }
-  awards = Awards.of(@floor[number].clump)
-  if awards.is_empty() { return false }
+  specimen = Specimen.of(@floor[number].clump) else return false
   leaving = @floor.swap_remove(number) else panic("it was just found")
   @ground_charge += leaving.charge
-  @shelf.push(Specimen { clump: leaving.clump, awards })
+  @shelf.push(specimen)
   true
 }
 
