@@ -46,7 +46,7 @@ main > header nav svg { pointer-events: none; }
 
 .score { display: flex; align-items: center; gap: 0.6rem; margin-left: auto; font-size: 0.85rem; white-space: nowrap; }
 .score progress { width: 7rem; height: 0.4rem; }
-.goal { display: flex; align-items: center; gap: 0.25rem; font-weight: 600; }
+.award { display: flex; align-items: center; gap: 0.25rem; font-weight: 600; }
 .dyes { display: flex; align-items: center; gap: 3px; }
 .dyes .number { margin-left: 0.35rem; }
 
@@ -206,7 +206,7 @@ dialog.exhibit > * { margin: 0; }
 
 .exhibit h3 { margin: 0.3rem 0 -0.4rem; font-size: 1.05rem; font-style: italic; font-weight: 500; }
 .exhibit .stage { cursor: crosshair; }
-.measures { margin: 0; }
+.totals { margin: 0; }
 
 /* It keeps room for two lines, so that the slider stays put while it's dragged. */
 .forecast { flex: none; min-height: 2lh; margin: 0; font-size: 0.85rem; }
@@ -216,7 +216,7 @@ dialog.exhibit > * { margin: 0; }
 .plucker p { flex: 1 1 10rem; align-content: center; min-height: 3lh; margin: 0; font-size: 0.85rem; }
 
 .exhibit .alert { flex: none; margin: 0; padding: 0.2rem 0.6rem; }
-.judged, .contents { display: flex; flex-wrap: wrap; gap: 0.1rem 0.9rem; margin: 0; padding: 0; list-style: none; font-size: 0.85rem; }
+.measures, .contents { display: flex; flex-wrap: wrap; gap: 0.1rem 0.9rem; margin: 0; padding: 0; list-style: none; font-size: 0.85rem; }
 .contents .swatch, .history .swatch { margin-right: 0.35rem; }
 .history { flex: 1 1 0; min-height: 7rem; font-size: 0.85rem; }
 
@@ -238,7 +238,7 @@ dialog.exhibit > * { margin: 0; }
   .exhibit aside { gap: 0.4rem; padding: 0.7rem; font-size: 0.85rem; }
   .exhibit h2 { font-size: 1.15rem; }
   .exhibit h3 { margin: 0; font-size: 0.9rem; }
-  .judged, .contents { gap: 0 0.5rem; font-size: 0.72rem; }
+  .measures, .contents { gap: 0 0.5rem; font-size: 0.72rem; }
 }
 
 @media (orientation: portrait) {

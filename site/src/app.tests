@@ -182,7 +182,7 @@ test "a click on a bunny unravels it into a tree, which can be left in pieces" {
 
   // The panel's figures are the clump's own, and a click on a leaf finds that fiber's row.
   clump = expected.clump
-  expect tab.has_text(css(".measures"), "{clump.size()} fibers, {clump.weight} mg")
+  expect tab.has_text(css(".totals"), "{clump.size()} fibers, {clump.weight} mg")
   expect tab.texts(css(".contents li"))
     == outline.tally(clump.fibers).map(((kind, count)) => "{kind.label} × {count}")
   tab.point_at(css(".stage"), F64(leaves[0].x) / 2.0, F64(leaves[0].y + 180) / 2.0)
@@ -213,7 +213,7 @@ test "the leader can be opened from its button, traced by a row, and put back wh
   tab.click("Pick {name} apart")
   wait(200ms)
   expect tab.texts(css(".exhibit h2")) == [name]
-  measures = tab.texts(css(".measures"))
+  totals = tab.texts(css(".totals"))
   expect tab.is_disabled("Leave it in pieces")
   wait(1s)
   expect not tab.is_disabled("Leave it in pieces")
@@ -228,7 +228,7 @@ test "the leader can be opened from its button, traced by a row, and put back wh
   expect tab.count(role(:dialog)) == 0
   tab.click("Pick {name} apart")
   wait(200ms)
-  expect tab.texts(css(".measures")) == measures
+  expect tab.texts(css(".totals")) == totals
 }
 
 test "an exhibit gives the four measures, and leaves the fibers that its slider said it would" {
@@ -242,7 +242,7 @@ test "an exhibit gives the four measures, and leaves the fibers that its slider 
   // That's a bulk of 600 in 186 mg, or nearly 3.23.
   expect tab.texts(css(".contents li"))
     == ["lint × 42", "hair × 18", "ferret fur × 18", "crumb × 6"]
-  expect tab.texts(css(".judged li"))
+  expect tab.texts(css(".measures li"))
     == ["Airiness 3.22", "Crumbs 7%", "Commonest wool 0%", "Bunnies joined 0"]
   expect tab.texts(css(".forecast")) == ["The slider would leave 1 fiber, holding no award."]
 
@@ -269,7 +269,7 @@ test "however an exhibit is closed, the keyboard goes on from the button that op
   }
 }
 
-test "two prize specimens are grown and rolled out, and each is shown with its rosette and tree" {
+test "two prize specimens are grown and rolled out, and each is shown with its ribbon and tree" {
   set_time_limit(900s)
   tab = open_world()
   name = grow_a_prize(tab, [vec2(360, 365), vec2(200, 595)])
@@ -279,7 +279,7 @@ test "two prize specimens are grown and rolled out, and each is shown with its r
   expect tab.texts(css(".exhibit hgroup")) == ["{name} Third prize"]
   expect tab.count(role(:treeitem)) > 5
 
-  // The specimen has a dark eye and a pale ear, with the rosette beside it and the crown above.
+  // The specimen has a dark eye and a pale ear, with the ribbon beside it and the crown above.
   expect colors_around(tab, vec2(476, 552), 3).count(color => brightness(color) < 70) > 8
   expect colors_around(tab, vec2(455, 415), 2).count(color => brightness(color) > 90) > 200
   expect colors_around(tab, vec2(680, 608), 4)

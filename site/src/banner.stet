@@ -51,7 +51,7 @@ view Shelf() {
         <button
           class="ghost icon small"
           aria-label="{prize.awards.in_words()}: {prize.name}"
-          on.click={play.ask(:show_prize(prize.place))}
+          on.click={play.ask(:show_prize(prize.slot))}
         >
           <Emblem award={prize.awards.list()[0]}/>
         </button>

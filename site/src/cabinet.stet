@@ -3,7 +3,7 @@
 // which puts the files in order, and then a part that no other tab will choose.
 import page
 import widgets/toasts
-import ./history/exhibit { Origin, Place }
+import ./history/exhibit { Origin, ShelfSlot }
 import ./history/record
 import ./rules/ledger { Specimen }
 
@@ -44,11 +44,11 @@ fn time_in(key: Str) -> Size? {
   Size.of(try (try key.strip_prefix(folder)).cut('-').0.to_int())
 }
 
-pub action save(prize: Specimen, place: Place) {
+pub action save(prize: Specimen, slot: ShelfSlot) {
   overlap if running
 
   @latest = max(@latest + 1, Clock.now().ms())
   key = "{folder}{@latest.zero_pad(17)}-{page.uuid()}"
   file = Files.from_bytes("prize.json", "application/json", record.write(prize))
-  if not await Storage.set_file(key, file) { @unsaved.push(:shelf(place)) }
+  if not await Storage.set_file(key, file) { @unsaved.push(:shelf(slot)) }
 }

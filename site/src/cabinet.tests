@@ -268,9 +268,9 @@ test "on a phone, a prize names all its awards, and has them on its stand, clear
     tab.click("{words}: Sir Fluffington")
     wait(1s)
     look(tab)
-    expect tab.texts(css("hgroup .goal")).join(", ") == words.replace(" and ", ", ")
+    expect tab.texts(css("hgroup .award")).join(", ") == words.replace(" and ", ", ")
     [panel, heading, measures, button] = tab.bounding_boxes(
-      css("aside, hgroup, .judged, aside > button")
+      css("aside, hgroup, .measures, aside > button")
     ) else panic("it has one of each")
     expect panel.y <= heading.y < measures.y and measures.y + measures.height <= button.y
 

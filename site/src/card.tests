@@ -34,7 +34,7 @@ test "the card counts the prizes that hold each award, and celebrates all seven"
   tab = open_world()
   var shelf = List<Clump>()
   expect read_card(tab, shelf) == "0 of 7 won, 0, 0, 0, 0, 0, 0, 0"
-  expect tab.texts(css("li .goal, .standard")).chunks(2).map(pair => pair.join(": ")) == [
+  expect tab.texts(css("li .award, .standard")).chunks(2).map(pair => pair.join(": ")) == [
     "Third prize: At least 300 fibers and 2 colors.",
     "Second prize: At least 550 fibers and 4 colors.",
     "First prize: At least 850 fibers and 6 colors.",
@@ -74,12 +74,12 @@ test "a keyboard opens the card and chooses an aim, which lasts the visit, while
   for key in ["tab", "tab", "down", "down", "escape"] { tab.press(key) }
   wait(120ms)
   expect tab.count(role(:dialog)) == 0 and tab.is_focused("Show card")
-  expect tab.texts(css(".score .goal")) == ["Crumb Catcher"]
+  expect tab.texts(css(".score .award")) == ["Crumb Catcher"]
   open_card(tab)
   expect tab.is_checked(role(:radio, "Crumb Catcher"))
 
   reload(tab, 0)
-  expect tab.texts(css(".score .goal")) == ["Third prize"]
+  expect tab.texts(css(".score .award")) == ["Third prize"]
 }
 
 test "on a phone with 30 prizes, all of the card can be read, and each aim chosen and its score seen" {

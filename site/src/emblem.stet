@@ -22,5 +22,5 @@ pub view Emblem(award: Award) {
 }
 
 pub view AwardName(award: Award) {
-  <span class="goal award-{name_of(award)}"><Emblem award={award}/>{award.label()}</span>
+  <span class="award award-{name_of(award)}"><Emblem award={award}/>{award.label()}</span>
 }

@@ -51,10 +51,10 @@ fn texture_of(clump: Clump) -> Str {
 view Swatch(kind: Kind) { <i class="swatch kind-{kind.name}"></i> }
 
 view Contents(clump: Clump) {
-  <p class="measures">
+  <p class="totals">
     "{clump.size().with_commas()} fibers, {clump.weight.with_commas()} mg, {texture_of(clump)}"
   </p>
-  <ul class="judged" aria-label="Measures">
+  <ul class="measures" aria-label="Measures">
     for rosette in Rosette.all {
       <li>"{name_of_measure(rosette)} " <b>{figure(rosette, rosette.measure(clump))}</b></li>
     }

@@ -1,6 +1,6 @@
 // What the page says about the world, in words and numbers.
 import shading { Vec2, vec2 }
-import ./history/exhibit { Origin, Place }
+import ./history/exhibit { Origin, ShelfSlot }
 import ./history/names { name_of }
 import ./rules/awards { Aim, Award, Awards }
 import ./rules/clump { Clump }
@@ -38,12 +38,12 @@ pub fn Leader.goal(self) -> Ribbon {
 // The clump that's on show, where it came from, and the awards that it holds.
 pub data Subject { serial: Size, origin: Origin, clump: Clump, awards: Awards }
 
-pub data Prize { place: Place, name: Text, awards: Awards }
+pub data Prize { slot: ShelfSlot, name: Text, awards: Awards }
 
 pub fn prizes(visit: Visit) -> List<Prize> {
-  visit.places().map(place => {
-    specimen = visit.prize(place)
-    Prize { place, name: name_of(specimen.clump), awards: specimen.awards }
+  visit.slots().map(slot => {
+    specimen = visit.prize(slot)
+    Prize { slot, name: name_of(specimen.clump), awards: specimen.awards }
   })
 }
 

@@ -1,7 +1,7 @@
 // One viewer's time under the sofa. They're either playing in the world, or looking at an exhibit
 // or the show card while the world waits.
 import shading { Vec2 }
-import ./history/exhibit { Exhibit, Place }
+import ./history/exhibit { Exhibit, ShelfSlot }
 import ./history/tree { Span }
 import ./motion/body { Body }
 import ./rules/awards { Aim, Awards }
@@ -16,7 +16,7 @@ pub type Request =
   | close_card
   | lift_leader
   | bring_back(Specimen)
-  | show_prize(Place)
+  | show_prize(ShelfSlot)
   | set_picked(Size)
   | choose(Span)
   | choose_at(Vec2)
@@ -65,14 +65,14 @@ pub fn Visit.resize(edit self, aspect: F32) {
   @world.resize(aspect)
 }
 
-// The places on the shelf that have a prize, oldest first.
-pub fn Visit.places(self) -> List<Place> {
-  List.filled_by(@earlier.size, k => Place.earlier(k))
-    + List.filled_by(@world.litter.ledger.shelf.size, k => Place.won(k))
+// The slots on the shelf that have a prize, oldest first.
+pub fn Visit.slots(self) -> List<ShelfSlot> {
+  List.filled_by(@earlier.size, k => ShelfSlot.earlier(k))
+    + List.filled_by(@world.litter.ledger.shelf.size, k => ShelfSlot.won(k))
 }
 
-pub fn Visit.prize(self, place: Place) -> read Specimen {
-  match place {
+pub fn Visit.prize(self, slot: ShelfSlot) -> read Specimen {
+  match slot {
     :earlier(k) => @earlier[k]
     :won(k) => @world.litter.ledger.shelf[k]
   }
@@ -95,7 +95,7 @@ pub fn Visit.handle(edit self, take request: Request) {
     :close_card => @is_card_open = false
     :lift_leader => if @world.leader() is some(number) { @lift(number) }
     :bring_back(prize) => @earlier.push(prize)
-    :show_prize(place) => @show_prize(place)
+    :show_prize(slot) => @show_prize(slot)
     :set_picked(count) => if edit @exhibit is some(shown) { shown.picked = count }
     :choose(span) => if edit @exhibit is some(shown) { shown.chosen = span }
     :choose_at(uv) => if edit @exhibit is some(shown) { shown.click(uv, @world.room) }
@@ -164,14 +164,14 @@ fn Visit.lift(edit self, number: Number) {
   @open(Exhibit(:floor(number), @world.litter.clump(number), @world.litter.bodies[number]))
 }
 
-fn Visit.show_prize(edit self, place: Place) {
-  specimen = @prize(place)
-  body = match place {
+fn Visit.show_prize(edit self, slot: ShelfSlot) {
+  specimen = @prize(slot)
+  body = match slot {
     :earlier(_) => Body.wound(specimen.clump, @world.room.gap())
     :won(k) => @world.litter.shelved[k]
   }
 
-  @open(Exhibit(:shelf(place), specimen.clump, body))
+  @open(Exhibit(:shelf(slot), specimen.clump, body))
 }
 
 fn Visit.open(edit self, take shown: Exhibit) {
@@ -213,7 +213,7 @@ spec fn Visit.keeps_the_prizes(self, before: Visit, request: Request) -> Bool {
 }
 
 spec fn Visit.shows_the_prize_asked_for(self, request: Request) -> Bool {
-  if request is :show_prize(place) { @exhibit?.origin == :shelf(place) }
+  if request is :show_prize(slot) { @exhibit?.origin == :shelf(slot) }
 }
 
 // A bunny is only changed by a request that comes once the viewer has had time to see it on show,

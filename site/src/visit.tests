@@ -295,7 +295,7 @@ test "earlier prizes come first on the shelf, even two that are alike, and leave
   shelf = earlier[..] + visit.world.litter.ledger.shelf
   expect prizes(visit).map(prize => prize.name) == shelf.map(specimen => name_of(specimen.clump))
   for k, prize in prizes(visit) {
-    visit.handle(:show_prize(prize.place))
+    visit.handle(:show_prize(prize.slot))
     expect visit.exhibit?.clump == shelf[k].clump and visit.exhibit?.awards() == shelf[k].awards
 
     // This only closes it.

@@ -11,11 +11,11 @@ const lifting_seconds: F32 = 0.9
 const unravelling_seconds: F32 = 3.0
 const flying_seconds: F32 = 1.2
 
-// A place on the shelf, which has the prizes from earlier visits and then those won in this one.
-pub type Place = earlier(Size) | won(Size)
+// The shelf has the prizes from earlier visits and then those won in this one.
+pub type ShelfSlot = earlier(Size) | won(Size)
 
 // Where an exhibit came from.
-pub type Origin = floor(Number) | shelf(Place)
+pub type Origin = floor(Number) | shelf(ShelfSlot)
 
 // A bunny on the floor may hold awards too, but it isn't a prize until it has been rolled out.
 pub fn Origin.is_prize(self) -> Bool { self is :shelf(_) }

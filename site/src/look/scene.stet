@@ -30,8 +30,8 @@ const with_blurs = Sampler { repeats: false, most_mipmaps: 6 }
 // What the picture keeps from one frame to the next. `pixel_size` is in millimeters.
 pub type Scene {
   motes: gpu.Buffer<Mote>,
-  wispy_ribbon: Mesh<Corner>,
-  plain_ribbon: Mesh<Corner>,
+  wispy_strip: Mesh<Corner>,
+  plain_strip: Mesh<Corner>,
   drawn_at: F32,
   pixel_size: F32 = 1,
 }
@@ -39,8 +39,8 @@ pub type Scene {
 pub fn Scene.new(time: F32) -> Scene {
   Scene {
     motes: motes.new(),
-    wispy_ribbon: strands.ribbons(5),
-    plain_ribbon: strands.ribbons(1),
+    wispy_strip: strands.strips(5),
+    plain_strip: strands.strips(1),
     drawn_at: time,
   }
 }
@@ -87,7 +87,7 @@ fn Scene.draw_world(self, edit pass: RenderPass, world: World, layers: Layers, s
   room = world.room
   draw_floor(edit pass, room, shadows)
   knitting.draw(edit pass, world.socks, world.litter.ledger, room)
-  strands.draw(edit pass, @wispy_ribbon, layers.loose, @pixel_size)
+  strands.draw(edit pass, @wispy_strip, layers.loose, @pixel_size)
   if not world.rounds.is_away() { @draw_ferret(edit pass, world.rounds.ferret, room) }
   draw_sofa(edit pass, room, world.air)
   @draw_clumps(edit pass, layers, room.time)
@@ -98,13 +98,13 @@ fn Scene.draw_world(self, edit pass: RenderPass, world: World, layers: Layers, s
 
 fn Scene.draw_ferret(self, edit pass: RenderPass, ferret: Ferret, room: Room) {
   pelt.draw_body(edit pass, ferret, room)
-  strands.draw(edit pass, @wispy_ribbon, pelt.fur(ferret, room), @pixel_size)
+  strands.draw(edit pass, @wispy_strip, pelt.fur(ferret, room), @pixel_size)
   pelt.draw_head(edit pass, ferret, room)
 }
 
 fn Scene.draw_clumps(self, edit pass: RenderPass, layers: Layers, time: F32) {
   puffs.draw(edit pass, layers.puffs)
-  strands.draw(edit pass, @wispy_ribbon, layers.wound, @pixel_size)
+  strands.draw(edit pass, @wispy_strip, layers.wound, @pixel_size)
   faces.draw(edit pass, layers.faces, time)
   badges.draw(edit pass, layers.badges)
 }
@@ -113,9 +113,9 @@ fn Scene.draw_exhibit(self, edit pass: RenderPass, shown: Exhibit, room: Room) {
   (stand, radius) = (shown.stand(room), shown.body.radius)
   layers = display.layers(shown, stand)
   showcase.draw_curtain(edit pass, stand, radius, shown.lifted())
-  boughs.draw(edit pass, @plain_ribbon, display.boughs_of(shown), stand, shown.seconds, @pixel_size)
+  boughs.draw(edit pass, @plain_strip, display.boughs_of(shown), stand, shown.seconds, @pixel_size)
   @draw_clumps(edit pass, layers, shown.seconds)
-  strands.draw(edit pass, @wispy_ribbon, layers.loose, @pixel_size)
+  strands.draw(edit pass, @wispy_strip, layers.loose, @pixel_size)
   if shown.origin.is_prize() { draw_awards(edit pass, shown, stand) }
 }
 

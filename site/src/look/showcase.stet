@@ -40,25 +40,25 @@ table color_of(ribbon: Ribbon) -> Rgb {
 }
 
 pub fn draw_ribbon(edit pass: RenderPass, ribbon: Ribbon, at: Vec2, radius: F32) {
-  (color, place) = (color_of(ribbon), F32(3 - Int(ribbon)))
+  (color, rank) = (color_of(ribbon), F32(3 - Int(ribbon)))
   pass.draw_quads(
     gpu.Buffer.of([Quad.square(at, radius * 2.3)]),
     :alpha,
     quad => quad,
-    (pixel, _) => ribbon_at((pixel.position_2d() - at) / radius, color, place),
+    (pixel, _) => ribbon_at((pixel.position_2d() - at) / radius, color, rank),
   )
 }
 
-// A pleated disc with two tails. Its button has the place that was won, in Roman numerals.
-fn ribbon_at(at: Vec2, color: Rgb, place: F32) -> Rgba {
+// A pleated disc with two tails. Its button has the rank that was won, in Roman numerals.
+fn ribbon_at(at: Vec2, color: Rgb, rank: F32) -> Rgba {
   pleats = cos(at.y.atan2(at.x) * 20)
   disc = smoothstep(0.02, 0, at.length() - 0.95 - pleats * 0.04)
   frills = color * (0.62 + pleats * 0.2 + smoothstep(0.78, 0.74, at.length()) * 0.3 - at.y * 0.15)
 
-  stroke = smoothstep(0.3, 0.6, cos((at.x / 0.2 + (place - 1) / 2) * 6.283))
+  stroke = smoothstep(0.3, 0.6, cos((at.x / 0.2 + (rank - 1) / 2) * 6.283))
     * smoothstep(0.25, 0.23, at.y.abs())
   serifs = smoothstep(0.04, 0.025, (at.y.abs() - 0.24).abs())
-  numeral = max(stroke, serifs) * smoothstep(0.01, -0.01, at.x.abs() - place * 0.1)
+  numeral = max(stroke, serifs) * smoothstep(0.01, -0.01, at.x.abs() - rank * 0.1)
   button = rgb(1.1, 1, 0.8).mix(color * 0.08, numeral)
   face = frills.mix(button, smoothstep(0.52, 0.5, at.length()))
   (color * (0.2 + at.y * 0.22)).mix(face, disc).with_alpha(max(disc, tails(at)))

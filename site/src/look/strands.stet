@@ -1,4 +1,4 @@
-// Draws fibers. Each is a ribbon along its curve, with a crimp of its own, and finer wisps beside
+// Draws fibers. Each is a strip along its curve, with a crimp of its own, and finer wisps beside
 // it.
 import gpu
 import graphics { Fragment, Mesh, PipelineOptions, RenderPass }
@@ -64,12 +64,12 @@ pub fn Strand.new(
   }
 }
 
-// `t` runs from -1.0 to 1.0 along a ribbon, and `side` across it. Wisp 0 is the fiber itself.
+// `t` runs from -1.0 to 1.0 along a strip, and `side` across it. Wisp 0 is the fiber itself.
 pub data Corner { t: F32, side: F32, wisp: F32 }
 
 const segments = 20
 
-pub fn ribbons(wisps: Int) -> Mesh<Corner> {
+pub fn strips(wisps: Int) -> Mesh<Corner> {
   var corners = List<Corner>(), indices = List<u32>()
   for wisp in reverse 0..wisps {
     for joint in 0..=segments {
@@ -134,7 +134,7 @@ fn Strand.vertex(self, corner: Corner, camera: Camera2d, pixel: F32) -> Vertex {
   }
 }
 
-// `uv` has the pixel's distance from the ribbon's middle, and the ribbon's half width, in pixels.
+// `uv` has the pixel's distance from the strip's middle, and the strip's half width, in pixels.
 // A fiber that's thinner than a pixel is drawn fainter, and not narrower.
 fn shade(fragment: Fragment) -> Rgba {
   (offset, width) = (fragment.uv.x.abs(), fragment.uv.y)
