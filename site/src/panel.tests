@@ -8,7 +8,7 @@ import ./motion/body { Body }
 import ./room { Room }
 import ./rules/fiber { Fiber }
 import ./rules/helpers as clumps {
-  joined_by, made_of, snagged, strung_with, with_a_crumb, with_a_linty_guest,
+  joined_by, made_of, snag_between, strung_with, tied, with_a_crumb, with_a_linty_guest,
 }
 import ./world { World }
 
@@ -234,8 +234,10 @@ fn with_sir_fuzzby() -> Clump {
   host =
     strung_with(joined_by(made_of([(:hair, 1), (:lint, 1)]), List.filled(20, 2)), [(:lint, 70)])
   (wool, fur) = (Fiber { id: 182, kind: :violet_wool }, Fiber { id: 183, kind: :fur })
-  guest = strung_with(snagged(Clump(wool), Clump(fur), wool, fur, second: 5), [(:lint, 66)])
-  snagged(host, guest, host.seed, wool, second: 7)
+  guest = strung_with(tied(Clump(wool), Clump(fur), snag: snag_between(wool, fur, second: 5)), [
+    (:lint, 66),
+  ])
+  tied(host, guest, snag: snag_between(host.seed, wool, second: 7))
 }
 
 test "a fold, a bunny and a fiber inside it can each be read in a small window" with test_tabs {
@@ -266,7 +268,7 @@ fn wordy(depth: Int, first_id: Size = 0) -> Clump {
   if depth == 0 { return Clump(Fiber { id: first_id, kind: :violet_wool }) }
   host = wordy(depth - 1, first_id)
   guest = wordy(depth - 1, first_id + host.size())
-  snagged(host, guest, guest.seed, host.seed, second: 6000 + depth)
+  tied(host, guest, snag: snag_between(guest.seed, host.seed, second: 6000 + depth))
 }
 
 const windows: [(Int, Int); _] = [

@@ -1,7 +1,8 @@
 import ../rules/clump { Clump }
 import ../rules/fiber { Fiber, Kind }
+import ../rules/helpers { snag_between, tied }
 import ../rules/ledger { Specimen }
-import ../rules/snag { Snag, Spot }
+import ../rules/snag { Spot }
 
 // Each step adds a loose fiber to a heap, and then joins the top two clumps up to so many times.
 pub type Joins = List<(Kind, Times)> where 1 <= it.size <= 60
@@ -21,16 +22,14 @@ pub fn grown(joins: [(Kind, Times)]) -> Clump {
   heap[0]
 }
 
-// Nothing happens if neither clump has a hook.
+// Ties the top clump to the one at `k`, by the first hook in either. Nothing happens if there's
+// none.
 fn join_to_top(edit heap: List<Clump>, k: Int) {
   (one, other) = (copy heap[k], copy heap[heap.size - 1])
   hook = (one.fibers + other.fibers).first_where(fiber => fiber.kind.is_hooked) else return
   caught = if one.fibers.has(hook) { other.seed } else { one.seed }
-  spot = Spot { x: 0, y: 0 }
-  snag = Snag { hook, hook_at: spot, caught, caught_at: spot, second: 0 }
-  var (host, guest) = if one.size() >= other.size() { (one, other) } else { (other, one) }
-  if snag.holds(host.fibers, guest.fibers) { host.absorb(guest, snag) }
-  heap[k] = host
+  (host, guest) = if one.size() >= other.size() { (one, other) } else { (other, one) }
+  heap[k] = tied(host, guest, snag: snag_between(hook, caught))
   heap.truncate(heap.size - 1)
 }
 
@@ -46,8 +45,8 @@ pub fn prize(seed_id: Size) -> Specimen {
     kind: Kind = if k <= 25 { :red_wool } else if k <= 50 { :blue_wool } else { :lint }
     caught = Fiber { id: seed_id + k, kind }
     (hook_at, caught_at) = (Spot { x: i32(k), y: -2 }, Spot { x: i32(k + 3), y: 1 })
-    snag = Snag { hook: clump.seed, hook_at, caught, caught_at, second: k }
-    if snag.holds(clump.fibers, [caught]) { clump.absorb(Clump(caught), snag) }
+    snag = snag_between(clump.seed, caught, second: k, hook_at: hook_at, caught_at: caught_at)
+    clump = tied(clump, Clump(caught), snag: snag)
   }
 
   specimen_of(clump)

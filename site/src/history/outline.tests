@@ -1,4 +1,4 @@
-import ../rules/helpers as clumps
+import ../rules/helpers as clumps { snag_between }
 import ./helpers { Joins, grown, largest }
 
 fn lines(items: [Item]) -> List<Text> {
@@ -13,8 +13,12 @@ test "the rows say what joined, how and when, and each names its own fibers" {
     kind,
   }) else panic("there are four")
 
-  tuft = clumps.snagged(Clump(wool), Clump(fur), wool, fur, 7)
-  bunny = clumps.snagged(clumps.tied(Clump(hair), Clump(lint)), tuft, wool, lint, 125)
+  tuft = clumps.tied(Clump(wool), Clump(fur), snag: snag_between(wool, fur, second: 7))
+  bunny = clumps.tied(
+    clumps.tied(Clump(hair), Clump(lint)),
+    tuft,
+    snag: snag_between(wool, lint, second: 125),
+  )
   expect lines(rows(bunny)) == [
     "0+1 hair: began it",
     "1+1 lint: snagged by hair",

@@ -69,8 +69,8 @@ test "a record that breaks a rule of histories, snags or ribbons gives no specim
 
 // The history with one more join, by which a hair takes it in or it takes in a hair.
 fn with_a_hair(take history: History, is_hair_the_host: Bool) -> History {
-  (hair, spot) = (Fiber { id: 9999, kind: :hair }, Spot { x: 0, y: 0 })
-  snag = Snag { hook: hair, hook_at: spot, caught: history.seed, caught_at: spot, second: 0 }
+  hair = Fiber { id: 9999, kind: :hair }
+  snag = clumps.snag_between(hair, history.seed)
   if is_hair_the_host {
     return History { seed: hair, joins: [Join { guest: history, snag }] }
   }

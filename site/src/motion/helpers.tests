@@ -1,8 +1,8 @@
 import shading { Vec2, vec2 }
 import ../rules/clump { Clump }
 import ../rules/fiber { Kind }
+import ../rules/helpers { snag_between }
 import ../rules/ledger { Number }
-import ../rules/snag { Snag, Spot }
 import ./litter { Litter }
 
 // With the hair that a clump is rolled around, these just earn their ribbons.
@@ -20,9 +20,11 @@ pub const featherweight: [(Kind, Int); _] = [(:hair, 39), (:lint, 32), (:fur, 28
 
 // Joins two things by their seeds, the first of which has a hook.
 pub fn tie(edit litter: Litter, one: Number, other: Number, second: Size = 0) {
-  (hook, caught) = (litter.clump(one).seed, litter.clump(other).seed)
-  spot = Spot { x: 0, y: 0 }
-  litter.join(one, other, Snag { hook, hook_at: spot, caught, caught_at: spot, second })
+  litter.join(
+    one,
+    other,
+    snag_between(litter.clump(one).seed, litter.clump(other).seed, second: second),
+  )
 }
 
 // Drops a fiber, and returns its number.

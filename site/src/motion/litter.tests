@@ -1,5 +1,5 @@
 import shading { direction, vec2 }
-import ../rules/snag { Spot }
+import ../rules/helpers as clumps { snag_between }
 import ./helpers { drop, featherweight, only_third, roll, second_prize, third_prize, tie }
 
 const space = Room(1.6, 0)
@@ -118,9 +118,7 @@ fn roll_around_a_tuft(edit litter: Litter) -> Number {
   for _ in 0..2 { tie(edit litter, number, drop(edit litter, :fur, at)) }
 
   crumb = drop(edit litter, :crumb, at)
-  spot = Spot { x: 0, y: 0 }
-  caught = litter.clump(crumb).seed
-  litter.join(number, crumb, Snag { hook, hook_at: spot, caught, caught_at: spot, second: 0 })
+  litter.join(number, crumb, snag_between(hook, litter.clump(crumb).seed))
   tie(edit litter, number, drop(edit litter, :lint, at))
   litter.wind_up(1)
   number

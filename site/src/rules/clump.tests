@@ -1,37 +1,21 @@
 import ./fiber { Kind }
-import ./helpers { joined_by, made_of, snagged, tied }
+import ./helpers { joined_by, made_of, snag_between, tied }
 import ./snag { Spot }
 
 fn loose(id: Size, kind: Kind) -> Clump { Clump(Fiber { id, kind }) }
 
-fn snag_between(hook: Fiber, caught: Fiber, across: i32 = 0, down: i32 = 0) -> Snag {
-  Snag {
-    hook,
-    hook_at: Spot { x: 0, y: 0 },
-    caught,
-    caught_at: Spot { x: across, y: down },
-    second: 0,
-  }
-}
-
-fn tangle(take host: Clump, take guest: Clump) -> Clump {
-  snag = snag_between(host.seed, guest.seed)
-  if snag.holds(host.fibers, guest.fibers) { host.absorb(guest, snag) }
-  host
-}
-
 test "a snag needs a hook, a touch, and a fiber on each side" {
   (hair, lint) = (Fiber { id: 0, kind: :hair }, Fiber { id: 1, kind: :lint })
-  expect snag_between(hair, lint, across: 6).holds([hair], [lint])
-  expect snag_between(hair, lint, across: -4, down: 4).holds([lint], [hair])
-  expect not snag_between(hair, lint, across: 5, down: 4).holds([hair], [lint])
+  expect snag_between(hair, lint, caught_at: Spot { x: 6, y: 0 }).holds([hair], [lint])
+  expect snag_between(hair, lint, caught_at: Spot { x: -4, y: 4 }).holds([lint], [hair])
+  expect not snag_between(hair, lint, caught_at: Spot { x: 5, y: 4 }).holds([hair], [lint])
   expect not snag_between(lint, hair).holds([hair], [lint])
   expect not snag_between(hair, lint).holds([hair, lint], [])
 }
 
 test "a clump comes apart into the pieces that joined it, the latest first" {
-  tuft = tangle(loose(1, :red_wool), loose(2, :crumb))
-  var bunny = tangle(tangle(loose(0, :hair), tuft), loose(3, :lint))
+  tuft = tied(loose(1, :red_wool), loose(2, :crumb))
+  var bunny = tied(tied(loose(0, :hair), tuft), loose(3, :lint))
   expect bunny.fibers.map(fiber => fiber.id) == [0, 1, 2, 3]
   expect (bunny.weight, bunny.bulk) == (18, 26)
 
@@ -46,9 +30,9 @@ fn seeds(clumps: [Clump]) -> List<Int> { clumps.map(clump => clump.seed.id) }
 test "a plucked piece comes off whole, and the rest is as if it had never joined" {
   (host, tuft) = (made_of([(:hair, 3)]), made_of([(:red_wool, 1), (:lint, 1)], first_id: 3))
   crumb = loose(5, :crumb)
-  bunny = snagged(tied(host, tuft), crumb, host.seed, crumb.seed, second: 40)
-  expect bunny.plucking(2)
-    == Plucking { rest: snagged(host, crumb, host.seed, crumb.seed, second: 40), pieces: [tuft] }
+  snag = snag_between(host.seed, crumb.seed, second: 40)
+  bunny = tied(tied(host, tuft), crumb, snag: snag)
+  expect bunny.plucking(2) == Plucking { rest: tied(host, crumb, snag: snag), pieces: [tuft] }
 }
 
 test "what hangs on a plucked piece comes off too, whichever has the hook, and so on in turn" {
@@ -64,7 +48,7 @@ test "what hangs on a plucked piece comes off too, whichever has the hook, and s
     (fur, hair, fur),
     (crumb, wool, crumb),
   ] {
-    bunny = snagged(bunny, Clump(guest), hook, caught)
+    bunny = tied(bunny, Clump(guest), snag: snag_between(hook, caught))
   }
 
   expect List.filled_by(4, k => seeds(bunny.plucking(k).pieces)) == [[1, 2, 4], [2, 4], [3], [4]]

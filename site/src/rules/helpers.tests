@@ -3,15 +3,17 @@ import ./fiber { Fiber, Kind }
 import ./ledger { Ledger, Number }
 import ./snag { Snag, Spot }
 
-// A snag between the seeds of two things on the floor.
-pub fn snag_between(ledger: Ledger, hook: Number, caught: Number, apart: i32 = 0) -> Snag {
-  Snag {
-    hook: ledger.floor[hook].clump.seed,
-    hook_at: Spot { x: 10, y: 10 },
-    caught: ledger.floor[caught].clump.seed,
-    caught_at: Spot { x: 10 + apart, y: 10 },
-    second: 0,
-  }
+const corner = Spot { x: 0, y: 0 }
+
+// The two fibers meet at one spot, unless they're given spots of their own.
+pub fn snag_between(
+  hook: Fiber,
+  caught: Fiber,
+  second: Size = 0,
+  hook_at: Spot = corner,
+  caught_at: Spot = corner,
+) -> Snag {
+  Snag { hook, hook_at, caught, caught_at, second }
 }
 
 // Makes a clump of one hair, and so many fibers of each other kind.
@@ -20,28 +22,19 @@ pub fn roll(edit ledger: Ledger, recipe: [(Kind, Int)]) -> Number {
   for (kind, amount) in recipe {
     for _ in 0..amount {
       guest = ledger.admit(kind)
-      expect ledger.join(host, guest, snag_between(ledger, host, guest))
+      snag = snag_between(ledger.floor[host].clump.seed, ledger.floor[guest].clump.seed)
+      expect ledger.join(host, guest, snag)
     }
   }
 
   host
 }
 
-// The host's seed snags the guest's.
-pub fn tied(take host: Clump, guest: Clump) -> Clump { snagged(host, guest, host.seed, guest.seed) }
-
-// `hook` and `caught` are the fibers that meet, at this second.
-pub fn snagged(
-  take host: Clump,
-  guest: Clump,
-  hook: Fiber,
-  caught: Fiber,
-  second: Size = 0,
-) -> Clump {
-  spot = Spot { x: 0, y: 0 }
-  snag = Snag { hook, hook_at: spot, caught, caught_at: spot, second }
-  if not snag.holds(host.fibers, guest.fibers) { panic("a hook of one meets the other") }
-  host.absorb(guest, snag)
+// Unless it's given another snag, the host's seed hooks the guest's.
+pub fn tied(take host: Clump, guest: Clump, snag: Snag? = none) -> Clump {
+  holding = snag else snag_between(host.seed, guest.seed)
+  if not holding.holds(host.fibers, guest.fibers) { panic("a hook of one meets the other") }
+  host.absorb(guest, holding)
   host
 }
 

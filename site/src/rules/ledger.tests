@@ -1,10 +1,17 @@
 import ./helpers { roll, snag_between }
+import ./snag { Spot }
+
+// Has the seed of one thing hook the seed of another, from this many millimeters away.
+fn Ledger.hook(edit self, host: Number, guest: Number, apart: i32 = 0) -> Bool {
+  (hook, caught) = (@floor[host].clump.seed, @floor[guest].clump.seed)
+  @join(host, guest, snag_between(hook, caught, caught_at: Spot { x: apart, y: 0 }))
+}
 
 test "a hair snags the lint that it touches, and the lint can be picked off again" {
   var ledger = Ledger()
   (hair, lint) = (ledger.admit(:hair), ledger.admit(:lint))
-  expect not ledger.join(hair, lint, snag_between(ledger, hair, lint, apart: 7))
-  expect ledger.join(hair, lint, snag_between(ledger, hair, lint))
+  expect not ledger.hook(hair, lint, apart: 7)
+  expect ledger.hook(hair, lint)
   expect (ledger.floor.size, ledger.fibers_on_floor()) == (1, 2)
 
   piece = ledger.pick(hair) else panic("the lint is there to pick")
@@ -15,8 +22,7 @@ test "a hair snags the lint that it touches, and the lint can be picked off agai
 test "things with no hook never join" (one: Kind, other: Kind) {
   var ledger = Ledger()
   (first, second) = (ledger.admit(one), ledger.admit(other))
-  expect ledger.join(first, second, snag_between(ledger, first, second))
-    == (one is not :fur | :lint | :crumb)
+  expect ledger.hook(first, second) == (one is not :fur | :lint | :crumb)
 }
 
 test "a sock sheds its own color until it has nothing left" {
@@ -43,7 +49,7 @@ test "clumps pool their charges when they join" {
   (hair, lint) = (ledger.admit(:hair), ledger.admit(:lint))
   ledger.conduct(:ground, :fluff(hair), 5)
   ledger.conduct(:hand, :fluff(lint), -2)
-  expect ledger.join(hair, lint, snag_between(ledger, hair, lint))
+  expect ledger.hook(hair, lint)
   expect (ledger.charge(:fluff(hair)), ledger.charge(:ground), ledger.charge(:hand)) == (3, -5, 2)
 }
 
