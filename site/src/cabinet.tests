@@ -248,8 +248,8 @@ fn color_on_a_phone(tab: BrowserTab, place: Vec2) -> TestColor {
 test "on a phone, a prize names all its awards, and has them on its stand, clear of its face" {
   set_time_limit(300s)
   prizes = [
-    ("Featherweight", clumps.made_of([(:hair, 40), (:lint, 32), (:fur, 28)])),
-    ("Dynasty", clumps.joined_by(clumps.made_of([(:hair, 20)]), List.filled(12, 20))),
+    ("Featherweight", clumps.made_of(clumps.featherweight)),
+    ("Dynasty", clumps.dynasty()),
     (
       "Third prize, Crumb Catcher and Purebred",
       clumps.made_of([(:red_wool, 240), (:blue_wool, 30), (:crumb, 30)]),

@@ -47,12 +47,12 @@ test "the card counts the prizes that hold each award, and celebrates all seven"
 
   shelf.push(clumps.made_of([(:red_wool, 25), (:blue_wool, 25), (:lint, 250)]))
   expect read_card(tab, shelf) == "2 of 7 won, 1, 0, 0, 1, 0, 0, 0"
-  shelf.push(clumps.made_of([(:hair, 40), (:lint, 32), (:fur, 28)]))
+  shelf.push(clumps.made_of(clumps.featherweight))
   expect read_card(tab, shelf) == "2 of 7 won, 1, 0, 0, 2, 0, 0, 0"
   shelf.push(clumps.made_of(Dye.all.map(dye => (dye.wool, 150))))
   expect read_card(tab, shelf) == "3 of 7 won, 1, 0, 1, 2, 0, 0, 0"
   shelf.push(clumps.made_of([(:red_wool, 60), (:crumb, 10), (:lint, 30)]))
-  shelf.push(clumps.joined_by(clumps.made_of([(:hair, 20)]), List.filled(12, 20)))
+  shelf.push(clumps.dynasty())
   expect read_card(tab, shelf) == "6 of 7 won, 1, 0, 1, 2, 1, 1, 1"
   expect tab.count(css(".triumph")) == 0
   shelf.push(clumps.made_of(Dye.all[..4].map(dye => (dye.wool, 150))))

@@ -26,7 +26,7 @@ test "a clump is airy from an airiness of 3.3, fluffy from 2.2, and otherwise de
 }
 
 test "the slider says how many fibers would be left, and what they'd hold" {
-  bunny = joined_by(made_of([(:hair, 40), (:lint, 32), (:fur, 28)]), [1, 5])
+  bunny = joined_by(made_of(clumps.featherweight), [1, 5])
   expect [0, 1, 2, 3, 101].map(picked => forecast(bunny.without_last(picked))) == [
     "The slider would leave 106 fibers, holding no award.",
     "The slider would leave 101 fibers, holding no award.",

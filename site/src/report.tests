@@ -36,7 +36,7 @@ test "the score has the leader's fibers and ribbon, and the colors that the judg
   var world = World(1.6)
   _ = plant(
     edit world,
-    [(:pink_wool, 25), (:blue_wool, 24), (:red_wool, 40), (:lint, 220)],
+    [(:hair, 1), (:pink_wool, 25), (:blue_wool, 24), (:red_wool, 40), (:lint, 220)],
     vec2(720, 400),
   )
   leader = Report.of(world).leader else panic("there's a bunny")
@@ -67,11 +67,11 @@ test "aiming for a rosette, the score, the tag and the hint go by its leader" {
 test "the hint says to grow a leader that's too small for its rosette, and to roll out a winner" {
   var world = World(1.6)
   world.set_aim(:rosette(:purebred))
-  small = plant(edit world, [(:red_wool, 98)], vec2(720, 400))
+  small = plant(edit world, [(:red_wool, 99)], vec2(720, 400))
   name = name_of(world.litter.clump(small))
   expect Report.of(world).hint().starts_with("Grow {name} to 100 fibers. Rub just one sock")
 
-  large = plant(edit world, [(:red_wool, 99)], vec2(300, 400))
+  large = plant(edit world, [(:red_wool, 100)], vec2(300, 400))
   winner = name_of(world.litter.clump(large))
   expect Report.of(world).hint()
     == "Purebred is yours: roll {winner} out through the gap in the fringe."

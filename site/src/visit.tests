@@ -7,11 +7,10 @@ import ./history/record
 import ./motion/ferret { joint_count }
 import ./motion/gap
 import ./motion/gathering { any_point }
-import ./motion/helpers { featherweight, second_prize, third_prize }
 import ./report { prizes }
 import ./rules/clump { Clump }
 import ./rules/fiber { Kind }
-import ./rules/helpers as clumps
+import ./rules/helpers as clumps { featherweight, second_prize, third_prize }
 import ./rules/judging { Ribbon }
 import ./rules/rosettes { Rosette }
 import ./wording { figure }
@@ -65,7 +64,7 @@ test "leaving a bunny in pieces wins back its rosette, and putting it back whole
     (Request.put_back, 101, "no award"),
   ] {
     var visit = first_sight
-    number = plant(edit visit.world, featherweight[..] + [(Kind.hair, 1)], vec2(720, 400))
+    number = plant(edit visit.world, featherweight + [(Kind.hair, 1)], vec2(720, 400))
     visit.handle(:lift_leader)
     visit.handle(:set_picked(1))
     for _ in 0..60 { visit.step() }
@@ -98,7 +97,7 @@ test "a tuft on the ferret's back isn't opened by a slow poke, but is once the f
   var visit = Visit(1.6)
   for _ in 0..16 * 60 { visit.step() }
   back = visit.world.rounds.ferret.spine[8]
-  tuft = plant(edit visit.world, [(:crumb, 12)], back)
+  tuft = plant(edit visit.world, [(:hair, 1), (:crumb, 12)], back)
   visit.handle(:touch(1, :move(visit.world.room.to_window(back))))
   expect visit.world.under_hand() != :clump
   visit.handle(:touch(1, :press(visit.world.room.to_window(back))))
@@ -118,7 +117,7 @@ test "a tuft on the ferret's back isn't opened by a slow poke, but is once the f
 // and lets go. There's always a clump at that place, at the press and at the release.
 fn Visit.poke_somehow(edit self, edit rng: Rng) {
   at = @world.rounds.ferret.spine[rng.below(joint_count)] + (any_point(edit rng) - 0.5) * 20
-  _ = plant(edit @world, [(:crumb, 1 + rng.below(40))], at)
+  _ = plant(edit @world, [(:hair, 1), (:crumb, 1 + rng.below(40))], at)
   if rng.chance(0.3) {
     @handle(:touch(2, :press(@world.room.to_window(@world.litter.bodies[@leader()].at))))
   }
@@ -131,7 +130,7 @@ fn Visit.poke_somehow(edit self, edit rng: Rng) {
     @step()
   }
 
-  _ = plant(edit @world, [(:crumb, 1)], at)
+  _ = plant(edit @world, [(:hair, 1), (:crumb, 1)], at)
   for pointer in [1, 2] { @handle(:touch(pointer, :release)) }
 }
 
@@ -233,7 +232,7 @@ fn Visit.on_show(self) -> (Size, Ribbon?, Size) {
 
 test "each of two prizes is shown when it's won, and again when it's asked for" {
   var visit = Visit(1.6), shows = List<(Size, Ribbon?, Size)>()
-  for (recipe, ribbon) in [(third_prize[..], Ribbon.third), (second_prize[..], Ribbon.second)] {
+  for (recipe, ribbon) in [(third_prize, Ribbon.third), (second_prize, Ribbon.second)] {
     number = plant(edit visit.world, recipe, vec2(720, 120))
     seed = visit.world.litter.clump(number).seed.id
     visit.sweep_out()
@@ -392,8 +391,7 @@ test "plucking out a linty bunny trades Featherweight for Purebred, and unfolds 
 }
 
 test "plucking out one of twelve bunnies loses Dynasty and shuts the gap, and the rest keep their times" {
-  var (visit, number) =
-    showing(clumps.joined_by(clumps.made_of([(:hair, 20)]), List.filled(12, 20)))
+  var (visit, number) = showing(clumps.dynasty())
   whole = copy visit.world.litter.clump(number)
   expect visit.world.litter.bodies[number].awards.in_words() == "Dynasty"
   expect visit.could_roll_out(number)

@@ -1,13 +1,12 @@
 import shading { vec2 }
 import ./history/names { name_of }
 import ./motion/body { Body }
-import ./motion/helpers {
-  featherweight, littered, only_third, roll, roll_like, second_prize, third_prize, tie,
-}
+import ./motion/helpers { littered, roll, roll_like, tie }
 import ./motion/plans { doorway }
 import ./report { Report, mark_place, tag_place }
 import ./rules/clump { Clump }
 import ./rules/fiber { Kind }
+import ./rules/helpers as clumps { Recipe, featherweight, only_third, second_prize, third_prize }
 import ./rules/judging
 
 const first_sight = World(1.6)
@@ -17,7 +16,7 @@ fn World.run(edit self, seconds: F32) {
 }
 
 // Lays a ready-made clump on the floor, for other modules' tests too.
-pub fn plant(edit world: World, recipe: [(Kind, Int)], at: Vec2) -> Number {
+pub fn plant(edit world: World, recipe: Recipe, at: Vec2) -> Number {
   roll(edit world.litter, recipe, at)
 }
 
@@ -33,7 +32,7 @@ pub fn stage_alone(edit world: World, model: Clump) -> Number {
 // isn't wool of the 200 is hair.
 pub fn stage_a_pair(edit world: World, at: Vec2, guest_at: Vec2, wool: Int = 0) -> Number {
   world.litter = Litter()
-  host = plant(edit world, [(:hair, 199 - wool), (:red_wool, wool)], at)
+  host = plant(edit world, [(:hair, 200 - wool), (:red_wool, wool)], at)
   tie(edit world.litter, host, plant(edit world, featherweight, guest_at))
   host
 }
@@ -178,7 +177,7 @@ fn is_won_after_a_join(pointer_at: Vec2) -> Bool {
   var world = first_sight
   world.litter = Litter()
   large = plant(edit world, only_third, vec2(720, 200))
-  small = plant(edit world, [(:hair, 29)], vec2(200, 600))
+  small = plant(edit world, [(:hair, 30)], vec2(200, 600))
   world.touch(:move(world.room.to_window(pointer_at)))
   world.glide(pointer_at + vec2(5, 0), 0)
   world.touch(:leave)
@@ -318,7 +317,7 @@ fn comes_in_hunting(size: Int, fibers_on_floor: Int) -> Bool {
   var world = World(1.6)
   world.run_until(10, now => now.rounds.errands.is_empty())
   world.litter = littered(fibers_on_floor - size)
-  bunny = plant(edit world, [(:hair, size - 1)], vec2(720, 400))
+  bunny = plant(edit world, [(:hair, size)], vec2(720, 400))
   world.step()
   expect not world.rounds.is_away()
   world.prey() == bunny
@@ -414,9 +413,9 @@ pub fn stage_three_bunnies(edit world: World) -> (Number, Number, Number) {
   world.litter = Litter()
   wool = Dye.all[..4].map(dye => (dye.wool, 25))
   (
-    plant(edit world, wool + [(Kind.crumb, 30), (Kind.hair, 469)], vec2(720, 150)),
-    plant(edit world, [(:crumb, 24), (:hair, 275)], vec2(400, 400)),
-    plant(edit world, [(:crumb, 10), (:hair, 39)], vec2(1200, 300)),
+    plant(edit world, wool + [(Kind.crumb, 30), (Kind.hair, 470)], vec2(720, 150)),
+    plant(edit world, [(:hair, 276), (:crumb, 24)], vec2(400, 400)),
+    plant(edit world, [(:hair, 40), (:crumb, 10)], vec2(1200, 300)),
   )
 }
 

@@ -100,7 +100,7 @@ test "a history that's nested any number of times gives no specimen, and no pani
 }
 
 test "a prize with only a rosette comes back, but not with a ribbon, nor once it deserves nothing" {
-  airy = clumps.made_of([(:hair, 40), (:lint, 32), (:fur, 28)])
+  airy = clumps.made_of(clumps.featherweight)
   expect read_back(write(specimen_of(airy))) == specimen_of(airy)
   expect Record { ribbon: :third, history: History.of(airy) }.specimen() is none
   expect Record { ribbon: none, history: with_a_hair(History.of(airy), false) }.specimen() is none

@@ -1,12 +1,13 @@
 import shading { vec2 }
 import ../rules/fiber { Kind }
+import ../rules/helpers as clumps { Recipe, featherweight, only_third, third_prize }
 import ./air { Air }
-import ./helpers { featherweight, only_third, roll, third_prize }
+import ./helpers { roll }
 
 const space = Room(1.6, 0)
 
 // Whether a clump that's thrown at the fringe, this far from the middle of the gap, gets out.
-fn gets_out(recipe: [(Kind, Int)], aside: F32, picked: Int = 0, is_steered: Bool = true) -> Bool {
+fn gets_out(recipe: Recipe, aside: F32, picked: Int = 0, is_steered: Bool = true) -> Bool {
   var litter = Litter()
   number = roll(edit litter, recipe, vec2(720 + aside, 150))
   _ = litter.pick_apart(number, picked)
@@ -34,7 +35,7 @@ test "the gap opens for a prize, but the fringe doesn't, and nor does it for wha
 }
 
 test "a rosette alone opens the gap, until one more hair loses it, and again once that's picked off" {
-  outgrown = featherweight[..] + [(Kind.hair, 1)]
+  outgrown = featherweight + [(Kind.hair, 1)]
   expect gets_out(featherweight, 0) and not gets_out(outgrown, 0)
   expect gets_out(outgrown, 0, picked: 1) and gets_out(third_prize, 0, picked: 1)
 }

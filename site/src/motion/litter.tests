@@ -1,6 +1,8 @@
 import shading { direction, vec2 }
-import ../rules/helpers as clumps { snag_between }
-import ./helpers { drop, featherweight, only_third, roll, second_prize, third_prize, tie }
+import ../rules/helpers as clumps {
+  Recipe, featherweight, only_third, second_prize, snag_between, third_prize,
+}
+import ./helpers { drop, roll, tie }
 
 const space = Room(1.6, 0)
 
@@ -31,19 +33,19 @@ test "no draft blows fluff out of the picture" {
 test "an airy clump catches more wind than a dense one" {
   var litter = Litter(), air = Air(space.size)
   (airy, dense) = (
-    roll(edit litter, [(:lint, 10)], vec2(300, 200)),
-    roll(edit litter, [(:crumb, 10)], vec2(300, 500)),
+    roll(edit litter, [(:hair, 1), (:lint, 10)], vec2(300, 200)),
+    roll(edit litter, [(:hair, 1), (:crumb, 10)], vec2(300, 500)),
   )
   air.stir(vec2(300, 300), vec2(400, 0), 1e6, 1)
   litter.run(60, air: air)
   expect litter.bodies[airy].at.x - 300 > (litter.bodies[dense].at.x - 300) * 3 > 0
 }
 
-// Where a clump has got to after a third of a second, and its bulk for each milligram.
-fn carried(recipe: [(Kind, Int)], wind: Vec2) -> (Vec2, F64) {
+// Where a hair with all this on it has got to after a third of a second, and its airiness.
+fn carried(recipe: Recipe, wind: Vec2) -> (Vec2, F64) {
   var litter = Litter(), air = Air(space.size)
   start = vec2(720, 360)
-  number = roll(edit litter, recipe, start)
+  number = roll(edit litter, [(Kind.hair, 1)] + recipe, start)
   litter.set_places(_ => start)
   air.stir(start, wind, 1e6, 1)
   litter.run(20, air: air)
@@ -78,7 +80,7 @@ test "lint makes the airiest clump, and then fur, wool, hair and crumbs" {
 
 test "the pieces that are picked off a clump scatter, and the rest stays as it was" {
   var litter = Litter()
-  number = roll(edit litter, [(:lint, 10)], vec2(600, 300))
+  number = roll(edit litter, [(:hair, 1), (:lint, 10)], vec2(600, 300))
   litter.conduct(:ground, :fluff(number), 33)
   pieces = litter.pick_apart(number, 4)
   expect pieces.all(piece => litter.ledger.charge(:fluff(piece)) == 3)
@@ -93,9 +95,9 @@ test "the pieces that are picked off a clump scatter, and the rest stays as it w
 test "a burst leaves a tuft of 8 whole, and undoes everything larger" {
   var litter = Litter()
   at = vec2(600, 300)
-  number = roll(edit litter, [(:hair, 279)], at)
+  number = roll(edit litter, [(:hair, 280)], at)
   for size in [8, 9] {
-    tie(edit litter, number, roll(edit litter, [(:hair, size - 1)], at))
+    tie(edit litter, number, roll(edit litter, [(:hair, size)], at))
   }
 
   tuft = copy litter.clump(number).arrivals[279].clump
@@ -110,9 +112,8 @@ test "a burst leaves a tuft of 8 whole, and undoes everything larger" {
 // another lint.
 fn roll_around_a_tuft(edit litter: Litter) -> Number {
   at = vec2(600, 300)
-  number = roll(edit litter, [(:lint, 4)], at)
-  tuft = drop(edit litter, :red_wool, at)
-  for _ in 0..2 { tie(edit litter, tuft, drop(edit litter, :red_wool, at)) }
+  number = roll(edit litter, [(:hair, 1), (:lint, 4)], at)
+  tuft = roll(edit litter, [(:red_wool, 3)], at)
   hook = litter.clump(tuft).seed
   tie(edit litter, number, tuft)
   for _ in 0..2 { tie(edit litter, number, drop(edit litter, :fur, at)) }
@@ -150,7 +151,7 @@ test "what's plucked takes its own shapes and its share of the charge, and is th
 
 test "even a crumb from deep in a large bunny comes to rest outside it" {
   var whole = Litter()
-  number = roll(edit whole, [(:crumb, 30), (:red_wool, 370)], vec2(720, 360))
+  number = roll(edit whole, [(:hair, 1), (:crumb, 30), (:red_wool, 370)], vec2(720, 360))
   for position in 0..30 {
     var litter = copy whole
     litter.pluck(number, position)

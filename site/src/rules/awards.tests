@@ -1,7 +1,6 @@
-import ./fiber { Kind }
-import ./helpers { made_of }
+import ./helpers { Recipe, made_of }
 
-fn words_for(recipe: [(Kind, Int)]) -> Text { Awards.of(made_of(recipe)).in_words() }
+fn words_for(recipe: Recipe) -> Text { Awards.of(made_of(recipe)).in_words() }
 
 test "a bunny may hold a ribbon, rosettes, both or neither" {
   expect words_for([(:red_wool, 99)]) == "no award"

@@ -1,6 +1,6 @@
+// Every test builds its clumps from these. motion/helpers.tests lays them on a floor.
 import ./clump { Clump }
 import ./fiber { Fiber, Kind }
-import ./ledger { Ledger, Number }
 import ./snag { Snag, Spot }
 
 const corner = Spot { x: 0, y: 0 }
@@ -16,20 +16,6 @@ pub fn snag_between(
   Snag { hook, hook_at, caught, caught_at, second }
 }
 
-// Makes a clump of one hair, and so many fibers of each other kind.
-pub fn roll(edit ledger: Ledger, recipe: [(Kind, Int)]) -> Number {
-  host = ledger.admit(:hair)
-  for (kind, amount) in recipe {
-    for _ in 0..amount {
-      guest = ledger.admit(kind)
-      snag = snag_between(ledger.floor[host].clump.seed, ledger.floor[guest].clump.seed)
-      expect ledger.join(host, guest, snag)
-    }
-  }
-
-  host
-}
-
 // Unless it's given another snag, the host's seed hooks the guest's.
 pub fn tied(take host: Clump, guest: Clump, snag: Snag? = none) -> Clump {
   holding = snag else snag_between(host.seed, guest.seed)
@@ -38,15 +24,23 @@ pub fn tied(take host: Clump, guest: Clump, snag: Snag? = none) -> Clump {
   host
 }
 
+// So many fibers of each kind, in order. The first needs a hook if it's to be a seed.
+pub type Recipe = [(Kind, Int)]
+
 // A clump of just these fibers, which joined the first one singly.
-pub fn made_of(recipe: [(Kind, Int)], first_id: Size = 0) -> Clump {
-  kinds = recipe.flat_map(((kind, amount)) => List.filled(amount, kind))
-  var clump = Clump(Fiber { id: first_id, kind: kinds[0] })
-  for k in 1..kinds.size {
-    clump = tied(clump, Clump(Fiber { id: first_id + k, kind: kinds[k] }))
+pub fn made_of(recipe: Recipe, first_id: Size = 0) -> Clump {
+  (kind, amount) = recipe[0]
+  strung_with(Clump(Fiber { id: first_id, kind }), [(kind, amount - 1)] + recipe[1..])
+}
+
+// The host's seed snags these fibers, one by one.
+pub fn strung_with(take host: Clump, recipe: Recipe) -> Clump {
+  for kind in recipe.flat_map(((kind, amount)) => List.filled(amount, kind)) {
+    guest = Clump(Fiber { id: host.seed.id + host.size(), kind })
+    host = tied(host, guest)
   }
 
-  clump
+  host
 }
 
 // Clumps of hair of these sizes join the host, one after another.
@@ -59,15 +53,24 @@ pub fn joined_by(take host: Clump, sizes: [Int]) -> Clump {
   host
 }
 
-// The host's seed snags these fibers, one by one.
-pub fn strung_with(take host: Clump, recipe: [(Kind, Int)]) -> Clump {
-  for kind in recipe.flat_map(((kind, amount)) => List.filled(amount, kind)) {
-    guest = Clump(Fiber { id: host.seed.id + host.size(), kind })
-    host = tied(host, guest)
-  }
+// ## Clumps that several files use
 
-  host
-}
+// These just earn their ribbons, and are airy enough for Featherweight too.
+pub const third_prize: List<(Kind, Int)> = [
+  (:hair, 1), (:red_wool, 25), (:blue_wool, 25), (:lint, 249),
+]
+
+pub const second_prize: List<(Kind, Int)> = [
+  (:hair, 1), (:red_wool, 25), (:blue_wool, 25), (:gold_wool, 25), (:green_wool, 25), (:lint, 449),
+]
+
+// This is too dense for Featherweight, so its ribbon is all that it has.
+pub const only_third: List<(Kind, Int)> = [(:red_wool, 25), (:blue_wool, 25), (:hair, 250)]
+
+// These two just earn their rosettes, and no ribbon.
+pub const featherweight: List<(Kind, Int)> = [(:hair, 40), (:lint, 32), (:fur, 28)]
+
+pub fn dynasty() -> Clump { joined_by(made_of([(:hair, 20)]), List.filled(12, 20)) }
 
 // Only its crumb, which is fiber 33, keeps it from Featherweight.
 pub fn with_a_crumb() -> Clump {

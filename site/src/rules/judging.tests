@@ -1,22 +1,19 @@
-import ./helpers { roll }
-import ./ledger { Ledger }
+import ./helpers { made_of }
 
-fn award_for(lint: Int, colors_in_it: Int, of_each: Int) -> Ribbon? {
-  var ledger = Ledger()
+fn award_for(fibers: Int, colors_in_it: Int, of_each: Int) -> Ribbon? {
   wool = Dye.all[..colors_in_it].map(dye => (dye.wool, of_each))
-  number = roll(edit ledger, wool + [(Kind.lint, lint)])
-  best_ribbon(ledger.floor[number].clump)
+  best_ribbon(made_of(wool + [(Kind.lint, fibers - colors_in_it * of_each)]))
 }
 
 test "a ribbon takes both enough fibers and enough colors" {
-  expect award_for(249, 2, 25) == :third
-  expect award_for(248, 2, 25) is none
-  expect award_for(900, 6, 24) is none
-  expect award_for(449, 4, 25) == :second
-  expect award_for(900, 5, 25) == :second
-  expect award_for(448, 4, 25) == :third
-  expect award_for(900, 3, 25) == :third
-  expect award_for(900, 1, 25) is none
-  expect award_for(699, 6, 25) == :first
-  expect award_for(698, 6, 25) == :second
+  expect award_for(300, 2, 25) == :third
+  expect award_for(299, 2, 25) is none
+  expect award_for(1045, 6, 24) is none
+  expect award_for(550, 4, 25) == :second
+  expect award_for(1026, 5, 25) == :second
+  expect award_for(549, 4, 25) == :third
+  expect award_for(976, 3, 25) == :third
+  expect award_for(926, 1, 25) is none
+  expect award_for(850, 6, 25) == :first
+  expect award_for(849, 6, 25) == :second
 }

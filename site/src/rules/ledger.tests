@@ -1,4 +1,7 @@
-import ./helpers { roll, snag_between }
+import shading { Vec2 }
+import ../motion/helpers as floors { roll }
+import ../motion/litter { Litter }
+import ./helpers { snag_between }
 import ./snag { Spot }
 
 // Has the seed of one thing hook the seed of another, from this many millimeters away.
@@ -54,9 +57,11 @@ test "clumps pool their charges when they join" {
 }
 
 test "only a prize specimen goes on the shelf, and its charge stays behind" {
-  var ledger = Ledger()
-  drab = roll(edit ledger, [(:hair, 400)])
-  prize = roll(edit ledger, [(:lint, 260), (:red_wool, 30), (:blue_wool, 30)])
+  var litter = Litter()
+  drab = roll(edit litter, [(:hair, 401)], Vec2.zero())
+  prize =
+    roll(edit litter, [(:hair, 1), (:lint, 260), (:red_wool, 30), (:blue_wool, 30)], Vec2.zero())
+  var ledger = copy litter.ledger
   ledger.conduct(:hand, :fluff(prize), 9)
   expect not ledger.shelve(drab) and ledger.shelve(prize)
   expect ledger.shelf.map(specimen => (specimen.clump.size(), specimen.awards.ribbon))
@@ -65,7 +70,8 @@ test "only a prize specimen goes on the shelf, and its charge stays behind" {
 }
 
 test "a rosette is enough for the shelf" {
-  var ledger = Ledger()
-  airy = roll(edit ledger, [(:lint, 400)])
+  var litter = Litter()
+  airy = roll(edit litter, [(:hair, 1), (:lint, 400)], Vec2.zero())
+  var ledger = copy litter.ledger
   expect ledger.shelve(airy) and ledger.shelf[0].awards == Awards { rosettes: [:featherweight] }
 }

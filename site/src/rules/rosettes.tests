@@ -1,11 +1,11 @@
-import ./helpers { joined_by, made_of, tied }
+import ./helpers { featherweight, joined_by, made_of, tied }
 
 fn held_by(clump: Clump) -> List<Rosette> {
   Rosette.all.filter(rosette => rosette.is_held_by(clump))
 }
 
 test "an airiness of just 4.2 holds Featherweight, and one more hair loses it" {
-  bunny = made_of([(:hair, 40), (:lint, 32), (:fur, 28)])
+  bunny = made_of(featherweight)
   expect Rosette.featherweight.measure(bunny) == Measure { amount: 756, per: 180 }
   expect held_by(bunny) == [:featherweight] and held_by(joined_by(bunny, [1])) == []
 }
