@@ -1,12 +1,13 @@
 import shading { Vec2, direction, vec2 }
 import test_tabs { css, open_tab, role, wait }
 import ./helpers {
-  brightest_near, brightness, color_at, colors_around, grow_a_prize, is_within, look, open_world,
-  point_at, red_pixels, roll_out, roughness, rub,
+  brightest_near, brightness, click_leaf, color_at, colors_around, grow_a_prize, is_inside, look,
+  open_world, place_of_tag, point_at, red_pixels, red_sock, roll_out, roughness, rub, window_of,
 }
 import ./history/exhibit { Exhibit }
 import ./history/names
 import ./history/outline
+import ./parts
 import ./room { Room }
 import ./rules/fiber { Kind }
 import ./world { World }
@@ -80,7 +81,7 @@ test "each sock is drawn in its own color, and rubbing one sheds that color and 
 
   beside_sock = vec2(330, 490)
   expect red_pixels(tab, beside_sock, 5) == 0
-  rub(tab, vec2(360, 365), 36)
+  rub(tab, red_sock, 36)
 
   // The hand is now negative, so it draws the red wool off the sock, and blue signs surround it.
   point_at(tab, beside_sock)
@@ -142,20 +143,19 @@ test "the score and the name tag follow the largest bunny" {
   world = World(1.6)
   litter = world.litter
   largest = world.leader() else panic("there are bunnies")
-  expect tab.texts(css(".score"))
+  expect tab.texts(parts.score)
     == ["Third prize {litter.clump(largest).size()} of 300 fibers 0 of 2 colors"]
   expect tab.count(css(".score .lacking")) == 6
-  expect tab.has_text(css(".hint"), "Move to make a draft")
+  expect tab.has_text(parts.hint, "Move to make a draft")
 
-  tag = tab.bounding_box(css(".tag"))
-  expect (F32(tag.x * 2.0 + tag.width) - litter.bodies[largest].at.x).abs() < 4
+  expect (place_of_tag(tab).x - litter.bodies[largest].at.x).abs() < 4
 
   point_at(tab, vec2(1110, 335))
   wait(200ms)
   expect tab.count(css("canvas.over-sock")) == 1
 
-  rub(tab, vec2(360, 365), 24)
-  expect tab.texts(css(".hint")) == ["Your hand is charged, so fluff will follow it."]
+  rub(tab, red_sock, 24)
+  expect tab.texts(parts.hint) == ["Your hand is charged, so fluff will follow it."]
 }
 
 test "a click on a bunny unravels it into a tree, which can be left in pieces" {
@@ -182,15 +182,11 @@ test "a click on a bunny unravels it into a tree, which can be left in pieces" {
 
   // The panel's figures are the clump's own, and a click on a leaf finds that fiber's row.
   clump = expected.clump
-  expect tab.has_text(css(".totals"), "{clump.size()} fibers, {clump.weight} mg")
-  expect tab.texts(css(".contents li"))
+  expect tab.has_text(parts.totals, "{clump.size()} fibers, {clump.weight} mg")
+  expect tab.texts(parts.contents)
     == outline.tally(clump.fibers).map(((kind, count)) => "{kind.label} × {count}")
-  tab.point_at(css(".stage"), F64(leaves[0].x) / 2.0, F64(leaves[0].y + 180) / 2.0)
-  tab.pointer_down()
-  tab.pointer_up()
-  wait(120ms)
-  expect tab.texts(css("[role=treeitem][aria-selected=true]"))
-    == ["{clump.seed.kind.label} began it"]
+  click_leaf(tab, expected, 0, seconds: 6)
+  expect tab.texts(parts.chosen_row) == ["{clump.seed.kind.label} began it"]
 
   // With the slider at nothing, the tree winds back into the ball.
   tab.type("Pieces picked off", "0")
@@ -202,23 +198,23 @@ test "a click on a bunny unravels it into a tree, which can be left in pieces" {
   tab.type("Pieces picked off", "{pieces}")
   tab.click("Leave it in pieces")
   wait(200ms)
-  expect tab.texts(css(".tag")) != [names.name_of(expected.clump)] and tab.count(css(".tag")) == 1
+  expect tab.texts(parts.tag) != [names.name_of(expected.clump)] and tab.count(parts.tag) == 1
 }
 
 test "the leader can be opened from its button, traced by a row, and put back whole" {
   set_time_limit(300s)
   tab = open_world()
   wait(120ms)
-  [name] = tab.texts(css(".tag")) else panic("there's one tag")
+  [name] = tab.texts(parts.tag) else panic("there's one tag")
   tab.click("Pick {name} apart")
   wait(200ms)
-  expect tab.texts(css(".exhibit h2")) == [name]
-  totals = tab.texts(css(".totals"))
+  expect tab.texts(parts.name) == [name]
+  totals = tab.texts(parts.totals)
   expect tab.is_disabled("Leave it in pieces")
   wait(1s)
   expect not tab.is_disabled("Leave it in pieces")
 
-  row = css("[role=treeitem][aria-level='1'][aria-posinset='2']")
+  row = parts.row(2)
   tab.click(row)
   wait(200ms)
   expect tab.attribute(row, "aria-selected") == "true"
@@ -228,55 +224,53 @@ test "the leader can be opened from its button, traced by a row, and put back wh
   expect tab.count(role(:dialog)) == 0
   tab.click("Pick {name} apart")
   wait(200ms)
-  expect tab.texts(css(".totals")) == totals
+  expect tab.texts(parts.totals) == totals
 }
 
 test "an exhibit gives the four measures, and leaves the fibers that its slider said it would" {
   set_time_limit(300s)
   tab = open_world()
   wait(120ms)
-  [name] = tab.texts(css(".tag")) else panic("there's one tag")
+  [name] = tab.texts(parts.tag) else panic("there's one tag")
   tab.click("Pick {name} apart")
   wait(1200ms)
 
   // That's a bulk of 600 in 186 mg, or nearly 3.23.
-  expect tab.texts(css(".contents li"))
-    == ["lint × 42", "hair × 18", "ferret fur × 18", "crumb × 6"]
+  expect tab.texts(parts.contents) == ["lint × 42", "hair × 18", "ferret fur × 18", "crumb × 6"]
   expect tab.texts(css(".measures li"))
     == ["Airiness 3.22", "Crumbs 7%", "Commonest wool 0%", "Bunnies joined 0"]
-  expect tab.texts(css(".forecast")) == ["The slider would leave 1 fiber, holding no award."]
+  expect tab.texts(parts.slider_forecast) == ["The slider would leave 1 fiber, holding no award."]
 
   tab.type("Pieces picked off", "9")
-  left = tab.texts(css(".forecast"))[0].words().list()[4]
+  left = tab.texts(parts.slider_forecast)[0].words().list()[4]
   tab.click("Leave it in pieces")
   wait(120ms)
   expect left != "84"
-    and tab.texts(css(".score")) == ["Third prize {left} of 300 fibers 0 of 2 colors"]
+    and tab.texts(parts.score) == ["Third prize {left} of 300 fibers 0 of 2 colors"]
 }
 
 test "however an exhibit is closed, the keyboard goes on from the button that opened it" {
   set_time_limit(300s)
   tab = open_world()
   wait(120ms)
-  leader_button = css("header > button[aria-label^=Pick]")
-  tab.focus(leader_button)
+  tab.focus(parts.leader_button)
   for way_out in ["Escape", "Put it back whole", "Leave it in pieces"] {
     tab.press("enter")
     wait(1200ms)
     if way_out == "Escape" { tab.press("escape") } else { tab.press_in(way_out, "enter") }
     wait(200ms)
-    expect tab.count(role(:dialog)) == 0 and tab.is_focused(leader_button)
+    expect tab.count(role(:dialog)) == 0 and tab.is_focused(parts.leader_button)
   }
 }
 
 test "two prize specimens are grown and rolled out, and each is shown with its ribbon and tree" {
   set_time_limit(900s)
   tab = open_world()
-  name = grow_a_prize(tab, [vec2(360, 365), vec2(200, 595)])
+  name = grow_a_prize(tab)
   roll_out(tab)
   wait(6s)
   look(tab)
-  expect tab.texts(css(".exhibit hgroup")) == ["{name} Third prize"]
+  expect tab.texts(parts.heading) == ["{name} Third prize"]
   expect tab.count(role(:treeitem)) > 5
 
   // The specimen has a dark eye and a pale ear, with the ribbon beside it and the crown above.
@@ -291,24 +285,24 @@ test "two prize specimens are grown and rolled out, and each is shown with its r
   // It has left the floor for the shelf, from which it can be shown again.
   tab.click("Back under the sofa")
   wait(200ms)
-  expect tab.texts(css(".tag")) != [name]
+  expect tab.texts(parts.tag) != [name]
   tab.click("Third prize: {name}")
   wait(200ms)
-  expect tab.texts(css(".exhibit h2")) == [name]
+  expect tab.texts(parts.name) == [name]
   tab.click("Back under the sofa")
   wait(200ms)
   expect tab.is_focused("Third prize: {name}")
 
   // The next prize gets a button of its own.
-  second_name = grow_a_prize(tab, [vec2(1080, 360), vec2(1250, 590)])
+  second_name = grow_a_prize(tab, socks: [vec2(1080, 360), vec2(1250, 590)])
   roll_out(tab)
-  expect second_name != name and tab.texts(css(".exhibit h2")) == [second_name]
+  expect second_name != name and tab.texts(parts.name) == [second_name]
   for shown in [name, second_name] {
     tab.click("Back under the sofa")
     wait(200ms)
     tab.click("Third prize: {shown}")
     wait(200ms)
-    expect tab.texts(css(".exhibit h2")) == [shown]
+    expect tab.texts(parts.name) == [shown]
   }
 }
 
@@ -337,36 +331,36 @@ test "the ferret comes in, with pale fur, a dark tail and a masked face" {
 test "the ferret's prey wears its name and a mark for as long as the hint warns of it" {
   set_time_limit(900s)
   tab = open_world()
-  name = grow_a_prize(tab, [vec2(360, 365), vec2(200, 595)])
+  name = grow_a_prize(tab)
 
   // The pointer rests where it stays in the window at every size, since leaving counts as play.
   point_at(tab, vec2(20, 300))
   for _ in 0..200 {
-    if tab.has_text(css(".hint"), "The ferret") { break }
-    expect tab.count(css(".prey")) == 0
+    if tab.has_text(parts.hint, "The ferret") { break }
+    expect tab.count(parts.prey_mark) == 0
     wait(1s)
   }
 
   // It's the leader, which has been left for a minute.
-  expect tab.texts(css(".hint"))
+  expect tab.texts(parts.hint)
     == ["The ferret has its eye on {name}. Poke the ferret to shoo it away."]
-  expect tab.texts(css(".prey")) == [name] and tab.count(css(".prey svg")) == 1
-  expect tab.count(css(".tag")) == 0
+  expect tab.texts(parts.prey_mark) == [name] and tab.count(css(".prey svg")) == 1
+  expect tab.count(parts.tag) == 0
 
   // All of the mark shows, even in a window that's hardly wider than it is.
   for width in [170, 320, 720] {
     tab.resize(width, 450)
     wait(60ms)
-    expect is_within(tab.bounding_box(css(".prey span")), width, 450)
+    expect is_inside(tab.bounding_box(css(".prey span")), window_of(width, 450))
   }
 
   // The ferret spares the leader once the viewer is back, and its tag is below where the mark was.
-  mark = tab.bounding_box(css(".prey"))
+  mark = tab.bounding_box(parts.prey_mark)
   point_at(tab, vec2(30, 600))
   wait(200ms)
-  expect tab.count(css(".prey")) == 0 and tab.texts(css(".tag")) == [name]
-  expect not tab.has_text(css(".hint"), "The ferret")
-  tag = tab.bounding_box(css(".tag"))
+  expect tab.count(parts.prey_mark) == 0 and tab.texts(parts.tag) == [name]
+  expect not tab.has_text(parts.hint, "The ferret")
+  tag = tab.bounding_box(parts.tag)
   expect (tag.x + tag.width / 2 - mark.x - mark.width / 2).abs() < 10 and 50 < tag.y - mark.y < 150
 }
 
@@ -381,19 +375,19 @@ test "a slipper passes in front of the gap, and darkens it" {
 
 test "a finger goes on rubbing a sock though another rests on the screen, or brushes it" {
   set_time_limit(300s)
-  (tab, canvas) = (open_world(), css("canvas"))
-  tab.finger_down(canvas, 10.0, 150.0, finger: 2)
-  tab.finger_down(canvas, 180.0, 272.0)
+  tab = open_world()
+  tab.finger_down(parts.canvas, 10.0, 150.0, finger: 2)
+  tab.finger_down(parts.canvas, 180.0, 272.0)
   for k in 0..12 {
-    tab.finger_move(canvas, if k % 2 == 0 { 145.0 } else { 215.0 }, 272.0)
+    tab.finger_move(parts.canvas, if k % 2 == 0 { 145.0 } else { 215.0 }, 272.0)
     wait(130ms)
     if k == 0 {
-      tab.finger_down(canvas, 700.0, 150.0, finger: 3)
+      tab.finger_down(parts.canvas, 700.0, 150.0, finger: 3)
       tab.finger_up(finger: 3)
     }
   }
 
-  expect tab.texts(css(".hint")) == ["Your hand is charged, so fluff will follow it."]
+  expect tab.texts(parts.hint) == ["Your hand is charged, so fluff will follow it."]
 }
 
 test "the picture comes back after the GPU has been taken away" {
@@ -411,14 +405,11 @@ test "on a phone, the words fit the screen and keep off the fringe" {
   tab = open_world()
   tab.resize(390, 800)
   wait(200ms)
-  (banner, score, hint) = (
-    tab.bounding_box(css("header")),
-    tab.bounding_box(css(".score")),
-    tab.bounding_box(css(".hint")),
-  )
+  (banner, score, hint) =
+    (tab.bounding_box(css("header")), tab.bounding_box(parts.score), tab.bounding_box(parts.hint))
   expect banner.height < 36.0
     and not score.overlaps(hint)
-    and not tab.overflows_horizontally(css(".score"))
+    and not tab.overflows_horizontally(parts.score)
 }
 
 test "all of the score shows in a window that's 320 pixels wide" {
@@ -426,7 +417,7 @@ test "all of the score shows in a window that's 320 pixels wide" {
   tab = open_world()
   tab.resize(320, 640)
   wait(200ms)
-  expect tab.bounding_boxes(css(".score > *")).all(part => is_within(part, 320, 640))
+  expect tab.bounding_boxes(css(".score > *")).all(part => is_inside(part, window_of(320, 640)))
 }
 
 // The longest score is about 35 pixels wider than the first, so a window that's narrower by more
@@ -437,8 +428,9 @@ test "in a window of any width, all of the score shows, and the hint keeps off i
   for width in reverse 260..=980 by 20 {
     tab.resize(width, 640)
     wait(60ms)
-    expect tab.bounding_boxes(css(".score span")).all(part => is_within(part, width, 640))
-    expect not tab.bounding_box(css(".score")).overlaps(tab.bounding_box(css(".hint")))
+    expect tab.bounding_boxes(css(".score span"))
+      .all(part => is_inside(part, window_of(width, 640)))
+    expect not tab.bounding_box(parts.score).overlaps(tab.bounding_box(parts.hint))
   }
 }
 

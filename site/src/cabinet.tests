@@ -1,11 +1,14 @@
 import shading { Vec2, vec2 }
 import test_tabs { BrowserTab, TestColor, css, role, wait }
-import ./helpers { brightness, color_at, is_within, look, open_world, reload, stock, win_a_prize }
+import ./helpers {
+  brightness, click_leaf, color_at, is_inside, look, open_world, pixel_at, read_and_close, reload,
+  reload_with, room_in, stock, win_a_prize, window_of,
+}
 import ./history/exhibit { Exhibit }
 import ./history/helpers as histories
 import ./history/names { name_of }
 import ./motion/body { Body }
-import ./room { Room }
+import ./parts
 import ./rules/awards { Award, Awards }
 import ./rules/helpers as clumps
 
@@ -13,18 +16,10 @@ with test_tabs
 
 fn saved(seed_id: Size) -> Text { record.write(histories.prize(seed_id)) }
 
-// All that the exhibit says: its name, ribbon, figures, contents and the rows that are in sight.
-fn read_and_close(tab: BrowserTab) -> Text {
-  [words] = tab.texts(css(".exhibit aside")) else panic("something is on show")
-  tab.click("Back under the sofa")
-  wait(200ms)
-  words
-}
-
 fn read_shelf(tab: BrowserTab) -> List<Text> {
   var found = List<Text>()
-  for k in 1..=tab.count(css("nav button")) {
-    tab.click(css("nav button:nth-of-type({k})"))
+  for k in 1..=tab.count(parts.prize_buttons) {
+    tab.click(parts.prize_button(k))
     wait(200ms)
     found.push(read_and_close(tab))
   }
@@ -36,10 +31,10 @@ test "a prize outlasts a reload while it's still on show, and the next one follo
   set_time_limit(900s)
   tab = open_world()
   win_a_prize(tab)
-  [first] = tab.texts(css(".exhibit aside")) else panic("it's on show")
+  [first] = tab.texts(parts.panel) else panic("it's on show")
   expect first.contains("Third prize") and first.contains(" at 0:")
   reload(tab, 1)
-  expect tab.has_text(css(".score"), "0 of 2 colors")
+  expect tab.has_text(parts.score, "0 of 2 colors")
   expect read_shelf(tab) == [first]
 
   win_a_prize(tab)
@@ -76,7 +71,7 @@ test "two saved prizes that are alike in every way are both on the shelf" {
   stock(tab, [saved(5), saved(5)])
   reload(tab, 2)
   [first, second] = read_shelf(tab) else panic("there are two")
-  expect first == second and tab.count(css(".toast")) == 0
+  expect first == second and tab.count(parts.warning) == 0
   expect first.starts_with(
     "{name_of(histories.prize(5).clump)} Third prize Featherweight 300 fibers, 352 mg"
   )
@@ -113,7 +108,7 @@ test "a prize with lint for a hook is counted and not shown, and the others are 
   )
   stock(tab, [saved(0), saved(1).replace(join, changed), saved(2)])
   reload(tab, 2)
-  expect tab.texts(css(".toast")) == ["1 prize couldn't be read. ×"]
+  expect tab.texts(parts.warning) == ["1 prize couldn't be read. ×"]
   kept = read_shelf(tab)
   expect kept[0].starts_with("Sir Fluffington") and kept[1].starts_with("Old Lintworth")
 
@@ -122,7 +117,7 @@ test "a prize with lint for a hook is counted and not shown, and the others are 
   won = read_and_close(tab)
   reload(tab, 3)
   expect read_shelf(tab) == kept + [won]
-  expect tab.texts(css(".toast")) == ["1 prize couldn't be read. ×"]
+  expect tab.texts(parts.warning) == ["1 prize couldn't be read. ×"]
 }
 
 test "whatever else is stored, the world runs, and a sound prize with the largest ids is drawn" {
@@ -137,10 +132,10 @@ test "whatever else is stored, the world runs, and a sound prize with the larges
   ])
   tab.store_file("prizes/{Int.max_value()}", [0xff, 0xfe])
   reload(tab, 1)
-  expect tab.texts(css(".toast")) == ["4 prizes couldn't be read. ×"]
-  expect tab.is_visible(css(".score"))
+  expect tab.texts(parts.warning) == ["4 prizes couldn't be read. ×"]
+  expect tab.is_visible(parts.score)
 
-  tab.click(css("nav button"))
+  tab.click(parts.prize_buttons)
   wait(1500ms)
   look(tab)
   expect brightness(color_at(tab, vec2(504, 560))) > 80
@@ -149,30 +144,29 @@ test "whatever else is stored, the world runs, and a sound prize with the larges
 test "with 30 prizes, the title and the score show, and a finger can open the first and the last" {
   set_time_limit(300s)
   tab = open_world()
-  stock(tab, List.filled_by(30, saved))
-  reload(tab, 30)
+  reload_with(tab, histories.prizes(30))
   for (width, height) in [(1440, 900), (880, 400), (640, 320), (320, 640)] {
     tab.resize(width, height)
     wait(60ms)
-    shelf = tab.bounding_box(css("nav"))
+    shelf = tab.bounding_box(parts.shelf)
     for box in tab.bounding_boxes(css("h1, .score span, header > button")) {
-      expect is_within(box, width, height) and not box.overlaps(shelf)
+      expect is_inside(box, window_of(width, height)) and not box.overlaps(shelf)
     }
 
     expect not tab.overflows_horizontally(css("h1"))
-    expect tab.bounding_boxes(css("nav button")).all(box => min(box.width, box.height) >= 24)
+    expect tab.bounding_boxes(parts.prize_buttons).all(box => min(box.width, box.height) >= 24)
   }
 
   // Only a swipe along the shelf brings the later ones into sight.
-  shelf = tab.bounding_box(css("nav"))
+  shelf = tab.bounding_box(parts.shelf)
   for k in [0, 29] {
-    button = css("nav button:nth-of-type({k + 1})")
+    button = parts.prize_button(k + 1)
     var swipes = 0
     while tab.bounding_box(button).x + 24 > shelf.x + shelf.width {
       swipes += 1
       expect swipes <= 20
-      tab.finger_down(css("nav"), shelf.width - 5, 12.0)
-      tab.finger_move(css("nav"), 5.0, 12.0)
+      tab.finger_down(parts.shelf, shelf.width - 5, 12.0)
+      tab.finger_move(parts.shelf, 5.0, 12.0)
       tab.finger_up()
       wait(60ms)
     }
@@ -188,18 +182,16 @@ test "the shelf has an arrow at each end that hides prizes, and at no other" {
   set_time_limit(300s)
   tab = open_world()
   tab.resize(320, 640)
-  stock(tab, List.filled_by(3, saved))
-  reload(tab, 3)
+  reload_with(tab, histories.prizes(3))
   expect tab.count(css(".more")) == 0
 
-  stock(tab, List.filled_by(30, saved))
-  reload(tab, 30)
+  reload_with(tab, histories.prizes(30))
   for (scrolled, arrows) in [(0.0, (0, 1)), (100.0, (1, 1)), (900.0, (1, 0))] {
-    tab.scroll_by(css("nav"), scrolled, 0.0)
+    tab.scroll_by(parts.shelf, scrolled, 0.0)
     wait(120ms)
     expect (tab.count(css(".more.earlier")), tab.count(css(".more.later"))) == arrows
     for arrow in tab.bounding_boxes(css(".more")) {
-      expect is_within(arrow, 320, 640)
+      expect is_inside(arrow, window_of(320, 640))
       expect not tab.bounding_boxes(css("h1, header > button")).any(box => box.overlaps(arrow))
     }
   }
@@ -212,16 +204,15 @@ test "the shelf has an arrow at each end that hides prizes, and at no other" {
 test "a swipe from the shelf's edge scrolls it, however much of a prize shows there" {
   set_time_limit(300s)
   tab = open_world()
-  stock(tab, List.filled_by(12, saved))
   tab.resize(320, 640)
-  reload(tab, 12)
-  (shelf, first) = (tab.bounding_box(css("nav")), css("nav button:first-of-type"))
+  reload_with(tab, histories.prizes(12))
+  (shelf, first) = (tab.bounding_box(parts.shelf), parts.prize_button(1))
   for k in 0..20 {
-    tab.scroll_by(css("nav"), tab.bounding_box(first).x - shelf.x + F64(k) * 1.5, 0.0)
+    tab.scroll_by(parts.shelf, tab.bounding_box(first).x - shelf.x + F64(k) * 1.5, 0.0)
     wait(60ms)
     before = tab.bounding_box(first).x
-    tab.finger_down(css("nav"), shelf.width - 5, 12.0)
-    tab.finger_move(css("nav"), 5.0, 12.0)
+    tab.finger_down(parts.shelf, shelf.width - 5, 12.0)
+    tab.finger_move(parts.shelf, 5.0, 12.0)
     tab.finger_up()
     wait(60ms)
     expect tab.bounding_box(first).x < before - 24
@@ -239,10 +230,13 @@ fn is_the_color_of(award: Award, color: TestColor) -> Bool {
   }
 }
 
+const phone = window_of(320, 640)
+
+// The place has to be clear of the panel, which takes the lower part of the window.
 fn color_on_a_phone(tab: BrowserTab, place: Vec2) -> TestColor {
-  uv = Room(0.5, 0).to_window(place)
-  expect 0 < uv.x < 1 and 0 < uv.y < 0.55
-  tab.color_at(css("canvas"), F64(uv.x) * 320, F64(uv.y) * 640)
+  (x, y) = pixel_at(place, window: phone)
+  expect 0 < x < phone.width and 0 < y < phone.height * 0.55
+  color_at(tab, place, window: phone)
 }
 
 test "on a phone, a prize names all its awards, and has them on its stand, clear of its face" {
@@ -261,9 +255,8 @@ test "on a phone, a prize names all its awards, and has them on its stand, clear
   ]
 
   tab = open_world()
-  stock(tab, prizes.map(((_, clump)) => record.write(histories.specimen_of(clump))))
   tab.resize(320, 640)
-  reload(tab, prizes.size)
+  reload_with(tab, prizes.map(((_, clump)) => clump))
   for (words, clump) in prizes {
     tab.click("{words}: Sir Fluffington")
     wait(1s)
@@ -275,7 +268,7 @@ test "on a phone, a prize names all its awards, and has them on its stand, clear
     expect panel.y <= heading.y < measures.y and measures.y + measures.height <= button.y
 
     shown = Exhibit(:shelf(:earlier(0)), clump, Body.wound(clump, Vec2.zero()))
-    stand = shown.stand(Room(0.5, 0))
+    stand = shown.stand(room_in(phone))
     for k, award in shown.awards().list() {
       for frill in [vec2(-28, -11), vec2(28, -11)] {
         expect is_the_color_of(award, color_on_a_phone(tab, shown.place_of_award(stand, k) + frill))
@@ -295,27 +288,21 @@ test "a folded row is closed at first, gives up the row of a leaf, and can be ch
   clump = clumps.joined_by(clumps.made_of([(:hair, 1), (:lint, 60)]), [5, 25, 1, 20, 1, 1])
   shown = Exhibit(:shelf(:earlier(0)), clump, Body.wound(clump, Vec2.zero()))
   tab = open_world()
-  stock(tab, [record.write(histories.specimen_of(clump))])
-  reload(tab, 1)
+  reload_with(tab, [clump])
   for (width, height) in [(1280, 800), (320, 640)] {
     tab.resize(width, height)
-    tab.click(css("nav button"))
+    tab.click(parts.prize_buttons)
     wait(6s)
-    fold = css("[role=treeitem][aria-level='1'][aria-posinset='2']")
+    fold = parts.row(2)
     expect tab.texts(fold) == ["61 bits of fluff, 65 fibers"]
     expect tab.attribute(fold, "aria-setsize") == "6"
       and tab.attribute(fold, "aria-expanded") == "false"
 
     // This is the third fiber of the tuft. On a phone, the panel has to scroll to its row too.
-    room = Room(F32(width) / F32(height), 0)
-    leaf = room.to_window(shown.stand(room).place_of(shown.tree.leaves[63].at, 6))
-    tab.point_at(css(".stage"), F64(leaf.x) * F64(width), F64(leaf.y) * F64(height))
-    tab.pointer_down()
-    tab.pointer_up()
-    wait(200ms)
-    row = css("[role=treeitem][aria-selected=true]")
+    click_leaf(tab, shown, 63, seconds: 6)
+    row = parts.chosen_row
     expect tab.attribute(row, "aria-level") == "3" and tab.attribute(row, "aria-posinset") == "3"
-    for around in [css(".history"), css(".exhibit aside")] {
+    for around in [parts.rows, parts.panel] {
       expect tab.bounding_box(row).overlaps(tab.bounding_box(around))
     }
 

@@ -1,8 +1,11 @@
 import shading { vec2 }
 import test_tabs { BrowserTab, css, role, wait }
-import ./helpers { colors_around, is_within, look, open_world, reload, roll_out, rub, stock }
+import ./helpers {
+  colors_around, is_inside, look, open_world, place_of_tag, reload, reload_with, roll_out, rub,
+  window_of,
+}
 import ./history/helpers as histories
-import ./history/record
+import ./parts
 import ./rules/clump { Clump }
 import ./rules/fiber { Dye }
 import ./rules/helpers as clumps
@@ -23,8 +26,7 @@ fn aim_for(tab: BrowserTab, aim: Str) {
 
 // What the card sums up and counts, on a visit that finds these prizes saved.
 fn read_card(tab: BrowserTab, shelf: [Clump]) -> Text {
-  stock(tab, shelf.map(clump => record.write(histories.specimen_of(clump))))
-  reload(tab, shelf.size)
+  reload_with(tab, shelf)
   open_card(tab)
   tab.texts(css(".won, .show-card .badge")).join(", ").replace(" prizes", "").replace(" prize", "")
 }
@@ -67,28 +69,28 @@ test "a keyboard opens the card and chooses an aim, which lasts the visit, while
   tab.press_in("Show card", "enter")
   wait(120ms)
   expect tab.is_checked(role(:radio, "Ribbons"))
-  (score, tag) = (tab.texts(css(".score")), tab.bounding_box(css(".tag")))
+  (score, tag) = (tab.texts(parts.score), tab.bounding_box(parts.tag))
   wait(12s)
-  expect tab.texts(css(".score")) == score and tab.bounding_box(css(".tag")) == tag
+  expect tab.texts(parts.score) == score and tab.bounding_box(parts.tag) == tag
 
   for key in ["tab", "tab", "down", "down", "escape"] { tab.press(key) }
   wait(120ms)
   expect tab.count(role(:dialog)) == 0 and tab.is_focused("Show card")
-  expect tab.texts(css(".score .award")) == ["Crumb Catcher"]
+  expect tab.texts(parts.score_award) == ["Crumb Catcher"]
   open_card(tab)
   expect tab.is_checked(role(:radio, "Crumb Catcher"))
 
   reload(tab, 0)
-  expect tab.texts(css(".score .award")) == ["Third prize"]
+  expect tab.texts(parts.score_award) == ["Third prize"]
 }
 
 test "on a phone with 30 prizes, all of the card can be read, and each aim chosen and its score seen" {
   set_time_limit(300s)
   tab = open_world()
   tab.resize(320, 640)
-  shelf = List.filled_by(30, k => histories.prize(k).clump)
+  shelf = histories.prizes(30)
   expect read_card(tab, shelf) == "2 of 7 won, 30, 0, 0, 30, 0, 0, 0"
-  expect is_within(tab.bounding_box(role(:dialog)), 320, 640)
+  expect is_inside(tab.bounding_box(role(:dialog)), window_of(320, 640))
   expect not tab.overflows_horizontally(css(".entries"))
   for _ in 0..2 {
     tab.finger_down(css(".entries"), 150.0, 480.0)
@@ -96,7 +98,7 @@ test "on a phone with 30 prizes, all of the card can be read, and each aim chose
     tab.finger_up()
   }
 
-  expect is_within(tab.bounding_boxes(css(".tip"))[6], 320, 630)
+  expect is_inside(tab.bounding_boxes(css(".tip"))[6], window_of(320, 630))
   tab.tap("Done")
   wait(120ms)
 
@@ -108,9 +110,9 @@ test "on a phone with 30 prizes, all of the card can be read, and each aim chose
     ("Ribbons", "of 2 colors"),
   ] {
     aim_for(tab, aim)
-    expect tab.texts(css(".score"))[0].ends_with(standard)
-    expect tab.bounding_boxes(css(".score span")).all(part => is_within(part, 320, 640))
-    expect not tab.bounding_box(css(".score")).overlaps(tab.bounding_box(css(".hint")))
+    expect tab.texts(parts.score)[0].ends_with(standard)
+    expect tab.bounding_boxes(css(".score span")).all(part => is_inside(part, window_of(320, 640)))
+    expect not tab.bounding_box(parts.score).overlaps(tab.bounding_box(parts.hint))
   }
 }
 
@@ -118,20 +120,19 @@ test "following the hint wins a rosette, which is worn, rolled out, counted and 
   set_time_limit(900s)
   tab = open_world()
   aim_for(tab, "Purebred")
-  expect tab.has_text(css(".hint"), "Rub just one sock")
+  expect tab.has_text(parts.hint, "Rub just one sock")
 
   // The sock is rubbed near the gap, since a long roll would gather too much dust.
   rub(tab, vec2(1250, 590), 75, dragged_to: vec2(500, 125))
   look(tab)
-  expect tab.has_text(css(".hint"), "Purebred is yours")
-  [name] = tab.texts(css(".tag")) else panic("there's one tag")
-  tag = tab.bounding_box(css(".tag"))
-  beside = vec2(F32(tag.x * 2.0 + tag.width) + 70, F32(tag.y * 2.0) - 180 - 45)
+  expect tab.has_text(parts.hint, "Purebred is yours")
+  [name] = tab.texts(parts.tag) else panic("there's one tag")
+  beside = place_of_tag(tab) + vec2(70, -45)
   expect colors_around(tab, beside, 4).count(color => color.r > 200 and color.b > color.g + 25) > 15
 
   roll_out(tab)
-  expect tab.texts(css(".exhibit hgroup")) == ["{name} Purebred"]
-  words = tab.texts(css(".exhibit aside"))
+  expect tab.texts(parts.heading) == ["{name} Purebred"]
+  words = tab.texts(parts.panel)
   tab.click("Back under the sofa")
   wait(120ms)
   open_card(tab)
@@ -140,5 +141,5 @@ test "following the hint wins a rosette, which is worn, rolled out, counted and 
   reload(tab, 1)
   tab.click("Purebred: {name}")
   wait(200ms)
-  expect tab.texts(css(".exhibit aside")) == words
+  expect tab.texts(parts.panel) == words
 }

@@ -1,11 +1,10 @@
 import shading { vec2 }
 import test_tabs { BoundingBox, BrowserTab, css, role, wait }
-import ./helpers { grow_a_prize, is_within, open_world, reload, stock }
+import ./helpers { click_leaf, grow_a_prize, is_inside, open_world, reload_with, window_of }
 import ./history/exhibit { Exhibit }
 import ./history/helpers as histories
-import ./history/record
 import ./motion/body { Body }
-import ./room { Room }
+import ./parts
 import ./rules/fiber { Fiber }
 import ./rules/helpers as clumps {
   joined_by, made_of, snag_between, strung_with, tied, with_a_crumb, with_a_linty_guest,
@@ -66,17 +65,10 @@ test "a row that can be plucked says what would be left, and how many more piece
     == "Plucking would leave 19 fibers, holding no award. 1 later piece would fall off too."
 }
 
-const leader_button = css("header > button[aria-label^=Pick]")
-const plucking_words = css(".plucker p")
-
-fn row(number: Int, level: Int = 1) -> Text {
-  css("[role=treeitem][aria-level='{level}'][aria-posinset='{number}']")
-}
-
 fn expect_a_leader_of(tab: BrowserTab, fibers: Int) {
   wait(120ms)
   expect tab.count(role(:dialog)) == 0
-  expect tab.texts(css(".score")) == ["Third prize {fibers} of 300 fibers 0 of 2 colors"]
+  expect tab.texts(parts.score) == ["Third prize {fibers} of 300 fibers 0 of 2 colors"]
 }
 
 fn first_leader() -> Exhibit {
@@ -85,44 +77,37 @@ fn first_leader() -> Exhibit {
   Exhibit(:floor(number), world.litter.clump(number), world.litter.bodies[number])
 }
 
-// The tree sways a little, so `seconds` is about how long it has been on show.
-fn click_leaf(tab: BrowserTab, shown: Exhibit, fiber: Size, seconds: F32) {
-  window = tab.bounding_box(css("canvas"))
-  room = Room(F32(window.width / window.height), 0)
-  leaf = room.to_window(shown.stand(room).place_of(shown.tree.leaves[fiber].at, seconds))
-  tab.point_at(css(".stage"), F64(leaf.x) * window.width, F64(leaf.y) * window.height)
-  tab.pointer_down()
-  tab.pointer_up()
-  wait(120ms)
-}
-
 // The first leader has 84 fibers. Its fourth row is a lint, and its sixth is a tuft of 2.
 test "a piece is chosen by its row or its leaf, and plucking leaves what was said" with test_tabs {
   set_time_limit(300s)
   tab = open_world()
   tab.resize(1440, 900)
   wait(120ms)
-  tab.click(leader_button)
+  tab.click(parts.leader_button)
   wait(200ms)
   expect tab.is_disabled("Pluck it out")
-  tab.click(row(4))
+  tab.click(parts.row(4))
   wait(120ms)
   expect tab.is_disabled("Pluck it out")
 
   wait(6s)
-  for (target, is_a_piece) in [(row(1), false), (row(6), true), (row(2, level: 2), false)] {
+  for (target, is_a_piece) in [
+    (parts.row(1), false),
+    (parts.row(6), true),
+    (parts.row(2, level: 2), false),
+  ] {
     tab.click(target)
     wait(120ms)
     expect tab.is_enabled("Pluck it out") == is_a_piece
-    expect tab.has_text(plucking_words, "Plucking would leave") == is_a_piece
+    expect tab.has_text(parts.pluck_forecast, "Plucking would leave") == is_a_piece
   }
 
   click_leaf(tab, first_leader(), 3, seconds: 6.7)
-  expect tab.attribute(row(4), "aria-selected") == "true"
+  expect tab.attribute(parts.row(4), "aria-selected") == "true"
 
   tab.type("Pieces picked off", "5")
-  expect tab.texts(plucking_words) == ["Plucking would leave 83 fibers, holding no award."]
-  expect tab.texts(css(".forecast")) == ["The slider would leave 79 fibers, holding no award."]
+  expect tab.texts(parts.pluck_forecast) == ["Plucking would leave 83 fibers, holding no award."]
+  expect tab.texts(parts.slider_forecast) == ["The slider would leave 79 fibers, holding no award."]
   tab.click("Pluck it out")
   expect_a_leader_of(tab, 83)
 }
@@ -138,16 +123,15 @@ test "on a phone, a row, its forecast and all three buttons are in sight, and ta
     ("Pluck it out", 83),
     ("Leave it in pieces", 78),
   ] {
-    tab.tap(leader_button)
+    tab.tap(parts.leader_button)
     wait(1200ms)
     tab.type("Pieces picked off", "5")
-    tab.tap(row(4))
+    tab.tap(parts.row(4))
     wait(120ms)
-    expect tab.has_text(plucking_words, "Plucking would leave")
-    top = tab.bounding_box(css(".exhibit aside")).y
-    for box in [tab.bounding_box(row(4))]
-        + tab.bounding_boxes(css(".exhibit :is([role=status], button)")) {
-      expect is_within(box, 320, 640) and box.y >= top
+    expect tab.has_text(parts.pluck_forecast, "Plucking would leave")
+    top = tab.bounding_box(parts.panel).y
+    for box in [tab.bounding_box(parts.row(4))] + tab.bounding_boxes(parts.forecasts_and_buttons) {
+      expect is_inside(box, window_of(320, 640)) and box.y >= top
     }
 
     tab.tap(button)
@@ -159,7 +143,7 @@ test "a keyboard alone opens the leader, chooses a piece and plucks it out" with
   set_time_limit(300s)
   tab = open_world()
   wait(120ms)
-  tab.focus(leader_button)
+  tab.focus(parts.leader_button)
   tab.press("enter")
   wait(1200ms)
   for key in ["shift+tab", "shift+tab", "home", "down", "down", "down", "enter"] { tab.press(key) }
@@ -168,65 +152,57 @@ test "a keyboard alone opens the leader, chooses a piece and plucks it out" with
   expect tab.is_focused("Pluck it out")
   tab.press("enter")
   expect_a_leader_of(tab, 83)
-  expect tab.is_focused(leader_button)
+  expect tab.is_focused(parts.leader_button)
 }
 
 test "a prize's exhibit has nothing to pluck with" with test_tabs {
   set_time_limit(300s)
   tab = open_world()
-  stock(tab, [record.write(histories.prize(0))])
-  reload(tab, 1)
-  tab.click(css("nav button"))
+  reload_with(tab, histories.prizes(1))
+  tab.click(parts.prize_buttons)
   wait(1200ms)
-  tab.click(row(2))
+  tab.click(parts.row(2))
   wait(120ms)
   expect tab.texts(css(".exhibit button")) == ["Back under the sofa"]
-  expect tab.count(plucking_words) == 0
+  expect tab.count(parts.pluck_forecast) == 0
 }
 
 // ## Reading and finding rows
 
-const chosen_row = css("[role=treeitem][aria-selected=true]")
-
 // Opens a prize that was saved with this history.
 fn exhibiting(clump: Clump, has_touch_screen: Bool = false) -> BrowserTab {
   tab = open_world(has_touch_screen: has_touch_screen)
-  stock(tab, [record.write(histories.specimen_of(clump))])
-  reload(tab, 1)
-  tab.click(css("nav button"))
+  reload_with(tab, [clump])
+  tab.click(parts.prize_buttons)
   wait(200ms)
   tab
 }
 
 // Layout is in fractions of a pixel, and scrolling isn't.
-fn is_inside(inner: BoundingBox, outer: BoundingBox) -> Bool {
-  inner.x >= outer.x - 1
-    and inner.y >= outer.y - 1
-    and inner.x + inner.width <= outer.x + outer.width + 1
-    and inner.y + inner.height <= outer.y + outer.height + 1
-}
+const rounding = 1.0
 
 // None of it is scrolled out of the rows or the panel, or lies under a prize's button.
 fn is_in_sight(tab: BrowserTab, target: Str) -> Bool {
   if tab.count(target) == 0 { return false }
   box = tab.bounding_box(target)
-  is_inside(box, tab.bounding_box(css(".history")))
-    and is_inside(box, tab.bounding_box(css(".exhibit aside")))
+  is_inside(box, tab.bounding_box(parts.rows), slack: rounding)
+    and is_inside(box, tab.bounding_box(parts.panel), slack: rounding)
     and not box.overlaps(tab.bounding_box(css(".exhibit .primary")))
 }
 
 // No word of the rows that match is cut short, or spills out of its row.
 fn expect_whole(tab: BrowserTab, selector: Str) {
   words = css("{selector} :is(.tree-label, .tree-detail)")
-  expect not tab.overflows_horizontally(words) and not tab.overflows_horizontally(css(".history"))
+  expect not tab.overflows_horizontally(words) and not tab.overflows_horizontally(parts.rows)
   rows = tab.bounding_boxes(css(selector))
-  expect tab.bounding_boxes(words).all(box => rows.any(around => is_inside(box, around)))
+  expect tab.bounding_boxes(words)
+    .all(box => rows.any(around => is_inside(box, around, slack: rounding)))
 }
 
 fn expect_to_read_the_chosen_row(tab: BrowserTab) {
   wait(120ms)
   expect_whole(tab, "[aria-selected=true]")
-  expect is_in_sight(tab, chosen_row)
+  expect is_in_sight(tab, parts.chosen_row)
 }
 
 // A run of fluff, and then Sir Fuzzby, in whom a wool has snagged some fur.
@@ -249,7 +225,7 @@ test "a fold, a bunny and a fiber inside it can each be read in a small window" 
 
   for (width, height) in [(320, 640), (640, 320), (1024, 768)] {
     tab.resize(width, height)
-    tab.press_in(css(".history"), "home")
+    tab.press_in(parts.rows, "home")
     for (keys, words) in [
       ("down enter left", "91 bits of fluff, 111 fibers"),
       ("down enter", "Sir Fuzzby, 68 snagged by hair at 0:07"),
@@ -257,7 +233,7 @@ test "a fold, a bunny and a fiber inside it can each be read in a small window" 
     ] {
       for key in keys.words() { tab.press(key) }
       expect_to_read_the_chosen_row(tab)
-      expect tab.texts(chosen_row) == [words]
+      expect tab.texts(parts.chosen_row) == [words]
     }
   }
 }
@@ -281,11 +257,11 @@ fn read_down_to_the_deepest_row(tab: BrowserTab) {
     tab.resize(width, height)
 
     // The last row is always the deepest, and choosing it opens it.
-    tab.focus(css(".history"))
+    tab.focus(parts.rows)
     for level in 1..=11 {
       for key in ["end", "enter"] { tab.press(key) }
       expect_to_read_the_chosen_row(tab)
-      expect tab.attribute(chosen_row, "aria-level") == "{level}"
+      expect tab.attribute(parts.chosen_row, "aria-level") == "{level}"
       expect_whole(tab, "[role=treeitem]")
     }
 
@@ -293,7 +269,7 @@ fn read_down_to_the_deepest_row(tab: BrowserTab) {
     expect_to_read_the_chosen_row(tab)
 
     // It opens again with all its rows folded.
-    for button in ["Back under the sofa", css("nav button")] {
+    for button in ["Back under the sofa", parts.prize_buttons] {
       tab.press_in(button, "enter")
       wait(120ms)
     }
@@ -314,24 +290,24 @@ test "on a phone, a row of two lines is in sight with both forecasts and all thr
     with test_tabs {
   set_time_limit(300s)
   tab = open_world(has_touch_screen: true)
-  _ = grow_a_prize(tab, [vec2(360, 365), vec2(200, 595)])
+  _ = grow_a_prize(tab)
   tab.resize(320, 640)
   wait(120ms)
-  tab.tap(leader_button)
+  tab.tap(parts.leader_button)
   wait(1200ms)
 
   // It has a ribbon, but isn't shown as a prize while it's on the floor.
   expect tab.count(css(".exhibit .awards")) == 0
-  tab.press_in(css(".history"), "home")
+  tab.press_in(parts.rows, "home")
   var bunnies = 0
   for _ in 0..5 {
     for key in ["down", "enter"] { tab.press(key) }
     expect_to_read_the_chosen_row(tab)
-    panel = tab.bounding_box(css(".exhibit aside"))
-    expect tab.bounding_boxes(css(".exhibit :is([role=status], button)"))
-      .all(box => is_inside(box, panel))
-    if tab.is_enabled("Pluck it out") and tab.has_text(chosen_row, ", ") { bunnies += 1 }
-    if tab.attribute(chosen_row, "aria-expanded") == "true" { tab.press("left") }
+    panel = tab.bounding_box(parts.panel)
+    expect tab.bounding_boxes(parts.forecasts_and_buttons)
+      .all(box => is_inside(box, panel, slack: rounding))
+    if tab.is_enabled("Pluck it out") and tab.has_text(parts.chosen_row, ", ") { bunnies += 1 }
+    if tab.attribute(parts.chosen_row, "aria-expanded") == "true" { tab.press("left") }
   }
 
   expect bunnies > 0
@@ -343,17 +319,17 @@ test "a leaf that's clicked again finds its row, after the rows have been scroll
   tab = open_world()
   tab.resize(1440, 900)
   wait(120ms)
-  tab.click(leader_button)
+  tab.click(parts.leader_button)
   wait(6s)
   click_leaf(tab, first_leader(), 3, seconds: 6)
-  expect tab.texts(chosen_row) == ["lint snagged by hair"] and is_in_sight(tab, row(4))
+  expect tab.texts(parts.chosen_row) == ["lint snagged by hair"] and is_in_sight(tab, parts.row(4))
 
-  tab.scroll_by(css(".history"), 0, 9999)
+  tab.scroll_by(parts.rows, 0, 9999)
   wait(1s)
-  expect not is_in_sight(tab, row(4))
+  expect not is_in_sight(tab, parts.row(4))
 
   click_leaf(tab, first_leader(), 3, seconds: 7.1)
-  expect is_in_sight(tab, row(4)) and tab.attribute(row(4), "aria-selected") == "true"
+  expect is_in_sight(tab, parts.row(4)) and tab.attribute(parts.row(4), "aria-selected") == "true"
 }
 
 fn as_a_prize(clump: Clump) -> Exhibit {
@@ -366,15 +342,16 @@ test "a leaf that's clicked again opens the fold that has been closed over its r
   tab.resize(1440, 900)
   wait(6s)
   click_leaf(tab, as_a_prize(with_sir_fuzzby()), 1, seconds: 6.2)
-  expect tab.attribute(row(1, level: 2), "aria-selected") == "true"
+  expect tab.attribute(parts.row(1, level: 2), "aria-selected") == "true"
 
   tab.click(css("[aria-expanded=true] .tree-arrow"))
   wait(1s)
-  expect tab.attribute(row(2), "aria-expanded") == "false" and tab.count(chosen_row) == 0
+  expect tab.attribute(parts.row(2), "aria-expanded") == "false"
+    and tab.count(parts.chosen_row) == 0
 
   click_leaf(tab, as_a_prize(with_sir_fuzzby()), 1, seconds: 7.3)
-  expect is_in_sight(tab, row(1, level: 2))
-  expect tab.attribute(row(1, level: 2), "aria-selected") == "true"
+  expect is_in_sight(tab, parts.row(1, level: 2))
+  expect tab.attribute(parts.row(1, level: 2), "aria-selected") == "true"
 }
 
 type Upset = scroll_down | scroll_up | go_home | fold
@@ -384,10 +361,10 @@ type Upset = scroll_down | scroll_up | go_home | fold
 fn upset(tab: BrowserTab, how: Upset) {
   match how {
     :scroll_down | :scroll_up => for _ in 0..2 {
-      tab.scroll_by(css(".history"), 0, if how == :scroll_down { 99_999 } else { -99_999 })
+      tab.scroll_by(parts.rows, 0, if how == :scroll_down { 99_999 } else { -99_999 })
     }
-    :go_home => tab.press_in(css(".history"), "home")
-    :fold => for _ in 0..2 { tab.press_in(css(".history"), "left") }
+    :go_home => tab.press_in(parts.rows, "home")
+    :fold => for _ in 0..2 { tab.press_in(parts.rows, "left") }
   }
 }
 
@@ -402,7 +379,7 @@ test "whatever has been done to the rows, they stay so until a click on a leaf, 
     wait(120ms)
     for fiber in [0, 179, 30, 113, 111] {
       click_leaf(tab, shown, fiber, seconds: 6)
-      expect is_in_sight(tab, chosen_row)
+      expect is_in_sight(tab, parts.chosen_row)
       for how in Upset.all {
         upset(tab, how)
         wait(120ms)
@@ -411,7 +388,7 @@ test "whatever has been done to the rows, they stay so until a click on a leaf, 
         expect tab.bounding_boxes(role(:treeitem)) == rows
 
         click_leaf(tab, shown, fiber, seconds: 6)
-        expect is_in_sight(tab, chosen_row)
+        expect is_in_sight(tab, parts.chosen_row)
       }
     }
   }

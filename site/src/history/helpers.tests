@@ -52,6 +52,8 @@ pub fn prize(seed_id: Size) -> Specimen {
   specimen_of(clump)
 }
 
+pub fn prizes(count: Int) -> List<Clump> { List.filled_by(count, k => prize(k).clump) }
+
 pub fn specimen_of(clump: Clump) -> Specimen {
   Specimen.of(clump) else panic("it deserves an award")
 }
