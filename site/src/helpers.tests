@@ -1,8 +1,6 @@
 // Steps and questions for the page's tests. Places are in the world's millimeters.
 import shading { Vec2, vec2 }
-import test_tabs {
-  BoundingBox, BrowserTab, TestColor, becomes_true, css, open_blank_tab, role, wait,
-}
+import test_tabs { BoundingBox, BrowserTab, TestColor, becomes_true, open_blank_tab, role, wait }
 import ./history/exhibit { Exhibit }
 import ./history/helpers as histories
 import ./history/record

@@ -1,15 +1,48 @@
-import shading { vec2 }
-import test_tabs { BoundingBox, BrowserTab, css, role, wait }
-import ./helpers { click_leaf, grow_a_prize, is_inside, open_world, reload_with, window_of }
+import shading { Vec2, vec2 }
+import test_tabs { BrowserTab, TestColor, css, role, wait }
+import ./helpers {
+  brightest_near, brightness, click_leaf, color_at, grow_a_prize, is_inside, look, open_world,
+  pixel_at, point_at, read_and_close, reload_with, room_in, window_of,
+}
 import ./history/exhibit { Exhibit }
 import ./history/helpers as histories
 import ./motion/body { Body }
 import ./parts
+import ./room { Room }
+import ./rules/awards { Award }
 import ./rules/fiber { Fiber }
 import ./rules/helpers as clumps {
   joined_by, made_of, snag_between, strung_with, tied, with_a_crumb, with_a_linty_guest,
 }
 import ./world { World }
+
+// Every visit begins alike, so this is what the page shows when its first leader is opened.
+fn first_leader() -> Exhibit {
+  world = World(1.6)
+  number = world.leader() else panic("there are bunnies")
+  Exhibit(:floor(number), world.litter.clump(number), world.litter.bodies[number])
+}
+
+fn as_a_prize(clump: Clump) -> Exhibit {
+  Exhibit(:shelf(:earlier(0)), clump, Body.wound(clump, vec2(0, 0)))
+}
+
+// Opens a prize that was saved with this history.
+fn exhibiting(clump: Clump, has_touch_screen: Bool = false) -> BrowserTab {
+  tab = open_world(has_touch_screen: has_touch_screen)
+  reload_with(tab, [clump])
+  tab.click(parts.prize_buttons)
+  wait(200ms)
+  tab
+}
+
+fn expect_a_leader_of(tab: BrowserTab, fibers: Int) {
+  wait(120ms)
+  expect tab.count(role(:dialog)) == 0
+  expect tab.texts(parts.score) == ["Third prize {fibers} of 300 fibers 0 of 2 colors"]
+}
+
+// ## What it says
 
 test slider_label {
   2449, 2449 => "Picked off: 2,449 of 2,449 pieces"
@@ -35,6 +68,181 @@ test "the slider says how many fibers would be left, and what they'd hold" {
   ]
   expect forecast(made_of([(:red_wool, 975), (:blue_wool, 25)]))
     == "The slider would leave 1,000 fibers, holding Third prize and Purebred."
+}
+
+// ## Opening, winding and closing
+
+test "a click on a bunny unravels it into a tree, which can be left in pieces" with test_tabs {
+  set_time_limit(300s)
+  expected = first_leader()
+  (stand, pieces) = (expected.stand(Room(1.6, 0)), expected.clump.arrivals.size)
+
+  tab = open_world()
+  point_at(tab, expected.body.at)
+  tab.pointer_down()
+  tab.pointer_up()
+  wait(6s)
+  look(tab)
+  expect tab.is_visible("Picked off: {pieces} of {pieces} pieces")
+  (curtain, cushion) = (color_at(tab, vec2(30, 680)), color_at(tab, stand.ball + vec2(-95, 45)))
+  expect curtain.g > curtain.r and brightness(curtain) < 40 and cushion.r > cushion.g * 2
+
+  trunk = stand.place_of(vec2(0, 0.09), 6)
+  leaves = expected.tree.leaves[..12].map(leaf => stand.place_of(leaf.at, 6))
+  expect brightness(color_at(tab, trunk)) > 100
+  expect leaves.count(leaf => brightest_near(tab, leaf) > 85) >= 10
+
+  // The panel's figures are the clump's own, and a click on a leaf finds that fiber's row.
+  clump = expected.clump
+  expect tab.has_text(parts.totals, "{clump.size()} fibers, {clump.weight} mg")
+  expect tab.texts(parts.contents)
+    == outline.tally(clump.fibers).map(((kind, count)) => "{kind.label} × {count}")
+  click_leaf(tab, expected, 0, seconds: 6)
+  expect tab.texts(parts.chosen_row) == ["{clump.seed.kind.label} began it"]
+
+  // With the slider at nothing, the tree winds back into the ball.
+  tab.type("Pieces picked off", "0")
+  wait(5s)
+  look(tab)
+  expect leaves.all(leaf => brightest_near(tab, leaf) < 70)
+  expect brightness(color_at(tab, stand.ball)) > 100 and tab.is_disabled("Leave it in pieces")
+
+  tab.type("Pieces picked off", "{pieces}")
+  tab.click("Leave it in pieces")
+  wait(200ms)
+  expect tab.texts(parts.tag) != [name_of(expected.clump)] and tab.count(parts.tag) == 1
+}
+
+test "the leader can be opened from its button, traced by a row, and put back whole"
+    with test_tabs {
+  set_time_limit(300s)
+  tab = open_world()
+  wait(120ms)
+  [name] = tab.texts(parts.tag) else panic("there's one tag")
+  tab.click("Pick {name} apart")
+  wait(200ms)
+  expect tab.texts(parts.name) == [name]
+  totals = tab.texts(parts.totals)
+  expect tab.is_disabled("Leave it in pieces")
+  wait(1s)
+  expect not tab.is_disabled("Leave it in pieces")
+
+  row = parts.row(2)
+  tab.click(row)
+  wait(200ms)
+  expect tab.attribute(row, "aria-selected") == "true"
+
+  tab.click("Put it back whole")
+  wait(60ms)
+  expect tab.count(role(:dialog)) == 0
+  tab.click("Pick {name} apart")
+  wait(200ms)
+  expect tab.texts(parts.totals) == totals
+}
+
+test "an exhibit gives the four measures, and leaves the fibers that its slider said it would"
+    with test_tabs {
+  set_time_limit(300s)
+  tab = open_world()
+  wait(120ms)
+  [name] = tab.texts(parts.tag) else panic("there's one tag")
+  tab.click("Pick {name} apart")
+  wait(1200ms)
+
+  // That's a bulk of 600 in 186 mg, or nearly 3.23.
+  expect tab.texts(parts.contents) == ["lint × 42", "hair × 18", "ferret fur × 18", "crumb × 6"]
+  expect tab.texts(css(".measures li"))
+    == ["Airiness 3.22", "Crumbs 7%", "Commonest wool 0%", "Bunnies joined 0"]
+  expect tab.texts(parts.slider_forecast) == ["The slider would leave 1 fiber, holding no award."]
+
+  tab.type("Pieces picked off", "9")
+  left = tab.texts(parts.slider_forecast)[0].words().list()[4]
+  tab.click("Leave it in pieces")
+  wait(120ms)
+  expect left != "84"
+    and tab.texts(parts.score) == ["Third prize {left} of 300 fibers 0 of 2 colors"]
+}
+
+test "however an exhibit is closed, the keyboard goes on from the button that opened it"
+    with test_tabs {
+  set_time_limit(300s)
+  tab = open_world()
+  wait(120ms)
+  tab.focus(parts.leader_button)
+  for way_out in ["Escape", "Put it back whole", "Leave it in pieces"] {
+    tab.press("enter")
+    wait(1200ms)
+    if way_out == "Escape" { tab.press("escape") } else { tab.press_in(way_out, "enter") }
+    wait(200ms)
+    expect tab.count(role(:dialog)) == 0 and tab.is_focused(parts.leader_button)
+  }
+}
+
+// ## A prize's stand
+
+fn is_the_color_of(award: Award, color: TestColor) -> Bool {
+  (r, g, b) = (color.r, color.g, color.b)
+  match award {
+    :ribbon(_) => r > g + 30 and g > b + 30
+    :rosette(:featherweight) => b > g + 30 and g > r + 30
+    :rosette(:crumb_catcher) => g > max(r, b) + 60
+    :rosette(:purebred) => r > b + 30 and b > g + 20
+    :rosette(:dynasty) => b > r + 30 and r > g + 30
+  }
+}
+
+const phone = window_of(320, 640)
+
+// The place has to be clear of the panel, which takes the lower part of the window.
+fn color_on_a_phone(tab: BrowserTab, place: Vec2) -> TestColor {
+  (x, y) = pixel_at(place, window: phone)
+  expect 0 < x < phone.width and 0 < y < phone.height * 0.55
+  color_at(tab, place, window: phone)
+}
+
+test "on a phone, a prize names all its awards, and has them on its stand, clear of its face"
+    with test_tabs {
+  set_time_limit(300s)
+  prizes = [
+    ("Featherweight", clumps.made_of(clumps.featherweight)),
+    ("Dynasty", clumps.dynasty()),
+    (
+      "Third prize, Crumb Catcher and Purebred",
+      clumps.made_of([(:red_wool, 240), (:blue_wool, 30), (:crumb, 30)]),
+    ),
+    (
+      "Third prize, Featherweight and Purebred",
+      clumps.made_of([(:red_wool, 1560), (:blue_wool, 25), (:lint, 1015)]),
+    ),
+  ]
+
+  tab = open_world()
+  tab.resize(320, 640)
+  reload_with(tab, prizes.map(((_, clump)) => clump))
+  for (words, clump) in prizes {
+    tab.click("{words}: Sir Fluffington")
+    wait(1s)
+    look(tab)
+    expect tab.texts(css("hgroup .award")).join(", ") == words.replace(" and ", ", ")
+    [panel, heading, measures, button] = tab.bounding_boxes(
+      css("aside, hgroup, .measures, aside > button")
+    ) else panic("it has one of each")
+    expect panel.y <= heading.y < measures.y and measures.y + measures.height <= button.y
+
+    shown = as_a_prize(clump)
+    stand = shown.stand(room_in(phone))
+    for k, award in shown.awards().list() {
+      for frill in [vec2(-28, -11), vec2(28, -11)] {
+        expect is_the_color_of(award, color_on_a_phone(tab, shown.place_of_award(stand, k) + frill))
+      }
+    }
+
+    for eye in [vec2(-0.29, 0.05), vec2(0.31, 0.05)] {
+      expect brightness(color_on_a_phone(tab, stand.ball + eye * shown.body.radius)) < 70
+    }
+
+    _ = read_and_close(tab)
+  }
 }
 
 // ## Plucking
@@ -63,18 +271,6 @@ test "a row that can be plucked says what would be left, and how many more piece
 
   expect said_of(joined_by(made_of([(:hair, 20)]), [20]), [1, 0]).1
     == "Plucking would leave 19 fibers, holding no award. 1 later piece would fall off too."
-}
-
-fn expect_a_leader_of(tab: BrowserTab, fibers: Int) {
-  wait(120ms)
-  expect tab.count(role(:dialog)) == 0
-  expect tab.texts(parts.score) == ["Third prize {fibers} of 300 fibers 0 of 2 colors"]
-}
-
-fn first_leader() -> Exhibit {
-  world = World(1.6)
-  number = world.leader() else panic("there are bunnies")
-  Exhibit(:floor(number), world.litter.clump(number), world.litter.bodies[number])
 }
 
 // The first leader has 84 fibers. Its fourth row is a lint, and its sixth is a tuft of 2.
@@ -168,15 +364,6 @@ test "a prize's exhibit has nothing to pluck with" with test_tabs {
 }
 
 // ## Reading and finding rows
-
-// Opens a prize that was saved with this history.
-fn exhibiting(clump: Clump, has_touch_screen: Bool = false) -> BrowserTab {
-  tab = open_world(has_touch_screen: has_touch_screen)
-  reload_with(tab, [clump])
-  tab.click(parts.prize_buttons)
-  wait(200ms)
-  tab
-}
 
 // Layout is in fractions of a pixel, and scrolling isn't.
 const rounding = 1.0
@@ -313,6 +500,38 @@ test "on a phone, a row of two lines is in sight with both forecasts and all thr
   expect bunnies > 0
 }
 
+test "a folded row is closed at first, gives up the row of a leaf, and can be chosen itself"
+    with test_tabs {
+  set_time_limit(300s)
+  clump = clumps.joined_by(clumps.made_of([(:hair, 1), (:lint, 60)]), [5, 25, 1, 20, 1, 1])
+  shown = as_a_prize(clump)
+  tab = open_world()
+  reload_with(tab, [clump])
+  for (width, height) in [(1280, 800), (320, 640)] {
+    tab.resize(width, height)
+    tab.click(parts.prize_buttons)
+    wait(6s)
+    fold = parts.row(2)
+    expect tab.texts(fold) == ["61 bits of fluff, 65 fibers"]
+    expect tab.attribute(fold, "aria-setsize") == "6"
+      and tab.attribute(fold, "aria-expanded") == "false"
+
+    // This is the third fiber of the tuft. On a phone, the panel has to scroll to its row too.
+    click_leaf(tab, shown, 63, seconds: 6)
+    row = parts.chosen_row
+    expect tab.attribute(row, "aria-level") == "3" and tab.attribute(row, "aria-posinset") == "3"
+    for around in [parts.rows, parts.panel] {
+      expect tab.bounding_box(row).overlaps(tab.bounding_box(around))
+    }
+
+    expect not tab.bounding_box(row).overlaps(tab.bounding_box("Back under the sofa"))
+    for key in ["home", "down", "enter"] { tab.press_in(css("[role=tree]"), key) }
+    wait(200ms)
+    expect tab.texts(row) == ["61 bits of fluff, 65 fibers"]
+    _ = read_and_close(tab)
+  }
+}
+
 test "a leaf that's clicked again finds its row, after the rows have been scrolled away"
     with test_tabs {
   set_time_limit(300s)
@@ -330,10 +549,6 @@ test "a leaf that's clicked again finds its row, after the rows have been scroll
 
   click_leaf(tab, first_leader(), 3, seconds: 7.1)
   expect is_in_sight(tab, parts.row(4)) and tab.attribute(parts.row(4), "aria-selected") == "true"
-}
-
-fn as_a_prize(clump: Clump) -> Exhibit {
-  Exhibit(:shelf(:earlier(0)), clump, Body.wound(clump, vec2(0, 0)))
 }
 
 test "a leaf that's clicked again opens the fold that has been closed over its row" with test_tabs {

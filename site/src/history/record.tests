@@ -1,4 +1,4 @@
-import ../rules/fiber { Kind }
+import ../rules/fiber
 import ../rules/helpers as clumps
 import ../rules/snag { Spot }
 import ./helpers { Joins, deepest, grown, largest, prize, specimen_of }
