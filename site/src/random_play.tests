@@ -8,7 +8,7 @@ import ./report { Report, mark_place }
 import ./rules/awards { Aim }
 import ./rules/clump { Clump }
 import ./rules/rosettes { Rosette }
-import ./visit { Visit, fill }
+import ./visit { Visit, fill, first_sight }
 
 // Places are in 255ths of the window, and may be some way outside it.
 type Move =
@@ -104,8 +104,6 @@ fn expect_all_is_well(visit: Visit) {
   socks = visit.world.socks
   expect socks.size >= 3 and Set.of(socks.map(sock => sock.dye)).size == socks.size
 }
-
-const first_sight = Visit(1.6)
 
 test "whatever the viewer does, each fiber has one shape, and it's on the floor" (
   moves: [Move; 8],

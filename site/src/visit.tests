@@ -16,27 +16,56 @@ import ./rules/rosettes { Rosette }
 import ./wording { figure }
 import ./world { blow_at_the_gap, plant, stage_a_pair, stage_alone, stage_three_bunnies }
 
+// ## Staging, for other files' tests too
+
+// This is made once, when the tests are built.
+pub const first_sight = Visit(1.6)
+
 pub fn fill(edit visit: Visit, fibers: Int) { world.fill(edit visit.world, fibers) }
+
+// ## Playing
+
+fn Visit.run(edit self, seconds: F32) {
+  for _ in 0..(seconds * 60).round().to_int_clamped() { @step() }
+}
+
+fn Visit.point_at(edit self, at: Vec2) { @handle(:touch(1, :move(@world.room.to_window(at)))) }
+
+fn Visit.press_at(edit self, at: Vec2) { @handle(:touch(1, :press(@world.room.to_window(at)))) }
+
+fn Visit.release(edit self) { @handle(:touch(1, :release)) }
 
 fn Visit.leader(self) -> Number { @world.leader() else panic("there's a bunny") }
 
 // Presses on the largest bunny, moves this far, and lets go.
 fn Visit.press_on_leader(edit self, moved: F32) {
   at = @world.litter.bodies[@leader()].at
-  @handle(:touch(1, :press(@world.room.to_window(at))))
-  @handle(:touch(1, :move(@world.room.to_window(at + vec2(moved, 0)))))
-  @handle(:touch(1, :release))
+  @press_at(at)
+  @point_at(at + vec2(moved, 0))
+  @release()
 }
 
+// Sweeps the pointer up through the gap until something goes on show.
+fn Visit.sweep_out(edit self) {
+  for k in 0..600 {
+    if @exhibit is not none { return }
+    at = vec2(720, 260 - F32(k % 40) * 10)
+    if k % 40 == 0 { @press_at(at) } else { @point_at(at) }
+    @step()
+  }
+}
+
+// ## Looking at a bunny
+
 test "a tap lifts a bunny out and a drag doesn't, and the world waits until it's put back whole" {
-  var visit = Visit(1.6)
+  var visit = first_sight
   visit.press_on_leader(30)
   expect visit.exhibit is none
 
   ledger = copy visit.world.litter.ledger
   visit.press_on_leader(2)
   expect visit.exhibit?.clump == ledger.floor[visit.leader()].clump
-  for _ in 0..400 { visit.step() }
+  visit.run(6.5)
   expect visit.exhibit is some(shown) and shown.flown.all(progress => progress == 1)
 
   visit.handle(:put_back)
@@ -44,12 +73,12 @@ test "a tap lifts a bunny out and a drag doesn't, and the world waits until it's
 }
 
 test "the pieces that were shown coming off are the ones left on the floor" {
-  var visit = Visit(1.6)
+  var visit = first_sight
   number = visit.leader()
   (before, things) = (copy visit.world.litter.clump(number), visit.world.litter.bodies.size)
   visit.handle(:lift_leader)
   visit.handle(:set_picked(3))
-  for _ in 0..400 { visit.step() }
+  visit.run(6.5)
   kept = before.arrivals.size - 3
   expect visit.exhibit?.flown == List.filled(kept, F32(0)) + [1, 1, 1]
 
@@ -67,7 +96,7 @@ test "leaving a bunny in pieces wins back its rosette, and putting it back whole
     number = plant(edit visit.world, featherweight + [(Kind.hair, 1)], vec2(720, 400))
     visit.handle(:lift_leader)
     visit.handle(:set_picked(1))
-    for _ in 0..60 { visit.step() }
+    visit.run(1)
     visit.handle(request)
     expect visit.world.litter.clump(number).size() == fibers
     expect visit.world.litter.bodies[number].awards.in_words() == awards
@@ -76,40 +105,66 @@ test "leaving a bunny in pieces wins back its rosette, and putting it back whole
 
 // The panel appears at once, so the second click lands on whichever button now covers the bunny.
 test "a double click on a bunny doesn't leave it in pieces" {
-  var visit = Visit(1.6)
+  var visit = first_sight
   ledger = copy visit.world.litter.ledger
   visit.press_on_leader(0)
-  for _ in 0..15 { visit.step() }
+  visit.run(0.25)
   visit.handle(:leave_in_pieces)
   expect visit.exhibit is not none and visit.world.litter.ledger.floor.size == ledger.floor.size
 }
 
+test "looking at a bunny from the keyboard counts as playing, but doesn't open the gap" {
+  var visit = first_sight
+  expect not visit.world.hand.is_playing()
+  visit.handle(:lift_leader)
+  visit.handle(:put_back)
+  visit.step()
+  expect visit.world.hand.is_playing() and visit.world.steering.bunnies().is_empty()
+}
+
+test "the world waits for the card, which counts as playing, and never shares the page with an exhibit" {
+  var visit = first_sight
+  visit.handle(:open_card)
+  visit.press_on_leader(0)
+  visit.run(61)
+  expect visit.world.room.time == 0 and visit.exhibit is none
+
+  visit.handle(:close_card)
+  visit.step()
+  expect visit.world.room.time > 0 and visit.world.hand.is_playing()
+
+  for request in [Request.open_card, :lift_leader, :open_card] { visit.handle(request) }
+  expect visit.exhibit is not none and not visit.is_card_open
+}
+
+// ## Pokes and other fingers
+
 test "a poke on the ferret's back, 16 seconds in, shoos it and opens nothing" {
-  var visit = Visit(1.6)
-  for _ in 0..16 * 60 { visit.step() }
+  var visit = first_sight
+  visit.run(16)
   visit.handle(:touch(1, :press(vec2(1125.0 / 1440, 586.0 / 900))))
-  visit.handle(:touch(1, :release))
+  visit.release()
   expect visit.world.rounds.errands.last() == :wait(12)
   expect visit.exhibits_opened == 0
 }
 
 test "a tuft on the ferret's back isn't opened by a slow poke, but is once the ferret has gone" {
-  var visit = Visit(1.6)
-  for _ in 0..16 * 60 { visit.step() }
+  var visit = first_sight
+  visit.run(16)
   back = visit.world.rounds.ferret.spine[8]
   tuft = plant(edit visit.world, [(:hair, 1), (:crumb, 12)], back)
-  visit.handle(:touch(1, :move(visit.world.room.to_window(back))))
+  visit.point_at(back)
   expect visit.world.under_hand() != :clump
-  visit.handle(:touch(1, :press(visit.world.room.to_window(back))))
-  for _ in 0..30 { visit.step() }
+  visit.press_at(back)
+  visit.run(0.5)
   expect not visit.world.rounds.ferret.covers(back) and visit.world.litter.clump_at(back) == tuft
-  visit.handle(:touch(1, :release))
+  visit.release()
   expect visit.exhibits_opened == 0
 
-  for _ in 0..5 * 60 { visit.step() }
+  visit.run(5)
   expect visit.world.rounds.is_away()
-  visit.handle(:touch(1, :press(visit.world.room.to_window(visit.world.litter.bodies[tuft].at))))
-  visit.handle(:touch(1, :release))
+  visit.press_at(visit.world.litter.bodies[tuft].at)
+  visit.release()
   expect visit.lifted() == tuft
 }
 
@@ -122,11 +177,11 @@ fn Visit.poke_somehow(edit self, edit rng: Rng) {
     @handle(:touch(2, :press(@world.room.to_window(@world.litter.bodies[@leader()].at))))
   }
 
-  @handle(:touch(1, :move(@world.room.to_window(at))))
-  @handle(:touch(1, :press(@world.room.to_window(at))))
+  @point_at(at)
+  @press_at(at)
   expect @world.rounds.errands.last() == :wait(12)
   for _ in 0..(if rng.chance(0.5) { 0 } else { rng.below(60) }) {
-    @handle(:touch(1, :move(@world.room.to_window(at + any_point(edit rng) * 8))))
+    @point_at(at + any_point(edit rng) * 8)
     @step()
   }
 
@@ -136,7 +191,7 @@ fn Visit.poke_somehow(edit self, edit rng: Rng) {
 
 test "whenever and however the ferret is poked, and whatever lies there, nothing opens" {
   set_time_limit(300s)
-  var visit = Visit(1.6), rng = random.new(1), pokes = 0
+  var visit = first_sight, rng = random.new(1), pokes = 0
   while pokes < 250 {
     for _ in 0..8 { visit.step() }
     if visit.world.rounds.is_away() { continue }
@@ -158,8 +213,6 @@ fn Stray.touch(self) -> Touch {
     :leave => :leave
   }
 }
-
-const first_sight = Visit(1.6)
 
 // One finger strokes the red sock or the floor beside it, and another does these things meanwhile.
 fn stroked(is_on_sock: Bool, has_resting_finger: Bool, strays: [Stray]) -> Visit {
@@ -189,39 +242,7 @@ test "a stroke has the same effect whatever another finger does" (
   expect (crowded.world.litter.ledger.charge(:hand) != 0) == is_on_sock
 }
 
-test "looking at a bunny from the keyboard counts as playing, but doesn't open the gap" {
-  var visit = Visit(1.6)
-  expect not visit.world.hand.is_playing()
-  visit.handle(:lift_leader)
-  visit.handle(:put_back)
-  visit.step()
-  expect visit.world.hand.is_playing() and visit.world.steering.bunnies().is_empty()
-}
-
-test "the world waits for the card, which counts as playing, and never shares the page with an exhibit" {
-  var visit = first_sight
-  visit.handle(:open_card)
-  visit.press_on_leader(0)
-  for _ in 0..61 * 60 { visit.step() }
-  expect visit.world.room.time == 0 and visit.exhibit is none
-
-  visit.handle(:close_card)
-  visit.step()
-  expect visit.world.room.time > 0 and visit.world.hand.is_playing()
-
-  for request in [Request.open_card, :lift_leader, :open_card] { visit.handle(request) }
-  expect visit.exhibit is not none and not visit.is_card_open
-}
-
-// Sweeps the pointer up through the gap until something goes on show.
-fn Visit.sweep_out(edit self) {
-  for k in 0..600 {
-    if @exhibit is not none { return }
-    at = @world.room.to_window(vec2(720, 260 - F32(k % 40) * 10))
-    @handle(:touch(1, if k % 40 == 0 { :press(at) } else { :move(at) }))
-    @step()
-  }
-}
+// ## Prizes
 
 // The seed's id, the ribbon and the size of what's on show.
 fn Visit.on_show(self) -> (Size, Ribbon?, Size) {
@@ -231,7 +252,7 @@ fn Visit.on_show(self) -> (Size, Ribbon?, Size) {
 }
 
 test "each of two prizes is shown when it's won, and again when it's asked for" {
-  var visit = Visit(1.6), shows = List<(Size, Ribbon?, Size)>()
+  var visit = first_sight, shows = List<(Size, Ribbon?, Size)>()
   for (recipe, ribbon) in [(third_prize, Ribbon.third), (second_prize, Ribbon.second)] {
     number = plant(edit visit.world, recipe, vec2(720, 120))
     seed = visit.world.litter.clump(number).seed.id
@@ -240,7 +261,7 @@ test "each of two prizes is shown when it's won, and again when it's asked for" 
     shows.push(visit.on_show())
 
     // A specimen is never left in pieces.
-    for _ in 0..60 { visit.step() }
+    visit.run(1)
     visit.handle(:leave_in_pieces)
   }
 
@@ -256,7 +277,7 @@ test "each of two prizes is shown when it's won, and again when it's asked for" 
 }
 
 test "the aim picks the leader that's lifted, and another bunny can still be rolled out" {
-  var visit = Visit(1.6)
+  var visit = first_sight
   (_, crumby, _) = stage_three_bunnies(edit visit.world)
   visit.handle(:set_aim(:rosette(:crumb_catcher)))
   visit.handle(:lift_leader)
@@ -268,7 +289,7 @@ test "the aim picks the leader that's lifted, and another bunny can still be rol
 }
 
 test "two prizes that reach the gap together are shown one after the other" {
-  var visit = Visit(1.6), ribbons = List<Ribbon?>()
+  var visit = first_sight, ribbons = List<Ribbon?>()
   visit.handle(:touch(1, :press(vec2(0.5, 0.3))))
   visit.handle(:touch(1, :move(vec2(0.5, 0.2))))
   _ = plant(edit visit.world, third_prize, vec2(600, -20))
@@ -283,7 +304,7 @@ test "two prizes that reach the gap together are shown one after the other" {
 }
 
 test "earlier prizes come first on the shelf, even two that are alike, and leave the world alone" {
-  var visit = Visit(1.6)
+  var visit = first_sight
   earlier = [histories.prize(3), histories.prize(0), histories.prize(3)]
   for specimen in earlier { visit.handle(:bring_back(specimen)) }
   expect visit.exhibit is none and visit.world.litter.ledger == first_sight.world.litter.ledger
@@ -298,7 +319,7 @@ test "earlier prizes come first on the shelf, even two that are alike, and leave
     expect visit.exhibit?.clump == shelf[k].clump and visit.exhibit?.awards() == shelf[k].awards
 
     // This only closes it.
-    for _ in 0..60 { visit.step() }
+    visit.run(1)
     floor = copy visit.world.litter.ledger.floor
     visit.handle(:leave_in_pieces)
     expect visit.exhibit is none and visit.world.litter.ledger.floor == floor
@@ -331,7 +352,7 @@ fn showing(model: Clump) -> (Visit, Number) {
   var visit = first_sight
   number = stage_alone(edit visit.world, model)
   visit.lift(number)
-  for _ in 0..60 { visit.step() }
+  visit.run(1)
   (visit, number)
 }
 
@@ -366,7 +387,7 @@ test "plucking out a crumb wins Featherweight, and the prize is read back as it 
   expect (rest.size(), rest.weight, shown_measure(:featherweight, rest)) == (100, 180, "4.20")
   expect name_of(rest) == name_of(whole) and rest.arrivals.size == 99
 
-  for _ in 0..120 { visit.step() }
+  visit.run(2)
   expect visit.world.litter.bodies[number].perk > 0.9
   visit.sweep_out()
   [prize] = visit.world.litter.ledger.shelf else panic("it was rolled out")
@@ -414,7 +435,7 @@ test "the slider makes no difference to a pluck, nor the chosen row to the other
     before = copy visit.world.litter
     visit.handle(:choose(the_crumb))
     visit.handle(:set_picked(5))
-    for _ in 0..60 { visit.step() }
+    visit.run(1)
     expect visit.world.litter == before
 
     visit.handle(request)
@@ -425,7 +446,7 @@ test "the slider makes no difference to a pluck, nor the chosen row to the other
 
 test "a fiber under a folded row is chosen by its leaf, and plucked" {
   var (visit, number) = showing(clumps.with_a_linty_guest())
-  for _ in 0..300 { visit.step() }
+  visit.run(5)
   shown = copy visit.exhibit else panic("it's on show")
   leaf = shown.stand(visit.world.room).place_of(shown.tree.leaves[159].at, shown.seconds)
   visit.handle(:choose_at(visit.world.room.to_window(leaf)))
@@ -454,33 +475,27 @@ test "nothing is plucked but a whole piece that's chosen, from a floor bunny on 
   expect visit.exhibit is not none
 
   visit.lift(number)
-  for _ in 0..15 { visit.step() }
+  visit.run(0.25)
   visit.choose_and_pluck(guest)
 
   visit.handle(:bring_back(histories.specimen_of(clumps.with_a_linty_guest())))
   visit.handle(:show_prize(:earlier(0)))
-  for _ in 0..60 { visit.step() }
+  visit.run(1)
   visit.choose_and_pluck(guest)
   expect visit.exhibit is not none and visit.world.litter == before
 }
 
 // ## Only what's rolled out is a prize
 
-fn Visit.run(edit self, seconds: Int) {
-  for _ in 0..seconds * 60 { @step() }
-}
-
-fn Visit.point_at(edit self, at: Vec2) { @handle(:touch(1, :move(@world.room.to_window(at)))) }
-
 // Moves the pointer onto a bunny, clicks it, and waits until it's on its stand.
 fn Visit.click_on(edit self, number: Number) {
   for short in [F32(12), 0] {
     @point_at(@world.litter.bodies[number].at + vec2(short, 0))
-    for _ in 0..6 { @step() }
+    @run(0.1)
   }
 
-  @handle(:touch(1, :press(@world.room.to_window(@world.litter.bodies[number].at))))
-  @handle(:touch(1, :release))
+  @press_at(@world.litter.bodies[number].at)
+  @release()
   expect @lifted() == number
   @run(1)
 }

@@ -9,13 +9,11 @@ import ./rules/fiber { Kind }
 import ./rules/helpers as clumps { Recipe, featherweight, only_third, second_prize, third_prize }
 import ./rules/judging
 
-const first_sight = World(1.6)
+// ## Staging, for other files' tests too
 
-fn World.run(edit self, seconds: F32) {
-  for _ in 0..(seconds * 60).to_int_clamped() { @step() }
-}
+// No other test file can write a World's fields, so these have to be here.
 
-// Lays a ready-made clump on the floor, for other modules' tests too.
+// Lays a ready-made clump on the floor.
 pub fn plant(edit world: World, recipe: Recipe, at: Vec2) -> Number {
   roll(edit world.litter, recipe, at)
 }
@@ -37,6 +35,18 @@ pub fn stage_a_pair(edit world: World, at: Vec2, guest_at: Vec2, wool: Int = 0) 
   host
 }
 
+// A floor with just three bunnies, whose numbers are returned. They have 600 fibers with second
+// prize and 5% crumbs, 300 with 8%, and 50 with 20%.
+pub fn stage_three_bunnies(edit world: World) -> (Number, Number, Number) {
+  world.litter = Litter()
+  wool = Dye.all[..4].map(dye => (dye.wool, 25))
+  (
+    plant(edit world, wool + [(Kind.crumb, 30), (Kind.hair, 470)], vec2(720, 150)),
+    plant(edit world, [(:hair, 276), (:crumb, 24)], vec2(400, 400)),
+    plant(edit world, [(:hair, 40), (:crumb, 10)], vec2(1200, 300)),
+  )
+}
+
 // Sets all the air in front of the gap blowing at it, as the ferret or a slipper might.
 pub fn blow_at_the_gap(edit world: World, speed: F32) {
   world.air.stir(world.room.gap(), vec2(0, -speed), 400, 1)
@@ -49,11 +59,31 @@ pub fn fill(edit world: World, fibers: Int) {
   }
 }
 
+// ## Playing
+
+fn World.run(edit self, seconds: F32) {
+  for _ in 0..(seconds * 60).to_int_clamped() { @step() }
+}
+
+// Runs until something is true, and fails if that takes longer than this.
+fn World.run_until(edit self, seconds: Int, is_over: fn(World) -> Bool) {
+  for _ in 0..seconds * 60 {
+    if is_over(self) { return }
+    @step()
+  }
+
+  expect is_over(self)
+}
+
+fn World.point_at(edit self, at: Vec2) { @touch(:move(@room.to_window(at))) }
+
+fn World.press_at(edit self, at: Vec2) { @touch(:press(@room.to_window(at))) }
+
 // Moves the pointer steadily to a place.
 fn World.glide(edit self, to: Vec2, seconds: F32) {
   (from, steps) = (@hand.at, (seconds * 60).to_int_clamped(1, 9999))
   for k in 1..=steps {
-    @touch(:move(@room.to_window(from.mix(to, F32(k) / F32(steps)))))
+    @point_at(from.mix(to, F32(k) / F32(steps)))
     @step()
   }
 }
@@ -61,7 +91,7 @@ fn World.glide(edit self, to: Vec2, seconds: F32) {
 fn World.scrub(edit self, dye: Dye, strokes: Int) {
   at = @socks.first_where(sock => sock.dye == dye)?.at else panic("that sock is here")
   @glide(at, 2.5)
-  @touch(:press(@room.to_window(at)))
+  @press_at(at)
   for k in 0..strokes {
     @glide(at + vec2(if k % 2 == 0 { -65 } else { 65 }, 0), 0.13)
   }
@@ -75,7 +105,7 @@ fn World.leading_body(self) -> Body { @litter.bodies[@leader() else panic("there
 fn World.herd(edit self, toward: Vec2) {
   from = @leading_body().at
   heading = (toward - from).normalize_or_zero()
-  @touch(:press(@room.to_window(from - heading * 60)))
+  @press_at(from - heading * 60)
   @glide(from + heading * 200, 0.6)
   @touch(:release)
 }
@@ -83,7 +113,7 @@ fn World.herd(edit self, toward: Vec2) {
 // Rubs two socks, and then herds the largest bunny into the others.
 fn grow_a_prize() -> World {
   var world = World(1.6)
-  world.touch(:move(world.room.to_window(vec2(360, 370))))
+  world.point_at(vec2(360, 370))
   world.scrub(:red, 36)
   world.scrub(:gold, 36)
   for _ in 0..20 {
@@ -95,6 +125,8 @@ fn grow_a_prize() -> World {
 
   world
 }
+
+// ## The gap
 
 test "a viewer can grow a prize specimen, and roll it out through the gap" {
   var world = grow_a_prize()
@@ -125,10 +157,10 @@ test "the gap lets nothing out but a prize, and only while the viewer is steerin
   expect world.litter.ledger.shelf.is_empty()
 
   var young = World(1.6)
-  young.touch(:move(young.room.to_window(vec2(700, 600))))
+  young.point_at(vec2(700, 600))
   for _ in 0..4 {
     young.glide(vec2(720, -90), 1)
-    young.touch(:press(young.room.to_window(vec2(700, 600))))
+    young.press_at(vec2(700, 600))
   }
 
   expect young.litter.ledger.shelf.is_empty()
@@ -137,7 +169,7 @@ test "the gap lets nothing out but a prize, and only while the viewer is steerin
 
 // A world with nothing on its floor but a third prize, a little short of the gap.
 fn with_a_prize_waiting() -> (World, Number) {
-  var world = first_sight
+  var world = World(1.6)
   world.litter = Litter()
   number = plant(edit world, only_third, vec2(720, 200))
   (world, number)
@@ -147,9 +179,7 @@ test "a prize that's blown at the gap stays in, though the pointer twitches in a
   var (world, number) = with_a_prize_waiting()
   var nearest: F32 = 200
   for k in 0..4 * 60 {
-    if k % 60 == 0 {
-      world.touch(:move(world.room.to_window(vec2(10 + F32(k / 60 % 2) * 5, 710))))
-    }
+    if k % 60 == 0 { world.point_at(vec2(10 + F32(k / 60 % 2) * 5, 710)) }
 
     if 90 <= k < 150 { blow_at_the_gap(edit world, 600) }
     world.step()
@@ -162,7 +192,7 @@ test "a prize that's blown at the gap stays in, though the pointer twitches in a
 
 test "a prize that's swept from behind coasts out after the finger has lifted" {
   var (world, number) = with_a_prize_waiting()
-  world.touch(:press(world.room.to_window(vec2(720, 400))))
+  world.press_at(vec2(720, 400))
   world.glide(vec2(720, 180), 0.3)
   for touch in [Touch.release, :leave] { world.touch(touch) }
   expect world.litter.bodies[number].at.y > 100
@@ -174,11 +204,11 @@ test "a prize that's swept from behind coasts out after the finger has lifted" {
 // The pointer moves 5 mm at a place and leaves. Then a small bunny joins a third prize, and a gale
 // blows them at the gap. Returns whether they become a prize.
 fn is_won_after_a_join(pointer_at: Vec2) -> Bool {
-  var world = first_sight
+  var world = World(1.6)
   world.litter = Litter()
   large = plant(edit world, only_third, vec2(720, 200))
   small = plant(edit world, [(:hair, 30)], vec2(200, 600))
-  world.touch(:move(world.room.to_window(pointer_at)))
+  world.point_at(pointer_at)
   world.glide(pointer_at + vec2(5, 0), 0)
   world.touch(:leave)
   expect world.steering.bunnies().size == 1
@@ -219,14 +249,14 @@ test "a prize that's blown at the gap goes out just if the pointer has lately mo
   for gesture in gestures {
     at = vec2(720 + F32(gesture.x) * 2.8, F32(gesture.y) * 2.8)
     world.touch(:leave)
-    world.touch(:move(world.room.to_window(at)))
-    if gesture.kind is :drag | :tap { world.touch(:press(world.room.to_window(at))) }
+    world.point_at(at)
+    if gesture.kind is :drag | :tap { world.press_at(at) }
     if gesture.kind is :twitch | :drag {
       body = world.litter.bodies[number]
       from_edge = (at - body.at).length() - body.radius
       if from_edge < 194 { since_near = 0 }
       if from_edge < 206 { since_nearly = 0 }
-      world.touch(:move(world.room.to_window(at + vec2(5, 0))))
+      world.point_at(at + vec2(5, 0))
     }
 
     world.step()
@@ -245,15 +275,7 @@ test "a prize that's blown at the gap goes out just if the pointer has lately mo
   if since_nearly > 4.2 { expect not is_out }
 }
 
-// Runs until something is true, and fails if that takes longer than this.
-fn World.run_until(edit self, seconds: Int, is_over: fn(World) -> Bool) {
-  for _ in 0..seconds * 60 {
-    if is_over(self) { return }
-    @step()
-  }
-
-  expect is_over(self)
-}
+// ## The ferret and the socks
 
 test "the ferret steals a sock of every color, and worries them until they shed" {
   set_time_limit(300s)
@@ -289,7 +311,7 @@ test "once the ferret has carried a sock off, the hand that held it no longer ru
     now => now.rounds.errands == [:grab(:green), :go(doorway), :go_home, :wait(4)],
   )
   at = world.socks.first_where(sock => sock.dye == :green)?.at else panic("it's still here")
-  world.touch(:press(world.room.to_window(at)))
+  world.press_at(at)
   expect world.held == :green
 
   world.run_until(10, now => now.rounds.errands.first() == :go_home)
@@ -302,15 +324,24 @@ test "once the ferret has carried a sock off, the hand that held it no longer ru
     == (wool, 0)
 }
 
+test "a press on a large bunny doesn't take hold of the sock that's under it" {
+  var world = grow_a_prize()
+  world.socks[0].at = world.leading_body().at
+  world.press_at(world.leading_body().at)
+  expect world.held is none and world.under_hand() == :clump
+}
+
 test "a poke at the ferret's mouth takes back the sock that's there" {
   var world = World(1.6)
   world.run_until(30, now => now.rounds.errands.first() == :worry)
   world.run(1)
   (dye, mouth) = (world.rounds.carried, world.rounds.ferret.mouth())
-  world.touch(:press(world.room.to_window(mouth)))
+  world.press_at(mouth)
   expect dye is not none and world.held == dye and world.rounds.carried is none
   expect world.rounds.errands.last() == :wait(12)
 }
+
+// ## The ferret's prey
 
 // Whether the ferret comes in hunting a bunny of this size, when the rest of the floor is crumbs.
 fn comes_in_hunting(size: Int, fibers_on_floor: Int) -> Bool {
@@ -407,18 +438,6 @@ test "the ferret spares its prey if that takes the lead" {
   expect world.litter.clump(prey).size() >= 300
 }
 
-// A floor with just three bunnies, whose numbers are returned. They have 600 fibers with second
-// prize and 5% crumbs, 300 with 8%, and 50 with 20%.
-pub fn stage_three_bunnies(edit world: World) -> (Number, Number, Number) {
-  world.litter = Litter()
-  wool = Dye.all[..4].map(dye => (dye.wool, 25))
-  (
-    plant(edit world, wool + [(Kind.crumb, 30), (Kind.hair, 470)], vec2(720, 150)),
-    plant(edit world, [(:hair, 276), (:crumb, 24)], vec2(400, 400)),
-    plant(edit world, [(:hair, 40), (:crumb, 10)], vec2(1200, 300)),
-  )
-}
-
 test "the ferret spares both leaders, even one that it was after before the aim changed" {
   var world = World(1.6)
   (ribboned, crumby, _) = stage_three_bunnies(edit world)
@@ -451,7 +470,7 @@ test "the ferret bursts a large bunny that isn't the leader, unless it's poked" 
   world.run_until(20, now => now.prey() is none)
   expect world.litter.clump(prey).is_loose()
 
-  shooed.touch(:press(shooed.room.to_window(shooed.rounds.ferret.spine[4])))
+  shooed.press_at(shooed.rounds.ferret.spine[4])
   shooed.run_until(6, now => now.rounds.is_away())
   expect shooed.litter.clump(prey).size() >= 300
 }
@@ -462,7 +481,7 @@ test "a ferret that's poked on its way out doesn't come back in" {
     60,
     now => now.rounds.errands.first() == :go_home and now.rounds.ferret.head().y < -250,
   )
-  world.touch(:press(world.room.to_window(world.rounds.ferret.spine[12])))
+  world.press_at(world.rounds.ferret.spine[12])
   for _ in 0..6 * 60 {
     world.step()
     expect world.rounds.ferret.head().y < 0
@@ -505,7 +524,7 @@ test "the mark follows the prey and not its namesake, the leader keeps its tag, 
 
   // The ferret's draft has blown it some way.
   expect (world.litter.bodies[prey].at - start).length() > 30
-  world.touch(:press(world.room.to_window(world.rounds.ferret.spine[4])))
+  world.press_at(world.rounds.ferret.spine[4])
   expect mark_place(world) is none and Report.of(world).prey is none
   expect world.is_by(tag_place(world), leader)
 }
@@ -518,6 +537,8 @@ test "a leader that's the prey wears the mark in place of its tag, until the vie
   expect mark_place(world) is none and world.is_by(tag_place(world), prey)
 }
 
+// ## The room
+
 test "someone walks past, and their steps blow a gust under the sofa and draw it out again" {
   var world = World(1.6)
   world.steps = 24 * 60
@@ -525,13 +546,6 @@ test "someone walks past, and their steps blow a gust under the sofa and draw it
   world.run_until(3, now => now.air.velocity_at(vec2(330, 110)).y > 200)
   world.run_until(2, now => now.air.velocity_at(vec2(720, 70)).y < -120)
   expect 0 < world.room.left.x < 1440 or 0 < world.room.right.x < 1440
-}
-
-test "a press on a large bunny doesn't take hold of the sock that's under it" {
-  var world = grow_a_prize()
-  world.socks[0].at = world.leading_body().at
-  world.touch(:press(world.room.to_window(world.leading_body().at)))
-  expect world.held is none and world.under_hand() == :clump
 }
 
 test "a napping ferret stays in the picture when a phone is turned upright" {
