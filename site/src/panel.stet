@@ -16,7 +16,11 @@ import ./rules/rosettes { Rosette }
 import ./wording { figure, name_of_measure }
 
 pub view Panel(subject: Subject) {
-  <dialog.Dialog class="exhibit" aria-label={name_of(subject.clump)} on.close={play.ask(:put_back)}>
+  <dialog.Dialog
+    class={if subject.origin.is_prize() { "exhibit prize" } else { "exhibit from-floor" }}
+    aria-label={name_of(subject.clump)}
+    on.close={play.ask(:put_back)}
+  >
     <div class="stage" on.pointerdown={play.ask(:choose_at(play.place_of(event)))}></div>
     <aside>
       <hgroup>
